@@ -1,0 +1,57 @@
+# Notes
+
+## Open questions
+The brief leaves these open. Each says what the app does today.
+
+- **What settles a disagreement?** The secretary starts that member's visits again, which throws
+  away both entries. A third helper doesn't break the tie, since with two choices a third answer
+  always matches one of the first two. When the member comes back on their list, the first two
+  helpers may guess that they had disagreed, but only about entries that no longer count.
+- **How much later is "later"?** No gap is enforced, so both visits can be at one club afternoon.
+  The secretary sees who made each visit, and when.
+- **How secret is a vote?** No screen shows one member's choice to anybody else, and totals wait
+  until voting closes. Totals can still give a choice away, as when everyone agrees. Whoever runs
+  the server can read its files.
+- **Who checks the secretary?** Nobody. A secretary who listed one person under two names, or sent
+  a member's invitation to an address of their own, could cast a vote that isn't theirs.
+
+## Rules that must always hold
+1. An answer that helpers entered counts only when two different helpers entered the same choice.
+2. Neither helper is shown the other's entry, or told whether the two agreed.
+3. A member's own vote always replaces an assisted one, whichever came first.
+4. Nobody is counted twice on a question.
+5. Only a member can cast their own vote, and nobody can take it away.
+6. A helper enters answers only in their own name, and never for themselves.
+7. Nobody can change a helper's entry. It can only be taken back by that helper before the second
+   visit, or thrown away when the secretary starts the visits again.
+8. Once a question has opened, its words and its choices never change.
+9. Votes and entries are taken only while a question is open. A closed question never opens again.
+10. Nobody sees any totals until the question has closed.
+11. Only the secretary writes questions and keeps the list of people.
+
+## Who may see and do what
+| Who | May | May see |
+|-|-|-|
+| A visitor | Sign in, or reset a password. Nobody joins by themselves | Nothing |
+| Anyone signed in | Change their password | The results of closed questions |
+| Anyone who has a vote | Vote, change their vote, and ask for a helper's visits | The open questions, their own vote, and how far their own visits have got |
+| A helper | Enter a member's answer, and take it back | Who is waiting for a visit, how to reach them, and whom they've visited themselves |
+| The secretary | Write, open, close and withdraw questions. Keep the list of people, and give out sign-ins and roles. Start a member's visits again | Who has voted, who needs a visit, whose helpers disagreed, and who those helpers were |
+
+## Other rules
+- A member needs no email address and no sign-in. Helpers can do it all with them.
+- Having a vote is separate from a role, so a helper or a secretary may have one too.
+- No two people on the list have the same name, whatever its capitals or spacing.
+- Nobody is deleted. For someone who leaves, the secretary takes away their vote and their sign-in.
+  Answers that they gave, or entered as a helper, still count.
+- Each person has one sign-in at most. If it's replaced, they're still the same voter and the same
+  helper, but the new sign-in isn't shown what the old one chose.
+- A secretary can demote another, or take away their sign-in, but can't do either to themselves.
+- The secretary can't act as a helper, because the secretary is told whether two entries agreed. A
+  helper who becomes secretary isn't told that about the visits that they made.
+- A first visit is only for a member who is down as wanting help. A second can follow any first.
+- Helpers can't enter an answer for a member who has cast their own vote.
+- A question has two to six different choices. It closes at a time that the secretary sets, at most
+  a year ahead, and can move while it's open.
+- A withdrawn question is never counted. Only a draft can be deleted.
+- A tie is shown as a tie, and left to the club.
