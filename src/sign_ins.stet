@@ -1,0 +1,78 @@
+// How someone on the list gets a sign-in.
+//
+// Nothing here sets a password, since whoever can do that can vote as anyone. People choose their
+// own, by a link that's mailed to them.
+import calls
+import server/backend { After, Staff, Tx, User }
+import server/members
+import server/password_reset
+import ../share/roles { Role }
+import ./access
+import ./account_mail
+import ./person { Name, Person, SignIn }
+import ./state { database, State }
+
+// If the role went to whoever came first, a stranger could take over a new server. If no secretary
+// can sign in, a new ADMIN_EMAIL adds another.
+pub fn add_first_secretary() {
+  members.add_admin_from_env_with(
+    "ADMIN_EMAIL",
+    "ADMIN_PASSWORD",
+    database,
+    Role.secretary.rank,
+    (draft, account) => {
+      id = draft.tx.new_id()
+      name = free_name(draft.state)
+      draft.state.people.insert(id, Person {
+        name,
+        contact: "",
+        has_vote: false,
+        wants_help: false,
+      })
+
+      draft.state.sign_ins.insert(account.id, SignIn { person_id: id })
+    },
+  )
+}
+
+// A name to go by until the new secretary types their own.
+fn free_name(db: State) -> Name {
+  var name = "Secretary", number = 1
+  while db.people.find(it => it.name, person.name_key(name)) is not none {
+    number += 1
+    name = "Secretary {number}"
+  }
+
+  Name.of(name) else panic("that's short enough")
+}
+
+// Mails them a link. Until they've used it, inviting them again sends a new one. Checking the mail
+// settings needs a port, which a transaction can't use, so Invitation's `save` is the transaction.
+export mutation invite(
+  _: Staff,
+  person_id: Text,
+  email: Text,
+  role: Role,
+) -> After<Invitation, ()> {
+  account_mail.check_can_send()
+  After(Invitation { person_id, email, role })
+}
+
+data Invitation { person_id: Text, email: Text, role: Role }
+
+Invitation is backend.Change {
+  fn save(self, staff: Staff, edit db: State, edit tx: Tx) {
+    invitee = access.person_to_manage(db, User.of_staff(staff), @person_id)
+    account = password_reset.invite(edit tx, @email, members.as_staff(staff), database)
+    if db.sign_ins.get(account.id) is some(taken) and taken.person_id != @person_id {
+      fail calls.invalid("Someone else has been invited at that address.", field: "email")
+    }
+
+    if db.sign_ins.find(it => it.person, @person_id) is some((id, _)) and id != account.id {
+      fail calls.invalid("{invitee.name} already has a sign-in.")
+    }
+
+    members.set_role(edit tx, account.id, @role.rank, members.as_staff(staff), database)
+    db.sign_ins.put(account.id, SignIn { person_id: @person_id })
+  }
+}
