@@ -61,3 +61,12 @@ pub fn person_to_manage(db: State, user: User, id: Str) -> Person {
   _ = permit(db, user, :organize)
   db.people.get(id) else fail calls.not_found("That person isn't on the club's list.")
 }
+
+// Secretaries can change each other's accounts but not their own, so one of them is always left.
+pub fn check_may_change_account(db: State, user: User, account_id: Str) {
+  if permit(db, user, :organize).account_id == account_id {
+    fail calls.forbidden("Only another secretary can change your own sign-in.")
+  }
+
+  if not db.sign_ins.has(account_id) { fail calls.not_found("That sign-in has been taken away.") }
+}

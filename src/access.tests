@@ -4,7 +4,7 @@ import server/two_worlds
 import ./account { signed_in }
 import ./main { play }
 import ./people { added }
-import ./sign_ins { invited }
+import ./sign_ins { account_id_of, invited }
 
 // This fails if a member can see or change what's another's, or use what's only for the secretary.
 // It finds each export by itself.
@@ -19,11 +19,15 @@ fn set_up_member(name: Str) -> Customer {
   secretary = signed_in("secretary")
   expect signed_out.post("/_calls/sign_out", "").status() == 204
   secretary.send(Server.sign_ins.invite(added("new-{name}"), "new-{name}@example.com", :member))
+  leaver = invited("left-{name}")
   Customer {
     people: [member],
-    staff: [secretary],
+    staff: [copy secretary],
     staff_only: ["/_calls/people/*", "/_calls/sign_ins/*"],
     refused: [(signed_out, "/_calls/account/me")],
+    leavers: [
+      (copy leaver.client, secretary.new_call(Server.sign_ins.remove(account_id_of(leaver.id)))),
+    ],
   }
 }
 

@@ -1,5 +1,5 @@
 // The secretary's list of everyone in the club.
-import calls
+import calls { Edit }
 import server/backend { Tx, User }
 import ../share/roles { Role }
 import ./access
@@ -27,6 +27,11 @@ export query list(user: User) -> List<ListedPerson> {
   access.everyone(db, user).map(((id, saved)) => listed(db, id, saved))
 }
 
+export query one(user: User, id: Text) -> ListedPerson {
+  db = database.state()
+  listed(db, id, access.person_to_manage(db, user, id))
+}
+
 fn listed(db: State, id: Str, saved: Person) -> ListedPerson {
   ListedPerson { id, details: Details(saved), account: account_of(db, id) }
 }
@@ -49,6 +54,13 @@ export mutation add(user: User, edit db: State, edit tx: Tx, details: Details) -
   check_name_is_free(db, id, details.name)
   db.people.insert(id, details.to_person())
   id
+}
+
+export mutation update(user: User, edit db: State, id: Text, change: Edit<Details>) -> Details {
+  details = change.over(Details(access.person_to_manage(db, user, id)))
+  check_name_is_free(db, id, details.name)
+  db.people.put(id, details.to_person())
+  details
 }
 
 fn check_name_is_free(db: State, id: Str, name: Str) {

@@ -44,3 +44,32 @@ test "only the secretary sees the list, or adds to it" {
     expect other.send(Server.people.add(voter("Edith"))) fails e and e.kind is :forbidden
   })
 }
+
+test "the secretary adds someone, and corrects their details" with test_tabs {
+  play(() => {
+    tab = signed_in("secretary").open_tab("/people")
+    tab.click("Add someone")
+    tab.type("Name", "secretary")
+    tab.click("Add to the list")
+    expect tab.has_text(css("form"), "Secretary is already on the list.")
+    tab.type("Name", "Edith Prak")
+    tab.click("Would like helpers to visit")
+    tab.click("Add to the list")
+    expect tab.texts(css("h1")) == ["Edith Prak"]
+
+    tab.type("Name", "Edith Park")
+    tab.click("Save")
+    expect tab.is_visible("Saved.")
+    tab.click("People")
+    expect tab.texts(css("tbody td"))[..3] == ["Edith Park", "With helpers", "None"]
+  })
+}
+
+test "nobody can be renamed to someone else's name" {
+  play(() => {
+    (_, frank) = (added("Edith"), added("Frank"))
+    renaming = Server.people.update(frank, Edit.of(voter("Frank"), voter("EDITH")))
+    expect signed_in("secretary").send(renaming) fails e
+      and e.message.starts_with("Edith is already on the list.")
+  })
+}

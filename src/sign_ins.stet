@@ -1,4 +1,4 @@
-// How someone on the list gets a sign-in.
+// How someone on the list gets a sign-in, and loses it.
 //
 // Nothing here sets a password, since whoever can do that can vote as anyone. People choose their
 // own, by a link that's mailed to them.
@@ -21,6 +21,7 @@ pub fn add_first_secretary() {
     database,
     Role.secretary.rank,
     (draft, account) => {
+      if draft.tx.role < Role.secretary.rank { panic("this change is the new secretary's own") }
       id = draft.tx.new_id()
       name = free_name(draft.state)
       draft.state.people.insert(id, Person {
@@ -75,4 +76,16 @@ Invitation is backend.Change {
     members.set_role(edit tx, account.id, @role.rank, members.as_staff(staff), database)
     db.sign_ins.put(account.id, SignIn { person_id: @person_id })
   }
+}
+
+export mutation set_role(staff: Staff, edit db: State, edit tx: Tx, account_id: Text, role: Role) {
+  access.check_may_change_account(db, User.of_staff(staff), account_id)
+  members.set_role(edit tx, account_id, role.rank, members.as_staff(staff), database)
+}
+
+// For someone who has left, or has a new address. They stay on the list, and their answers count.
+export mutation remove(staff: Staff, edit db: State, edit tx: Tx, account_id: Text) {
+  access.check_may_change_account(db, User.of_staff(staff), account_id)
+  members.remove_account(edit tx, account_id, members.as_staff(staff), database)
+  db.sign_ins.remove(account_id)
 }

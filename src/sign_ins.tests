@@ -1,3 +1,4 @@
+import test_tabs { css }
 import server/scenarios { TestClient, anonymous, checkpoint }
 import ./account { mailed_code, signed_in }
 import ./main { play }
@@ -21,6 +22,56 @@ pub fn give_sign_in(person_id: Str, name: Str, role: Role = :member) -> TestClie
   secretary.send(Server.sign_ins.invite(person_id, "{name.lower_ascii()}@example.com", role))
   anonymous().send(Server.reset.set_password(mailed_code(name, since), "a-password"))
   signed_in(name)
+}
+
+pub fn account_id_of(person_id: Str) -> Text {
+  signed_in("secretary").send(Server.people.one(person_id)).account?.id else panic("no sign-in")
+}
+
+test "the secretary invites a helper, changes their role, and takes their sign-in away"
+    with test_tabs {
+  play(() => {
+    (tab, since) = (signed_in("secretary").open_tab("/people/{added("Hugh")}"), checkpoint())
+    tab.type("Their email", "hugh@example.com")
+    tab.type("Their role", "helper")
+    tab.click("Send an invitation")
+    expect tab.has_text(css("main"), "hasn't chosen a password yet")
+    anonymous().send(Server.reset.set_password(mailed_code("hugh", since), "a-password"))
+
+    hugh = signed_in("hugh")
+    expect hugh.send(Server.account.me()).may_visit
+    tab.click("Make them a member")
+    expect not hugh.send(Server.account.me()).may_visit
+    tab.click("Take away their sign-in")
+    tab.click("Take it away")
+    expect hugh.send(Server.account.me()) fails e and e.kind is :signed_out
+    expect tab.is_visible("Send an invitation")
+  })
+}
+
+test "a helper can't invite anyone, give a role or take away a sign-in" {
+  play(() => {
+    (hugh, edith) = (invited("Hugh", :helper).client, account_id_of(invited("Edith").id))
+    inviting = Server.sign_ins.invite(added("Frank"), "frank@example.com", :member)
+    expect hugh.send(inviting) fails e and e.kind is :forbidden
+    expect hugh.send(Server.sign_ins.set_role(edith, :helper)) fails e and e.kind is :forbidden
+    expect hugh.send(Server.sign_ins.remove(edith)) fails e and e.kind is :forbidden
+  })
+}
+
+test "a secretary can remove another, even the first, but not themselves" {
+  play(() => {
+    (sue, first) = (invited("Sue", :secretary), signed_in("secretary"))
+    own_account = account_id_of(sue.id)
+    sue.client.send(Server.sign_ins.remove(account_id_of(first.send(Server.account.me()).id)))
+    expect first.send(Server.people.list()) fails e and e.kind is :signed_out
+    for call in [
+      Server.sign_ins.remove(own_account),
+      Server.sign_ins.set_role(own_account, :helper),
+    ] {
+      expect sue.client.send(call) fails e and e.message.starts_with("Only another secretary")
+    }
+  })
 }
 
 test "a person has one sign-in, and a sign-in is for one person" {

@@ -6,6 +6,7 @@ import ./layout { Lobby }
 import ./account_screen
 import ./home_screen
 import ./people_screen
+import ./person_screens
 import ./reset_screens
 import ./sign_in { SignInForm }
 

@@ -1,5 +1,6 @@
 // What the screens share.
 import router
+import widgets/dialog
 import ../../src/account
 import ./sign_in { SignInAgain }
 
@@ -31,6 +32,7 @@ pub view Shell(children: view()) in Layout {
     <a class="button end" href="/account">"Your account"</a>
     <button on.click={Server.sign_out("/")}>"Sign out"</button>
   </footer>
+  <dialog.ConfirmDialog/>
 }
 
 view SectionLink(section: Str, label: Str) {

@@ -45,8 +45,16 @@ view PeopleScreen() at "/people" in Shell {
       <h1>"People"</h1>
       <p>"{@everyone.size} on the list, {@voters} with a vote"</p>
     </hgroup>
+    <a class="button primary" href="/people/new">"Add someone"</a>
   </header>
   <data_table.Search table={@table} label="Find someone"/>
-  <data_table.Table table={@table} label="People"/>
+  <data_table.Table table={@table} label="People">
+    view cell(row, field) {
+      match field {
+        "name" => <a class="row-link" href="/people/{row.id}">{row.name}</a>
+        else => "{@table.cell_text(row, field)}"
+      }
+    }
+  </data_table.Table>
   <data_table.Footer table={@table}/>
 }
