@@ -4,6 +4,7 @@ import calls
 import server/backend { User }
 import ../share/roles { Role }
 import ./person { Person }
+import ./question { Question }
 import ./state { State }
 
 // Who is calling. Only `viewer` can make one, so nobody can ask as someone else.
@@ -70,3 +71,29 @@ pub fn check_may_change_account(db: State, user: User, account_id: Str) {
 
   if not db.sign_ins.has(account_id) { fail calls.not_found("That sign-in has been taken away.") }
 }
+
+// ## Questions
+
+// By id, oldest first. Only the secretary sees drafts.
+pub fn all_questions(db: State, user: User) -> List<(Text, Question)> {
+  _ = permit(db, user, :organize)
+  db.questions.all().to_list()
+}
+
+pub fn question_to_manage(db: State, user: User, id: Str) -> Question {
+  _ = permit(db, user, :organize)
+  db.questions.get(id) else fail no_such_question()
+}
+
+// Returns a question that's taking answers. Otherwise the page shows why it isn't.
+pub fn open_question(db: State, _viewer: Viewer, id: Str, now: Moment) -> Question {
+  question = db.questions.get(id) else fail no_such_question()
+  match question.phase(now) {
+    :open => question
+    :draft => fail no_such_question()
+    :closed => fail calls.invalid("Voting on this question has closed.")
+    :withdrawn => fail calls.invalid("The secretary has withdrawn this question.")
+  }
+}
+
+fn no_such_question() -> calls.CallError { calls.not_found("There's no such question.") }

@@ -23,7 +23,7 @@ fn set_up_member(name: Str) -> Customer {
   Customer {
     people: [member],
     staff: [copy secretary],
-    staff_only: ["/_calls/people/*", "/_calls/sign_ins/*"],
+    staff_only: ["/_calls/people/*", "/_calls/questions/*", "/_calls/sign_ins/*"],
     refused: [(signed_out, "/_calls/account/me")],
     leavers: [
       (copy leaver.client, secretary.new_call(Server.sign_ins.remove(account_id_of(leaver.id)))),

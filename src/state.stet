@@ -5,12 +5,15 @@ import server/saved_state
 import server/store
 import ../share/roles { Role }
 import ./person { Person, PersonIndexes, SignIn, SignInIndexes }
+import ./question { Question }
 
 pub type State {
   pub people: store.Table<Text, Person, store.InMemory, PersonIndexes> = store.Table(),  // by id
 
   // By account id.
   pub sign_ins: store.Table<Text, SignIn, store.InMemory, SignInIndexes> = store.Table(),
+
+  pub questions: store.Table<Text, Question> = store.Table(),  // by id
 }
 
 pub State is store.Tables
@@ -34,7 +37,7 @@ pub State is saved_state.Stored {
   // This runs after every change, and nothing is saved if a rule is broken. Each `proved require`
   // has `stet prove` show that no mutation can break that rule. state.tests breaks each on purpose.
   fn rules(before: State, after: State, edit tx: saved_state.Tx) {
-    State { people, sign_ins } = after
+    State { people, sign_ins, questions } = after
     is_secretary = tx.role >= Role.secretary.rank
 
     list_is_unchanged = people.all_changes(before.people, (_, _, _) => false)
@@ -47,5 +50,25 @@ pub State is saved_state.Stored {
     nobody_is_deleted = people.all_changes(before.people, (_, _, person) => person is not none)
     kept_people = tx.keeps_rule("nobody is deleted", nobody_is_deleted)
     proved require kept_people
+
+    kept_questions = tx.keeps_rule(
+      "only the secretary changes a question",
+      questions.all_changes(before.questions, (_, _, _) => is_secretary),
+    )
+    proved require kept_questions
+
+    words_are_fixed = questions.all_changes(before.questions, (_, earlier, later) => {
+      question = earlier else return true
+      question.stage is :draft or (later?.wording == question.wording and later?.stage != :draft)
+    })
+
+    kept_words = tx.keeps_rule("an opened question's words never change", words_are_fixed)
+    proved require kept_words
+
+    // Totals from two closings would show how those in between had voted.
+    ends_are_final =
+      questions.all_old_rows(before.questions, question => question.phase(tx.now) is :draft | :open)
+    kept_ends = tx.keeps_rule("a question that has ended never changes", ends_are_final)
+    proved require kept_ends
   }
 }

@@ -1,9 +1,16 @@
 // These tests break each rule in `State.rules` on purpose. The mutations never do, so nothing else
 // would notice if a rule were weakened or removed.
 
+import ./question { Stage }
+import ./questions { outing }
+
 fn voter(name: Str) -> Person {
   Person { name, contact: "", has_vote: true, wants_help: true }
 }
+
+fn question_at(stage: Stage) -> Question { Question { wording: outing(), stage } }
+
+const now = Moment.epoch() + 1h
 
 // Each of these people's accounts is their id in capitals.
 fn sample_club() -> State {
@@ -13,6 +20,10 @@ fn sample_club() -> State {
     club.sign_ins.insert(id.upper_ascii(), SignIn { person_id: id })
   }
 
+  club.questions.insert("draft", question_at(:draft))
+  club.questions.insert("open", question_at(:opened(now + 1ms)))
+  club.questions.insert("closed", question_at(:opened(now)))
+  club.questions.insert("withdrawn", question_at(:withdrawn))
   club
 }
 
@@ -25,7 +36,7 @@ table role_of(id: Str) -> Role {
 // Returns whether the rules let this person make this edit.
 fn is_allowed(id: Str, before: State = sample_club(), make_edit: fn(edit State)) -> Bool {
   var after = copy before
-  var tx = saved_state.fake_tx(id.upper_ascii(), Moment.epoch(), role_of(id).rank)
+  var tx = saved_state.fake_tx(id.upper_ascii(), now, role_of(id).rank)
   make_edit(edit after)
   saved_state.run_rules(before, after, edit tx)
   tx.broken_rule is none
@@ -40,4 +51,23 @@ test "only the secretary keeps the list" {
 
 test "nobody is deleted" {
   expect not is_allowed("sue", club => club.people.remove("edith"))
+}
+
+test "only the secretary changes a question" {
+  (id, question_id) = (each("sue", "hugh", "edith"), each("new", "draft", "open"))
+  changed = question_at(:opened(now + 1h))
+  expect is_allowed(id, club => club.questions.put(question_id, changed)) == (id == "sue")
+}
+
+test "an opened question's words never change" {
+  reworded = Question { wording: outing(title: "Where to?"), stage: :opened(now + 1ms) }
+  expect is_allowed("sue", club => club.questions.put("draft", reworded))
+  expect not is_allowed("sue", club => club.questions.put("open", reworded))
+  expect not is_allowed("sue", club => club.questions.put("open", question_at(:draft)))
+  expect not is_allowed("sue", club => club.questions.remove("open"))
+}
+
+test "a question that has ended never changes" {
+  reopened = question_at(:opened(now + 1h))
+  expect not is_allowed("sue", club => club.questions.put(each("closed", "withdrawn"), reopened))
 }

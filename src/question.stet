@@ -1,0 +1,39 @@
+// A question that the club votes on, and when it takes answers.
+import ../share/limits { max_choices }
+
+pub type Title = Text
+  where not it.is_blank() and it.char_count() <= 120, "Ask the question in up to 120 characters."
+
+pub type Background = Text where it.char_count() <= 400, "Keep this to 400 characters."
+
+pub type Label = Text
+  where not it.is_blank() and it.char_count() <= 60, "Give this choice up to 60 characters."
+
+pub type Labels = List<Label> where 2 <= it.size <= max_choices, "Give two to six choices."
+
+// What a member reads, or has read to them.
+pub data Wording { title: Title, background: Background, choices: Labels }
+
+pub type Stage = draft | opened(closes_at: Moment) | withdrawn
+
+pub data Question { wording: Wording, stage: Stage = :draft }
+
+// A question closes by itself when its time comes, so this is worked out and never saved.
+pub type Phase = draft | open | closed | withdrawn
+
+pub fn Question.phase(self, now: Moment) -> Phase {
+  // The rules and the code both call this, so only these claims would notice a mistake in it.
+  claim (result is :open) == (@stage is :opened(closes_at) and now < closes_at)
+  claim (result is :closed) == (@stage is :opened(closes_at) and now >= closes_at)
+  claim (result is :draft) == (@stage is :draft)
+
+  match @stage {
+    :draft => :draft
+    :opened(closes_at) => if now < closes_at { :open } else { :closed }
+    :withdrawn => :withdrawn
+  }
+}
+
+pub fn Question.closes_at(self) -> Moment? {
+  if @stage is :opened(closes_at) { closes_at } else { none }
+}
