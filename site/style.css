@@ -1,11 +1,153 @@
 @import "stet/look";
 
-/* The build works out the page's colors from this one. `stet doc PAGE-PARTS.look` has the other settings, and the classes. */
-@palette { color: #0f766e }
+@palette { color: #12408f; gray: warm }
 
-.sign-in { width: 100%; max-width: 24rem; margin-inline: auto }
+/* Everything is measured in rem, so the reader's text size scales the whole page. */
+:root {
+  font-size: 150%;
+  --font-size: 1rem;
+  --font-sans: "Atkinson Hyperlegible", Verdana, "DejaVu Sans", sans-serif;
+  --font-heading: var(--font-sans);
+  --spacing: 0.22rem;
+  --radius: 12px;
+  --edge: 3px solid var(--foreground);
+  --gutter: clamp(14px, 3vw, 32px);
+}
+
+:root:has(.size-regular) { font-size: 112.5% }
+:root:has(.size-larger) { font-size: 200% }
+:root:has(.size-largest) { font-size: 262.5% }
+
+/* Failing sight loses gray text and faint lines first, so no scheme has either. */
+@media screen {
+  :root:has(.colors-paper) {
+    --background: #fffdf6;
+    --card: #fff;
+    --foreground: #14120e;
+    --primary: #12408f;
+    --primary-hover: #0b2c66;
+    --primary-text: #12408f;
+    --primary-foreground: #fff;
+    --selected: #e4ecfb;
+    --ring: #b8430a;
+  }
+
+  :root:has(.colors-night) {
+    --background: #0d1117;
+    --card: #171d27;
+    --foreground: #fff;
+    --primary: #a9ccff;
+    --primary-hover: #d3e5ff;
+    --primary-text: #a9ccff;
+    --primary-foreground: #000;
+    --selected: #1d3252;
+    --ring: #ffb866;
+  }
+
+  :root:has(.colors-yellow) {
+    --background: #000;
+    --card: #000;
+    --foreground: #ffe83d;
+    --primary: #ffe83d;
+    --primary-hover: #fff6a8;
+    --primary-text: #ffe83d;
+    --primary-foreground: #000;
+    --selected: #2b2700;
+    --ring: #fff;
+  }
+}
+
+:root:has(.page) {
+  --muted-foreground: var(--foreground);
+  --input: var(--foreground);
+  --popover: var(--card);
+  --secondary: var(--card);
+  --accent: var(--selected);
+  --ring-foreground: var(--background);
+  --border: color-mix(in srgb, var(--foreground) 45%, var(--background));
+}
+
+/* Text and controls */
+
+body { line-height: 1.4; overflow-wrap: anywhere }
+h1 { font-size: 1.7rem; line-height: 1.2; font-weight: 700; letter-spacing: 0 }
+h2 { font-size: 1.25rem; font-weight: 700; letter-spacing: 0 }
+h3, small, label, th, td, .badge { font-size: 1rem }
+label, legend { font-weight: 700 }
+label small { font-weight: 400 }
+:focus-visible { outline: 5px solid var(--ring); outline-offset: 3px }
+h1:focus-visible { outline: none }
+
+button, .button {
+  height: auto;
+  min-height: 2.2rem;
+  max-width: 100%;
+  padding: 0.3rem 0.8rem;
+  border: var(--edge);
+  font-size: 1rem;
+  font-weight: 700;
+  white-space: normal;
+}
+
+button.primary, .button.primary { border-color: var(--primary) }
+input, select, textarea { min-height: 2.1rem; border-width: 3px; font-size: 1rem; font-weight: 400 }
+input[type=checkbox] { width: 1.3rem; height: 1.3rem; min-height: 0; margin-block: 0 }
+.row-link { color: var(--primary-text); font-weight: 700; text-decoration: underline }
+dialog { width: min(30rem, 100% - 24px); border: var(--edge) }
+
+/* Someone who uses a magnifier follows the left edge, so a form's buttons start there. */
+form > footer { justify-content: start; align-items: center; padding: 0; border: 0 }
+
+/* The frame */
+
+.page { display: flex; flex-direction: column; min-height: 100dvh }
+.page > :is(header, nav, main, footer) { padding-inline: max(var(--gutter), 50% - 22rem) }
+.page > main { flex: 1; width: 100%; max-width: none; padding-block: 1rem 1.5rem }
+.page > main.narrow { padding-inline: max(var(--gutter), 50% - 13rem) }
+main > header { display: flex; flex-wrap: wrap; justify-content: space-between }
+main > header > * { flex: 0 1 auto }
+.page > footer > p { flex: auto }
+.page > footer { padding-block: 0.7rem; border-top: 2px solid var(--border) }
+
+/* The masthead keeps its size, so that Larger doesn't move from under the finger that presses it. */
+.masthead {
+  display: flex;
+  flex-wrap: wrap;
+  align-items: center;
+  justify-content: space-between;
+  gap: 10px 24px;
+  padding-block: 12px;
+  border-bottom: var(--edge);
+}
+
+.page > .masthead { padding-inline: max(var(--gutter), 50% - 528px) }
+.masthead > a { display: flex; align-items: center; gap: 12px; color: var(--primary-text); font-size: 28px; font-weight: 700; text-decoration: none }
+.display-controls { display: flex; gap: 8px }
+.display-controls button { min-height: 52px; padding: 4px 14px; gap: 8px; font-size: 21px }
+
+.sections { display: flex; flex-wrap: wrap; gap: 0.3rem; padding-top: 0.6rem }
+.sections a { padding: 0.3rem 0.7rem; border-radius: var(--radius); color: var(--primary-text); font-weight: 700; text-decoration: underline }
+.sections a[aria-current] { background: var(--foreground); color: var(--background); text-decoration: none }
+
+@media (width < 600px) {
+  h1 { font-size: 1.35rem }
+  h2 { font-size: 1.15rem }
+  .masthead > a { font-size: 24px }
+  .display-controls { width: 100% }
+  .display-controls button { flex: auto; padding-inline: 4px; gap: 4px; font-size: 17px; white-space: nowrap }
+  .sections a { padding-inline: 0.4rem }
+}
+
+@media print {
+  :root:has(.page) { font-size: 14pt }
+  .masthead, .page > footer, button, .button { display: none }
+}
+
+/* Signing in */
+
+.sign-in { border: var(--edge) }
 .signed-out { visibility: hidden }
-.sign-in-again { width: 26rem; border: 0; background: none; box-shadow: none }
+.sign-in-again { border: 0; background: none; box-shadow: none }
 .sign-in-again[open] { display: grid; gap: 1rem }
 .sign-in-again > .row { order: -1 }
 .sign-in-again::backdrop { background: var(--background) }

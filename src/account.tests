@@ -1,4 +1,4 @@
-import test_tabs { BrowserTab, open_tab }
+import test_tabs { BrowserTab, css, open_tab }
 import server/scenarios { Checkpoint, TestClient, anonymous, as_user, becomes_true, last_as_reply }
 import ./main { play }
 import ./sign_ins { invited }
@@ -34,5 +34,20 @@ test "signing in takes the right password, which its owner can change" with scen
     tab.type("New password", "another-password")
     tab.click("Change password")
     expect tab.is_visible("Your password has been changed.")
+  })
+}
+
+test "the text size and colors that are chosen before signing in stay afterward"
+    with scenarios, test_tabs {
+  play(() => {
+    tab = open_tab("/")
+    tab.click("Larger text")
+    tab.click("Larger text")
+    expect tab.is_disabled("Larger text")
+    tab.click("Colors: change to Light on dark")
+    tab.click("Colors: change to Yellow on black")
+    sign_in_by_form(tab, "secretary", "a-password")
+    expect tab.is_visible("Hello, Secretary")
+    expect tab.count(css(".page.size-largest.colors-yellow.dark")) == 1
   })
 }

@@ -1,6 +1,10 @@
 // Scenes run the real main on a simulated network, disk and clock.
 import server/scenarios
 
+// These are for `stet eval`.
+import ./account { signed_in }
+import ./sign_ins { invited }
+
 // Starts the server and runs a scene.
 pub fn play(scene: fn()) {
   settings: [Str] = [

@@ -1,7 +1,9 @@
 // What the screens share.
+import icons { Icon }
 import router
 import widgets/dialog
 import ../../src/account
+import ./display
 import ./sign_in { SignInAgain }
 
 // Goes around every screen, including the sign-in form.
@@ -10,7 +12,18 @@ pub view Layout(children: view()) {
   if Server.session_ended { <SignInAgain/> }
 
   // An invisible screen keeps its typing and its scroll position.
-  <div class="page" class.signed-out={Server.session_ended}>children()</div>
+  <div
+    class="page size-{display.text_size.value.name} colors-{display.colors.value.name}"
+    class.light={display.colors.value is :paper}
+    class.dark={display.colors.value is not :paper}
+    class.signed-out={Server.session_ended}
+  >
+    <header class="masthead">
+      <a href="/"><Icon name={icons.speech}/>"Read Back to Me"</a>
+      <display.DisplayControls/>
+    </header>
+    children()
+  </div>
 
   // The last title wins, and the screen's may be private.
   if Server.session_ended { <title>"Sign in again"</title> }
@@ -29,7 +42,7 @@ pub view Shell(children: view()) in Layout {
   <main class="flow">children()</main>
   <footer class="row">
     <p>"Signed in as " <strong>{@me.name}</strong></p>
-    <a class="button end" href="/account">"Your account"</a>
+    <a class="button" href="/account">"Your account"</a>
     <button on.click={Server.sign_out("/")}>"Sign out"</button>
   </footer>
   <dialog.ConfirmDialog/>

@@ -1,0 +1,42 @@
+// How large the text is, and its colors. The choice stays on the device, so that it's already
+// there on the sign-in form.
+import icons { Icon }
+import json { Json }
+import storage
+
+pub type TextSize = regular | large | larger | largest
+TextSize is Json
+
+pub table Colors | label: Str {
+  paper          | "Dark on light"
+  night          | "Light on dark"
+  yellow         | "Yellow on black"
+}
+
+Colors is Json
+
+pub live text_size = storage.slot("text-size", TextSize.large, area: :device)
+pub live colors = storage.slot("colors", Colors.paper, area: :device)
+
+fn resize(steps: Int) {
+  if TextSize.all.get(Int(@text_size.value) + steps) is some(size) { @text_size.set(size) }
+}
+
+pub view DisplayControls() {
+  live next_colors = Colors.all[(Int(@colors.value) + 1) % Colors.all.size]
+
+  <div class="display-controls" role="group" aria-label="Make this easier to see">
+    <button aria-label="Smaller text" disabled={@text_size.value is :regular} on.click={resize(-1)}>
+      <Icon name={icons.zoom_out}/>
+      "Smaller"
+    </button>
+    <button aria-label="Larger text" disabled={@text_size.value is :largest} on.click={resize(1)}>
+      <Icon name={icons.zoom_in}/>
+      "Larger"
+    </button>
+    <button aria-label="Colors: change to {@next_colors.label}" on.click={@colors.set(@next_colors)}>
+      <Icon name={icons.contrast}/>
+      "Colors"
+    </button>
+  </div>
+}
