@@ -143,6 +143,19 @@ main > header > * { flex: 0 1 auto }
   .masthead, .page > footer, button, .button { display: none }
 }
 
+/* A list of cards, each of which is one large link */
+
+.tiles { display: grid; gap: 0.6rem; padding: 0; list-style: none }
+.tiles > li { position: relative; display: grid; gap: 0.2rem; padding: 0.7rem var(--gutter); border: var(--edge); border-radius: var(--radius); background: var(--card) }
+.tiles > li > a { color: var(--primary-text); font-size: 1.15rem; font-weight: 700; text-decoration: underline }
+.tiles > li > a::after { content: ""; position: absolute; inset: 0 }
+.tiles > li:has(> a:hover) { background: var(--selected) }
+
+/* A question's words */
+
+.background { white-space: pre-line }
+.numbered { padding-inline-start: 1.7rem; font-weight: 700; list-style: decimal }
+
 /* Signing in */
 
 .sign-in { border: var(--edge) }

@@ -1,6 +1,8 @@
+import test_tabs { css, open_blank_tab }
+import time
 import server/scenarios { wait }
 import ../share/roles { Role }
-import ./account { signed_in }
+import ./account { sign_in_by_form, signed_in }
 import ./main { play }
 import ./sign_ins { invited }
 
@@ -83,5 +85,63 @@ test "only the secretary sees drafts, or changes a question" {
     ] {
       expect other.send(call) fails e and e.kind is :forbidden
     }
+  })
+}
+
+// ## Through the page
+
+test "the secretary writes a question, corrects it, and opens it until a time in their own zone"
+    with test_tabs {
+  play(() => {
+    tab = open_blank_tab()
+    tab.set_time_zone("America/Chicago")
+    tab.visit("/questions")
+    sign_in_by_form(tab, "secretary", "a-password")
+    tab.click("Write a question")
+    tab.type("The question", "Tea or cofee?")
+    tab.type("Choice 1", "Tea")
+    tab.type("Choice 2", "Coffee")
+    tab.click("Add a choice")
+    tab.type("Choice 3", "Cocoa")
+    tab.click("Save the draft")
+    expect tab.texts(css("ol li")) == ["Tea", "Coffee", "Cocoa"]
+
+    tab.click("Change the words")
+    tab.type("The question", "Tea or coffee?")
+    tab.click("Remove the last choice")
+    tab.click("Save the draft")
+    expect tab.texts(css("ol li")) == ["Tea", "Coffee"]
+
+    tab.type("Voting closes", "2027-02-05T17:00")
+    tab.click("Open for voting")
+    expect tab.is_visible("That time has already passed.")
+    tab.type("Voting closes", "2027-03-05T17:00")
+    tab.click("Open for voting")
+    tab.click("Questions")
+    expect tab.texts(css(".tiles li > *")) == ["Tea or coffee?", "Closes Friday, Mar 5 at 5:00 PM"]
+    saved = signed_in("secretary").send(Server.questions.list())
+    expect saved[0].closes_at == time.parse("2027-03-05T23:00:00Z")
+  })
+}
+
+test "the secretary moves, closes, withdraws and deletes questions" with test_tabs {
+  play(() => {
+    secretary = signed_in("secretary")
+    tab = secretary.open_tab("/questions/{opened(wording: outing(title: "Moved"))}")
+    tab.type("New closing time", "2027-03-02T12:00")
+    tab.click("Move it")
+    expect tab.is_visible("Closes Tuesday, Mar 2 at 12:00 PM")
+
+    tab.visit("/questions/{opened(wording: outing(title: "Shut"))}")
+    tab.click("Close now")
+    tab.click("Close it")
+    tab.visit("/questions/{opened(wording: outing(title: "Called off"))}")
+    tab.click("Withdraw")
+    tab.click("Withdraw it")
+    tab.visit("/questions/{secretary.send(Server.questions.add(outing()))}")
+    tab.click("Delete the draft")
+    tab.click("Delete it")
+    expect tab.texts(css("h2, .tiles a"))
+      == ["Open for voting", "Moved", "Closed", "Shut", "Withdrawn", "Called off"]
   })
 }

@@ -7,8 +7,11 @@ import ./account_screen
 import ./home_screen
 import ./people_screen
 import ./person_screens
+import ./question_screen
+import ./questions_screen
 import ./reset_screens
 import ./sign_in { SignInForm }
+import ./wording_screens
 
 // The page's settings, which an ordinary app leaves as they are.
 const config = site.Config {}

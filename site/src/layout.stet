@@ -37,7 +37,10 @@ pub view Shell(children: view()) in Layout {
 
   <nav class="sections" aria-label="Sections">
     <SectionLink section="" label="Home"/>
-    if @me.may_organize { <SectionLink section="people" label="People"/> }
+    if @me.may_organize {
+      <SectionLink section="questions" label="Questions"/>
+      <SectionLink section="people" label="People"/>
+    }
   </nav>
   <main class="flow">children()</main>
   <footer class="row">
