@@ -1,5 +1,5 @@
 // Who may see and do what. Queries and mutations get their rows from these functions, and don't
-// test the caller themselves.
+// test the caller themselves. Ballots have a keeper of their own, in ballot_box.stet.
 import calls
 import server/backend { User }
 import ../share/roles { Role }
@@ -40,13 +40,15 @@ table refusal(duty: Duty, role: Role, has_vote: Bool) -> Str? {
 
 pub fn Viewer.may(self, duty: Duty) -> Bool { refusal(duty, @role, @person.has_vote) is none }
 
-// Returns the caller if they may do `duty`. Otherwise the page shows why they may not.
+// The page shows the reason if they may not.
+pub fn Viewer.check_may(self, duty: Duty) {
+  if refusal(duty, @role, @person.has_vote) is some(reason) { fail calls.forbidden(reason) }
+}
+
+// Returns the caller, if they may do `duty`.
 pub fn permit(db: State, user: User, duty: Duty) -> Viewer {
   caller = viewer(db, user)
-  if refusal(duty, caller.role, caller.person.has_vote) is some(reason) {
-    fail calls.forbidden(reason)
-  }
-
+  caller.check_may(duty)
   caller
 }
 
@@ -83,6 +85,12 @@ pub fn all_questions(db: State, user: User) -> List<(Text, Question)> {
 pub fn question_to_manage(db: State, user: User, id: Str) -> Question {
   _ = permit(db, user, :organize)
   db.questions.get(id) else fail no_such_question()
+}
+
+// By id. Those that close soonest come first.
+pub fn open_questions(db: State, _viewer: Viewer, now: Moment) -> List<(Text, Question)> {
+  open = db.questions.all().to_list().filter(((_, question)) => question.phase(now) is :open)
+  open.sorted_by(((_, question)) => question.closes_at() else now)
 }
 
 // Returns a question that's taking answers. Otherwise the page shows why it isn't.

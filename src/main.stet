@@ -10,10 +10,15 @@ import server/compression
 import server/config
 import server/earlier_pages
 import server/http
+import server/private_rows
 import server/saved_state
+import ./ballot_box
 import ./routes
 import ./sign_ins
 import ./state { database }
+
+// Only the ballot box and the rules can look inside a saved ballot.
+claim never uses private_rows.read_as except [ballot_box.unseal, state.State.rules]
 
 fn main() {
   system.private_file_modes()  // so that this machine's other users can't read what it saves

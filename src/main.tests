@@ -2,8 +2,6 @@
 import server/scenarios
 
 // These are for `stet eval`.
-import ./account { signed_in }
-import ./sign_ins { invited }
 
 // Starts the server and runs a scene.
 pub fn play(scene: fn()) {

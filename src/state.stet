@@ -1,9 +1,12 @@
 // What the server saves, and the rules that every change has to follow. Rows are held in memory,
 // and each change is synced to a log on disk before the reply is sent.
 import server/members
+import server/private_rows { Private }
 import server/saved_state
 import server/store
 import ../share/roles { Role }
+import ./ballot { Ballot }
+import ./ballot_rules { Author, Change }
 import ./person { Person, PersonIndexes, SignIn, SignInIndexes }
 import ./question { Question }
 
@@ -14,6 +17,9 @@ pub type State {
   pub sign_ins: store.Table<Text, SignIn, store.InMemory, SignInIndexes> = store.Table(),
 
   pub questions: store.Table<Text, Question> = store.Table(),  // by id
+
+  // By question and person, so each member has room for just one ballot on each question.
+  pub ballots: store.Table<(Text, Text), Private<Ballot>> = store.Table(),
 }
 
 pub State is store.Tables
@@ -37,7 +43,7 @@ pub State is saved_state.Stored {
   // This runs after every change, and nothing is saved if a rule is broken. Each `proved require`
   // has `stet prove` show that no mutation can break that rule. state.tests breaks each on purpose.
   fn rules(before: State, after: State, edit tx: saved_state.Tx) {
-    State { people, sign_ins, questions } = after
+    State { people, sign_ins, questions, ballots } = after
     is_secretary = tx.role >= Role.secretary.rank
 
     list_is_unchanged = people.all_changes(before.people, (_, _, _) => false)
@@ -70,5 +76,33 @@ pub State is saved_state.Stored {
       questions.all_old_rows(before.questions, question => question.phase(tx.now) is :draft | :open)
     kept_ends = tx.keeps_rule("a question that has ended never changes", ends_are_final)
     proved require kept_ends
+
+    is_in_time = ballots.all_changes(before.ballots, (key, _, _) => {
+      before.questions.get(key.0) is some(question) and question.phase(tx.now) is :open
+    })
+
+    kept_time = tx.keeps_rule("a ballot changes only while its question is open", is_in_time)
+    proved require kept_time
+
+    author = Author {
+      account_id: tx.user_id,
+      person_id: before.sign_ins.get(tx.user_id)?.person_id,
+      role: roles.with_rank(tx.role),
+    }
+
+    votes_are_own = ballots.all_changes(before.ballots, (key, earlier, later) => {
+      Change(private_rows.read_as(key.1), earlier, later).respects_own_vote(author)
+    })
+
+    kept_votes = tx.keeps_rule("only a member casts their vote, and it stays", votes_are_own)
+    proved require kept_votes
+
+    entries_are_own = ballots.all_changes(before.ballots, (key, earlier, later) => {
+      Change(private_rows.read_as(key.1), earlier, later).respects_entries(author)
+    })
+
+    kept_entries =
+      tx.keeps_rule("a helper makes only their own entry, and nobody alters it", entries_are_own)
+    proved require kept_entries
   }
 }

@@ -1,6 +1,7 @@
 // These tests break each rule in `State.rules` on purpose. The mutations never do, so nothing else
 // would notice if a rule were weakened or removed.
 
+import ./ballot { Choice, Entry, OwnVote, Pair, Visits }
 import ./question { Stage }
 import ./questions { outing }
 
@@ -70,4 +71,66 @@ test "an opened question's words never change" {
 test "a question that has ended never changes" {
   reopened = question_at(:opened(now + 1h))
   expect not is_allowed("sue", club => club.questions.put(each("closed", "withdrawn"), reopened))
+}
+
+// ## Ballots
+
+// Returns whether this person may turn one of Edith's ballots into another.
+fn may_turn(id: Str, earlier: Ballot, later: Ballot, question_id: Str = "open") -> Bool {
+  var before = sample_club()
+  before.ballots.put((question_id, "edith"), Private("edith", earlier))
+  is_allowed(
+    id,
+    before: before,
+    club => club.ballots.put((question_id, "edith"), Private("edith", later)),
+  )
+}
+
+fn voted(account_id: Str) -> Ballot { Ballot { own: OwnVote { account_id, choice: 1 } } }
+
+fn entry(helper_id: Str, choice: Choice) -> Entry { Entry { helper_id, choice, at: now } }
+
+fn once(helper_id: Str, choice: Choice = 0) -> Ballot {
+  Ballot { visits: :once(entry(helper_id, choice)) }
+}
+
+fn twice(choice: Choice) -> Ballot {
+  Ballot { visits: :twice(Pair { first: entry("hugh", choice), second: entry("ida", choice) }) }
+}
+
+test "a ballot changes only while its question is open" {
+  question_id = each("open", "draft", "closed", "withdrawn", "missing")
+  expect may_turn("edith", Ballot {}, voted("EDITH"), question_id: question_id)
+    == (question_id == "open")
+}
+
+test "only a member casts their vote, and it stays" {
+  expect not may_turn(each("hugh", "sue"), Ballot {}, voted(each("EDITH", "HUGH", "SUE")))
+  expect not may_turn("edith", Ballot {}, voted("SUE"))
+  expect not may_turn(each("edith", "hugh", "sue"), voted("EDITH"), Ballot {})
+}
+
+test "a helper makes only their own entry" {
+  id = each("hugh", "ida", "sue", "edith")
+  expect may_turn(id, Ballot {}, once("hugh")) == (id == "hugh")
+  expect may_turn(id, Ballot {}, once(id)) == (role_of(id) is :helper)
+  expect may_turn(id, once("hugh"), twice(0)) == (id == "ida")
+  expect not may_turn(id, Ballot {}, twice(0))
+}
+
+test "a helper makes no entry for themselves" {
+  expect not is_allowed(
+    "hugh",
+    club => club.ballots.put(("open", "hugh"), Private("hugh", once("hugh"))),
+  )
+}
+
+test "nobody alters an entry, though its helper or the secretary can clear it" {
+  id = each("hugh", "ida", "sue", "edith")
+  expect not may_turn(id, once("hugh"), once("hugh", choice: 1))
+  expect not may_turn(id, once("hugh"), twice(1))
+  expect not may_turn(id, twice(0), twice(1))
+  expect not may_turn(id, twice(0), once("hugh"))
+  expect may_turn(id, once("hugh"), Ballot {}) == (id == "hugh" or id == "sue")
+  expect may_turn(id, twice(0), Ballot {}) == (id == "sue")
 }

@@ -34,7 +34,10 @@ pub view DisplayControls() {
       <Icon name={icons.zoom_in}/>
       "Larger"
     </button>
-    <button aria-label="Colors: change to {@next_colors.label}" on.click={@colors.set(@next_colors)}>
+    <button
+      aria-label="Colors: change to {@next_colors.label}"
+      on.click={@colors.set(@next_colors)}
+    >
       <Icon name={icons.contrast}/>
       "Colors"
     </button>

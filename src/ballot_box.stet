@@ -1,0 +1,63 @@
+// The only way to the saved ballots. Each function tests who is asking, and gives out no more than
+// they may know. None returns a whole ballot.
+import calls
+import server/private_rows { Private }
+import ./access { Viewer }
+import ./ballot { Ballot, Choice, OwnVote, Standing }
+import ./question { Question }
+import ./state { State }
+
+// main.stet claims that no other query or mutation can look inside a ballot.
+fn unseal(db: State, question_id: Str, voter_id: Str) -> Ballot {
+  stored = db.ballots.get((question_id, voter_id)) else return Ballot {}
+  stored.read(private_rows.read_as(voter_id)) else Ballot {}
+}
+
+fn seal(edit db: State, question_id: Str, voter_id: Str, take changed: Ballot) {
+  db.ballots.put((question_id, voter_id), Private(voter_id, changed))
+}
+
+fn choice_on(question: Question, position: Int) -> Choice {
+  claim if succeeds {
+    result == position and position < question.wording.choices.size
+  }
+
+  if not (0 <= position < question.wording.choices.size) {
+    fail calls.invalid("That isn't one of the choices.")
+  }
+
+  position
+}
+
+// ## For a member
+
+// `choice` is only ever one that they made themselves. A helper may be holding their screen.
+pub data OwnBallot { standing: Standing, choice: Choice? }
+
+pub fn own_ballot(db: State, voter: Viewer, question_id: Str) -> OwnBallot {
+  saved = unseal(db, question_id, voter.person_id)
+  is_theirs = saved.own?.account_id == voter.account_id
+  OwnBallot {
+    standing: saved.standing(voter.person_id),
+    choice: if is_theirs { saved.own?.choice } else { none },
+  }
+}
+
+pub fn cast(edit db: State, voter: Viewer, now: Moment, question_id: Str, position: Int) {
+  // A member can always vote on an open question, whatever helpers have entered, and then that's
+  // what counts.
+  claim succeeds
+    == (voter.person.has_vote
+      and (old db).questions.row(question_id) is some(asked)
+      and asked.phase(now) is :open
+      and 0 <= position < asked.wording.choices.size)
+  claim if succeeds {
+    unseal(db, question_id, voter.person_id).counted() == position
+  }
+
+  voter.check_may(:vote)
+  choice = choice_on(access.open_question(db, voter, question_id, now), position)
+  var changed = unseal(db, question_id, voter.person_id)
+  changed.own = OwnVote { account_id: voter.account_id, choice }
+  seal(edit db, question_id, voter.person_id, changed)
+}

@@ -1,0 +1,39 @@
+// How a saved ballot may change, and by whom. `State.rules` holds every mutation to these. They're
+// written apart from the code that changes ballots, so that one slip can't change both.
+import server/private_rows { Private, Reader }
+import ../share/roles { Role }
+import ./ballot { Ballot }
+
+// Who is making a change. `person_id` is none if they aren't on the club's list.
+pub data Author { account_id: Text, person_id: Text?, role: Role }
+
+pub data Change { voter_id: Text, before: Ballot, after: Ballot }
+
+// A ballot that isn't saved is a blank one.
+pub fn Change.new(voter: Reader, before: Private<Ballot>?, after: Private<Ballot>?) -> Change {
+  Change { voter_id: voter.owner, before: contents(before, voter), after: contents(after, voter) }
+}
+
+fn contents(stored: Private<Ballot>?, voter: Reader) -> Ballot {
+  row = stored else return Ballot {}
+  row.read(voter) else Ballot {}
+}
+
+pub fn Change.respects_own_vote(self, author: Author) -> Bool {
+  @after.own == @before.own
+    or (author.person_id == @voter_id and @after.own?.account_id == author.account_id)
+}
+
+pub fn Change.respects_entries(self, author: Author) -> Bool {
+  if @after.visits == @before.visits { return true }
+
+  is_helper = author.role is :helper and author.person_id != @voter_id
+  match (@before.visits, @after.visits) {
+    (:unvisited, :once(entry)) => is_helper and author.person_id == entry.helper_id
+    (:once(first), :twice(pair)) =>
+      is_helper and pair.first == first and author.person_id == pair.second.helper_id
+    (:once(first), :unvisited) => author.person_id == first.helper_id or author.role is :secretary
+    (:twice(_), :unvisited) => author.role is :secretary
+    else => false
+  }
+}

@@ -1,0 +1,32 @@
+// A member's own votes.
+import server/backend { Now, Tx, User }
+import ./access { Viewer }
+import ./ballot_box { OwnBallot }
+import ./question { Question, Wording }
+import ./state { State }
+
+pub data MyQuestion { key id: Text, wording: Wording, closes_at: Moment, ballot: OwnBallot }
+
+fn MyQuestion.new(db: State, voter: Viewer, id: Str, question: Question) -> MyQuestion {
+  MyQuestion {
+    id,
+    wording: question.wording,
+    closes_at: question.closes_at() else panic("an open question has a closing time"),
+    ballot: ballot_box.own_ballot(db, voter, id),
+  }
+}
+
+export query list(user: User, db: State, now: Now) -> List<MyQuestion> {
+  voter = access.permit(db, user, :vote)
+  access.open_questions(db, voter, now).map(((id, question)) => MyQuestion(db, voter, id, question))
+}
+
+export query one(user: User, db: State, now: Now, id: Text) -> MyQuestion {
+  voter = access.permit(db, user, :vote)
+  MyQuestion(db, voter, id, access.open_question(db, voter, id, now))
+}
+
+// An open question's words never change, so a position means the same on an old screen.
+export mutation cast(user: User, edit db: State, edit tx: Tx, question_id: Text, choice: Int) {
+  ballot_box.cast(edit db, access.viewer(db, user), tx.now, question_id, choice)
+}
