@@ -156,6 +156,26 @@ main > header > * { flex: 0 1 auto }
 .background { white-space: pre-line }
 .numbered { padding-inline-start: 1.7rem; font-weight: 700; list-style: decimal }
 
+/* Asking a question, and reading the answer back */
+
+.ask { display: grid; gap: 0.7rem }
+.lead { font-size: 1.25rem }
+.note { padding: 0.5rem var(--gutter); border-inline-start: 10px solid var(--primary); background: var(--selected) }
+.marked { display: flex; gap: 0.4rem }
+.marked > svg { flex: none; width: 1.2rem; height: 1.4rem }
+.chosen { display: block; margin-top: 0.3rem; padding: 0.5rem var(--gutter); border-inline-start: 10px solid var(--primary); background: var(--selected); font-size: 1.25em }
+.saved-mark { width: 3.2rem; height: 3.2rem; color: var(--primary-text) }
+
+.choices { display: grid; gap: 0.55rem }
+.choices > :is(button, .button) { justify-content: start; gap: min(0.8rem, 3vw); min-height: 3.3rem; padding: 0.4rem var(--gutter); border-width: 4px; font-size: 1.4rem; line-height: 1.2; text-align: start }
+.choices svg { flex: none; width: 1.2em; height: 1.2em; stroke-width: 3 }
+.choice-number { display: grid; flex: none; place-items: center; width: 1.5em; height: 1.5em; border-radius: 50%; background: var(--primary); color: var(--primary-foreground) }
+
+@media (width < 600px) {
+  .lead, .choices > :is(button, .button) { font-size: 1.1rem }
+  .chosen { font-size: 1em }
+}
+
 /* Signing in */
 
 .sign-in { border: var(--edge) }

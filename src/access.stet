@@ -99,8 +99,8 @@ pub fn open_question(db: State, _viewer: Viewer, id: Str, now: Moment) -> Questi
   match question.phase(now) {
     :open => question
     :draft => fail no_such_question()
-    :closed => fail calls.invalid("Voting on this question has closed.")
-    :withdrawn => fail calls.invalid("The secretary has withdrawn this question.")
+    :closed => fail calls.forbidden("Voting on this question has closed.")
+    :withdrawn => fail calls.forbidden("The secretary has withdrawn this question.")
   }
 }
 

@@ -1,5 +1,6 @@
 import calls { Edit, Seen }
-import server/scenarios { TestClient, anonymous, wait }
+import test_tabs { BrowserTab, css }
+import server/scenarios { TestClient, anonymous, becomes_true, wait }
 import ./account { signed_in }
 import ./main { play }
 import ./people { Details, voter }
@@ -70,5 +71,85 @@ test "a new sign-in has the same ballot, and isn't shown its choice" {
     signed_in("secretary").send(Server.sign_ins.remove(account_id_of(edith.id)))
     renewed = give_sign_in(edith.id, "edie")
     expect ballot_of(renewed, id) == OwnBallot { standing: :voted_themselves, choice: none }
+  })
+}
+
+// ## Through the page
+
+pub fn lunch() -> Wording {
+  Wording { title: "Shall we have lunch?", background: "It costs $12.", choices: ["Yes", "No"] }
+}
+
+// Picks a choice, and agrees when it's read back.
+pub fn answer(tab: BrowserTab, label: Str) {
+  tab.click(label)
+  expect tab.texts(css(".chosen")) == [label]
+  tab.click("Yes, that's right")
+}
+
+test "a member is taken through the questions one at a time, soonest first" with test_tabs {
+  play(() => {
+    tab = invited("Edith").client.open_tab("/")
+    expect tab.is_visible("There's nothing to vote on just now.")
+    (_, lunch_id) = (opened(), opened(wording: lunch()))
+    signed_in("secretary").send(Server.questions.reschedule(lunch_id, Clock.now() + 3h))
+    tab.reload()
+    expect tab.is_visible("2 questions are waiting for your vote.")
+
+    tab.click("Start voting")
+    expect tab.texts(css("h1, .background")) == ["Shall we have lunch?", "It costs $12."]
+    answer(tab, "No")
+    expect tab.is_visible("You voted for “No”.")
+    tab.click("Next question")
+    answer(tab, "The gardens")
+    tab.click("Finish")
+    expect tab.is_visible("You've answered every question. Thank you.")
+    expect tab.texts(css(".tiles li > *")) == [
+      "Shall we have lunch?",
+      "You voted for “No”.",
+      "Closes Monday, Mar 1 at 12:00 PM",
+      "Where shall we go?",
+      "You voted for “The gardens”.",
+      "Closes Monday, Mar 8 at 9:00 AM",
+    ]
+  })
+}
+
+test "nothing is saved until the member agrees with what's read back" with test_tabs {
+  play(() => {
+    (edith, id) = (invited("Edith").client, opened())
+    tab = edith.open_tab("/vote/{id}")
+    tab.click("A concert")
+    expect tab.is_focused(css("h1"))
+    tab.click("No, go back")
+    expect ballot_of(edith, id).standing is :no_answer
+    answer(tab, "The seaside")
+    expect ballot_of(edith, id).choice == 0
+  })
+}
+
+test "a member whose vote arrives after the close is told so, and isn't thanked" with test_tabs {
+  play(() => {
+    (edith, id) = (invited("Edith").client, opened())
+    tab = edith.open_tab("/vote/{id}")
+    tab.click("A concert")
+    tab.set_network(:late_request(2s))
+    tab.click("Yes, that's right")
+    signed_in("secretary").send(Server.questions.close_now(id))
+    wait(10s)
+    expect tab.texts(css("h1")) == ["Voting on this question has closed."]
+  })
+}
+
+test "a member who is offline is told, and can try again" with test_tabs {
+  play(() => {
+    tab = invited("Edith").client.open_tab("/vote/{opened()}")
+    tab.set_network(:offline)
+    answer(tab, "A concert")
+    wait(1m)
+    expect tab.has_text(css("body"), "The server can't be reached")
+    tab.set_network(:ok)
+    tab.click("Yes, that's right")
+    expect becomes_true(10s, () => tab.is_visible("You voted for “A concert”."))
   })
 }

@@ -11,6 +11,7 @@ import ./question_screen
 import ./questions_screen
 import ./reset_screens
 import ./sign_in { SignInForm }
+import ./vote_screen
 import ./wording_screens
 
 // The page's settings, which an ordinary app leaves as they are.
@@ -24,6 +25,6 @@ view ErrorPage(error: CallError) at else in Lobby {
     <SignInForm/>
   } else {
     <h1>{error.message}</h1>
-    <a href="/">"Go to the first page"</a>
+    <div class="choices"><a class="button primary" href="/">"Back to the start"</a></div>
   }
 }

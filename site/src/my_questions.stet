@@ -1,0 +1,46 @@
+// The part of the first screen that's for someone who has a vote.
+import icons { Icon }
+import ../../src/voting { MyQuestion }
+import ./vote_screen { describe_ballot, is_waiting }
+import ./words
+
+pub view MyQuestions() {
+  live loaded = Server.voting.list()
+
+  questions = @loaded else return
+  waiting = questions.filter(is_waiting)
+  <p class="lead">{summary(questions.size, waiting.size)}</p>
+  if waiting.first() is some(first) {
+    <div class="choices">
+      <a class="button primary" href="/vote/{first.id}">
+        "Start voting"
+        <Icon name={icons.arrow_right}/>
+      </a>
+    </div>
+  }
+  if not questions.is_empty() {
+    <section>
+      <h2>"Your questions"</h2>
+      <ul class="tiles">
+        for question in questions { <QuestionTile question={question}/> }
+      </ul>
+    </section>
+  }
+}
+
+fn summary(open: Int, waiting: Int) -> Text {
+  if open == 0 { return "There's nothing to vote on just now." }
+  if waiting == 0 { return "You've answered every question. Thank you." }
+  "{waiting.with_noun("question is", "questions are")} waiting for your vote."
+}
+
+view QuestionTile(question: MyQuestion) {
+  <li>
+    <a href="/vote/{question.id}">{question.wording.title}</a>
+    <p class="marked">
+      <Icon name={if is_waiting(question) { icons.circle_dashed } else { icons.circle_check_big }}/>
+      <strong>{describe_ballot(question)}</strong>
+    </p>
+    <p>"Closes {words.day_and_time(question.closes_at)}"</p>
+  </li>
+}
