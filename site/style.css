@@ -159,6 +159,7 @@ main > header > * { flex: 0 1 auto }
 /* Asking a question, and reading the answer back */
 
 .ask { display: grid; gap: 0.7rem }
+.ask > *, .tiles > li > * { margin: 0 }
 .lead { font-size: 1.25rem }
 .note { padding: 0.5rem var(--gutter); border-inline-start: 10px solid var(--primary); background: var(--selected) }
 .marked { display: flex; gap: 0.4rem }

@@ -65,6 +65,19 @@ pub fn person_to_manage(db: State, user: User, id: Str) -> Person {
   db.people.get(id) else fail calls.not_found("That person isn't on the club's list.")
 }
 
+// Everyone whom this helper could be asked to visit, by id.
+pub fn members_to_help(db: State, helper: Viewer) -> List<(Text, Person)> {
+  helper.check_may(:visit)
+  db.people.all().to_list().filter(((id, member)) => member.has_vote and id != helper.person_id)
+}
+
+pub fn member_to_help(db: State, helper: Viewer, id: Str) -> Person {
+  helper.check_may(:visit)
+  if id == helper.person_id { fail calls.forbidden("You can't be your own helper.") }
+  if db.people.get(id) is some(member) and member.has_vote { return member }
+  fail calls.not_found("They aren't on the list of voters.")
+}
+
 // Secretaries can change each other's accounts but not their own, so one of them is always left.
 pub fn check_may_change_account(db: State, user: User, account_id: Str) {
   if permit(db, user, :organize).account_id == account_id {

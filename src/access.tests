@@ -1,36 +1,58 @@
+import calls { Edit, Seen }
 import server/access_test { Customer }
 import server/scenarios { anonymous }
 import server/two_worlds
 import ./account { signed_in }
 import ./main { play }
 import ./people { added }
-import ./questions { opened }
-import ./sign_ins { account_id_of, invited }
-import ./voting
+import ./questions { opened, outing }
+import ./sign_ins { account_id_of, give_sign_in, invited }
+import ./visits { small_club }
+import ./voting { lunch }
 
 // This fails if a member can see or change what's another's, or use what's only for the secretary.
 // It finds each export by itself.
 test "each route keeps members apart" with scenarios {
   set_time_limit(5m)
-  access_test.run(play, set_up_member, [:shared("/_calls/reset/*"), :shared("/_calls/voting/*")])
+  access_test.run(play, set_up_member, [
+    :shared("/_calls/reset/*"),
+
+    // The whole club votes on the same questions.
+    :shared_input("/_calls/voting/cast", "question_id"),
+    :shared_input("/_calls/voting/one", "id"),
+    :shared_reply("/_calls/voting/list"),
+  ])
 }
 
-// This is called for each of two members, on one server.
+// This is called for each of two members, on one server. It sends the requests that the test
+// couldn't make up by itself.
 fn set_up_member(name: Str) -> Customer {
   (member, signed_out) = (invited(name).client, invited("old-{name}").client)
-  secretary = signed_in("secretary")
+  (secretary, helper) = (signed_in("secretary"), invited("helper-{name}", :helper).client)
   expect signed_out.post("/_calls/sign_out", "").status() == 204
-  secretary.send(Server.sign_ins.invite(added("new-{name}"), "new-{name}@example.com", :member))
-  member.send(Server.voting.cast(opened(), 1))
+
+  (question_id, housebound) = (opened(), added("new-{name}"))
+  member.send(Server.voting.cast(question_id, 1))
+  helper.send(Server.visits.enter(question_id, housebound, 0))
+  secretary.send(Server.sign_ins.invite(housebound, "new-{name}@example.com", :member))
+  draft_id = secretary.send(Server.questions.add(outing()))
+  _ = secretary.send(Server.questions.reword(draft_id, Edit.of(outing(), lunch())))
+  secretary.send(Server.questions.delete(draft_id, Seen.of(lunch())))
+
   leaver = invited("left-{name}")
+  removal = secretary.new_call(Server.sign_ins.remove(account_id_of(leaver.id)))
   Customer {
     people: [member],
-    staff: [copy secretary],
-    staff_only: ["/_calls/people/*", "/_calls/questions/*", "/_calls/sign_ins/*"],
-    refused: [(signed_out, "/_calls/account/me")],
-    leavers: [
-      (copy leaver.client, secretary.new_call(Server.sign_ins.remove(account_id_of(leaver.id)))),
+    staff: [copy secretary, copy helper],
+    staff_only: [
+      "/_calls/people/*", "/_calls/questions/*", "/_calls/sign_ins/*", "/_calls/visits/*",
     ],
+    refused: [
+      (signed_out, "/_calls/account/me"),
+      (helper, "/_calls/people/* /_calls/questions/* /_calls/sign_ins/*"),
+      (secretary, "/_calls/visits/*"),
+    ],
+    leavers: [(copy leaver.client, removal)],
   }
 }
 
@@ -59,5 +81,28 @@ test "nobody else can tell how a member voted" with scenarios {
       () => edith.post_call(Server.voting.cast(id, 0)),
       () => edith.post_call(Server.voting.cast(id, 1)),
     )
+  })
+}
+
+// Only Ida's entry differs, so Edith is told that they agreed in just one of the worlds.
+test "a helper can't tell what the other entered, before their own visit or after it"
+    with scenarios {
+  set_time_limit(5m)
+  is_hugh_first = each(true, false)
+  two_worlds.run(play, worlds => {
+    club = small_club()
+    edith = give_sign_in(club.edith_id, "Edith")
+    if is_hugh_first { club.hugh.send(club.entering(0)) }
+    _ = worlds.secretly_either(
+      owner: edith,
+      outsiders: [copy club.hugh],
+      () => club.ida.post_call(club.entering(0)),
+      () => club.ida.post_call(club.entering(1)),
+    )
+
+    _ = club.hugh.send(Server.visits.list())
+    _ = club.hugh.send(Server.visits.one(club.edith_id))
+    _ = club.hugh.post_call(club.entering(0))
+    _ = club.hugh.post_call(Server.visits.take_back(club.question_id, club.edith_id))
   })
 }

@@ -3,7 +3,8 @@
 import calls
 import server/private_rows { Private }
 import ./access { Viewer }
-import ./ballot { Ballot, Choice, OwnVote, Standing }
+import ./ballot { Ballot, Choice, Entry, Need, OwnVote, Standing }
+import ./person { Person }
 import ./question { Question }
 import ./state { State }
 
@@ -60,4 +61,49 @@ pub fn cast(edit db: State, voter: Viewer, now: Moment, question_id: Str, positi
   var changed = unseal(db, question_id, voter.person_id)
   changed.own = OwnVote { account_id: voter.account_id, choice }
   seal(edit db, question_id, voter.person_id, changed)
+}
+
+// ## For a helper
+
+// Helpers only start on a member who wants them to, but they finish what's been started.
+fn is_for_helpers(member: Person, saved: Ballot) -> Bool {
+  member.wants_help or saved.visits is not :unvisited
+}
+
+// Returns none if this ballot is no business of a helper's.
+pub fn need(db: State, helper: Viewer, question_id: Str, member_id: Str) -> Need? {
+  member = access.member_to_help(db, helper, member_id)
+  saved = unseal(db, question_id, member_id)
+  if is_for_helpers(member, saved) { saved.need(helper.person_id) } else { none }
+}
+
+pub fn enter(
+  edit db: State,
+  helper: Viewer,
+  now: Moment,
+  question_id: Str,
+  member_id: Str,
+  position: Int,
+) {
+  // What's saved is what this helper said that they heard.
+  claim if succeeds {
+    unseal(db, question_id, member_id).entries().last() is some(saved)
+      and saved.helper_id == helper.person_id
+      and saved.choice == position
+  }
+
+  member = access.member_to_help(db, helper, member_id)
+  choice = choice_on(access.open_question(db, helper, question_id, now), position)
+  var changed = unseal(db, question_id, member_id)
+  if not is_for_helpers(member, changed) { fail calls.invalid("They haven't asked for a helper.") }
+  changed.enter(Entry { helper_id: helper.person_id, choice, at: now })
+  seal(edit db, question_id, member_id, changed)
+}
+
+pub fn take_back(edit db: State, helper: Viewer, now: Moment, question_id: Str, member_id: Str) {
+  helper.check_may(:visit)
+  _ = access.open_question(db, helper, question_id, now)
+  var changed = unseal(db, question_id, member_id)
+  changed.take_back(helper.person_id)
+  seal(edit db, question_id, member_id, changed)
 }

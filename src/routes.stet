@@ -8,6 +8,7 @@ import ./questions
 import ./reset
 import ./sign_ins
 import ./state { database }
+import ./visits
 import ./voting
 
 // To keep one user from filling the server, add `calls_per_tenant` (`stet doc OVERLOAD`).
@@ -24,6 +25,7 @@ pub fn add(edit router: backend.Router) {
   questions.add_routes(edit router)
   reset.add_routes(edit router)
   sign_ins.add_routes(edit router)
+  visits.add_routes(edit router)
   voting.add_routes(edit router)
   backend.add_sign_out(edit router, database)
   router.background(() => account_mail.send_links(database))

@@ -34,7 +34,7 @@ pub view Ask(wording: Wording, on.answer: Int) {
 }
 
 // Takes the focus as it appears, so that a screen reader or a magnifier starts each step here.
-pub view Headline(children: view()) {<h1 tabindex="-1" autofocus>children()</h1>}
+pub view Headline(children: view()) { <h1 tabindex="-1" autofocus>children()</h1> }
 
 // Shown in the question's place once an answer has been saved.
 pub view Saved(headline: Str, children: view()) {

@@ -9,6 +9,7 @@ pub view MyQuestions() {
 
   questions = @loaded else return
   waiting = questions.filter(is_waiting)
+
   <p class="lead">{summary(questions.size, waiting.size)}</p>
   if waiting.first() is some(first) {
     <div class="choices">

@@ -1,0 +1,143 @@
+import calls { ExportCall }
+import tasks
+import server/scenarios { TestClient, kill, start, wait }
+import ./account { signed_in }
+import ./main { play }
+import ./people { added }
+import ./questions { opened }
+import ./sign_ins { account_id_of, give_sign_in, invited }
+import ./voting { ballot_of, take_away_vote }
+
+with scenarios
+
+// An open question, two helpers, and a member who wants their help.
+pub data Club { question_id: Text, hugh: TestClient, ida: TestClient, edith_id: Text }
+
+pub fn small_club() -> Club {
+  Club {
+    question_id: opened(),
+    hugh: invited("Hugh", :helper).client,
+    ida: invited("Ida", :helper).client,
+    edith_id: added("Edith"),
+  }
+}
+
+// The call that enters an answer for Edith.
+pub fn Club.entering(self, choice: Int) -> ExportCall<()> {
+  Server.visits.enter(@question_id, @edith_id, choice)
+}
+
+fn Club.need_from(self, helper: TestClient) -> Need {
+  helper.send(Server.visits.one(@edith_id)).questions[0].need
+}
+
+test "an answer is confirmed only by a different helper who hears the same" {
+  play(() => {
+    (club, heard) = (small_club(), each(0, 1))
+    edith = give_sign_in(club.edith_id, "Edith")
+    club.hugh.send(club.entering(1))
+    expect club.hugh.send(club.entering(1)) fails e and e.message.contains("A different helper")
+    expect ballot_of(edith, club.question_id).standing is :needs_second_visit
+
+    club.ida.send(club.entering(heard))
+    ballot = ballot_of(edith, club.question_id)
+    expect ballot.standing == if heard == 1 { :confirmed } else { :disagreed }
+    expect ballot.choice is none
+  })
+}
+
+test "a helper with a new sign-in is still the same helper" {
+  play(() => {
+    club = small_club()
+    hugh_id = club.hugh.send(Server.account.me()).id
+    club.hugh.send(club.entering(1))
+    signed_in("secretary").send(Server.sign_ins.remove(account_id_of(hugh_id)))
+    expect give_sign_in(hugh_id, "hughie", :helper).send(club.entering(1)) fails e
+      and e.message.contains("A different helper")
+  })
+}
+
+test "a first entry can be taken back by its helper, until the second visit" {
+  play(() => {
+    club = small_club()
+    taking_back = Server.visits.take_back(club.question_id, club.edith_id)
+    club.hugh.send(club.entering(1))
+    expect club.ida.send(taking_back) fails e and e.message.contains("can't be taken back")
+    club.hugh.send(taking_back)
+    expect club.need_from(club.ida) is :first_visit
+
+    club.hugh.send(club.entering(2))
+    club.ida.send(club.entering(0))
+    expect club.hugh.send(taking_back) fails e and e.message.contains("can't be taken back")
+    expect club.ida.send(taking_back) fails e and e.message.contains("can't be taken back")
+  })
+}
+
+test "a helper can't enter an answer for themselves, or for a member who hasn't asked or has left" {
+  play(() => {
+    (club, frank) = (small_club(), added("Frank", wants_help: false))
+    own_id = club.hugh.send(Server.account.me()).id
+    take_away_vote(club.edith_id)
+    for (id, reason) in [
+      (own_id, "You can't be your own helper."),
+      (copy frank, "They haven't asked for a helper."),
+      (copy club.edith_id, "They aren't on the list of voters."),
+    ] {
+      expect club.hugh.send(Server.visits.enter(club.question_id, id, 0)) fails e
+        and e.message == reason
+    }
+
+    expect club.hugh.send(Server.visits.list()).is_empty()
+    expect club.hugh.send(Server.visits.one(frank)) fails e and e.kind is :not_found
+  })
+}
+
+test "neither a member nor the secretary can act as a helper" {
+  play(() => {
+    club = small_club()
+    for other in [invited("Frank").client, signed_in("secretary")] {
+      expect other.send(club.entering(0)) fails e and e.message == "Only a helper can do that."
+      expect other.send(Server.visits.list()) fails e and e.kind is :forbidden
+      expect other.send(Server.visits.one(club.edith_id)) fails e and e.kind is :forbidden
+    }
+  })
+}
+
+test "an entry is refused if it isn't a choice, if the member has voted, or after the close" {
+  play(() => {
+    club = small_club()
+    expect club.hugh.send(club.entering(3)) fails e and e.message.contains("isn't one of the")
+    club.hugh.send(club.entering(0))
+    give_sign_in(club.edith_id, "Edith").send(Server.voting.cast(club.question_id, 1))
+    expect club.ida.send(club.entering(0)) fails e and e.message.contains("voted for themselves")
+    wait(168h)
+    for call in [club.entering(0), Server.visits.take_back(club.question_id, club.edith_id)] {
+      expect club.hugh.send(call) fails e and e.message == "Voting on this question has closed."
+    }
+  })
+}
+
+test "of three helpers who each send an entry twice at once, two different ones are taken" {
+  play(() => {
+    club = small_club()
+    helpers = [copy club.hugh, copy club.ida, invited("Jo", :helper).client]
+    simulate(only: [], () => {
+      is_taken = tasks.map_index(6, i => helpers[i % 3].post_call(club.entering(1)).status() == 200)
+      expect is_taken.count(it => it) == 2
+      expect not [0, 1, 2].any(i => is_taken[i] and is_taken[i + 3])
+    })
+  })
+}
+
+test "an entry is saved once, and kept, even if the server crashes or its disk fails" {
+  play(() => {
+    club = small_club()
+    same_call = club.hugh.with_header("idempotency-key", "first-visit")
+    _ = simulate(() => same_call.post_call(club.entering(1)))
+    same_call.send(club.entering(1))
+    kill()
+    start([])
+    expect club.need_from(club.hugh) is :another_helper
+    expect club.need_from(club.ida) is :second_visit
+  })
+}
