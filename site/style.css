@@ -151,6 +151,14 @@ main > header > * { flex: 0 1 auto }
 .tiles > li > a::after { content: ""; position: absolute; inset: 0 }
 .tiles > li:has(> a:hover) { background: var(--selected) }
 
+/* A list whose rows have their own buttons */
+
+.rows { padding: 0; list-style: none }
+.rows > li { display: flex; flex-wrap: wrap; align-items: center; gap: 0.4rem 1rem; padding-block: 0.55rem; border-bottom: 2px solid var(--border); break-inside: avoid }
+.rows > li:last-child { border: 0 }
+.rows > li > div { flex: 1 1 16rem }
+.rows p { margin: 0 }
+
 /* A question's words */
 
 .background { white-space: pre-line }

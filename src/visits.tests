@@ -1,12 +1,13 @@
 import calls { ExportCall }
 import tasks
-import server/scenarios { TestClient, kill, start, wait }
+import test_tabs { css }
+import server/scenarios { TestClient, becomes_true, kill, start, wait }
 import ./account { signed_in }
 import ./main { play }
 import ./people { added }
 import ./questions { opened }
 import ./sign_ins { account_id_of, give_sign_in, invited }
-import ./voting { ballot_of, take_away_vote }
+import ./voting { answer, ballot_of, lunch, take_away_vote }
 
 with scenarios
 
@@ -138,6 +139,89 @@ test "an entry is saved once, and kept, even if the server crashes or its disk f
     kill()
     start([])
     expect club.need_from(club.hugh) is :another_helper
+    expect club.need_from(club.ida) is :second_visit
+  })
+}
+
+// ## Through the page
+
+test "a helper's list has second visits, then first ones, then their own entries" with test_tabs {
+  play(() => {
+    (club, lunch_id) = (small_club(), opened(wording: lunch()))
+    (walter, alma, _) = (added("Walter"), added("Alma"), added("Frank", wants_help: false))
+    club.ida.send(Server.visits.enter(club.question_id, walter, 0))
+    club.hugh.send(Server.visits.enter(lunch_id, alma, 0))
+
+    tab = club.hugh.open_tab("/")
+    expect tab.is_visible("3 members are waiting for a visit from you.")
+    tab.click("See who to visit")
+    expect tab.texts(css("h2, .tiles li > *, .rows div > *")) == [
+      "Need a second visit (1)",
+      "Walter",
+      "2 questions, by Monday, Mar 8 at 9:00 AM",
+      "Need a first visit (2)",
+      "Alma",
+      "1 question, by Monday, Mar 8 at 9:00 AM",
+      "Edith",
+      "2 questions, by Monday, Mar 8 at 9:00 AM",
+      "Waiting for another helper",
+      "Alma",
+      "Shall we have lunch?",
+    ]
+
+    tab.type("Find a member", "al")
+    tab.click("Take back your entry for Alma: Shall we have lunch?")
+    expect tab.texts(css(".tiles a")) == ["Walter", "Alma"]
+    expect tab.count(css(".rows li")) == 0
+  })
+}
+
+test "two helpers take a member through every question" with test_tabs {
+  play(() => {
+    (club, _) = (small_club(), opened(wording: lunch()))
+    for (helper, visit, reply) in [
+      (copy club.hugh, "First", "Yes"),
+      (copy club.ida, "Second", "No"),
+    ] {
+      tab = helper.open_tab("/visits")
+      tab.click("Edith")
+      expect tab.is_visible("{visit} visit to Edith.")
+      answer(tab, "The gardens")
+      expect tab.is_visible("Edith's answer is saved.")
+      tab.click("Next question for Edith")
+      answer(tab, reply)
+      tab.click("Finish this visit")
+      expect tab.is_visible("Nobody is waiting for a visit from you. Thank you.")
+    }
+
+    edith = give_sign_in(club.edith_id, "Edith").open_tab("/")
+    expect edith.is_visible("1 question is waiting for your vote.")
+    expect edith.texts(css(".marked")) == [
+      "Two helpers confirmed your answer, so it counts.",
+      "Two helpers heard different answers, so neither counts.",
+    ]
+  })
+}
+
+test "a helper is stopped if the member votes for themselves meanwhile" with test_tabs {
+  play(() => {
+    club = small_club()
+    edith = give_sign_in(club.edith_id, "Edith")
+    tab = club.hugh.open_tab("/visits/{club.edith_id}/{club.question_id}")
+    tab.click("A concert")
+    edith.send(Server.voting.cast(club.question_id, 0))
+    expect becomes_true(5s, () => tab.is_visible("Edith has voted on this without a helper."))
+  })
+}
+
+test "a helper's entry is saved once, whatever the network does" with test_tabs {
+  play(() => {
+    club = small_club()
+    tab = club.hugh.open_tab("/visits/{club.edith_id}/{club.question_id}")
+    tab.set_network(each(:lost_request(1), :lost_reply(1), :repeat(5s)))
+    answer(tab, "A concert")
+    wait(45s)
+    expect tab.texts(css("h1")) == ["Edith's answer is saved."]
     expect club.need_from(club.ida) is :second_visit
   })
 }

@@ -11,6 +11,8 @@ import ./question_screen
 import ./questions_screen
 import ./reset_screens
 import ./sign_in { SignInForm }
+import ./visit_screen
+import ./visits_screen
 import ./vote_screen
 import ./wording_screens
 

@@ -2,10 +2,12 @@
 import ../../src/account
 import ./layout { Shell }
 import ./my_questions { MyQuestions }
+import ./visits_screen { VisitsSummary }
 
 view Home() at "/" in Shell {
   live me = await Server.account.me()
 
   <h1>"Hello, {@me.name}"</h1>
+  if @me.may_visit { <VisitsSummary/> }
   if @me.may_vote { <MyQuestions/> }
 }

@@ -37,6 +37,7 @@ pub view Shell(children: view()) in Layout {
 
   <nav class="sections" aria-label="Sections">
     <SectionLink section="" label="Home"/>
+    if @me.may_visit { <SectionLink section="visits" label="Visits"/> }
     if @me.may_organize {
       <SectionLink section="questions" label="Questions"/>
       <SectionLink section="people" label="People"/>

@@ -1,0 +1,58 @@
+// Where a helper asks a member one question, and enters what they say.
+import ../../src/visits { ToAsk, Visit }
+import ./ask { Ask, Headline, Saved }
+import ./layout { Shell }
+import ./visits_screen { still_to_ask }
+
+view VisitScreen(member_id: Text, question_id: Text) at "/visits/{member_id}/{question_id}" in Shell {
+  live visit = await Server.visits.one(member_id)
+  live question = @visit.questions.first_where(it => it.id == question_id)
+  var is_saved = false
+
+  <title>"Visiting {@visit.name}"</title>
+  if @is_saved {
+    <Saved headline="{@visit.name}'s answer is saved.">
+      <p>"It counts when two helpers have entered the same choice, so please keep it to yourself."</p>
+      <Onward visit={@visit}/>
+    </Saved>
+  } else if @question is some(asked) and asked.need is :first_visit | :second_visit {
+    <p class="note">
+      <strong>
+        if asked.need is :first_visit { "First visit" } else { "Second visit" }
+        " to {@visit.name}."
+      </strong>
+      " Read out the question and every choice. Then read their answer back to them."
+    </p>
+    <Ask
+      wording={asked.wording}
+      on.answer={
+        await Server.visits.enter(question_id, member_id, value)
+        @is_saved = true
+      }
+    />
+  } else {
+    <Headline>{why_not(@visit.name, @question)}</Headline>
+    <Onward visit={@visit}/>
+  }
+}
+
+fn why_not(name: Str, question: ToAsk?) -> Text {
+  match question?.need {
+    some(:another_helper) => "You've asked {name} this. A different helper asks next."
+    some(:had_both_visits) => "{name} has had both visits for this question."
+    some(:voted_themselves) => "{name} has voted on this without a helper."
+    else => "This question is no longer waiting for {name}."
+  }
+}
+
+view Onward(visit: Visit) {
+  <div class="choices">
+    if still_to_ask(visit).first() is some(next) {
+      <a class="button primary" href="/visits/{visit.member_id}/{next.id}">
+        "Next question for {visit.name}"
+      </a>
+    } else {
+      <a class="button primary" href="/visits">"Finish this visit"</a>
+    }
+  </div>
+}
