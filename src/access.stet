@@ -55,8 +55,8 @@ pub fn permit(db: State, user: User, duty: Duty) -> Viewer {
 // ## People
 
 // The whole list, by id.
-pub fn everyone(db: State, user: User) -> List<(Text, Person)> {
-  _ = permit(db, user, :organize)
+pub fn everyone(db: State, secretary: Viewer) -> List<(Text, Person)> {
+  secretary.check_may(:organize)
   db.people.all().to_list()
 }
 

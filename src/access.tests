@@ -9,6 +9,7 @@ import ./questions { opened, outing }
 import ./sign_ins { account_id_of, give_sign_in, invited }
 import ./visits { small_club }
 import ./voting { lunch }
+import ./follow_up
 
 // This fails if a member can see or change what's another's, or use what's only for the secretary.
 // It finds each export by itself.
@@ -45,11 +46,12 @@ fn set_up_member(name: Str) -> Customer {
     people: [member],
     staff: [copy secretary, copy helper],
     staff_only: [
-      "/_calls/people/*", "/_calls/questions/*", "/_calls/sign_ins/*", "/_calls/visits/*",
+      "/_calls/follow_up/*", "/_calls/people/*", "/_calls/questions/*", "/_calls/sign_ins/*",
+      "/_calls/visits/*",
     ],
     refused: [
       (signed_out, "/_calls/account/me"),
-      (helper, "/_calls/people/* /_calls/questions/* /_calls/sign_ins/*"),
+      (helper, "/_calls/follow_up/* /_calls/people/* /_calls/questions/* /_calls/sign_ins/*"),
       (secretary, "/_calls/visits/*"),
     ],
     leavers: [(copy leaver.client, removal)],
@@ -104,5 +106,23 @@ test "a helper can't tell what the other entered, before their own visit or afte
     _ = club.hugh.send(Server.visits.one(club.edith_id))
     _ = club.hugh.post_call(club.entering(0))
     _ = club.hugh.post_call(Server.visits.take_back(club.question_id, club.edith_id))
+  })
+}
+
+test "a helper who becomes secretary still can't tell what the other entered" with scenarios {
+  set_time_limit(5m)
+  two_worlds.run(play, worlds => {
+    (secretary, club) = (signed_in("secretary"), small_club())
+    club.hugh.send(club.entering(0))
+    _ = worlds.secretly_either(
+      owner: secretary,
+      outsiders: [copy club.hugh],
+      () => club.ida.post_call(club.entering(0)),
+      () => club.ida.post_call(club.entering(1)),
+    )
+
+    account_id = account_id_of(club.hugh.send(Server.account.me()).id)
+    secretary.send(Server.sign_ins.set_role(account_id, :secretary))
+    _ = club.hugh.send(Server.follow_up.open_questions())
   })
 }

@@ -116,6 +116,15 @@ pub fn Ballot.take_back(edit self, helper_id: Str) {
   @visits = :unvisited
 }
 
+pub fn Ballot.start_again(edit self) {
+  if @own is not none {
+    fail calls.invalid("They've voted for themselves, so they need no visits.")
+  }
+
+  if @visits is :unvisited { fail calls.invalid("They've had no visits yet.") }
+  @visits = :unvisited
+}
+
 // In the order that they were made.
 pub fn Ballot.entries(self) -> List<Entry> {
   match @visits {

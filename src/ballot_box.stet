@@ -107,3 +107,35 @@ pub fn take_back(edit db: State, helper: Viewer, now: Moment, question_id: Str, 
   changed.take_back(helper.person_id)
   seal(edit db, question_id, member_id, changed)
 }
+
+// ## For the secretary
+
+pub data VisitMade { helper: Text, at: Moment }
+
+pub data Progress { standing: Standing, visits: List<VisitMade> }
+
+pub fn progress(db: State, secretary: Viewer, question_id: Str, member_id: Str) -> Progress {
+  secretary.check_may(:organize)
+  saved = unseal(db, question_id, member_id)
+  Progress {
+    standing: saved.standing(secretary.person_id),
+    visits: saved.entries().map(entry => VisitMade {
+      helper: db.people.get(entry.helper_id)?.name else panic("nobody is deleted"),
+      at: entry.at,
+    }),
+  }
+}
+
+pub fn start_again(
+  edit db: State,
+  secretary: Viewer,
+  now: Moment,
+  question_id: Str,
+  member_id: Str,
+) {
+  secretary.check_may(:organize)
+  _ = access.open_question(db, secretary, question_id, now)
+  var changed = unseal(db, question_id, member_id)
+  changed.start_again()
+  seal(edit db, question_id, member_id, changed)
+}

@@ -24,7 +24,7 @@ pub data ListedPerson { key id: Text, details: Details, account: Account? }
 
 export query list(user: User) -> List<ListedPerson> {
   db = database.state()
-  access.everyone(db, user).map(((id, saved)) => listed(db, id, saved))
+  access.everyone(db, access.viewer(db, user)).map(((id, saved)) => listed(db, id, saved))
 }
 
 export query one(user: User, id: Text) -> ListedPerson {

@@ -4,7 +4,10 @@ import ./ask { Ask, Headline, Saved }
 import ./layout { Shell }
 import ./visits_screen { still_to_ask }
 
-view VisitScreen(member_id: Text, question_id: Text) at "/visits/{member_id}/{question_id}" in Shell {
+view VisitScreen(
+  member_id: Text,
+  question_id: Text,
+) at "/visits/{member_id}/{question_id}" in Shell {
   live visit = await Server.visits.one(member_id)
   live question = @visit.questions.first_where(it => it.id == question_id)
   var is_saved = false
@@ -12,7 +15,9 @@ view VisitScreen(member_id: Text, question_id: Text) at "/visits/{member_id}/{qu
   <title>"Visiting {@visit.name}"</title>
   if @is_saved {
     <Saved headline="{@visit.name}'s answer is saved.">
-      <p>"It counts when two helpers have entered the same choice, so please keep it to yourself."</p>
+      <p>
+        "It counts when two helpers have entered the same choice, so please keep it to yourself."
+      </p>
       <Onward visit={@visit}/>
     </Saved>
   } else if @question is some(asked) and asked.need is :first_visit | :second_visit {

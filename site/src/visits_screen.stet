@@ -31,7 +31,12 @@ view VisitsScreen(edit search: Text = "") at "/visits" in Shell {
   <title>"Visits"</title>
   <header>
     <h1>"Members to visit"</h1>
-    <input type="search" aria-label="Find a member" placeholder="Find a member" value={edit @search}/>
+    <input
+      type="search"
+      aria-label="Find a member"
+      placeholder="Find a member"
+      value={edit @search}
+    />
   </header>
   if @second.is_empty() and @first.is_empty() {
     <p class="empty">
@@ -96,8 +101,11 @@ pub view VisitsSummary() {
   live loaded = Server.visits.list()
 
   waiting = (@loaded else return).count(visit => not still_to_ask(visit).is_empty())
+
   <p class="lead">
     "{waiting.with_noun("member is", "members are")} waiting for a visit from you."
   </p>
-  if waiting > 0 { <div class="choices"><a class="button" href="/visits">"See who to visit"</a></div> }
+  if waiting > 0 {
+    <div class="choices"><a class="button" href="/visits">"See who to visit"</a></div>
+  }
 }
