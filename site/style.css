@@ -185,6 +185,22 @@ main > header > * { flex: 0 1 auto }
   .chosen { font-size: 1em }
 }
 
+/* Progress */
+
+.turnout { display: grid; gap: 0.3rem }
+.bar { height: 1rem; overflow: hidden; border: var(--edge); border-radius: 0.5rem; background: var(--card) }
+.bar > div { height: 100%; background: var(--primary); print-color-adjust: exact }
+
+.group { overflow: hidden; border: var(--edge); border-radius: var(--radius); background: var(--card) }
+.group > * { margin: 0; padding-inline: var(--gutter) }
+.group > h3 { padding-block: 0.4rem; border-bottom: var(--edge); background: var(--selected); font-weight: 700; break-after: avoid }
+.group.urgent > h3 { background: var(--foreground); color: var(--background); print-color-adjust: exact }
+
+.figures { display: grid; grid-template-columns: repeat(auto-fit, minmax(min(13rem, 100%), 1fr)); gap: 0.6rem }
+.figures > div { display: flex; flex-direction: column-reverse; justify-content: start; padding: 0.5rem 0.8rem; border-inline-start: 10px solid var(--primary); background: var(--selected) }
+.figures dd { margin: 0; font-size: 2.2rem; font-weight: 700; line-height: 1.1 }
+.figures dt { font-size: 1rem }
+
 /* Signing in */
 
 .sign-in { border: var(--edge) }

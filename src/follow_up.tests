@@ -1,9 +1,12 @@
-import server/scenarios { wait }
+import test_tabs { css }
+import server/scenarios { becomes_true, wait }
 import ./account { signed_in }
 import ./main { play }
-import ./sign_ins { account_id_of, give_sign_in, invited }
+import ./people { added }
+import ./questions { opened }
+import ./sign_ins { give_sign_in, invited }
 import ./visits { Club, small_club }
-import ./voting
+import ./voting { lunch, take_away_vote }
 
 with scenarios
 
@@ -59,5 +62,84 @@ test "a helper can't see who disagreed, or start their visits again" {
       expect other.send(Server.follow_up.one(club.question_id)) fails e and e.kind is :forbidden
       expect other.send(starting_again(club)) fails e and e.kind is :forbidden
     }
+  })
+}
+
+// ## Through the page
+
+// Edith's helpers disagreed. Alma is confirmed, Walter and Bea have had one visit, and Olive none.
+// Frank voted after one visit, Gus left after one, and neither helper has voted.
+pub fn busy_club() -> Club {
+  club = disagreeing_club()
+  (walter, bea, alma, frank, gus) =
+    (added("Walter"), added("Bea"), added("Alma"), added("Frank"), added("Gus"))
+  _ = added("Olive")
+  for id in [copy walter, copy bea, copy alma, copy frank, copy gus] {
+    club.ida.send(Server.visits.enter(club.question_id, id, 2))
+  }
+
+  club.hugh.send(Server.visits.enter(club.question_id, alma, 2))
+  give_sign_in(frank, "Frank").send(Server.voting.cast(club.question_id, 0))
+  take_away_vote(gus)
+  club
+}
+
+test "the secretary's list has who disagreed, and who needs which visit" with test_tabs {
+  play(() => {
+    _ = busy_club()
+    tab = signed_in("secretary").open_tab("/follow-up")
+    expect tab.texts(css(".turnout p"))
+      == ["2 of 9 counted. 1 voted themselves, and 1 through helpers."]
+    expect tab.attribute(css(".bar > div"), "style")?.contains("22%") == true
+    expect tab.texts(css(".group h3, .group p")) == [
+      "Answers disagreed (1)",
+      "Edith",
+      "Hugh asked on Monday, Mar 1 at 9:00 AM",
+      "Ida asked on Monday, Mar 1 at 9:00 AM",
+      "Need a second visit (2)",
+      "Bea",
+      "Ida asked on Monday, Mar 1 at 9:00 AM",
+      "Walter",
+      "Ida asked on Monday, Mar 1 at 9:00 AM",
+      "Need a first visit (1)",
+      "Olive",
+    ]
+
+    tab.click("Start again for Edith")
+    tab.click("Yes, start again")
+    expect tab.texts(css(".group h3, .group strong"))
+      == ["Need a second visit (2)", "Bea", "Walter", "Need a first visit (2)", "Edith", "Olive"]
+  })
+}
+
+test "the secretary's first screen counts each member once, and follows the helpers"
+    with test_tabs {
+  play(() => {
+    (club, _) = (busy_club(), opened(wording: lunch()))
+    tab = signed_in("secretary").open_tab("/")
+    expect tab.texts(css("dt, dd"))
+      == ["Answers disagreed", "1", "Need a second visit", "2", "Need a first visit", "6"]
+    club.hugh.send(Server.visits.enter(club.question_id, added("Pat"), 0))
+    expect becomes_true(5s, () => tab.texts(css("dd")) == ["1", "3", "7"])
+  })
+}
+
+test "a question lists every voter while it's open, and then only those who answered"
+    with test_tabs {
+  play(() => {
+    tab = signed_in("secretary").open_tab("/questions/{busy_club().question_id}")
+    expect tab.texts(css("tbody td:first-child")).join(" ")
+      == "Alma Bea Edith Frank Gus Hugh Ida Olive Walter"
+    expect tab.count(css("tbody button")) == 5
+    tab.click("Close now")
+    tab.click("Close it")
+    expect tab.texts(css("tbody td")).chunks(3).map(cells => cells.join(" | ")) == [
+      "Alma | Confirmed by two helpers | Ida, then Hugh",
+      "Bea | One visit only | Ida",
+      "Edith | Helpers disagreed | Hugh, then Ida",
+      "Frank | Voted themselves | Ida",
+      "Gus | One visit only | Ida",
+      "Walter | One visit only | Ida",
+    ]
   })
 }

@@ -1,5 +1,6 @@
 // The first screen.
 import ../../src/account
+import ./follow_up_screen { FollowUpSummary }
 import ./layout { Shell }
 import ./my_questions { MyQuestions }
 import ./visits_screen { VisitsSummary }
@@ -8,6 +9,7 @@ view Home() at "/" in Shell {
   live me = await Server.account.me()
 
   <h1>"Hello, {@me.name}"</h1>
+  if @me.may_organize { <FollowUpSummary/> }
   if @me.may_visit { <VisitsSummary/> }
   if @me.may_vote { <MyQuestions/> }
 }

@@ -39,6 +39,7 @@ pub view Shell(children: view()) in Layout {
     <SectionLink section="" label="Home"/>
     if @me.may_visit { <SectionLink section="visits" label="Visits"/> }
     if @me.may_organize {
+      <SectionLink section="follow-up" label="Follow-up"/>
       <SectionLink section="questions" label="Questions"/>
       <SectionLink section="people" label="People"/>
     }

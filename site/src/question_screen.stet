@@ -2,12 +2,15 @@
 import calls
 import router
 import widgets/dialog
+import ../../src/follow_up
 import ../../src/questions { ListedQuestion }
 import ./layout { Field, Shell }
+import ./member_table { MemberTable }
 import ./questions_screen { timing }
 
 view QuestionScreen(id: Text) at "/questions/{id}" in Shell {
   live question = await Server.questions.one(id)
+  live progress = await Server.follow_up.one(id)
 
   <title>{@question.wording.title}</title>
   <hgroup>
@@ -22,8 +25,12 @@ view QuestionScreen(id: Text) at "/questions/{id}" in Shell {
   </ol>
   match @question.phase {
     :draft => <DraftControls question={@question}/>
-    :open => <OpenControls id={id}/>
-    :closed | :withdrawn => {}
+    :open => {
+      <MemberTable question={@progress} is_open={true}/>
+      <OpenControls id={id}/>
+    }
+    :closed => <MemberTable question={@progress} is_open={false}/>
+    :withdrawn => {}
   }
 }
 
