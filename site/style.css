@@ -201,6 +201,11 @@ main > header > * { flex: 0 1 auto }
 .figures dd { margin: 0; font-size: 2.2rem; font-weight: 700; line-height: 1.1 }
 .figures dt { font-size: 1rem }
 
+/* Results */
+
+.verdict { align-items: center; font-size: 1.25rem; font-weight: 700; color: var(--primary-text) }
+.totals { display: grid; gap: 0.5rem; padding: 0; list-style: none }
+
 /* Signing in */
 
 .sign-in { border: var(--edge) }

@@ -106,6 +106,12 @@ pub fn open_questions(db: State, _viewer: Viewer, now: Moment) -> List<(Text, Qu
   open.sorted_by(((_, question)) => question.closes_at() else now)
 }
 
+// By id. Those that closed last come first.
+pub fn closed_questions(db: State, _viewer: Viewer, now: Moment) -> List<(Text, Question)> {
+  closed = db.questions.all().to_list().filter(((_, question)) => question.phase(now) is :closed)
+  closed.sorted_by(((_, question)) => question.closes_at() else now).reversed()
+}
+
 // Returns a question that's taking answers. Otherwise the page shows why it isn't.
 pub fn open_question(db: State, _viewer: Viewer, id: Str, now: Moment) -> Question {
   question = db.questions.get(id) else fail no_such_question()

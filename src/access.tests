@@ -22,6 +22,7 @@ test "each route keeps members apart" with scenarios {
     :shared_input("/_calls/voting/cast", "question_id"),
     :shared_input("/_calls/voting/one", "id"),
     :shared_reply("/_calls/voting/list"),
+    :shared("/_calls/results/*"),
   ])
 }
 

@@ -139,3 +139,17 @@ pub fn start_again(
   changed.start_again()
   seal(edit db, question_id, member_id, changed)
 }
+
+// ## For everyone
+
+// The votes for each choice. A running total would show how each member voted as it changed.
+pub fn totals(db: State, _viewer: Viewer, now: Moment, question_id: Str) -> List<Int> {
+  claim succeeds == (db.questions.row(question_id) is some(asked) and asked.phase(now) is :closed)
+
+  if db.questions.get(question_id)?.phase(now) != :closed {
+    fail calls.forbidden("The totals are shown when the voting has closed.")
+  }
+
+  keys = db.ballots.all().under(question_id).keys()
+  ballot.totals(keys.map(((_, voter_id)) => unseal(db, question_id, voter_id)))
+}

@@ -7,6 +7,7 @@ import ./follow_up
 import ./people
 import ./questions
 import ./reset
+import ./results
 import ./sign_ins
 import ./state { database }
 import ./visits
@@ -26,6 +27,7 @@ pub fn add(edit router: backend.Router) {
   people.add_routes(edit router)
   questions.add_routes(edit router)
   reset.add_routes(edit router)
+  results.add_routes(edit router)
   sign_ins.add_routes(edit router)
   visits.add_routes(edit router)
   voting.add_routes(edit router)

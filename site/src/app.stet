@@ -11,6 +11,7 @@ import ./person_screens
 import ./question_screen
 import ./questions_screen
 import ./reset_screens
+import ./results_screen
 import ./sign_in { SignInForm }
 import ./visit_screen
 import ./visits_screen

@@ -43,6 +43,7 @@ pub view Shell(children: view()) in Layout {
       <SectionLink section="questions" label="Questions"/>
       <SectionLink section="people" label="People"/>
     }
+    <SectionLink section="results" label="Results"/>
   </nav>
   <main class="flow">children()</main>
   <footer class="row">

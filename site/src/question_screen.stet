@@ -4,13 +4,16 @@ import router
 import widgets/dialog
 import ../../src/follow_up
 import ../../src/questions { ListedQuestion }
+import ../../src/results
 import ./layout { Field, Shell }
 import ./member_table { MemberTable }
 import ./questions_screen { timing }
+import ./results_screen { Totals }
 
 view QuestionScreen(id: Text) at "/questions/{id}" in Shell {
   live question = await Server.questions.one(id)
   live progress = await Server.follow_up.one(id)
+  live outcome = await Server.results.one(id)
 
   <title>{@question.wording.title}</title>
   <hgroup>
@@ -20,9 +23,13 @@ view QuestionScreen(id: Text) at "/questions/{id}" in Shell {
   if not @question.wording.background.is_blank() {
     <p class="background">{@question.wording.background}</p>
   }
-  <ol class="numbered">
-    for i, label in @question.wording.choices key i { <li>{label}</li> }
-  </ol>
+  if @outcome is some(closed) {
+    <Totals outcome={closed}/>
+  } else {
+    <ol class="numbered">
+      for i, label in @question.wording.choices key i { <li>{label}</li> }
+    </ol>
+  }
   match @question.phase {
     :draft => <DraftControls question={@question}/>
     :open => {

@@ -1,0 +1,102 @@
+import test_tabs { css }
+import server/scenarios { anonymous, kill, start, wait }
+import ./account { signed_in }
+import ./follow_up { busy_club }
+import ./main { play }
+import ./questions { opened, outing }
+import ./sign_ins { give_sign_in, invited }
+import ./visits { small_club }
+import ./voting { lunch, take_away_vote }
+
+with scenarios
+
+// Closes the question, and returns the votes for each choice.
+pub fn final_votes(question_id: Str) -> List<Int> {
+  secretary = signed_in("secretary")
+  secretary.send(Server.questions.close_now(question_id))
+  closed = secretary.send(Server.results.one(question_id)) else panic("it has just closed")
+  closed.totals.map(total => total.votes)
+}
+
+test "a member's own vote replaces a confirmed one, and is counted once" {
+  play(() => {
+    (club, choice) = (small_club(), each(0, 1))
+    club.hugh.send(club.entering(0))
+    club.ida.send(club.entering(0))
+    give_sign_in(club.edith_id, "Edith").send(Server.voting.cast(club.question_id, choice))
+    expect final_votes(club.question_id) == if choice == 0 { [1, 0, 0] } else { [0, 1, 0] }
+  })
+}
+
+test "a confirmed answer still counts after its member has left, and after a restart" {
+  play(() => {
+    club = small_club()
+    club.hugh.send(club.entering(1))
+    club.ida.send(club.entering(1))
+    take_away_vote(club.edith_id)
+    kill()
+    start([])
+    expect final_votes(club.question_id) == [0, 1, 0]
+  })
+}
+
+test "nobody sees totals before the close, or ever for a withdrawn question" {
+  play(() => {
+    (secretary, open, withdrawn) = (signed_in("secretary"), opened(), opened())
+    secretary.send(Server.questions.withdraw(withdrawn))
+    expect secretary.send(Server.results.list(0)).outcomes.is_empty()
+    expect secretary.send(Server.results.one(open)) is none
+    wait(168h)
+    expect secretary.send(Server.results.list(0)).outcomes.map(it => it.id) == [open]
+    expect secretary.send(Server.results.one(withdrawn)) is none
+    expect anonymous().send(Server.results.list(0)) fails e and e.kind is :signed_out
+  })
+}
+
+// ## Through the page
+
+test "the results count own votes and matching pairs, and leave out the rest" with test_tabs {
+  play(() => {
+    (club, lunch_id) = (busy_club(), opened(wording: lunch()))
+    club.hugh.send(Server.voting.cast(club.question_id, 2))
+    club.ida.send(Server.voting.cast(lunch_id, 1))
+    _ = final_votes(club.question_id)
+
+    tab = club.hugh.open_tab("/results")
+    expect tab.texts(css("h2, section p")) == [
+      "Where shall we go?",
+      "The club chose “A concert”.",
+      "The seaside: 1 vote",
+      "The gardens: 0 votes",
+      "A concert: 2 votes",
+      "3 votes counted. Closed March 1, 2027.",
+    ]
+    for (row, width) in [(1, "33%"), (2, " 0%"), (3, "66%")] {
+      expect tab.attribute(css("li:nth-child({row}) .bar > div"), "style")?.contains(width) == true
+    }
+
+    office = signed_in("secretary").open_tab("/questions/{club.question_id}")
+    expect office.texts(css(".totals p")) == tab.texts(css(".totals p"))
+  })
+}
+
+test "a tie, and a question that nobody answered, name no winner" with test_tabs {
+  play(() => {
+    (club, lunch_id) = (small_club(), opened(wording: lunch()))
+    club.hugh.send(Server.voting.cast(club.question_id, 2))
+    club.ida.send(Server.voting.cast(club.question_id, 0))
+    _ = (final_votes(lunch_id), final_votes(club.question_id))
+    expect club.hugh.open_tab("/results").texts(css(".verdict"))
+      == ["It's a tie between “The seaside” and “A concert”.", "No votes were counted."]
+  })
+}
+
+test "older results are on later pages" with test_tabs {
+  play(() => {
+    for number in 1..=6 { _ = final_votes(opened(wording: outing(title: "{number}"))) }
+    tab = invited("Edith").client.open_tab("/results")
+    expect tab.texts(css("h2")) == ["6", "5", "4", "3", "2"]
+    tab.click("Older results")
+    expect tab.texts(css("h2, main > .row a")) == ["1", "Newer results"]
+  })
+}
