@@ -4,13 +4,21 @@ import ./access
 import ./state { database, State }
 
 // What the page needs to greet someone, and to offer them the right screens.
-pub data Me { id: Text, name: Text, may_vote: Bool, may_visit: Bool, may_organize: Bool }
+pub data Me {
+  id: Text,
+  name: Text,
+  wants_help: Bool,
+  may_vote: Bool,
+  may_visit: Bool,
+  may_organize: Bool,
+}
 
 export query me(user: User, db: State) -> Me {
   viewer = access.viewer(db, user)
   Me {
     id: viewer.person_id,
     name: viewer.person.name,
+    wants_help: viewer.person.wants_help,
     may_vote: viewer.may(:vote),
     may_visit: viewer.may(:visit),
     may_organize: viewer.may(:organize),

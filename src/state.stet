@@ -44,12 +44,22 @@ pub State is saved_state.Stored {
   // has `stet prove` show that no mutation can break that rule. state.tests breaks each on purpose.
   fn rules(before: State, after: State, edit tx: saved_state.Tx) {
     State { people, sign_ins, questions, ballots } = after
-    is_secretary = tx.role >= Role.secretary.rank
+    author = Author {
+      account_id: tx.user_id,
+      person_id: before.sign_ins.get(tx.user_id)?.person_id,
+      role: roles.with_rank(tx.role),
+    }
 
-    list_is_unchanged = people.all_changes(before.people, (_, _, _) => false)
-      and sign_ins.all_changes(before.sign_ins, (_, _, _) => false)
-    kept_list =
-      tx.keeps_rule("only the secretary keeps the list", is_secretary or list_is_unchanged)
+    is_secretary = author.role is :secretary
+
+    // Anyone else can only say whether they themselves want help.
+    only_own_wish = people.all_changes(before.people, (id, earlier, later) => {
+      (some(was), some(now)) = (earlier, later) else return false
+      author.person_id == id and now == Person { ..was, wants_help: now.wants_help }
+    })
+
+    list_is_kept = only_own_wish and sign_ins.all_changes(before.sign_ins, (_, _, _) => false)
+    kept_list = tx.keeps_rule("only the secretary keeps the list", is_secretary or list_is_kept)
     proved require kept_list
 
     // Someone who was deleted and added again could be counted twice.
@@ -83,12 +93,6 @@ pub State is saved_state.Stored {
 
     kept_time = tx.keeps_rule("a ballot changes only while its question is open", is_in_time)
     proved require kept_time
-
-    author = Author {
-      account_id: tx.user_id,
-      person_id: before.sign_ins.get(tx.user_id)?.person_id,
-      role: roles.with_rank(tx.role),
-    }
 
     votes_are_own = ballots.all_changes(before.ballots, (key, earlier, later) => {
       Change(private_rows.read_as(key.1), earlier, later).respects_own_vote(author)

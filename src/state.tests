@@ -50,6 +50,16 @@ test "only the secretary keeps the list" {
   expect is_allowed(id, club => club.sign_ins.remove("EDITH")) == (id == "sue")
 }
 
+test "a member can say whether they want help, but nobody else's wish, and nothing more" {
+  id = each("edith", "hugh")
+  independent = Person { ..voter("edith"), wants_help: false }
+  expect is_allowed(id, club => club.people.put("edith", independent)) == (id == "edith")
+  expect not is_allowed(id, club => club.people.put("edith", Person {
+    ..independent,
+    has_vote: false,
+  }))
+}
+
 test "nobody is deleted" {
   expect not is_allowed("sue", club => club.people.remove("edith"))
 }

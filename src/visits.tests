@@ -74,6 +74,16 @@ test "a first entry can be taken back by its helper, until the second visit" {
   })
 }
 
+test "a second visit can follow a first, even if the member no longer wants help" {
+  play(() => {
+    club = small_club()
+    club.hugh.send(club.entering(1))
+    give_sign_in(club.edith_id, "Edith").send(Server.voting.set_wants_help(false))
+    expect club.need_from(club.ida) is :second_visit
+    club.ida.send(club.entering(1))
+  })
+}
+
 test "a helper can't enter an answer for themselves, or for a member who hasn't asked or has left" {
   play(() => {
     (club, frank) = (small_club(), added("Frank", wants_help: false))
@@ -200,6 +210,16 @@ test "two helpers take a member through every question" with test_tabs {
       "Two helpers confirmed your answer, so it counts.",
       "Two helpers heard different answers, so neither counts.",
     ]
+  })
+}
+
+test "a member asks for a helper, and changes their mind" with test_tabs {
+  play(() => {
+    (club, tab) = (small_club(), invited("Frank").client.open_tab("/"))
+    tab.click("Ask for a helper")
+    expect club.hugh.send(Server.visits.list()).map(visit => visit.name) == ["Edith", "Frank"]
+    tab.click("I no longer need a helper")
+    expect club.hugh.send(Server.visits.list()).map(visit => visit.name) == ["Edith"]
   })
 }
 

@@ -2,6 +2,7 @@
 import server/backend { Now, Tx, User }
 import ./access { Viewer }
 import ./ballot_box { OwnBallot }
+import ./person { Person }
 import ./question { Question, Wording }
 import ./state { State }
 
@@ -29,4 +30,10 @@ export query one(user: User, db: State, now: Now, id: Text) -> MyQuestion {
 // An open question's words never change, so a position means the same on an old screen.
 export mutation cast(user: User, edit db: State, edit tx: Tx, question_id: Text, choice: Int) {
   ballot_box.cast(edit db, access.viewer(db, user), tx.now, question_id, choice)
+}
+
+// Puts the member on the helpers' list, or takes them off it.
+export mutation set_wants_help(user: User, edit db: State, wants_help: Bool) {
+  voter = access.permit(db, user, :vote)
+  db.people.put(voter.person_id, Person { ..voter.person, wants_help })
 }

@@ -2,7 +2,7 @@
 import ../../src/account
 import ./follow_up_screen { FollowUpSummary }
 import ./layout { Shell }
-import ./my_questions { MyQuestions }
+import ./my_questions { HelpRequest, MyQuestions }
 import ./visits_screen { VisitsSummary }
 
 view Home() at "/" in Shell {
@@ -11,5 +11,8 @@ view Home() at "/" in Shell {
   <h1>"Hello, {@me.name}"</h1>
   if @me.may_organize { <FollowUpSummary/> }
   if @me.may_visit { <VisitsSummary/> }
-  if @me.may_vote { <MyQuestions/> }
+  if @me.may_vote {
+    <MyQuestions/>
+    <HelpRequest wants_help={@me.wants_help}/>
+  }
 }

@@ -45,3 +45,22 @@ view QuestionTile(question: MyQuestion) {
     <p>"Closes {words.day_and_time(question.closes_at)}"</p>
   </li>
 }
+
+pub view HelpRequest(wants_help: Bool) {
+  <section>
+    <h2>"Would you like help?"</h2>
+    <p role="status">
+      if wants_help {
+        "You're on the helpers' list. One will ask for your answers, and another will ask again later, to be sure. You can still vote here, and then your own vote is the one that counts."
+      } else {
+        "A helper can read the questions to you, and enter your answers."
+      }
+    </p>
+    <div class="choices">
+      <button on.click={await Server.voting.set_wants_help(not wants_help)}>
+        <Icon name={icons.hand_helping}/>
+        if wants_help { "I no longer need a helper" } else { "Ask for a helper" }
+      </button>
+    </div>
+  </section>
+}
