@@ -1,6 +1,7 @@
 import calls { Edit, Seen }
 import test_tabs { BrowserTab, css }
 import server/scenarios { TestClient, anonymous, becomes_true, wait }
+import ../site/src/voice { Voice }
 import ./account { signed_in }
 import ./main { play }
 import ./people { Details, voter }
@@ -151,5 +152,55 @@ test "a member who is offline is told, and can try again" with test_tabs {
     tab.set_network(:ok)
     tab.click("Yes, that's right")
     expect becomes_true(10s, () => tab.is_visible("You voted for “A concert”."))
+  })
+}
+
+// ## By ear
+
+type FakeVoice {}
+
+FakeVoice is Voice {
+  fn say(self, _text: Str) {}
+  fn hush(self) {}
+}
+
+fn last_said() -> Text {
+  wait(1s)
+  Voice.say.calls.last()?.args.text else ""
+}
+
+test "a member votes by ear and by keys alone" with test_tabs, Voice = FakeVoice {} {
+  play(() => {
+    (edith, id) = (invited("Edith").client, opened(wording: lunch()))
+    tab = edith.open_tab("/")
+    expect last_said() == ""
+    tab.click("Read aloud to me")
+    expect last_said() == "1 question is waiting for your vote."
+
+    tab.click("Start voting")
+    expect last_said()
+      == "Shall we have lunch? It costs $12. Number 1: Yes. Number 2: No. Press your choice, or its number key."
+    for key in ["3", "1", "escape", "2", "1"] { tab.press(key) }
+    expect last_said().starts_with("You chose: No. Is that right?")
+    expect ballot_of(edith, id).choice is none
+    tab.press("enter")
+    expect last_said().starts_with("Thank you. Your vote is in. You voted for “No”.")
+    expect ballot_of(edith, id).choice == 1
+
+    hushes = Voice.hush.calls.size
+    tab.click("Stop reading aloud")
+    expect Voice.hush.calls.size == hushes + 1
+  })
+}
+
+test "a member who is listening is told if their vote wasn't saved"
+    with test_tabs, Voice = FakeVoice {} {
+  play(() => {
+    tab = invited("Edith").client.open_tab("/vote/{opened()}")
+    tab.click("Read aloud to me")
+    tab.set_network(:offline)
+    answer(tab, "A concert")
+    wait(1m)
+    expect last_said().contains("The server can't be reached")
   })
 }

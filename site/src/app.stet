@@ -15,11 +15,13 @@ import ./results_screen
 import ./sign_in { SignInForm }
 import ./visit_screen
 import ./visits_screen
+import ./voice { BrowserVoice, Voice }
 import ./vote_screen
 import ./wording_screens
 
-// The page's settings, which an ordinary app leaves as they are.
 const config = site.Config {}
+
+with Voice = BrowserVoice {}
 
 // This takes a screen's place if there's no such address, or if a query that the screen awaits is
 // refused.

@@ -1,14 +1,28 @@
 // One large question, and then the answer read back before it's saved. A member and a helper go
 // through the same two steps, in the same words.
 import icons { Icon }
+import widgets/shortcuts { Command }
 import ../../src/question { Wording }
+import ./voice { Narrator, sentences }
 
-pub view Ask(wording: Wording, on.answer: Int) {
+// `preface` is read aloud before the question.
+pub view Ask(wording: Wording, preface: Text = "", on.answer: Int) {
   var chosen: Int? = none
+  var listener = shortcuts.Listener()
 
-  <div class="ask">
+  // A choice's number picks it. Enter and Escape then answer, but not a number, which may have been
+  // pressed twice by mistake.
+  fn press(key: KeyEvent) {
+    if @chosen is none { @chosen = @listener.press(key, number_keys(wording)) }
+  }
+
+  <div class="ask" on.keydown={press(event)} on.keydown.escape={@chosen = none}>
+    <Narrator script={script(wording, preface, @chosen)}/>
     if @chosen is some(position) {
-      <Headline>"You chose " <strong class="chosen">{wording.choices[position]}</strong></Headline>
+      <Headline on.keydown.enter={await on.answer(position)}>
+        "You chose "
+        <strong class="chosen">{wording.choices[position]}</strong>
+      </Headline>
       <p>"The question was: {wording.title}"</p>
       <h2>"Is that right?"</h2>
       <div class="choices">
@@ -23,7 +37,7 @@ pub view Ask(wording: Wording, on.answer: Int) {
       if not wording.background.is_blank() { <p class="background">{wording.background}</p> }
       <div class="choices">
         for i, label in wording.choices key i {
-          <button aria-label={label} on.click={@chosen = i}>
+          <button aria-label={label} aria-keyshortcuts="{i + 1}" on.click={@chosen = i}>
             <span class="choice-number">"{i + 1}"</span>
             <span>{label}</span>
           </button>
@@ -33,14 +47,38 @@ pub view Ask(wording: Wording, on.answer: Int) {
   </div>
 }
 
+fn number_keys(wording: Wording) -> List<Command<Int>> {
+  choices = wording.choices
+  List.filled_by(choices.size, i => Command<Int> { id: i, label: choices[i], keys: "{i + 1}" })
+}
+
+fn script(wording: Wording, preface: Str, chosen: Int?) -> Text {
+  choices = wording.choices
+  if chosen is some(position) {
+    return sentences([
+      "You chose: {choices[position]}",
+      "Is that right? Press Yes, or the Enter key. To choose again, press No, or the Escape key.",
+    ])
+  }
+
+  numbered = List.filled_by(choices.size, i => "Number {i + 1}: {choices[i]}")
+  sentences(
+    [preface, wording.title, wording.background]
+      + numbered
+      + ["Press your choice, or its number key."]
+  )
+}
+
 // Takes the focus as it appears, so that a screen reader or a magnifier starts each step here.
-pub view Headline(children: view()) { <h1 tabindex="-1" autofocus>children()</h1> }
+pub view Headline(children: view(), ...h1) {<h1 tabindex="-1" autofocus ...>children()</h1>}
 
 // Shown in the question's place once an answer has been saved.
-pub view Saved(headline: Str, children: view()) {
+pub view Saved(headline: Text, detail: Text, children: view()) {
   <div class="ask">
+    <Narrator script={sentences([headline, detail])}/>
     <Icon name={icons.circle_check_big} class="saved-mark"/>
     <Headline>{headline}</Headline>
+    <p>{detail}</p>
     children()
   </div>
 }

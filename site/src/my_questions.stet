@@ -1,6 +1,7 @@
 // The part of the first screen that's for someone who has a vote.
 import icons { Icon }
 import ../../src/voting { MyQuestion }
+import ./voice { Narrator }
 import ./vote_screen { describe_ballot, is_waiting }
 import ./words
 
@@ -19,6 +20,7 @@ pub view MyQuestions() {
       </a>
     </div>
   }
+  <Narrator script={summary(questions.size, waiting.size)}/>
   if not questions.is_empty() {
     <section>
       <h2>"Your questions"</h2>

@@ -4,12 +4,18 @@ import locale
 import ../../src/results { Outcome }
 import ./layout { Shell }
 import ./progress { Bar }
+import ./voice { Narrator, sentences }
 
 view ResultsScreen(page: u16 = 0) at "/results" in Shell {
   live found = await Server.results.list(page)
 
   <title>"Results"</title>
-  <h1>"Results"</h1>
+  <header>
+    <h1>"Results"</h1>
+    if not @found.outcomes.is_empty() {
+      <Narrator script={sentences(@found.outcomes.flat_map(script))}/>
+    }
+  </header>
   if @found.outcomes.is_empty() {
     <p class="empty">"Results appear here when the voting on a question has closed."</p>
   }
@@ -52,4 +58,9 @@ fn verdict(outcome: Outcome) -> Text {
   if most == 0 { return "No votes were counted." }
   if leaders.size > 1 { return "It's a tie between {locale.list(leaders)}." }
   "The club chose {leaders[0]}."
+}
+
+fn script(outcome: Outcome) -> List<Text> {
+  totals = outcome.totals.map(total => "{total.label}: {total.votes.with_noun("vote", "votes")}")
+  [outcome.title, verdict(outcome)] + totals
 }

@@ -14,10 +14,10 @@ view VisitScreen(
 
   <title>"Visiting {@visit.name}"</title>
   if @is_saved {
-    <Saved headline="{@visit.name}'s answer is saved.">
-      <p>
-        "It counts when two helpers have entered the same choice, so please keep it to yourself."
-      </p>
+    <Saved
+      headline="{@visit.name}'s answer is saved."
+      detail="It counts when two helpers have entered the same choice, so please keep it to yourself."
+    >
       <Onward visit={@visit}/>
     </Saved>
   } else if @question is some(asked) and asked.need is :first_visit | :second_visit {

@@ -7,12 +7,17 @@ view VoteScreen(id: Text) at "/vote/{id}" in Shell {
   live question = await Server.voting.one(id)
   live all = await Server.voting.list()
   live next = @all.first_where(other => other.id != id and is_waiting(other))
+  live reminder = if @question.ballot.standing is :no_answer {
+    ""
+  } else {
+    "{describe_ballot(@question)} If you vote now, only this vote will count."
+  }
+
   var is_saved = false
 
   <title>{@question.wording.title}</title>
   if @is_saved {
-    <Saved headline="Thank you. Your vote is in.">
-      <p>{describe_ballot(@question)}</p>
+    <Saved headline="Thank you. Your vote is in." detail={describe_ballot(@question)}>
       <div class="choices">
         if @next is some(following) {
           <a class="button primary" href="/vote/{following.id}">"Next question"</a>
@@ -22,11 +27,10 @@ view VoteScreen(id: Text) at "/vote/{id}" in Shell {
       </div>
     </Saved>
   } else {
-    if @question.ballot.standing is not :no_answer {
-      <p class="note">"{describe_ballot(@question)} If you vote now, only this vote will count."</p>
-    }
+    if not @reminder.is_empty() { <p class="note">{@reminder}</p> }
     <Ask
       wording={@question.wording}
+      preface={@reminder}
       on.answer={
         await Server.voting.cast(id, value)
         @is_saved = true

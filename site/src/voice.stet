@@ -1,0 +1,71 @@
+// Reads a screen aloud, for someone who has no screen reader of their own.
+import browser
+import icons { Icon }
+import notices
+import storage
+
+pub port Voice {
+  say(text: Str)
+  hush()
+}
+
+pub data BrowserVoice {}
+
+pub BrowserVoice is Voice {
+  fn say(self, text: Str) {
+    utterance = SpeechSynthesisUtterance(text)
+    utterance.lang = "en"
+    utterance.rate = 0.9
+
+    // An online voice would be sent the member's choice, so one on the device comes first.
+    voices = window.speech_synthesis.get_voices()
+    on_device = voices.filter(voice => voice.local_service and voice.lang.starts_with("en"))
+    utterance.voice = on_device.first_where(voice => voice.default) else on_device.first()
+    window.speech_synthesis.speak(utterance)
+  }
+
+  fn hush(self) { window.speech_synthesis.cancel() }
+}
+
+// The voice stops when this is dropped, so it never reads a screen that has gone.
+unique type Speech {} cleanup Voice.hush()
+
+// A sign-out turns this off, so the next person's vote isn't read to the room.
+live is_reading = storage.slot("read-aloud", false)
+
+// Reads `script` whenever it changes, or in its place anything that has gone wrong.
+pub view Narrator(script: Text) {
+  live problems = notices.all.filter(notice => not notice.is_status).map(notice => notice.text)
+  live spoken = if @problems.is_empty() { script } else { @problems.join(" ") }
+  var repeats = 0
+
+  task narrate {
+    run while @is_reading.value
+    restart on @spoken, @repeats
+
+    await sleep(300ms)  // The last screen's narrator has to fall silent first.
+    _speech = Speech {}
+    Voice.say(@spoken)
+    await until not @is_reading.value
+  }
+
+  <div class="row narrator">
+    <button on.click={@is_reading.set(not @is_reading.value)}>
+      <Icon name={if @is_reading.value { icons.volume_x } else { icons.volume_2 }}/>
+      if @is_reading.value { "Stop reading aloud" } else { "Read aloud to me" }
+    </button>
+    if @is_reading.value {
+      <button on.click={@repeats += 1}><Icon name={icons.rotate_ccw}/>"Read it again"</button>
+    }
+  </div>
+}
+
+// Joins the parts of a script, with a full stop where a part has none, so that the voice pauses.
+pub fn sentences(parts: [Text]) -> Text {
+  spoken = parts.map(part => Text(part.trim())).filter(part => not part.is_empty())
+  spoken
+    .map(part => if part[part.size - 1] is '.' | '?' | '!' { part } else { "{part}." })
+    .join(" ")
+}
+
+expect sentences(["Tea? ", "", "It's free", "Yes."]) == "Tea? It's free. Yes."
