@@ -193,6 +193,19 @@ test "a member votes by ear and by keys alone" with test_tabs, Voice = FakeVoice
   })
 }
 
+test "an Enter key that's held down doesn't skip the read-back" with test_tabs {
+  play(() => {
+    (edith, id) = (invited("Edith").client, opened())
+    tab = edith.open_tab("/vote/{id}")
+    tab.focus("The gardens")
+    tab.key_down("enter")
+    tab.key_repeat("enter")
+    tab.key_up("enter")
+    expect tab.texts(css(".chosen")) == ["The gardens"]
+    expect ballot_of(edith, id).choice is none
+  })
+}
+
 test "a member who is listening is told if their vote wasn't saved"
     with test_tabs, Voice = FakeVoice {} {
   play(() => {

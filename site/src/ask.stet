@@ -10,27 +10,39 @@ pub view Ask(wording: Wording, preface: Text = "", on.answer: Int) {
   var chosen: Int? = none
   var listener = shortcuts.Listener()
 
-  // A choice's number picks it. Enter and Escape then answer, but not a number, which may have been
-  // pressed twice by mistake.
+  action confirm(position: Int) {
+    skip if running
+
+    await on.answer(position)
+  }
+
+  // A key that's held down mustn't both pick a choice and confirm it. So a number only picks, and a
+  // repeat of Enter does nothing.
   fn press(key: KeyEvent) {
     if @chosen is none { @chosen = @listener.press(key, number_keys(wording)) }
   }
 
-  <div class="ask" on.keydown={press(event)} on.keydown.escape={@chosen = none}>
+  <div
+    class="ask"
+    on.keydown={press(event)}
+    on.keydown.escape={if not confirm.running { @chosen = none }}
+  >
     <Narrator script={script(wording, preface, @chosen)}/>
     if @chosen is some(position) {
-      <Headline on.keydown.enter={await on.answer(position)}>
+      <Headline on.keydown.enter={if not event.repeat { confirm(position) }}>
         "You chose "
         <strong class="chosen">{wording.choices[position]}</strong>
       </Headline>
       <p>"The question was: {wording.title}"</p>
       <h2>"Is that right?"</h2>
       <div class="choices">
-        <button class="primary" on.click={await on.answer(position)}>
+        <button class="primary" aria-busy={confirm.running} on.click={confirm(position)}>
           <Icon name={icons.check}/>
           "Yes, that's right"
         </button>
-        <button on.click={@chosen = none}><Icon name={icons.undo_2}/>"No, go back"</button>
+        <button disabled={confirm.running} on.click={@chosen = none}>
+          <Icon name={icons.undo_2}/>"No, go back"
+        </button>
       </div>
     } else {
       <Headline>{wording.title}</Headline>
