@@ -10,7 +10,7 @@
   --font-heading: var(--font-sans);
   --spacing: 0.22rem;
   --radius: 12px;
-  --edge: 3px solid var(--foreground);
+  --bold-line: 3px solid var(--foreground);
   --gutter: clamp(14px, 3vw, 32px);
 }
 
@@ -30,6 +30,7 @@
     --primary-foreground: #fff;
     --selected: #e4ecfb;
     --ring: #b8430a;
+    --destructive: #9c0d12;
   }
 
   :root:has(.colors-night) {
@@ -83,7 +84,7 @@ button, .button {
   min-height: 2.2rem;
   max-width: 100%;
   padding: 0.3rem 0.8rem;
-  border: var(--edge);
+  border: var(--bold-line);
   font-size: 1rem;
   font-weight: 700;
   white-space: normal;
@@ -92,21 +93,27 @@ button, .button {
 button.primary, .button.primary { border-color: var(--primary) }
 input, select, textarea { min-height: 2.1rem; border-width: 3px; font-size: 1rem; font-weight: 400 }
 input[type=checkbox] { width: 1.3rem; height: 1.3rem; min-height: 0; margin-block: 0 }
+td { white-space: normal; overflow-wrap: normal }
+td button { margin-block: 0.2rem; white-space: nowrap }
+a { text-decoration-color: currentColor }
 .row-link { color: var(--primary-text); font-weight: 700; text-decoration: underline }
-dialog { width: min(30rem, 100% - 24px); border: var(--edge) }
+dialog { width: min(30rem, 100% - 24px); border: var(--bold-line) }
 
 /* Someone who uses a magnifier follows the left edge, so a form's buttons start there. */
-form > footer { justify-content: start; align-items: center; padding: 0; border: 0 }
+form > footer { display: flex; flex-wrap: wrap; justify-content: start; align-items: center; padding: 0; border: 0 }
+form > footer > *, .confirm-buttons > * { flex: 0 1 auto; margin: 0 }
+.confirm-buttons { display: flex; flex-wrap: wrap }
 
 /* The frame */
 
 .page { display: flex; flex-direction: column; min-height: 100dvh }
 .page > :is(header, nav, main, footer) { padding-inline: max(var(--gutter), 50% - 22rem) }
 .page > main { flex: 1; width: 100%; max-width: none; padding-block: 1rem 1.5rem }
-.page > main.narrow { padding-inline: max(var(--gutter), 50% - 13rem) }
+.page > main.narrow { padding-inline: max(var(--gutter), 50% - 15rem) }
 main > header { display: flex; flex-wrap: wrap; justify-content: space-between }
 main > header > * { flex: 0 1 auto }
 .page > footer > p { flex: auto }
+.page > .ask { padding: 1rem var(--gutter) }
 .page > footer { padding-block: 0.7rem; border-top: 2px solid var(--border) }
 
 /* The masthead keeps its size, so that Larger doesn't move from under the finger that presses it. */
@@ -117,7 +124,7 @@ main > header > * { flex: 0 1 auto }
   justify-content: space-between;
   gap: 10px 24px;
   padding-block: 12px;
-  border-bottom: var(--edge);
+  border-bottom: var(--bold-line);
 }
 
 .page > .masthead { padding-inline: max(var(--gutter), 50% - 528px) }
@@ -139,14 +146,14 @@ main > header > * { flex: 0 1 auto }
 }
 
 @media print {
-  :root:has(.page) { font-size: 14pt }
-  .masthead, .page > footer, button, .button { display: none }
+  :root:has(.page) { font-size: 14pt; --background: #fff }
+  .masthead, .sections, .page > footer, button, .button { display: none }
 }
 
 /* A list of cards, each of which is one large link */
 
 .tiles { display: grid; gap: 0.6rem; padding: 0; list-style: none }
-.tiles > li { position: relative; display: grid; gap: 0.2rem; padding: 0.7rem var(--gutter); border: var(--edge); border-radius: var(--radius); background: var(--card) }
+.tiles > li { position: relative; display: grid; gap: 0.2rem; padding: 0.7rem var(--gutter); border: var(--bold-line); border-radius: var(--radius); background: var(--card) }
 .tiles > li > a { color: var(--primary-text); font-size: 1.15rem; font-weight: 700; text-decoration: underline }
 .tiles > li > a::after { content: ""; position: absolute; inset: 0 }
 .tiles > li:has(> a:hover) { background: var(--selected) }
@@ -177,7 +184,7 @@ main > header > * { flex: 0 1 auto }
 
 .choices { display: grid; gap: 0.55rem }
 .choices > :is(button, .button) { justify-content: start; gap: min(0.8rem, 3vw); min-height: 3.3rem; padding: 0.4rem var(--gutter); border-width: 4px; font-size: 1.4rem; line-height: 1.2; text-align: start }
-.choices svg { flex: none; width: 1.2em; height: 1.2em; stroke-width: 3 }
+.choices svg { flex: none; width: 1.2em; height: 1.2em; stroke-width: 2.5 }
 .choice-number { display: grid; flex: none; place-items: center; width: 1.5em; height: 1.5em; border-radius: 50%; background: var(--primary); color: var(--primary-foreground) }
 
 @media (width < 600px) {
@@ -188,12 +195,13 @@ main > header > * { flex: 0 1 auto }
 /* Progress */
 
 .turnout { display: grid; gap: 0.3rem }
-.bar { height: 1rem; overflow: hidden; border: var(--edge); border-radius: 0.5rem; background: var(--card) }
+.bar { height: 1rem; overflow: hidden; border: var(--bold-line); border-radius: 0.5rem; background: var(--card) }
 .bar > div { height: 100%; background: var(--primary); print-color-adjust: exact }
 
-.group { overflow: hidden; border: var(--edge); border-radius: var(--radius); background: var(--card) }
+.group { overflow: hidden; border: var(--bold-line); border-radius: var(--radius); background: var(--card) }
 .group > * { margin: 0; padding-inline: var(--gutter) }
-.group > h3 { padding-block: 0.4rem; border-bottom: var(--edge); background: var(--selected); font-weight: 700; break-after: avoid }
+.group > h3 { padding-block: 0.4rem; border-bottom: var(--bold-line); background: var(--selected); font-weight: 700; break-after: avoid }
+.group > p { padding-top: 0.5rem }
 .group.urgent > h3 { background: var(--foreground); color: var(--background); print-color-adjust: exact }
 
 .figures { display: grid; grid-template-columns: repeat(auto-fit, minmax(min(13rem, 100%), 1fr)); gap: 0.6rem }
@@ -204,11 +212,11 @@ main > header > * { flex: 0 1 auto }
 /* Results */
 
 .verdict { align-items: center; font-size: 1.25rem; font-weight: 700; color: var(--primary-text) }
-.totals { display: grid; gap: 0.5rem; padding: 0; list-style: none }
+.totals p, .turnout p { margin: 0 0 0.15rem }
+.totals { display: grid; gap: 0.8rem; padding: 0; list-style: none }
 
 /* Signing in */
 
-.sign-in { border: var(--edge) }
 .signed-out { visibility: hidden }
 .sign-in-again { border: 0; background: none; box-shadow: none }
 .sign-in-again[open] { display: grid; gap: 1rem }

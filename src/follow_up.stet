@@ -15,7 +15,12 @@ pub data MemberProgress {
   progress: Progress,
 }
 
-pub data QuestionProgress { key id: Text, title: Text, members: List<MemberProgress> }
+pub data QuestionProgress {
+  key id: Text,
+  title: Text,
+  closes_at: Moment?,
+  members: List<MemberProgress>,
+}
 
 export query open_questions(user: User, db: State, now: Now) -> List<QuestionProgress> {
   secretary = access.permit(db, user, :organize)
@@ -49,7 +54,12 @@ fn progress_of(
     }
   })
 
-  QuestionProgress { id: question_id, title: question.wording.title, members }
+  QuestionProgress {
+    id: question_id,
+    title: question.wording.title,
+    closes_at: question.closes_at(),
+    members,
+  }
 }
 
 // Throws away the helpers' entries, after a disagreement or a change of mind. `seen` keeps an old

@@ -90,8 +90,9 @@ test "the secretary's list has who disagreed, and who needs which visit" with te
     tab = signed_in("secretary").open_tab("/follow-up")
     expect tab.texts(css(".turnout p"))
       == ["2 of 9 counted. 1 voted themselves, and 1 through helpers."]
+    expect tab.is_visible("Closes Monday, Mar 8 at 9:00 AM")
     expect tab.attribute(css(".bar > div"), "style")?.contains("22%") == true
-    expect tab.texts(css(".group h3, .group p")) == [
+    expect tab.texts(css(".group h3, .group li p")) == [
       "Answers disagreed (1)",
       "Edith",
       "Hugh asked on Monday, Mar 1 at 9:00 AM",
@@ -132,8 +133,9 @@ test "a question lists every voter while it's open, and then only those who answ
       == "Alma Bea Edith Frank Gus Hugh Ida Olive Walter"
     expect tab.count(css("tbody button")) == 5
     tab.click("Close now")
+    expect tab.has_text(css("dialog"), "4 members have answers that two helpers haven't confirmed")
     tab.click("Close it")
-    expect tab.texts(css("tbody td")).chunks(3).map(cells => cells.join(" | ")) == [
+    expect tab.texts(css("tbody td")).chunks(4).map(cells => cells[..3].join(" | ")) == [
       "Alma | Confirmed by two helpers | Ida, then Hugh",
       "Bea | One visit only | Ida",
       "Edith | Helpers disagreed | Hugh, then Ida",

@@ -7,7 +7,7 @@ pub type Title = Text
 pub type Background = Text where it.char_count() <= 400, "Keep this to 400 characters."
 
 pub type Label = Text
-  where not it.is_blank() and it.char_count() <= 60, "Give this choice up to 60 characters."
+  where not it.is_blank() and it.char_count() <= 60, "Enter a choice of up to 60 characters."
 
 pub type Labels = List<Label> where 2 <= it.size <= max_choices, "Give two to six choices."
 

@@ -175,7 +175,7 @@ test "a member votes by ear and by keys alone" with test_tabs, Voice = FakeVoice
     tab = edith.open_tab("/")
     expect last_said() == ""
     tab.click("Read aloud to me")
-    expect last_said() == "1 question is waiting for your vote."
+    expect last_said() == "1 question is waiting for your vote. Press Start voting."
 
     tab.click("Start voting")
     expect last_said()

@@ -2,7 +2,8 @@
 // import that file here.
 import calls { CallError }
 import site
-import ./layout { Lobby }
+import ./ask { Headline }
+import ./layout { Shell }
 import ./account_screen
 import ./follow_up_screen
 import ./home_screen
@@ -15,7 +16,7 @@ import ./results_screen
 import ./sign_in { SignInForm }
 import ./visit_screen
 import ./visits_screen
-import ./voice { BrowserVoice, Voice }
+import ./voice { BrowserVoice, Narrator, Voice }
 import ./vote_screen
 import ./wording_screens
 
@@ -25,12 +26,15 @@ with Voice = BrowserVoice {}
 
 // This takes a screen's place if there's no such address, or if a query that the screen awaits is
 // refused.
-view ErrorPage(error: CallError) at else in Lobby {
+view ErrorPage(error: CallError) at else in Shell {
   // If a session has just ended, the layout is already offering a sign-in.
   if error.kind is :signed_out and not Server.session_ended {
-    <SignInForm/>
+    <main class="flow narrow"><SignInForm/></main>
   } else {
-    <h1>{error.message}</h1>
-    <div class="choices"><a class="button primary" href="/">"Back to the start"</a></div>
+    <div class="ask">
+      <Narrator script={error.message}/>
+      <Headline>{error.message}</Headline>
+      <div class="choices"><a class="button primary" href="/">"Back to the start"</a></div>
+    </div>
   }
 }

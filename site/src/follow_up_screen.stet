@@ -5,6 +5,7 @@ import ../../src/ballot { Standing }
 import ../../src/follow_up { MemberProgress, QuestionProgress }
 import ./layout { Shell }
 import ./progress { StartAgain, Turnout, VisitsMade }
+import ./words
 
 // The groups on the list, most pressing first.
 table Group    | standing: Standing  | heading: Str {
@@ -36,7 +37,10 @@ view FollowUpScreen() at "/follow-up" in Shell {
   if @questions.is_empty() { <p class="empty">"No question is open just now."</p> }
   for question in @questions {
     <section>
-      <h2><a href="/questions/{question.id}">{question.title}</a></h2>
+      <hgroup>
+        <h2><a href="/questions/{question.id}">{question.title}</a></h2>
+        if question.closes_at is some(at) { <p>"Closes {words.day_and_time(at)}"</p> }
+      </hgroup>
       <Turnout question={question}/>
       for group in Group.all key group { <GroupList group={group} question={question}/> }
       if Group.all.all(group => group.members(question).is_empty()) {
@@ -52,6 +56,11 @@ view GroupList(group: Group, question: QuestionProgress) {
   if @members.is_empty() { return }
   <div class="group" class.urgent={group is :disagreed}>
     <h3>"{group.heading} ({@members.size})"</h3>
+    if group is :disagreed {
+      <p>
+        "Start again to put them back on the helpers' list. Please don't show helpers this part."
+      </p>
+    }
     <ul class="rows">
       for member in @members {
         <li>
@@ -92,6 +101,10 @@ pub view FollowUpSummary() {
         <div><dt>{group.heading}</dt><dd>"{count_members(questions, group)}"</dd></div>
       }
     </dl>
-    <div class="choices"><a class="button" href="/follow-up">"See who needs a visit"</a></div>
+    <div class="choices">
+      <a class="button" href="/follow-up">
+        "See who needs a visit" <Icon name={icons.arrow_right}/>
+      </a>
+    </div>
   }
 }

@@ -48,8 +48,10 @@ pub view Shell(children: view()) in Layout {
   <main class="flow">children()</main>
   <footer class="row">
     <p>"Signed in as " <strong>{@me.name}</strong></p>
-    <a class="button" href="/account">"Your account"</a>
-    <button on.click={Server.sign_out("/")}>"Sign out"</button>
+    <div class="row">
+      <a class="button" href="/account">"Your account"</a>
+      <button on.click={Server.sign_out("/")}>"Sign out"</button>
+    </div>
   </footer>
   <dialog.ConfirmDialog/>
 }

@@ -21,6 +21,7 @@ pub view MemberTable(question: QuestionProgress, is_open: Bool) {
     data_table.column("name", "Member"),
     data_table.column("standing", "Answer"),
     data_table.column("helpers", "Helpers"),
+    data_table.actions_column("Visits", width: 230),
   ]
   live table = data_table.table(
     question.members.map(member => MemberRow(member)),
@@ -35,9 +36,10 @@ pub view MemberTable(question: QuestionProgress, is_open: Bool) {
     <data_table.Search table={@table} label="Find a member"/>
     <data_table.Table table={@table} label="Members" empty="There's nobody to show.">
       view cell(row, field) {
-        "{@table.cell_text(row, field)}"
-        if field == "helpers" and is_open and restartable(question, row.id) is some(member) {
-          <div><StartAgain question_id={question.id} member={member}/></div>
+        if field != "actions" {
+          "{@table.cell_text(row, field)}"
+        } else if is_open and restartable(question, row.id) is some(member) {
+          <StartAgain question_id={question.id} member={member}/>
         }
       }
     </data_table.Table>

@@ -1,7 +1,7 @@
 // The part of the first screen that's for someone who has a vote.
 import icons { Icon }
 import ../../src/voting { MyQuestion }
-import ./voice { Narrator }
+import ./voice { Narrator, sentences }
 import ./vote_screen { describe_ballot, is_waiting }
 import ./words
 
@@ -20,7 +20,12 @@ pub view MyQuestions() {
       </a>
     </div>
   }
-  <Narrator script={summary(questions.size, waiting.size)}/>
+  <Narrator
+    script={sentences([
+      summary(questions.size, waiting.size),
+      if waiting.is_empty() { "" } else { "Press Start voting" },
+    ])}
+  />
   if not questions.is_empty() {
     <section>
       <h2>"Your questions"</h2>

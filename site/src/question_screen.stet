@@ -2,17 +2,18 @@
 import calls
 import router
 import widgets/dialog
-import ../../src/follow_up
+import ../../src/follow_up { QuestionProgress }
 import ../../src/questions { ListedQuestion }
 import ../../src/results
 import ./layout { Field, Shell }
 import ./member_table { MemberTable }
+import ./progress { count }
 import ./questions_screen { timing }
 import ./results_screen { Totals }
 
 view QuestionScreen(id: Text) at "/questions/{id}" in Shell {
   live question = await Server.questions.one(id)
-  live progress = await Server.follow_up.one(id)
+  live answers = await Server.follow_up.one(id)
   live outcome = await Server.results.one(id)
 
   <title>{@question.wording.title}</title>
@@ -33,10 +34,10 @@ view QuestionScreen(id: Text) at "/questions/{id}" in Shell {
   match @question.phase {
     :draft => <DraftControls question={@question}/>
     :open => {
-      <MemberTable question={@progress} is_open={true}/>
-      <OpenControls id={id}/>
+      <MemberTable question={@answers} is_open={true}/>
+      <OpenControls id={id} warning={closing_warning(@answers)}/>
     }
-    :closed => <MemberTable question={@progress} is_open={false}/>
+    :closed => <MemberTable question={@answers} is_open={false}/>
     :withdrawn => {}
   }
 }
@@ -67,15 +68,18 @@ view DraftControls(question: ListedQuestion) {
   </section>
 }
 
-view OpenControls(id: Text) {
+fn closing_warning(answers: QuestionProgress) -> Text {
+  unconfirmed = count(answers, :needs_second_visit) + count(answers, :disagreed)
+  if unconfirmed == 0 { return "It can't be opened again." }
+  who = unconfirmed.with_noun("member has an answer", "members have answers")
+  "It can't be opened again. {who} that two helpers haven't confirmed, which won't count."
+}
+
+view OpenControls(id: Text, warning: Text) {
   action close() {
     skip if running
 
-    is_sure = await dialog.confirm(
-      "Close the voting now?",
-      detail: "It can't be opened again. Answers that two helpers haven't confirmed won't count.",
-      accept: "Close it",
-    )
+    is_sure = await dialog.confirm("Close the voting now?", detail: warning, accept: "Close it")
     if is_sure { await Server.questions.close_now(id) }
   }
 

@@ -3,8 +3,11 @@ import ../../src/account
 import ./layout { Field }
 
 pub view SignInForm() {
-  <form class="card sign-in" on.submit={await Server.account.sign_in(form)}>
-    <h1>"Please sign in"</h1>
+  <form on.submit={await Server.account.sign_in(form)}>
+    <hgroup>
+      <h1>"Have your say"</h1>
+      <p>"Sign in to vote on the club's outings and activities."</p>
+    </hgroup>
     <Field label="Email" name="email" type="email" required autocomplete="username"/>
     <Field
       label="Password"
@@ -16,7 +19,9 @@ pub view SignInForm() {
     <button class="primary">"Sign in"</button>
     // This loads a new page, so that SignInAgain doesn't stay over it.
     <a href="/forgot-password" rel="external">"Forgot your password?"</a>
-    <p>"No email? Ask the secretary, and two helpers will take your vote in person."</p>
+    <p class="note">
+      "No email? Ask the secretary, and two helpers will take your vote in person."
+    </p>
   </form>
 }
 

@@ -1,4 +1,5 @@
 // A helper's list of members to visit.
+import icons { Icon }
 import locale
 import text_search
 import ../../src/ballot { Need }
@@ -106,6 +107,8 @@ pub view VisitsSummary() {
     "{waiting.with_noun("member is", "members are")} waiting for a visit from you."
   </p>
   if waiting > 0 {
-    <div class="choices"><a class="button" href="/visits">"See who to visit"</a></div>
+    <div class="choices">
+      <a class="button" href="/visits">"See who to visit" <Icon name={icons.arrow_right}/></a>
+    </div>
   }
 }
