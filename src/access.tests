@@ -1,5 +1,6 @@
 import calls { Edit, Seen }
 import server/access_test { Customer }
+import server/request_search
 import server/scenarios { anonymous }
 import server/two_worlds
 import ./account { signed_in }
@@ -24,6 +25,12 @@ test "each route keeps members apart" with scenarios {
     :shared_reply("/_calls/voting/list"),
     :shared("/_calls/results/*"),
   ])
+}
+
+// This sends thousands of made-up requests, and fails if one breaks a rule or panics.
+test "no request breaks a rule" (seed: request_search.Seed) with scenarios {
+  set_time_limit(10m)
+  request_search.run(play, seed, set_up_member)
 }
 
 // This is called for each of two members, on one server. It sends the requests that the test

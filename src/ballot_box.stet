@@ -2,6 +2,7 @@
 // they may know. None returns a whole ballot.
 import calls
 import server/private_rows { Private }
+import ../share/limits { max_choices }
 import ./access { Viewer }
 import ./ballot { Ballot, Choice, Entry, Need, OwnVote, Standing }
 import ./person { Person }
@@ -145,6 +146,18 @@ pub fn start_again(
 // The votes for each choice. A running total would show how each member voted as it changed.
 pub fn totals(db: State, _viewer: Viewer, now: Moment, question_id: Str) -> List<Int> {
   claim succeeds == (db.questions.row(question_id) is some(asked) and asked.phase(now) is :closed)
+
+  // Each of this question's ballots is counted for what it holds, and there's one for each member.
+  claim if succeeds {
+    every choice in 0..max_choices {
+      result[choice] == db.ballots.all()
+        .under(question_id)
+        .keys()
+        .count(key => unseal(db, question_id, key.1).counted() == choice)
+    }
+  }
+
+  claim if succeeds { result.sum() <= db.ballots.count_in(:under(question_id)) }
 
   if db.questions.get(question_id)?.phase(now) != :closed {
     fail calls.forbidden("The totals are shown when the voting has closed.")

@@ -129,6 +129,35 @@ test "nothing is saved until the member agrees with what's read back" with test_
   })
 }
 
+test "a double click on a choice doesn't confirm it" with test_tabs {
+  play(() => {
+    (edith, id) = (invited("Edith").client, opened())
+    tab = edith.open_tab("/vote/{id}")
+    _ = tab.bounding_box("A concert")  // This takes a real browser, which puts Yes in its place.
+    tab.double_click("A concert")
+    expect tab.texts(css(".chosen")) == ["A concert"]
+    expect ballot_of(edith, id).choice is none
+  })
+}
+
+test "the longest question fits across a phone, in the largest text" with test_tabs {
+  play(() => {
+    long = Wording {
+      title: "W".repeat(120),
+      background: "W".repeat(400),
+      choices: ["W".repeat(60), "No"],
+    }
+
+    tab = invited("Edith").client.open_tab("/vote/{opened(wording: long)}")
+    tab.resize(360, 700)
+    for _ in 0..2 { tab.click("Larger text") }
+    for label in ["W".repeat(60), "Yes, that's right", "Finish", "Results"] {
+      tab.click(label)
+      expect not tab.overflows_horizontally(css("html"))
+    }
+  })
+}
+
 test "a member whose vote arrives after the close is told so, and isn't thanked" with test_tabs {
   play(() => {
     (edith, id) = (invited("Edith").client, opened())

@@ -1,0 +1,121 @@
+// Generated votes and visits, sent to the real server and compared with a paper tally.
+import calls { Seen }
+import tasks
+import server/scenarios { TestClient }
+import ./account { signed_in }
+import ./follow_up
+import ./main { play }
+import ./questions { opened }
+import ./results { final_votes }
+import ./sign_ins { Someone, give_sign_in, invited }
+import ./visits { small_club }
+import ./voting
+
+with scenarios
+
+// Each of the three is a helper, and a member who wants help.
+type Who = Int where 0 <= it < 3
+type Answer = Int where 0 <= it < 2
+
+type Step =
+  | vote(member: Who, answer: Answer)
+  | enter(helper: Who, member: Who, answer: Answer)
+  | take_back(helper: Who, member: Who)
+  | start_again(member: Who)
+
+// One member's line on the paper. `heard` has each helper, and what they were told.
+data Line { own: Int? = none, heard: List<(Int, Int)> = [] }
+
+// Returns whether the step is allowed.
+fn write_down(edit paper: List<Line>, step: Step) -> Bool {
+  match step {
+    :vote(member, answer) => paper[member].own = answer
+    :enter(helper, member, answer) => {
+      edit line = paper[member]
+      if helper == member or line.own is not none or line.heard.size == 2 { return false }
+      if line.heard.any(it => it.0 == helper) { return false }
+      line.heard.push((helper, answer))
+    }
+    :take_back(helper, member) => {
+      if paper[member].heard.size != 1 or paper[member].heard[0].0 != helper { return false }
+      paper[member].heard.clear()
+    }
+    :start_again(member) => {
+      if paper[member].own is not none or paper[member].heard.is_empty() { return false }
+      paper[member].heard.clear()
+    }
+  }
+
+  true
+}
+
+fn votes_on_paper(paper: [Line], answer: Int) -> Int {
+  paper.count(line => {
+    line.own == answer or (line.own is none and line.heard.count(it => it.1 == answer) == 2)
+  })
+}
+
+// Returns the status of the server's reply.
+fn send(secretary: TestClient, club: [Someone], id: Str, step: Step) -> Int {
+  reply = match step {
+    :vote(member, answer) => club[member].client.post_call(Server.voting.cast(id, answer))
+    :enter(helper, member, answer) =>
+      club[helper].client.post_call(Server.visits.enter(id, club[member].id, answer))
+    :take_back(helper, member) =>
+      club[helper].client.post_call(Server.visits.take_back(id, club[member].id))
+    :start_again(member) => {
+      listed = secretary.send(Server.follow_up.one(id)).members
+      seen = listed.first_where(it => it.id == club[member].id)?.progress else panic("not listed")
+      secretary.post_call(Server.follow_up.start_again(id, club[member].id, Seen.of(seen)))
+    }
+  }
+
+  reply.status()
+}
+
+test "the server's totals match a paper tally" (steps: List<Step>) {
+  set_time_limit(5m)
+  play(() => {
+    (secretary, id) = (signed_in("secretary"), opened())
+    club = ["Hugh", "Ida", "Jo"].map(name => invited(name, :helper))
+    for member in club { member.client.send(Server.voting.set_wants_help(true)) }
+
+    var paper = List.filled(3, Line {})
+    for step in steps {
+      status = send(secretary, club, id, step)
+      expect if write_down(edit paper, step) { status == 200 } else { status is 400 | 403 }
+    }
+
+    expect final_votes(id) == [votes_on_paper(paper, 0), votes_on_paper(paper, 1), 0]
+  })
+}
+
+test "a member who votes at the same moment as both helpers is counted once, for their own choice" {
+  play(() => {
+    club = small_club()
+    edith = give_sign_in(club.edith_id, "Edith")
+    simulate(only: [], () => {
+      _ = tasks.map_index(3, i => match i {
+        0 => club.hugh.post_call(club.entering(0))
+        1 => club.ida.post_call(club.entering(0))
+        else => edith.post_call(Server.voting.cast(club.question_id, 2))
+      })
+    })
+
+    expect final_votes(club.question_id) == [0, 0, 1]
+  })
+}
+
+test "a second entry that races the close counts just if its helper was told that it's saved" {
+  play(() => {
+    (secretary, club) = (signed_in("secretary"), small_club())
+    club.hugh.send(club.entering(1))
+    replies = simulate(only: [], () => tasks.map_index(2, i => match i {
+      0 => club.ida.post_call(club.entering(1))
+      else => secretary.post_call(Server.questions.close_now(club.question_id))
+    }))
+
+    outcome = secretary.send(Server.results.one(club.question_id)) else panic("it has closed")
+    expect outcome.totals[1].votes == if replies[0].status() == 200 { 1 } else { 0 }
+  })
+}
