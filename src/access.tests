@@ -4,13 +4,15 @@ import server/request_search
 import server/scenarios { anonymous }
 import server/two_worlds
 import ./account { signed_in }
+import ./ballot { Standing }
+import ./ballot_box { Progress }
+import ./follow_up { progress_on }
 import ./main { play }
-import ./people { added }
+import ./people { added, voter }
 import ./questions { opened, outing }
 import ./sign_ins { account_id_of, give_sign_in, invited }
 import ./visits { small_club }
 import ./voting { lunch }
-import ./follow_up
 
 // This fails if a member can see or change what's another's, or use what's only for the secretary.
 // It finds each export by itself.
@@ -38,18 +40,29 @@ test "no request breaks a rule" (seed: request_search.Seed) with scenarios {
 fn set_up_member(name: Str) -> Customer {
   (member, signed_out) = (invited(name).client, invited("old-{name}").client)
   (secretary, helper) = (signed_in("secretary"), invited("helper-{name}", :helper).client)
+  leaver = invited("left-{name}")
+  removal = secretary.new_call(Server.sign_ins.remove(account_id_of(leaver.id)))
   expect signed_out.post("/_calls/sign_out", "").status() == 204
 
   (question_id, housebound) = (opened(), added("new-{name}"))
   member.send(Server.voting.cast(question_id, 1))
   helper.send(Server.visits.enter(question_id, housebound, 0))
+  secretary.send(
+    Server.follow_up.start_again(
+      question_id,
+      housebound,
+      Seen.of(progress_on(question_id, housebound)),
+    )
+  )
+  helper.send(Server.visits.enter(question_id, housebound, 1))
+  _ = secretary.send(
+    Server.people.update(housebound, Edit.of(voter("new-{name}"), voter("newer-{name}")))
+  )
   secretary.send(Server.sign_ins.invite(housebound, "new-{name}@example.com", :member))
   draft_id = secretary.send(Server.questions.add(outing()))
   _ = secretary.send(Server.questions.reword(draft_id, Edit.of(outing(), lunch())))
   secretary.send(Server.questions.delete(draft_id, Seen.of(lunch())))
 
-  leaver = invited("left-{name}")
-  removal = secretary.new_call(Server.sign_ins.remove(account_id_of(leaver.id)))
   Customer {
     people: [member],
     staff: [copy secretary, copy helper],
@@ -132,5 +145,13 @@ test "a helper who becomes secretary still can't tell what the other entered" wi
     account_id = account_id_of(club.hugh.send(Server.account.me()).id)
     secretary.send(Server.sign_ins.set_role(account_id, :secretary))
     _ = club.hugh.send(Server.follow_up.open_questions())
+
+    // Nor does a refusal tell him whether he has guessed right.
+    guess = Seen.of(Progress {
+      ..progress_on(club.question_id, club.edith_id),
+      standing: Standing.confirmed,
+    })
+
+    _ = club.hugh.post_call(Server.follow_up.start_again(club.question_id, club.edith_id, guess))
   })
 }

@@ -3,7 +3,7 @@ import calls { Seen }
 import tasks
 import server/scenarios { TestClient }
 import ./account { signed_in }
-import ./follow_up
+import ./follow_up { progress_on }
 import ./main { play }
 import ./questions { opened }
 import ./results { final_votes }
@@ -64,8 +64,7 @@ fn send(secretary: TestClient, club: [Someone], id: Str, step: Step) -> Int {
     :take_back(helper, member) =>
       club[helper].client.post_call(Server.visits.take_back(id, club[member].id))
     :start_again(member) => {
-      listed = secretary.send(Server.follow_up.one(id)).members
-      seen = listed.first_where(it => it.id == club[member].id)?.progress else panic("not listed")
+      seen = progress_on(id, club[member].id)
       secretary.post_call(Server.follow_up.start_again(id, club[member].id, Seen.of(seen)))
     }
   }

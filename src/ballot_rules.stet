@@ -37,3 +37,16 @@ pub fn Change.respects_entries(self, author: Author) -> Bool {
     else => false
   }
 }
+
+// Whether each answer that this adds is one of the question's, and is from someone who has a vote.
+pub fn Change.adds_only_valid_answers(self, has_vote: Bool, choice_count: Int) -> Bool {
+  is_vote_valid = @after.own == @before.own
+    or (has_vote and @after.own is some(vote) and vote.choice < choice_count)
+  is_entry_valid = @after.visits == @before.visits or match @after.visits {
+    :unvisited => true
+    :once(entry) => has_vote and entry.choice < choice_count
+    :twice(pair) => has_vote and pair.second.choice < choice_count
+  }
+
+  is_vote_valid and is_entry_valid
+}

@@ -4,16 +4,18 @@ import ./account { signed_in }
 import ./main { play }
 import ./people { added }
 import ./questions { opened }
-import ./sign_ins { give_sign_in, invited }
+import ./sign_ins { account_id_of, give_sign_in, invited }
 import ./visits { Club, small_club }
 import ./voting { lunch, take_away_vote }
 
 with scenarios
 
-fn ediths_progress(club: Club) -> Progress {
-  members = signed_in("secretary").send(Server.follow_up.one(club.question_id)).members
-  members.first_where(member => member.id == club.edith_id)?.progress else panic("not listed")
+pub fn progress_on(question_id: Str, member_id: Str) -> Progress {
+  members = signed_in("secretary").send(Server.follow_up.one(question_id)).members
+  members.first_where(member => member.id == member_id)?.progress else panic("not listed")
 }
+
+fn ediths_progress(club: Club) -> Progress { progress_on(club.question_id, club.edith_id) }
 
 fn disagreeing_club() -> Club {
   club = small_club()
@@ -143,5 +145,15 @@ test "a question lists every voter while it's open, and then only those who answ
       "Gus | One visit only | Ida",
       "Walter | One visit only | Ida",
     ]
+  })
+}
+
+test "a helper who has become secretary is sent to another secretary" with test_tabs {
+  play(() => {
+    club = disagreeing_club()
+    account_id = account_id_of(club.hugh.send(Server.account.me()).id)
+    signed_in("secretary").send(Server.sign_ins.set_role(account_id, :secretary))
+    expect club.hugh.open_tab("/follow-up").texts(css(".group h3, .group strong"))
+      == ["Ask another secretary, as you were one of the helpers (1)", "Edith"]
   })
 }

@@ -108,5 +108,16 @@ pub State is saved_state.Stored {
     kept_entries =
       tx.keeps_rule("a helper makes only their own entry, and nobody alters it", entries_are_own)
     proved require kept_entries
+
+    answers_are_valid = ballots.all_changes(before.ballots, (key, earlier, later) => {
+      question = before.questions.get(key.0) else return false
+      has_vote = before.people.get(key.1)?.has_vote == true
+      change = Change(private_rows.read_as(key.1), earlier, later)
+      change.adds_only_valid_answers(has_vote, question.wording.choices.size)
+    })
+
+    kept_answers =
+      tx.keeps_rule("an answer is a voter's, and is one of the choices", answers_are_valid)
+    proved require kept_answers
   }
 }

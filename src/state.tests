@@ -144,3 +144,22 @@ test "nobody alters an entry, though its helper or the secretary can clear it" {
   expect may_turn(id, once("hugh"), Ballot {}) == (id == "hugh" or id == "sue")
   expect may_turn(id, twice(0), Ballot {}) == (id == "sue")
 }
+
+test "an answer is a voter's, and is one of the choices" {
+  (has_vote, choice) = (each(true, false), Choice(each(2, 3)))
+  var before = sample_club()
+  before.people.put("edith", Person { ..voter("edith"), has_vote })
+  second = Ballot { visits: :twice(Pair { first: entry("hugh", 0), second: entry("ida", choice) }) }
+  for (id, earlier, later) in [
+    ("edith", Ballot {}, Ballot { own: OwnVote { account_id: "EDITH", choice } }),
+    ("hugh", Ballot {}, once("hugh", choice: choice)),
+    ("ida", once("hugh"), second),
+  ] {
+    before.ballots.put(("open", "edith"), Private("edith", earlier))
+    expect is_allowed(
+      id,
+      before: before,
+      club => club.ballots.put(("open", "edith"), Private("edith", later)),
+    ) == (has_vote and choice == 2)
+  }
+}
