@@ -100,7 +100,15 @@ a { text-decoration-color: currentColor }
 dialog { width: min(30rem, 100% - 24px); border: var(--bold-line) }
 
 /* Someone who uses a magnifier follows the left edge, so a form's buttons start there. */
-form > footer { display: flex; flex-wrap: wrap; justify-content: start; align-items: center; padding: 0; border: 0 }
+form > footer {
+  display: flex;
+  flex-wrap: wrap;
+  justify-content: start;
+  align-items: center;
+  padding: 0;
+  border: 0;
+}
+
 form > footer > *, .confirm-buttons > * { flex: 0 1 auto; margin: 0 }
 .confirm-buttons { display: flex; flex-wrap: wrap }
 
@@ -128,20 +136,50 @@ main > header > * { flex: 0 1 auto }
 }
 
 .page > .masthead { padding-inline: max(var(--gutter), 50% - 528px) }
-.masthead > a { display: flex; align-items: center; gap: 12px; color: var(--primary-text); font-size: 28px; font-weight: 700; text-decoration: none }
+
+.masthead > a {
+  display: flex;
+  align-items: center;
+  gap: 12px;
+  color: var(--primary-text);
+  font-size: 28px;
+  font-weight: 700;
+  text-decoration: none;
+}
+
 .display-controls { display: flex; gap: 8px }
 .display-controls button { min-height: 52px; padding: 4px 14px; gap: 8px; font-size: 21px }
 
 .sections { display: flex; flex-wrap: wrap; gap: 0.3rem; padding-top: 0.6rem }
-.sections a { padding: 0.3rem 0.7rem; border-radius: var(--radius); color: var(--primary-text); font-weight: 700; text-decoration: underline }
-.sections a[aria-current] { background: var(--foreground); color: var(--background); text-decoration: none }
+
+.sections a {
+  padding: 0.3rem 0.7rem;
+  border-radius: var(--radius);
+  color: var(--primary-text);
+  font-weight: 700;
+  text-decoration: underline;
+}
+
+.sections a[aria-current] {
+  background: var(--foreground);
+  color: var(--background);
+  text-decoration: none;
+}
 
 @media (width < 600px) {
   h1 { font-size: 1.35rem }
   h2 { font-size: 1.15rem }
   .masthead > a { font-size: 24px }
   .display-controls { width: 100% }
-  .display-controls button { flex: auto; padding-inline: 4px; gap: 4px; font-size: 17px; white-space: nowrap }
+
+  .display-controls button {
+    flex: auto;
+    padding-inline: 4px;
+    gap: 4px;
+    font-size: 17px;
+    white-space: nowrap;
+  }
+
   .sections a { padding-inline: 0.4rem }
 }
 
@@ -153,15 +191,41 @@ main > header > * { flex: 0 1 auto }
 /* A list of cards, each of which is one large link */
 
 .tiles { display: grid; gap: 0.6rem; padding: 0; list-style: none }
-.tiles > li { position: relative; display: grid; gap: 0.2rem; padding: 0.7rem var(--gutter); border: var(--bold-line); border-radius: var(--radius); background: var(--card) }
-.tiles > li > a { color: var(--primary-text); font-size: 1.15rem; font-weight: 700; text-decoration: underline }
+
+.tiles > li {
+  position: relative;
+  display: grid;
+  gap: 0.2rem;
+  padding: 0.7rem var(--gutter);
+  border: var(--bold-line);
+  border-radius: var(--radius);
+  background: var(--card);
+}
+
+.tiles > li > a {
+  color: var(--primary-text);
+  font-size: 1.15rem;
+  font-weight: 700;
+  text-decoration: underline;
+}
+
 .tiles > li > a::after { content: ""; position: absolute; inset: 0 }
 .tiles > li:has(> a:hover) { background: var(--selected) }
 
 /* A list whose rows have their own buttons */
 
 .rows { padding: 0; list-style: none }
-.rows > li { display: flex; flex-wrap: wrap; align-items: center; gap: 0.4rem 1rem; padding-block: 0.55rem; border-bottom: 2px solid var(--border); break-inside: avoid }
+
+.rows > li {
+  display: flex;
+  flex-wrap: wrap;
+  align-items: center;
+  gap: 0.4rem 1rem;
+  padding-block: 0.55rem;
+  border-bottom: 2px solid var(--border);
+  break-inside: avoid;
+}
+
 .rows > li:last-child { border: 0 }
 .rows > li > div { flex: 1 1 16rem }
 .rows p { margin: 0 }
@@ -176,16 +240,52 @@ main > header > * { flex: 0 1 auto }
 .ask { display: grid; gap: 0.7rem }
 .ask > *, .tiles > li > * { margin: 0 }
 .lead { font-size: 1.25rem }
-.note { padding: 0.5rem var(--gutter); border-inline-start: 10px solid var(--primary); background: var(--selected) }
+
+.note {
+  padding: 0.5rem var(--gutter);
+  border-inline-start: 10px solid var(--primary);
+  background: var(--selected);
+}
+
 .marked { display: flex; gap: 0.4rem }
 .marked > svg { flex: none; width: 1.2rem; height: 1.4rem }
-.chosen { display: block; margin-top: 0.3rem; padding: 0.5rem var(--gutter); border-inline-start: 10px solid var(--primary); background: var(--selected); font-size: 1.25em }
+
+.chosen {
+  display: block;
+  margin-top: 0.3rem;
+  padding: 0.5rem var(--gutter);
+  border-inline-start: 10px solid var(--primary);
+  background: var(--selected);
+  font-size: 1.25em;
+}
+
 .saved-mark { width: 3.2rem; height: 3.2rem; color: var(--primary-text) }
 
 .choices { display: grid; gap: 0.55rem }
-.choices > :is(button, .button) { justify-content: start; gap: min(0.8rem, 3vw); min-height: 3.3rem; padding: 0.4rem var(--gutter); border-width: 4px; font-size: 1.4rem; line-height: 1.2; text-align: start }
+
+.choices > :is(button, .button) {
+  justify-content: start;
+  gap: min(0.8rem, 3vw);
+  min-height: 3.3rem;
+  padding: 0.4rem var(--gutter);
+  border-width: 4px;
+  font-size: 1.4rem;
+  line-height: 1.2;
+  text-align: start;
+}
+
 .choices svg { flex: none; width: 1.2em; height: 1.2em; stroke-width: 2.5 }
-.choice-number { display: grid; flex: none; place-items: center; width: 1.5em; height: 1.5em; border-radius: 50%; background: var(--primary); color: var(--primary-foreground) }
+
+.choice-number {
+  display: grid;
+  flex: none;
+  place-items: center;
+  width: 1.5em;
+  height: 1.5em;
+  border-radius: 50%;
+  background: var(--primary);
+  color: var(--primary-foreground);
+}
 
 @media (width < 600px) {
   .lead, .choices > :is(button, .button) { font-size: 1.1rem }
@@ -195,17 +295,57 @@ main > header > * { flex: 0 1 auto }
 /* Progress */
 
 .turnout { display: grid; gap: 0.3rem }
-.bar { height: 1rem; overflow: hidden; border: var(--bold-line); border-radius: 0.5rem; background: var(--card) }
+
+.bar {
+  height: 1rem;
+  overflow: hidden;
+  border: var(--bold-line);
+  border-radius: 0.5rem;
+  background: var(--card);
+}
+
 .bar > div { height: 100%; background: var(--primary); print-color-adjust: exact }
 
-.group { overflow: hidden; border: var(--bold-line); border-radius: var(--radius); background: var(--card) }
-.group > * { margin: 0; padding-inline: var(--gutter) }
-.group > h3 { padding-block: 0.4rem; border-bottom: var(--bold-line); background: var(--selected); font-weight: 700; break-after: avoid }
-.group > p { padding-top: 0.5rem }
-.group.urgent > h3 { background: var(--foreground); color: var(--background); print-color-adjust: exact }
+.group {
+  overflow: hidden;
+  border: var(--bold-line);
+  border-radius: var(--radius);
+  background: var(--card);
+}
 
-.figures { display: grid; grid-template-columns: repeat(auto-fit, minmax(min(13rem, 100%), 1fr)); gap: 0.6rem }
-.figures > div { display: flex; flex-direction: column-reverse; justify-content: start; padding: 0.5rem 0.8rem; border-inline-start: 10px solid var(--primary); background: var(--selected) }
+.group > * { margin: 0; padding-inline: var(--gutter) }
+
+.group > h3 {
+  padding-block: 0.4rem;
+  border-bottom: var(--bold-line);
+  background: var(--selected);
+  font-weight: 700;
+  break-after: avoid;
+}
+
+.group > p { padding-top: 0.5rem }
+
+.group.urgent > h3 {
+  background: var(--foreground);
+  color: var(--background);
+  print-color-adjust: exact;
+}
+
+.figures {
+  display: grid;
+  grid-template-columns: repeat(auto-fit, minmax(min(13rem, 100%), 1fr));
+  gap: 0.6rem;
+}
+
+.figures > div {
+  display: flex;
+  flex-direction: column-reverse;
+  justify-content: start;
+  padding: 0.5rem 0.8rem;
+  border-inline-start: 10px solid var(--primary);
+  background: var(--selected);
+}
+
 .figures dd { margin: 0; font-size: 2.2rem; font-weight: 700; line-height: 1.1 }
 .figures dt { font-size: 1rem }
 

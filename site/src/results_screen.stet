@@ -47,7 +47,7 @@ pub view Totals(outcome: Outcome) {
       </li>
     }
   </ul>
-  <p class="tally">
+  <p>
     "{@counted.with_noun("vote", "votes")} counted. Closed {locale.moment_date(outcome.closed_at, :long)}."
   </p>
 }

@@ -49,7 +49,7 @@ pub view Narrator(script: Text) {
     await until not @is_reading.value
   }
 
-  <div class="row narrator">
+  <div class="row">
     <button on.click={@is_reading.set(not @is_reading.value)}>
       <Icon name={if @is_reading.value { icons.volume_x } else { icons.volume_2 }}/>
       if @is_reading.value { "Stop reading aloud" } else { "Read aloud to me" }
@@ -60,7 +60,7 @@ pub view Narrator(script: Text) {
   </div>
 }
 
-// Joins the parts of a script, with a full stop where a part has none, so that the voice pauses.
+// Joins the parts of a script, with a period where a part has none, so that the voice pauses.
 pub fn sentences(parts: [Text]) -> Text {
   spoken = parts.map(part => Text(part.trim())).filter(part => not part.is_empty())
   spoken
