@@ -2,7 +2,7 @@ import test_tabs { css }
 import server/scenarios { becomes_true, wait }
 import ./account { signed_in }
 import ./main { play }
-import ./people { added }
+import ./people { added, set_contact }
 import ./questions { opened }
 import ./sign_ins { account_id_of, give_sign_in, invited }
 import ./visits { Club, small_club }
@@ -20,6 +20,7 @@ fn ediths_progress(club: Club) -> Progress { progress_on(club.question_id, club.
 fn disagreeing_club() -> Club {
   club = small_club()
   club.hugh.send(club.entering(0))
+  wait(90m)
   club.ida.send(club.entering(1))
   club
 }
@@ -88,22 +89,32 @@ pub fn busy_club() -> Club {
 
 test "the secretary's list has who disagreed, and who needs which visit" with test_tabs {
   play(() => {
-    _ = busy_club()
+    club = busy_club()
+    set_contact(club.edith_id, "Flat 4")
+    for helper in [copy club.hugh, copy club.ida] {
+      helper.send(Server.voting.cast(club.question_id, 0))
+    }
+
+    pat = added("Pat")
+    for helper in [copy club.hugh, copy club.ida] {
+      helper.send(Server.visits.enter(club.question_id, pat, 1))
+    }
+
     tab = signed_in("secretary").open_tab("/follow-up")
     expect tab.texts(css(".turnout p"))
-      == ["2 of 9 counted. 1 voted themselves, and 1 through helpers."]
+      == ["5 of 10 counted. 3 voted themselves, and 2 through helpers."]
     expect tab.is_visible("Closes Monday, Mar 8 at 9:00 AM")
-    expect tab.attribute(css(".bar > div"), "style")?.contains("22%") == true
+    expect tab.attribute(css(".bar > div"), "style")?.contains("50%") == true
     expect tab.texts(css(".group h3, .group li p")) == [
       "Answers disagreed (1)",
-      "Edith",
+      "Edith · Flat 4",
       "Hugh asked on Monday, Mar 1 at 9:00 AM",
-      "Ida asked on Monday, Mar 1 at 9:00 AM",
+      "Ida asked on Monday, Mar 1 at 10:30 AM",
       "Need a second visit (2)",
       "Bea",
-      "Ida asked on Monday, Mar 1 at 9:00 AM",
+      "Ida asked on Monday, Mar 1 at 10:30 AM",
       "Walter",
-      "Ida asked on Monday, Mar 1 at 9:00 AM",
+      "Ida asked on Monday, Mar 1 at 10:30 AM",
       "Need a first visit (1)",
       "Olive",
     ]
@@ -137,6 +148,7 @@ test "a question lists every voter while it's open, and then only those who answ
     tab.click("Close now")
     expect tab.has_text(css("dialog"), "4 members have answers that two helpers haven't confirmed")
     tab.click("Close it")
+    expect tab.count(css("tbody button")) == 0
     expect tab.texts(css("tbody td")).chunks(4).map(cells => cells[..3].join(" | ")) == [
       "Alma | Confirmed by two helpers | Ida, then Hugh",
       "Bea | One visit only | Ida",

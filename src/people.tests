@@ -15,6 +15,12 @@ pub fn added(name: Str, wants_help: Bool = true) -> Text {
   signed_in("secretary").send(Server.people.add(voter(name, wants_help: wants_help)))
 }
 
+pub fn set_contact(id: Str, contact: Contact) {
+  secretary = signed_in("secretary")
+  details = secretary.send(Server.people.one(id)).details
+  _ = secretary.send(Server.people.update(id, Edit.of(details, Details { ..details, contact })))
+}
+
 test "the list shows how each person votes and signs in" with test_tabs {
   play(() => {
     _ = (invited("Hugh", :helper), added("Edith"))

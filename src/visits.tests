@@ -4,7 +4,7 @@ import test_tabs { css }
 import server/scenarios { TestClient, becomes_true, kill, start, wait }
 import ./account { signed_in }
 import ./main { play }
-import ./people { added }
+import ./people { added, set_contact }
 import ./questions { opened }
 import ./sign_ins { account_id_of, give_sign_in, invited }
 import ./voting { answer, ballot_of, lunch, take_away_vote }
@@ -161,6 +161,11 @@ test "a helper's list has second visits, then first ones, then their own entries
     (walter, alma, _) = (added("Walter"), added("Alma"), added("Frank", wants_help: false))
     club.ida.send(Server.visits.enter(club.question_id, walter, 0))
     club.hugh.send(Server.visits.enter(lunch_id, alma, 0))
+    set_contact(walter, "555-0177")
+
+    // Olive wants help, but has already voted on both.
+    olive = give_sign_in(added("Olive"), "Olive")
+    for id in [copy club.question_id, copy lunch_id] { olive.send(Server.voting.cast(id, 0)) }
 
     tab = club.hugh.open_tab("/")
     expect tab.is_visible("3 members are waiting for a visit from you.")
@@ -168,6 +173,7 @@ test "a helper's list has second visits, then first ones, then their own entries
     expect tab.texts(css("h2, .tiles li > *, .rows div > *")) == [
       "Need a second visit (1)",
       "Walter",
+      "555-0177",
       "2 questions, by Monday, Mar 8 at 9:00 AM",
       "Need a first visit (2)",
       "Alma",
@@ -210,6 +216,13 @@ test "two helpers take a member through every question" with test_tabs {
       "Two helpers confirmed your answer, so it counts.",
       "Two helpers heard different answers, so neither counts.",
     ]
+
+    edith.click("Where shall we go?")
+    expect edith.texts(css(".note")) == [
+      "Two helpers confirmed your answer, so it counts. If you vote now, only this vote will count.",
+    ]
+    answer(edith, "The seaside")
+    expect edith.is_visible("You voted for “The seaside”.")
   })
 }
 

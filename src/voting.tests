@@ -246,3 +246,13 @@ test "a member who is listening is told if their vote wasn't saved"
     expect last_said().contains("The server can't be reached")
   })
 }
+
+test "the results are read aloud too" with test_tabs, Voice = FakeVoice {} {
+  play(() => {
+    (edith, id) = (invited("Edith").client, opened(wording: lunch()))
+    edith.send(Server.voting.cast(id, 1))
+    signed_in("secretary").send(Server.questions.close_now(id))
+    edith.open_tab("/results").click("Read aloud to me")
+    expect last_said() == "Shall we have lunch? The club chose “No”. Yes: 0 votes. No: 1 vote."
+  })
+}
