@@ -40,6 +40,8 @@ The brief leaves these open. Each says what the app does today.
 
 ## Other rules
 - A member needs no email address and no sign-in. Helpers can do it all with them.
+- Signing in lasts a year on that device. Text size and colors stay on the device, but reading aloud
+  is turned off by signing out.
 - Having a vote is separate from a role, so a helper or a secretary may have one too.
 - No two people on the list have the same name, whatever its capitals or spacing.
 - Nobody is deleted. For someone who leaves, the secretary takes away their vote and their sign-in.

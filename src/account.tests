@@ -51,3 +51,11 @@ test "the text size and colors that are chosen before signing in stay afterward"
     expect tab.count(css(".page.size-largest.colors-yellow.dark")) == 1
   })
 }
+
+test "a member is still signed in for a vote that's months later" with scenarios {
+  play(() => {
+    edith = invited("Edith").client
+    scenarios.wait(24h * 100)
+    expect edith.send(Server.account.me()).name == "Edith"
+  })
+}

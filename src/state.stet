@@ -31,6 +31,11 @@ pub const store_options: saved_state.Options = saved_state.Options {
   members: members.Options {
     token_transport: :cookie,
     names: :confirmed_emails,
+
+    // Typing a password is hard with failing sight, and months can pass between votes.
+    lifetime: 24h * 365,
+    idle_timeout: 24h * 365,
+
     top_role: Role.secretary.rank,  // So that a secretary who leaves can be removed by another.
   },
 }

@@ -213,7 +213,8 @@ test "a member votes by ear and by keys alone" with test_tabs, Voice = FakeVoice
     expect last_said().starts_with("You chose: No. Is that right?")
     expect ballot_of(edith, id).choice is none
     tab.press("enter")
-    expect last_said().starts_with("Thank you. Your vote is in. You voted for “No”.")
+    expect last_said()
+      == "Thank you. Your vote is in. You voted for “No”. That was the last question."
     expect ballot_of(edith, id).choice == 1
 
     hushes = Voice.hush.calls.size

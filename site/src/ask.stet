@@ -84,10 +84,10 @@ fn script(wording: Wording, preface: Str, chosen: Int?) -> Text {
 // Takes the focus as it appears, so that a screen reader or a magnifier starts each step here.
 pub view Headline(children: view(), ...h1) {<h1 tabindex="-1" autofocus ...>children()</h1>}
 
-// Shown in the question's place once an answer has been saved.
-pub view Saved(headline: Text, detail: Text, children: view()) {
+// Shown in the question's place once an answer has been saved. `hint` is only read aloud.
+pub view Saved(headline: Text, detail: Text, hint: Text = "", children: view()) {
   <div class="ask">
-    <Narrator script={sentences([headline, detail])}/>
+    <Narrator script={sentences([headline, detail, hint])}/>
     <Icon name={icons.circle_check_big} class="saved-mark"/>
     <Headline>{headline}</Headline>
     <p>{detail}</p>

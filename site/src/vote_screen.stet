@@ -17,7 +17,11 @@ view VoteScreen(id: Text) at "/vote/{id}" in Shell {
 
   <title>{@question.wording.title}</title>
   if @is_saved {
-    <Saved headline="Thank you. Your vote is in." detail={describe_ballot(@question)}>
+    <Saved
+      headline="Thank you. Your vote is in."
+      detail={describe_ballot(@question)}
+      hint={if @next is none { "That was the last question" } else { "Press Next question" }}
+    >
       <div class="choices">
         if @next is some(following) {
           <a class="button primary" href="/vote/{following.id}">"Next question"</a>
