@@ -13,14 +13,16 @@ The brief leaves these open. Each says what the app does today.
   until voting closes. Totals can still give a choice away, as when everyone agrees. Whoever runs
   the server can read its files.
 - **Who checks the secretary?** Nobody. A secretary who listed one person under two names, or sent
-  a member's invitation to an address of their own, could cast a vote that isn't theirs.
+  a member's invitation to an address of their own, could cast a vote that isn't theirs. They can also
+  throw away a confirmed pair of entries, though they can't see what it says.
 
 ## Rules that must always hold
 1. An answer that helpers entered counts only when two different helpers entered the same choice.
 2. Neither helper is shown the other's entry, or told whether the two agreed.
 3. A member's own vote always replaces an assisted one, whichever came first.
 4. Nobody is counted twice on a question.
-5. Only a member can cast their own vote, and nobody can take it away.
+5. A member's own vote is cast only from their own sign-in, and nobody can take it away. Every
+   answer is from someone who has a vote, and is one of the question's choices.
 6. A helper enters answers only in their own name, and never for themselves.
 7. Nobody can change a helper's entry. It can only be taken back by that helper before the second
    visit, or thrown away when the secretary starts the visits again.
@@ -35,7 +37,7 @@ The brief leaves these open. Each says what the app does today.
 | A visitor | Sign in, or reset a password. Nobody joins by themselves | Nothing |
 | Anyone signed in | Change their password | The results of closed questions |
 | Anyone who has a vote | Vote, change their vote, and ask for a helper's visits | The open questions, their own vote, and how far their own visits have got |
-| A helper | Enter a member's answer, and take it back | Who is waiting for a visit, how to reach them, and whom they've visited themselves |
+| A helper | Enter a member's answer, and take it back | The members who want help or have had a visit, how to reach them, and whether each still needs a visit |
 | The secretary | Write, open, close and withdraw questions. Keep the list of people, and give out sign-ins and roles. Start a member's visits again | Who has voted, who needs a visit, whose helpers disagreed, and who those helpers were |
 
 ## Other rules
@@ -55,5 +57,6 @@ The brief leaves these open. Each says what the app does today.
 - Helpers can't enter an answer for a member who has cast their own vote.
 - A question has two to six different choices. It closes at a time that the secretary sets, at most
   a year ahead, and can move while it's open.
+- The secretary can also start visits again for a member who has changed their mind.
 - A withdrawn question is never counted. Only a draft can be deleted.
 - A tie is shown as a tie, and left to the club.
