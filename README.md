@@ -24,7 +24,7 @@ Open http://127.0.0.1:8081, and sign in with those as the secretary. Under Peopl
 | A member's own vote is what their ballot counts for. Without one, it counts for a choice exactly when two different helpers entered that choice. | That the page sends the choice that was pressed. |
 | A member who has a vote can always cast it on an open question, whatever helpers have entered. | That a helper can make each visit that they should be able to. |
 | Each choice's total is the number of that question's ballots that count for it, and each person on the list has one ballot at most. | That the totals are shown beside the right words, and that a name or a sign-in can't be on the list twice. |
-| What a ballot needs from a helper doesn't depend on any choice in it. Nor does the progress that's given to someone who made one of its entries. | That no reply tells a helper any more while the question is open, and that none shows a member's vote to anyone else. |
+| What a ballot needs from a helper doesn't depend on any choice in it. Nor does the progress that's given to someone who made one of its entries. | That no reply tells a helper any more while the question is open, and that none shows a member's own vote to anyone else. |
 | The ballot box gives totals only for a question that has closed. | The secretary's lists, and every figure on the page. |
 | No mutation can cast or remove a vote for someone else, make an entry in another helper's name or for oneself, or alter an entry. An entry is removed only by its helper before the second visit, or by a secretary. | Signing in, and who is given which role. |
 | No mutation can change a ballot unless its question is open, reword a question that has opened, or change one that has ended. | Races, lost replies, crashes and restarts. |
