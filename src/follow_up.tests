@@ -149,7 +149,7 @@ test "a question lists every voter while it's open, and then only those who answ
     expect tab.has_text(css("dialog"), "4 members have answers that two helpers haven't confirmed")
     tab.click("Close it")
     expect tab.count(css("tbody button")) == 0
-    expect tab.texts(css("tbody td")).chunks(4).map(cells => cells[..3].join(" | ")) == [
+    expect tab.texts(css("tbody td")).chunks(3).map(cells => cells.join(" | ")) == [
       "Alma | Confirmed by two helpers | Ida, then Hugh",
       "Bea | One visit only | Ida",
       "Edith | Helpers disagreed | Hugh, then Ida",

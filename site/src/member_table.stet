@@ -22,7 +22,7 @@ pub view MemberTable(question: QuestionProgress, is_open: Bool) {
     data_table.column("standing", "Answer"),
     data_table.column("helpers", "Helpers"),
     data_table.actions_column("Visits", width: 230),
-  ]
+  ].filter(column => is_open or not column.is_actions)
   live table = data_table.table(
     question.members.map(member => MemberRow(member)),
     row => row.id,
@@ -38,7 +38,7 @@ pub view MemberTable(question: QuestionProgress, is_open: Bool) {
       view cell(row, field) {
         if field != "actions" {
           "{@table.cell_text(row, field)}"
-        } else if is_open and restartable(question, row.id) is some(member) {
+        } else if restartable(question, row.id) is some(member) {
           <StartAgain question_id={question.id} member={member}/>
         }
       }
