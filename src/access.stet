@@ -6,6 +6,7 @@ import ../share/roles { Role }
 import ./person { Person }
 import ./question { Question }
 import ./state { State }
+import ./terms
 
 // Who is calling. Only `viewer` can make one, so nobody can ask as someone else.
 pub check Viewer {
@@ -102,6 +103,17 @@ pub fn question_to_manage(db: State, user: User, id: Str) -> Question {
 
 // By id. Those that close soonest come first.
 pub fn open_questions(db: State, _viewer: Viewer, now: Moment) -> List<(Text, Question)> {
+  claim is_permutation(result, db.questions.entries().filter(((_, it)) => it.phase(now) is :open))
+  claim every (id, question) in result {
+    db.questions.row(id) == question and terms.is_open(db, id, now)
+  }
+
+  claim every id: Text {
+    if terms.is_open(db, id, now) {
+      any (listed, _) in result { listed == id }
+    }
+  }
+
   open = db.questions.all().to_list().filter(((_, question)) => question.phase(now) is :open)
   open.sorted_by(((_, question)) => question.closes_at() else now)
 }

@@ -127,6 +127,13 @@ pub fn Ballot.start_again(edit self) {
 
 // In the order that they were made.
 pub fn Ballot.entries(self) -> List<Entry> {
+  // The other claims call this, so only this one would notice a mistake in it.
+  claim match @visits {
+    :unvisited => result.is_empty()
+    :once(first) => result.size == 1 and result[0] == first
+    :twice(pair) => result.size == 2 and result[0] == pair.first and result[1] == pair.second
+  }
+
   match @visits {
     :unvisited => []
     :once(first) => [first]
@@ -151,6 +158,18 @@ pub fn Ballot.standing(self, viewer_id: Str) -> Standing {
   claim if result is not :sealed {
     (result is :confirmed | :voted_themselves) == (@counted() is not none)
   }
+
+  // Each standing is given to just the ballots that it describes.
+  spec entries = @entries()
+  spec is_assisted = @own is none
+  spec is_theirs = entries.any(entry => entry.helper_id == viewer_id)
+  spec may_compare = is_assisted and entries.size == 2 and not is_theirs
+  claim (result is :voted_themselves) == (not is_assisted)
+  claim (result is :no_answer) == (is_assisted and entries.size == 0)
+  claim (result is :needs_second_visit) == (is_assisted and entries.size == 1)
+  claim (result is :sealed) == (is_assisted and entries.size == 2 and is_theirs)
+  claim (result is :confirmed) == (may_compare and entries[0].choice == entries[1].choice)
+  claim (result is :disagreed) == (may_compare and entries[0].choice != entries[1].choice)
 
   if @own is not none { return :voted_themselves }
   match @visits {

@@ -8,6 +8,7 @@ import ./ballot { Ballot, Choice, Entry, Need, OwnVote, Standing }
 import ./person { Person }
 import ./question { Question }
 import ./state { State }
+import ./terms { ballot_of }
 
 // main.stet claims that no other query or mutation can look inside a ballot.
 fn unseal(db: State, question_id: Str, voter_id: Str) -> Ballot {
@@ -115,7 +116,21 @@ pub data VisitMade { helper: Text, at: Moment }
 
 pub data Progress { standing: Standing, visits: List<VisitMade> }
 
+// Whether `shown` has this ballot's standing, and who made each of its visits, and when.
+pub spec fn describes(shown: Progress, db: State, saved: Ballot, viewer_id: Text) -> Bool {
+  shown.standing == saved.standing(viewer_id)
+    and shown.visits.size == saved.entries().size
+    and every i, entry in saved.entries() {
+      shown.visits[i].at == entry.at
+        and db.people.row(entry.helper_id)?.name == shown.visits[i].helper
+    }
+}
+
 pub fn progress(db: State, secretary: Viewer, question_id: Str, member_id: Str) -> Progress {
+  spec saved_ballot = ballot_of(db, question_id, member_id)
+  claim succeeds == (secretary.role is :secretary)
+  claim if succeeds { describes(result, db, saved_ballot, secretary.person_id) }
+
   secretary.check_may(:organize)
   saved = unseal(db, question_id, member_id)
   Progress {

@@ -5,6 +5,7 @@ import ./access { Viewer }
 import ./ballot_box { Progress }
 import ./question { Question }
 import ./state { State }
+import ./terms
 
 pub data MemberProgress {
   key id: Text,
@@ -23,12 +24,34 @@ pub data QuestionProgress {
 }
 
 export query open_questions(user: User, db: State, now: Now) -> List<QuestionProgress> {
+  claim succeeds == terms.is_secretary(db, user)
+  claim if succeeds {
+    every id: Text {
+      if terms.is_open(db, id, now) {
+        any list in result { list.id == id }
+      }
+    }
+  }
+
+  claim if succeeds and terms.person_of(db, user) is some(viewer_id) {
+    every list in result {
+      terms.is_open(db, list.id, now)
+        and is_complete(list, db, now)
+        and is_accurate(list, db, viewer_id)
+    }
+  }
+
   secretary = access.permit(db, user, :organize)
   access.open_questions(db, secretary, now)
     .map(((id, question)) => { progress_of(db, secretary, now, id, question) })
 }
 
 export query one(user: User, db: State, now: Now, id: Text) -> QuestionProgress {
+  claim succeeds == (terms.is_secretary(db, user) and db.questions.row(id) is not none)
+  claim if succeeds and terms.person_of(db, user) is some(viewer_id) {
+    result.id == id and is_complete(result, db, now) and is_accurate(result, db, viewer_id)
+  }
+
   progress_of(db, access.viewer(db, user), now, id, access.question_to_manage(db, user, id))
 }
 
@@ -40,6 +63,11 @@ fn progress_of(
   question_id: Str,
   question: Question,
 ) -> QuestionProgress {
+  proved require db.questions.row(question_id) == question
+  claim succeeds == (secretary.role is :secretary)
+  claim if succeeds { result.id == question_id and is_complete(result, db, now) }
+  claim if succeeds { is_accurate(result, db, secretary.person_id) }
+
   is_open = question.phase(now) is :open
   members = access.everyone(db, secretary).filter_map(((id, member)) => {
     progress = ballot_box.progress(db, secretary, question_id, id)
@@ -75,4 +103,30 @@ export mutation start_again(
   secretary = access.viewer(db, user)
   seen.check_unchanged(ballot_box.progress(db, secretary, question_id, member_id))
   ballot_box.start_again(edit db, secretary, tx.now, question_id, member_id)
+}
+
+// ## What's claimed of the list
+
+// Whether the list has everyone who belongs on it, once each, and nobody else.
+spec fn is_complete(list: QuestionProgress, db: State, now: Moment) -> Bool {
+  ids = db.people.entries().map(((id, _)) => id)
+  list.members.map(member => member.id) == ids.filter(id => belongs(db, list.id, id, now))
+}
+
+// That's anyone who has voted or had a visit, and every voter while the question is open.
+spec fn belongs(db: State, question_id: Text, person_id: Text, now: Moment) -> Bool {
+  saved = terms.ballot_of(db, question_id, person_id)
+  saved.own is not none
+    or saved.visits is not :unvisited
+    or (terms.is_open(db, question_id, now) and terms.has_vote(db, person_id))
+}
+
+// Whether each line has that member's own details, and their own ballot's progress.
+spec fn is_accurate(list: QuestionProgress, db: State, viewer_id: Text) -> Bool {
+  every line in list.members {
+    db.people.row(line.id) is some(member)
+      and (line.name, line.contact) == (member.name, member.contact)
+      and (line.has_vote, line.wants_help) == (member.has_vote, member.wants_help)
+      and ballot_box.describes(line.progress, db, terms.ballot_of(db, list.id, line.id), viewer_id)
+  }
 }

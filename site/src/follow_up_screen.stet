@@ -15,7 +15,21 @@ table Group    | standing: Standing  | heading: Str {
   sealed       | :sealed             | "Ask another secretary, as you were one of the helpers"
 }
 
+// Who belongs under each heading. Helpers can't visit a member who has lost their vote, and don't
+// start on one who hasn't asked.
+spec fn belongs_in(group: Group, member: MemberProgress) -> Bool {
+  member.has_vote and match member.progress.standing {
+    :disagreed => group is :disagreed
+    :needs_second_visit => group is :second_visit
+    :no_answer => group is :first_visit and member.wants_help
+    :sealed => group is :sealed
+    :confirmed | :voted_themselves => false
+  }
+}
+
 fn Group.members(self, question: QuestionProgress) -> List<MemberProgress> {
+  claim is_permutation(result, question.members.filter(member => belongs_in(self, member)))
+
   var members = question.members.filter(member => {
     member.has_vote
       and member.progress.standing == @standing
