@@ -8,7 +8,7 @@ import ./ballot { Ballot, Choice, Entry, Need, OwnVote, Standing }
 import ./person { Person }
 import ./question { Question }
 import ./state { State }
-import ./terms { ballot_of }
+import ./terms { ballot_of, changes_only, is_cleared }
 
 // main.stet claims that no other query or mutation can look inside a ballot.
 fn unseal(db: State, question_id: Str, voter_id: Str) -> Ballot {
@@ -58,6 +58,9 @@ pub fn cast(edit db: State, voter: Viewer, now: Moment, question_id: Str, positi
     unseal(db, question_id, voter.person_id).counted() == position
   }
 
+  claim changes_only(db, old db, question_id, voter.person_id)
+  claim never panics
+
   voter.check_may(:vote)
   choice = choice_on(access.open_question(db, voter, question_id, now), position)
   var changed = unseal(db, question_id, voter.person_id)
@@ -87,11 +90,20 @@ pub fn enter(
   member_id: Str,
   position: Int,
 ) {
+  // A helper can always make a visit that's due.
+  claim succeeds
+    == (helper.role is :helper
+      and terms.can_answer(old db, now, question_id, member_id, position)
+      and terms.is_due_a_visit(old db, question_id, member_id, helper.person_id))
+  claim changes_only(db, old db, question_id, member_id)
+  claim never panics
+
   // What's saved is what this helper said that they heard.
   claim if succeeds {
     unseal(db, question_id, member_id).entries().last() is some(saved)
       and saved.helper_id == helper.person_id
       and saved.choice == position
+      and saved.at == now
   }
 
   member = access.member_to_help(db, helper, member_id)
@@ -103,6 +115,12 @@ pub fn enter(
 }
 
 pub fn take_back(edit db: State, helper: Viewer, now: Moment, question_id: Str, member_id: Str) {
+  claim succeeds
+    == (helper.role is :helper
+      and terms.can_take_back(old db, now, question_id, member_id, helper.person_id))
+  claim if succeeds { is_cleared(db, old db, question_id, member_id) }
+  claim never panics
+
   helper.check_may(:visit)
   _ = access.open_question(db, helper, question_id, now)
   var changed = unseal(db, question_id, member_id)
@@ -149,6 +167,11 @@ pub fn start_again(
   question_id: Str,
   member_id: Str,
 ) {
+  claim succeeds
+    == (secretary.role is :secretary and terms.can_start_again(old db, now, question_id, member_id))
+  claim if succeeds { is_cleared(db, old db, question_id, member_id) }
+  claim never panics
+
   secretary.check_may(:organize)
   _ = access.open_question(db, secretary, question_id, now)
   var changed = unseal(db, question_id, member_id)

@@ -100,6 +100,18 @@ export mutation start_again(
   member_id: Text,
   seen: Seen<Progress>,
 ) {
+  claim succeeds
+    == (terms.is_secretary(old db, user)
+      and terms.person_of(old db, user) is some(viewer_id)
+      and terms.can_start_again(old db, old tx.now, question_id, member_id)
+      and ballot_box.describes(
+        seen.value,
+        old db,
+        terms.ballot_of(old db, question_id, member_id),
+        viewer_id,
+      ))
+  claim if succeeds { terms.is_cleared(db, old db, question_id, member_id) }
+
   secretary = access.viewer(db, user)
   seen.check_unchanged(ballot_box.progress(db, secretary, question_id, member_id))
   ballot_box.start_again(edit db, secretary, tx.now, question_id, member_id)

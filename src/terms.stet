@@ -19,10 +19,70 @@ pub spec fn is_secretary(db: State, user: User) -> Bool {
   person_of(db, user) is not none and user.role >= Role.secretary.rank
 }
 
+pub spec fn is_helper(db: State, user: User) -> Bool {
+  person_of(db, user) is not none and Role.helper.rank <= user.role < Role.secretary.rank
+}
+
 pub spec fn has_vote(db: State, person_id: Text) -> Bool {
   db.people.row(person_id) is some(person) and person.has_vote
 }
 
 pub spec fn is_open(db: State, question_id: Text, now: Moment) -> Bool {
   db.questions.row(question_id)?.stage is some(:opened(closes_at)) and now < closes_at
+}
+
+// Whether every ballot but this one is as it was, and so is all else.
+pub spec fn changes_only(db: State, was: State, question_id: Text, person_id: Text) -> Bool {
+  db.ballots.differs_only_at(was.ballots, (question_id, person_id))
+    and identical((db.people, db.sign_ins, db.questions), (was.people, was.sign_ins, was.questions))
+}
+
+// Whether this ballot's entries are gone, and nothing else has changed.
+pub spec fn is_cleared(db: State, was: State, question_id: Text, person_id: Text) -> Bool {
+  saved = ballot_of(db, question_id, person_id)
+  saved.visits is :unvisited
+    and saved.own == ballot_of(was, question_id, person_id).own
+    and changes_only(db, was, question_id, person_id)
+}
+
+// ## When a request is valid, from someone who has the role for it
+
+pub spec fn can_answer(
+  db: State,
+  now: Moment,
+  question_id: Text,
+  member_id: Text,
+  position: Int,
+) -> Bool {
+  has_vote(db, member_id)
+    and is_open(db, question_id, now)
+    and db.questions.row(question_id) is some(asked)
+    and 0 <= position < asked.wording.choices.size
+}
+
+// A first visit is for a member who wants help, and a second is for any other helper to make.
+pub spec fn is_due_a_visit(db: State, question_id: Text, member_id: Text, helper_id: Text) -> Bool {
+  saved = ballot_of(db, question_id, member_id)
+  helper_id != member_id and saved.own is none and match saved.visits {
+    :unvisited => db.people.row(member_id)?.wants_help == true
+    :once(first) => first.helper_id != helper_id
+    :twice(_) => false
+  }
+}
+
+pub spec fn can_take_back(
+  db: State,
+  now: Moment,
+  question_id: Text,
+  member_id: Text,
+  helper_id: Text,
+) -> Bool {
+  is_open(db, question_id, now)
+    and ballot_of(db, question_id, member_id).visits is :once(first)
+    and first.helper_id == helper_id
+}
+
+pub spec fn can_start_again(db: State, now: Moment, question_id: Text, member_id: Text) -> Bool {
+  saved = ballot_of(db, question_id, member_id)
+  is_open(db, question_id, now) and saved.own is none and saved.visits is not :unvisited
 }

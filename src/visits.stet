@@ -7,6 +7,7 @@ import ./ballot_box
 import ./person { Person }
 import ./question { Question, Wording }
 import ./state { State }
+import ./terms
 
 pub data ToAsk { key id: Text, wording: Wording, closes_at: Moment, need: Need }
 
@@ -47,6 +48,15 @@ export mutation enter(
   member_id: Text,
   choice: Int,
 ) {
+  claim succeeds
+    == (terms.is_helper(old db, user)
+      and terms.person_of(old db, user) is some(helper_id)
+      and terms.can_answer(old db, old tx.now, question_id, member_id, choice)
+      and terms.is_due_a_visit(old db, question_id, member_id, helper_id))
+  claim if succeeds {
+    terms.ballot_of(db, question_id, member_id).entries().last()?.choice == choice
+  }
+
   ballot_box.enter(edit db, access.viewer(db, user), tx.now, question_id, member_id, choice)
 }
 
@@ -57,5 +67,11 @@ export mutation take_back(
   question_id: Text,
   member_id: Text,
 ) {
+  claim succeeds
+    == (terms.is_helper(old db, user)
+      and terms.person_of(old db, user) is some(helper_id)
+      and terms.can_take_back(old db, old tx.now, question_id, member_id, helper_id))
+  claim if succeeds { terms.is_cleared(db, old db, question_id, member_id) }
+
   ballot_box.take_back(edit db, access.viewer(db, user), tx.now, question_id, member_id)
 }

@@ -5,6 +5,7 @@ import ./ballot_box { OwnBallot }
 import ./person { Person }
 import ./question { Question, Wording }
 import ./state { State }
+import ./terms
 
 pub data MyQuestion { key id: Text, wording: Wording, closes_at: Moment, ballot: OwnBallot }
 
@@ -29,6 +30,16 @@ export query one(user: User, db: State, now: Now, id: Text) -> MyQuestion {
 
 // An open question's words never change, so a position means the same on an old screen.
 export mutation cast(user: User, edit db: State, edit tx: Tx, question_id: Text, choice: Int) {
+  claim succeeds
+    == (terms.person_of(old db, user) is some(voter_id)
+      and terms.can_answer(old db, old tx.now, question_id, voter_id, choice))
+
+  // A vote goes by the person, so a new sign-in gives nobody a second ballot.
+  claim if succeeds and terms.person_of(old db, user) is some(voter_id) {
+    terms.ballot_of(db, question_id, voter_id).counted() == choice
+      and terms.changes_only(db, old db, question_id, voter_id)
+  }
+
   ballot_box.cast(edit db, access.viewer(db, user), tx.now, question_id, choice)
 }
 
