@@ -187,11 +187,8 @@ pub fn totals(db: State, _viewer: Viewer, now: Moment, question_id: Str) -> List
 
   // Each of this question's ballots is counted for what it holds, and there's one for each member.
   claim if succeeds {
-    every choice in 0..max_choices {
-      result[choice] == db.ballots.all()
-        .under(question_id)
-        .keys()
-        .count(key => unseal(db, question_id, key.1).counted() == choice)
+    result.size == max_choices and every choice in 0..max_choices {
+      result[choice] == terms.votes_for(db, question_id, choice)
     }
   }
 
@@ -202,5 +199,14 @@ pub fn totals(db: State, _viewer: Viewer, now: Moment, question_id: Str) -> List
   }
 
   keys = db.ballots.all().under(question_id).keys()
+  spec wanted = terms.ballot_keys(db, question_id)
+  prove every key in keys { key.0 == question_id and db.ballots.row(key) is not none }
+  prove every key in wanted { key.0 == question_id and db.ballots.row(key) is not none }
+  prove every key in keys { wanted.has(key) }
+  prove every key in wanted { keys.has(key) }
+  spec all_keys = db.ballots.entries().map(((key, _)) => key)
+  prove all_keys.strictly_sorted((a, b) => a < b)
+  prove wanted.strictly_sorted((a, b) => a < b)
+  proof same_members_sorted(keys, wanted, (a, b) => a < b)
   ballot.totals(keys.map(((_, voter_id)) => unseal(db, question_id, voter_id)))
 }

@@ -4,6 +4,7 @@ import ./access { Viewer }
 import ./ballot_box
 import ./question { Question }
 import ./state { State }
+import ./terms
 
 pub data Total { label: Text, votes: Int }
 
@@ -15,6 +16,11 @@ const page_size = 5
 
 // The latest come first, on page 0.
 export query list(user: User, db: State, now: Now, page: u16) -> OutcomePage {
+  claim succeeds == (terms.person_of(db, user) is not none)
+  claim if succeeds {
+    every shown in result.outcomes { is_true_outcome(shown, db, now) }
+  }
+
   viewer = access.viewer(db, user)
   closed = access.closed_questions(db, viewer, now)
   start = min(Int(page) * page_size, closed.size)
@@ -27,12 +33,19 @@ export query list(user: User, db: State, now: Now, page: u16) -> OutcomePage {
 
 // Returns none until the question has closed.
 export query one(user: User, db: State, now: Now, id: Text) -> Outcome? {
+  claim succeeds == (terms.person_of(db, user) is not none)
+  claim if succeeds { (result is not none) == terms.is_closed(db, id, now) }
+  claim if succeeds and result is some(shown) { shown.id == id and is_true_outcome(shown, db, now) }
+
   viewer = access.viewer(db, user)
   (_, question) = try access.closed_questions(db, viewer, now).first_where(it => it.0 == id)
   outcome(db, viewer, now, id, question)
 }
 
 fn outcome(db: State, viewer: Viewer, now: Moment, id: Str, question: Question) -> Outcome {
+  proved require db.questions.row(id) == question and terms.is_closed(db, id, now)
+  claim succeeds and result.id == id and is_true_outcome(result, db, now)
+
   votes = ballot_box.totals(db, viewer, now, id)
   choices = question.wording.choices
   Outcome {
@@ -41,4 +54,16 @@ fn outcome(db: State, viewer: Viewer, now: Moment, id: Str, question: Question) 
     closed_at: question.closes_at() else panic("a closed question has a closing time"),
     totals: List.filled_by(choices.size, i => Total { label: choices[i], votes: votes[i] }),
   }
+}
+
+// Whether this is of a closed question, and has each of its choices beside that choice's votes.
+spec fn is_true_outcome(shown: Outcome, db: State, now: Moment) -> Bool {
+  asked = db.questions.row(shown.id) else return false
+  asked.stage == :opened(shown.closed_at)
+    and shown.closed_at <= now
+    and shown.title == asked.wording.title
+    and shown.totals.size == asked.wording.choices.size
+    and every i, total in shown.totals {
+      total.label == asked.wording.choices[i] and total.votes == terms.votes_for(db, shown.id, i)
+    }
 }

@@ -31,6 +31,19 @@ pub spec fn is_open(db: State, question_id: Text, now: Moment) -> Bool {
   db.questions.row(question_id)?.stage is some(:opened(closes_at)) and now < closes_at
 }
 
+pub spec fn is_closed(db: State, question_id: Text, now: Moment) -> Bool {
+  db.questions.row(question_id)?.stage is some(:opened(closes_at)) and now >= closes_at
+}
+
+// The number of people whose ballot on this question counts for this choice.
+pub spec fn votes_for(db: State, question_id: Text, position: Int) -> Int {
+  ballot_keys(db, question_id).count(key => ballot_of(db, question_id, key.1).counted() == position)
+}
+
+pub spec fn ballot_keys(db: State, question_id: Text) -> List<(Text, Text)> {
+  db.ballots.entries().map(((key, _)) => key).filter(key => key.0 == question_id)
+}
+
 // Whether every ballot but this one is as it was, and so is all else.
 pub spec fn changes_only(db: State, was: State, question_id: Text, person_id: Text) -> Bool {
   db.ballots.differs_only_at(was.ballots, (question_id, person_id))
