@@ -17,6 +17,15 @@ pub check Viewer {
 }
 
 pub fn viewer(db: State, user: User) -> Viewer {
+  claim succeeds == (terms.person_of(db, user) is not none)
+  claim if succeeds {
+    result.account_id == user.id
+      and terms.person_of(db, user) == result.person_id
+      and db.people.row(result.person_id) == result.person
+      and (result.role is :helper) == terms.is_helper(db, user)
+      and (result.role is :secretary) == terms.is_secretary(db, user)
+  }
+
   sign_in = db.sign_ins.get(user.id) else fail calls.forbidden("You aren't on the club's list.")
   person = db.people.get(sign_in.person_id) else panic("nobody is deleted")
   Viewer {

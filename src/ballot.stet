@@ -71,6 +71,14 @@ pub type Need =
   | voted_themselves
 
 pub fn Ballot.need(self, helper_id: Str) -> Need {
+  spec helpers = @entries().map(entry => entry.helper_id)
+  claim (result is :voted_themselves) == (@own is not none)
+  claim if @own is none {
+    (result is :first_visit) == (helpers.size == 0)
+      and (result is :second_visit) == (helpers.size == 1 and helpers[0] != helper_id)
+      and (result is :had_both_visits) == (helpers.size == 2)
+  }
+
   if @own is not none { return :voted_themselves }
   match @visits {
     :unvisited => :first_visit

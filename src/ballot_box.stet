@@ -37,7 +37,21 @@ fn choice_on(question: Question, position: Int) -> Choice {
 // `choice` is only ever one that they made themselves. A helper may be holding their screen.
 pub data OwnBallot { standing: Standing, choice: Choice? }
 
+pub spec fn is_own(shown: OwnBallot, saved: Ballot, person_id: Text, account_id: Text) -> Bool {
+  shown.standing == saved.standing(person_id) and match saved.own {
+    some(vote) if vote.account_id == account_id => shown.choice == vote.choice
+    else => shown.choice is none
+  }
+}
+
 pub fn own_ballot(db: State, voter: Viewer, question_id: Str) -> OwnBallot {
+  claim is_own(
+    result,
+    ballot_of(db, question_id, voter.person_id),
+    voter.person_id,
+    voter.account_id,
+  )
+
   saved = unseal(db, question_id, voter.person_id)
   is_theirs = saved.own?.account_id == voter.account_id
   OwnBallot {
@@ -58,6 +72,14 @@ pub fn cast(edit db: State, voter: Viewer, now: Moment, question_id: Str, positi
     unseal(db, question_id, voter.person_id).counted() == position
   }
 
+  // It's marked as this sign-in's, and the visits are kept for the secretary's list.
+  claim if succeeds {
+    ballot_of(db, question_id, voter.person_id).own?.account_id == voter.account_id
+      and ballot_of(db, question_id, voter.person_id).visits
+        == ballot_of(old db, question_id, voter.person_id).visits
+  }
+
+  claim if fails { identical(db, old db) }
   claim changes_only(db, old db, question_id, voter.person_id)
   claim never panics
 

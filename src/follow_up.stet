@@ -41,6 +41,11 @@ export query open_questions(user: User, db: State, now: Now) -> List<QuestionPro
     }
   }
 
+  // They're in the same order as the members see them.
+  claim if succeeds and access.viewer(db, user) returns caller {
+    result.map(list => list.id) == access.open_questions(db, caller, now).map(((id, _)) => id)
+  }
+
   secretary = access.permit(db, user, :organize)
   access.open_questions(db, secretary, now)
     .map(((id, question)) => { progress_of(db, secretary, now, id, question) })
@@ -120,13 +125,13 @@ export mutation start_again(
 // ## What's claimed of the list
 
 // Whether the list has everyone who belongs on it, once each, and nobody else.
-spec fn is_complete(list: QuestionProgress, db: State, now: Moment) -> Bool {
+pub spec fn is_complete(list: QuestionProgress, db: State, now: Moment) -> Bool {
   ids = db.people.entries().map(((id, _)) => id)
   list.members.map(member => member.id) == ids.filter(id => belongs(db, list.id, id, now))
 }
 
 // That's anyone who has voted or had a visit, and every voter while the question is open.
-spec fn belongs(db: State, question_id: Text, person_id: Text, now: Moment) -> Bool {
+pub spec fn belongs(db: State, question_id: Text, person_id: Text, now: Moment) -> Bool {
   saved = terms.ballot_of(db, question_id, person_id)
   saved.own is not none
     or saved.visits is not :unvisited
@@ -134,11 +139,19 @@ spec fn belongs(db: State, question_id: Text, person_id: Text, now: Moment) -> B
 }
 
 // Whether each line has that member's own details, and their own ballot's progress.
-spec fn is_accurate(list: QuestionProgress, db: State, viewer_id: Text) -> Bool {
-  every line in list.members {
-    db.people.row(line.id) is some(member)
-      and (line.name, line.contact) == (member.name, member.contact)
-      and (line.has_vote, line.wants_help) == (member.has_vote, member.wants_help)
-      and ballot_box.describes(line.progress, db, terms.ballot_of(db, list.id, line.id), viewer_id)
-  }
+pub spec fn is_accurate(list: QuestionProgress, db: State, viewer_id: Text) -> Bool {
+  asked = db.questions.row(list.id) else return false
+  list.title == asked.wording.title
+    and list.closes_at == asked.closes_at()
+    and every line in list.members {
+      db.people.row(line.id) is some(member)
+        and (line.name, line.contact) == (member.name, member.contact)
+        and (line.has_vote, line.wants_help) == (member.has_vote, member.wants_help)
+        and ballot_box.describes(
+          line.progress,
+          db,
+          terms.ballot_of(db, list.id, line.id),
+          viewer_id,
+        )
+    }
 }

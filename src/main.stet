@@ -13,12 +13,23 @@ import server/http
 import server/private_rows
 import server/saved_state
 import ./ballot_box
+import ./follow_up
+import ./privacy
+import ./results
 import ./routes
 import ./sign_ins
 import ./state { database }
+import ./visits
+import ./voting
 
 // Only the ballot box and the rules can look inside a saved ballot.
 claim never uses private_rows.read_as except [ballot_box.unseal, state.State.rules]
+
+// privacy.stet proves what each of these exports gives away, and no other opens a ballot.
+claim never uses ballot_box.unseal except [
+  follow_up.one, follow_up.open_questions, follow_up.start_again, results.list, results.one,
+  visits.enter, visits.list, visits.one, visits.take_back, voting.cast, voting.list, voting.one,
+]
 
 fn main() {
   system.private_file_modes()  // so that this machine's other users can't read what it saves

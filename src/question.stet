@@ -35,5 +35,7 @@ pub fn Question.phase(self, now: Moment) -> Phase {
 }
 
 pub fn Question.closes_at(self) -> Moment? {
+  claim every at: Moment { (result == at) == (@stage == :opened(at)) }
+
   if @stage is :opened(closes_at) { closes_at } else { none }
 }

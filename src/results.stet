@@ -21,6 +21,11 @@ export query list(user: User, db: State, now: Now, page: u16) -> OutcomePage {
     every shown in result.outcomes { is_true_outcome(shown, db, now) }
   }
 
+  // Each closed question has its place on one page.
+  claim if succeeds and access.viewer(db, user) returns caller {
+    is_page_of(access.closed_questions(db, caller, now), Int(page), result)
+  }
+
   viewer = access.viewer(db, user)
   closed = access.closed_questions(db, viewer, now)
   start = min(Int(page) * page_size, closed.size)
@@ -57,7 +62,7 @@ fn outcome(db: State, viewer: Viewer, now: Moment, id: Str, question: Question) 
 }
 
 // Whether this is of a closed question, and has each of its choices beside that choice's votes.
-spec fn is_true_outcome(shown: Outcome, db: State, now: Moment) -> Bool {
+pub spec fn is_true_outcome(shown: Outcome, db: State, now: Moment) -> Bool {
   asked = db.questions.row(shown.id) else return false
   asked.stage == :opened(shown.closed_at)
     and shown.closed_at <= now
@@ -66,4 +71,12 @@ spec fn is_true_outcome(shown: Outcome, db: State, now: Moment) -> Bool {
     and every i, total in shown.totals {
       total.label == asked.wording.choices[i] and total.votes == terms.votes_for(db, shown.id, i)
     }
+}
+
+pub spec fn is_page_of(closed: [(Text, Question)], page: Int, shown: OutcomePage) -> Bool {
+  start = page * page_size
+  page >= 0
+    and shown.outcomes.size == max(0, min(closed.size - start, page_size))
+    and shown.has_older == (closed.size > start + page_size)
+    and every i, outcome in shown.outcomes { outcome.id == closed[start + i].0 }
 }

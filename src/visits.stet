@@ -15,13 +15,32 @@ pub data ToAsk { key id: Text, wording: Wording, closes_at: Moment, need: Need }
 pub data Visit { key member_id: Text, name: Text, contact: Text, questions: List<ToAsk> }
 
 export query list(user: User, db: State, now: Now) -> List<Visit> {
+  claim succeeds == terms.is_helper(db, user)
+  claim if succeeds and access.viewer(db, user) returns caller {
+    is_right_list(result, db, caller.person_id, access.open_questions(db, caller, now))
+  }
+
   helper = access.permit(db, user, :visit)
   open = access.open_questions(db, helper, now)
-  access.members_to_help(db, helper)
-    .filter_map(((id, member)) => visit(db, helper, open, id, member))
+  members = access.members_to_help(db, helper)
+  listed = members.filter_map(((id, member)) => visit(db, helper, open, id, member))
+  proof filter_twice(
+    db.people.entries(),
+    ((id, member)) => member.has_vote and id != helper.person_id,
+    ((id, _)) => belongs(db, helper.person_id, id, open),
+  )
+  spec is_due = members.filter(((id, _)) => belongs(db, helper.person_id, id, open))
+  prove listed.map(shown => shown.member_id) == is_due.map(((id, _)) => id)
+  prove every shown in listed { is_accurate(shown, db, helper.person_id, open) }
+  listed
 }
 
 export query one(user: User, db: State, now: Now, member_id: Text) -> Visit {
+  claim if succeeds and access.viewer(db, user) returns caller {
+    result.member_id == member_id
+      and is_accurate(result, db, caller.person_id, access.open_questions(db, caller, now))
+  }
+
   helper = access.permit(db, user, :visit)
   member = access.member_to_help(db, helper, member_id)
   visit(db, helper, access.open_questions(db, helper, now), member_id, member)
@@ -29,6 +48,13 @@ export query one(user: User, db: State, now: Now, member_id: Text) -> Visit {
 }
 
 fn visit(db: State, helper: Viewer, open: [(Text, Question)], id: Str, member: Person) -> Visit? {
+  proved require helper.role is :helper and id != helper.person_id
+  proved require db.people.row(id) == member and member.has_vote
+  claim succeeds and (result is none) == to_ask(db, helper.person_id, id, open).is_empty()
+  claim if succeeds and result is some(shown) {
+    shown.member_id == id and is_accurate(shown, db, helper.person_id, open)
+  }
+
   questions = open.filter_map(((question_id, question)) => ToAsk {
     id: question_id,
     wording: question.wording,
@@ -74,4 +100,63 @@ export mutation take_back(
   claim if succeeds { terms.is_cleared(db, old db, question_id, member_id) }
 
   ballot_box.take_back(edit db, access.viewer(db, user), tx.now, question_id, member_id)
+}
+
+// ## What's claimed of the list
+
+// Whether the list has every other voter who has something to be asked, once each, and nobody else.
+pub spec fn is_right_list(
+  list: [Visit],
+  db: State,
+  helper_id: Text,
+  open: [(Text, Question)],
+) -> Bool {
+  members = db.people.entries().filter(((id, _)) => belongs(db, helper_id, id, open))
+  list.map(shown => shown.member_id) == members.map(((id, _)) => id)
+    and every shown in list { is_accurate(shown, db, helper_id, open) }
+}
+
+pub spec fn belongs(db: State, helper_id: Text, member_id: Text, open: [(Text, Question)]) -> Bool {
+  terms.has_vote(db, member_id)
+    and member_id != helper_id
+    and not to_ask(db, helper_id, member_id, open).is_empty()
+}
+
+pub spec fn is_accurate(
+  shown: Visit,
+  db: State,
+  helper_id: Text,
+  open: [(Text, Question)],
+) -> Bool {
+  db.people.row(shown.member_id) is some(member)
+    and (shown.name, shown.contact) == (member.name, member.contact)
+    and identical(shown.questions, to_ask(db, helper_id, shown.member_id, open))
+}
+
+pub spec fn to_ask(
+  db: State,
+  helper_id: Text,
+  member_id: Text,
+  open: [(Text, Question)],
+) -> List<ToAsk> {
+  open.filter_map(asked => line_for(db, helper_id, member_id, asked))
+}
+
+// A question is listed if the member wants help, or has had a visit for it.
+pub spec fn line_for(
+  db: State,
+  helper_id: Text,
+  member_id: Text,
+  asked: (Text, Question),
+) -> ToAsk? {
+  (id, question) = asked
+  :opened(closes_at) = question.stage else return none
+  saved = terms.ballot_of(db, id, member_id)
+  if saved.visits is :unvisited and db.people.row(member_id)?.wants_help != true { return none }
+  ToAsk { id, wording: question.wording, closes_at, need: saved.need(helper_id) }
+}
+
+proof fn filter_twice<T: Exact>(items: [T], wide: fn(T) -> Bool, narrow: fn(T) -> Bool) {
+  require every item in items { wide(item) or not narrow(item) }
+  claim identical(items.filter(wide).filter(narrow), items.filter(narrow))
 }

@@ -19,6 +19,13 @@ fn MyQuestion.new(db: State, voter: Viewer, id: Str, question: Question) -> MyQu
 }
 
 export query list(user: User, db: State, now: Now) -> List<MyQuestion> {
+  claim succeeds == (terms.person_of(db, user) is some(voter_id) and terms.has_vote(db, voter_id))
+  claim if succeeds and terms.person_of(db, user) is some(voter_id) {
+    every shown in result {
+      ballot_box.is_own(shown.ballot, terms.ballot_of(db, shown.id, voter_id), voter_id, user.id)
+    }
+  }
+
   voter = access.permit(db, user, :vote)
   access.open_questions(db, voter, now).map(((id, question)) => MyQuestion(db, voter, id, question))
 }

@@ -1,0 +1,372 @@
+// Proves that no reply or refusal tells anyone more about a ballot than they may know. Each
+// function makes one call on two states that differ in any secrets at all, and claims that the two
+// replies are the same. Nothing calls them. main.stet imports this file so that they're proved, and
+// lists the exports that may open a ballot. Each of those needs a function here.
+import calls { Seen }
+import server/backend { Now, Tx, User }
+import ./access
+import ./ballot { Ballot, Entry, Pair }
+import ./ballot_box { Progress }
+import ./follow_up { QuestionProgress }
+import ./question { Question }
+import ./results { Outcome }
+import ./state { State }
+import ./terms { ballot_of }
+import ./visits { Visit }
+import ./voting
+
+// ## What's secret
+
+// Whether two states differ only in what this user mustn't learn. Anyone may know a closed
+// question's totals.
+spec fn seem_same(one: State, other: State, user: User, now: Moment) -> Bool {
+  hide_same(one, other, user) and every id: Text {
+    every position: Int {
+      if terms.is_closed(one, id, now) {
+        terms.votes_for(one, id, position) == terms.votes_for(other, id, position)
+      }
+    }
+  }
+}
+
+spec fn hide_same(one: State, other: State, user: User) -> Bool {
+  identical(
+    (one.people, one.sign_ins, one.questions),
+    (other.people, other.sign_ins, other.questions),
+  )
+    and every key: (Text, Text) {
+      look_alike(ballot_of(one, key.0, key.1), ballot_of(other, key.0, key.1), one, user, key.1)
+    }
+}
+
+// Every choice is secret, apart from a vote that was cast from this very sign-in.
+spec fn look_alike(one: Ballot, other: Ballot, db: State, user: User, member_id: Text) -> Bool {
+  has_same_vote = one.own?.account_id == other.own?.account_id
+    and (one.own?.account_id != user.id or one.own == other.own)
+  has_same_vote and match (one.visits, other.visits) {
+    (:unvisited, :unvisited) => true
+    (:once(a), :once(b)) => is_same_visit(a, b)
+    (:twice(a), :twice(b)) => is_same_visit(a.first, b.first)
+      and is_same_visit(a.second, b.second)
+      and (agrees(a) == agrees(b) or one.own is not none or not may_compare(db, user, member_id, a))
+    else => false
+  }
+}
+
+spec fn is_same_visit(a: Entry, b: Entry) -> Bool { a.helper_id == b.helper_id and a.at == b.at }
+
+spec fn agrees(pair: Pair) -> Bool { pair.first.choice == pair.second.choice }
+
+// The member and the secretary may know whether two entries agree, unless they made one of them.
+spec fn may_compare(db: State, user: User, member_id: Text, pair: Pair) -> Bool {
+  viewer_id = terms.person_of(db, user)
+  (viewer_id == member_id or terms.is_secretary(db, user))
+    and viewer_id != pair.first.helper_id
+    and viewer_id != pair.second.helper_id
+}
+
+// The definitions above hide all that the brief asks them to. To a helper, two ballots of someone
+// else's look alike whatever was chosen in them, and whether or not their entries agree.
+pub proof fn every_choice_is_hidden_from_a_helper(
+  one: Ballot,
+  other: Ballot,
+  db: State,
+  user: User,
+  member_id: Text,
+) {
+  require terms.is_helper(db, user) and terms.person_of(db, user) != member_id
+  require one.own?.account_id == other.own?.account_id and one.own?.account_id != user.id
+  require one.entries().map(it => (it.helper_id, it.at))
+    == other.entries().map(it => (it.helper_id, it.at))
+  claim look_alike(one, other, db, user, member_id)
+}
+
+type Reply<T, E> = replied(T) | refused(E)
+
+fn reply<T, E>(call: fn() -> T fails E) -> Reply<T, E> {
+  :replied(call() catch refusal { return :refused(refusal) })
+}
+
+// ## Queries
+
+pub fn visits_list(one: State, other: State, user: User, now: Now) -> ProofOnly<Bool>
+    fails nothing {
+  proved require seem_same(one, other, user, now)
+  claim result
+
+  a = reply(() => visits.list(user, one, now))
+  b = reply(() => visits.list(user, other, now))
+  if a is :replied(x) and b is :replied(y) {
+    helper = access.viewer(one, user) catch _ { return proof_only(false) }
+    open = access.open_questions(one, helper, now)
+    proof same_visits(x, y, one, other, user, helper.person_id, open)
+  }
+
+  proof_only(identical(a, b))
+}
+
+pub fn visits_one(one: State, other: State, user: User, now: Now, id: Text) -> ProofOnly<Bool>
+    fails nothing {
+  proved require seem_same(one, other, user, now)
+  claim result
+
+  a = reply(() => visits.one(user, one, now, id))
+  b = reply(() => visits.one(user, other, now, id))
+  if reply(() => access.viewer(one, user)) is :replied(helper) {
+    open = access.open_questions(one, helper, now)
+    proof same_to_ask(one, other, user, helper.person_id, id, open)
+  }
+
+  proof_only(identical(a, b))
+}
+
+pub fn voting_list(one: State, other: State, user: User, now: Now) -> ProofOnly<Bool>
+    fails nothing {
+  proved require seem_same(one, other, user, now)
+  claim result
+
+  a = reply(() => voting.list(user, one, now))
+  b = reply(() => voting.list(user, other, now))
+  proof_only(identical(a, b))
+}
+
+pub fn voting_one(one: State, other: State, user: User, now: Now, id: Text) -> ProofOnly<Bool>
+    fails nothing {
+  proved require seem_same(one, other, user, now)
+  claim result
+
+  a = reply(() => voting.one(user, one, now, id))
+  b = reply(() => voting.one(user, other, now, id))
+  proof_only(identical(a, b))
+}
+
+pub fn follow_up_list(one: State, other: State, user: User, now: Now) -> ProofOnly<Bool>
+    fails nothing {
+  proved require seem_same(one, other, user, now)
+  claim result
+
+  a = reply(() => follow_up.open_questions(user, one, now))
+  b = reply(() => follow_up.open_questions(user, other, now))
+  if a is :replied(x) and b is :replied(y) {
+    viewer = access.viewer(one, user) catch _ { return proof_only(false) }
+    (c, d) = (access.open_questions(one, viewer, now), access.open_questions(other, viewer, now))
+    prove identical(c, d)
+    prove x.size == y.size and every i in 0..x.size { x[i].id == y[i].id }
+    prove every i in 0..x.size { identical(x[i], y[i]) } by {
+      same_progress(x[i], y[i], one, other, user, now)
+    }
+  }
+
+  proof_only(identical(a, b))
+}
+
+pub fn follow_up_one(one: State, other: State, user: User, now: Now, id: Text) -> ProofOnly<Bool>
+    fails nothing {
+  proved require seem_same(one, other, user, now)
+  claim result
+
+  a = reply(() => follow_up.one(user, one, now, id))
+  b = reply(() => follow_up.one(user, other, now, id))
+  if a is :replied(x) and b is :replied(y) {
+    proof same_progress(x, y, one, other, user, now)
+  }
+
+  proof_only(identical(a, b))
+}
+
+pub fn results_list(one: State, other: State, user: User, now: Now, page: u16) -> ProofOnly<Bool>
+    fails nothing {
+  proved require seem_same(one, other, user, now)
+  claim result
+
+  a = reply(() => results.list(user, one, now, page))
+  b = reply(() => results.list(user, other, now, page))
+  if a is :replied(x) and b is :replied(y) {
+    viewer = access.viewer(one, user) catch _ { return proof_only(false) }
+    (c, d) =
+      (access.closed_questions(one, viewer, now), access.closed_questions(other, viewer, now))
+    prove identical(c, d)
+    prove x.has_older == y.has_older and x.outcomes.size == y.outcomes.size
+    prove every i in 0..x.outcomes.size { x.outcomes[i].id == y.outcomes[i].id }
+    prove every i in 0..x.outcomes.size { identical(x.outcomes[i], y.outcomes[i]) } by {
+      same_outcome(x.outcomes[i], y.outcomes[i], one, other, user, now)
+    }
+  }
+
+  proof_only(identical(a, b))
+}
+
+pub fn results_one(one: State, other: State, user: User, now: Now, id: Text) -> ProofOnly<Bool>
+    fails nothing {
+  proved require seem_same(one, other, user, now)
+  claim result
+
+  a = reply(() => results.one(user, one, now, id))
+  b = reply(() => results.one(user, other, now, id))
+  proof_only(identical(a, b))
+}
+
+// ## Mutations
+// What they save is no easier to tell apart, so a series of calls learns no more than one.
+
+pub fn cast(
+  edit one: State,
+  edit other: State,
+  user: User,
+  edit tx: Tx,
+  question_id: Text,
+  choice: Int,
+) -> ProofOnly<Bool> fails nothing {
+  proved require hide_same(one, other, user)
+  claim result
+
+  a = reply(() => voting.cast(user, edit one, edit tx, question_id, choice))
+  b = reply(() => voting.cast(user, edit other, edit tx, question_id, choice))
+  prove identical(a, b)
+  prove if terms.person_of(one, user) is some(id) {
+    look_alike(ballot_of(one, question_id, id), ballot_of(other, question_id, id), one, user, id)
+  }
+
+  proof_only(identical(a, b) and hide_same(one, other, user))
+}
+
+pub fn enter(
+  edit one: State,
+  edit other: State,
+  user: User,
+  edit tx: Tx,
+  question_id: Text,
+  member_id: Text,
+  choice: Int,
+) -> ProofOnly<Bool> fails nothing {
+  proved require hide_same(one, other, user)
+  claim result
+
+  a = reply(() => visits.enter(user, edit one, edit tx, question_id, member_id, choice))
+  b = reply(() => visits.enter(user, edit other, edit tx, question_id, member_id, choice))
+  prove identical(a, b)
+  prove look_alike(
+    ballot_of(one, question_id, member_id),
+    ballot_of(other, question_id, member_id),
+    one,
+    user,
+    member_id,
+  )
+  proof_only(identical(a, b) and hide_same(one, other, user))
+}
+
+pub fn take_back(
+  edit one: State,
+  edit other: State,
+  user: User,
+  edit tx: Tx,
+  question_id: Text,
+  member_id: Text,
+) -> ProofOnly<Bool> fails nothing {
+  proved require hide_same(one, other, user)
+  claim result
+
+  a = reply(() => visits.take_back(user, edit one, edit tx, question_id, member_id))
+  b = reply(() => visits.take_back(user, edit other, edit tx, question_id, member_id))
+  proof_only(identical(a, b) and hide_same(one, other, user))
+}
+
+pub fn start_again(
+  edit one: State,
+  edit other: State,
+  user: User,
+  edit tx: Tx,
+  question_id: Text,
+  member_id: Text,
+  seen: Seen<Progress>,
+) -> ProofOnly<Bool> fails nothing {
+  proved require hide_same(one, other, user)
+  claim result
+
+  a = reply(() => follow_up.start_again(user, edit one, edit tx, question_id, member_id, seen))
+  b = reply(() => follow_up.start_again(user, edit other, edit tx, question_id, member_id, seen))
+  proof_only(identical(a, b) and hide_same(one, other, user))
+}
+
+// ## Lemmas
+
+proof fn same_to_ask(
+  one: State,
+  other: State,
+  user: User,
+  helper_id: Text,
+  member_id: Text,
+  open: [(Text, Question)],
+) {
+  require hide_same(one, other, user)
+  claim identical(
+    visits.to_ask(one, helper_id, member_id, open),
+    visits.to_ask(other, helper_id, member_id, open),
+  )
+
+  map_same(
+    open,
+    asked => visits.line_for(one, helper_id, member_id, asked),
+    asked => visits.line_for(other, helper_id, member_id, asked),
+  )
+}
+
+proof fn same_visits(
+  x: [Visit],
+  y: [Visit],
+  one: State,
+  other: State,
+  user: User,
+  helper_id: Text,
+  open: [(Text, Question)],
+) {
+  require hide_same(one, other, user)
+  require visits.is_right_list(x, one, helper_id, open)
+    and visits.is_right_list(y, other, helper_id, open)
+  claim identical(x, y)
+
+  prove every id: Text {
+    identical(visits.to_ask(one, helper_id, id, open), visits.to_ask(other, helper_id, id, open))
+  } by {
+    same_to_ask(one, other, user, helper_id, id, open)
+  }
+
+  filter_same(
+    one.people.entries(),
+    ((id, _)) => visits.belongs(one, helper_id, id, open),
+    ((id, _)) => visits.belongs(other, helper_id, id, open),
+  )
+  prove x.map(shown => shown.member_id) == y.map(shown => shown.member_id)
+  prove every i in 0..x.size { x[i].member_id == y[i].member_id }
+}
+
+proof fn same_progress(
+  x: QuestionProgress,
+  y: QuestionProgress,
+  one: State,
+  other: State,
+  user: User,
+  now: Moment,
+) {
+  require hide_same(one, other, user) and terms.is_secretary(one, user) and x.id == y.id
+  require follow_up.is_complete(x, one, now) and follow_up.is_complete(y, other, now)
+  require terms.person_of(one, user) is some(viewer_id)
+    and follow_up.is_accurate(x, one, viewer_id)
+    and follow_up.is_accurate(y, other, viewer_id)
+  claim identical(x, y)
+
+  filter_same(
+    one.people.entries().map(((id, _)) => id),
+    id => follow_up.belongs(one, x.id, id, now),
+    id => follow_up.belongs(other, x.id, id, now),
+  )
+  prove x.members.map(line => line.id) == y.members.map(line => line.id)
+  prove every i in 0..x.members.size { x.members[i].id == y.members[i].id }
+  prove every i in 0..x.members.size { identical(x.members[i].progress, y.members[i].progress) }
+}
+
+proof fn same_outcome(x: Outcome, y: Outcome, one: State, other: State, user: User, now: Moment) {
+  require seem_same(one, other, user, now) and x.id == y.id
+  require results.is_true_outcome(x, one, now) and results.is_true_outcome(y, other, now)
+  claim identical(x, y)
+}
