@@ -1,7 +1,7 @@
 import calls { Edit, Seen }
 import server/access_test { Customer }
 import server/request_search
-import server/scenarios { anonymous }
+import server/scenarios { TestClient, anonymous }
 import server/two_worlds
 import ./account { signed_in }
 import ./ballot { Standing }
@@ -11,7 +11,7 @@ import ./main { play }
 import ./people { added, voter }
 import ./questions { opened, outing }
 import ./sign_ins { account_id_of, give_sign_in, invited }
-import ./visits { small_club }
+import ./visits { Club, small_club }
 import ./voting { lunch }
 
 // This fails if a member can see or change what's another's, or use what's only for the secretary.
@@ -84,26 +84,39 @@ fn set_up_member(name: Str) -> Customer {
 test "only the secretary can tell what a member's email address is" with scenarios {
   set_time_limit(5m)
   two_worlds.run(play, worlds => {
-    (secretary, edith) = (signed_in("secretary"), added("Edith"))
+    (secretary, club) = (signed_in("secretary"), small_club())
+    edith = club.edith_id
+    outsiders = [copy club.hugh, invited("Frank").client, anonymous()]
     _ = worlds.secretly_either(
       owner: secretary,
-      outsiders: [invited("Hugh", :helper).client, anonymous()],
+      outsiders: outsiders,
       () => secretary.post_call(Server.sign_ins.invite(edith, "edith@example.com", :member)),
       () => secretary.post_call(Server.sign_ins.invite(edith, "edie1@example.com", :member)),
     )
+
+    probe(outsiders, club)
   })
 }
 
-test "nobody else can tell how a member voted" with scenarios {
+// Edith's vote matches an entry in one world and not in the other, whichever visits she has had.
+test "nobody else can tell how a member voted, or whether it's what she told her helpers"
+    with scenarios {
   set_time_limit(5m)
+  heard: List<Int> = each([], [0], [0, 0], [0, 2])
   two_worlds.run(play, worlds => {
-    (edith, id) = (invited("Edith").client, opened())
+    club = small_club()
+    edith = give_sign_in(club.edith_id, "Edith")
+    helpers = [copy club.hugh, copy club.ida]
+    for i, choice in heard { helpers[i].send(club.entering(choice)) }
+    outsiders = [signed_in("secretary"), copy club.hugh, copy club.ida, invited("Frank").client]
     _ = worlds.secretly_either(
       owner: edith,
-      outsiders: [signed_in("secretary"), invited("Hugh", :helper).client],
-      () => edith.post_call(Server.voting.cast(id, 0)),
-      () => edith.post_call(Server.voting.cast(id, 1)),
+      outsiders: outsiders,
+      () => edith.post_call(Server.voting.cast(club.question_id, 0)),
+      () => edith.post_call(Server.voting.cast(club.question_id, 1)),
     )
+
+    probe(outsiders, club)
   })
 }
 
@@ -116,9 +129,10 @@ test "a helper can't tell what the other entered, before their own visit or afte
     club = small_club()
     edith = give_sign_in(club.edith_id, "Edith")
     if is_hugh_first { club.hugh.send(club.entering(0)) }
+    outsiders = [copy club.hugh, invited("Jo", :helper).client, invited("Frank").client]
     _ = worlds.secretly_either(
       owner: edith,
-      outsiders: [copy club.hugh],
+      outsiders: outsiders,
       () => club.ida.post_call(club.entering(0)),
       () => club.ida.post_call(club.entering(1)),
     )
@@ -127,6 +141,7 @@ test "a helper can't tell what the other entered, before their own visit or afte
     _ = club.hugh.send(Server.visits.one(club.edith_id))
     _ = club.hugh.post_call(club.entering(0))
     _ = club.hugh.post_call(Server.visits.take_back(club.question_id, club.edith_id))
+    probe(outsiders, club)
   })
 }
 
@@ -153,5 +168,26 @@ test "a helper who becomes secretary still can't tell what the other entered" wi
     })
 
     _ = club.hugh.post_call(Server.follow_up.start_again(club.question_id, club.edith_id, guess))
+    probe([copy club.hugh], club)
   })
+}
+
+// Has each outsider send the writes that two_worlds can't make up, since their inputs have to
+// agree. The one for Walter works for a secretary, and leaves Edith's ballot as it is.
+fn probe(outsiders: [TestClient], club: Club) {
+  (secretary, walter) = (signed_in("secretary"), added("Walter"))
+  club.ida.send(Server.visits.enter(club.question_id, walter, 0))
+  restarts = [copy club.edith_id, walter].map(id => {
+    Server.follow_up.start_again(club.question_id, id, Seen.of(progress_on(club.question_id, id)))
+  })
+
+  draft_id = secretary.send(Server.questions.add(outing()))
+  for outsider in outsiders {
+    for call in restarts { _ = outsider.post_call(call) }
+    _ = outsider.post_call(Server.questions.add(outing()))
+    _ = outsider.post_call(Server.questions.reword(draft_id, Edit.of(outing(), lunch())))
+    _ = outsider.post_call(Server.questions.delete(draft_id, Seen.of(lunch())))
+    other_id = secretary.send(Server.questions.add(lunch()))
+    _ = outsider.post_call(Server.questions.open(other_id, Seen.of(lunch()), Clock.now() + 1h))
+  }
 }
