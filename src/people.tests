@@ -37,7 +37,16 @@ test "the list shows how each person votes and signs in" with test_tabs {
 test "nobody is listed twice" {
   play(() => {
     _ = added("Edith Park")
-    expect signed_in("secretary").send(Server.people.add(voter("edith  park "))) fails e
+
+    // A name that's pasted from a spreadsheet or a web page can have any of these in it.
+    again = each(
+      "edith  park ",
+      "Edith\tPark",
+      "Edith\u{a0}Park",
+      "Edith \u{200b}Park",
+      "E\u{ad}dith Park",
+    )
+    expect signed_in("secretary").send(Server.people.add(voter(again))) fails e
       and e.message.starts_with("Edith Park is already on the list.")
   })
 }

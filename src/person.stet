@@ -19,12 +19,19 @@ pub PersonIndexes is store.Indexes<Text, Person> {
   fn add_keys(edit self, _id: Text, person: Person) { @name.add_unique(name_key(person.name)) }
 }
 
-// Names that differ only in their capitals or spacing have the same key.
+// Names that differ only in their capitals, their spacing or characters that can't be seen have the
+// same key.
 pub fn name_key(name: Str) -> Text {
-  unicode.name_key(name).split(' ').list().filter(word => not word.is_empty()).join(" ")
+  var visible = ""
+  for char in name.chars {
+    if not unicode.is_default_ignorable(char) { visible.push_char(char) }
+  }
+
+  unicode.words(unicode.name_key(visible)).join(" ")
 }
 
 expect name_key(" Edith  PARK ") == name_key("Edith Park")
+expect name_key("Ren\u{e9}e") == name_key("Rene\u{301}e")
 expect name_key("Edith Park") != name_key("Edith Parks")
 
 // Says whose an account is.

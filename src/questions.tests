@@ -24,7 +24,11 @@ fn phase_of(id: Str) -> Phase { signed_in("secretary").send(Server.questions.one
 
 test "a question's choices have to differ" {
   play(() => {
-    wording = Wording { ..outing(), choices: ["Yes", "No", "yes "] }
+    wording = Wording {
+      ..outing(),
+      choices: ["Yes please", "No", each("yes please ", "Yes\u{a0}please")],
+    }
+
     expect signed_in("secretary").send(Server.questions.add(wording)) fails e
       and e.message == "Two of the choices are the same."
   })
