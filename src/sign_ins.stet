@@ -23,6 +23,7 @@ pub fn add_first_secretary() {
     (draft, account) => {
       if draft.tx.role < Role.secretary.rank { panic("this change is the new secretary's own") }
       id = draft.tx.new_id()
+      if draft.state.sign_ins.count_by(it => it.person, id) > 0 { panic("a new id has no sign-in") }
       name = free_name(draft.state)
       draft.state.people.insert(id, Person {
         name,

@@ -72,6 +72,14 @@ pub State is saved_state.Stored {
     kept_people = tx.keeps_rule("nobody is deleted", nobody_is_deleted)
     proved require kept_people
 
+    // A sign-in that had voted for one person could then vote for another.
+    stay_put = sign_ins.all_changes(before.sign_ins, (_, earlier, later) => {
+      earlier is none or later is none or earlier?.person_id == later?.person_id
+    })
+
+    kept_holders = tx.keeps_rule("a sign-in never passes to another person", stay_put)
+    proved require kept_holders
+
     kept_questions = tx.keeps_rule(
       "only the secretary changes a question",
       questions.all_changes(before.questions, (_, _, _) => is_secretary),
@@ -124,5 +132,35 @@ pub State is saved_state.Stored {
     kept_answers =
       tx.keeps_rule("an answer is a voter's, and is one of the choices", answers_are_valid)
     proved require kept_answers
+  }
+
+  // These are true of all the rows, so a start tests any that another release saved. Ballots go by
+  // the person, so together they leave nobody a way to be counted twice.
+  fn invariants(before: State, after: State, edit checks: saved_state.Checks) {
+    State { people, sign_ins, ballots, .. } = after
+
+    names_differ = people.all_new_values(
+      before.people,
+      it => person.name_key(it.name),
+      key => people.count_by(it => it.name, key) == 1,
+    )
+    kept_names = checks.keeps_rule("nobody's name is on the list twice", names_differ)
+    proved require kept_names
+
+    have_one_each = sign_ins.all_new_values(
+      before.sign_ins,
+      it => it.person_id,
+      id => people.has(id) and sign_ins.count_by(it => it.person, id) == 1,
+    )
+    kept_sign_ins =
+      checks.keeps_rule("a sign-in is the only one of someone on the list", have_one_each)
+    proved require kept_sign_ins
+
+    are_listed = ballots.all_changes(
+      before.ballots,
+      (key, earlier, _) => earlier is not none or people.has(key.1),
+    )
+    kept_ballots = checks.keeps_rule("a ballot belongs to someone on the list", are_listed)
+    proved require kept_ballots
   }
 }

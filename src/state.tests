@@ -1,5 +1,5 @@
-// These tests break each rule in `State.rules` on purpose. The mutations never do, so nothing else
-// would notice if a rule were weakened or removed.
+// These tests break each rule in `State.rules` and `State.invariants` on purpose. The mutations
+// never do, so nothing else would notice if a rule were weakened or removed.
 
 import ./ballot { Choice, Entry, OwnVote, Pair, Visits }
 import ./question { Stage }
@@ -64,6 +64,20 @@ test "nobody is deleted" {
   expect not is_allowed("sue", club => club.people.remove("edith"))
 }
 
+test "nobody's name is on the list twice" {
+  (id, name) = (each("new", "hugh"), each("EDITH ", "Edie"))
+  expect is_allowed("sue", club => club.people.put(id, voter(name))) == (name == "Edie")
+}
+
+test "a sign-in is the only one of someone on the list, and never passes to another person" {
+  var before = sample_club()
+  before.people.put("frank", voter("frank"))
+  (account_id, person_id) = (each("NEW", "HUGH"), each("frank", "edith", "nobody"))
+  expect is_allowed("sue", before: before, club => club.sign_ins.put(account_id, SignIn {
+    person_id,
+  })) == (account_id == "NEW" and person_id == "frank")
+}
+
 test "only the secretary changes a question" {
   (id, question_id) = (each("sue", "hugh", "edith"), each("new", "draft", "open"))
   changed = question_at(:opened(now + 1h))
@@ -106,6 +120,12 @@ fn once(helper_id: Str, choice: Choice = 0) -> Ballot {
 
 fn twice(choice: Choice) -> Ballot {
   Ballot { visits: :twice(Pair { first: entry("hugh", choice), second: entry("ida", choice) }) }
+}
+
+test "a ballot belongs to someone on the list" {
+  id = each("edith", "nobody")
+  expect is_allowed("hugh", club => club.ballots.put(("open", id), Private(id, Ballot {})))
+    == (id == "edith")
 }
 
 test "a ballot changes only while its question is open" {

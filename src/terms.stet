@@ -3,7 +3,7 @@
 import server/backend { User }
 import server/private_rows
 import ../share/roles { Role }
-import ./ballot { Ballot }
+import ./ballot { Ballot, Entry }
 import ./state { State }
 
 // A ballot that isn't saved is a blank one.
@@ -56,6 +56,24 @@ pub spec fn is_cleared(db: State, was: State, question_id: Text, person_id: Text
   saved.visits is :unvisited
     and saved.own == ballot_of(was, question_id, person_id).own
     and changes_only(db, was, question_id, person_id)
+}
+
+// Whether this ballot has gained this entry, and nothing else has changed.
+pub spec fn has_gained(
+  db: State,
+  was: State,
+  question_id: Text,
+  person_id: Text,
+  entry: Entry,
+) -> Bool {
+  (saved, earlier) = (ballot_of(db, question_id, person_id), ballot_of(was, question_id, person_id))
+  is_added = match (earlier.visits, saved.visits) {
+    (:unvisited, :once(first)) => first == entry
+    (:once(first), :twice(pair)) => pair.first == first and pair.second == entry
+    else => false
+  }
+
+  is_added and saved.own == earlier.own and changes_only(db, was, question_id, person_id)
 }
 
 // ## When a request is valid, from someone who has the role for it

@@ -2,7 +2,7 @@
 import calls
 import server/backend { Now, Tx, User }
 import ./access { Viewer }
-import ./ballot { Need }
+import ./ballot { Entry, Need }
 import ./ballot_box
 import ./person { Person }
 import ./question { Question, Wording }
@@ -79,9 +79,15 @@ export mutation enter(
       and terms.person_of(old db, user) is some(helper_id)
       and terms.can_answer(old db, old tx.now, question_id, member_id, choice)
       and terms.is_due_a_visit(old db, question_id, member_id, helper_id))
-  claim if succeeds {
-    terms.ballot_of(db, question_id, member_id).entries().last()?.choice == choice
+  claim if succeeds and terms.person_of(old db, user) is some(helper_id) {
+    terms.has_gained(db, old db, question_id, member_id, Entry {
+      helper_id,
+      choice,
+      at: old tx.now,
+    })
   }
+
+  claim if fails { identical(db, old db) }
 
   ballot_box.enter(edit db, access.viewer(db, user), tx.now, question_id, member_id, choice)
 }
