@@ -40,21 +40,22 @@ test "no request breaks a rule" (seed: request_search.Seed) with scenarios {
 fn set_up_member(name: Str) -> Customer {
   (member, signed_out) = (invited(name).client, invited("old-{name}").client)
   (secretary, helper) = (signed_in("secretary"), invited("helper-{name}", :helper).client)
-  leaver = invited("left-{name}")
+  leaver = invited("left-{name}", :secretary)
   removal = secretary.new_call(Server.sign_ins.remove(account_id_of(leaver.id)))
   expect signed_out.post("/_calls/sign_out", "").status() == 204
 
   (question_id, housebound) = (opened(), added("new-{name}"))
+  (restarted, spare) = (added("restarted-{name}"), invited("spare-{name}"))
   member.send(Server.voting.cast(question_id, 1))
   helper.send(Server.visits.enter(question_id, housebound, 0))
-  secretary.send(
-    Server.follow_up.start_again(
-      question_id,
-      housebound,
-      Seen.of(progress_on(question_id, housebound)),
-    )
-  )
+  helper.send(Server.visits.take_back(question_id, housebound))
   helper.send(Server.visits.enter(question_id, housebound, 1))
+  helper.send(Server.visits.enter(question_id, restarted, 0))
+
+  // These work only once, so they come after the helper's last request.
+  seen = Seen.of(progress_on(question_id, restarted))
+  secretary.send(Server.follow_up.start_again(question_id, restarted, seen))
+  secretary.send(Server.sign_ins.remove(account_id_of(spare.id)))
   _ = secretary.send(
     Server.people.update(housebound, Edit.of(voter("new-{name}"), voter("newer-{name}")))
   )
