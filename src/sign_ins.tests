@@ -1,3 +1,4 @@
+import tasks
 import test_tabs { css }
 import server/scenarios { TestClient, anonymous, checkpoint }
 import ./account { mailed_code, signed_in }
@@ -82,5 +83,45 @@ test "a person has one sign-in, and a sign-in is for one person" {
       and e.message == "Edith already has a sign-in."
     expect secretary.send(Server.sign_ins.invite(frank, "edith@example.com", :member)) fails e
       and e.message == "Someone else has been invited at that address."
+  })
+}
+
+test "two secretaries who remove or demote each other at once leave one of them" {
+  play(() => {
+    (sue, first) = (invited("Sue", :secretary), signed_in("secretary"))
+    clients = [copy first, copy sue.client]
+    others = [account_id_of(sue.id), account_id_of(first.send(Server.account.me()).id)]
+    is_removal = each(true, false)
+    _ = simulate(
+      only: [],
+      () => tasks.map_index(
+        2,
+        i => clients[i].post_call(
+          if is_removal {
+            Server.sign_ins.remove(others[i])
+          } else {
+            Server.sign_ins.set_role(others[i], :member)
+          }
+        ),
+      ),
+    )
+
+    expect clients.count(client => client.post_call(Server.people.list()).status() == 200) == 1
+  })
+}
+
+test "of invitations that are sent at once for one person, or to one address, one is taken" {
+  play(() => {
+    (secretary, edith, frank) = (signed_in("secretary"), added("Edith"), added("Frank"))
+    invitations = [
+      (copy edith, "edith@example.com"),
+      each((edith, "edie@example.com"), (frank, "edith@example.com")),
+    ]
+    statuses = simulate(only: [], () => tasks.map(invitations, ((id, email)) => {
+      secretary.post_call(Server.sign_ins.invite(id, email, :member)).status()
+    }))
+
+    expect statuses.sorted() == [200, 400]
+    expect secretary.send(Server.people.list()).count(it => it.account?.is_invited == true) == 1
   })
 }
