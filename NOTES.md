@@ -58,6 +58,8 @@ The brief leaves these open. Each says what the app does today.
 - Helpers can't enter an answer for a member who has cast their own vote.
 - A question has two to six different choices. It closes at a time that the secretary sets, at most
   a year ahead, and can move while it's open.
+- Closing is saved, within moments of its time, and the totals wait for that. Setting the server's
+  clock back doesn't reopen a question, so one that a fast clock closed early stays closed.
 - The secretary can also start visits again for a member who has changed their mind.
 - A withdrawn question is never counted. Only a draft can be deleted.
 - A tie is shown as a tie, and left to the club.

@@ -128,20 +128,20 @@ pub fn open_questions(db: State, _viewer: Viewer, now: Moment) -> List<(Text, Qu
 }
 
 // By id. Those that closed last come first.
-pub fn closed_questions(db: State, _viewer: Viewer, now: Moment) -> List<(Text, Question)> {
-  claim is_permutation(result, db.questions.entries().filter(((_, it)) => it.phase(now) is :closed))
+pub fn closed_questions(db: State, _viewer: Viewer) -> List<(Text, Question)> {
+  claim is_permutation(result, db.questions.entries().filter(((_, it)) => it.stage is :closed(_)))
   claim every (id, question) in result {
-    db.questions.row(id) == question and terms.is_closed(db, id, now)
+    db.questions.row(id) == question and terms.is_closed(db, id)
   }
 
   claim every id: Text {
-    if terms.is_closed(db, id, now) {
+    if terms.is_closed(db, id) {
       any (listed, _) in result { listed == id }
     }
   }
 
-  closed = db.questions.all().to_list().filter(((_, question)) => question.phase(now) is :closed)
-  closed.sorted_by(((_, question)) => question.closes_at() else now).reversed()
+  closed = db.questions.all().to_list().filter(((_, question)) => question.stage is :closed(_))
+  closed.sorted_by(((_, question)) => question.closes_at() else Moment.epoch()).reversed()
 }
 
 // Returns a question that's taking answers. Otherwise the page shows why it isn't.

@@ -204,8 +204,8 @@ pub fn start_again(
 // ## For everyone
 
 // The votes for each choice. A running total would show how each member voted as it changed.
-pub fn totals(db: State, _viewer: Viewer, now: Moment, question_id: Str) -> List<Int> {
-  claim succeeds == (db.questions.row(question_id) is some(asked) and asked.phase(now) is :closed)
+pub fn totals(db: State, _viewer: Viewer, question_id: Str) -> List<Int> {
+  claim succeeds == terms.is_closed(db, question_id)
 
   // Each of this question's ballots is counted for what it holds, and there's one for each member.
   claim if succeeds {
@@ -216,7 +216,7 @@ pub fn totals(db: State, _viewer: Viewer, now: Moment, question_id: Str) -> List
 
   claim if succeeds { result.sum() <= db.ballots.count_in(:under(question_id)) }
 
-  if db.questions.get(question_id)?.phase(now) != :closed {
+  if db.questions.get(question_id)?.stage is not some(:closed(_)) {
     fail calls.forbidden("The totals are shown when the voting has closed.")
   }
 

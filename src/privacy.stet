@@ -19,10 +19,10 @@ import ./voting
 
 // Whether two states differ only in what this user mustn't learn. Anyone may know a closed
 // question's totals.
-spec fn seem_same(one: State, other: State, user: User, now: Moment) -> Bool {
+spec fn seem_same(one: State, other: State, user: User) -> Bool {
   hide_same(one, other, user) and every id: Text {
     every position: Int {
-      if terms.is_closed(one, id, now) {
+      if terms.is_closed(one, id) {
         terms.votes_for(one, id, position) == terms.votes_for(other, id, position)
       }
     }
@@ -91,7 +91,7 @@ fn reply<T, E>(call: fn() -> T fails E) -> Reply<T, E> {
 
 pub fn visits_list(one: State, other: State, user: User, now: Now) -> ProofOnly<Bool>
     fails nothing {
-  proved require seem_same(one, other, user, now)
+  proved require seem_same(one, other, user)
   claim result
 
   a = reply(() => visits.list(user, one, now))
@@ -107,7 +107,7 @@ pub fn visits_list(one: State, other: State, user: User, now: Now) -> ProofOnly<
 
 pub fn visits_one(one: State, other: State, user: User, now: Now, id: Text) -> ProofOnly<Bool>
     fails nothing {
-  proved require seem_same(one, other, user, now)
+  proved require seem_same(one, other, user)
   claim result
 
   a = reply(() => visits.one(user, one, now, id))
@@ -122,7 +122,7 @@ pub fn visits_one(one: State, other: State, user: User, now: Now, id: Text) -> P
 
 pub fn voting_list(one: State, other: State, user: User, now: Now) -> ProofOnly<Bool>
     fails nothing {
-  proved require seem_same(one, other, user, now)
+  proved require seem_same(one, other, user)
   claim result
 
   a = reply(() => voting.list(user, one, now))
@@ -132,7 +132,7 @@ pub fn voting_list(one: State, other: State, user: User, now: Now) -> ProofOnly<
 
 pub fn voting_one(one: State, other: State, user: User, now: Now, id: Text) -> ProofOnly<Bool>
     fails nothing {
-  proved require seem_same(one, other, user, now)
+  proved require seem_same(one, other, user)
   claim result
 
   a = reply(() => voting.one(user, one, now, id))
@@ -142,7 +142,7 @@ pub fn voting_one(one: State, other: State, user: User, now: Now, id: Text) -> P
 
 pub fn follow_up_list(one: State, other: State, user: User, now: Now) -> ProofOnly<Bool>
     fails nothing {
-  proved require seem_same(one, other, user, now)
+  proved require seem_same(one, other, user)
   claim result
 
   a = reply(() => follow_up.open_questions(user, one, now))
@@ -162,7 +162,7 @@ pub fn follow_up_list(one: State, other: State, user: User, now: Now) -> ProofOn
 
 pub fn follow_up_one(one: State, other: State, user: User, now: Now, id: Text) -> ProofOnly<Bool>
     fails nothing {
-  proved require seem_same(one, other, user, now)
+  proved require seem_same(one, other, user)
   claim result
 
   a = reply(() => follow_up.one(user, one, now, id))
@@ -174,35 +174,34 @@ pub fn follow_up_one(one: State, other: State, user: User, now: Now, id: Text) -
   proof_only(identical(a, b))
 }
 
-pub fn results_list(one: State, other: State, user: User, now: Now, page: u16) -> ProofOnly<Bool>
+pub fn results_list(one: State, other: State, user: User, page: u16) -> ProofOnly<Bool>
     fails nothing {
-  proved require seem_same(one, other, user, now)
+  proved require seem_same(one, other, user)
   claim result
 
-  a = reply(() => results.list(user, one, now, page))
-  b = reply(() => results.list(user, other, now, page))
+  a = reply(() => results.list(user, one, page))
+  b = reply(() => results.list(user, other, page))
   if a is :replied(x) and b is :replied(y) {
     viewer = access.viewer(one, user) catch _ { return proof_only(false) }
-    (c, d) =
-      (access.closed_questions(one, viewer, now), access.closed_questions(other, viewer, now))
+    (c, d) = (access.closed_questions(one, viewer), access.closed_questions(other, viewer))
     prove identical(c, d)
     prove x.has_older == y.has_older and x.outcomes.size == y.outcomes.size
     prove every i in 0..x.outcomes.size { x.outcomes[i].id == y.outcomes[i].id }
     prove every i in 0..x.outcomes.size { identical(x.outcomes[i], y.outcomes[i]) } by {
-      same_outcome(x.outcomes[i], y.outcomes[i], one, other, user, now)
+      same_outcome(x.outcomes[i], y.outcomes[i], one, other, user)
     }
   }
 
   proof_only(identical(a, b))
 }
 
-pub fn results_one(one: State, other: State, user: User, now: Now, id: Text) -> ProofOnly<Bool>
+pub fn results_one(one: State, other: State, user: User, id: Text) -> ProofOnly<Bool>
     fails nothing {
-  proved require seem_same(one, other, user, now)
+  proved require seem_same(one, other, user)
   claim result
 
-  a = reply(() => results.one(user, one, now, id))
-  b = reply(() => results.one(user, other, now, id))
+  a = reply(() => results.one(user, one, id))
+  b = reply(() => results.one(user, other, id))
   proof_only(identical(a, b))
 }
 
@@ -365,8 +364,8 @@ proof fn same_progress(
   prove every i in 0..x.members.size { identical(x.members[i].progress, y.members[i].progress) }
 }
 
-proof fn same_outcome(x: Outcome, y: Outcome, one: State, other: State, user: User, now: Moment) {
-  require seem_same(one, other, user, now) and x.id == y.id
-  require results.is_true_outcome(x, one, now) and results.is_true_outcome(y, other, now)
+proof fn same_outcome(x: Outcome, y: Outcome, one: State, other: State, user: User) {
+  require seem_same(one, other, user) and x.id == y.id
+  require results.is_true_outcome(x, one) and results.is_true_outcome(y, other)
   claim identical(x, y)
 }

@@ -1,10 +1,11 @@
 // How the secretary writes a question, opens it and ends it.
 import calls { Edit, Seen }
 import server/backend { Now, Tx, User }
+import server/jobs
 import ./access
 import ./person
 import ./question { Phase, Question, Wording }
-import ./state { State }
+import ./state { database, State }
 
 pub data ListedQuestion { key id: Text, wording: Wording, phase: Phase, closes_at: Moment? }
 
@@ -72,7 +73,19 @@ export mutation reschedule(user: User, edit db: State, edit tx: Tx, id: Text, cl
 
 export mutation close_now(user: User, edit db: State, edit tx: Tx, id: Text) {
   wording = still_open(db, user, id, tx.now).wording
-  db.questions.put(id, Question { wording, stage: :opened(tx.now) })
+  db.questions.put(id, Question { wording, stage: :closed(tx.now) })
+}
+
+// Runs until the server stops, and saves each question as closed when its time has come.
+pub fn close_when_due() {
+  jobs.when_due(database, db => db.questions.times(it => it.closes), save_as_closed)
+}
+
+fn save_as_closed(edit db: State, edit tx: Tx, id: Text) {
+  saved = db.questions.get(id) else panic("a question that's due is there")
+  if saved.stage is :opened(closes_at) and closes_at <= tx.now {
+    db.questions.put(id, Question { ..saved, stage: :closed(closes_at) })
+  }
 }
 
 // For a question that's called off. Its answers are never counted.

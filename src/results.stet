@@ -1,5 +1,5 @@
 // The totals of the questions that have closed.
-import server/backend { Now, User }
+import server/backend { User }
 import ./access { Viewer }
 import ./ballot_box
 import ./question { Question }
@@ -15,43 +15,43 @@ pub data OutcomePage { outcomes: List<Outcome>, has_older: Bool }
 const page_size = 5
 
 // The latest come first, on page 0.
-export query list(user: User, db: State, now: Now, page: u16) -> OutcomePage {
+export query list(user: User, db: State, page: u16) -> OutcomePage {
   claim succeeds == (terms.person_of(db, user) is not none)
   claim if succeeds {
-    every shown in result.outcomes { is_true_outcome(shown, db, now) }
+    every shown in result.outcomes { is_true_outcome(shown, db) }
   }
 
   // Each closed question has its place on one page.
   claim if succeeds and access.viewer(db, user) returns caller {
-    is_page_of(access.closed_questions(db, caller, now), Int(page), result)
+    is_page_of(access.closed_questions(db, caller), Int(page), result)
   }
 
   viewer = access.viewer(db, user)
-  closed = access.closed_questions(db, viewer, now)
+  closed = access.closed_questions(db, viewer)
   start = min(Int(page) * page_size, closed.size)
   end = min(start + page_size, closed.size)
   OutcomePage {
-    outcomes: closed[start..end].map(((id, question)) => outcome(db, viewer, now, id, question)),
+    outcomes: closed[start..end].map(((id, question)) => outcome(db, viewer, id, question)),
     has_older: end < closed.size,
   }
 }
 
 // Returns none until the question has closed.
-export query one(user: User, db: State, now: Now, id: Text) -> Outcome? {
+export query one(user: User, db: State, id: Text) -> Outcome? {
   claim succeeds == (terms.person_of(db, user) is not none)
-  claim if succeeds { (result is not none) == terms.is_closed(db, id, now) }
-  claim if succeeds and result is some(shown) { shown.id == id and is_true_outcome(shown, db, now) }
+  claim if succeeds { (result is not none) == terms.is_closed(db, id) }
+  claim if succeeds and result is some(shown) { shown.id == id and is_true_outcome(shown, db) }
 
   viewer = access.viewer(db, user)
-  (_, question) = try access.closed_questions(db, viewer, now).first_where(it => it.0 == id)
-  outcome(db, viewer, now, id, question)
+  (_, question) = try access.closed_questions(db, viewer).first_where(it => it.0 == id)
+  outcome(db, viewer, id, question)
 }
 
-fn outcome(db: State, viewer: Viewer, now: Moment, id: Str, question: Question) -> Outcome {
-  proved require db.questions.row(id) == question and terms.is_closed(db, id, now)
-  claim succeeds and result.id == id and is_true_outcome(result, db, now)
+fn outcome(db: State, viewer: Viewer, id: Str, question: Question) -> Outcome {
+  proved require db.questions.row(id) == question and terms.is_closed(db, id)
+  claim succeeds and result.id == id and is_true_outcome(result, db)
 
-  votes = ballot_box.totals(db, viewer, now, id)
+  votes = ballot_box.totals(db, viewer, id)
   choices = question.wording.choices
   Outcome {
     id,
@@ -62,10 +62,9 @@ fn outcome(db: State, viewer: Viewer, now: Moment, id: Str, question: Question) 
 }
 
 // Whether this is of a closed question, and has each of its choices beside that choice's votes.
-pub spec fn is_true_outcome(shown: Outcome, db: State, now: Moment) -> Bool {
+pub spec fn is_true_outcome(shown: Outcome, db: State) -> Bool {
   asked = db.questions.row(shown.id) else return false
-  asked.stage == :opened(shown.closed_at)
-    and shown.closed_at <= now
+  asked.stage == :closed(shown.closed_at)
     and shown.title == asked.wording.title
     and shown.totals.size == asked.wording.choices.size
     and every i, total in shown.totals {

@@ -1,5 +1,6 @@
+import tasks
 import test_tabs { css }
-import server/scenarios { anonymous, kill, start, wait }
+import server/scenarios { anonymous, kill, move_clock, set_disk_fault, start, wait }
 import ./account { signed_in }
 import ./follow_up { busy_club }
 import ./main { play }
@@ -12,9 +13,12 @@ with scenarios
 
 // Closes the question, and returns the votes for each choice.
 pub fn final_votes(question_id: Str) -> List<Int> {
-  secretary = signed_in("secretary")
-  secretary.send(Server.questions.close_now(question_id))
-  closed = secretary.send(Server.results.one(question_id)) else panic("it has just closed")
+  signed_in("secretary").send(Server.questions.close_now(question_id))
+  votes_on(question_id)
+}
+
+pub fn votes_on(question_id: Str) -> List<Int> {
+  closed = signed_in("secretary").send(Server.results.one(question_id)) else panic("no totals")
   closed.totals.map(total => total.votes)
 }
 
@@ -50,6 +54,54 @@ test "nobody sees totals before the close, or ever for a withdrawn question" {
     expect secretary.send(Server.results.list(0)).outcomes.map(it => it.id) == [open]
     expect secretary.send(Server.results.one(withdrawn)) is none
     expect anonymous().send(Server.results.list(0)) fails e and e.kind is :signed_out
+  })
+}
+
+// Otherwise the secretary, who sees who has voted, could tell what the last member chose.
+test "totals aren't shown while a vote from before the close is still being saved" {
+  play(() => {
+    (edith, id, secretary) = (invited("Edith").client, opened(), signed_in("secretary"))
+    secretary.send(Server.questions.reschedule(id, Clock.now() + 10s))
+    wait(9s)
+    set_disk_fault(:slow(2s))
+    (_, early) = tasks.all(
+      () => edith.send(Server.voting.cast(id, 0)),
+      () => {
+        wait(1500ms)
+        secretary.send(Server.results.one(id))
+      },
+    )
+
+    expect early is none
+    set_disk_fault(:ok)
+    wait(10s)
+    expect votes_on(id) == [1, 0, 0]
+  })
+}
+
+test "a closed question stays closed, with the same totals, if the clock is set back" {
+  play(() => {
+    (edith, id, secretary) = (invited("Edith").client, opened(), signed_in("secretary"))
+    edith.send(Server.voting.cast(id, 1))
+    if each(true, false) { secretary.send(Server.questions.close_now(id)) } else { wait(169h) }
+    move_clock(-3h)
+    expect edith.send(Server.voting.cast(id, 0)) fails e
+      and e.message == "Voting on this question has closed."
+    expect secretary.send(Server.questions.reschedule(id, Clock.now() + 24h)) fails e
+      and e.kind is :forbidden
+    expect votes_on(id) == [0, 1, 0]
+  })
+}
+
+test "a question whose time passes while the server is down is counted once it's back" {
+  play(() => {
+    (edith, id) = (invited("Edith").client, opened())
+    edith.send(Server.voting.cast(id, 2))
+    kill()
+    wait(200h)
+    start([])
+    wait(2s)
+    expect votes_on(id) == [0, 0, 1]
   })
 }
 
@@ -98,5 +150,17 @@ test "older results are on later pages" with test_tabs {
     expect tab.texts(css("h2")) == ["6", "5", "4", "3", "2"]
     tab.click("Older results")
     expect tab.texts(css("h2, main > .row a")) == ["1", "Newer results"]
+  })
+}
+
+test "the totals appear on an open screen when the time comes" with test_tabs {
+  play(() => {
+    (edith, id) = (invited("Edith").client, opened(wording: lunch()))
+    edith.send(Server.voting.cast(id, 1))
+    signed_in("secretary").send(Server.questions.reschedule(id, Clock.now() + 1m))
+    tab = edith.open_tab("/results")
+    expect tab.count(css(".totals")) == 0
+    wait(65s)
+    expect tab.texts(css(".totals p")) == ["Yes: 0 votes", "No: 1 vote"]
   })
 }

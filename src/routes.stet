@@ -33,6 +33,7 @@ pub fn add(edit router: backend.Router) {
   voting.add_routes(edit router)
   backend.add_sign_out(edit router, database)
   router.background(() => account_mail.send_links(database))
+  router.background(() => questions.close_when_due())
 }
 
 // Says who sent each request.

@@ -8,7 +8,7 @@ import ../share/roles { Role }
 import ./ballot { Ballot }
 import ./ballot_rules { Author, Change }
 import ./person { Person, PersonIndexes, SignIn, SignInIndexes }
-import ./question { Question }
+import ./question { Question, QuestionIndexes }
 
 pub type State {
   pub people: store.Table<Text, Person, store.InMemory, PersonIndexes> = store.Table(),  // by id
@@ -16,7 +16,8 @@ pub type State {
   // By account id.
   pub sign_ins: store.Table<Text, SignIn, store.InMemory, SignInIndexes> = store.Table(),
 
-  pub questions: store.Table<Text, Question> = store.Table(),  // by id
+  // By id.
+  pub questions: store.Table<Text, Question, store.InMemory, QuestionIndexes> = store.Table(),
 
   // By question and person, so each member has room for just one ballot on each question.
   pub ballots: store.Table<(Text, Text), Private<Ballot>> = store.Table(),
@@ -82,7 +83,10 @@ pub State is saved_state.Stored {
 
     kept_questions = tx.keeps_rule(
       "only the secretary changes a question",
-      questions.all_changes(before.questions, (_, _, _) => is_secretary),
+      questions.all_changes(
+        before.questions,
+        (_, earlier, later) => is_secretary or only_saves_close(earlier, later, tx.now),
+      ),
     )
     proved require kept_questions
 
@@ -95,8 +99,11 @@ pub State is saved_state.Stored {
     proved require kept_words
 
     // Totals from two closings would show how those in between had voted.
-    ends_are_final =
-      questions.all_old_rows(before.questions, question => question.phase(tx.now) is :draft | :open)
+    ends_are_final = questions.all_changes(before.questions, (_, earlier, later) => {
+      question = earlier else return true
+      question.phase(tx.now) is :draft | :open or only_saves_close(earlier, later, tx.now)
+    })
+
     kept_ends = tx.keeps_rule("a question that has ended never changes", ends_are_final)
     proved require kept_ends
 
@@ -163,4 +170,10 @@ pub State is saved_state.Stored {
     kept_ballots = checks.keeps_rule("a ballot belongs to someone on the list", are_listed)
     proved require kept_ballots
   }
+}
+
+// Whether a change does no more than write down that a question's closing time has passed.
+fn only_saves_close(earlier: Question?, later: Question?, now: Moment) -> Bool {
+  was = earlier else return false
+  was.stage is :opened(at) and at <= now and later == Question { ..was, stage: :closed(at) }
 }

@@ -24,6 +24,7 @@ fn sample_club() -> State {
   club.questions.insert("draft", question_at(:draft))
   club.questions.insert("open", question_at(:opened(now + 1ms)))
   club.questions.insert("closed", question_at(:opened(now)))
+  club.questions.insert("counted", question_at(:closed(now + 1h)))  // The clock was then set back.
   club.questions.insert("withdrawn", question_at(:withdrawn))
   club
 }
@@ -94,7 +95,26 @@ test "an opened question's words never change" {
 
 test "a question that has ended never changes" {
   reopened = question_at(:opened(now + 1h))
-  expect not is_allowed("sue", club => club.questions.put(each("closed", "withdrawn"), reopened))
+  expect not is_allowed(
+    "sue",
+    club => club.questions.put(each("closed", "counted", "withdrawn"), reopened),
+  )
+}
+
+test "anyone may save that a closing time has passed, and no more" {
+  id = each("", "hugh", "sue")
+  expect is_allowed(id, club => club.questions.put("closed", question_at(:closed(now))))
+  for (question_id, later) in [
+    ("closed", question_at(:closed(now - 1m))),
+    ("closed", question_at(:withdrawn)),
+    ("closed", Question { wording: outing(title: "Where to?"), stage: :closed(now) }),
+    ("withdrawn", question_at(:closed(now))),
+  ] {
+    expect not is_allowed(id, club => club.questions.put(question_id, later))
+  }
+
+  early = question_at(:closed(now + 1ms))
+  expect is_allowed(id, club => club.questions.put("open", early)) == (id == "sue")
 }
 
 // ## Ballots
@@ -129,7 +149,7 @@ test "a ballot belongs to someone on the list" {
 }
 
 test "a ballot changes only while its question is open" {
-  question_id = each("open", "draft", "closed", "withdrawn", "missing")
+  question_id = each("open", "draft", "closed", "counted", "withdrawn", "missing")
   expect may_turn("edith", Ballot {}, voted("EDITH"), question_id: question_id)
     == (question_id == "open")
 }

@@ -31,8 +31,8 @@ pub spec fn is_open(db: State, question_id: Text, now: Moment) -> Bool {
   db.questions.row(question_id)?.stage is some(:opened(closes_at)) and now < closes_at
 }
 
-pub spec fn is_closed(db: State, question_id: Text, now: Moment) -> Bool {
-  db.questions.row(question_id)?.stage is some(:opened(closes_at)) and now >= closes_at
+pub spec fn is_closed(db: State, question_id: Text) -> Bool {
+  db.questions.row(question_id)?.stage is some(:closed(_))
 }
 
 // The number of people whose ballot on this question counts for this choice.

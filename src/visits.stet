@@ -156,7 +156,7 @@ pub spec fn line_for(
   asked: (Text, Question),
 ) -> ToAsk? {
   (id, question) = asked
-  :opened(closes_at) = question.stage else return none
+  closes_at = question.closes_at() else return none
   saved = terms.ballot_of(db, id, member_id)
   if saved.visits is :unvisited and db.people.row(member_id)?.wants_help != true { return none }
   ToAsk { id, wording: question.wording, closes_at, need: saved.need(helper_id) }
