@@ -1,12 +1,13 @@
 // Generated votes and visits, sent to the real server and compared with a paper tally.
 import calls { Seen }
+import concurrency_check
 import tasks
-import server/scenarios { TestClient }
+import server/scenarios { TestClient, set_disk_fault, wait }
 import ./account { signed_in }
 import ./follow_up { progress_on }
 import ./main { play }
 import ./questions { opened }
-import ./results { final_votes }
+import ./results { final_votes, votes_on }
 import ./sign_ins { Someone, give_sign_in, invited }
 import ./visits { small_club }
 import ./voting
@@ -72,13 +73,17 @@ fn send(secretary: TestClient, club: [Someone], id: Str, step: Step) -> Int {
   reply.status()
 }
 
+fn three_helpers() -> List<Someone> {
+  club = ["Hugh", "Ida", "Jo"].map(name => invited(name, :helper))
+  for member in club { member.client.send(Server.voting.set_wants_help(true)) }
+  club
+}
+
 test "the server's totals match a paper tally" (steps: List<Step>) {
   set_time_limit(5m)
   play(() => {
     (secretary, id) = (signed_in("secretary"), opened())
-    club = ["Hugh", "Ida", "Jo"].map(name => invited(name, :helper))
-    for member in club { member.client.send(Server.voting.set_wants_help(true)) }
-
+    club = three_helpers()
     var paper = List.filled(3, Line {})
     for step in steps {
       status = send(secretary, club, id, step)
@@ -86,6 +91,102 @@ test "the server's totals match a paper tally" (steps: List<Step>) {
     }
 
     expect final_votes(id) == [votes_on_paper(paper, 0), votes_on_paper(paper, 1), 0]
+  })
+}
+
+// ## At the same time
+
+// These are all about the first member's ballot, so any two of them can clash.
+type Move = vote(Answer) | enter(Helper, Answer) | take_back(Helper) | close
+type Helper = Int where 1 <= it < 3
+type Moves = List<Move> where 1 <= it.size <= 4
+
+data Sheet { paper: List<Line> = List.filled(3, Line {}), is_closed: Bool = false }
+
+// Returns whether the move is allowed.
+fn Sheet.note(edit self, move: Move) -> Bool {
+  if @is_closed { return false }
+  match move {
+    :vote(answer) => write_down(edit @paper, :vote(0, answer))
+    :enter(helper, answer) => write_down(edit @paper, :enter(helper, 0, answer))
+    :take_back(helper) => write_down(edit @paper, :take_back(helper, 0))
+    :close => {
+      @is_closed = true
+      true
+    }
+  }
+}
+
+fn Sheet.votes(self) -> List<Int> { List.filled_by(3, answer => votes_on_paper(@paper, answer)) }
+
+// Returns whether the server took the move.
+fn make(secretary: TestClient, club: [Someone], id: Str, move: Move) -> Bool {
+  status = match move {
+    :vote(answer) => send(secretary, club, id, :vote(0, answer))
+    :enter(helper, answer) => send(secretary, club, id, :enter(helper, 0, answer))
+    :take_back(helper) => send(secretary, club, id, :take_back(helper, 0))
+    :close => secretary.post_call(Server.questions.close_now(id)).status()
+  }
+
+  expect status is 200 | 400 | 403
+  status == 200
+}
+
+fn orders_of(moves: [Move]) -> List<List<Move>> {
+  if moves.is_empty() { return [[]] }
+  var orders = List<List<Move>>()
+  for i, first in moves {
+    for rest in orders_of(moves[..i] + moves[i + 1..]) { orders.push([first] + rest) }
+  }
+
+  orders
+}
+
+// The disk is slow, so each move arrives while those before it are still being saved.
+test "two entries, a take-back, a vote and the close overlap in each of their 120 orders" {
+  set_time_limit(5m)
+  play(() => {
+    (secretary, club) = (signed_in("secretary"), three_helpers())
+    for moves in orders_of([:enter(1, 0), :enter(2, 0), :take_back(1), :vote(1), :close]) {
+      id = opened()
+      set_disk_fault(:slow(200ms))
+      were_taken = tasks.map_index(moves.size, i => {
+        wait(20ms * i)
+        make(secretary, club, id, moves[i])
+      })
+
+      set_disk_fault(:ok)
+      var sheet = Sheet {}
+      for i, move in moves { expect were_taken[i] == sheet.note(move) }
+      expect votes_on(id) == sheet.votes()
+    }
+  })
+}
+
+test "whatever three callers do at once, the replies and the totals fit one order of their moves" (
+  a: Moves,
+  b: Moves,
+  c: Moves,
+) {
+  set_time_limit(5m)
+  play(() => {
+    (secretary, club, id) = (signed_in("secretary"), three_helpers(), opened())
+    made = tasks.map([a, b, c], moves => moves.map(move => {
+      concurrency_check.call(move, concurrency_check.Timing {}, it => make(secretary, club, id, it))
+    }))
+
+    // The totals are known only once it has closed, and the close that's taken has to explain them.
+    last = concurrency_check.call(
+      Move.close,
+      concurrency_check.Timing {},
+      it => make(secretary, club, id, it),
+    )
+    votes = votes_on(id)
+    history = concurrency_check.merge(made + [[last]])
+    expect history.all(call => call.result is not none)
+    expect concurrency_check.find_violation(Sheet {}, history, (edit sheet, call) => {
+      call.result == sheet.note(call.request) and (not sheet.is_closed or sheet.votes() == votes)
+    }) is none
   })
 }
 
