@@ -221,6 +221,8 @@ pub fn totals(db: State, _viewer: Viewer, question_id: Str) -> List<Int> {
   }
 
   keys = db.ballots.all().under(question_id).keys()
+
+  // The walk gives just this question's keys, once each, since both lists are in order.
   spec wanted = terms.ballot_keys(db, question_id)
   prove every key in keys { key.0 == question_id and db.ballots.row(key) is not none }
   prove every key in wanted { key.0 == question_id and db.ballots.row(key) is not none }

@@ -24,6 +24,8 @@ export query list(user: User, db: State, now: Now) -> List<Visit> {
   open = access.open_questions(db, helper, now)
   members = access.members_to_help(db, helper)
   listed = members.filter_map(((id, member)) => visit(db, helper, open, id, member))
+
+  // Whoever belongs on the list is among `members`, and gets a Visit.
   proof filter_twice(
     db.people.entries(),
     ((id, member)) => member.has_vote and id != helper.person_id,
@@ -36,6 +38,12 @@ export query list(user: User, db: State, now: Now) -> List<Visit> {
 }
 
 export query one(user: User, db: State, now: Now, member_id: Text) -> Visit {
+  claim if access.viewer(db, user) returns caller {
+    succeeds
+      == (terms.is_helper(db, user)
+        and belongs(db, caller.person_id, member_id, access.open_questions(db, caller, now)))
+  }
+
   claim if succeeds and access.viewer(db, user) returns caller {
     result.member_id == member_id
       and is_accurate(result, db, caller.person_id, access.open_questions(db, caller, now))

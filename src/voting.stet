@@ -26,6 +26,12 @@ export query list(user: User, db: State, now: Now) -> List<MyQuestion> {
     }
   }
 
+  // No open question is left out.
+  claim if succeeds and access.viewer(db, user) returns caller {
+    result.map(shown => (shown.id, shown.wording))
+      == access.open_questions(db, caller, now).map(((id, asked)) => (id, asked.wording))
+  }
+
   voter = access.permit(db, user, :vote)
   access.open_questions(db, voter, now).map(((id, question)) => MyQuestion(db, voter, id, question))
 }
