@@ -11,7 +11,8 @@ The brief leaves these open. Each says what the app does today.
   The secretary sees who made each visit, and when.
 - **How secret is a vote?** No screen shows one member's choice to anybody else, and totals wait
   until voting closes. Totals can still give a choice away, as when everyone agrees. Whoever runs
-  the server can read its files.
+  the server can read its files. A member's own screen says whether their helpers agreed, so a
+  helper who reads it to them learns that.
 - **Who checks the secretary?** Nobody. A secretary who listed one person under two names, or sent
   a member's invitation to an address of their own, could cast a vote that isn't theirs. They can also
   throw away a confirmed pair of entries, though they can't see what it says.

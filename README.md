@@ -19,26 +19,30 @@ Open http://127.0.0.1:8081, and sign in with those as the secretary. Under Peopl
     stet prove    # proves the claims
 
 ## What's proved, and what's only tested
-| Proved | Only tested |
+| Proved | Where that stops. These are only tested |
 |-|-|
 | A member's own vote is what their ballot counts for. Without one, it counts for a choice exactly when two different helpers entered that choice. | That the page sends the choice that was pressed. |
-| A member who has a vote can always cast it on an open question, whatever helpers have entered. | That a helper can make each visit that they should be able to. |
-| Each choice's total is the number of that question's ballots that count for it, and each person on the list has one ballot at most. | That the totals are shown beside the right words, and that a name or a sign-in can't be on the list twice. |
-| What a ballot needs from a helper doesn't depend on any choice in it. Nor does the progress that's given to someone who made one of its entries. | That no reply tells a helper any more while the question is open, and that none shows a member's own vote to anyone else. |
-| The ballot box gives totals only for a question that has closed. | The secretary's lists, and every figure on the page. |
-| No mutation can cast or remove a vote for someone else, make an entry in another helper's name or for oneself, or alter an entry. An entry is removed only by its helper before the second visit, or by a secretary. | Signing in, and who is given which role. |
-| No mutation can change a ballot unless its question is open, reword a question that has opened, or change one that has ended. | Races, lost replies, crashes and restarts. |
-| Only a secretary can change a question or the list of people, except that anyone on it may say whether they want help. | Reading aloud, with a stand-in for the voice. Nobody has listened to it, or tried a screen reader. |
+| A vote, an entry, a take-back or a fresh start is accepted exactly when it's allowed, and changes only that member's ballot. | That a valid change to a question, a person or a sign-in is accepted. |
+| The secretary is sent every voter on each open question, and anyone else who has answered it, once each, with how far they've really got. The follow-up page puts each under the right heading. | Drawing those lists, their order, and every figure that the page works out. |
+| A helper is sent every other voter who wants help or has had a visit, with what each open question needs. A member is sent every open question. | How the page groups and shows them. |
+| The results that members are sent have each choice beside the number of ballots that count for it. They're sent only once the question is saved as closed, and from then on neither it nor its ballots can change, whatever the clock says. | Naming the winner or a tie, and that the close is saved when its time comes. |
+| Each person on the list has one ballot on a question and one sign-in at most, and a sign-in never passes to someone else. No two have the same name. | Which spellings count as the same name. Nothing can tell that "Edith" and "Edie" are one person. |
+| No reply or refusal of the twelve exports that open a ballot depends on a saved choice, except that it may show a vote to the sign-in that cast it, and a closed question's totals to anyone who is signed in. The member and the secretary are told whether two entries agree, unless they made one. No other export opens a ballot. | That the other exports give nothing away, such as an email address. Nothing checks how long a reply takes. |
+| No mutation can cast or remove a vote for someone else, make an entry in another helper's name or for oneself, or alter an entry. An entry is removed only by its helper before the second visit, or by a secretary. Each new answer is a voter's, and is one of the choices. | Signing in, who is given which role, and that each route serves only those whom it's for. |
+| No mutation can change a ballot unless its question is open, or reword a question that has opened. One that has ended changes only to save that it has closed. | Races, lost replies, crashes and restarts. |
+| Only a secretary can change a question or the list of people, except that the server saves a close and a person may say whether they want help. | Reading aloud, with a stand-in for the voice. Nobody has listened to it, or tried a screen reader. |
 
-The proofs trust Stet's store and the server's clock. They take whoever holds a person's sign-in to be that person, and the secretary gives those out.
+The rules and invariants in src/state.stet are also checked at every change. The proofs cover only this build's changes, so the invariants are checked on rows that another release saved, as it starts.
+
+The proofs trust Stet's store, and trust the server's clock to say when voting ends. They take whoever holds a person's sign-in to be that person, and the secretary gives those out. They say nothing of a call that panics, as one would if a sign-in or an entry named someone who isn't on the list.
 
 ## Reading the code
-Start with src/ballot.stet, which says what a ballot counts for. src/state.stet has the saved tables and their rules, src/access.stet says who may do what, and src/ballot_box.stet is the only way for a query or a mutation to open a ballot. The page starts in site/src/app.stet, and the .tests files in src/ try the page and the server together.
+Start with src/ballot.stet, which says what a ballot counts for. src/state.stet has the saved tables and their rules, src/access.stet says who may do what, and src/ballot_box.stet is the only way for a query or a mutation to open a ballot. Most claims are at the top of the export that they're about, in the words of src/terms.stet, and src/privacy.stet says what's secret from whom. The page starts in site/src/app.stet, and the .tests files in src/ try the page and the server together.
 
 The page uses Stet's look, data table, dialog, shortcuts and icons. It leaves out toasts, which vanish before a slow reader has found them, and tabs and the combobox, since plain links in a visible list are easier to follow through a magnifier.
 
 ## Putting it online
-Stet's pages are experimental. The saved files show how each member voted, so keep them and their backups private.
+Stet's pages are experimental. The saved files show how each member voted, so keep them and their backups private. Keep the server's clock right, since a question that it closes early can't be reopened.
 
 For a hosting service, run `stet release --verify --target x86_64-linux-gnu` and then `stet deploy docker`, which adds a Dockerfile and out/backup. Ship everything in out/, and give it these settings. `stet doc DEPLOY BACKUPS` has the rest.
 - HOST=0.0.0.0 serves other machines, and PORT is 8080 by default. HOSTS lists the names that people call it by, separated by commas, such as notes.example.com or a router's nas.lan or nas.fritz.box. The server refuses any other, apart from an address or a local name such as localhost.
