@@ -45,16 +45,16 @@ fn set_up_member(name: Str) -> Customer {
   expect signed_out.post("/_calls/sign_out", "").status() == 204
 
   (question_id, housebound) = (opened(), added("new-{name}"))
-  (restarted, spare) = (added("restarted-{name}"), invited("spare-{name}"))
+  spare = invited("spare-{name}")
   member.send(Server.voting.cast(question_id, 1))
+  helper.send(Server.visits.enter(question_id, added("waiting-{name}"), 1))
   helper.send(Server.visits.enter(question_id, housebound, 0))
   helper.send(Server.visits.take_back(question_id, housebound))
   helper.send(Server.visits.enter(question_id, housebound, 1))
-  helper.send(Server.visits.enter(question_id, restarted, 0))
 
   // These work only once, so they come after the helper's last request.
-  seen = Seen.of(progress_on(question_id, restarted))
-  secretary.send(Server.follow_up.start_again(question_id, restarted, seen))
+  seen = Seen.of(progress_on(question_id, housebound))
+  secretary.send(Server.follow_up.start_again(question_id, housebound, seen))
   secretary.send(Server.sign_ins.remove(account_id_of(spare.id)))
   _ = secretary.send(
     Server.people.update(housebound, Edit.of(voter("new-{name}"), voter("newer-{name}")))
