@@ -1,8 +1,13 @@
 // What has to be true of every screen.
-import test_tabs { css }
-import server/scenarios
+import test_tabs { BrowserTab, css }
+import server/scenarios { anonymous }
+import ./account { signed_in }
 import ./main { play }
+import ./questions { opened, outing }
+import ./results { final_votes }
 import ./sign_ins { invited }
+import ./visits { small_club }
+import ./voting { lunch }
 
 with scenarios
 
@@ -11,5 +16,48 @@ test "Home leads back to the first screen" with test_tabs {
     tab = invited("Edith").client.open_tab("/results")
     tab.click("Home")
     expect tab.texts(css("h1")) == ["Hello, Edith"]
+  })
+}
+
+type Reader = visitor | member | helper | secretary
+
+// Opens the first screen, in a club that has something to show on each of the others.
+fn Reader.arrive(self) -> BrowserTab {
+  club = small_club()
+  club.ida.send(club.entering(0))
+  _ = final_votes(opened(wording: lunch()))
+  _ = signed_in("secretary").send(Server.questions.add(outing(title: "And in June?")))
+  client = match self {
+    :visitor => anonymous()
+    :member => invited("Frank").client
+    :helper => club.hugh
+    :secretary => signed_in("secretary")
+  }
+
+  client.open_tab("/")
+}
+
+// Follows every link from the first screen on, so a screen that's added later is found too.
+fn tour(tab: BrowserTab, look: fn(Str)) {
+  var addresses: List<Text> = ["/"], visited = 0
+  while visited < addresses.size {
+    tab.visit(addresses[visited])
+    look(addresses[visited])
+    visited += 1
+    for label in tab.texts(css("a[href]")) {
+      address = tab.attribute(css("a", text: label), "href") else panic("it has one")
+      if not addresses.has(address) { addresses.push(address) }
+    }
+  }
+}
+
+test "every link that someone is shown leads to a screen that they may use" with test_tabs {
+  reader = each(Reader.all)
+  play(() => {
+    tab = reader.arrive()
+    tour(tab, address => {
+      expect (address, tab.texts(css("a:not([href])"))) == (address, [])
+      expect tab.count(css("h1")) == 1 and not tab.is_visible("Back to the start")
+    })
   })
 }
