@@ -59,7 +59,10 @@ pub view Shell(children: view()) in Layout {
 view SectionLink(section: Str, label: Str) {
   live is_current = (router.segments().first() else "") == section
 
-  <a href="/{section}" aria-current={if @is_current { "page" }}>
+  // An address with an empty hole in its path leads nowhere.
+  address: Href = if section.is_empty() { "/" } else { "/{section}" }
+
+  <a href={address} aria-current={if @is_current { "page" }}>
     {label}
   </a>
 }
