@@ -248,6 +248,23 @@ test "a member who is listening is told if their vote wasn't saved"
   })
 }
 
+test "a member who chooses again after a failed save hears their new choice, and that it's in"
+    with test_tabs, Voice = FakeVoice {} {
+  play(() => {
+    tab = invited("Edith").client.open_tab("/vote/{opened()}")
+    tab.click("Read aloud to me")
+    tab.set_network(:offline)
+    answer(tab, "A concert")
+    wait(1m)
+    tab.set_network(:ok)
+    for key in ["escape", "1"] { tab.press(key) }
+    expect last_said().contains("You chose: The seaside. Is that right?")
+    tab.press("enter")
+    expect last_said().starts_with("Thank you. Your vote is in. You voted for “The seaside”.")
+    expect not tab.has_text(css("body"), "The server can't be reached")
+  })
+}
+
 test "the results are read aloud too" with test_tabs, Voice = FakeVoice {} {
   play(() => {
     (edith, id) = (invited("Edith").client, opened(wording: lunch()))
