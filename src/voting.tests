@@ -265,6 +265,42 @@ test "a member who chooses again after a failed save hears their new choice, and
   })
 }
 
+type Trouble = calm | offline | lost_replies
+
+test "whatever went wrong before, a listener hears each choice read back, and how its save ended"
+    with test_tabs, Voice = FakeVoice {} {
+  set_time_limit(2m)
+  attempts = [(0, each(Trouble.all)), (each(0, 1), each(Trouble.all)), (2, Trouble.calm)]
+  play(() => {
+    tab = invited("Edith").client.open_tab("/vote/{opened()}")
+    tab.click("Read aloud to me")
+    for (position, trouble) in attempts {
+      label = outing().choices[position]
+      expect last_said().contains("Number {position + 1}: {label}.")
+      tab.press("{position + 1}")
+      expect last_said().contains("You chose: {label}. Is that right?")
+
+      tab.set_network(match trouble {
+        :calm => :ok
+        :offline => :offline
+        :lost_replies => :lost_reply(1000)
+      })
+
+      tab.press("enter")
+      wait(1m)
+      tab.set_network(:ok)
+      wait(10s)
+      expect last_said().starts_with(match trouble {
+        :calm => "Thank you. Your vote is in. You voted for “{label}”."
+        :offline => "The server can't be reached."
+        :lost_replies => "This may or may not have been saved."
+      })
+
+      if trouble is :calm { tab.reload() } else { tab.press("escape") }
+    }
+  })
+}
+
 test "the results are read aloud too" with test_tabs, Voice = FakeVoice {} {
   play(() => {
     (edith, id) = (invited("Edith").client, opened(wording: lunch()))
