@@ -290,14 +290,31 @@ test "whatever went wrong before, a listener hears each choice read back, and ho
       wait(1m)
       tab.set_network(:ok)
       wait(10s)
-      expect last_said().starts_with(match trouble {
-        :calm => "Thank you. Your vote is in. You voted for “{label}”."
-        :offline => "The server can't be reached."
-        :lost_replies => "This may or may not have been saved."
-      })
+      said = last_said()
+      expect match trouble {
+        :calm => said.starts_with("Thank you. Your vote is in. You voted for “{label}”.")
+        :offline => said.contains("server can't be reached. Please try again. You chose: {label}.")
+        :lost_replies => said.starts_with("This may or may not have been saved.")
+      }
 
       if trouble is :calm { tab.reload() } else { tab.press("escape") }
     }
+  })
+}
+
+test "a failure on an earlier screen doesn't keep a question from being read out"
+    with test_tabs, Voice = FakeVoice {} {
+  play(() => {
+    _ = opened()
+    tab = invited("Edith").client.open_tab("/")
+    tab.click("Read aloud to me")
+    tab.set_network(:offline)
+    tab.click("Ask for a helper")
+    wait(1m)
+    expect last_said().starts_with("The server can't be reached.")
+    tab.set_network(:ok)
+    tab.click("Start voting")
+    expect last_said().contains("Where shall we go? Number 1: The seaside.")
   })
 }
 

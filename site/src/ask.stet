@@ -8,12 +8,20 @@ import ./voice { Narrator, sentences }
 // `preface` is read aloud before the question.
 pub view Ask(wording: Wording, preface: Text = "", on.answer: Int) {
   var chosen: Int? = none
+  var problem = ""
   var listener = shortcuts.Listener()
 
+  // Left to the page, a failure would stay up even after another choice had been saved.
   action confirm(position: Int) {
     skip if running
 
-    await on.answer(position)
+    @problem = ""
+    await on.answer(position) catch e { @problem = e.message }
+  }
+
+  fn go_back() {
+    @chosen = none
+    @problem = ""
   }
 
   // A key that's held down mustn't both pick a choice and confirm it. So a number only picks, and a
@@ -25,9 +33,9 @@ pub view Ask(wording: Wording, preface: Text = "", on.answer: Int) {
   <div
     class="ask"
     on.keydown={press(event)}
-    on.keydown.escape={if not confirm.running { @chosen = none }}
+    on.keydown.escape={if not confirm.running { go_back() }}
   >
-    <Narrator script={script(wording, preface, @chosen)}/>
+    <Narrator script={sentences([@problem, script(wording, preface, @chosen)])}/>
     if @chosen is some(position) {
       <Headline on.keydown.enter={if not event.repeat { confirm(position) }}>
         "You chose "
@@ -35,12 +43,13 @@ pub view Ask(wording: Wording, preface: Text = "", on.answer: Int) {
       </Headline>
       <p>"The question was: {wording.title}"</p>
       <h2>"Is that right?"</h2>
+      if not @problem.is_empty() { <p class="note" role="alert"><strong>{@problem}</strong></p> }
       <div class="choices">
         <button class="primary" aria-busy={confirm.running} on.click={confirm(position)}>
           <Icon name={icons.check}/>
           "Yes, that's right"
         </button>
-        <button disabled={confirm.running} on.click={@chosen = none}>
+        <button disabled={confirm.running} on.click={go_back()}>
           <Icon name={icons.undo_2}/>"No, go back"
         </button>
       </div>

@@ -33,10 +33,11 @@ unique type Speech {} cleanup Voice.hush()
 // A sign-out turns this off, so the next person's vote isn't read to the room.
 live is_reading = storage.slot("read-aloud", false)
 
-// Reads `script` whenever it changes, or in its place anything that has gone wrong.
+// Reads `script` whenever it changes, after anything that has gone wrong. A problem can stay on the
+// page for many steps, so it never takes the script's place.
 pub view Narrator(script: Text) {
   live problems = notices.all.filter(notice => not notice.is_status).map(notice => notice.text)
-  live spoken = if @problems.is_empty() { script } else { @problems.join(" ") }
+  live spoken = sentences(@problems.filter(problem => problem != script) + [script])
   var repeats = 0
 
   task narrate {
