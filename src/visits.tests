@@ -1,11 +1,13 @@
-import calls { ExportCall }
+import calls { ExportCall, Seen }
 import tasks
 import test_tabs { css }
 import server/scenarios { TestClient, becomes_true, kill, start, wait }
 import ./account { signed_in }
+import ./follow_up { progress_on }
 import ./main { play }
 import ./people { added, set_contact }
 import ./questions { opened }
+import ./results { final_votes }
 import ./sign_ins { account_id_of, give_sign_in, invited }
 import ./voting { answer, ballot_of, lunch, take_away_vote }
 
@@ -223,6 +225,35 @@ test "two helpers take a member through every question" with test_tabs {
     ]
     answer(edith, "The seaside")
     expect edith.is_visible("You voted for “The seaside”.")
+  })
+}
+
+test "a member who won't answer one question can still be asked the next" with test_tabs {
+  play(() => {
+    (club, lunch_id) = (small_club(), opened(wording: lunch()))
+    for helper in [copy club.hugh, copy club.ida] {
+      tab = helper.open_tab("/visits")
+      tab.click("Edith")
+      tab.click("Skip this question")
+      answer(tab, "No")
+      tab.click("Finish this visit")
+    }
+
+    expect (final_votes(club.question_id), final_votes(lunch_id)) == ([0, 0, 0], [0, 1])
+  })
+}
+
+test "a helper can finish a visit after the secretary has started it again" with test_tabs {
+  play(() => {
+    club = small_club()
+    club.hugh.send(club.entering(0))
+    tab = club.ida.open_tab("/visits/{club.edith_id}/{club.question_id}")
+    answer(tab, "A concert")
+    seen = Seen.of(progress_on(club.question_id, club.edith_id))
+    signed_in("secretary").send(Server.follow_up.start_again(club.question_id, club.edith_id, seen))
+    wait(5s)
+    tab.click("Finish this visit")
+    expect tab.texts(css("h2, .tiles a")) == ["Need a first visit (1)", "Edith"]
   })
 }
 
