@@ -6,7 +6,7 @@ import ./account { signed_in }
 import ./follow_up { progress_on }
 import ./main { play }
 import ./people { added, set_contact }
-import ./questions { opened }
+import ./questions { opened, outing }
 import ./results { final_votes }
 import ./sign_ins { account_id_of, give_sign_in, invited }
 import ./voting { answer, ballot_of, lunch, take_away_vote }
@@ -254,6 +254,39 @@ test "a helper can finish a visit after the secretary has started it again" with
     wait(5s)
     tab.click("Finish this visit")
     expect tab.texts(css("h2, .tiles a")) == ["Need a first visit (1)", "Edith"]
+  })
+}
+
+type Turn = answers | declines | was_asked_before
+
+test "a visit comes to each question that's due once, and saves just the answers that are given"
+    with test_tabs {
+  set_time_limit(2m)
+  turns = [each(Turn.all), each(Turn.all), each(Turn.all)]
+  play(() => {
+    (hugh, edith) = (invited("Hugh", :helper).client, added("Edith"))
+    for i, turn in turns {
+      id = opened(wording: outing(title: "Outing {i}"))
+      if turn is :was_asked_before { hugh.send(Server.visits.enter(id, edith, 0)) }
+    }
+
+    tab = hugh.open_tab("/visits")
+    last_due = turns.find_last_where(turn => turn is not :was_asked_before)
+    if last_due is not none { tab.click(css(".tiles a")) }
+    for i, turn in turns {
+      if turn is :was_asked_before { continue }
+      expect tab.texts(css("h1")) == ["Outing {i}"]
+      if turn is :declines {
+        tab.click("Skip this question")
+      } else {
+        answer(tab, "A concert")
+        tab.click(if last_due == i { "Finish this visit" } else { "Next question for Edith" })
+      }
+    }
+
+    expect tab.address() == "/visits"
+    expect hugh.send(Server.visits.one(edith)).questions.map(it => it.need is :first_visit)
+      == turns.map(turn => turn is :declines)
   })
 }
 
