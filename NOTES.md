@@ -56,6 +56,8 @@ The brief leaves these open. Each says what the app does today.
 - The secretary can't act as a helper, because the secretary is told whether two entries agreed. A
   helper who becomes secretary isn't told that about the visits that they made.
 - A first visit is only for a member who is down as wanting help. A second can follow any first.
+- A helper can skip a question that a member won't answer. Nothing is saved, so the member stays on
+  the lists for that one.
 - Helpers can't enter an answer for a member who has cast their own vote.
 - A question has two to six different choices. It closes at a time that the secretary sets, at most
   a year ahead, and can move while it's open.

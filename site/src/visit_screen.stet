@@ -10,6 +10,7 @@ view VisitScreen(
 ) at "/visits/{member_id}/{question_id}" in Shell {
   live visit = await Server.visits.one(member_id)
   live question = @visit.questions.first_where(it => it.id == question_id)
+  live next = next_after(@visit, question_id)
   var is_saved = false
 
   <title>"Visiting {@visit.name}"</title>
@@ -18,7 +19,7 @@ view VisitScreen(
       headline="{@visit.name}'s answer is saved."
       detail="It counts when two helpers have entered the same choice, so please keep it to yourself."
     >
-      <Onward visit={@visit}/>
+      <Onward visit={@visit} next={@next}/>
     </Saved>
   } else if @question is some(asked) and asked.need is :first_visit | :second_visit {
     <p class="note">
@@ -35,9 +36,10 @@ view VisitScreen(
         @is_saved = true
       }
     />
+    <p><a class="button" href={onward_address(@visit, @next)}>"Skip this question"</a></p>
   } else {
     <Headline>{why_not(@visit.name, @question)}</Headline>
-    <Onward visit={@visit}/>
+    <Onward visit={@visit} next={@next}/>
   }
 }
 
@@ -50,14 +52,21 @@ fn why_not(name: Str, question: ToAsk?) -> Text {
   }
 }
 
-view Onward(visit: Visit) {
+// A visit only goes forward, so it doesn't come back to a question that was skipped. If this one is
+// no longer listed, it starts from the top.
+fn next_after(visit: Visit, question_id: Str) -> ToAsk? {
+  start = visit.questions.find_where(it => it.id == question_id).map(at => at + 1) else 0
+  still_to_ask(Visit { ..visit, questions: visit.questions[start..] }).first()
+}
+
+fn onward_address(visit: Visit, next: ToAsk?) -> Href {
+  if next is some(question) { "/visits/{visit.member_id}/{question.id}" } else { "/visits" }
+}
+
+view Onward(visit: Visit, next: ToAsk?) {
   <div class="choices">
-    if still_to_ask(visit).first() is some(next) {
-      <a class="button primary" href="/visits/{visit.member_id}/{next.id}">
-        "Next question for {visit.name}"
-      </a>
-    } else {
-      <a class="button primary" href="/visits">"Finish this visit"</a>
-    }
+    <a class="button primary" href={onward_address(visit, next)}>
+      if next is none { "Finish this visit" } else { "Next question for {visit.name}" }
+    </a>
   </div>
 }
