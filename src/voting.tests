@@ -223,6 +223,19 @@ test "a member votes by ear and by keys alone" with test_tabs, Voice = FakeVoice
   })
 }
 
+test "Enter confirms a choice, as the voice says, just after reading aloud is turned on"
+    with test_tabs, Voice = FakeVoice {} {
+  play(() => {
+    (edith, id) = (invited("Edith").client, opened())
+    tab = edith.open_tab("/vote/{id}")
+    tab.click("The gardens")
+    tab.click("Read aloud to me")
+    expect last_said().contains("Press Yes, or the Enter key.")
+    tab.press("enter")
+    expect ballot_of(edith, id).choice == 1
+  })
+}
+
 test "an Enter key that's held down doesn't skip the read-back" with test_tabs {
   play(() => {
     (edith, id) = (invited("Edith").client, opened())
