@@ -236,6 +236,30 @@ test "Enter confirms a choice, as the voice says, just after reading aloud is tu
   })
 }
 
+test "the keys that the voice names work after a click on any aid to seeing or hearing"
+    with test_tabs, Voice = FakeVoice {} {
+  aid = each(
+    "Larger text",
+    "Smaller text",
+    "Colors: change to Light on dark",
+    "Read it again",
+    "Stop reading aloud",
+  )
+  step = each(0..4)
+  play(() => {
+    (edith, id) = (invited("Edith").client, opened())
+    tab = edith.open_tab("/vote/{id}")
+    tab.click("Read aloud to me")
+    for i, key in ["1", "escape", "2", "enter"] {
+      if i == step { tab.click(aid) }
+      tab.press(key)
+    }
+
+    wait(1s)
+    expect ballot_of(edith, id).choice == 1
+  })
+}
+
 test "an Enter key that's held down doesn't skip the read-back" with test_tabs {
   play(() => {
     (edith, id) = (invited("Edith").client, opened())
