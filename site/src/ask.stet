@@ -43,7 +43,9 @@ pub view Ask(wording: Wording, preface: Text = "", on.answer: Int) {
       </Headline>
       <p>"The question was: {wording.title}"</p>
       <h2>"Is that right?"</h2>
-      if not @problem.is_empty() { <p class="note" role="alert"><strong>{@problem}</strong></p> }
+      if not @problem.is_empty() {
+        <p class="note" role="alert"><strong>{@problem}</strong></p>
+      }
       <div class="choices">
         <button class="primary" aria-busy={confirm.running} on.click={confirm(position)}>
           <Icon name={icons.check}/>

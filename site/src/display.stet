@@ -25,7 +25,13 @@ fn resize(steps: Int) {
 pub view DisplayControls() {
   live next_colors = Colors.all[(Int(@colors.value) + 1) % Colors.all.size]
 
-  <div class="display-controls" role="group" aria-label="Make this easier to see">
+  // A click leaves the focus where it was, so the screen's own keys go on working.
+  <div
+    class="display-controls"
+    role="group"
+    aria-label="Make this easier to see"
+    on.mousedown.prevent={}
+  >
     <button aria-label="Smaller text" disabled={@text_size.value is :regular} on.click={resize(-1)}>
       <Icon name={icons.zoom_out}/>
       "Smaller"

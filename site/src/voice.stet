@@ -50,7 +50,8 @@ pub view Narrator(script: Text) {
     await until not @is_reading.value
   }
 
-  <div class="row">
+  // A click leaves the focus where it was, so Enter does what the voice says that it will.
+  <div class="row" on.mousedown.prevent={}>
     <button on.click={@is_reading.set(not @is_reading.value)}>
       <Icon name={if @is_reading.value { icons.volume_x } else { icons.volume_2 }}/>
       if @is_reading.value { "Stop reading aloud" } else { "Read aloud to me" }
