@@ -1,5 +1,5 @@
 import test_tabs { css }
-import server/scenarios { becomes_true, wait }
+import server/scenarios { TestClient, becomes_true, wait }
 import ./account { signed_in }
 import ./main { play }
 import ./people { added, set_contact }
@@ -163,9 +163,26 @@ test "a question lists every voter while it's open, and then only those who answ
 test "a helper who has become secretary is sent to another secretary" with test_tabs {
   play(() => {
     club = disagreeing_club()
-    account_id = account_id_of(club.hugh.send(Server.account.me()).id)
-    signed_in("secretary").send(Server.sign_ins.set_role(account_id, :secretary))
+    make_secretary(club.hugh)
     expect club.hugh.open_tab("/follow-up").texts(css(".group h3, .group strong"))
       == ["Ask another secretary, as you were one of the helpers (1)", "Edith"]
+  })
+}
+
+fn make_secretary(helper: TestClient) {
+  account_id = account_id_of(helper.send(Server.account.me()).id)
+  signed_in("secretary").send(Server.sign_ins.set_role(account_id, :secretary))
+}
+
+test "a helper who has become secretary is warned of answers that may not count" with test_tabs {
+  play(() => {
+    club = disagreeing_club()
+    make_secretary(club.hugh)
+    tab = club.hugh.open_tab("/questions/{club.question_id}")
+    tab.click("Close now")
+    expect tab.has_text(
+      css("dialog"),
+      "1 member has an answer that's hidden from you, which counts only if both helpers agreed.",
+    )
   })
 }
