@@ -4,6 +4,7 @@ import ./account { signed_in }
 import ./main { play }
 import ./people { added, set_contact }
 import ./questions { opened }
+import ./results { votes_on }
 import ./sign_ins { account_id_of, give_sign_in, invited }
 import ./visits { Club, small_club }
 import ./voting { lunch, take_away_vote }
@@ -184,5 +185,33 @@ test "a helper who has become secretary is warned of answers that may not count"
       css("dialog"),
       "1 member has an answer that's hidden from you, which counts only if both helpers agreed.",
     )
+  })
+}
+
+test "whoever the secretary is, no figure is wrong and no answer is lost without a warning"
+    with test_tabs {
+  heard: List<Int> = each([0], [0, 0], [0, 1])
+  was_helper = each(false, true)
+  play(() => {
+    club = small_club()
+    for i, choice in heard {
+      [copy club.hugh, copy club.ida][i].send(club.entering(choice))
+    }
+
+    if was_helper { make_secretary(club.hugh) }
+    tab = (if was_helper { club.hugh } else { signed_in("secretary") }).open_tab("/")
+    is_flagged = tab.texts(css("dd")).any(figure => figure != "0")
+
+    tab.visit("/questions/{club.question_id}")
+    turnout = tab.texts(css(".turnout strong"))[0]
+    tab.click("Close now")
+    is_warned = tab.has_text(css("dialog"), "1 member has an answer")
+    tab.click("Close it")
+
+    counted = votes_on(club.question_id).sum()
+    is_hidden = was_helper and heard.size == 2
+    expect turnout == if is_hidden { "At least 0 of 3 counted." } else { "{counted} of 3 counted." }
+    expect is_flagged == (is_hidden or counted == 0)
+    expect is_warned == (is_hidden or counted == 0)
   })
 }
