@@ -111,8 +111,10 @@ pub view FollowUpSummary() {
     </div>
   } else {
     <dl class="figures">
-      for group in Group.all if group is not :sealed key group {
-        <div><dt>{group.heading}</dt><dd>"{count_members(questions, group)}"</dd></div>
+      for group in Group.all key group {
+        members = count_members(questions, group)
+        if group is :sealed and members == 0 { continue }
+        <div><dt>{group.heading}</dt><dd>"{members}"</dd></div>
       }
     </dl>
     <div class="choices">

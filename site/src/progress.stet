@@ -20,11 +20,16 @@ pub fn count(question: QuestionProgress, standing: Standing) -> Int {
 
 pub view Turnout(question: QuestionProgress) {
   live counted = count(question, :voted_themselves) + count(question, :confirmed)
+  live hidden = count(question, :sealed)
 
   <div class="turnout">
     <p>
-      <strong>"{@counted} of {question.members.size} counted."</strong>
+      <strong>
+        if @hidden > 0 { "At least " }
+        "{@counted} of {question.members.size} counted."
+      </strong>
       " {count(question, :voted_themselves)} voted themselves, and {count(question, :confirmed)} through helpers."
+      if @hidden > 0 { " {@hidden} hidden, as you were a helper." }
     </p>
     <Bar part={@counted} whole={question.members.size}/>
   </div>

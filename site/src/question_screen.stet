@@ -70,9 +70,19 @@ view DraftControls(question: ListedQuestion) {
 
 fn closing_warning(answers: QuestionProgress) -> Text {
   unconfirmed = count(answers, :needs_second_visit) + count(answers, :disagreed)
-  if unconfirmed == 0 { return "It can't be opened again." }
-  who = unconfirmed.with_noun("member has an answer", "members have answers")
-  "It can't be opened again. {who} that two helpers haven't confirmed, which won't count."
+  hidden = count(answers, :sealed)
+  var warning = "It can't be opened again."
+  if unconfirmed > 0 {
+    who = unconfirmed.with_noun("member has an answer", "members have answers")
+    warning.add(" {who} that two helpers haven't confirmed, which won't count.")
+  }
+
+  if hidden > 0 {
+    who = hidden.with_noun("member has an answer", "members each have an answer")
+    warning.add(" {who} that's hidden from you, which counts only if both helpers agreed.")
+  }
+
+  warning
 }
 
 view OpenControls(id: Text, warning: Text) {
