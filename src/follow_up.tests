@@ -215,3 +215,13 @@ test "whoever the secretary is, no figure is wrong and no answer is lost without
     expect is_warned == (is_hidden or counted == 0)
   })
 }
+
+test "the secretary is told if starting again would bring no helper" with test_tabs {
+  play(() => {
+    club = disagreeing_club()
+    give_sign_in(club.edith_id, "Edith").send(Server.voting.set_wants_help(false))
+    tab = signed_in("secretary").open_tab("/follow-up")
+    tab.click("Start again for Edith")
+    expect tab.has_text(css("dialog"), "No helper will visit, since Edith isn't down for visits.")
+  })
+}
