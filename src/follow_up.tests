@@ -1,8 +1,9 @@
+import calls { Edit }
 import test_tabs { css }
 import server/scenarios { TestClient, becomes_true, wait }
 import ./account { signed_in }
 import ./main { play }
-import ./people { added, set_contact }
+import ./people { Details, added, set_contact, voter }
 import ./questions { opened }
 import ./results { votes_on }
 import ./sign_ins { account_id_of, give_sign_in, invited }
@@ -223,5 +224,26 @@ test "the secretary is told if starting again would bring no helper" with test_t
     tab = signed_in("secretary").open_tab("/follow-up")
     tab.click("Start again for Edith")
     expect tab.has_text(css("dialog"), "No helper will visit, since Edith isn't down for visits.")
+  })
+}
+
+test "starting again promises new visits just when helpers will be sent the member" with test_tabs {
+  details = Details { ..voter("Edith", wants_help: each(true, false)), has_vote: each(true, false) }
+  heard: List<Int> = each([0], [0, 0], [0, 1])
+  play(() => {
+    (secretary, club) = (signed_in("secretary"), small_club())
+    for i, choice in heard {
+      [copy club.hugh, copy club.ida][i].send(club.entering(choice))
+    }
+
+    _ = secretary.send(Server.people.update(club.edith_id, Edit.of(voter("Edith"), details)))
+
+    tab = secretary.open_tab("/questions/{club.question_id}")
+    tab.click("Start again for Edith")
+    is_promised = tab.has_text(css("dialog"), "two new visits")
+    is_warned = tab.has_text(css("dialog"), "No helper will visit")
+    tab.click("Yes, start again")
+    is_listed = not club.hugh.send(Server.visits.list()).is_empty()
+    expect (is_promised, is_warned) == (is_listed, not is_listed)
   })
 }
