@@ -72,7 +72,7 @@ view GroupList(group: Group, question: QuestionProgress) {
     <h3>"{group.heading} ({@members.size})"</h3>
     if group is :disagreed {
       <p>
-        "Start again to put them back on the helpers' list. Please don't show helpers this part."
+        "Start again to have helpers ask them afresh, if they still want help. Please don't show helpers this part."
       </p>
     }
     <ul class="rows">

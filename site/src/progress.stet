@@ -56,7 +56,7 @@ pub view StartAgain(question_id: Text, member: MemberProgress) {
 
     is_sure = await dialog.confirm(
       "Start {member.name}'s visits again?",
-      detail: "What helpers have entered for this question is thrown away, and it takes two new visits to replace it.",
+      detail: "What helpers have entered for this question is thrown away. {what_follows(member)}",
       accept: "Yes, start again",
     )
     if is_sure {
@@ -65,4 +65,13 @@ pub view StartAgain(question_id: Text, member: MemberProgress) {
   }
 
   <button aria-label="Start again for {member.name}" on.click={start_again()}>"Start again"</button>
+}
+
+fn what_follows(member: MemberProgress) -> Text {
+  if not member.has_vote {
+    return "No helper will visit, since {member.name} no longer has a vote."
+  }
+
+  if member.wants_help { return "It takes two new visits to replace it." }
+  "No helper will visit, since {member.name} isn't down for visits. You can change that under People."
 }
