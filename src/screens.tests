@@ -61,3 +61,12 @@ test "every link that someone is shown leads to a screen that they may use" with
     })
   })
 }
+
+test "the list of people fits across a phone, in the largest text" with test_tabs {
+  play(() => {
+    tab = signed_in("secretary").open_tab("/people")
+    tab.resize(360, 700)
+    for _ in 0..2 { tab.click("Larger text") }
+    expect not tab.overflows_horizontally(css("html"))
+  })
+}
