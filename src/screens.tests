@@ -70,3 +70,19 @@ test "the list of people fits across a phone, in the largest text" with test_tab
     expect not tab.overflows_horizontally(css("html"))
   })
 }
+
+test "every screen fits across a phone, in the largest text" with test_tabs {
+  set_time_limit(5m)
+  reader = each(Reader.all)
+  play(() => {
+    tab = reader.arrive()
+    tab.resize(360, 700)
+    for _ in 0..2 { tab.click("Larger text") }
+    var too_wide = List<Text>()
+    tour(tab, _ => {
+      if tab.overflows_horizontally(css("html")) { too_wide.push(tab.title()) }
+    })
+
+    expect too_wide == []
+  })
+}
