@@ -99,6 +99,11 @@ a { text-decoration-color: currentColor }
 .row-link { color: var(--primary-text); font-weight: 700; text-decoration: underline }
 dialog { width: min(30rem, 100% - 24px); border: var(--bold-line) }
 
+/* In large text, a table's margins, its search box's and its footer are wider than a phone. */
+main input[type=search] { margin-inline: 0 }
+.data-table.table-cards { margin-inline: 0; padding-inline: 0 }
+.table-page-size { flex-wrap: wrap; white-space: normal }
+
 /* Someone who uses a magnifier follows the left edge, so a form's buttons start there. */
 form > footer {
   display: flex;
