@@ -51,6 +51,14 @@ test "nobody is listed twice" {
   })
 }
 
+test "nobody is listed again with a phone's curly apostrophe" {
+  play(() => {
+    _ = added("Mary O'Brien")
+    expect signed_in("secretary").send(Server.people.add(voter("Mary O’Brien"))) fails e
+      and e.message.starts_with("Mary O'Brien is already on the list.")
+  })
+}
+
 test "only the secretary sees the list, or adds to it" {
   play(() => {
     other = invited("Hugh", each(Role.member, Role.helper)).client
