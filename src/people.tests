@@ -2,6 +2,8 @@ import test_tabs { css }
 import server/scenarios
 import ./account { signed_in }
 import ./main { play }
+import ./question { Wording }
+import ./questions { outing }
 import ./sign_ins { invited }
 
 with scenarios
@@ -56,6 +58,32 @@ test "nobody is listed again with a phone's curly apostrophe" {
     _ = added("Mary O'Brien")
     expect signed_in("secretary").send(Server.people.add(voter("Mary O’Brien"))) fails e
       and e.message.starts_with("Mary O'Brien is already on the list.")
+  })
+}
+
+test "two names, or two choices, are the same whichever apostrophe or hyphen they're typed with" {
+  marks: List<Text> = each(["'", "’", "‘", "ʼ", "`", "´"], ["-", "‐", "‑", "–", "—", "−"])
+  play(() => {
+    (secretary, frank) = (signed_in("secretary"), added("Frank"))
+    for i, first in marks {
+      name = "Ann{first}Marie {i}"
+      _ = added(name)
+      for second in marks {
+        again = "ann{second}marie {i}"
+        renaming = Server.people.update(frank, Edit.of(voter("Frank"), voter(again)))
+        asking = Server.questions.add(Wording { ..outing(), choices: [name, again] })
+        expect secretary.send(Server.people.add(voter(again))) fails e
+          and e.message.starts_with(name)
+        expect secretary.send(renaming) fails e and e.message.starts_with(name)
+        expect secretary.send(asking) fails e and e.message == "Two of the choices are the same."
+      }
+    }
+
+    // A name can be retyped with another mark, and one with no mark is someone else's.
+    retyped = voter("Fran{marks[1]}k")
+    _ = secretary.send(Server.people.update(frank, Edit.of(voter("Frank"), retyped)))
+    _ = secretary.send(Server.people.update(frank, Edit.of(retyped, voter("Fran{marks[0]}k"))))
+    _ = added("Frank")
   })
 }
 
