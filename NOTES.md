@@ -46,8 +46,8 @@ The brief leaves these open. Each says what the app does today.
 - Signing in lasts a year on that device. Text size and colors stay on the device, but reading aloud
   is turned off by signing out.
 - Having a vote is separate from a role, so a helper or a secretary may have one too.
-- No two people on the list have the same name, whatever its capitals, its spacing or any
-  invisible characters. The same goes for a question's choices.
+- A name is refused if someone else on the list has it, whatever its capitals, its spacing, any
+  invisible characters, or which apostrophe or hyphen it has. The same goes for a question's choices.
 - Nobody is deleted. For someone who leaves, the secretary takes away their vote and their sign-in.
   Answers that they gave, or entered as a helper, still count.
 - Each person has one sign-in at most. If it's replaced, they're still the same voter and the same

@@ -63,8 +63,12 @@ export mutation update(user: User, edit db: State, id: Text, change: Edit<Detail
   details
 }
 
+// The index comes first, so that someone who keeps their name can always be edited.
 fn check_name_is_free(db: State, id: Str, name: Str) {
-  (other_id, other) = db.people.find(it => it.name, person.name_key(name)) else return
+  likeness = person.likeness(name)
+  (other_id, other) = db.people.find(it => it.name, person.name_key(name))
+    else db.people.all().to_list().first_where(it => person.likeness(it.1.name) == likeness)
+    else return
   if other_id != id {
     fail calls.invalid(
       "{other.name} is already on the list. If this is someone else, add something to tell them apart.",

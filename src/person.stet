@@ -20,7 +20,7 @@ pub PersonIndexes is store.Indexes<Text, Person> {
 }
 
 // Names that differ only in their capitals, their spacing or characters that can't be seen have the
-// same key.
+// same key. A server won't start if two saved names share one, so add any new rule to `likeness`.
 pub fn name_key(name: Str) -> Text {
   var visible = ""
   for char in name.chars {
@@ -33,6 +33,20 @@ pub fn name_key(name: Str) -> Text {
 expect name_key(" Edith  PARK ") == name_key("Edith Park")
 expect name_key("Ren\u{e9}e") == name_key("Rene\u{301}e")
 expect name_key("Edith Park") != name_key("Edith Parks")
+
+// Like `name_key`, but it also doesn't matter which apostrophe or hyphen a keyboard gave.
+pub fn likeness(name: Str) -> Text {
+  var plain = ""
+  for char in name_key(name).chars {
+    plain.push_char(match char {
+      '‘' | '’' | 'ʼ' | '`' | '´' => '\''
+      '‐' | '‑' | '–' | '—' | '−' => '-'
+      else => char
+    })
+  }
+
+  plain
+}
 
 // Says whose an account is.
 pub data SignIn { person_id: Text }

@@ -109,7 +109,7 @@ fn still_open(db: State, user: User, id: Str, now: Moment) -> Question {
 
 // Two helpers could enter the same words and still disagree, if those were there twice.
 fn check_choices_differ(wording: Wording) {
-  keys = Set.of(wording.choices.map(label => person.name_key(label)))
+  keys = Set.of(wording.choices.map(label => person.likeness(label)))
   if keys.size < wording.choices.size { fail calls.invalid("Two of the choices are the same.") }
 }
 
