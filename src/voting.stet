@@ -37,6 +37,20 @@ export query list(user: User, db: State, now: Now) -> List<MyQuestion> {
 }
 
 export query one(user: User, db: State, now: Now, id: Text) -> MyQuestion {
+  claim succeeds
+    == (terms.person_of(db, user) is some(voter_id)
+      and terms.has_vote(db, voter_id)
+      and terms.is_open(db, id, now))
+
+  // A vote is a position in these choices, so they have to be the ones that the totals go by.
+  claim if succeeds and terms.person_of(db, user) is some(voter_id) {
+    result.id == id
+      and db.questions.row(id) is some(asked)
+      and result.wording == asked.wording
+      and asked.stage == :opened(result.closes_at)
+      and ballot_box.is_own(result.ballot, terms.ballot_of(db, id, voter_id), voter_id, user.id)
+  }
+
   voter = access.permit(db, user, :vote)
   MyQuestion(db, voter, id, access.open_question(db, voter, id, now))
 }
