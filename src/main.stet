@@ -25,6 +25,9 @@ import ./voting
 // Only the ballot box and the rules can look inside a saved ballot.
 claim never uses private_rows.read_as except [ballot_box.unseal, state.State.rules]
 
+// Nor can other code make one, which it could compare with a saved ballot to learn what's in that.
+claim never uses private_rows.Private.new except [ballot_box.seal]
+
 // privacy.stet proves what each of these exports gives away, and no other opens a ballot.
 claim never uses ballot_box.unseal except [
   follow_up.one, follow_up.open_questions, follow_up.start_again, results.list, results.one,
