@@ -2,7 +2,7 @@ import calls { Edit, Seen }
 import test_tabs { BrowserTab, css }
 import server/scenarios { TestClient, anonymous, becomes_true, wait }
 import ../site/src/voice { Voice }
-import ./account { signed_in }
+import ./account { sign_in_by_form, signed_in }
 import ./main { play }
 import ./people { Details, voter }
 import ./questions { opened, outing }
@@ -181,6 +181,22 @@ test "a member who is offline is told, and can try again" with test_tabs {
     tab.set_network(:ok)
     tab.click("Yes, that's right")
     expect becomes_true(10s, () => tab.is_visible("You voted for “A concert”."))
+  })
+}
+
+test "a member whose session ends as they confirm signs in, and isn't asked to again"
+    with test_tabs {
+  play(() => {
+    edith = invited("Edith").client
+    tab = edith.open_tab("/vote/{opened()}")
+    tab.click("A concert")
+    expect edith.post("/_calls/sign_out", "").status() == 204
+    tab.click("Yes, that's right")
+    sign_in_by_form(tab, "edith", "a-password")
+    wait(5s)
+    expect not tab.has_text(css("body"), "Please sign in.")
+    tab.click("Yes, that's right")
+    expect tab.is_visible("You voted for “A concert”.")
   })
 }
 
