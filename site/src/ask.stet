@@ -16,7 +16,10 @@ pub view Ask(wording: Wording, preface: Text = "", on.answer: Int) {
     skip if running
 
     @problem = ""
-    await on.answer(position) catch e { @problem = e.message }
+    await on.answer(position) catch e {
+      if e.kind is :signed_out { fail e }  // The page takes that back once they've signed in.
+      @problem = e.message
+    }
   }
 
   fn go_back() {
