@@ -11,18 +11,33 @@ The brief leaves these open. Each says what the app does today.
   The secretary sees who made each visit, and when.
 - **How secret is a vote?** No screen shows one member's choice to anybody else, and totals wait
   until voting closes. Totals can still give a choice away, as when everyone agrees. Whoever runs
-  the server can read its files. A member's own screen says whether their helpers agreed, so a
-  helper who reads it to them learns that.
-- **Who checks the secretary?** Nobody. A secretary who listed one person under two names, or sent
-  a member's invitation to an address of their own, could cast a vote that isn't theirs. They can also
-  throw away a confirmed pair of entries, though they can't see what it says.
+  the server can read its files. On a device with no English voice of its own, reading aloud may
+  send the choice to the browser's maker.
+- **May a helper use a member's screen?** Nothing can stop it. That screen says whether the helpers
+  agreed, so a helper who reads it learns what the other entered, or didn't. A helper who holds it
+  can also cast the member's own vote, with no second visit. Saying only "Both visits have been
+  made" would close the first gap, but the member wouldn't know whether their answer counts.
+- **May a helper become secretary?** They may, and aren't told whether their own visits agreed. But
+  once a question has closed, its total less the answers that they can see were counted says how
+  many of those agreed. With one such member, that gives away the other helper's entry in a club of
+  any size. Only refusing the role to anyone who has made a visit would stop it.
+- **Who checks the secretary?** Nobody, and each of these takes only one secretary. Having a second
+  approve each change to the list, or showing the changes to the club, would be a check.
+  - List one person under two names, or make up two helpers and enter a pair as both.
+  - Move a member's sign-in to an address of their own, and cast or replace that member's own vote.
+    Refusing a vote from a later sign-in would stop the replacing, even for the real member.
+  - Throw away a confirmed pair of entries, though they can't see what it says.
+- **Can a vote that was cast in the wrong name be struck out?** No. If Gus is invited on Frank's
+  line by mistake, and votes before that's put right, he can then vote as himself too, and both
+  count. Only a vote from Frank's own sign-in replaces it, so helpers can't. The secretary has to
+  withdraw the question and ask it again.
 
 ## Rules that must always hold
 1. An answer that helpers entered counts only when two different helpers entered the same choice.
-2. Neither helper is shown the other's entry, or told whether the two agreed.
+2. No screen of a helper's shows the other's entry, or says whether the two agreed.
 3. A member's own vote always replaces an assisted one, whichever came first.
 4. Nobody is counted twice on a question.
-5. A member's own vote is cast only from their own sign-in, and nobody can take it away. Every
+5. A member's own vote is cast or changed only from their own sign-in, and is never removed. Every
    answer is from someone who has a vote, and is one of the question's choices.
 6. A helper enters answers only in their own name, and never for themselves.
 7. Nobody can change a helper's entry. It can only be taken back by that helper before the second
@@ -63,6 +78,7 @@ The brief leaves these open. Each says what the app does today.
   a year ahead, and can move while it's open.
 - Closing is saved, within moments of its time, and the totals wait for that. Setting the server's
   clock back doesn't reopen a question, so one that a fast clock closed early stays closed.
-- The secretary can also start visits again for a member who has changed their mind.
+- The secretary can also start visits again for a member who has changed their mind. Helpers come
+  again only if that member still has a vote and wants help, and the secretary is told so first.
 - A withdrawn question is never counted. Only a draft can be deleted.
 - A tie is shown as a tie, and left to the club.

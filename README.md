@@ -15,7 +15,7 @@ It needs Node 22.15 or later.
 
 Open http://127.0.0.1:8081, and sign in with those as the secretary. Under People, add some members and invite two helpers, whose invitations are printed in the terminal. Then write a question and open it. With no settings the server starts too, but nobody can sign in.
 
-    stet test     # runs the tests, two of which need Chromium
+    stet test     # runs the tests, some of which need Chromium
     stet prove    # proves the claims
 
 ## What's proved, and what's only tested
@@ -24,13 +24,13 @@ Open http://127.0.0.1:8081, and sign in with those as the secretary. Under Peopl
 | A member's own vote is what their ballot counts for. Without one, it counts for a choice exactly when two different helpers entered that choice. | That the page sends the choice that was pressed. |
 | A vote, an entry, a take-back or a fresh start is accepted exactly when it's allowed, and changes only that member's ballot. | That a valid change to a question, a person or a sign-in is accepted. |
 | The secretary is sent every voter on each open question, and anyone else who has answered it, once each, with how far they've really got. The follow-up page puts each under the right heading. | Drawing those lists, their order, and every figure that the page works out. |
-| A helper is sent every other voter who wants help or has had a visit, with what each open question needs. A member is sent every open question. | How the page groups and shows them. |
+| A helper is sent every other voter who wants help or has had a visit, with what each open question needs. A member is sent every open question, and the voting screen gets its choices in the order that the totals go by. | How the page groups and shows them. |
 | The results that members are sent have each choice beside the number of ballots that count for it. They're sent only once the question is saved as closed, and from then on neither it nor its ballots can change, whatever the clock says. | Naming the winner or a tie, and that the close is saved when its time comes. |
-| Each person on the list has one ballot on a question and one sign-in at most, and a sign-in never passes to someone else. No two have the same name. | Which spellings count as the same name. Nothing can tell that "Edith" and "Edie" are one person. |
-| No reply or refusal of the twelve exports that open a ballot depends on a saved choice, except that it may show a vote to the sign-in that cast it, and a closed question's totals to anyone who is signed in. The member and the secretary are told whether two entries agree, unless they made one. No other export opens a ballot. | That the other exports give nothing away, such as an email address. Nothing checks how long a reply takes. |
-| No mutation can cast or remove a vote for someone else, make an entry in another helper's name or for oneself, or alter an entry. An entry is removed only by its helper before the second visit, or by a secretary. Each new answer is a voter's, and is one of the choices. | Signing in, who is given which role, and that each route serves only those whom it's for. |
+| Each person on the list has one ballot on a question and one sign-in at most, and an account never passes to someone else. No two have the same name. | Which spellings count as the same name. Nothing can tell that "Edith" and "Edie" are one person, and an address that's been taken from one person can be invited as another. |
+| No reply or refusal of the twelve exports that open a ballot depends on a saved choice, except that it may show a vote to the sign-in that cast it, and a closed question's totals to anyone who is signed in. The member and the secretary are told whether two entries agree, unless they made one. No other export opens a ballot, or makes one to compare with it. | That the other exports give nothing away, such as an email address, or whether two saved ballots are equal. Nothing checks how long a reply takes, or what can be worked out from the totals. |
+| No mutation can cast or remove a vote for someone else, make an entry in another helper's name or for oneself, or alter an entry. An entry is removed only by its helper before the second visit, or by a secretary. Each new answer is a voter's, and is one of the choices. | Signing in, who is given which role, and that each route serves only those whom it's for. A member's new sign-in can replace the vote that the old one cast. |
 | No mutation can change a ballot unless its question is open, or reword a question that has opened. One that has ended changes only to save that it has closed. | Races, lost replies, crashes and restarts. |
-| Only a secretary can change a question or the list of people, except that the server saves a close and a person may say whether they want help. | Reading aloud, with a stand-in for the voice. Nobody has listened to it, or tried a screen reader. |
+| Only a secretary can change a question or the list of people, except that the server saves a close and a person may say whether they want help. | That every link leads somewhere, and every screen fits a phone. Reading aloud, with a stand-in for the voice. Nobody has listened to it, or tried a screen reader. |
 
 The rules and invariants in src/state.stet are also checked at every change. The proofs cover only this build's changes, so the invariants are checked on rows that another release saved, as it starts.
 
