@@ -6,7 +6,9 @@ import ./account { sign_in_by_form, signed_in }
 import ./main { play }
 import ./people { Details, voter }
 import ./questions { opened, outing }
+import ./results { final_votes }
 import ./sign_ins { account_id_of, give_sign_in, invited }
+import ./visits { small_club }
 
 with scenarios
 
@@ -378,5 +380,34 @@ test "the results are read aloud too" with test_tabs, Voice = FakeVoice {} {
     signed_in("secretary").send(Server.questions.close_now(id))
     edith.open_tab("/results").click("Read aloud to me")
     expect last_said() == "Shall we have lunch? The club chose “No”. Yes: 0 votes. No: 1 vote."
+  })
+}
+
+// ## With a helper in the room
+
+const both_visits_made = "Both visits have been made. Your answer counts if both helpers heard the same. If not, the secretary is told."
+
+test "a member is shown and told the same whether or not their helpers agreed"
+    with test_tabs, Voice = FakeVoice {} {
+  (idas_entry, secretary_sees) = each((1, "Confirmed by two helpers"), (0, "Helpers disagreed"))
+  play(() => {
+    club = small_club()
+    club.hugh.send(club.entering(1))
+    club.ida.send(club.entering(idas_entry))
+    office = signed_in("secretary").open_tab("/questions/{club.question_id}")
+    expect office.is_visible(secretary_sees)
+
+    tab = give_sign_in(club.edith_id, "Edith").open_tab("/")
+    tab.click("Read aloud to me")
+    expect tab.texts(css(".lead, .marked, a.primary"))
+      == ["You've answered every question. Thank you.", both_visits_made]
+    expect last_said() == "You've answered every question. Thank you."
+
+    tab.click("Where shall we go?")
+    reminder = "{both_visits_made} If you vote now, only this vote will count."
+    expect tab.texts(css(".note")) == [reminder]
+    expect last_said().starts_with("{reminder} Where shall we go? Number 1:")
+    answer(tab, "A concert")
+    expect final_votes(club.question_id) == [0, 0, 1]
   })
 }
