@@ -121,8 +121,8 @@ test "nobody else can tell how a member voted, or whether it's what she told her
   })
 }
 
-// Only Ida's entry differs, so Edith is told that they agreed in just one of the worlds.
-test "a helper can't tell what the other entered, before their own visit or after it"
+// Only Ida's entry differs, so the secretary is told that they agreed in just one of the worlds.
+test "a helper can't tell what the other entered, at any time, even on the member's own device"
     with scenarios {
   set_time_limit(5m)
   is_hugh_first = each(true, false)
@@ -130,9 +130,9 @@ test "a helper can't tell what the other entered, before their own visit or afte
     club = small_club()
     edith = give_sign_in(club.edith_id, "Edith")
     if is_hugh_first { club.hugh.send(club.entering(0)) }
-    outsiders = [copy club.hugh, invited("Jo", :helper).client, invited("Frank").client]
+    outsiders = [copy club.hugh, invited("Jo", :helper).client, invited("Frank").client, edith]
     _ = worlds.secretly_either(
-      owner: edith,
+      owner: signed_in("secretary"),
       outsiders: outsiders,
       () => club.ida.post_call(club.entering(0)),
       () => club.ida.post_call(club.entering(1)),

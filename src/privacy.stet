@@ -4,7 +4,7 @@
 // lists the exports that may open a ballot. Each of those needs a function here.
 import calls { Seen }
 import server/backend { Now, Tx, User }
-import ./access
+import ./access { Duty }
 import ./ballot { Ballot, Entry, Pair }
 import ./ballot_box { Progress }
 import ./follow_up { QuestionProgress }
@@ -17,10 +17,10 @@ import ./voting
 
 // ## What's secret
 
-// Whether two states differ only in what this user mustn't learn. Anyone may know a closed
-// question's totals.
-spec fn seem_same(one: State, other: State, user: User) -> Bool {
-  hide_same(one, other, user) and every id: Text {
+// Whether two states differ only in what this user mustn't learn while they do this duty. Anyone may
+// know a closed question's totals.
+spec fn seem_same(one: State, other: State, user: User, duty: Duty) -> Bool {
+  hide_same(one, other, user, duty) and every id: Text {
     every position: Int {
       if terms.is_closed(one, id) {
         terms.votes_for(one, id, position) == terms.votes_for(other, id, position)
@@ -29,18 +29,18 @@ spec fn seem_same(one: State, other: State, user: User) -> Bool {
   }
 }
 
-spec fn hide_same(one: State, other: State, user: User) -> Bool {
+spec fn hide_same(one: State, other: State, user: User, duty: Duty) -> Bool {
   identical(
     (one.people, one.sign_ins, one.questions),
     (other.people, other.sign_ins, other.questions),
   )
     and every key: (Text, Text) {
-      look_alike(ballot_of(one, key.0, key.1), ballot_of(other, key.0, key.1), one, user, key.1)
+      look_alike(ballot_of(one, key.0, key.1), ballot_of(other, key.0, key.1), one, user, duty)
     }
 }
 
 // Every choice is secret, apart from a vote that was cast from this very sign-in.
-spec fn look_alike(one: Ballot, other: Ballot, db: State, user: User, member_id: Text) -> Bool {
+spec fn look_alike(one: Ballot, other: Ballot, db: State, user: User, duty: Duty) -> Bool {
   has_same_vote = one.own?.account_id == other.own?.account_id
     and (one.own?.account_id != user.id or one.own == other.own)
   has_same_vote and match (one.visits, other.visits) {
@@ -48,7 +48,7 @@ spec fn look_alike(one: Ballot, other: Ballot, db: State, user: User, member_id:
     (:once(a), :once(b)) => is_same_visit(a, b)
     (:twice(a), :twice(b)) => is_same_visit(a.first, b.first)
       and is_same_visit(a.second, b.second)
-      and (agrees(a) == agrees(b) or one.own is not none or not may_compare(db, user, member_id, a))
+      and (agrees(a) == agrees(b) or one.own is not none or not may_compare(db, user, duty, a))
     else => false
   }
 }
@@ -57,28 +57,30 @@ spec fn is_same_visit(a: Entry, b: Entry) -> Bool { a.helper_id == b.helper_id a
 
 spec fn agrees(pair: Pair) -> Bool { pair.first.choice == pair.second.choice }
 
-// The member and the secretary may know whether two entries agree, unless they made one of them.
-spec fn may_compare(db: State, user: User, member_id: Text, pair: Pair) -> Bool {
+// Only a secretary may know whether two entries agree, and not if they made one of them. Nobody may
+// as a voter, since a helper is often the one who reads that screen.
+spec fn may_compare(db: State, user: User, duty: Duty, pair: Pair) -> Bool {
   viewer_id = terms.person_of(db, user)
-  (viewer_id == member_id or terms.is_secretary(db, user))
+  duty is :organize
+    and terms.is_secretary(db, user)
     and viewer_id != pair.first.helper_id
     and viewer_id != pair.second.helper_id
 }
 
-// The definitions above hide all that the brief asks them to. To a helper, two ballots of someone
-// else's look alike whatever was chosen in them, and whether or not their entries agree.
-pub proof fn every_choice_is_hidden_from_a_helper(
+// The definitions above hide all that the brief asks them to. To a helper or a voter, two ballots
+// look alike whatever others chose in them, and whether or not their entries agree.
+pub proof fn every_choice_is_hidden_from_helpers_and_voters(
   one: Ballot,
   other: Ballot,
   db: State,
   user: User,
-  member_id: Text,
+  duty: Duty,
 ) {
-  require terms.is_helper(db, user) and terms.person_of(db, user) != member_id
+  require terms.is_helper(db, user) or duty is :vote
   require one.own?.account_id == other.own?.account_id and one.own?.account_id != user.id
   require one.entries().map(it => (it.helper_id, it.at))
     == other.entries().map(it => (it.helper_id, it.at))
-  claim look_alike(one, other, db, user, member_id)
+  claim look_alike(one, other, db, user, duty)
 }
 
 type Reply<T, E> = replied(T) | refused(E)
@@ -91,7 +93,7 @@ fn reply<T, E>(call: fn() -> T fails E) -> Reply<T, E> {
 
 pub fn visits_list(one: State, other: State, user: User, now: Now) -> ProofOnly<Bool>
     fails nothing {
-  proved require seem_same(one, other, user)
+  proved require seem_same(one, other, user, :visit)
   claim result
 
   a = reply(() => visits.list(user, one, now))
@@ -107,7 +109,7 @@ pub fn visits_list(one: State, other: State, user: User, now: Now) -> ProofOnly<
 
 pub fn visits_one(one: State, other: State, user: User, now: Now, id: Text) -> ProofOnly<Bool>
     fails nothing {
-  proved require seem_same(one, other, user)
+  proved require seem_same(one, other, user, :visit)
   claim result
 
   a = reply(() => visits.one(user, one, now, id))
@@ -122,7 +124,7 @@ pub fn visits_one(one: State, other: State, user: User, now: Now, id: Text) -> P
 
 pub fn voting_list(one: State, other: State, user: User, now: Now) -> ProofOnly<Bool>
     fails nothing {
-  proved require seem_same(one, other, user)
+  proved require seem_same(one, other, user, :vote)
   claim result
 
   a = reply(() => voting.list(user, one, now))
@@ -132,7 +134,7 @@ pub fn voting_list(one: State, other: State, user: User, now: Now) -> ProofOnly<
 
 pub fn voting_one(one: State, other: State, user: User, now: Now, id: Text) -> ProofOnly<Bool>
     fails nothing {
-  proved require seem_same(one, other, user)
+  proved require seem_same(one, other, user, :vote)
   claim result
 
   a = reply(() => voting.one(user, one, now, id))
@@ -142,7 +144,7 @@ pub fn voting_one(one: State, other: State, user: User, now: Now, id: Text) -> P
 
 pub fn follow_up_list(one: State, other: State, user: User, now: Now) -> ProofOnly<Bool>
     fails nothing {
-  proved require seem_same(one, other, user)
+  proved require seem_same(one, other, user, :organize)
   claim result
 
   a = reply(() => follow_up.open_questions(user, one, now))
@@ -162,7 +164,7 @@ pub fn follow_up_list(one: State, other: State, user: User, now: Now) -> ProofOn
 
 pub fn follow_up_one(one: State, other: State, user: User, now: Now, id: Text) -> ProofOnly<Bool>
     fails nothing {
-  proved require seem_same(one, other, user)
+  proved require seem_same(one, other, user, :organize)
   claim result
 
   a = reply(() => follow_up.one(user, one, now, id))
@@ -176,7 +178,7 @@ pub fn follow_up_one(one: State, other: State, user: User, now: Now, id: Text) -
 
 pub fn results_list(one: State, other: State, user: User, page: u16) -> ProofOnly<Bool>
     fails nothing {
-  proved require seem_same(one, other, user)
+  proved require seem_same(one, other, user, :vote)
   claim result
 
   a = reply(() => results.list(user, one, page))
@@ -197,7 +199,7 @@ pub fn results_list(one: State, other: State, user: User, page: u16) -> ProofOnl
 
 pub fn results_one(one: State, other: State, user: User, id: Text) -> ProofOnly<Bool>
     fails nothing {
-  proved require seem_same(one, other, user)
+  proved require seem_same(one, other, user, :vote)
   claim result
 
   a = reply(() => results.one(user, one, id))
@@ -215,18 +217,19 @@ pub fn cast(
   edit tx: Tx,
   question_id: Text,
   choice: Int,
+  duty: Duty,
 ) -> ProofOnly<Bool> fails nothing {
-  proved require hide_same(one, other, user)
+  proved require hide_same(one, other, user, duty)
   claim result
 
   a = reply(() => voting.cast(user, edit one, edit tx, question_id, choice))
   b = reply(() => voting.cast(user, edit other, edit tx, question_id, choice))
   prove identical(a, b)
   prove if terms.person_of(one, user) is some(id) {
-    look_alike(ballot_of(one, question_id, id), ballot_of(other, question_id, id), one, user, id)
+    look_alike(ballot_of(one, question_id, id), ballot_of(other, question_id, id), one, user, duty)
   }
 
-  proof_only(identical(a, b) and hide_same(one, other, user))
+  proof_only(identical(a, b) and hide_same(one, other, user, duty))
 }
 
 pub fn enter(
@@ -237,8 +240,9 @@ pub fn enter(
   question_id: Text,
   member_id: Text,
   choice: Int,
+  duty: Duty,
 ) -> ProofOnly<Bool> fails nothing {
-  proved require hide_same(one, other, user)
+  proved require hide_same(one, other, user, duty)
   claim result
 
   a = reply(() => visits.enter(user, edit one, edit tx, question_id, member_id, choice))
@@ -249,9 +253,9 @@ pub fn enter(
     ballot_of(other, question_id, member_id),
     one,
     user,
-    member_id,
+    duty,
   )
-  proof_only(identical(a, b) and hide_same(one, other, user))
+  proof_only(identical(a, b) and hide_same(one, other, user, duty))
 }
 
 pub fn take_back(
@@ -261,13 +265,14 @@ pub fn take_back(
   edit tx: Tx,
   question_id: Text,
   member_id: Text,
+  duty: Duty,
 ) -> ProofOnly<Bool> fails nothing {
-  proved require hide_same(one, other, user)
+  proved require hide_same(one, other, user, duty)
   claim result
 
   a = reply(() => visits.take_back(user, edit one, edit tx, question_id, member_id))
   b = reply(() => visits.take_back(user, edit other, edit tx, question_id, member_id))
-  proof_only(identical(a, b) and hide_same(one, other, user))
+  proof_only(identical(a, b) and hide_same(one, other, user, duty))
 }
 
 pub fn start_again(
@@ -279,12 +284,12 @@ pub fn start_again(
   member_id: Text,
   seen: Seen<Progress>,
 ) -> ProofOnly<Bool> fails nothing {
-  proved require hide_same(one, other, user)
+  proved require hide_same(one, other, user, :organize)
   claim result
 
   a = reply(() => follow_up.start_again(user, edit one, edit tx, question_id, member_id, seen))
   b = reply(() => follow_up.start_again(user, edit other, edit tx, question_id, member_id, seen))
-  proof_only(identical(a, b) and hide_same(one, other, user))
+  proof_only(identical(a, b) and hide_same(one, other, user, :organize))
 }
 
 // ## Lemmas
@@ -297,7 +302,7 @@ proof fn same_to_ask(
   member_id: Text,
   open: [(Text, Question)],
 ) {
-  require hide_same(one, other, user)
+  require hide_same(one, other, user, :visit)
   claim identical(
     visits.to_ask(one, helper_id, member_id, open),
     visits.to_ask(other, helper_id, member_id, open),
@@ -319,7 +324,7 @@ proof fn same_visits(
   helper_id: Text,
   open: [(Text, Question)],
 ) {
-  require hide_same(one, other, user)
+  require hide_same(one, other, user, :visit)
   require visits.is_right_list(x, one, helper_id, open)
     and visits.is_right_list(y, other, helper_id, open)
   claim identical(x, y)
@@ -347,7 +352,7 @@ proof fn same_progress(
   user: User,
   now: Moment,
 ) {
-  require hide_same(one, other, user) and terms.is_secretary(one, user) and x.id == y.id
+  require hide_same(one, other, user, :organize) and terms.is_secretary(one, user) and x.id == y.id
   require follow_up.is_complete(x, one, now) and follow_up.is_complete(y, other, now)
   require terms.person_of(one, user) is some(viewer_id)
     and follow_up.is_accurate(x, one, viewer_id)
@@ -365,7 +370,7 @@ proof fn same_progress(
 }
 
 proof fn same_outcome(x: Outcome, y: Outcome, one: State, other: State, user: User) {
-  require seem_same(one, other, user) and x.id == y.id
+  require seem_same(one, other, user, :vote) and x.id == y.id
   require results.is_true_outcome(x, one) and results.is_true_outcome(y, other)
   claim identical(x, y)
 }
