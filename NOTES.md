@@ -13,10 +13,8 @@ The brief leaves these open. Each says what the app does today.
   until voting closes. Totals can still give a choice away, as when everyone agrees. Whoever runs
   the server can read its files. On a device with no English voice of its own, reading aloud may
   send the choice to the browser's maker.
-- **May a helper use a member's screen?** Nothing can stop it. That screen says whether the helpers
-  agreed, so a helper who reads it learns what the other entered, or didn't. A helper who holds it
-  can also cast the member's own vote, with no second visit. Saying only "Both visits have been
-  made" would close the first gap, but the member wouldn't know whether their answer counts.
+- **May a helper use a member's screen?** Nothing can stop it. A helper who holds it can cast the
+  member's own vote, with no second visit.
 - **May a helper become secretary?** They may, and aren't told whether their own visits agreed. But
   once a question has closed, its total less the answers that they can see were counted says how
   many of those agreed. With one such member, that gives away the other helper's entry in a club of
@@ -34,7 +32,7 @@ The brief leaves these open. Each says what the app does today.
 
 ## Rules that must always hold
 1. An answer that helpers entered counts only when two different helpers entered the same choice.
-2. No screen of a helper's shows the other's entry, or says whether the two agreed.
+2. Neither helper is shown the other's entry, or told whether the two agreed.
 3. A member's own vote always replaces an assisted one, whichever came first.
 4. Nobody is counted twice on a question.
 5. A member's own vote is cast or changed only from their own sign-in, and is never removed. Every
@@ -73,6 +71,8 @@ The brief leaves these open. Each says what the app does today.
 - A first visit is only for a member who is down as wanting help. A second can follow any first.
 - A helper can skip a question that a member won't answer. Nothing is saved, so the member stays on
   the lists for that one.
+- After both visits, a member is told only that they've been made, since a helper often reads that
+  screen. The question isn't among those waiting for their vote, though they can still vote on it.
 - Helpers can't enter an answer for a member who has cast their own vote.
 - A question has two to six different choices. It closes at a time that the secretary sets, at most
   a year ahead, and can move while it's open.

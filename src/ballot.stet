@@ -151,7 +151,26 @@ pub fn Ballot.entries(self) -> List<Entry> {
 
 // ## Progress
 
-// How far a ballot has got, without its choice.
+// What a member is told of their own ballot. A helper is often the one who reads it, so it has no
+// case for whether two entries agree.
+pub type OwnStanding = no_answer | needs_second_visit | had_both_visits | voted_themselves
+
+pub fn Ballot.own_standing(self) -> OwnStanding {
+  claim (result is :voted_themselves) == (@own is not none)
+  claim if @own is none {
+    (result is :no_answer) == (@entries().size == 0)
+      and (result is :had_both_visits) == (@entries().size == 2)
+  }
+
+  if @own is not none { return :voted_themselves }
+  match @visits {
+    :unvisited => :no_answer
+    :once(_) => :needs_second_visit
+    :twice(_) => :had_both_visits
+  }
+}
+
+// How far a ballot has got, without its choice. This is only for the secretary.
 pub type Standing =
   | no_answer
   | needs_second_visit

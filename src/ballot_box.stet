@@ -4,7 +4,7 @@ import calls
 import server/private_rows { Private }
 import ../share/limits { max_choices }
 import ./access { Viewer }
-import ./ballot { Ballot, Choice, Entry, Need, OwnVote, Standing }
+import ./ballot { Ballot, Choice, Entry, Need, OwnStanding, OwnVote, Standing }
 import ./person { Person }
 import ./question { Question }
 import ./state { State }
@@ -35,27 +35,22 @@ fn choice_on(question: Question, position: Int) -> Choice {
 // ## For a member
 
 // `choice` is only ever one that they made themselves. A helper may be holding their screen.
-pub data OwnBallot { standing: Standing, choice: Choice? }
+pub data OwnBallot { standing: OwnStanding, choice: Choice? }
 
-pub spec fn is_own(shown: OwnBallot, saved: Ballot, person_id: Text, account_id: Text) -> Bool {
-  shown.standing == saved.standing(person_id) and match saved.own {
+pub spec fn is_own(shown: OwnBallot, saved: Ballot, account_id: Text) -> Bool {
+  shown.standing == saved.own_standing() and match saved.own {
     some(vote) if vote.account_id == account_id => shown.choice == vote.choice
     else => shown.choice is none
   }
 }
 
 pub fn own_ballot(db: State, voter: Viewer, question_id: Str) -> OwnBallot {
-  claim is_own(
-    result,
-    ballot_of(db, question_id, voter.person_id),
-    voter.person_id,
-    voter.account_id,
-  )
+  claim is_own(result, ballot_of(db, question_id, voter.person_id), voter.account_id)
 
   saved = unseal(db, question_id, voter.person_id)
   is_theirs = saved.own?.account_id == voter.account_id
   OwnBallot {
-    standing: saved.standing(voter.person_id),
+    standing: saved.own_standing(),
     choice: if is_theirs { saved.own?.choice } else { none },
   }
 }

@@ -9,7 +9,7 @@ import ./people { added, set_contact }
 import ./questions { opened, outing }
 import ./results { final_votes }
 import ./sign_ins { account_id_of, give_sign_in, invited }
-import ./voting { answer, ballot_of, lunch, take_away_vote }
+import ./voting { answer, ballot_of, both_visits_made, lunch, take_away_vote }
 
 with scenarios
 
@@ -43,8 +43,10 @@ test "an answer is confirmed only by a different helper who hears the same" {
     expect ballot_of(edith, club.question_id).standing is :needs_second_visit
 
     club.ida.send(club.entering(heard))
+    expect progress_on(club.question_id, club.edith_id).standing
+      == if heard == 1 { :confirmed } else { :disagreed }
     ballot = ballot_of(edith, club.question_id)
-    expect ballot.standing == if heard == 1 { :confirmed } else { :disagreed }
+    expect ballot.standing is :had_both_visits
     expect ballot.choice is none
   })
 }
@@ -196,7 +198,7 @@ test "a helper's list has second visits, then first ones, then their own entries
 
 test "two helpers take a member through every question" with test_tabs {
   play(() => {
-    (club, _) = (small_club(), opened(wording: lunch()))
+    (club, lunch_id) = (small_club(), opened(wording: lunch()))
     for (helper, visit, reply) in [
       (copy club.hugh, "First", "Yes"),
       (copy club.ida, "Second", "No"),
@@ -212,17 +214,15 @@ test "two helpers take a member through every question" with test_tabs {
       expect tab.is_visible("Nobody is waiting for a visit from you. Thank you.")
     }
 
+    expect progress_on(club.question_id, club.edith_id).standing is :confirmed
+    expect progress_on(lunch_id, club.edith_id).standing is :disagreed
     edith = give_sign_in(club.edith_id, "Edith").open_tab("/")
-    expect edith.is_visible("1 question is waiting for your vote.")
-    expect edith.texts(css(".marked")) == [
-      "Two helpers confirmed your answer, so it counts.",
-      "Two helpers heard different answers, so neither counts.",
-    ]
+    expect edith.is_visible("You've answered every question. Thank you.")
+    expect edith.texts(css(".marked")) == [both_visits_made, both_visits_made]
 
     edith.click("Where shall we go?")
-    expect edith.texts(css(".note")) == [
-      "Two helpers confirmed your answer, so it counts. If you vote now, only this vote will count.",
-    ]
+    expect edith.texts(css(".note"))
+      == ["{both_visits_made} If you vote now, only this vote will count."]
     answer(edith, "The seaside")
     expect edith.is_visible("You voted for “The seaside”.")
   })

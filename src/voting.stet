@@ -22,7 +22,7 @@ export query list(user: User, db: State, now: Now) -> List<MyQuestion> {
   claim succeeds == (terms.person_of(db, user) is some(voter_id) and terms.has_vote(db, voter_id))
   claim if succeeds and terms.person_of(db, user) is some(voter_id) {
     every shown in result {
-      ballot_box.is_own(shown.ballot, terms.ballot_of(db, shown.id, voter_id), voter_id, user.id)
+      ballot_box.is_own(shown.ballot, terms.ballot_of(db, shown.id, voter_id), user.id)
     }
   }
 
@@ -48,7 +48,7 @@ export query one(user: User, db: State, now: Now, id: Text) -> MyQuestion {
       and db.questions.row(id) is some(asked)
       and result.wording == asked.wording
       and asked.stage == :opened(result.closes_at)
-      and ballot_box.is_own(result.ballot, terms.ballot_of(db, id, voter_id), voter_id, user.id)
+      and ballot_box.is_own(result.ballot, terms.ballot_of(db, id, voter_id), user.id)
   }
 
   voter = access.permit(db, user, :vote)

@@ -385,7 +385,7 @@ test "the results are read aloud too" with test_tabs, Voice = FakeVoice {} {
 
 // ## With a helper in the room
 
-const both_visits_made = "Both visits have been made. Your answer counts if both helpers heard the same. If not, the secretary is told."
+pub const both_visits_made = "Both visits have been made. Your answer counts if both helpers heard the same. If not, the secretary is told."
 
 test "a member is shown and told the same whether or not their helpers agreed"
     with test_tabs, Voice = FakeVoice {} {

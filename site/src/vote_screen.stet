@@ -43,9 +43,9 @@ view VoteScreen(id: Text) at "/vote/{id}" in Shell {
   }
 }
 
-// Whether nothing counts for this member yet.
+// Whether this member has neither voted nor had both visits.
 pub fn is_waiting(question: MyQuestion) -> Bool {
-  question.ballot.standing is not :confirmed | :voted_themselves
+  question.ballot.standing is :no_answer | :needs_second_visit
 }
 
 pub fn describe_ballot(question: MyQuestion) -> Text {
@@ -56,9 +56,8 @@ pub fn describe_ballot(question: MyQuestion) -> Text {
   match question.ballot.standing {
     :no_answer => "You haven't voted yet."
     :needs_second_visit => "One helper has your answer. It counts once a second confirms it."
-    :disagreed => "Two helpers heard different answers, so neither counts."
-    :confirmed => "Two helpers confirmed your answer, so it counts."
+    :had_both_visits =>
+      "Both visits have been made. Your answer counts if both helpers heard the same. If not, the secretary is told."
     :voted_themselves => "You voted with an earlier sign-in, and that vote counts."
-    :sealed => "Both visits have been made."
   }
 }
