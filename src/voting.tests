@@ -383,6 +383,23 @@ test "the results are read aloud too" with test_tabs, Voice = FakeVoice {} {
   })
 }
 
+// ## Whose answer it is
+
+test "a member is greeted by name, and hears whose vote it is before it's saved"
+    with test_tabs, Voice = FakeVoice {} {
+  play(() => {
+    (edith, id) = (invited("Edith").client, opened())
+    tab = edith.open_tab("/")
+    tab.click("Read aloud to me")
+    expect last_said().starts_with("Hello, Edith. ")
+    tab.click("Start voting")
+    tab.press("2")
+    expect tab.texts(css(".whose, .chosen")) == ["This is Edith's vote", "The gardens"]
+    expect last_said().starts_with("This is Edith's vote. You chose: The gardens.")
+    expect ballot_of(edith, id).standing is :no_answer
+  })
+}
+
 // ## With a helper in the room
 
 pub const both_visits_made = "Both visits have been made. Your answer counts if both helpers heard the same. If not, the secretary is told."
