@@ -3,8 +3,9 @@ import test_tabs { BrowserTab, css }
 import server/scenarios { TestClient, anonymous, becomes_true, wait }
 import ../site/src/voice { Voice }
 import ./account { sign_in_by_form, signed_in }
+import ./follow_up { progress_on }
 import ./main { play }
-import ./people { Details, voter }
+import ./people { Details, added, voter }
 import ./questions { opened, outing }
 import ./results { final_votes }
 import ./sign_ins { account_id_of, give_sign_in, invited }
@@ -397,6 +398,73 @@ test "a member is greeted by name, and hears whose vote it is before it's saved"
     expect tab.texts(css(".whose, .chosen")) == ["This is Edith's vote", "The gardens"]
     expect last_said().starts_with("This is Edith's vote. You chose: The gardens.")
     expect ballot_of(edith, id).standing is :no_answer
+  })
+}
+
+// The ways in which a tablet that Edith was using comes to take an answer from Frank.
+type Handover = signs_out | session_ends | first_visit | second_visit
+
+test "the read-back shows and says the name on the ballot that it then changes"
+    with test_tabs, Voice = FakeVoice {} {
+  handover = each(Handover.all)
+  play(() => {
+    (id, edith, frank_id) = (opened(), invited("Edith", :helper).client, added("Frank"))
+    _ = give_sign_in(frank_id, "Frank")
+    if handover is :second_visit {
+      invited("Ida", :helper).client.send(Server.visits.enter(id, frank_id, 1))
+    }
+
+    tab = edith.open_tab("/vote/{id}")
+    match handover {
+      :signs_out => {
+        tab.click("Sign out")
+        sign_in_by_form(tab, "frank", "a-password")
+        tab.click("Start voting")
+      }
+      :session_ends => {
+        expect edith.post("/_calls/sign_out", "").status() == 204
+        answer(tab, "A concert")
+        sign_in_by_form(tab, "frank", "a-password")
+        wait(5s)
+      }
+      :first_visit | :second_visit => {
+        tab.click("Visits")
+        tab.click("Frank")
+      }
+    }
+
+    earlier = progress_on(id, frank_id)
+    tab.click("Read aloud to me")
+    tab.click("The gardens")
+    whose =
+      "This is Frank's {if handover is :signs_out | :session_ends { "vote" } else { "answer" }}"
+    expect tab.texts(css(".whose")) == [whose]
+    expect last_said().starts_with("{whose}. You chose: The gardens.")
+    expect progress_on(id, frank_id) == earlier
+    tab.click("Yes, that's right")
+    expect progress_on(id, frank_id) != earlier
+    expect ballot_of(signed_in("Edith"), id).standing is :no_answer
+  })
+}
+
+test "a name of 60 letters fits across a phone in each read-back, in the largest text"
+    with test_tabs {
+  (name, is_visit) = ("W".repeat(60), each(false, true))
+  play(() => {
+    (id, member_id) = (opened(), added(name))
+    tab = if is_visit {
+      invited("Hugh", :helper).client.open_tab("/visits/{member_id}/{id}")
+    } else {
+      give_sign_in(member_id, "Edith").open_tab("/")
+    }
+
+    tab.resize(360, 700)
+    for _ in 0..2 { tab.click("Larger text") }
+    expect not tab.overflows_horizontally(css("html"))
+    if not is_visit { tab.click("Start voting") }
+    tab.click("The gardens")
+    expect tab.has_text(css("main"), "This is {name}'s")
+    expect not tab.overflows_horizontally(css("html"))
   })
 }
 
