@@ -58,6 +58,8 @@ The brief leaves these open. Each says what the app does today.
 - A member needs no email address and no sign-in. Helpers can do it all with them.
 - Signing in lasts a year on that device. Text size and colors stay on the device, but reading aloud
   is turned off by signing out.
+- Reading aloud greets a voter by name on their first screen. Each read-back shows and says whose
+  vote or answer it is, before anything is saved.
 - Having a vote is separate from a role, so a helper or a secretary may have one too.
 - A name is refused if someone else on the list has it, whatever its capitals, its spacing, any
   invisible characters, or which apostrophe or hyphen it has. The same goes for a question's choices.

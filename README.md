@@ -2,7 +2,7 @@
 
 A large-print ballot for a club of people with failing sight.
 
-- **Members** answer one large question at a time, and their choice is read back before it's saved. The page has four text sizes and three color schemes, reads itself aloud, and takes number keys.
+- **Members** answer one large question at a time, and their name and their choice are read back before it's saved. The page has four text sizes and three color schemes, reads itself aloud, and takes number keys.
 - **Helpers** ask a member who wants help, and enter the answer. It counts once a different helper, who isn't shown the first entry, has entered the same. That member needs no email or device.
 - **The secretary** writes the questions, keeps the list of people, and gets a list to print of who needs a visit and whose answers disagreed. Totals appear when a question closes.
 

@@ -255,6 +255,8 @@ main > header > * { flex: 0 1 auto }
 .marked { display: flex; gap: 0.4rem }
 .marked > svg { flex: none; width: 1.2rem; height: 1.4rem }
 
+.whose { display: block; margin-bottom: 0.4rem; font-size: 1.15rem }
+
 .chosen {
   display: block;
   margin-top: 0.3rem;

@@ -223,13 +223,13 @@ test "a member votes by ear and by keys alone" with test_tabs, Voice = FakeVoice
     tab = edith.open_tab("/")
     expect last_said() == ""
     tab.click("Read aloud to me")
-    expect last_said() == "1 question is waiting for your vote. Press Start voting."
+    expect last_said() == "Hello, Edith. 1 question is waiting for your vote. Press Start voting."
 
     tab.click("Start voting")
     expect last_said()
       == "Shall we have lunch? It costs $12. Number 1: Yes. Number 2: No. Press your choice, or its number key."
     for key in ["3", "1", "escape", "2", "1"] { tab.press(key) }
-    expect last_said().starts_with("You chose: No. Is that right?")
+    expect last_said().starts_with("This is Edith's vote. You chose: No. Is that right?")
     expect ballot_of(edith, id).choice is none
     tab.press("enter")
     expect last_said()
@@ -349,7 +349,9 @@ test "whatever went wrong before, a listener hears each choice read back, and ho
       said = last_said()
       expect match trouble {
         :calm => said.starts_with("Thank you. Your vote is in. You voted for “{label}”.")
-        :offline => said.contains("server can't be reached. Please try again. You chose: {label}.")
+        :offline => said.contains(
+          "server can't be reached. Please try again. This is Edith's vote. You chose: {label}."
+        )
         :lost_replies => said.starts_with("This may or may not have been saved.")
       }
 
@@ -486,7 +488,7 @@ test "a member is shown and told the same whether or not their helpers agreed"
     tab.click("Read aloud to me")
     expect tab.texts(css(".lead, .marked, a.primary"))
       == ["You've answered every question. Thank you.", both_visits_made]
-    expect last_said() == "You've answered every question. Thank you."
+    expect last_said() == "Hello, Edith. You've answered every question. Thank you."
 
     tab.click("Where shall we go?")
     reminder = "{both_visits_made} If you vote now, only this vote will count."

@@ -5,8 +5,9 @@ import widgets/shortcuts { Command }
 import ../../src/question { Wording }
 import ./voice { Narrator, sentences }
 
+// `whose` names the member in the read-back, in case the device is signed in as someone else.
 // `preface` is read aloud before the question.
-pub view Ask(wording: Wording, preface: Text = "", on.answer: Int) {
+pub view Ask(wording: Wording, whose: Text, preface: Text = "", on.answer: Int) {
   var chosen: Int? = none
   var problem = ""
   var listener = shortcuts.Listener()
@@ -38,10 +39,11 @@ pub view Ask(wording: Wording, preface: Text = "", on.answer: Int) {
     on.keydown={press(event)}
     on.keydown.escape={if not confirm.running { go_back() }}
   >
-    <Narrator script={sentences([@problem, script(wording, preface, @chosen)])}/>
+    <Narrator script={sentences([@problem, script(wording, whose, preface, @chosen)])}/>
     if @chosen is some(position) {
       <Headline on.keydown.enter={if not event.repeat { confirm(position) }}>
-        "You chose "
+        <span class="whose">{whose}</span>
+        " You chose "
         <strong class="chosen">{wording.choices[position]}</strong>
       </Headline>
       <p>"The question was: {wording.title}"</p>
@@ -78,10 +80,11 @@ fn number_keys(wording: Wording) -> List<Command<Int>> {
   List.filled_by(choices.size, i => Command<Int> { id: i, label: choices[i], keys: "{i + 1}" })
 }
 
-fn script(wording: Wording, preface: Str, chosen: Int?) -> Text {
+fn script(wording: Wording, whose: Text, preface: Str, chosen: Int?) -> Text {
   choices = wording.choices
   if chosen is some(position) {
     return sentences([
+      whose,
       "You chose: {choices[position]}",
       "Is that right? Press Yes, or the Enter key. To choose again, press No, or the Escape key.",
     ])

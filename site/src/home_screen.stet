@@ -7,12 +7,13 @@ import ./visits_screen { VisitsSummary }
 
 view Home() at "/" in Shell {
   live me = await Server.account.me()
+  live greeting = "Hello, {@me.name}"
 
-  <h1>"Hello, {@me.name}"</h1>
+  <h1>{@greeting}</h1>
   if @me.may_organize { <FollowUpSummary/> }
   if @me.may_visit { <VisitsSummary/> }
   if @me.may_vote {
-    <MyQuestions/>
+    <MyQuestions greeting={@greeting}/>
     <HelpRequest wants_help={@me.wants_help}/>
   }
 }

@@ -5,7 +5,8 @@ import ./voice { Narrator, sentences }
 import ./vote_screen { describe_ballot, is_waiting }
 import ./words
 
-pub view MyQuestions() {
+// `greeting` is read aloud first.
+pub view MyQuestions(greeting: Text) {
   live loaded = Server.voting.list()
 
   questions = @loaded else return
@@ -22,6 +23,7 @@ pub view MyQuestions() {
   }
   <Narrator
     script={sentences([
+      greeting,
       summary(questions.size, waiting.size),
       if waiting.is_empty() { "" } else { "Press Start voting" },
     ])}

@@ -31,6 +31,7 @@ view VisitScreen(
     </p>
     <Ask
       wording={asked.wording}
+      whose="This is {@visit.name}'s answer"
       on.answer={
         await Server.visits.enter(question_id, member_id, value)
         @is_saved = true

@@ -1,9 +1,11 @@
 // Where a member votes for themselves, one question at a time.
+import ../../src/account
 import ../../src/voting { MyQuestion }
 import ./ask { Ask, Saved }
 import ./layout { Shell }
 
 view VoteScreen(id: Text) at "/vote/{id}" in Shell {
+  live me = await Server.account.me()
   live question = await Server.voting.one(id)
   live all = await Server.voting.list()
   live next = @all.first_where(other => other.id != id and is_waiting(other))
@@ -34,6 +36,7 @@ view VoteScreen(id: Text) at "/vote/{id}" in Shell {
     if not @reminder.is_empty() { <p class="note">{@reminder}</p> }
     <Ask
       wording={@question.wording}
+      whose="This is {@me.name}'s vote"
       preface={@reminder}
       on.answer={
         await Server.voting.cast(id, value)
