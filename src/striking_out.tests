@@ -43,3 +43,45 @@ test "Gus, who voted on Frank's line and then on his own, is counted once, and s
     expect final_votes(id) == [1, 1, 0]
   })
 }
+
+// Two questions get the same answers, apart from the votes that are struck out of the first.
+test "once wrong votes are struck out, everyone sees what they would have without them"
+    with test_tabs {
+  set_time_limit(2m)
+  heard: List<Int> = each([], [1], [1, 1], [1, 2])
+  had_voted = each(false, true)
+  strangers: List<Text> = each(["Gus"], ["Gus", "Pat"])
+  play(() => {
+    (mistaken, twin, frank) = (opened(), opened(), added("Frank"))
+    both = [copy mistaken, copy twin]
+    helpers = ["Hugh", "Ida"].map(name => invited(name, :helper).client)
+    for i, choice in heard {
+      for id in both { helpers[i].send(Server.visits.enter(id, frank, choice)) }
+    }
+
+    if had_voted {
+      old_address = give_sign_in(frank, "Frankie")
+      for id in both { old_address.send(Server.voting.cast(id, 2)) }
+      _ = take_away_sign_in(frank)
+    }
+
+    for name in strangers {
+      stranger = give_sign_in(frank, name)
+      for choice in [1, 0] { stranger.send(Server.voting.cast(mistaken, choice)) }
+      _ = take_away_sign_in(frank)
+    }
+
+    for _ in strangers { strike_out_by_page(mistaken, "Frank").close() }
+
+    office = both.map(id => signed_in("secretary").open_tab("/questions/{id}"))
+    expect office[0].texts(css(".turnout p, td")) == office[1].texts(css(".turnout p, td"))
+    for helper in helpers {
+      needs = helper.send(Server.visits.one(frank)).questions.map(question => question.need)
+      expect needs[0] == needs[1]
+    }
+
+    franks_own = give_sign_in(frank, "Frank").send(Server.voting.list())
+    expect franks_own[0].ballot == franks_own[1].ballot
+    expect final_votes(mistaken) == final_votes(twin)
+  })
+}
