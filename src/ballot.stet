@@ -17,7 +17,12 @@ pub data Pair { first: Entry, second: Entry } where first.helper_id != second.he
 
 pub type Visits = unvisited | once(Entry) | twice(Pair)
 
-pub data Ballot { own: OwnVote? = none, visits: Visits = :unvisited }
+pub data Ballot {
+  own: OwnVote? = none,
+  visits: Visits = :unvisited,
+  replaced: List<OwnVote> = [],  // Earlier sign-ins' votes, oldest first. None of them counts.
+  struck_out: Size = 0,          // The number of votes that a secretary has struck out.
+}
 
 // ## Counting
 
@@ -60,6 +65,21 @@ pub fn totals(ballots: [Ballot]) -> List<Int> {
   votes
 }
 
+// ## Own votes
+
+// Another sign-in's vote is kept, in case this one turns out to be in the wrong name.
+pub fn Ballot.cast(edit self, vote: OwnVote) {
+  if @own is some(earlier) and earlier.account_id != vote.account_id { @replaced.push(earlier) }
+  @own = vote
+}
+
+pub fn Ballot.strike_out(edit self) {
+  proved require @own is not none
+
+  @own = @replaced.pop()
+  @struck_out += 1
+}
+
 // ## Visits
 
 // What a ballot needs from one helper. This is all that a helper is told about it.
@@ -90,7 +110,7 @@ pub fn Ballot.need(self, helper_id: Str) -> Need {
 
 pub fn Ballot.enter(edit self, entry: Entry) {
   claim succeeds == ((old self).need(entry.helper_id) is :first_visit | :second_visit)
-  claim @own == old @own
+  claim self == Ballot { ..old self, visits: @visits }
   claim if fails { @visits == old @visits }
   claim if succeeds { @entries() == (old self).entries() + [entry] }
 

@@ -44,3 +44,13 @@ test "the totals have own votes and matching pairs, and nothing else" {
 
   expect totals(ballots) == [1, 0, 2, 0, 0, 0]
 }
+
+test "striking out a vote leaves the ballot as it was before that sign-in first voted" {
+  unvoted = visited([("hugh", 1), ("ida", 1)])
+  earlier = each(copy unvoted, with_own_vote(unvoted, 2))
+  var ballot = copy earlier
+  for choice in [Choice(2), 0] { ballot.cast(OwnVote { account_id: "gus", choice }) }
+  expect ballot.counted() == 0
+  ballot.strike_out()
+  expect ballot == Ballot { ..earlier, struck_out: 1 }
+}

@@ -81,7 +81,7 @@ pub fn cast(edit db: State, voter: Viewer, now: Moment, question_id: Str, positi
   voter.check_may(:vote)
   choice = choice_on(access.open_question(db, voter, question_id, now), position)
   var changed = unseal(db, question_id, voter.person_id)
-  changed.own = OwnVote { account_id: voter.account_id, choice }
+  changed.cast(OwnVote { account_id: voter.account_id, choice })
   seal(edit db, question_id, voter.person_id, changed)
 }
 

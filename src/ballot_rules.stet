@@ -19,9 +19,32 @@ fn contents(stored: Private<Ballot>?, voter: Reader) -> Ballot {
   row.read(voter) else Ballot {}
 }
 
-pub fn Change.respects_own_vote(self, author: Author) -> Bool {
-  @after.own == @before.own
-    or (author.person_id == @voter_id and @after.own?.account_id == author.account_id)
+// `is_in_place` says whether the sign-in that cast the earlier vote is still in place.
+pub fn Change.respects_own_vote(self, author: Author, is_in_place: Bool) -> Bool {
+  @after == Ballot { ..@before, visits: @after.visits }
+    or @is_vote_by(author)
+    or (@is_strike() and author.role is :secretary and not is_in_place)
+}
+
+// A sign-in may change its own vote, but it has to keep any other's.
+fn Change.is_vote_by(self, author: Author) -> Bool {
+  kept = match @before.own {
+    some(vote) if vote.account_id != author.account_id => @before.replaced + [vote]
+    else => @before.replaced
+  }
+
+  author.person_id == @voter_id
+    and @after.own?.account_id == author.account_id
+    and @after.replaced == kept
+    and @after.struck_out == @before.struck_out
+}
+
+// Whether this drops one vote, counts it as struck out, and puts back the one that it replaced.
+fn Change.is_strike(self) -> Bool {
+  @before.own is not none and @after.struck_out - 1 == @before.struck_out and match @after.own {
+    some(vote) => @after.replaced + [vote] == @before.replaced
+    none => @after.replaced.is_empty() and @before.replaced.is_empty()
+  }
 }
 
 pub fn Change.respects_entries(self, author: Author) -> Bool {
@@ -41,6 +64,7 @@ pub fn Change.respects_entries(self, author: Author) -> Bool {
 // Whether each answer that this adds is one of the question's, and is from someone who has a vote.
 pub fn Change.adds_only_valid_answers(self, has_vote: Bool, choice_count: Int) -> Bool {
   is_vote_valid = @after.own == @before.own
+    or @is_strike()
     or (has_vote and @after.own is some(vote) and vote.choice < choice_count)
   is_entry_valid = @after.visits == @before.visits or match @after.visits {
     :unvisited => true

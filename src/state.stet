@@ -115,10 +115,15 @@ pub State is saved_state.Stored {
     proved require kept_time
 
     votes_are_own = ballots.all_changes(before.ballots, (key, earlier, later) => {
-      Change(private_rows.read_as(key.1), earlier, later).respects_own_vote(author)
+      change = Change(private_rows.read_as(key.1), earlier, later)
+      is_in_place = change.before.own is some(vote) and before.sign_ins.has(vote.account_id)
+      change.respects_own_vote(author, is_in_place)
     })
 
-    kept_votes = tx.keeps_rule("only a member casts their vote, and it stays", votes_are_own)
+    kept_votes = tx.keeps_rule(
+      "only a member casts their vote, and it stays unless it's struck out",
+      votes_are_own,
+    )
     proved require kept_votes
 
     entries_are_own = ballots.all_changes(before.ballots, (key, earlier, later) => {

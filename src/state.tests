@@ -160,6 +160,43 @@ test "only a member casts their vote, and it stays" {
   expect not may_turn(each("edith", "hugh", "sue"), voted("EDITH"), Ballot {})
 }
 
+// These sign-ins have been taken away.
+const franks = OwnVote { account_id: "FRANK", choice: 0 }
+const guss = OwnVote { account_id: "GUS", choice: 2 }
+
+test "only a secretary strikes out a vote, on an open question, once its sign-in has gone" {
+  (id, account_id) = (each("sue", "hugh", "edith"), each("GUS", "EDITH"))
+  question_id = each("open", "closed", "counted", "withdrawn")
+  expect may_turn(id, voted(account_id), Ballot { struck_out: 1 }, question_id: question_id)
+    == (id == "sue" and account_id == "GUS" and question_id == "open")
+}
+
+test "the number that are struck out goes up by one with each, and at no other time" {
+  (earlier, struck_out) = (Ballot { own: guss, struck_out: 1 }, Size(each(0, 1, 2, 3)))
+  expect may_turn("sue", earlier, Ballot { struck_out }) == (struck_out == 2)
+  expect may_turn("sue", earlier, Ballot { ..earlier, struck_out }) == (struck_out == 1)
+  expect may_turn("sue", Ballot { struck_out: 1 }, Ballot { struck_out }) == (struck_out == 1)
+  expect may_turn("edith", Ballot { struck_out: 1 }, Ballot { ..voted("EDITH"), struck_out })
+    == (struck_out == 1)
+}
+
+test "a vote that another sign-in replaces is kept, and only a strike puts it back" {
+  expect may_turn("edith", Ballot { own: guss }, Ballot { ..voted("EDITH"), replaced: [guss] })
+  expect not may_turn("edith", Ballot { own: guss }, voted("EDITH"))
+
+  earlier = Ballot { own: guss, replaced: [franks] }
+  expect may_turn("sue", earlier, Ballot { own: franks, struck_out: 1 })
+  for later in [
+    Ballot { own: franks },
+    Ballot { own: guss },
+    Ballot { struck_out: 1 },
+    Ballot { own: OwnVote { ..franks, choice: 1 }, struck_out: 1 },
+    Ballot { own: franks, replaced: [guss], struck_out: 1 },
+  ] {
+    expect not may_turn("sue", earlier, later)
+  }
+}
+
 test "a helper makes only their own entry" {
   id = each("hugh", "ida", "sue", "edith")
   expect may_turn(id, Ballot {}, once("hugh")) == (id == "hugh")
