@@ -25,18 +25,15 @@ The brief leaves these open. Each says what the app does today.
   - Move a member's sign-in to an address of their own, and cast or replace that member's own vote.
     Refusing a vote from a later sign-in would stop the replacing, even for the real member.
   - Throw away a confirmed pair of entries, though they can't see what it says.
-- **Can a vote that was cast in the wrong name be struck out?** No. If Gus is invited on Frank's
-  line by mistake, and votes before that's put right, he can then vote as himself too, and both
-  count. Only a vote from Frank's own sign-in replaces it, so helpers can't. The secretary has to
-  withdraw the question and ask it again.
 
 ## Rules that must always hold
 1. An answer that helpers entered counts only when two different helpers entered the same choice.
 2. Neither helper is shown the other's entry, or told whether the two agreed.
 3. A member's own vote always replaces an assisted one, whichever came first.
 4. Nobody is counted twice on a question.
-5. A member's own vote is cast or changed only from their own sign-in, and is never removed. Every
-   answer is from someone who has a vote, and is one of the question's choices.
+5. A member's own vote is cast or changed only from their own sign-in. It's removed only by a
+   secretary, while its question is open, and never while the sign-in that cast it is in place.
+   Every answer is from someone who has a vote, and is one of the question's choices.
 6. A helper enters answers only in their own name, and never for themselves.
 7. Nobody can change a helper's entry. It can only be taken back by that helper before the second
    visit, or thrown away when the secretary starts the visits again.
@@ -52,7 +49,7 @@ The brief leaves these open. Each says what the app does today.
 | Anyone signed in | Change their password | The results of closed questions |
 | Anyone who has a vote | Vote, change their vote, and ask for a helper's visits | The open questions, their own vote, and how far their own visits have got |
 | A helper | Enter a member's answer, and take it back | The members who want help or have had a visit, how to reach them, and whether each still needs a visit |
-| The secretary | Write, open, close and withdraw questions. Keep the list of people, and give out sign-ins and roles. Start a member's visits again | Who has voted, who needs a visit, whose helpers disagreed, and who those helpers were |
+| The secretary | Write, open, close and withdraw questions. Keep the list of people, and give out sign-ins and roles. Start a member's visits again. Strike out a vote whose sign-in has been taken away | Who has voted, who needs a visit, whose helpers disagreed, and who those helpers were |
 
 ## Other rules
 - A member needs no email address and no sign-in. Helpers can do it all with them.
@@ -67,6 +64,11 @@ The brief leaves these open. Each says what the app does today.
   Answers that they gave, or entered as a helper, still count.
 - Each person has one sign-in at most. If it's replaced, they're still the same voter and the same
   helper, but the new sign-in isn't shown what the old one chose.
+- Taking away a sign-in strikes nothing out. Its votes count unless the secretary strikes them out,
+  one at a time, on each open question's screen. That asks first, by name, and never shows a choice.
+- After a strike, the ballot is as if that sign-in had never voted. Helpers' entries stand, and if
+  the vote had replaced an earlier sign-in's, that one counts again and can be struck out in turn.
+- A strike is refused if the vote has been replaced since the secretary pressed Strike out.
 - A secretary can demote another, or take away their sign-in, but can't do either to themselves.
 - The secretary can't act as a helper, because the secretary is told whether two entries agreed. A
   helper who becomes secretary isn't told that about the visits that they made.

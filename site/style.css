@@ -77,7 +77,7 @@ h3, small, label, th, td, .badge { font-size: 1rem }
 label, legend { font-weight: 700 }
 label small { font-weight: 400 }
 :focus-visible { outline: 5px solid var(--ring); outline-offset: 3px }
-h1:focus-visible { outline: none }
+h1:focus-visible, h2:focus-visible { outline: none }
 
 button, .button {
   height: auto;

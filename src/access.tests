@@ -11,6 +11,7 @@ import ./main { play }
 import ./people { added, voter }
 import ./questions { opened, outing }
 import ./sign_ins { account_id_of, give_sign_in, invited }
+import ./striking_out { cast_stray_vote }
 import ./visits { Club, small_club }
 import ./voting { lunch }
 
@@ -47,6 +48,7 @@ fn set_up_member(name: Str) -> Customer {
   (question_id, housebound) = (opened(), added("new-{name}"))
   spare = invited("spare-{name}")
   member.send(Server.voting.cast(question_id, 1))
+  spare.client.send(Server.voting.cast(question_id, 2))
   helper.send(Server.visits.enter(question_id, added("waiting-{name}"), 1))
   helper.send(Server.visits.enter(question_id, housebound, 0))
   helper.send(Server.visits.take_back(question_id, housebound))
@@ -55,7 +57,9 @@ fn set_up_member(name: Str) -> Customer {
   // These work only once, so they come after the helper's last request.
   seen = Seen.of(progress_on(question_id, housebound))
   secretary.send(Server.follow_up.start_again(question_id, housebound, seen))
-  secretary.send(Server.sign_ins.remove(account_id_of(spare.id)))
+  spare_account = account_id_of(spare.id)
+  secretary.send(Server.sign_ins.remove(spare_account))
+  secretary.send(Server.follow_up.strike_out(question_id, spare.id, spare_account))
   _ = secretary.send(
     Server.people.update(housebound, Edit.of(voter("new-{name}"), voter("newer-{name}")))
   )
@@ -174,7 +178,7 @@ test "a helper who becomes secretary still can't tell what the other entered" wi
 }
 
 // Has each outsider send the writes that two_worlds can't make up, since their inputs have to
-// agree. The one for Walter works for a secretary, and leaves Edith's ballot as it is.
+// agree. Those for Walter and Alma work for a secretary, and leave Edith's ballot as it is.
 fn probe(outsiders: [TestClient], club: Club) {
   (secretary, walter) = (signed_in("secretary"), added("Walter"))
   club.ida.send(Server.visits.enter(club.question_id, walter, 0))
@@ -182,8 +186,15 @@ fn probe(outsiders: [TestClient], club: Club) {
     Server.follow_up.start_again(club.question_id, id, Seen.of(progress_on(club.question_id, id)))
   })
 
+  alma = added("Alma")
+  strike = Server.follow_up.strike_out(
+    club.question_id,
+    alma,
+    cast_stray_vote(club.question_id, alma, "Gus"),
+  )
   draft_id = secretary.send(Server.questions.add(outing()))
   for outsider in outsiders {
+    _ = outsider.post_call(strike)
     for call in restarts { _ = outsider.post_call(call) }
     _ = outsider.post_call(Server.questions.add(outing()))
     _ = outsider.post_call(Server.questions.reword(draft_id, Edit.of(outing(), lunch())))

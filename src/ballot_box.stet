@@ -149,11 +149,16 @@ pub fn take_back(edit db: State, helper: Viewer, now: Moment, question_id: Str, 
 
 pub data VisitMade { helper: Text, at: Moment }
 
-pub data Progress { standing: Standing, visits: List<VisitMade> }
+// A member's own vote whose sign-in has been taken away, so that it may be struck out.
+pub data StrayVote { account_id: Text, has_replaced_another: Bool }
 
-// Whether `shown` has this ballot's standing, and who made each of its visits, and when.
+pub data Progress { standing: Standing, visits: List<VisitMade>, stray_vote: StrayVote? }
+
+// Whether `shown` has this ballot's standing and any stray vote, and who made each visit, and when.
 pub spec fn describes(shown: Progress, db: State, saved: Ballot, viewer_id: Text) -> Bool {
   shown.standing == saved.standing(viewer_id)
+    and shown.stray_vote?.account_id == terms.stray_account(db, saved)
+    and shown.stray_vote?.has_replaced_another != saved.replaced.is_empty()
     and shown.visits.size == saved.entries().size
     and every i, entry in saved.entries() {
       shown.visits[i].at == entry.at
@@ -174,7 +179,14 @@ pub fn progress(db: State, secretary: Viewer, question_id: Str, member_id: Str) 
       helper: db.people.get(entry.helper_id)?.name else panic("nobody is deleted"),
       at: entry.at,
     }),
+    stray_vote: stray_vote(db, saved),
   }
+}
+
+fn stray_vote(db: State, saved: Ballot) -> StrayVote? {
+  vote = try saved.own
+  if db.sign_ins.has(vote.account_id) { return none }
+  StrayVote { account_id: vote.account_id, has_replaced_another: not saved.replaced.is_empty() }
 }
 
 pub fn start_again(
@@ -193,6 +205,35 @@ pub fn start_again(
   _ = access.open_question(db, secretary, question_id, now)
   var changed = unseal(db, question_id, member_id)
   changed.start_again()
+  seal(edit db, question_id, member_id, changed)
+}
+
+pub fn strike_out(
+  edit db: State,
+  secretary: Viewer,
+  now: Moment,
+  question_id: Str,
+  member_id: Str,
+  account_id: Str,
+) {
+  claim succeeds
+    == (secretary.role is :secretary
+      and terms.can_strike_out(old db, now, question_id, member_id, account_id))
+  claim if succeeds { terms.has_lost_vote(db, old db, question_id, member_id) }
+  claim if fails { identical(db, old db) }
+
+  secretary.check_may(:organize)
+  _ = access.open_question(db, secretary, question_id, now)
+  var changed = unseal(db, question_id, member_id)
+  if changed.own?.account_id != account_id {
+    fail calls.invalid("That vote is no longer there. It has been replaced, or already struck out.")
+  }
+
+  if db.sign_ins.has(account_id) {
+    fail calls.invalid("A vote can't be struck out while the sign-in that cast it is in place.")
+  }
+
+  changed.strike_out()
   seal(edit db, question_id, member_id, changed)
 }
 

@@ -122,6 +122,32 @@ export mutation start_again(
   ballot_box.start_again(edit db, secretary, tx.now, question_id, member_id)
 }
 
+// For a vote that was cast in the wrong name. A sign-in that has gone can't change its vote, so
+// `account_id` says just which one the secretary saw, and an old screen can't strike out a newer
+// one.
+export mutation strike_out(
+  user: User,
+  edit db: State,
+  edit tx: Tx,
+  question_id: Text,
+  member_id: Text,
+  account_id: Text,
+) {
+  claim succeeds
+    == (terms.is_secretary(old db, user)
+      and terms.can_strike_out(old db, old tx.now, question_id, member_id, account_id))
+  claim if succeeds { terms.has_lost_vote(db, old db, question_id, member_id) }
+
+  ballot_box.strike_out(
+    edit db,
+    access.viewer(db, user),
+    tx.now,
+    question_id,
+    member_id,
+    account_id,
+  )
+}
+
 // ## What's claimed of the list
 
 // Whether the list has everyone who belongs on it, once each, and nobody else.

@@ -30,8 +30,19 @@ claim never uses private_rows.Private.new except [ballot_box.seal]
 
 // privacy.stet proves what each of these exports gives away, and no other opens a ballot.
 claim never uses ballot_box.unseal except [
-  follow_up.one, follow_up.open_questions, follow_up.start_again, results.list, results.one,
-  visits.enter, visits.list, visits.one, visits.take_back, voting.cast, voting.list, voting.one,
+  follow_up.one,
+  follow_up.open_questions,
+  follow_up.start_again,
+  follow_up.strike_out,
+  results.list,
+  results.one,
+  visits.enter,
+  visits.list,
+  visits.one,
+  visits.take_back,
+  voting.cast,
+  voting.list,
+  voting.one,
 ]
 
 fn main() {

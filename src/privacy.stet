@@ -17,8 +17,8 @@ import ./voting
 
 // ## What's secret
 
-// Whether two states differ only in what this user mustn't learn while they do this duty. Anyone may
-// know a closed question's totals.
+// Whether two states differ only in what this user mustn't learn while they do this duty. Anyone
+// may know a closed question's totals.
 spec fn seem_same(one: State, other: State, user: User, duty: Duty) -> Bool {
   hide_same(one, other, user, duty) and every id: Text {
     every position: Int {

@@ -7,6 +7,7 @@ import ./main { play }
 import ./people { added, voter }
 import ./questions { opened, outing }
 import ./sign_ins { account_id_of, invited }
+import ./striking_out { cast_stray_vote }
 import ./visits { small_club }
 import ./voting { lunch, take_away_vote }
 
@@ -89,6 +90,8 @@ fn requests_from(caller: Caller) -> List<(Audience, Call)> {
   pat.client.send(Server.visits.enter(id, walter, 0))
   club.hugh.send(Server.visits.enter(id, olive, 0))
   olives_progress = Seen.of(progress_on(id, olive))
+  alma = added("Alma")
+  strays_account = cast_stray_vote(id, alma, "Stranger")
   drafts = List.filled_by(3, _ => secretary.send(Server.questions.add(outing())))
   called_off = opened()
   franks_account = account_id_of(invited("Frank").id)
@@ -110,6 +113,7 @@ fn requests_from(caller: Caller) -> List<(Audience, Call)> {
     (:secretaries, client.new_call(Server.follow_up.open_questions())),
     (:secretaries, client.new_call(Server.follow_up.one(id))),
     (:secretaries, client.new_call(Server.follow_up.start_again(id, olive, olives_progress))),
+    (:secretaries, client.new_call(Server.follow_up.strike_out(id, alma, strays_account))),
     (:secretaries, client.new_call(Server.people.list())),
     (:secretaries, client.new_call(Server.people.one(edith))),
     (:secretaries, client.new_call(Server.people.add(voter("Gus")))),

@@ -1,22 +1,30 @@
 // Putting right a vote that was cast in the wrong name.
 import test_tabs { BrowserTab, css }
-import server/scenarios
+import server/scenarios { kill, start, stored_rows, wait }
 import ./account { signed_in }
+import ./follow_up { progress_on }
 import ./main { play }
 import ./people { added }
 import ./questions { opened }
 import ./results { final_votes }
 import ./sign_ins { account_id_of, give_sign_in, invited }
-import ./visits
-import ./voting
+import ./visits { small_club }
+import ./voting { take_away_vote }
 
 with scenarios
 
 // Returns the id that its account had.
-pub fn take_away_sign_in(person_id: Str) -> Text {
+fn take_away_sign_in(person_id: Str) -> Text {
   account_id = account_id_of(person_id)
   signed_in("secretary").send(Server.sign_ins.remove(account_id))
   account_id
+}
+
+// Has a stranger vote for the first choice on this member's line, and then takes that sign-in away.
+// Returns the id that its account had.
+pub fn cast_stray_vote(question_id: Str, member_id: Str, stranger: Str) -> Text {
+  give_sign_in(member_id, stranger).send(Server.voting.cast(question_id, 0))
+  take_away_sign_in(member_id)
 }
 
 fn strike_out_by_page(question_id: Str, name: Str) -> BrowserTab {
@@ -34,12 +42,13 @@ test "Gus, who voted on Frank's line and then on his own, is counted once, and s
       invited(helper, :helper).client.send(Server.visits.enter(id, frank, 1))
     }
 
-    give_sign_in(frank, "Gus").send(Server.voting.cast(id, 0))
-    _ = take_away_sign_in(frank)
+    _ = cast_stray_vote(id, frank, "Gus")
     invited("Gus").client.send(Server.voting.cast(id, 0))
 
     tab = strike_out_by_page(id, "Frank")
     expect tab.is_visible("Confirmed by two helpers")
+    kill()
+    start([])
     expect final_votes(id) == [1, 1, 0]
   })
 }
@@ -83,5 +92,140 @@ test "once wrong votes are struck out, everyone sees what they would have withou
     franks_own = give_sign_in(frank, "Frank").send(Server.voting.list())
     expect franks_own[0].ballot == franks_own[1].ballot
     expect final_votes(mistaken) == final_votes(twin)
+  })
+}
+
+test "after a strike, the member is on the lists for the visits that they still need"
+    with test_tabs {
+  has_had_visit = each(true, false)
+  play(() => {
+    club = small_club()
+    if has_had_visit { club.hugh.send(club.entering(1)) }
+    _ = cast_stray_vote(club.question_id, club.edith_id, "Gus")
+    office = strike_out_by_page(club.question_id, "Edith")
+
+    due: List<Text> = ["Need a {if has_had_visit { "second" } else { "first" }} visit (1)", "Edith"]
+    office.click("Follow-up")
+    expect office.texts(css(".group h3, .group strong")) == due
+    expect club.ida.open_tab("/visits").texts(css("h2, .tiles a")) == due
+    expect club.hugh.open_tab("/visits").texts(css("h2, .tiles a, .rows strong"))
+      == if has_had_visit { ["Waiting for another helper", "Edith"] } else { due }
+  })
+}
+
+test "Strike out is offered just for a vote whose sign-in has gone, and only until the close"
+    with test_tabs {
+  play(() => {
+    club = small_club()
+    (id, frank, olive) = (club.question_id, added("Frank"), added("Olive"))
+    club.hugh.send(club.entering(1))
+    club.hugh.send(Server.voting.cast(id, 1))
+    _ = cast_stray_vote(id, frank, "Gus")
+    _ = give_sign_in(frank, "Frank")  // His own sign-in hasn't voted.
+    _ = cast_stray_vote(id, olive, "Pat")
+    give_sign_in(olive, "Olive").send(Server.voting.cast(id, 2))
+
+    tab = signed_in("secretary").open_tab("/questions/{id}")
+    expect tab.texts(css("tbody button")) == ["Start again", "Strike out"]
+    tab.click("Strike out the vote in Frank's name")
+    expect tab.texts(css("dialog h2, dialog p")) == [
+      "Strike out the vote in Frank's name?",
+      "The sign-in that cast it has been taken away. Anything that helpers have entered stands. This can't be undone.",
+    ]
+    tab.click("Cancel")
+    expect final_votes(id) == [1, 1, 1]
+    wait(5s)
+    expect tab.count(css("tbody button")) == 0
+  })
+}
+
+test "the secretary is told if a strike will bring back an earlier vote" with test_tabs {
+  play(() => {
+    (id, frank) = (opened(), added("Frank"))
+    for name in ["Frank", "Gus"] { _ = cast_stray_vote(id, frank, name) }
+    tab = signed_in("secretary").open_tab("/questions/{id}")
+    tab.click("Strike out the vote in Frank's name")
+    expect tab.has_text(css("dialog"), "a vote from an earlier sign-in, which will count again.")
+  })
+}
+
+test "a vote can be struck out after its member has left" {
+  play(() => {
+    (id, frank) = (opened(), added("Frank"))
+    accounts = ["Frank", "Gus"].map(name => cast_stray_vote(id, frank, name))
+    take_away_vote(frank)
+    for account_id in reverse accounts {
+      signed_in("secretary").send(Server.follow_up.strike_out(id, frank, account_id))
+    }
+
+    expect final_votes(id) == [0, 0, 0]
+  })
+}
+
+type Obstacle = in_place | only_entries | by_helper | by_member | closed | withdrawn | struck_out
+
+table reason(obstacle: Obstacle) -> Str {
+  :in_place                    => "while the sign-in that cast it is in place"
+  :only_entries or :struck_out => "That vote is no longer there."
+  :by_helper or :by_member     => "Only the secretary can do that."
+  :closed                      => "has closed"
+  :withdrawn                   => "has withdrawn"
+}
+
+test "a strike that isn't allowed is refused, and changes nothing" {
+  obstacle = each(Obstacle.all)
+  play(() => {
+    (secretary, club, frank) = (signed_in("secretary"), small_club(), added("Frank"))
+    (id, edith) = (club.question_id, give_sign_in(club.edith_id, "Edith"))
+    for helper in [copy club.hugh, copy club.ida] { helper.send(club.entering(1)) }
+    guss_account = cast_stray_vote(id, frank, "Gus")
+    var caller = secretary, strike = Server.follow_up.strike_out(id, frank, guss_account)
+    match obstacle {
+      :in_place => {
+        edith.send(Server.voting.cast(id, 2))
+        strike = Server.follow_up.strike_out(id, club.edith_id, account_id_of(club.edith_id))
+      }
+      :only_entries => strike = Server.follow_up.strike_out(id, club.edith_id, guss_account)
+      :by_helper => caller = club.hugh
+      :by_member => caller = edith
+      :closed => secretary.send(Server.questions.close_now(id))
+      :withdrawn => secretary.send(Server.questions.withdraw(id))
+      :struck_out => secretary.send(strike)
+    }
+
+    earlier = stored_rows(table: "ballots")
+    expect caller.send(strike) fails e and e.message.contains(reason(obstacle))
+    expect stored_rows(table: "ballots") == earlier
+  })
+}
+
+test "a secretary who confirms after the member has voted is refused, and told why" with test_tabs {
+  is_taken_away_again = each(false, true)
+  play(() => {
+    (id, frank) = (opened(), added("Frank"))
+    _ = cast_stray_vote(id, frank, "Gus")
+    tab = signed_in("secretary").open_tab("/questions/{id}")
+    tab.click("Strike out the vote in Frank's name")
+
+    give_sign_in(frank, "Frank").send(Server.voting.cast(id, 2))
+    if is_taken_away_again { _ = take_away_sign_in(frank) }
+    wait(5s)
+    tab.click("Yes, strike it out")
+    expect tab.has_text(css("body"), "That vote is no longer there.")
+    expect final_votes(id) == [0, 0, 1]
+  })
+}
+
+test "the question about a strike fits across a phone, with the longest name in the largest text"
+    with test_tabs {
+  play(() => {
+    (id, name) = (opened(), "W".repeat(60))
+    _ = cast_stray_vote(id, added(name), "Gus")
+    tab = signed_in("secretary").open_tab("/questions/{id}")
+    tab.resize(360, 700)
+    for _ in 0..2 { tab.click("Larger text") }
+    expect not tab.overflows_horizontally(css("html"))
+    tab.click("Strike out the vote in {name}'s name")
+    expect not tab.overflows_horizontally(css("dialog"))
   })
 }

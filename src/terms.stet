@@ -52,9 +52,8 @@ pub spec fn changes_only(db: State, was: State, question_id: Text, person_id: Te
 
 // Whether this ballot's entries are gone, and nothing else has changed.
 pub spec fn is_cleared(db: State, was: State, question_id: Text, person_id: Text) -> Bool {
-  saved = ballot_of(db, question_id, person_id)
-  saved.visits is :unvisited
-    and saved.own == ballot_of(was, question_id, person_id).own
+  (saved, earlier) = (ballot_of(db, question_id, person_id), ballot_of(was, question_id, person_id))
+  saved == Ballot { ..earlier, visits: :unvisited }
     and changes_only(db, was, question_id, person_id)
 }
 
@@ -73,7 +72,29 @@ pub spec fn has_gained(
     else => false
   }
 
-  is_added and saved.own == earlier.own and changes_only(db, was, question_id, person_id)
+  is_added
+    and saved == Ballot { ..earlier, visits: saved.visits }
+    and changes_only(db, was, question_id, person_id)
+}
+
+// Whether this ballot's vote has been struck out in favor of any that it replaced, and nothing else
+// has changed.
+pub spec fn has_lost_vote(db: State, was: State, question_id: Text, person_id: Text) -> Bool {
+  (saved, earlier) = (ballot_of(db, question_id, person_id), ballot_of(was, question_id, person_id))
+  saved.own == earlier.replaced.last()
+    and saved.replaced == earlier.replaced[..max(0, earlier.replaced.size - 1)]
+    and saved.visits == earlier.visits
+    and saved.struck_out == earlier.struck_out + 1
+    and changes_only(db, was, question_id, person_id)
+}
+
+// The account that cast this ballot's own vote, if that sign-in has since been taken away.
+pub spec fn stray_account(db: State, saved: Ballot) -> Text? {
+  if saved.own is some(vote) and db.sign_ins.row(vote.account_id) is none {
+    vote.account_id
+  } else {
+    none
+  }
 }
 
 // ## When a request is valid, from someone who has the role for it
@@ -116,4 +137,15 @@ pub spec fn can_take_back(
 pub spec fn can_start_again(db: State, now: Moment, question_id: Text, member_id: Text) -> Bool {
   saved = ballot_of(db, question_id, member_id)
   is_open(db, question_id, now) and saved.own is none and saved.visits is not :unvisited
+}
+
+pub spec fn can_strike_out(
+  db: State,
+  now: Moment,
+  question_id: Text,
+  member_id: Text,
+  account_id: Text,
+) -> Bool {
+  is_open(db, question_id, now)
+    and stray_account(db, ballot_of(db, question_id, member_id)) == account_id
 }

@@ -1,6 +1,8 @@
 // Every member's progress on one question.
 import fields
 import extra/data_table
+import widgets/dialog
+import ../../src/ballot_box { StrayVote }
 import ../../src/follow_up { MemberProgress, QuestionProgress }
 import ./progress { StartAgain, Turnout }
 
@@ -21,7 +23,7 @@ pub view MemberTable(question: QuestionProgress, is_open: Bool) {
     data_table.column("name", "Member"),
     data_table.column("standing", "Answer"),
     data_table.column("helpers", "Helpers"),
-    data_table.actions_column("Visits", width: 230),
+    data_table.actions_column("Corrections", width: 230),
   ].filter(column => is_open or not column.is_actions)
   live table = data_table.table(
     question.members.map(member => MemberRow(member)),
@@ -29,6 +31,18 @@ pub view MemberTable(question: QuestionProgress, is_open: Bool) {
     @columns,
     default_sort: "name",
   )
+
+  // The vote that's being asked about, as it was when Strike out was pressed. `dialog.confirm`
+  // would vanish from under a slow reader if the member voted meanwhile, so the server refuses it
+  // instead.
+  var striking: (MemberProgress, StrayVote)? = none
+
+  action strike_out(member_id: Text, account_id: Text) {
+    queue if running
+
+    @striking = none
+    await Server.follow_up.strike_out(question.id, member_id, account_id)
+  }
 
   <section>
     <h2>"Who has answered"</h2>
@@ -38,17 +52,53 @@ pub view MemberTable(question: QuestionProgress, is_open: Bool) {
       view cell(row, field) {
         if field != "actions" {
           "{@table.cell_text(row, field)}"
-        } else if restartable(question, row.id) is some(member) {
-          <StartAgain question_id={question.id} member={member}/>
+        } else if question.members.first_where(it => it.id == row.id) is some(member) {
+          if member.progress.stray_vote is some(vote) {
+            <button
+              aria-label="Strike out the vote in {member.name}'s name"
+              on.click={@striking = (member, vote)}
+            >
+              "Strike out"
+            </button>
+          } else if member.progress.standing is not :no_answer | :voted_themselves {
+            // A member who changes their mind after a visit needs two new ones.
+            <StartAgain question_id={question.id} member={member}/>
+          }
         }
       }
     </data_table.Table>
     <data_table.Footer table={@table}/>
   </section>
+  if @striking is some((member, vote)) {
+    <ConfirmStrike
+      name={member.name}
+      vote={vote}
+      on.accept={strike_out(member.id, vote.account_id)}
+      on.cancel={@striking = none}
+    />
+  }
 }
 
-// A member who changes their mind after a visit needs two new ones.
-fn restartable(question: QuestionProgress, id: Str) -> MemberProgress? {
-  member = try question.members.first_where(it => it.id == id)
-  if member.progress.standing is :no_answer | :voted_themselves { none } else { member }
+view ConfirmStrike(name: Str, vote: StrayVote, on.accept, on.cancel) {
+  <dialog.AlertDialog
+    aria-labelledby="strike-title"
+    aria-describedby="strike-detail"
+    on.close={on.cancel()}
+  >
+    // With the focus here, a small screen opens at the name and not at the buttons.
+    <h2 id="strike-title" tabindex="-1" autofocus>"Strike out the vote in {name}'s name?"</h2>
+    <p id="strike-detail">
+      "The sign-in that cast it has been taken away. "
+      if vote.has_replaced_another {
+        "It replaced a vote from an earlier sign-in, which will count again."
+      } else {
+        "Anything that helpers have entered stands."
+      }
+      " This can't be undone."
+    </p>
+    <div class="confirm-buttons">
+      <button on.click={on.cancel()}>"Cancel"</button>
+      <button class="danger" on.click={on.accept()}>"Yes, strike it out"</button>
+    </div>
+  </dialog.AlertDialog>
 }

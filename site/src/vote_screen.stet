@@ -59,8 +59,7 @@ pub fn describe_ballot(question: MyQuestion) -> Text {
   match question.ballot.standing {
     :no_answer => "You haven't voted yet."
     :needs_second_visit => "One helper has your answer. It counts once a second confirms it."
-    :had_both_visits =>
-      "Both visits have been made. Your answer counts if both helpers heard the same. If not, the secretary is told."
+    :had_both_visits => "Both visits have been made. Your answer counts if both helpers heard the same. If not, the secretary is told."
     :voted_themselves => "You voted with an earlier sign-in, and that vote counts."
   }
 }
