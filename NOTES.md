@@ -41,6 +41,8 @@ The brief leaves these open. Each says what the app does today.
 9. Votes and entries are taken only while a question is open. A closed question never opens again.
 10. Nobody sees any totals until the question has closed.
 11. Only the secretary writes questions and keeps the list of people.
+12. Every vote that's struck out is counted in that question's result as struck out, and for no
+    choice.
 
 ## Who may see and do what
 | Who | May | May see |
@@ -85,4 +87,5 @@ The brief leaves these open. Each says what the app does today.
 - The secretary can also start visits again for a member who has changed their mind. Helpers come
   again only if that member still has a vote and wants help, and the secretary is told so first.
 - A withdrawn question is never counted. Only a draft can be deleted.
+- A result shows and reads aloud how many votes were struck out, if any were.
 - A tie is shown as a tie, and left to the club.

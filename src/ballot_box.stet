@@ -239,18 +239,25 @@ pub fn strike_out(
 
 // ## For everyone
 
-// The votes for each choice. A running total would show how each member voted as it changed.
-pub fn totals(db: State, _viewer: Viewer, question_id: Str) -> List<Int> {
+// `votes` has a number for each choice.
+pub data Tally { votes: List<Int>, struck_out: Int }
+
+// A running total would show how each member voted as it changed.
+pub fn tally(db: State, _viewer: Viewer, question_id: Str) -> Tally {
   claim succeeds == terms.is_closed(db, question_id)
 
   // Each of this question's ballots is counted for what it holds, and there's one for each member.
   claim if succeeds {
-    result.size == max_choices and every choice in 0..max_choices {
-      result[choice] == terms.votes_for(db, question_id, choice)
+    result.votes.size == max_choices and every choice in 0..max_choices {
+      result.votes[choice] == terms.votes_for(db, question_id, choice)
     }
   }
 
-  claim if succeeds { result.sum() <= db.ballots.count_in(:under(question_id)) }
+  claim if succeeds {
+    result.votes.sum() <= db.ballots.count_in(:under(question_id))
+  }
+
+  claim if succeeds { result.struck_out == terms.struck_out_of(db, question_id) }
 
   if db.questions.get(question_id)?.stage is not some(:closed(_)) {
     fail calls.forbidden("The totals are shown when the voting has closed.")
@@ -268,5 +275,6 @@ pub fn totals(db: State, _viewer: Viewer, question_id: Str) -> List<Int> {
   prove all_keys.strictly_sorted((a, b) => a < b)
   prove wanted.strictly_sorted((a, b) => a < b)
   proof same_members_sorted(keys, wanted, (a, b) => a < b)
-  ballot.totals(keys.map(((_, voter_id)) => unseal(db, question_id, voter_id)))
+  ballots = keys.map(((_, voter_id)) => unseal(db, question_id, voter_id))
+  Tally { votes: ballot.totals(ballots), struck_out: ballots.sum(saved => Int(saved.struck_out)) }
 }

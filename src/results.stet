@@ -8,7 +8,13 @@ import ./terms
 
 pub data Total { label: Text, votes: Int }
 
-pub data Outcome { key id: Text, title: Text, closed_at: Moment, totals: List<Total> }
+pub data Outcome {
+  key id: Text,
+  title: Text,
+  closed_at: Moment,
+  totals: List<Total>,
+  struck_out: Int,
+}
 
 pub data OutcomePage { outcomes: List<Outcome>, has_older: Bool }
 
@@ -51,21 +57,24 @@ fn outcome(db: State, viewer: Viewer, id: Str, question: Question) -> Outcome {
   proved require db.questions.row(id) == question and terms.is_closed(db, id)
   claim succeeds and result.id == id and is_true_outcome(result, db)
 
-  votes = ballot_box.totals(db, viewer, id)
+  tally = ballot_box.tally(db, viewer, id)
   choices = question.wording.choices
   Outcome {
     id,
     title: question.wording.title,
     closed_at: question.closes_at() else panic("a closed question has a closing time"),
-    totals: List.filled_by(choices.size, i => Total { label: choices[i], votes: votes[i] }),
+    totals: List.filled_by(choices.size, i => Total { label: choices[i], votes: tally.votes[i] }),
+    struck_out: tally.struck_out,
   }
 }
 
-// Whether this is of a closed question, and has each of its choices beside that choice's votes.
+// Whether this is of a closed question, and has each of its choices beside that choice's votes, and
+// the number that were struck out.
 pub spec fn is_true_outcome(shown: Outcome, db: State) -> Bool {
   asked = db.questions.row(shown.id) else return false
   asked.stage == :closed(shown.closed_at)
     and shown.title == asked.wording.title
+    and shown.struck_out == terms.struck_out_of(db, shown.id)
     and shown.totals.size == asked.wording.choices.size
     and every i, total in shown.totals {
       total.label == asked.wording.choices[i] and total.votes == terms.votes_for(db, shown.id, i)

@@ -22,6 +22,10 @@ pub fn votes_on(question_id: Str) -> List<Int> {
   closed.totals.map(total => total.votes)
 }
 
+pub fn struck_out_of(question_id: Str) -> Int {
+  signed_in("secretary").send(Server.results.one(question_id))?.struck_out else panic("no totals")
+}
+
 test "a member's own vote replaces a confirmed one, and is counted once" {
   play(() => {
     (club, choice) = (small_club(), each(0, 1))

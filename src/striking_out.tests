@@ -1,15 +1,16 @@
 // Putting right a vote that was cast in the wrong name.
 import test_tabs { BrowserTab, css }
 import server/scenarios { kill, start, stored_rows, wait }
+import ../site/src/voice { Voice }
 import ./account { signed_in }
 import ./follow_up { progress_on }
 import ./main { play }
 import ./people { added }
 import ./questions { opened }
-import ./results { final_votes }
+import ./results { final_votes, struck_out_of }
 import ./sign_ins { account_id_of, give_sign_in, invited }
 import ./visits { small_club }
-import ./voting { take_away_vote }
+import ./voting { FakeVoice, last_said, take_away_vote }
 
 with scenarios
 
@@ -35,7 +36,7 @@ fn strike_out_by_page(question_id: Str, name: Str) -> BrowserTab {
 }
 
 test "Gus, who voted on Frank's line and then on his own, is counted once, and so is Frank"
-    with test_tabs {
+    with test_tabs, Voice = FakeVoice {} {
   play(() => {
     (id, frank) = (opened(), added("Frank"))
     for helper in ["Hugh", "Ida"] {
@@ -50,6 +51,12 @@ test "Gus, who voted on Frank's line and then on his own, is counted once, and s
     kill()
     start([])
     expect final_votes(id) == [1, 1, 0]
+
+    results = signed_in("Gus").open_tab("/results")
+    results.click("Read aloud to me")
+    expect results.is_visible("1 vote was struck out by the secretary.")
+    expect last_said()
+      == "Where shall we go? It's a tie between “The seaside” and “The gardens”. The seaside: 1 vote. The gardens: 1 vote. A concert: 0 votes. 1 vote was struck out by the secretary."
   })
 }
 
@@ -92,6 +99,7 @@ test "once wrong votes are struck out, everyone sees what they would have withou
     franks_own = give_sign_in(frank, "Frank").send(Server.voting.list())
     expect franks_own[0].ballot == franks_own[1].ballot
     expect final_votes(mistaken) == final_votes(twin)
+    expect (struck_out_of(mistaken), struck_out_of(twin)) == (strangers.size, 0)
   })
 }
 
@@ -162,6 +170,22 @@ test "a vote can be struck out after its member has left" {
   })
 }
 
+test "a result counts the strikes on every line, even one that has since been voted on"
+    with test_tabs {
+  play(() => {
+    (id, frank, olive) = (opened(), added("Frank"), added("Olive"))
+    for (member_id, stranger) in [(copy frank, "Gus"), (copy frank, "Pat"), (olive, "Jo")] {
+      account_id = cast_stray_vote(id, member_id, stranger)
+      signed_in("secretary").send(Server.follow_up.strike_out(id, member_id, account_id))
+    }
+
+    give_sign_in(frank, "Frank").send(Server.voting.cast(id, 2))
+    expect final_votes(id) == [0, 0, 1]
+    tab = signed_in("secretary").open_tab("/questions/{id}")
+    expect tab.is_visible("3 votes were struck out by the secretary.")
+  })
+}
+
 type Obstacle = in_place | only_entries | by_helper | by_member | closed | withdrawn | struck_out
 
 table reason(obstacle: Obstacle) -> Str {
@@ -196,6 +220,9 @@ test "a strike that isn't allowed is refused, and changes nothing" {
     earlier = stored_rows(table: "ballots")
     expect caller.send(strike) fails e and e.message.contains(reason(obstacle))
     expect stored_rows(table: "ballots") == earlier
+    if obstacle is :struck_out {
+      expect (final_votes(id), struck_out_of(id)) == ([0, 1, 0], 1)
+    }
   })
 }
 
@@ -213,6 +240,8 @@ test "a secretary who confirms after the member has voted is refused, and told w
     tab.click("Yes, strike it out")
     expect tab.has_text(css("body"), "That vote is no longer there.")
     expect final_votes(id) == [0, 0, 1]
+    tab.visit("/results")
+    expect tab.is_visible("A concert: 1 vote") and not tab.has_text(css("main"), "struck out")
   })
 }
 

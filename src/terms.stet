@@ -40,6 +40,10 @@ pub spec fn votes_for(db: State, question_id: Text, position: Int) -> Int {
   ballot_keys(db, question_id).count(key => ballot_of(db, question_id, key.1).counted() == position)
 }
 
+pub spec fn struck_out_of(db: State, question_id: Text) -> Int {
+  ballot_keys(db, question_id).sum(key => Int(ballot_of(db, question_id, key.1).struck_out))
+}
+
 pub spec fn ballot_keys(db: State, question_id: Text) -> List<(Text, Text)> {
   db.ballots.entries().map(((key, _)) => key).filter(key => key.0 == question_id)
 }

@@ -205,14 +205,14 @@ test "a member whose session ends as they confirm signs in, and isn't asked to a
 
 // ## By ear
 
-type FakeVoice {}
+pub data FakeVoice {}
 
-FakeVoice is Voice {
+pub FakeVoice is Voice {
   fn say(self, _text: Str) {}
   fn hush(self) {}
 }
 
-fn last_said() -> Text {
+pub fn last_said() -> Text {
   wait(1s)
   Voice.say.calls.last()?.args.text else ""
 }

@@ -50,6 +50,12 @@ pub view Totals(outcome: Outcome) {
   <p>
     "{@counted.with_noun("vote", "votes")} counted. Closed {locale.moment_date(outcome.closed_at, :long)}."
   </p>
+  if strikes(outcome) is some(sentence) { <p>{sentence}</p> }
+}
+
+fn strikes(outcome: Outcome) -> Text? {
+  if outcome.struck_out == 0 { return none }
+  "{outcome.struck_out.with_noun("vote was", "votes were")} struck out by the secretary."
 }
 
 fn verdict(outcome: Outcome) -> Text {
@@ -62,5 +68,5 @@ fn verdict(outcome: Outcome) -> Text {
 
 fn script(outcome: Outcome) -> List<Text> {
   totals = outcome.totals.map(total => "{total.label}: {total.votes.with_noun("vote", "votes")}")
-  [outcome.title, verdict(outcome)] + totals
+  [outcome.title, verdict(outcome)] + totals + [strikes(outcome) else ""]
 }
