@@ -66,8 +66,9 @@ The brief leaves these open. Each says what the app does today.
   Answers that they gave, or entered as a helper, still count.
 - Each person has one sign-in at most. If it's replaced, they're still the same voter and the same
   helper, but the new sign-in isn't shown what the old one chose.
-- Taking away a sign-in strikes nothing out. Its votes count unless the secretary strikes them out,
-  one at a time, on each open question's screen. That asks first, by name, and never shows a choice.
+- Taking away a sign-in strikes nothing out. The secretary is first told how many votes it has cast
+  on open questions, and that they count unless they're struck out.
+- Strike out is on each open question's screen. It asks first, by name, and never shows a choice.
 - After a strike, the ballot is as if that sign-in had never voted. Helpers' entries stand, and if
   the vote had replaced an earlier sign-in's, that one counts again and can be struck out in turn.
 - A strike is refused if the vote has been replaced since the secretary pressed Strike out.

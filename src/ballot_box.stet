@@ -189,6 +189,18 @@ fn stray_vote(db: State, saved: Ballot) -> StrayVote? {
   StrayVote { account_id: vote.account_id, has_replaced_another: not saved.replaced.is_empty() }
 }
 
+// Whether this member's ballot counts for a vote that this account cast.
+pub fn has_vote_from(
+  db: State,
+  secretary: Viewer,
+  question_id: Str,
+  member_id: Str,
+  account_id: Str,
+) -> Bool {
+  secretary.check_may(:organize)
+  unseal(db, question_id, member_id).own?.account_id == account_id
+}
+
 pub fn start_again(
   edit db: State,
   secretary: Viewer,

@@ -95,6 +95,19 @@ fn progress_of(
   }
 }
 
+// The number of open questions that this sign-in of a member's has voted on.
+export query open_votes(user: User, db: State, now: Now, member_id: Text, account_id: Text) -> Int {
+  claim succeeds == terms.is_secretary(db, user)
+  claim if succeeds and access.viewer(db, user) returns caller {
+    result == access.open_questions(db, caller, now)
+      .count(((id, _)) => terms.ballot_of(db, id, member_id).own?.account_id == account_id)
+  }
+
+  secretary = access.permit(db, user, :organize)
+  access.open_questions(db, secretary, now)
+    .count(((id, _)) => ballot_box.has_vote_from(db, secretary, id, member_id, account_id))
+}
+
 // Throws away the helpers' entries, after a disagreement or a change of mind. `seen` keeps an old
 // screen from throwing away visits that have been made since.
 export mutation start_again(

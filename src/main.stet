@@ -32,6 +32,7 @@ claim never uses private_rows.Private.new except [ballot_box.seal]
 claim never uses ballot_box.unseal except [
   follow_up.one,
   follow_up.open_questions,
+  follow_up.open_votes,
   follow_up.start_again,
   follow_up.strike_out,
   results.list,

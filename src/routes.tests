@@ -112,6 +112,7 @@ fn requests_from(caller: Caller) -> List<(Audience, Call)> {
     (:helpers, client.new_call(Server.visits.take_back(id, walter))),
     (:secretaries, client.new_call(Server.follow_up.open_questions())),
     (:secretaries, client.new_call(Server.follow_up.one(id))),
+    (:secretaries, client.new_call(Server.follow_up.open_votes(alma, strays_account))),
     (:secretaries, client.new_call(Server.follow_up.start_again(id, olive, olives_progress))),
     (:secretaries, client.new_call(Server.follow_up.strike_out(id, alma, strays_account))),
     (:secretaries, client.new_call(Server.people.list())),

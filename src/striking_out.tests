@@ -28,6 +28,15 @@ pub fn cast_stray_vote(question_id: Str, member_id: Str, stranger: Str) -> Text 
   take_away_sign_in(member_id)
 }
 
+// Returns what the secretary is told before they confirm.
+fn take_away_by_page(person_id: Str) -> Text {
+  tab = signed_in("secretary").open_tab("/people/{person_id}")
+  tab.click("Take away their sign-in")
+  warning = tab.texts(css("dialog p")).join(" ")
+  tab.click("Take it away")
+  warning
+}
+
 fn strike_out_by_page(question_id: Str, name: Str) -> BrowserTab {
   tab = signed_in("secretary").open_tab("/questions/{question_id}")
   tab.click("Strike out the vote in {name}'s name")
@@ -43,7 +52,8 @@ test "Gus, who voted on Frank's line and then on his own, is counted once, and s
       invited(helper, :helper).client.send(Server.visits.enter(id, frank, 1))
     }
 
-    _ = cast_stray_vote(id, frank, "Gus")
+    give_sign_in(frank, "Gus").send(Server.voting.cast(id, 0))
+    expect take_away_by_page(frank).contains("1 vote on an open question")
     invited("Gus").client.send(Server.voting.cast(id, 0))
 
     tab = strike_out_by_page(id, "Frank")
@@ -57,6 +67,40 @@ test "Gus, who voted on Frank's line and then on his own, is counted once, and s
     expect results.is_visible("1 vote was struck out by the secretary.")
     expect last_said()
       == "Where shall we go? It's a tie between “The seaside” and “The gardens”. The seaside: 1 vote. The gardens: 1 vote. A concert: 0 votes. 1 vote was struck out by the secretary."
+  })
+}
+
+test "a member who changes her address keeps her vote" with test_tabs {
+  play(() => {
+    (id, edith) = (opened(), invited("Edith"))
+    edith.client.send(Server.voting.cast(id, 2))
+    _ = take_away_by_page(edith.id)
+    renewed = give_sign_in(edith.id, "Edie")
+    expect final_votes(id) == [0, 0, 1]
+    tab = renewed.open_tab("/results")
+    expect tab.is_visible("A concert: 1 vote") and not tab.has_text(css("main"), "struck out")
+  })
+}
+
+test "taking away a sign-in warns of just the votes that it cast on open questions" with test_tabs {
+  (open_votes, warning) = each(
+    (0, ""),
+    (1, " This sign-in cast 1 vote on an open question, which counts unless you strike it out."),
+    (2, " This sign-in cast 2 votes on open questions, which count unless you strike them out."),
+  )
+  play(() => {
+    (secretary, frank) = (signed_in("secretary"), added("Frank"))
+    (earlier, closed, withdrawn) = (opened(), opened(), opened())
+    _ = cast_stray_vote(earlier, frank, "Pat")
+    gus = give_sign_in(frank, "Gus")
+    for id in [copy closed, copy withdrawn] + List.filled_by(open_votes, _ => opened()) {
+      for choice in [0, 1] { gus.send(Server.voting.cast(id, choice)) }
+    }
+
+    secretary.send(Server.questions.close_now(closed))
+    secretary.send(Server.questions.withdraw(withdrawn))
+    expect take_away_by_page(frank)
+      == "They stay on the list, and their answers still count. You can invite them again.{warning}"
   })
 }
 

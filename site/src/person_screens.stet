@@ -4,6 +4,7 @@ import router
 import widgets/dialog
 import ../../share/roles { Role }
 import ../../src/account
+import ../../src/follow_up
 import ../../src/people { Account, Details, ListedPerson }
 import ../../src/sign_ins
 import ./layout { Field, Shell }
@@ -97,9 +98,10 @@ view AccountControls(person: ListedPerson, account: Account) {
   action remove() {
     skip if running
 
+    open_votes = await Server.follow_up.open_votes(person.id, account.id)
     is_sure = await dialog.confirm(
       "Take away {person.details.name}'s sign-in?",
-      detail: "They stay on the list, and their answers still count. You can invite them again.",
+      detail: removal_warning(open_votes),
       accept: "Take it away",
       is_destructive: true,
     )
@@ -134,4 +136,14 @@ view AccountControls(person: ListedPerson, account: Account) {
     }
     <button on.click={remove()}>"Take away their sign-in"</button>
   </div>
+}
+
+fn removal_warning(open_votes: Int) -> Text {
+  usual = "They stay on the list, and their answers still count. You can invite them again."
+  match open_votes {
+    0 => usual
+    1 =>
+      "{usual} This sign-in cast 1 vote on an open question, which counts unless you strike it out."
+    else => "{usual} This sign-in cast {open_votes} votes on open questions, which count unless you strike them out."
+  }
 }
