@@ -6,15 +6,18 @@ import server/scenarios { TestClient, set_disk_fault, wait }
 import ./account { signed_in }
 import ./follow_up { progress_on }
 import ./main { play }
+import ./people { added }
 import ./questions { opened }
-import ./results { final_votes, votes_on }
-import ./sign_ins { Someone, give_sign_in, invited }
+import ./results { final_votes, struck_out_of, votes_on }
+import ./sign_ins { Someone, account_id_of, give_sign_in, invited }
+import ./striking_out { cast_stray_vote, take_away_sign_in }
 import ./visits { small_club }
 import ./voting
 
 with scenarios
 
 // Each of the three is a helper, and a member who wants help.
+const names: List<Text> = ["Hugh", "Ida", "Jo"]
 type Who = Int where 0 <= it < 3
 type Answer = Int where 0 <= it < 2
 
@@ -23,17 +26,27 @@ type Step =
   | enter(helper: Who, member: Who, answer: Answer)
   | take_back(helper: Who, member: Who)
   | start_again(member: Who)
+  | new_sign_in(member: Who)
+  | strike_out(member: Who)
 
-// One member's line on the paper. `heard` has each helper, and what they were told.
-data Line { own: Int? = none, heard: List<(Int, Int)> = [] }
+// One member's line on the paper. `cast` has every vote, after the number of the sign-in that cast
+// it. `heard` has each helper, and what they were told.
+data Line {
+  sign_in: Int = 0,
+  cast: List<(Int, Int)> = [],
+  heard: List<(Int, Int)> = [],
+  strikes: Int = 0,
+}
+
+fn Line.own(self) -> Int? { @cast.last().map(it => it.1) }
 
 // Returns whether the step is allowed.
 fn write_down(edit paper: List<Line>, step: Step) -> Bool {
   match step {
-    :vote(member, answer) => paper[member].own = answer
+    :vote(member, answer) => paper[member].cast.push((paper[member].sign_in, answer))
     :enter(helper, member, answer) => {
       edit line = paper[member]
-      if helper == member or line.own is not none or line.heard.size == 2 { return false }
+      if helper == member or line.own() is not none or line.heard.size == 2 { return false }
       if line.heard.any(it => it.0 == helper) { return false }
       line.heard.push((helper, answer))
     }
@@ -42,8 +55,16 @@ fn write_down(edit paper: List<Line>, step: Step) -> Bool {
       paper[member].heard.clear()
     }
     :start_again(member) => {
-      if paper[member].own is not none or paper[member].heard.is_empty() { return false }
+      if paper[member].own() is not none or paper[member].heard.is_empty() { return false }
       paper[member].heard.clear()
+    }
+    :new_sign_in(member) => paper[member].sign_in += 1
+    :strike_out(member) => {
+      edit line = paper[member]
+      sign_in = line.cast.last().map(it => it.0) else return false
+      if sign_in == line.sign_in { return false }
+      line.cast.retain(it => it.0 != sign_in)
+      line.strikes += 1
     }
   }
 
@@ -52,12 +73,12 @@ fn write_down(edit paper: List<Line>, step: Step) -> Bool {
 
 fn votes_on_paper(paper: [Line], answer: Int) -> Int {
   paper.count(line => {
-    line.own == answer or (line.own is none and line.heard.count(it => it.1 == answer) == 2)
+    line.own() == answer or (line.own() is none and line.heard.count(it => it.1 == answer) == 2)
   })
 }
 
 // Returns the status of the server's reply.
-fn send(secretary: TestClient, club: [Someone], id: Str, step: Step) -> Int {
+fn send(secretary: TestClient, edit club: List<Someone>, id: Str, step: Step) -> Int {
   reply = match step {
     :vote(member, answer) => club[member].client.post_call(Server.voting.cast(id, answer))
     :enter(helper, member, answer) =>
@@ -68,13 +89,23 @@ fn send(secretary: TestClient, club: [Someone], id: Str, step: Step) -> Int {
       seen = progress_on(id, club[member].id)
       secretary.post_call(Server.follow_up.start_again(id, club[member].id, Seen.of(seen)))
     }
+    :new_sign_in(member) => {
+      _ = take_away_sign_in(club[member].id)
+      club[member].client = give_sign_in(club[member].id, names[member], :helper)
+      return 200
+    }
+    :strike_out(member) => {
+      member_id = club[member].id
+      account_id = progress_on(id, member_id).stray_vote?.account_id else account_id_of(member_id)
+      secretary.post_call(Server.follow_up.strike_out(id, member_id, account_id))
+    }
   }
 
   reply.status()
 }
 
 fn three_helpers() -> List<Someone> {
-  club = ["Hugh", "Ida", "Jo"].map(name => invited(name, :helper))
+  club = names.map(name => invited(name, :helper))
   for member in club { member.client.send(Server.voting.set_wants_help(true)) }
   club
 }
@@ -82,15 +113,17 @@ fn three_helpers() -> List<Someone> {
 test "the server's totals match a paper tally" (steps: List<Step>) {
   set_time_limit(5m)
   play(() => {
-    (secretary, id) = (signed_in("secretary"), opened())
-    club = three_helpers()
+    id = opened()
+    var club = three_helpers()
     var paper = List.filled(3, Line {})
     for step in steps {
-      status = send(secretary, club, id, step)
+      // A new sign-in takes several of the secretary's 20 sessions, so an old one may have ended.
+      status = send(signed_in("secretary"), edit club, id, step)
       expect if write_down(edit paper, step) { status == 200 } else { status is 400 | 403 }
     }
 
     expect final_votes(id) == [votes_on_paper(paper, 0), votes_on_paper(paper, 1), 0]
+    expect struck_out_of(id) == paper.sum(line => line.strikes)
   })
 }
 
@@ -120,11 +153,11 @@ fn Sheet.note(edit self, move: Move) -> Bool {
 fn Sheet.votes(self) -> List<Int> { List.filled_by(3, answer => votes_on_paper(@paper, answer)) }
 
 // Returns whether the server took the move.
-fn make(secretary: TestClient, club: [Someone], id: Str, move: Move) -> Bool {
+fn make(secretary: TestClient, take club: List<Someone>, id: Str, move: Move) -> Bool {
   status = match move {
-    :vote(answer) => send(secretary, club, id, :vote(0, answer))
-    :enter(helper, answer) => send(secretary, club, id, :enter(helper, 0, answer))
-    :take_back(helper) => send(secretary, club, id, :take_back(helper, 0))
+    :vote(answer) => send(secretary, edit club, id, :vote(0, answer))
+    :enter(helper, answer) => send(secretary, edit club, id, :enter(helper, 0, answer))
+    :take_back(helper) => send(secretary, edit club, id, :take_back(helper, 0))
     :close => secretary.post_call(Server.questions.close_now(id)).status()
   }
 
@@ -217,5 +250,25 @@ test "a second entry that races the close counts just if its helper was told tha
 
     outcome = secretary.send(Server.results.one(club.question_id)) else panic("it has closed")
     expect outcome.totals[1].votes == if replies[0].status() == 200 { 1 } else { 0 }
+  })
+}
+
+test "two strikes, the member's own vote and the close at once leave a result that fits the replies" {
+  play(() => {
+    (id, frank_id) = (opened(), added("Frank"))
+    strike = Server.follow_up.strike_out(id, frank_id, cast_stray_vote(id, frank_id, "Gus"))
+    (secretary, sue) = (signed_in("secretary"), invited("Sue", :secretary).client)
+    frank = give_sign_in(frank_id, "Frank")
+    statuses = simulate(only: [], () => tasks.map_index(4, i => match i {
+      0 => secretary.post_call(strike).status()
+      1 => sue.post_call(strike).status()
+      2 => frank.post_call(Server.voting.cast(id, 2)).status()
+      else => sue.post_call(Server.questions.close_now(id)).status()
+    }))
+
+    expect statuses.all(status => status is 200 | 400 | 403)
+    strikes = statuses[..2].count(status => status == 200)
+    expect strikes <= 1 and struck_out_of(id) == strikes
+    expect votes_on(id) == if statuses[2] == 200 { [0, 0, 1] } else { [1 - strikes, 0, 0] }
   })
 }

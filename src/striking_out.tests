@@ -15,7 +15,7 @@ import ./voting { FakeVoice, last_said, take_away_vote }
 with scenarios
 
 // Returns the id that its account had.
-fn take_away_sign_in(person_id: Str) -> Text {
+pub fn take_away_sign_in(person_id: Str) -> Text {
   account_id = account_id_of(person_id)
   signed_in("secretary").send(Server.sign_ins.remove(account_id))
   account_id
