@@ -80,6 +80,21 @@ pub fn Ballot.strike_out(edit self) {
   @struck_out += 1
 }
 
+// However often a sign-in votes, striking its vote out leaves the ballot as if it never had.
+// Nothing calls this. It's here for its claim.
+pub fn striking_out_undoes_a_vote(earlier: Ballot, vote: OwnVote, new_choice: Choice) -> Ballot {
+  proved require earlier.own?.account_id != vote.account_id
+  proved require earlier.own is not none or earlier.replaced.is_empty()
+  claim result == Ballot { ..earlier, struck_out: result.struck_out }
+  claim result.struck_out == earlier.struck_out + 1
+
+  var ballot = earlier
+  ballot.cast(vote)
+  ballot.cast(OwnVote { ..vote, choice: new_choice })
+  ballot.strike_out()
+  ballot
+}
+
 // ## Visits
 
 // What a ballot needs from one helper. This is all that a helper is told about it.

@@ -67,11 +67,8 @@ pub fn cast(edit db: State, voter: Viewer, now: Moment, question_id: Str, positi
     unseal(db, question_id, voter.person_id).counted() == position
   }
 
-  // It's marked as this sign-in's, and the visits are kept for the secretary's list.
   claim if succeeds {
-    ballot_of(db, question_id, voter.person_id).own?.account_id == voter.account_id
-      and ballot_of(db, question_id, voter.person_id).visits
-        == ballot_of(old db, question_id, voter.person_id).visits
+    terms.has_new_vote(db, old db, question_id, voter.person_id, voter.account_id)
   }
 
   claim if fails { identical(db, old db) }
@@ -158,7 +155,8 @@ pub data Progress { standing: Standing, visits: List<VisitMade>, stray_vote: Str
 pub spec fn describes(shown: Progress, db: State, saved: Ballot, viewer_id: Text) -> Bool {
   shown.standing == saved.standing(viewer_id)
     and shown.stray_vote?.account_id == terms.stray_account(db, saved)
-    and shown.stray_vote?.has_replaced_another != saved.replaced.is_empty()
+    and (shown.stray_vote is none
+      or shown.stray_vote?.has_replaced_another == (saved.replaced.size > 0))
     and shown.visits.size == saved.entries().size
     and every i, entry in saved.entries() {
       shown.visits[i].at == entry.at

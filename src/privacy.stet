@@ -5,7 +5,7 @@
 import calls { Seen }
 import server/backend { Now, Tx, User }
 import ./access { Duty }
-import ./ballot { Ballot, Entry, Pair }
+import ./ballot { Ballot, Entry, OwnVote, Pair }
 import ./ballot_box { Progress }
 import ./follow_up { QuestionProgress }
 import ./question { Question }
@@ -24,6 +24,7 @@ spec fn seem_same(one: State, other: State, user: User, duty: Duty) -> Bool {
     every position: Int {
       if terms.is_closed(one, id) {
         terms.votes_for(one, id, position) == terms.votes_for(other, id, position)
+          and terms.struck_out_of(one, id) == terms.struck_out_of(other, id)
       }
     }
   }
@@ -41,9 +42,12 @@ spec fn hide_same(one: State, other: State, user: User, duty: Duty) -> Bool {
 
 // Every choice is secret, apart from a vote that was cast from this very sign-in.
 spec fn look_alike(one: Ballot, other: Ballot, db: State, user: User, duty: Duty) -> Bool {
-  has_same_vote = one.own?.account_id == other.own?.account_id
+  has_same_votes = one.own?.account_id == other.own?.account_id
     and (one.own?.account_id != user.id or one.own == other.own)
-  has_same_vote and match (one.visits, other.visits) {
+    and one.struck_out == other.struck_out
+    and one.replaced.size == other.replaced.size
+    and every i, vote in one.replaced { is_same_vote(vote, other.replaced[i], user) }
+  has_same_votes and match (one.visits, other.visits) {
     (:unvisited, :unvisited) => true
     (:once(a), :once(b)) => is_same_visit(a, b)
     (:twice(a), :twice(b)) => is_same_visit(a.first, b.first)
@@ -51,6 +55,10 @@ spec fn look_alike(one: Ballot, other: Ballot, db: State, user: User, duty: Duty
       and (agrees(a) == agrees(b) or one.own is not none or not may_compare(db, user, duty, a))
     else => false
   }
+}
+
+spec fn is_same_vote(a: OwnVote, b: OwnVote, user: User) -> Bool {
+  a.account_id == b.account_id and (a.account_id != user.id or a.choice == b.choice)
 }
 
 spec fn is_same_visit(a: Entry, b: Entry) -> Bool { a.helper_id == b.helper_id and a.at == b.at }
@@ -78,6 +86,8 @@ pub proof fn every_choice_is_hidden_from_helpers_and_voters(
 ) {
   require terms.is_helper(db, user) or duty is :vote
   require one.own?.account_id == other.own?.account_id and one.own?.account_id != user.id
+  require one.replaced.map(it => it.account_id) == other.replaced.map(it => it.account_id)
+  require one.replaced.all(it => it.account_id != user.id) and one.struck_out == other.struck_out
   require one.entries().map(it => (it.helper_id, it.at))
     == other.entries().map(it => (it.helper_id, it.at))
   claim look_alike(one, other, db, user, duty)
@@ -173,6 +183,22 @@ pub fn follow_up_one(one: State, other: State, user: User, now: Now, id: Text) -
     proof same_progress(x, y, one, other, user, now)
   }
 
+  proof_only(identical(a, b))
+}
+
+pub fn open_votes(
+  one: State,
+  other: State,
+  user: User,
+  now: Now,
+  member_id: Text,
+  account_id: Text,
+) -> ProofOnly<Bool> fails nothing {
+  proved require seem_same(one, other, user, :organize)
+  claim result
+
+  a = reply(() => follow_up.open_votes(user, one, now, member_id, account_id))
+  b = reply(() => follow_up.open_votes(user, other, now, member_id, account_id))
   proof_only(identical(a, b))
 }
 
@@ -290,6 +316,34 @@ pub fn start_again(
   a = reply(() => follow_up.start_again(user, edit one, edit tx, question_id, member_id, seen))
   b = reply(() => follow_up.start_again(user, edit other, edit tx, question_id, member_id, seen))
   proof_only(identical(a, b) and hide_same(one, other, user, :organize))
+}
+
+// The helpers' entries then stand, so a secretary who made neither is told whether they agree.
+pub fn strike_out(
+  edit one: State,
+  edit other: State,
+  user: User,
+  edit tx: Tx,
+  question_id: Text,
+  member_id: Text,
+  account_id: Text,
+  duty: Duty,
+) -> ProofOnly<Bool> fails nothing {
+  proved require hide_same(one, other, user, duty)
+  claim result
+
+  spec is_told_apart = ballot_of(one, question_id, member_id).visits is :twice(x)
+    and ballot_of(other, question_id, member_id).visits is :twice(y)
+    and agrees(x) != agrees(y)
+    and may_compare(one, user, duty, x)
+
+  a = reply(() => follow_up.strike_out(user, edit one, edit tx, question_id, member_id, account_id))
+  b = reply(
+    () => follow_up.strike_out(user, edit other, edit tx, question_id, member_id, account_id)
+  )
+  proof_only(
+    identical(a, b) and (hide_same(one, other, user, duty) or (a is :replied(_) and is_told_apart))
+  )
 }
 
 // ## Lemmas

@@ -81,6 +81,26 @@ pub spec fn has_gained(
     and changes_only(db, was, question_id, person_id)
 }
 
+// Whether this ballot's vote is now marked as this account's. Another account's vote, the visits
+// and the number struck out are all kept.
+pub spec fn has_new_vote(
+  db: State,
+  was: State,
+  question_id: Text,
+  person_id: Text,
+  account_id: Text,
+) -> Bool {
+  (saved, earlier) = (ballot_of(db, question_id, person_id), ballot_of(was, question_id, person_id))
+  is_kept = match earlier.own {
+    some(vote) if vote.account_id != account_id => saved.replaced == earlier.replaced + [vote]
+    else => saved.replaced == earlier.replaced
+  }
+
+  is_kept
+    and saved.own?.account_id == account_id
+    and (saved.visits, saved.struck_out) == (earlier.visits, earlier.struck_out)
+}
+
 // Whether this ballot's vote has been struck out in favor of any that it replaced, and nothing else
 // has changed.
 pub spec fn has_lost_vote(db: State, was: State, question_id: Text, person_id: Text) -> Bool {
