@@ -3,9 +3,11 @@ import test_tabs { BrowserTab, css }
 import server/scenarios { anonymous }
 import ./account { signed_in }
 import ./main { play }
+import ./people { added }
 import ./questions { opened, outing }
 import ./results { final_votes }
 import ./sign_ins { invited }
+import ./striking_out { cast_stray_vote }
 import ./visits { small_club }
 import ./voting { lunch }
 
@@ -84,5 +86,31 @@ test "every screen fits across a phone, in the largest text" with test_tabs {
     })
 
     expect too_wide == []
+  })
+}
+
+test "a confirmation has room for whole words on a phone, in the largest text" with test_tabs {
+  set_time_limit(2m)
+  play(() => {
+    club = small_club()
+    club.hugh.send(club.entering(0))
+    _ = cast_stray_vote(club.question_id, added("Frank"), "Gus")
+    tab = signed_in("secretary").open_tab("/questions/{club.question_id}")
+    tab.resize(360, 700)
+    for _ in 0..2 { tab.click("Larger text") }
+    var cramped = List<Text>()
+    for label in [
+      "Strike out the vote in Frank's name",
+      "Start again for Edith",
+      "Close now",
+      "Withdraw",
+    ] {
+      tab.click(label)
+      cancel = tab.bounding_box("Cancel")
+      if cancel.height > cancel.width { cramped.push(label) }
+      tab.click("Cancel")
+    }
+
+    expect cramped == []
   })
 }
