@@ -186,6 +186,7 @@ main > header > * { flex: 0 1 auto }
   }
 
   .sections a { padding-inline: 0.4rem }
+  dialog:not(.sign-in-again) { max-width: none; padding: var(--gutter) }
 }
 
 @media print {
