@@ -1,34 +1,15 @@
 # Notes
 
 ## Open questions
-The brief leaves these open. Each says what the app does today.
-
-- **What settles a disagreement?** The secretary starts that member's visits again, which throws
-  away both entries. A third helper doesn't break the tie, since with two choices a third answer
-  always matches one of the first two. When the member comes back on their list, the first two
-  helpers may guess that they had disagreed, but only about entries that no longer count.
-- **How much later is "later"?** No gap is enforced, so both visits can be at one club afternoon.
-  The secretary sees who made each visit, and when.
-- **How secret is a vote?** No screen shows one member's choice to anybody else, and totals wait
-  until voting closes. Totals can still give a choice away, as when everyone agrees. Whoever runs
-  the server can read its files. On a device with no English voice of its own, reading aloud may
-  send the choice to the browser's maker.
-- **May a helper use a member's screen?** Nothing can stop it. A helper who holds it can cast the
-  member's own vote, with no second visit.
-- **May a helper become secretary?** They may, and aren't told whether their own visits agreed. But
-  once a question has closed, its total less the answers that they can see were counted says how
-  many of those agreed. With one such member, that gives away the other helper's entry in a club of
-  any size. Only refusing the role to anyone who has made a visit would stop it.
-- **Who checks the secretary?** Nobody, and each of these takes only one secretary. Having a second
-  approve each change to the list, or showing the changes to the club, would be a check.
-  - List one person under two names, or make up two helpers and enter a pair as both.
-  - Move a member's sign-in to an address of their own, and cast or replace that member's own vote.
-    Refusing a vote from a later sign-in would stop the replacing, even for the real member.
-  - Throw away a confirmed pair of entries, though they can't see what it says.
+- **Should a strike bring back the vote that it had replaced?** Today it does, so that the ballot is
+  as if the struck vote had never been cast. If Frank votes, changes his address, and Gus is invited
+  in his place and votes, striking out Gus's vote makes Frank's count again. The secretary is told so
+  first. The alternative is to go straight to the helpers' entries, which would lose Frank's vote.
 
 ## Rules that must always hold
 1. An answer that helpers entered counts only when two different helpers entered the same choice.
-2. Neither helper is shown the other's entry, or told whether the two agreed.
+2. Neither helper is shown the other's entry, or told whether the two agreed. What can be worked out
+   from totals, or from being asked to visit again, is outside this rule.
 3. A member's own vote always replaces an assisted one, whichever came first.
 4. Nobody is counted twice on a question.
 5. A member's own vote is cast or changed only from their own sign-in. It's removed only by a
@@ -59,23 +40,28 @@ The brief leaves these open. Each says what the app does today.
   is turned off by signing out.
 - Reading aloud greets a voter by name on their first screen. Each read-back shows and says whose
   vote or answer it is, before anything is saved.
+- A device with no English voice of its own still reads aloud.
 - Having a vote is separate from a role, so a helper or a secretary may have one too.
 - A name is refused if someone else on the list has it, whatever its capitals, its spacing, any
   invisible characters, or which apostrophe or hyphen it has. The same goes for a question's choices.
 - Nobody is deleted. For someone who leaves, the secretary takes away their vote and their sign-in.
   Answers that they gave, or entered as a helper, still count.
 - Each person has one sign-in at most. If it's replaced, they're still the same voter and the same
-  helper, but the new sign-in isn't shown what the old one chose.
+  helper. The new sign-in may replace the old one's vote, but isn't shown what that was.
 - Taking away a sign-in strikes nothing out. The secretary is first told how many votes it has cast
   on open questions, and that they count unless they're struck out.
 - Strike out is on each open question's screen. It asks first, by name, and never shows a choice.
 - After a strike, the ballot is as if that sign-in had never voted. Helpers' entries stand, and if
   the vote had replaced an earlier sign-in's, that one counts again and can be struck out in turn.
 - A strike is refused if the vote has been replaced since the secretary pressed Strike out.
+- The secretary is trusted, and needs no second approval for anything.
 - A secretary can demote another, or take away their sign-in, but can't do either to themselves.
 - The secretary can't act as a helper, because the secretary is told whether two entries agreed. A
-  helper who becomes secretary isn't told that about the visits that they made.
+  helper may become secretary, but isn't told that about the visits that they made.
 - A first visit is only for a member who is down as wanting help. A second can follow any first.
+- There's no minimum time between visits. A clock can't tell whether two helpers asked apart, and a
+  wait would lose votes near the close.
+- Nothing can stop a helper from voting on a member's own device.
 - A helper can skip a question that a member won't answer. Nothing is saved, so the member stays on
   the lists for that one.
 - After both visits, a member is told only that they've been made, since a helper often reads that
@@ -85,6 +71,7 @@ The brief leaves these open. Each says what the app does today.
   a year ahead, and can move while it's open.
 - Closing is saved, within moments of its time, and the totals wait for that. Setting the server's
   clock back doesn't reopen a question, so one that a fast clock closed early stays closed.
+- Starting again settles a disagreement, by throwing away both entries. There's no third helper.
 - The secretary can also start visits again for a member who has changed their mind. Helpers come
   again only if that member still has a vote and wants help, and the secretary is told so first.
 - A withdrawn question is never counted. Only a draft can be deleted.

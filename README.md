@@ -4,9 +4,18 @@ A large-print ballot for a club of people with failing sight.
 
 - **Members** answer one large question at a time, and their name and their choice are read back before it's saved. The page has four text sizes and three color schemes, reads itself aloud, and takes number keys.
 - **Helpers** ask a member who wants help, and enter the answer. It counts once a different helper, who isn't shown the first entry, has entered the same. That member needs no email or device.
-- **The secretary** writes the questions, keeps the list of people, and gets a list to print of who needs a visit and whose answers disagreed. Totals appear when a question closes.
+- **The secretary** writes the questions, keeps the list of people, and gets a list to print of who needs a visit and whose answers disagreed. If someone votes in the wrong name, the secretary takes away that sign-in and strikes the vote out. Totals appear when a question closes, with the number that were struck out.
 
-NOTES.md has the rules, and the questions that the brief left open.
+NOTES.md has the rules, and any open question.
+
+## Limits
+- **The secretary is trusted.** One secretary alone can list a person under two names, make up two helpers and enter a pair as both, or throw away a confirmed pair. They can take away a member's sign-in and strike out a rightful vote, which the result counts as struck out. Or they can give that member's sign-in to themselves and replace the vote, which the result doesn't show.
+- **A vote in the wrong name counts until it's struck out,** and that can't be done after the close. The app can't tell which votes those are. It only says the member's name before each is saved.
+- **Totals can give a choice away,** as when everyone agrees. A helper who becomes secretary can take the answers that they see were counted from a closed question's total, and so tell how many of their own pairs agreed. With one such pair, that can give away the other helper's entry.
+- **Being asked to visit again is a hint** that two helpers disagreed, though only about entries that no longer count. There's no third helper, since with two choices a third answer always matches one of the first two.
+- **Both visits can be moments apart.** The secretary sees who made each, and when.
+- **A helper who holds a member's device is that member,** and can read or cast their own vote with no second visit. If the member is also a secretary, that device shows whose helpers disagreed.
+- **Reading aloud may use an online voice,** on a device with no English one of its own. The member's name and choice are then sent to the browser's maker.
 
 ## Starting it
 It needs Node 22.15 or later.
@@ -22,15 +31,16 @@ Open http://127.0.0.1:8081, and sign in with those as the secretary. Under Peopl
 | Proved | Where that stops. These are only tested |
 |-|-|
 | A member's own vote is what their ballot counts for. Without one, it counts for a choice exactly when two different helpers entered that choice. | That the page sends the choice that was pressed. |
-| A vote, an entry, a take-back or a fresh start is accepted exactly when it's allowed, and changes only that member's ballot. | That a valid change to a question, a person or a sign-in is accepted. |
+| A vote, an entry, a take-back, a fresh start or a strike is accepted exactly when it's allowed, and changes only that member's ballot. | That a valid change to a question, a person or a sign-in is accepted. |
+| A strike takes out just the vote of the sign-in that it names. The helpers' entries stand, and any vote that it had replaced counts again. The secretary's lists mark exactly the votes whose sign-ins have gone, and the number of open questions that a sign-in has voted on is right. | That the page offers Strike out just for those, names the right sign-in, and shows that number. |
 | The secretary is sent every voter on each open question, and anyone else who has answered it, once each, with how far they've really got. The follow-up page puts each under the right heading. | Drawing those lists, their order, and every figure that the page works out. |
 | A helper is sent every other voter who wants help or has had a visit, with what each open question needs. A member is sent every open question, and the voting screen gets its choices in the order that the totals go by. | How the page groups and shows them. |
-| The results that members are sent have each choice beside the number of ballots that count for it. They're sent only once the question is saved as closed, and from then on neither it nor its ballots can change, whatever the clock says. | Naming the winner or a tie, and that the close is saved when its time comes. |
+| The results that members are sent have each choice beside the number of ballots that count for it, and the number of votes that were struck out. They're sent only once the question is saved as closed, and from then on neither it nor its ballots can change, whatever the clock says. | Naming the winner or a tie, showing the number struck out, and that the close is saved when its time comes. |
 | Each person on the list has one ballot on a question and one sign-in at most, and an account never passes to someone else. No two have the same name. | Which spellings count as the same name. Nothing can tell that "Edith" and "Edie" are one person, and an address that's been taken from one person can be invited as another. |
-| No reply or refusal of the twelve exports that open a ballot depends on a saved choice, except that it may show a vote to the sign-in that cast it, and a closed question's totals to anyone who is signed in. Only the secretary's lists say whether two entries agree, and not to a secretary who made one. Nothing that's sent to a member as a voter depends on it. No other export opens a ballot, or makes one to compare with it. | That the other exports give nothing away, such as an email address, or whether two saved ballots are equal. Nothing checks how long a reply takes, or what can be worked out from the totals. |
-| No mutation can cast or remove a vote for someone else, make an entry in another helper's name or for oneself, or alter an entry. An entry is removed only by its helper before the second visit, or by a secretary. Each new answer is a voter's, and is one of the choices. | Signing in, who is given which role, and that each route serves only those whom it's for. A member's new sign-in can replace the vote that the old one cast. |
+| No reply or refusal of the fourteen exports that open a ballot depends on a saved choice, except that it may show a vote to the sign-in that cast it, and a closed question's totals to anyone who is signed in. Only the secretary's lists say whether two entries agree, and not to a secretary who made one. Nothing that's sent to a member as a voter depends on it. No other export opens a ballot, or makes one to compare with it. | That a member's screens show and say the same whether or not their helpers agreed. That the other exports give nothing away, such as an email address, or whether two saved ballots are equal. Nothing checks how long a reply takes, or what can be worked out from the totals. |
+| No mutation can cast a vote for someone else, make an entry in another helper's name or for oneself, or alter an entry. A vote is removed only by a secretary, once the sign-in that cast it has gone, and each adds one to the number struck out, which nothing else changes. An entry is removed only by its helper before the second visit, or by a secretary. Each new answer is a voter's, and is one of the choices. | Signing in, who is given which role, and that each route serves only those whom it's for. A member's new sign-in can replace the vote that the old one cast. |
 | No mutation can change a ballot unless its question is open, or reword a question that has opened. One that has ended changes only to save that it has closed. | Races, lost replies, crashes and restarts. |
-| Only a secretary can change a question or the list of people, except that the server saves a close and a person may say whether they want help. | That every link leads somewhere, and every screen fits a phone. Reading aloud, with a stand-in for the voice. Nobody has listened to it, or tried a screen reader. |
+| Only a secretary can change a question or the list of people, except that the server saves a close and a person may say whether they want help. | That every link leads somewhere, and every screen fits a phone. That the read-back names the right member. Reading aloud, with a stand-in for the voice. Nobody has listened to it, or tried a screen reader. |
 
 The rules and invariants in src/state.stet are also checked at every change. The proofs cover only this build's changes, so the invariants are checked on rows that another release saved, as it starts.
 
@@ -42,7 +52,7 @@ Start with src/ballot.stet, which says what a ballot counts for. src/state.stet 
 The page uses Stet's look, data table, dialog, shortcuts and icons. It leaves out toasts, which vanish before a slow reader has found them, and tabs and the combobox, since plain links in a visible list are easier to follow through a magnifier.
 
 ## Putting it online
-Stet's pages are experimental. The saved files show how each member voted, so keep them and their backups private. Keep the server's clock right, since a question that it closes early can't be reopened.
+Stet's pages are experimental. The saved files show how each member voted, so keep them and their backups private. Once a vote has been struck out, or replaced from a new sign-in, a release from before striking out won't start on the data. Keep the server's clock right, since a question that it closes early can't be reopened.
 
 For a hosting service, run `stet release --verify --target x86_64-linux-gnu` and then `stet deploy docker`, which adds a Dockerfile and out/backup. Ship everything in out/, and give it these settings. `stet doc DEPLOY BACKUPS` has the rest.
 - HOST=0.0.0.0 serves other machines, and PORT is 8080 by default. HOSTS lists the names that people call it by, separated by commas, such as notes.example.com or a router's nas.lan or nas.fritz.box. The server refuses any other, apart from an address or a local name such as localhost.
