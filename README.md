@@ -37,7 +37,7 @@ Open http://127.0.0.1:8081, and sign in with those as the secretary. Under Peopl
 | A helper is sent every other voter who wants help or has had a visit, with what each open question needs. A member is sent every open question, and the voting screen gets its choices in the order that the totals go by. | How the page groups and shows them. |
 | The results that members are sent have each choice beside the number of ballots that count for it, and the number of votes that were struck out. They're sent only once the question is saved as closed, and from then on neither it nor its ballots can change, whatever the clock says. | Naming the winner or a tie, showing the number struck out, and that the close is saved when its time comes. |
 | Each person on the list has one ballot on a question and one sign-in at most, and an account never passes to someone else. No two have the same name. | Which spellings count as the same name. Nothing can tell that "Edith" and "Edie" are one person, and an address that's been taken from one person can be invited as another. |
-| No reply or refusal of the fourteen exports that open a ballot depends on a saved choice, except that it may show a vote to the sign-in that cast it, and a closed question's totals to anyone who is signed in. Only the secretary's lists say whether two entries agree, and not to a secretary who made one. Nothing that's sent to a member as a voter depends on it. No other export opens a ballot, or makes one to compare with it. | That a member's screens show and say the same whether or not their helpers agreed. That the other exports give nothing away, such as an email address, or whether two saved ballots are equal. Nothing checks how long a reply takes, or what can be worked out from the totals. |
+| No reply or refusal of the fourteen exports that open a ballot depends on a saved choice, except that it may show a vote to the sign-in that cast it, and a closed question's totals to anyone who is signed in. Only the secretary's lists say whether two entries agree, and not to a secretary who made one. Apart from those totals, nothing that's sent to a member as a voter depends on it. No other export opens a ballot, or makes one to compare with it. | That a member's screens show and say the same whether or not their helpers agreed. That the other exports give nothing away, such as an email address, or whether two saved ballots are equal. Nothing checks how long a reply takes, or what can be worked out from the totals. |
 | No mutation can cast a vote for someone else, make an entry in another helper's name or for oneself, or alter an entry. A vote is removed only by a secretary, once the sign-in that cast it has gone, and each adds one to the number struck out, which nothing else changes. An entry is removed only by its helper before the second visit, or by a secretary. Each new answer is a voter's, and is one of the choices. | Signing in, who is given which role, and that each route serves only those whom it's for. A member's new sign-in can replace the vote that the old one cast. |
 | No mutation can change a ballot unless its question is open, or reword a question that has opened. One that has ended changes only to save that it has closed. | Races, lost replies, crashes and restarts. |
 | Only a secretary can change a question or the list of people, except that the server saves a close and a person may say whether they want help. | That every link leads somewhere, and every screen fits a phone. That the read-back names the right member. Reading aloud, with a stand-in for the voice. Nobody has listened to it, or tried a screen reader. |

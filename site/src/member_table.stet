@@ -32,9 +32,8 @@ pub view MemberTable(question: QuestionProgress, is_open: Bool) {
     default_sort: "name",
   )
 
-  // The vote that's being asked about, as it was when Strike out was pressed. `dialog.confirm`
-  // would vanish from under a slow reader if the member voted meanwhile, so the server refuses it
-  // instead.
+  // The vote that's being asked about, as it was when Strike out was pressed. If the member votes
+  // meanwhile, the question stays up and the server says why not. `dialog.confirm` would vanish.
   var striking: (MemberProgress, StrayVote)? = none
 
   action strike_out(member_id: Text, account_id: Text) {
