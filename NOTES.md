@@ -1,10 +1,10 @@
 # Notes
 
 ## Open questions
-- **Should a strike bring back the vote that it had replaced?** Today it does, so that the ballot is
-  as if the struck vote had never been cast. If Frank votes, changes his address, and Gus is invited
-  in his place and votes, striking out Gus's vote makes Frank's count again. The secretary is told so
-  first. The alternative is to go straight to the helpers' entries, which would lose Frank's vote.
+- **Should a helper be able to hand back a member who needs no visit just now?** "Hand back" is on
+  the lines of a helper's round, and those are only the members who need a visit from them. So
+  between questions, a helper who is going away has to ask the secretary to free their places. The
+  alternative is a fourth heading, for the rest of their members.
 
 ## Rules that must always hold
 1. An answer that helpers entered counts only when two different helpers entered the same choice.
@@ -24,15 +24,20 @@
 11. Only the secretary writes questions and keeps the list of people.
 12. Every vote that's struck out is counted in that question's result as struck out, and for no
     choice.
+13. A member has two helpers at most. They're different people, each is a helper now, and neither is
+    that member.
+14. Places and "Not at home" never change a ballot, or whether an entry is accepted.
+15. Nothing on a round, a sheet or the Rounds screen depends on a saved choice, or on whether two
+    entries agreed.
 
 ## Who may see and do what
 | Who | May | May see |
 |-|-|-|
 | A visitor | Sign in, or reset a password. Nobody joins by themselves | Nothing |
 | Anyone signed in | Change their password | The results of closed questions |
-| Anyone who has a vote | Vote, change their vote, and ask for a helper's visits | The open questions, their own vote, and how far their own visits have got |
-| A helper | Enter a member's answer, and take it back | The members who want help or have had a visit, how to reach them, and whether each still needs a visit |
-| The secretary | Write, open, close and withdraw questions. Keep the list of people, and give out sign-ins and roles. Start a member's visits again. Strike out a vote whose sign-in has been taken away | Who has voted, who needs a visit, whose helpers disagreed, and who those helpers were |
+| Anyone who has a vote | Vote, change their vote, and ask for a helper's visits | The open questions, their own vote, how far their own visits have got, and who their helpers are |
+| A helper | Enter a member's answer, and take it back. Take a free place, and hand back their own. Say that a member wasn't at home | The members who want help or have had a visit, how to reach them, whether each still needs a visit, who their helpers are, and who last called when they weren't at home. Their own sheet |
+| The secretary | Write, open, close and withdraw questions. Keep the list of people, and give out sign-ins and roles. Start a member's visits again. Strike out a vote whose sign-in has been taken away. Fill, free and share out places | Who has voted, who needs a visit, whose helpers disagreed, and who those helpers were. Every round, and every helper's sheet |
 
 ## Other rules
 - A member needs no email address and no sign-in. Helpers can do it all with them.
@@ -51,8 +56,9 @@
 - Taking away a sign-in strikes nothing out. The secretary is first told how many votes it has cast
   on open questions, and that they count unless they're struck out.
 - Strike out is on each open question's screen. It asks first, by name, and never shows a choice.
-- After a strike, the ballot is as if that sign-in had never voted. Helpers' entries stand, and if
-  the vote had replaced an earlier sign-in's, that one counts again and can be struck out in turn.
+- After a strike, the ballot is as if that sign-in had never voted. Helpers' entries stand.
+- A strike brings back the vote that it had replaced. That one counts again, and can be struck out
+  in turn. The secretary is told so first.
 - A strike is refused if the vote has been replaced since the secretary pressed Strike out.
 - The secretary is trusted, and needs no second approval for anything.
 - A secretary can demote another, or take away their sign-in, but can't do either to themselves.
@@ -77,3 +83,30 @@
 - A withdrawn question is never counted. Only a draft can be deleted.
 - A result shows and reads aloud how many votes were struck out, if any were.
 - A tie is shown as a tie, and left to the club.
+
+### Rounds
+- The Rounds screen lists each voter who wants help, or still needs a second visit on an open
+  question. Those with a free place come first, and then it goes by name. A helper's number counts
+  only these members.
+- Each has two places, and neither comes first. Places last from one question to the next. They're
+  kept while a member is off that list, but none can be filled then.
+- Someone who has been invited as a helper can have a place before they've chosen a password.
+- Someone who stops being a helper, or whose sign-in is taken away, loses their places at once. So
+  does someone who is invited again in another role. Their entries stand.
+- "Share out" goes through the members in the order that they were added. Each free place goes to the
+  ticked helper who then has the fewest members, of those who may have it, and a tie goes to the one
+  who was added first. It moves nobody, and says how many members still have a free place. It's
+  refused if nobody is ticked, or if someone who is ticked is no longer a helper.
+- A member who wants help sees and hears their helpers' names on their first screen.
+- A helper's list has the members who need a visit from them under "Your round", "Need a helper" and
+  "On other rounds". Their first screen has the numbers under the first two. Within a heading, it
+  goes by the soonest closing time that this helper still has to ask about, and then by name.
+- A line says whether it's a first or a second visit, or how many questions need each.
+- A round is only a plan. Any helper can enter any answer that's due, whoever has the places.
+- "Not at home" is for any member who needs a visit from that helper, and isn't a visit. Only the
+  latest call is kept. It puts the member last under their heading for every helper, after those who
+  were missed earlier. It goes when a helper next enters an answer for them, or after seven days,
+  and taking that entry back doesn't bring it back.
+- A sheet has just the members under "Your round", in the same order, each with the questions that
+  this helper still has to ask. It prints in large black type on white, with no menus or buttons,
+  and no member is split across pages.
