@@ -3,7 +3,7 @@
 import calls
 import server/backend { User }
 import ../share/roles { Role }
-import ./person { Person }
+import ./person { Person, SignIn }
 import ./question { Question }
 import ./state { State }
 import ./terms
@@ -89,12 +89,12 @@ pub fn member_to_help(db: State, helper: Viewer, id: Str) -> Person {
 }
 
 // Secretaries can change each other's accounts but not their own, so one of them is always left.
-pub fn check_may_change_account(db: State, user: User, account_id: Str) {
+pub fn account_to_change(db: State, user: User, account_id: Str) -> SignIn {
   if permit(db, user, :organize).account_id == account_id {
     fail calls.forbidden("Only another secretary can change your own sign-in.")
   }
 
-  if not db.sign_ins.has(account_id) { fail calls.not_found("That sign-in has been taken away.") }
+  db.sign_ins.get(account_id) else fail calls.not_found("That sign-in has been taken away.")
 }
 
 // ## Questions

@@ -10,6 +10,7 @@ import ../share/roles { Role }
 import ./access
 import ./account_mail
 import ./person { Name, Person, SignIn }
+import ./rounds
 import ./state { database, State }
 
 // If the role went to whoever came first, a stranger could take over a new server. If no secretary
@@ -76,17 +77,22 @@ Invitation is backend.Change {
 
     members.set_role(edit tx, account.id, @role.rank, members.as_staff(staff), database)
     db.sign_ins.put(account.id, SignIn { person_id: @person_id })
+
+    // Someone who hasn't accepted yet can be invited again in another role.
+    if @role is not :helper { rounds.free_every_place(edit db, @person_id) }
   }
 }
 
 export mutation set_role(staff: Staff, edit db: State, edit tx: Tx, account_id: Text, role: Role) {
-  access.check_may_change_account(db, User.of_staff(staff), account_id)
+  person_id = access.account_to_change(db, User.of_staff(staff), account_id).person_id
   members.set_role(edit tx, account_id, role.rank, members.as_staff(staff), database)
+  if role is not :helper { rounds.free_every_place(edit db, person_id) }
 }
 
 // For someone who has left, or has a new address. They stay on the list, and their answers count.
 export mutation remove(staff: Staff, edit db: State, edit tx: Tx, account_id: Text) {
-  access.check_may_change_account(db, User.of_staff(staff), account_id)
+  person_id = access.account_to_change(db, User.of_staff(staff), account_id).person_id
   members.remove_account(edit tx, account_id, members.as_staff(staff), database)
   db.sign_ins.remove(account_id)
+  rounds.free_every_place(edit db, person_id)
 }

@@ -8,6 +8,8 @@ import ../share/roles { Role }
 import ./ballot { Ballot }
 import ./ballot_rules { Author, Change }
 import ./person { Person, PersonIndexes, SignIn, SignInIndexes }
+import ./plan { Places }
+import ./plan_rules
 import ./question { Question, QuestionIndexes }
 
 pub type State {
@@ -21,6 +23,9 @@ pub type State {
 
   // By question and person, so each member has room for just one ballot on each question.
   pub ballots: store.Table<(Text, Text), Private<Ballot>> = store.Table(),
+
+  // By member. Someone who has no row has both places free.
+  pub places: store.Table<Text, Places> = store.Table(),
 }
 
 pub State is store.Tables
@@ -49,7 +54,7 @@ pub State is saved_state.Stored {
   // This runs after every change, and nothing is saved if a rule is broken. Each `proved require`
   // has `stet prove` show that no mutation can break that rule. state.tests breaks each on purpose.
   fn rules(before: State, after: State, edit tx: saved_state.Tx) {
-    State { people, sign_ins, questions, ballots } = after
+    State { people, sign_ins, questions, ballots, places } = after
     author = Author {
       account_id: tx.user_id,
       person_id: before.sign_ins.get(tx.user_id)?.person_id,
@@ -144,12 +149,49 @@ pub State is saved_state.Stored {
     kept_answers =
       tx.keeps_rule("an answer is a voter's, and is one of the choices", answers_are_valid)
     proved require kept_answers
+
+    moves_are_own = places.all_changes(before.places, (_, earlier, later) => {
+      plan_rules.moves_only_own_place(author, earlier, later)
+    })
+
+    kept_places = tx.keeps_rule("only the secretary moves someone else's place", moves_are_own)
+    proved require kept_places
+
+    go_to_helpers = places.all_changes(before.places, (_, earlier, later) => {
+      plan_rules.only_in(later, earlier).all(id => plan_rules.is_helper(after, tx.members, id))
+    })
+
+    kept_helpers = tx.keeps_rule("a place is given only to a helper", go_to_helpers)
+    proved require kept_helpers
+
+    go_with_role = tx.members.new_roles().all(given => {
+      sign_in = sign_ins.get(given.id) else return true
+      given.role == Role.helper.rank or plan_rules.has_no_place(after, sign_in.person_id)
+    })
+
+    // This is only checked, since a proof can't tell that the other mutations give no role.
+    tx.guard_rule("someone who is given another role loses their places", go_with_role)
+
+    go_with_sign_in = sign_ins.all_changes(before.sign_ins, (_, earlier, later) => {
+      (some(sign_in), none) = (earlier, later) else return true
+      plan_rules.has_no_place(after, sign_in.person_id)
+    })
+
+    kept_leavers =
+      tx.keeps_rule("someone who loses their sign-in loses their places", go_with_sign_in)
+    proved require kept_leavers
+
+    is_plan_kept = places.all_changes(before.places, (_, _, _) => false)
+    are_ballots_kept = ballots.all_changes(before.ballots, (_, _, _) => false)
+    kept_apart =
+      tx.keeps_rule("planning a visit changes no ballot", is_plan_kept or are_ballots_kept)
+    proved require kept_apart
   }
 
   // These are true of all the rows, so a start tests any that another release saved. Ballots go by
   // the person, so together they leave nobody a way to be counted twice.
   fn invariants(before: State, after: State, edit checks: saved_state.Checks) {
-    State { people, sign_ins, ballots, .. } = after
+    State { people, sign_ins, ballots, places, .. } = after
 
     names_differ = people.all_new_values(
       before.people,
@@ -174,6 +216,13 @@ pub State is saved_state.Stored {
     )
     kept_ballots = checks.keeps_rule("a ballot belongs to someone on the list", are_listed)
     proved require kept_ballots
+
+    are_others = places.all_changes(before.places, (member_id, earlier, later) => {
+      plan_rules.only_in(later, earlier).all(id => id != member_id and people.has(id))
+    })
+
+    kept_others = checks.keeps_rule("a member's helper is someone else on the list", are_others)
+    proved require kept_others
   }
 }
 

@@ -240,3 +240,87 @@ test "an answer is a voter's, and is one of the choices" {
     ) == (has_vote and choice == 2)
   }
 }
+
+// ## Places
+
+fn places_of(helper_ids: List<Text>) -> Places { Places { helper_ids } }
+
+// Gives this person a real account, with this role, as part of the change.
+fn give_account(edit club: State, edit tx: saved_state.Tx, id: Str, role: Role) -> Text {
+  account = members.add_account(edit tx, "{id}@example.com", members.no_password(), database)
+  members.set_role(edit tx, account.id, role.rank, members.allowed_by_app(), database)
+  club.sign_ins.remove(id.upper_ascii())
+  club.sign_ins.put(account.id, SignIn { person_id: id })
+  account.id
+}
+
+// Returns whether this person may turn one member's places into others, while Jo has `jos_role`.
+fn may_move(
+  id: Str,
+  earlier: List<Text>,
+  later: List<Text>,
+  member_id: Str = "edith",
+  jos_role: Role = :helper,
+) -> Bool {
+  var before = sample_club()
+  var tx = saved_state.fake_tx("", now, if id == "jo" { jos_role.rank } else { role_of(id).rank })
+  before.people.put("jo", voter("jo"))
+  jos_account = give_account(edit before, edit tx, "jo", jos_role)
+  saved_state.act_as(edit tx, if id == "jo" { jos_account } else { id.upper_ascii() })
+  before.places.put(member_id, places_of(earlier))
+  var after = copy before
+  after.places.put(member_id, places_of(later))
+  saved_state.run_rules(before, after, edit tx)
+  tx.broken_rule is none
+}
+
+test "only the secretary moves someone else's place" {
+  id = each("sue", "jo", "hugh", "edith")
+  expect may_move(id, ["ida"], ["ida", "jo"]) == (id == "sue" or id == "jo")
+  expect may_move(id, ["jo", "ida"], ["ida"]) == (id == "sue" or id == "jo")
+  expect may_move(id, ["ida"], ["jo"]) == (id == "sue")
+}
+
+test "a place is given only to a helper" {
+  role = each(Role.all)
+  expect may_move("sue", [], ["jo"], jos_role: role) == (role is :helper)
+  expect not may_move("sue", [], ["nobody"])
+}
+
+test "nobody is their own helper" {
+  expect not may_move(each("sue", "jo"), [], ["jo"], member_id: "jo")
+}
+
+test "someone who is given another role loses their places" {
+  (role, later) = (each(Role.all), each(places_of(["ida", "hugh"]), places_of(["ida"])))
+  var before = sample_club()
+  var tx = saved_state.fake_tx("SUE", now, Role.secretary.rank)
+  before.places.put("edith", places_of(["ida", "hugh"]))
+  _ = give_account(edit before, edit tx, "hugh", role)
+  var after = copy before
+  after.places.put("edith", later)
+  saved_state.run_rules(before, after, edit tx)
+  expect (tx.broken_rule is none) == (role is :helper or not later.has("hugh"))
+}
+
+test "someone who loses their sign-in loses their places" {
+  later = each(places_of(["ida", "hugh"]), places_of(["ida"]))
+  var before = sample_club()
+  before.places.put("edith", places_of(["ida", "hugh"]))
+  expect is_allowed("sue", before: before, club => {
+    club.sign_ins.remove("HUGH")
+    club.places.put("edith", later)
+  }) == (not later.has("hugh"))
+}
+
+test "planning a visit changes no ballot" {
+  (hands_back, enters) = (each(true, false), each(true, false))
+  var before = sample_club()
+  before.places.put("edith", places_of(["hugh"]))
+  expect is_allowed("hugh", before: before, club => {
+    if hands_back { club.places.remove("edith") }
+    if enters {
+      club.ballots.put(("open", "edith"), Private("edith", once("hugh")))
+    }
+  }) == (not (hands_back and enters))
+}

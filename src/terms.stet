@@ -52,6 +52,7 @@ pub spec fn ballot_keys(db: State, question_id: Text) -> List<(Text, Text)> {
 pub spec fn changes_only(db: State, was: State, question_id: Text, person_id: Text) -> Bool {
   db.ballots.differs_only_at(was.ballots, (question_id, person_id))
     and identical((db.people, db.sign_ins, db.questions), (was.people, was.sign_ins, was.questions))
+    and identical(db.places, was.places)
 }
 
 // Whether this ballot's entries are gone, and nothing else has changed.

@@ -1,0 +1,20 @@
+// Who is to call on a member. This is only a plan, so nothing about a ballot goes by it.
+import ../share/limits { places_each }
+
+// The helpers who have a member on their round. Either may go first.
+pub data Places { helper_ids: List<Text> = [] }
+  where helper_ids.size <= places_each and (helper_ids.size < 2 or helper_ids[0] != helper_ids[1])
+
+pub fn Places.has(self, helper_id: Str) -> Bool { @helper_ids.any(id => id == helper_id) }
+
+pub fn Places.is_full(self) -> Bool { @helper_ids.size == places_each }
+
+pub fn Places.plus(self, helper_id: Str) -> Places {
+  proved require not @is_full() and not @has(helper_id)
+
+  Places { helper_ids: @helper_ids + [Text(helper_id)] }
+}
+
+pub fn Places.without(self, helper_id: Str) -> Places {
+  Places { helper_ids: @helper_ids.filter(id => id != helper_id) }
+}
