@@ -2,6 +2,7 @@
 // test the caller themselves. Ballots have a keeper of their own, in ballot_box.stet.
 import calls
 import server/backend { User }
+import server/members { Members }
 import ../share/roles { Role }
 import ./person { Person, SignIn }
 import ./question { Question }
@@ -95,6 +96,22 @@ pub fn account_to_change(db: State, user: User, account_id: Str) -> SignIn {
   }
 
   db.sign_ins.get(account_id) else fail calls.not_found("That sign-in has been taken away.")
+}
+
+// ## Rounds
+
+// A helper looks after their own round, and the secretary after everyone's.
+pub fn Viewer.check_may_plan_for(self, helper_id: Str) {
+  if @may(:organize) { return }
+  @check_may(:visit)
+  if helper_id != @person_id { fail calls.forbidden("That's another helper's round.") }
+}
+
+// A role is saved with the account. Someone who has only been invited already has theirs.
+pub fn is_helper(db: State, accounts: Members, person_id: Str) -> Bool {
+  (account_id, _) = db.sign_ins.find(it => it.person, person_id) else return false
+  account = accounts.get(account_id) else return false
+  roles.with_rank(account.role) is :helper
 }
 
 // ## Questions

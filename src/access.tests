@@ -14,6 +14,7 @@ import ./sign_ins { account_id_of, give_sign_in, invited }
 import ./striking_out { cast_stray_vote }
 import ./visits { Club, small_club }
 import ./voting { lunch }
+import ./rounds
 
 // This fails if a member can see or change what's another's, or use what's only for the secretary.
 // It finds each export by itself.
@@ -54,6 +55,11 @@ fn set_up_member(name: Str) -> Customer {
   helper.send(Server.visits.take_back(question_id, housebound))
   helper.send(Server.visits.enter(question_id, housebound, 1))
 
+  helper_id = helper.send(Server.account.me()).id
+  secretary.send(Server.rounds.fill(housebound, helper_id))
+  helper.send(Server.rounds.free(housebound, helper_id))
+  helper.send(Server.rounds.fill(housebound, helper_id))
+
   // These work only once, so they come after the helper's last request.
   seen = Seen.of(progress_on(question_id, housebound))
   secretary.send(Server.follow_up.start_again(question_id, housebound, seen))
@@ -73,11 +79,12 @@ fn set_up_member(name: Str) -> Customer {
     staff: [copy secretary, copy helper],
     staff_only: [
       "/_calls/follow_up/*", "/_calls/people/*", "/_calls/questions/*", "/_calls/sign_ins/*",
-      "/_calls/visits/*",
+      "/_calls/rounds/*", "/_calls/visits/*",
     ],
     refused: [
       (signed_out, "/_calls/account/me"),
       (helper, "/_calls/follow_up/* /_calls/people/* /_calls/questions/* /_calls/sign_ins/*"),
+      (helper, "/_calls/rounds/* except /_calls/rounds/fill /_calls/rounds/free"),
       (secretary, "/_calls/visits/*"),
     ],
     leavers: [(copy leaver.client, removal)],
@@ -193,7 +200,9 @@ fn probe(outsiders: [TestClient], club: Club) {
     cast_stray_vote(club.question_id, alma, "Gus"),
   )
   draft_id = secretary.send(Server.questions.add(outing()))
+  hugh_id = club.hugh.send(Server.account.me()).id
   for outsider in outsiders {
+    _ = outsider.post_call(Server.rounds.fill(club.edith_id, hugh_id))
     _ = outsider.post_call(strike)
     for call in restarts { _ = outsider.post_call(call) }
     _ = outsider.post_call(Server.questions.add(outing()))

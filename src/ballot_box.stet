@@ -142,6 +142,14 @@ pub fn take_back(edit db: State, helper: Viewer, now: Moment, question_id: Str, 
   seal(edit db, question_id, member_id, changed)
 }
 
+// ## For whoever plans a round
+
+pub fn awaits_second_visit(db: State, planner: Viewer, question_id: Str, member_id: Str) -> Bool {
+  planner.check_may_plan_for(planner.person_id)
+  saved = unseal(db, question_id, member_id)
+  saved.own is none and saved.visits is :once(_)
+}
+
 // ## For the secretary
 
 pub data VisitMade { helper: Text, at: Moment }

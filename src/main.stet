@@ -16,6 +16,7 @@ import ./ballot_box
 import ./follow_up
 import ./privacy
 import ./results
+import ./rounds
 import ./routes
 import ./sign_ins
 import ./state { database }
@@ -37,6 +38,8 @@ claim never uses ballot_box.unseal except [
   follow_up.strike_out,
   results.list,
   results.one,
+  rounds.fill,
+  rounds.list,
   visits.enter,
   visits.list,
   visits.one,

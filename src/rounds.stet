@@ -1,5 +1,93 @@
-// Which helpers call on which members.
-import ./state { State }
+// Which helpers call on which members. Nothing here changes a ballot, or is given a saved choice.
+import calls
+import server/backend { Now, Tx, User }
+import ./access { Viewer }
+import ./ballot_box
+import ./person { Person }
+import ./plan { Places }
+import ./question { Question }
+import ./state { database, State }
+
+pub data Helper { key id: Text, name: Text }
+
+fn Helper.new(db: State, id: Str) -> Helper {
+  Helper { id, name: db.people.get(id)?.name else panic("nobody is deleted") }
+}
+
+// Who is to call on one member.
+pub data Plan { helpers: List<Helper> }
+
+pub fn Plan.new(db: State, member_id: Str) -> Plan {
+  Plan { helpers: places_of(db, member_id).helper_ids.map(id => Helper(db, id)) }
+}
+
+fn places_of(db: State, member_id: Str) -> Places { db.places.get(member_id) else Places {} }
+
+pub data ListedMember { key id: Text, name: Text, plan: Plan }
+
+// Each voter who wants help, or still needs a second visit.
+export query list(user: User, db: State, now: Now) -> List<ListedMember> {
+  secretary = access.permit(db, user, :organize)
+  open = access.open_questions(db, secretary, now)
+  access.everyone(db, secretary)
+    .filter(((id, member)) => needs_helpers(db, secretary, open, id, member))
+    .map(((id, member)) => ListedMember { id, name: member.name, plan: Plan(db, id) })
+}
+
+fn needs_helpers(
+  db: State,
+  planner: Viewer,
+  open: [(Text, Question)],
+  id: Str,
+  member: Person,
+) -> Bool {
+  member.has_vote
+    and (member.wants_help
+      or open.any(
+        ((question_id, _)) => ballot_box.awaits_second_visit(db, planner, question_id, id)
+      ))
+}
+
+// Everyone who could be given a place.
+export query helpers(user: User) -> List<Helper> {
+  db = database.state()
+  access.everyone(db, access.viewer(db, user))
+    .filter(((id, _)) => access.is_helper(db, database.members(), id))
+    .map(((id, helper)) => Helper { id, name: helper.name })
+}
+
+export mutation fill(user: User, edit db: State, edit tx: Tx, member_id: Text, helper_id: Text) {
+  planner = access.viewer(db, user)
+  planner.check_may_plan_for(helper_id)
+  if not access.is_helper(db, tx.members, helper_id) {
+    fail calls.invalid("Only a helper can have a place.")
+  }
+
+  if helper_id == member_id { fail calls.invalid("Nobody can be their own helper.") }
+  open = access.open_questions(db, planner, tx.now)
+  member = db.people.get(member_id) else fail needs_no_helper()
+  if not needs_helpers(db, planner, open, member_id, member) { fail needs_no_helper() }
+
+  places = places_of(db, member_id)
+  if places.has(helper_id) {
+    fail calls.invalid("{member.name} is already on {Helper(db, helper_id).name}'s round.")
+  }
+
+  if places.is_full() {
+    fail calls.invalid("That place is taken. {member.name} already has two helpers.")
+  }
+
+  db.places.put(member_id, places.plus(helper_id))
+}
+
+fn needs_no_helper() -> calls.CallError { calls.not_found("They don't need a helper just now.") }
+
+// It names the helper, so an old screen can't free a place that someone else has since been given.
+export mutation free(user: User, edit db: State, member_id: Text, helper_id: Text) {
+  access.viewer(db, user).check_may_plan_for(helper_id)
+  places = places_of(db, member_id)
+  if places.has(helper_id) { db.places.put(member_id, places.without(helper_id)) }
+}
 
 // For someone who is no longer a helper.
 pub fn free_every_place(edit db: State, helper_id: Str) {

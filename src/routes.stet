@@ -8,6 +8,7 @@ import ./people
 import ./questions
 import ./reset
 import ./results
+import ./rounds
 import ./sign_ins
 import ./state { database }
 import ./visits
@@ -28,6 +29,7 @@ pub fn add(edit router: backend.Router) {
   questions.add_routes(edit router)
   reset.add_routes(edit router)
   results.add_routes(edit router)
+  rounds.add_routes(edit router)
   sign_ins.add_routes(edit router)
   visits.add_routes(edit router)
   voting.add_routes(edit router)

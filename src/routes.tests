@@ -14,7 +14,8 @@ import ./voting { lunch, take_away_vote }
 with scenarios
 
 // These are the rows of "Who may see and do what" in NOTES.md.
-type Audience = signed_in | voters | helpers | secretaries
+// Planners are helpers, for their own rounds, and secretaries, for anyone's.
+type Audience = signed_in | voters | helpers | secretaries | planners
 
 type Caller =
   | visitor
@@ -32,6 +33,7 @@ table is_in(audience: Audience, caller: Caller) -> Bool {
   :voters      | :member or :helper or :secretary  => true
   :helpers     | :helper or :voteless_helper       => true
   :secretaries | :secretary or :voteless_secretary => true
+  :planners    | :helper or :voteless_helper or :secretary or :voteless_secretary => true
   _            | _                                 => false
 }
 
@@ -65,7 +67,9 @@ test "each route serves just those whom it's for, and saves nothing for anyone e
 }
 
 fn club_rows() -> List<scenarios.StoredRow> {
-  ["people", "sign_ins", "questions", "ballots"].flat_map(table => stored_rows(table: table))
+  ["people", "sign_ins", "questions", "ballots", "places"].flat_map(
+    table => stored_rows(table: table)
+  )
 }
 
 // Pat has been a helper and a secretary on this same session, so a role that lingers is noticed.
@@ -98,6 +102,8 @@ fn requests_from(caller: Caller) -> List<(Audience, Call)> {
   tomorrow = Clock.now() + 24h
 
   client = become(pat, caller)
+  hugh_id = club.hugh.send(Server.account.me()).id
+  planned = if caller is :secretary | :voteless_secretary { hugh_id } else { pat.id }
   [
     (:signed_in, client.new_call(Server.account.me())),
     (:signed_in, client.new_call(Server.results.list(0))),
@@ -108,6 +114,8 @@ fn requests_from(caller: Caller) -> List<(Audience, Call)> {
     (:voters, client.new_call(Server.voting.set_wants_help(true))),
     (:helpers, client.new_call(Server.visits.list())),
     (:helpers, client.new_call(Server.visits.one(edith))),
+    (:planners, client.new_call(Server.rounds.fill(edith, planned))),
+    (:planners, client.new_call(Server.rounds.free(edith, planned))),
     (:helpers, client.new_call(club.entering(1))),
     (:helpers, client.new_call(Server.visits.take_back(id, walter))),
     (:secretaries, client.new_call(Server.follow_up.open_questions())),
@@ -115,6 +123,8 @@ fn requests_from(caller: Caller) -> List<(Audience, Call)> {
     (:secretaries, client.new_call(Server.follow_up.open_votes(alma, strays_account))),
     (:secretaries, client.new_call(Server.follow_up.start_again(id, olive, olives_progress))),
     (:secretaries, client.new_call(Server.follow_up.strike_out(id, alma, strays_account))),
+    (:secretaries, client.new_call(Server.rounds.list())),
+    (:secretaries, client.new_call(Server.rounds.helpers())),
     (:secretaries, client.new_call(Server.people.list())),
     (:secretaries, client.new_call(Server.people.one(edith))),
     (:secretaries, client.new_call(Server.people.add(voter("Gus")))),

@@ -1,0 +1,213 @@
+import calls { ExportCall }
+import tasks
+import server/scenarios { TestClient, kill, start, stored_rows, wait }
+import ../share/roles { Role }
+import ./account { signed_in }
+import ./main { play }
+import ./people { added }
+import ./questions { opened }
+import ./results { final_votes }
+import ./sign_ins { Someone, account_id_of, give_sign_in, invited }
+import ./striking_out { take_away_sign_in }
+import ./voting { take_away_vote }
+import ./visits
+
+with scenarios
+
+// An open question, three helpers, and the ids of three members who want help.
+pub data Team {
+  secretary: TestClient,
+  question_id: Text,
+  hugh: Someone,
+  ida: Someone,
+  jo: Someone,
+  edith: Text,
+  frank: Text,
+  gwen: Text,
+}
+
+pub fn team() -> Team {
+  Team {
+    question_id: opened(),
+    hugh: invited("Hugh", :helper),
+    ida: invited("Ida", :helper),
+    jo: invited("Jo", :helper),
+    edith: added("Edith"),
+    frank: added("Frank"),
+    gwen: added("Gwen"),
+    secretary: signed_in("secretary"),
+  }
+}
+
+pub fn Team.give(self, member_id: Str, helpers: [Someone]) {
+  for helper in helpers { @secretary.send(Server.rounds.fill(member_id, helper.id)) }
+}
+
+// The call that enters "The gardens" for this member.
+pub fn Team.gardens_for(self, member_id: Str) -> ExportCall<()> {
+  Server.visits.enter(@question_id, member_id, 1)
+}
+
+// Each listed member and their helpers, as in "Edith: Hugh Ida".
+pub fn places_listed() -> List<Text> {
+  signed_in("secretary").send(Server.rounds.list()).map(member => {
+    "{member.name}:{member.plan.helpers.map(helper => " {helper.name}").sorted().join("")}"
+  })
+}
+
+test "the secretary fills and frees any place, and a helper their own" {
+  play(() => {
+    club = team()
+    club.give(club.edith, [club.hugh, club.ida])
+    club.jo.client.send(Server.rounds.fill(club.frank, club.jo.id))
+    expect places_listed() == ["Edith: Hugh Ida", "Frank: Jo", "Gwen:"]
+
+    club.secretary.send(Server.rounds.free(club.frank, club.jo.id))
+    club.hugh.client.send(Server.rounds.free(club.edith, club.hugh.id))
+    club.jo.client.send(Server.rounds.free(club.edith, club.jo.id))
+    kill()
+    start([])
+    expect places_listed() == ["Edith: Ida", "Frank:", "Gwen:"]
+  })
+}
+
+test "a member is listed while they want help or need a second visit, and keeps their places" {
+  ending = each("second visit", "own vote", "close", "no vote")
+  play(() => {
+    club = team()
+    edith = give_sign_in(club.edith, "Edith")
+    club.give(club.edith, [club.hugh])
+    club.hugh.client.send(club.gardens_for(club.edith))
+    edith.send(Server.voting.set_wants_help(false))
+    expect places_listed() == ["Edith: Hugh", "Frank:", "Gwen:"]
+
+    match ending {
+      "second visit" => club.ida.client.send(club.gardens_for(club.edith))
+      "own vote" => edith.send(Server.voting.cast(club.question_id, 0))
+      "close" => wait(168h)
+      else => take_away_vote(club.edith)
+    }
+
+    expect places_listed() == ["Frank:", "Gwen:"]
+    expect club.secretary.send(Server.rounds.fill(club.edith, club.ida.id)) fails e
+      and e.message == "They don't need a helper just now."
+    if ending == "no vote" { return }
+    edith.send(Server.voting.set_wants_help(true))
+    expect places_listed() == ["Edith: Hugh", "Frank:", "Gwen:"]
+  })
+}
+
+test "a place is refused to anyone who may not have it or give it, and nothing changes" {
+  play(() => {
+    club = team()
+    (secretary, hugh, edith) = (club.secretary, club.hugh.client, give_sign_in(club.edith, "Edith"))
+    secretary_id = secretary.send(Server.account.me()).id
+    club.jo.client.send(Server.voting.set_wants_help(true))
+    club.give(club.edith, [club.hugh, club.ida])
+    club.give(club.frank, [club.hugh])
+    earlier = stored_rows(table: "places")
+    for (member_id, helper_id, reason) in [
+      (copy club.edith, copy club.jo.id, "That place is taken. Edith already has two helpers."),
+      (copy club.frank, copy club.hugh.id, "Frank is already on Hugh's round."),
+      (copy club.jo.id, copy club.jo.id, "Nobody can be their own helper."),
+      (copy club.frank, copy club.gwen, "Only a helper can have a place."),
+      (copy club.frank, copy club.edith, "Only a helper can have a place."),
+      (copy club.frank, secretary_id, "Only a helper can have a place."),
+      ("nobody", copy club.hugh.id, "They don't need a helper just now."),
+    ] {
+      expect secretary.send(Server.rounds.fill(member_id, helper_id)) fails e
+        and e.message == reason
+      expect edith.send(Server.rounds.fill(member_id, helper_id)) fails e and e.kind is :forbidden
+    }
+
+    for call in [
+      Server.rounds.fill(club.frank, club.ida.id),
+      Server.rounds.free(club.edith, club.ida.id),
+    ] {
+      expect hugh.send(call) fails e and e.message == "That's another helper's round."
+      expect edith.send(call) fails e and e.kind is :forbidden
+    }
+
+    expect stored_rows(table: "places") == earlier
+  })
+}
+
+test "of two helpers who ask for the last place at once, one gets it and the other is told" {
+  play(() => {
+    club = team()
+    club.give(club.frank, [club.ida])
+    answers = simulate(only: [], () => tasks.map([copy club.hugh, copy club.jo], helper => {
+      helper.client.send(Server.rounds.fill(club.frank, helper.id)) catch e { return e.message }
+      "got it"
+    }))
+
+    expect answers.sorted() == ["That place is taken. Frank already has two helpers.", "got it"]
+    expect places_listed()[1]
+      == if answers[0] == "got it" { "Frank: Hugh Ida" } else { "Frank: Ida Jo" }
+  })
+}
+
+// ## Someone who stops being a helper
+
+// Gives them this role, or with none takes away their sign-in.
+pub fn stand_down(helper_id: Str, role: Role?) {
+  match role {
+    some(other) =>
+      signed_in("secretary").send(Server.sign_ins.set_role(account_id_of(helper_id), other))
+    none => _ = take_away_sign_in(helper_id)
+  }
+}
+
+test "someone who stops being a helper loses their places for good, and their entry stands" {
+  role: Role? = each(some(Role.member), some(Role.secretary), none)
+  play(() => {
+    club = team()
+    gwen = give_sign_in(club.gwen, "Gwen")
+    for id in [copy club.edith, copy club.gwen] { club.give(id, [club.hugh, club.ida]) }
+    gwen.send(Server.voting.set_wants_help(false))
+    club.hugh.client.send(club.gardens_for(club.edith))
+    stand_down(club.hugh.id, role)
+    expect places_listed() == ["Edith: Ida", "Frank:"]
+    expect signed_in("secretary").send(Server.rounds.helpers()).map(it => it.name) == ["Ida", "Jo"]
+
+    club.ida.client.send(club.gardens_for(club.edith))
+    if role is none {
+      _ = give_sign_in(club.hugh.id, "Hugh", :helper)
+    } else {
+      stand_down(club.hugh.id, Role.helper)
+    }
+
+    gwen.send(Server.voting.set_wants_help(true))
+    expect places_listed() == ["Edith: Ida", "Frank:", "Gwen: Ida"]
+    expect final_votes(club.question_id) == [0, 1, 0]
+  })
+}
+
+test "a helper who is invited again keeps their places only if it's as a helper" {
+  role = each(Role.all)
+  play(() => {
+    (secretary, edith, kay) =
+      (signed_in("secretary"), added("Edith"), added("Kay", wants_help: false))
+    secretary.send(Server.sign_ins.invite(kay, "kay@example.com", :helper))
+    secretary.send(Server.rounds.fill(edith, kay))
+    secretary.send(Server.sign_ins.invite(kay, "kay@example.com", role))
+    expect places_listed() == [if role is :helper { "Edith: Kay" } else { "Edith:" }]
+  })
+}
+
+test "a helper who is given places just as they stop being one is left with none" {
+  is_removal = each(true, false)
+  play(() => {
+    club = team()
+    account_id = account_id_of(club.hugh.id)
+    statuses = simulate(only: [], () => tasks.map_index(3, i => match i {
+      0 => club.hugh.client.post_call(Server.rounds.fill(club.edith, club.hugh.id)).status()
+      1 => club.secretary.post_call(Server.rounds.fill(club.frank, club.hugh.id)).status()
+      _ if is_removal => club.secretary.post_call(Server.sign_ins.remove(account_id)).status()
+      else => club.secretary.post_call(Server.sign_ins.set_role(account_id, :member)).status()
+    }))
+
+    expect statuses[0] is 200 | 401 | 403 and statuses[1] is 200 | 400 and statuses[2] == 200
+    expect places_listed() == ["Edith:", "Frank:", "Gwen:"]
+  })
+}
