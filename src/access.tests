@@ -59,6 +59,7 @@ fn set_up_member(name: Str) -> Customer {
   secretary.send(Server.rounds.fill(housebound, helper_id))
   helper.send(Server.rounds.free(housebound, helper_id))
   helper.send(Server.rounds.fill(housebound, helper_id))
+  _ = secretary.send(Server.rounds.share_out([helper_id]))
 
   // These work only once, so they come after the helper's last request.
   seen = Seen.of(progress_on(question_id, housebound))
@@ -203,6 +204,7 @@ fn probe(outsiders: [TestClient], club: Club) {
   hugh_id = club.hugh.send(Server.account.me()).id
   for outsider in outsiders {
     _ = outsider.post_call(Server.rounds.fill(club.edith_id, hugh_id))
+    _ = outsider.post_call(Server.rounds.share_out([copy hugh_id]))
     _ = outsider.post_call(strike)
     for call in restarts { _ = outsider.post_call(call) }
     _ = outsider.post_call(Server.questions.add(outing()))

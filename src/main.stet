@@ -40,6 +40,7 @@ claim never uses ballot_box.unseal except [
   results.one,
   rounds.fill,
   rounds.list,
+  rounds.share_out,
   visits.enter,
   visits.list,
   visits.one,

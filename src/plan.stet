@@ -18,3 +18,19 @@ pub fn Places.plus(self, helper_id: Str) -> Places {
 pub fn Places.without(self, helper_id: Str) -> Places {
   Places { helper_ids: @helper_ids.filter(id => id != helper_id) }
 }
+
+// ## Sharing out
+
+// `loads` has the helpers to share among, each with the number of members that they have.
+pub fn Places.share_out(edit self, member_id: Str, edit loads: Map<Text, Int>) {
+  while not @is_full() {
+    helper_id = @least_busy(member_id, loads) else return
+    self = @plus(helper_id)
+    loads[helper_id] += 1
+  }
+}
+
+// Returns none if no helper may have a place here. A tie goes to the first.
+fn Places.least_busy(self, member_id: Str, loads: Map<Text, Int>) -> Text? {
+  loads.keys().filter(id => id != member_id and not @has(id)).min_by(id => loads[id])
+}

@@ -1,0 +1,109 @@
+// Filling the free places all at once.
+import tasks
+import server/scenarios { kill, start, stored_rows }
+import ./account { signed_in }
+import ./main { play }
+import ./people { added }
+import ./questions { opened }
+import ./results { final_votes }
+import ./rounds { places_listed, stand_down, team }
+import ./sign_ins { Someone, give_sign_in, invited }
+import ./visits
+import ./voting
+
+with scenarios
+
+// Returns the number of members who still need a helper.
+fn share_among(helpers: [Someone]) -> Int {
+  signed_in("secretary").send(Server.rounds.share_out(helpers.map(helper => helper.id)))
+}
+
+test "three helpers get two members each, and neither sharing again nor a restart moves anyone" {
+  play(() => {
+    club = team()
+    expect share_among([club.jo, club.hugh, club.ida]) == 0
+    expect places_listed() == ["Edith: Hugh Ida", "Frank: Hugh Jo", "Gwen: Ida Jo"]
+
+    earlier = stored_rows(table: "places")
+    expect share_among([club.hugh, club.ida, club.jo]) == 0
+    kill()
+    start([])
+    expect stored_rows(table: "places") == earlier
+    expect places_listed() == ["Edith: Hugh Ida", "Frank: Hugh Jo", "Gwen: Ida Jo"]
+  })
+}
+
+test "four helpers who each visit just their own 15 members get all 30 counted" {
+  play(() => {
+    id = opened()
+    helpers = ["Hugh", "Ida", "Jo", "Kay"].map(name => invited(name, :helper))
+    for number in 0..30 { _ = added("Member {number}") }
+    expect share_among(helpers) == 0
+    listed = signed_in("secretary").send(Server.rounds.list())
+    for helper in helpers {
+      round = listed.filter(member => member.plan.helpers.any(it => it.id == helper.id))
+      expect round.size == 15
+      for member in round { helper.client.send(Server.visits.enter(id, member.id, 1)) }
+    }
+
+    expect final_votes(id) == [0, 30, 0]
+  })
+}
+
+test "nobody is given both of a member's places, or one of their own" {
+  play(() => {
+    club = team()
+    club.jo.client.send(Server.voting.set_wants_help(true))
+    expect share_among([club.hugh, club.hugh]) == 4
+    expect places_listed() == ["Jo: Hugh", "Edith: Hugh", "Frank: Hugh", "Gwen: Hugh"]
+    expect share_among([club.jo]) == 1
+    expect places_listed() == ["Jo: Hugh", "Edith: Hugh Jo", "Frank: Hugh Jo", "Gwen: Hugh Jo"]
+  })
+}
+
+test "a helper's members count toward their share, but not while they're off the list" {
+  is_gwen_listed = each(true, false)
+  play(() => {
+    club = team()
+    club.give(club.edith, [club.jo])
+    club.give(club.frank, [club.hugh, club.ida])
+    club.give(club.gwen, [club.hugh])
+    give_sign_in(club.gwen, "Gwen").send(Server.voting.set_wants_help(is_gwen_listed))
+    expect share_among([club.hugh, club.ida]) == 0
+    expect places_listed()[0] == if is_gwen_listed { "Edith: Ida Jo" } else { "Edith: Hugh Jo" }
+  })
+}
+
+test "only the secretary shares out, and only among helpers" {
+  play(() => {
+    club = team()
+    for other in [copy club.hugh.client, give_sign_in(club.edith, "Edith")] {
+      expect other.send(Server.rounds.share_out([copy club.hugh.id])) fails e
+        and e.kind is :forbidden
+    }
+
+    stand_down(club.jo.id, none)
+    expect share_among([club.hugh, club.jo]) fails e
+      and e.message == "Only a helper can have a place."
+    expect share_among([]) fails e and e.message == "First tick the helpers to share out among."
+    expect stored_rows(table: "places").is_empty()
+  })
+}
+
+test "a helper who takes a place while it's being shared out has it just if they're told so" {
+  play(() => {
+    club = team()
+    statuses = simulate(only: [], () => tasks.map_index(3, i => match i {
+      0 => club.jo.client.post_call(Server.rounds.fill(club.edith, club.jo.id)).status()
+      else =>
+        club.secretary.post_call(Server.rounds.share_out([club.hugh.id, club.ida.id])).status()
+    }))
+
+    expect statuses[0] is 200 | 400 and statuses[1..] == [200, 200]
+    expect places_listed() == [
+      if statuses[0] == 200 { "Edith: Hugh Jo" } else { "Edith: Hugh Ida" },
+      "Frank: Hugh Ida",
+      "Gwen: Hugh Ida",
+    ]
+  })
+}
