@@ -236,6 +236,13 @@ main > header > * { flex: 0 1 auto }
 .rows > li > div { flex: 1 1 16rem }
 .rows p { margin: 0 }
 
+/* A member's two places */
+
+.places th { width: 50% }
+.places td { overflow-wrap: anywhere }
+.places td .rows { margin: 0 }
+.places td li { justify-content: space-between; padding-block: 0.1rem; border: 0 }
+
 /* A question's words */
 
 .background { white-space: pre-line }

@@ -1,5 +1,6 @@
 import calls { ExportCall }
 import tasks
+import test_tabs { BrowserTab, css }
 import server/scenarios { TestClient, kill, start, stored_rows, wait }
 import ../share/roles { Role }
 import ./account { signed_in }
@@ -209,5 +210,83 @@ test "a helper who is given places just as they stop being one is left with none
 
     expect statuses[0] is 200 | 401 | 403 and statuses[1] is 200 | 400 and statuses[2] == 200
     expect places_listed() == ["Edith:", "Frank:", "Gwen:"]
+  })
+}
+
+// ## Through the page
+
+// Each row of the Rounds screen, as in "Edith | Hugh | Nobody yet".
+pub fn rows_shown(tab: BrowserTab) -> List<Text> {
+  tab.texts(css("tbody strong, tbody li > span")).chunks(3).map(cells => cells.join(" | "))
+}
+
+fn loads_shown(tab: BrowserTab) -> List<Text> {
+  tab.texts(css(".helpers label, .helpers p")).chunks(2).map(cells => cells.join(": "))
+}
+
+test "the Rounds screen has free places first, and each helper's number of members" with test_tabs {
+  play(() => {
+    tab = signed_in("secretary").open_tab("/")
+    tab.click("Rounds")
+    expect tab.is_visible("Nobody needs a helper just now.")
+
+    club = team()
+    _ = (added("Alma"), added("Walter", wants_help: false))
+    club.give(club.edith, [club.ida, club.hugh])
+    club.give(club.frank, [club.ida])
+    club.give(club.gwen, [club.jo])
+    take_away_vote(club.gwen)
+    tab.reload()
+    expect tab.is_visible("3 members, 2 with a free place")
+    expect loads_shown(tab) == ["Hugh: 1 member", "Ida: 2 members", "Jo: 0 members"]
+    expect rows_shown(tab)
+      == ["Alma | Nobody yet | Nobody yet", "Frank | Ida | Nobody yet", "Edith | Hugh | Ida"]
+  })
+}
+
+test "the secretary fills a place from those who may have it, and frees another" with test_tabs {
+  play(() => {
+    club = team()
+    club.jo.client.send(Server.voting.set_wants_help(true))
+    club.give(club.jo.id, [club.ida])
+    club.give(club.edith, [club.hugh, club.ida])
+    tab = club.secretary.open_tab("/rounds")
+    tab.click("Choose helper 2 for Jo")
+    expect tab.texts(css("dialog h2, dialog button"))
+      == ["Who will visit Jo?", "Hugh (1 member)", "Cancel"]
+    tab.click("Hugh (1 member)")
+    tab.click("Remove Ida from Edith's helpers")
+    expect places_listed() == ["Jo: Hugh Ida", "Edith: Hugh", "Frank:", "Gwen:"]
+    expect rows_shown(tab)[0] == "Edith | Hugh | Nobody yet"
+
+    // Someone else gets there while the secretary is choosing.
+    tab.click("Choose helper 2 for Edith")
+    club.jo.client.send(Server.rounds.fill(club.edith, club.jo.id))
+    wait(5s)
+    tab.click("Ida (1 member)")
+    expect tab.has_text(css("body"), "That place is taken. Edith already has two helpers.")
+  })
+}
+
+test "Share out goes by the ticks, and says how many members still need a helper" with test_tabs {
+  play(() => {
+    club = team()
+    club.jo.client.send(Server.voting.set_wants_help(true))
+    tab = club.secretary.open_tab("/rounds")
+    tab.click("Share out")
+    expect tab.has_text(css("body"), "First tick the helpers to share out among.")
+    tab.click(css("label", text: "Hugh"))
+    tab.click("Share out")
+    expect tab.is_visible("4 members still need a helper.")
+    expect loads_shown(tab) == ["Hugh: 4 members", "Ida: 0 members", "Jo: 0 members"]
+
+    for name in ["Hugh", "Jo"] { tab.click(css("label", text: name)) }
+    tab.click("Share out")
+    expect tab.is_visible("1 member still needs a helper.")
+    expect rows_shown(tab)
+      == ["Jo | Hugh | Nobody yet", "Edith | Hugh | Jo", "Frank | Hugh | Jo", "Gwen | Hugh | Jo"]
+
+    tab.click("Remove Jo from Gwen's helpers")
+    expect not tab.is_visible("1 member still needs a helper.")
   })
 }

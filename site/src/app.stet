@@ -13,6 +13,7 @@ import ./question_screen
 import ./questions_screen
 import ./reset_screens
 import ./results_screen
+import ./rounds_screen
 import ./sign_in { SignInForm }
 import ./visit_screen
 import ./visits_screen

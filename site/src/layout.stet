@@ -40,6 +40,7 @@ pub view Shell(children: view()) in Layout {
     if @me.may_visit { <SectionLink section="visits" label="Visits"/> }
     if @me.may_organize {
       <SectionLink section="follow-up" label="Follow-up"/>
+      <SectionLink section="rounds" label="Rounds"/>
       <SectionLink section="questions" label="Questions"/>
       <SectionLink section="people" label="People"/>
     }

@@ -1,0 +1,21 @@
+// The pieces that show who is to call on a member.
+import locale
+import ../../share/limits { places_each }
+import ../../src/rounds { Helper, Plan }
+
+pub fn by_name(take helpers: List<Helper>) -> List<Helper> {
+  locale.sort_by(edit helpers, helper => helper.name)
+  helpers
+}
+
+pub fn has_helper(plan: Plan, helper_id: Str) -> Bool {
+  plan.helpers.any(helper => helper.id == helper_id)
+}
+
+pub fn has_free_place(plan: Plan) -> Bool { plan.helpers.size < places_each }
+
+// A list changes as soon as a button on it is pressed, so the second half of a double click could
+// land on another member's.
+pub view ListButton(on.press, children: view(), ...button) {
+  <button on.click={if event.click_count < 2 { await on.press() }} ...>children()</button>
+}

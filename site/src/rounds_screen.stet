@@ -1,0 +1,174 @@
+// Where the secretary gives each member two helpers.
+import fields
+import locale
+import extra/data_table
+import widgets/dialog
+import ../../share/limits { places_each }
+import ../../src/rounds { Helper, ListedMember }
+import ./layout { Shell }
+import ./plan_parts { ListButton, by_name, has_free_place, has_helper }
+
+view RoundsScreen() at "/rounds" in Shell {
+  live members = await Server.rounds.list()
+  live helpers = await Server.rounds.helpers()
+
+  <title>"Rounds"</title>
+  <hgroup>
+    <h1>"Rounds"</h1>
+    <p>
+      "{@members.size.with_noun("member", "members")}, {@members.count(member => has_free_place(member.plan))} with a free place"
+    </p>
+  </hgroup>
+  <ShareOut helpers={by_name(@helpers)} members={@members}/>
+  <PlaceTable helpers={by_name(@helpers)} members={@members}/>
+}
+
+fn describe_load(helper: Helper, members: [ListedMember]) -> Text {
+  members.count(member => has_helper(member.plan, helper.id)).with_noun("member", "members")
+}
+
+view ShareOut(helpers: List<Helper>, members: List<ListedMember>) {
+  var ticked = Set<Text>()
+  var still_in_need: Int? = none
+
+  action share_out() {
+    skip if running
+
+    @still_in_need = none
+    helper_ids = helpers.map(helper => helper.id).filter(id => @ticked.has(id))
+    @still_in_need = await Server.rounds.share_out(helper_ids)
+  }
+
+  <section>
+    <h2>"Helpers"</h2>
+    if helpers.is_empty() {
+      <p class="empty">"There are no helpers yet. You can invite some under People."</p>
+    } else {
+      <form on.submit={share_out()}>
+        <p>"Tick the helpers who can take more. Share out fills the free places, and moves nobody."</p>
+        <ul class="rows helpers">
+          for helper in helpers {
+            <li>
+              <div>
+                <label>
+                  <input
+                    type="checkbox"
+                    checked={@ticked.has(helper.id)}
+                    on.change={
+                      if checked { @ticked.add(helper.id) } else { @ticked.swap_remove(helper.id) }
+                    }
+                  />
+                  {helper.name}
+                </label>
+              </div>
+              <p>{describe_load(helper, members)}</p>
+            </li>
+          }
+        </ul>
+        <footer>
+          <button class="primary">"Share out"</button>
+          <p role="status">
+            // Once a place has been filled or freed since, the number may no longer be true.
+            if @still_in_need is some(count) and count == members.count(it => has_free_place(it.plan)) {
+              "{count.with_noun("member still needs", "members still need")} a helper."
+            }
+          </p>
+        </footer>
+      </form>
+    }
+  </section>
+}
+
+// A member as the table searches them.
+data PlaceRow { id: Text, name: Text, helpers: Text }
+PlaceRow is fields.Fields
+
+fn PlaceRow.new(member: ListedMember) -> PlaceRow {
+  PlaceRow {
+    id: member.id,
+    name: member.name,
+    helpers: member.plan.helpers.map(helper => helper.name).join(", "),
+  }
+}
+
+fn free_places_first(take members: List<ListedMember>) -> List<ListedMember> {
+  locale.sort_by(edit members, member => member.name)
+  members.sorted_by(member => not has_free_place(member.plan))
+}
+
+view PlaceTable(helpers: List<Helper>, members: List<ListedMember>) {
+  live columns = [
+    data_table.column("name", "Member", sortable: false),
+    data_table.column("helpers", "Helpers", sortable: false),
+  ]
+  live table = data_table.table(
+    free_places_first(members).map(member => PlaceRow(member)),
+    row => row.id,
+    @columns,
+  )
+  var filling: ListedMember? = none
+
+  // This outlives the dialog, so that a refusal is still shown.
+  action fill(member_id: Text, helper_id: Text) {
+    queue if running
+
+    @filling = none
+    await Server.rounds.fill(member_id, helper_id)
+  }
+
+  <section class="places">
+    <h2>"Members"</h2>
+    <data_table.Search table={@table} label="Find someone"/>
+    <data_table.Table table={@table} label="Places" empty="Nobody needs a helper just now.">
+      view cell(row, field) {
+        member = members.first_where(it => it.id == row.id) else return
+        if field == "name" {
+          <strong>{member.name}</strong>
+        } else {
+          <Places member={member} on.fill={@filling = member}/>
+        }
+      }
+    </data_table.Table>
+    <data_table.Footer table={@table}/>
+  </section>
+  if @filling is some(member) {
+    offered = helpers.filter(it => it.id != member.id and not has_helper(member.plan, it.id))
+    <dialog.Dialog aria-labelledby="fill-title" on.close={@filling = none}>
+      // With the focus here, a small screen opens at the name and not at the buttons.
+      <h2 id="fill-title" tabindex="-1" autofocus>"Who will visit {member.name}?"</h2>
+      if offered.is_empty() { <p>"No other helper can. You can invite one under People."</p> }
+      <div class="choices">
+        for helper in offered {
+          <ListButton on.press={fill(member.id, helper.id)}>
+            "{helper.name} ({describe_load(helper, members)})"
+          </ListButton>
+        }
+        <button on.click={@filling = none}>"Cancel"</button>
+      </div>
+    </dialog.Dialog>
+  }
+}
+
+view Places(member: ListedMember, on.fill) {
+  <ul class="rows">
+    for helper in by_name(member.plan.helpers) {
+      <li>
+        <span>{helper.name}</span>
+        <ListButton
+          aria-label="Remove {helper.name} from {member.name}'s helpers"
+          on.press={await Server.rounds.free(member.id, helper.id)}
+        >
+          "Remove"
+        </ListButton>
+      </li>
+    }
+    for place in member.plan.helpers.size..places_each {
+      <li>
+        <span>"Nobody yet"</span>
+        <ListButton aria-label="Choose helper {place + 1} for {member.name}" on.press={on.fill()}>
+          "Choose"
+        </ListButton>
+      </li>
+    }
+  </ul>
+}
