@@ -216,6 +216,7 @@ main > header > * { flex: 0 1 auto }
 }
 
 .tiles > li > a::after { content: ""; position: absolute; inset: 0 }
+.tiles button { position: relative }
 .tiles > li:has(> a:hover) { background: var(--selected) }
 
 /* A list whose rows have their own buttons */

@@ -14,7 +14,7 @@ import ./voting
 with scenarios
 
 // Returns the number of members who still need a helper.
-fn share_among(helpers: [Someone]) -> Int {
+pub fn share_among(helpers: [Someone]) -> Int {
   signed_in("secretary").send(Server.rounds.share_out(helpers.map(helper => helper.id)))
 }
 
@@ -39,11 +39,13 @@ test "four helpers who each visit just their own 15 members get all 30 counted" 
     helpers = ["Hugh", "Ida", "Jo", "Kay"].map(name => invited(name, :helper))
     for number in 0..30 { _ = added("Member {number}") }
     expect share_among(helpers) == 0
-    listed = signed_in("secretary").send(Server.rounds.list())
     for helper in helpers {
-      round = listed.filter(member => member.plan.helpers.any(it => it.id == helper.id))
+      listed = helper.client.send(Server.visits.list())
+      round = listed.filter(visit => visit.plan.helpers.any(it => it.id == helper.id))
       expect round.size == 15
-      for member in round { helper.client.send(Server.visits.enter(id, member.id, 1)) }
+      for visit in round {
+        helper.client.send(Server.visits.enter(id, visit.member_id, 1))
+      }
     }
 
     expect final_votes(id) == [0, 30, 0]

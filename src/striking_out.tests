@@ -159,9 +159,14 @@ test "after a strike, the member is on the lists for the visits that they still 
     due: List<Text> = ["Need a {if has_had_visit { "second" } else { "first" }} visit (1)", "Edith"]
     office.click("Follow-up")
     expect office.texts(css(".group h3, .group strong")) == due
-    expect club.ida.open_tab("/visits").texts(css("h2, .tiles a")) == due
-    expect club.hugh.open_tab("/visits").texts(css("h2, .tiles a, .rows strong"))
-      == if has_had_visit { ["Waiting for another helper", "Edith"] } else { due }
+    line: List<Text> = [
+      "Need a helper (1)",
+      "Edith",
+      "{if has_had_visit { "Second" } else { "First" }} visit",
+    ]
+    expect club.ida.open_tab("/visits").texts(css("h2, .tiles a, .tiles a + p")) == line
+    expect club.hugh.open_tab("/visits").texts(css("h2, .tiles a, .tiles a + p, .rows strong"))
+      == if has_had_visit { ["Waiting for another helper", "Edith"] } else { line }
   })
 }
 

@@ -6,13 +6,20 @@ import ./ballot { Entry, Need }
 import ./ballot_box
 import ./person { Person }
 import ./question { Question, Wording }
+import ./rounds { Plan }
 import ./state { State }
 import ./terms
 
 pub data ToAsk { key id: Text, wording: Wording, closes_at: Moment, need: Need }
 
 // One member, and what each open question needs from this helper.
-pub data Visit { key member_id: Text, name: Text, contact: Text, questions: List<ToAsk> }
+pub data Visit {
+  key member_id: Text,
+  name: Text,
+  contact: Text,
+  plan: Plan,
+  questions: List<ToAsk>,
+}
 
 export query list(user: User, db: State, now: Now) -> List<Visit> {
   claim succeeds == terms.is_helper(db, user)
@@ -71,7 +78,7 @@ fn visit(db: State, helper: Viewer, open: [(Text, Question)], id: Str, member: P
   })
 
   if questions.is_empty() { return none }
-  Visit { member_id: id, name: member.name, contact: member.contact, questions }
+  Visit { member_id: id, name: member.name, contact: member.contact, plan: Plan(db, id), questions }
 }
 
 export mutation enter(

@@ -159,7 +159,8 @@ test "an entry is saved once, and kept, even if the server crashes or its disk f
 
 // ## Through the page
 
-test "a helper's list has second visits, then first ones, then their own entries" with test_tabs {
+test "a helper's list says which visit each member needs, and then has their own entries"
+    with test_tabs {
   play(() => {
     (club, lunch_id) = (small_club(), opened(wording: lunch()))
     (walter, alma, _) = (added("Walter"), added("Alma"), added("Frank", wants_help: false))
@@ -172,18 +173,23 @@ test "a helper's list has second visits, then first ones, then their own entries
     for id in [copy club.question_id, copy lunch_id] { olive.send(Server.voting.cast(id, 0)) }
 
     tab = club.hugh.open_tab("/")
-    expect tab.is_visible("3 members are waiting for a visit from you.")
+    expect tab.texts(css("dt, dd")) == ["Your round", "0", "Need a helper", "3"]
     tab.click("See who to visit")
-    expect tab.texts(css("h2, .tiles li > *, .rows div > *")) == [
-      "Need a second visit (1)",
+    expect tab.texts(css("h2, .tiles a, .tiles p, .rows div > *")) == [
+      "Need a helper (3)",
+      "Alma",
+      "First visit",
+      "1 question, by Monday, Mar 8 at 9:00 AM",
+      "No helpers yet",
+      "Edith",
+      "First visit",
+      "2 questions, by Monday, Mar 8 at 9:00 AM",
+      "No helpers yet",
       "Walter",
       "555-0177",
+      "Second visit for 1 question, and first for 1",
       "2 questions, by Monday, Mar 8 at 9:00 AM",
-      "Need a first visit (2)",
-      "Alma",
-      "1 question, by Monday, Mar 8 at 9:00 AM",
-      "Edith",
-      "2 questions, by Monday, Mar 8 at 9:00 AM",
+      "No helpers yet",
       "Waiting for another helper",
       "Alma",
       "Shall we have lunch?",
@@ -191,7 +197,7 @@ test "a helper's list has second visits, then first ones, then their own entries
 
     tab.type("Find a member", "al")
     tab.click("Take back your entry for Alma: Shall we have lunch?")
-    expect tab.texts(css(".tiles a")) == ["Walter", "Alma"]
+    expect tab.texts(css(".tiles a")) == ["Alma", "Walter"]
     expect tab.count(css(".rows li")) == 0
   })
 }
@@ -253,7 +259,8 @@ test "a helper can finish a visit after the secretary has started it again" with
     signed_in("secretary").send(Server.follow_up.start_again(club.question_id, club.edith_id, seen))
     wait(5s)
     tab.click("Finish this visit")
-    expect tab.texts(css("h2, .tiles a")) == ["Need a first visit (1)", "Edith"]
+    expect tab.texts(css("h2, .tiles a, .tiles a + p"))
+      == ["Need a helper (1)", "Edith", "First visit"]
   })
 }
 

@@ -11,7 +11,7 @@ view Home() at "/" in Shell {
 
   <h1>{@greeting}</h1>
   if @me.may_organize { <FollowUpSummary/> }
-  if @me.may_visit { <VisitsSummary/> }
+  if @me.may_visit { <VisitsSummary helper_id={@me.id}/> }
   if @me.may_vote {
     <MyQuestions greeting={@greeting}/>
     <HelpRequest wants_help={@me.wants_help}/>

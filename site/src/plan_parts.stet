@@ -14,6 +14,11 @@ pub fn has_helper(plan: Plan, helper_id: Str) -> Bool {
 
 pub fn has_free_place(plan: Plan) -> Bool { plan.helpers.size < places_each }
 
+// As in "Hugh and Ida".
+pub fn names_of(helpers: List<Helper>) -> Text {
+  by_name(helpers).map(helper => helper.name).join(" and ")
+}
+
 // A list changes as soon as a button on it is pressed, so the second half of a double click could
 // land on another member's.
 pub view ListButton(on.press, children: view(), ...button) {

@@ -2,9 +2,12 @@
 import icons { Icon }
 import locale
 import text_search
+import ../../src/account
 import ../../src/ballot { Need }
+import ../../src/rounds
 import ../../src/visits { ToAsk, Visit }
 import ./layout { Shell }
+import ./plan_parts { ListButton, has_free_place, has_helper, names_of }
 import ./words
 
 // The questions that this helper can ask the member now.
@@ -21,13 +24,33 @@ fn by_name(take visits: List<Visit>) -> List<Visit> {
   visits
 }
 
+// The headings on a helper's list.
+table Group    | heading: Str {
+  own_round    | "Your round"
+  free_place   | "Need a helper"
+  other_rounds | "On other rounds"
+}
+
+fn group_of(visit: Visit, helper_id: Str) -> Group? {
+  if still_to_ask(visit).is_empty() { return none }
+  if has_helper(visit.plan, helper_id) { return :own_round }
+  if has_free_place(visit.plan) { :free_place } else { :other_rounds }
+}
+
+fn Group.members(self, visits: [Visit], helper_id: Str) -> List<Visit> {
+  in_calling_order(visits.filter(visit => group_of(visit, helper_id) == self))
+}
+
+// The soonest closing time comes first, and then it goes by name.
+fn in_calling_order(take visits: List<Visit>) -> List<Visit> {
+  by_name(visits).sorted_by(visit => still_to_ask(visit).first()?.closes_at else Moment.epoch())
+}
+
 view VisitsScreen(edit search: Text = "") at "/visits" in Shell {
+  live me = await Server.account.me()
   live all = await Server.visits.list()
-  live found = by_name(@all.filter(visit => text_search.contains(visit.name, @search)))
-  live second = @found.filter(visit => has_need(visit, :second_visit))
-  live first =
-    @found.filter(visit => has_need(visit, :first_visit) and not has_need(visit, :second_visit))
-  live entered = @found.filter(visit => has_need(visit, :another_helper))
+  live found = @all.filter(visit => text_search.contains(visit.name, @search))
+  live entered = by_name(@found.filter(visit => has_need(visit, :another_helper)))
 
   <title>"Visits"</title>
   <header>
@@ -39,7 +62,7 @@ view VisitsScreen(edit search: Text = "") at "/visits" in Shell {
       value={edit @search}
     />
   </header>
-  if @second.is_empty() and @first.is_empty() {
+  if @found.all(visit => still_to_ask(visit).is_empty()) {
     <p class="empty">
       if @search.is_blank() {
         "Nobody is waiting for a visit from you. Thank you."
@@ -48,8 +71,9 @@ view VisitsScreen(edit search: Text = "") at "/visits" in Shell {
       }
     </p>
   }
-  <VisitGroup heading="Need a second visit" visits={@second}/>
-  <VisitGroup heading="Need a first visit" visits={@first}/>
+  for group in Group.all key group {
+    <VisitGroup group={group} visits={group.members(@found, @me.id)} helper_id={@me.id}/>
+  }
   if not @entered.is_empty() {
     <section>
       <h2>"Waiting for another helper"</h2>
@@ -65,10 +89,10 @@ view VisitsScreen(edit search: Text = "") at "/visits" in Shell {
   }
 }
 
-view VisitGroup(heading: Str, visits: List<Visit>) {
+view VisitGroup(group: Group, visits: List<Visit>, helper_id: Text) {
   if visits.is_empty() { return }
   <section>
-    <h2>"{heading} ({visits.size})"</h2>
+    <h2>"{group.heading} ({visits.size})"</h2>
     <ul class="tiles">
       for visit in visits {
         to_ask = still_to_ask(visit)
@@ -76,13 +100,47 @@ view VisitGroup(heading: Str, visits: List<Visit>) {
         <li>
           <a href="/visits/{visit.member_id}/{soonest.id}">{visit.name}</a>
           if not visit.contact.is_blank() { <p><strong>{visit.contact}</strong></p> }
+          <p>{describe_turn(to_ask)}</p>
           <p>
             "{to_ask.size.with_noun("question", "questions")}, by {words.day_and_time(soonest.closes_at)}"
           </p>
+          <p>{describe_helpers(visit)}</p>
+          <div class="row">
+            if group is :own_round {
+              <ListButton
+                aria-label="Hand back {visit.name}"
+                on.press={await Server.rounds.free(visit.member_id, helper_id)}
+              >
+                "Hand back"
+              </ListButton>
+            } else if group is :free_place {
+              <ListButton
+                aria-label="I'll visit {visit.name}"
+                on.press={await Server.rounds.fill(visit.member_id, helper_id)}
+              >
+                "I'll visit"
+              </ListButton>
+            }
+          </div>
         </li>
       }
     </ul>
   </section>
+}
+
+fn describe_turn(to_ask: [ToAsk]) -> Text {
+  seconds = to_ask.count(question => question.need is :second_visit)
+  if seconds == 0 { return "First visit" }
+  if seconds == to_ask.size { return "Second visit" }
+  "Second visit for {seconds.with_noun("question", "questions")}, and first for {to_ask.size - seconds}"
+}
+
+fn describe_helpers(visit: Visit) -> Text {
+  match visit.plan.helpers.size {
+    0 => "No helpers yet"
+    1 => "Helper: {names_of(visit.plan.helpers)}"
+    else => "Helpers: {names_of(visit.plan.helpers)}"
+  }
 }
 
 view OwnEntry(visit: Visit, question: ToAsk) {
@@ -98,15 +156,17 @@ view OwnEntry(visit: Visit, question: ToAsk) {
 }
 
 // The part of the first screen that's for a helper.
-pub view VisitsSummary() {
+pub view VisitsSummary(helper_id: Text) {
   live loaded = Server.visits.list()
 
-  waiting = (@loaded else return).count(visit => not still_to_ask(visit).is_empty())
+  visits = @loaded else return
 
-  <p class="lead">
-    "{waiting.with_noun("member is", "members are")} waiting for a visit from you."
-  </p>
-  if waiting > 0 {
+  <dl class="figures">
+    for group in [Group.own_round, Group.free_place] key group {
+      <div><dt>{group.heading}</dt><dd>"{group.members(visits, helper_id).size}"</dd></div>
+    }
+  </dl>
+  if visits.any(visit => not still_to_ask(visit).is_empty()) {
     <div class="choices">
       <a class="button" href="/visits">"See who to visit" <Icon name={icons.arrow_right}/></a>
     </div>
