@@ -1,6 +1,7 @@
 // Signing in, and a person's own account.
 import server/backend { Password, Session, User }
 import ./access
+import ./rounds { Helper, Plan }
 import ./state { database, State }
 
 // What the page needs to greet someone, and to offer them the right screens.
@@ -8,6 +9,7 @@ pub data Me {
   id: Text,
   name: Text,
   wants_help: Bool,
+  helpers: List<Helper>,  // Those who will call on them.
   may_vote: Bool,
   may_visit: Bool,
   may_organize: Bool,
@@ -15,10 +17,12 @@ pub data Me {
 
 export query me(user: User, db: State) -> Me {
   viewer = access.viewer(db, user)
+  is_helped = viewer.may(:vote) and viewer.person.wants_help
   Me {
     id: viewer.person_id,
     name: viewer.person.name,
     wants_help: viewer.person.wants_help,
+    helpers: if is_helped { Plan(db, viewer.person_id).helpers } else { [] },
     may_vote: viewer.may(:vote),
     may_visit: viewer.may(:visit),
     may_organize: viewer.may(:organize),

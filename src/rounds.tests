@@ -3,6 +3,7 @@ import tasks
 import test_tabs { BrowserTab, css }
 import server/scenarios { TestClient, kill, start, stored_rows, wait }
 import ../share/roles { Role }
+import ../site/src/voice { Voice }
 import ./account { signed_in }
 import ./main { play }
 import ./people { added }
@@ -10,7 +11,7 @@ import ./questions { opened }
 import ./results { final_votes }
 import ./sign_ins { Someone, account_id_of, give_sign_in, invited }
 import ./striking_out { take_away_sign_in }
-import ./voting { take_away_vote }
+import ./voting { FakeVoice, last_said, take_away_vote }
 import ./visits
 
 with scenarios
@@ -288,5 +289,34 @@ test "Share out goes by the ticks, and says how many members still need a helper
 
     tab.click("Remove Jo from Gwen's helpers")
     expect not tab.is_visible("1 member still needs a helper.")
+  })
+}
+
+test "a member who wants help sees and hears who will call" with test_tabs, Voice = FakeVoice {} {
+  role: Role? = each(some(Role.member), some(Role.secretary), none)
+  play(() => {
+    club = team()
+    tab = give_sign_in(club.edith, "Edith").open_tab("/")
+    tab.click("Read aloud to me")
+    waiting = "1 question is waiting for your vote."
+    club.give(club.frank, [club.jo])
+    expect tab.texts(css(".lead")) == [waiting]
+
+    club.give(club.edith, [club.ida, club.hugh])
+    wait(5s)
+    expect tab.texts(css(".lead")) == ["Your helpers are Hugh and Ida", waiting]
+    expect last_said()
+      == "Hello, Edith. Your helpers are Hugh and Ida. {waiting} Press Start voting."
+
+    stand_down(club.hugh.id, role)
+    wait(5s)
+    expect tab.texts(css(".lead")) == ["Your helper is Ida", waiting]
+    expect last_said().starts_with("Hello, Edith. Your helper is Ida. ")
+
+    tab.click("I no longer need a helper")
+    expect tab.texts(css(".lead")) == [waiting]
+    expect last_said() == "Hello, Edith. {waiting} Press Start voting."
+    tab.click("Ask for a helper")
+    expect tab.is_visible("Your helper is Ida")
   })
 }

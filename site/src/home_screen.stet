@@ -13,7 +13,7 @@ view Home() at "/" in Shell {
   if @me.may_organize { <FollowUpSummary/> }
   if @me.may_visit { <VisitsSummary helper_id={@me.id}/> }
   if @me.may_vote {
-    <MyQuestions greeting={@greeting}/>
+    <MyQuestions greeting={@greeting} helpers={@me.helpers}/>
     <HelpRequest wants_help={@me.wants_help}/>
   }
 }

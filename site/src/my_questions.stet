@@ -1,17 +1,20 @@
 // The part of the first screen that's for someone who has a vote.
 import icons { Icon }
+import ../../src/rounds { Helper }
 import ../../src/voting { MyQuestion }
+import ./plan_parts { names_of }
 import ./voice { Narrator, sentences }
 import ./vote_screen { describe_ballot, is_waiting }
 import ./words
 
 // `greeting` is read aloud first.
-pub view MyQuestions(greeting: Text) {
+pub view MyQuestions(greeting: Text, helpers: List<Helper>) {
   live loaded = Server.voting.list()
 
   questions = @loaded else return
   waiting = questions.filter(is_waiting)
 
+  if not helpers.is_empty() { <p class="lead">{who_will_call(helpers)}</p> }
   <p class="lead">{summary(questions.size, waiting.size)}</p>
   if waiting.first() is some(first) {
     <div class="choices">
@@ -24,6 +27,7 @@ pub view MyQuestions(greeting: Text) {
   <Narrator
     script={sentences([
       greeting,
+      who_will_call(helpers),
       summary(questions.size, waiting.size),
       if waiting.is_empty() { "" } else { "Press Start voting" },
     ])}
@@ -35,6 +39,14 @@ pub view MyQuestions(greeting: Text) {
         for question in questions { <QuestionTile question={question}/> }
       </ul>
     </section>
+  }
+}
+
+fn who_will_call(helpers: List<Helper>) -> Text {
+  match helpers.size {
+    0 => ""
+    1 => "Your helper is {names_of(helpers)}"
+    else => "Your helpers are {names_of(helpers)}"
   }
 }
 
