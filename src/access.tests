@@ -51,6 +51,7 @@ fn set_up_member(name: Str) -> Customer {
   member.send(Server.voting.cast(question_id, 1))
   spare.client.send(Server.voting.cast(question_id, 2))
   helper.send(Server.visits.enter(question_id, added("waiting-{name}"), 1))
+  helper.send(Server.visits.not_at_home(housebound))
   helper.send(Server.visits.enter(question_id, housebound, 0))
   helper.send(Server.visits.take_back(question_id, housebound))
   helper.send(Server.visits.enter(question_id, housebound, 1))
@@ -205,6 +206,7 @@ fn probe(outsiders: [TestClient], club: Club) {
   for outsider in outsiders {
     _ = outsider.post_call(Server.rounds.fill(club.edith_id, hugh_id))
     _ = outsider.post_call(Server.rounds.share_out([copy hugh_id]))
+    _ = outsider.post_call(Server.visits.not_at_home(club.edith_id))
     _ = outsider.post_call(strike)
     for call in restarts { _ = outsider.post_call(call) }
     _ = outsider.post_call(Server.questions.add(outing()))

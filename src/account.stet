@@ -1,7 +1,7 @@
 // Signing in, and a person's own account.
 import server/backend { Password, Session, User }
 import ./access
-import ./rounds { Helper, Plan }
+import ./rounds { Helper }
 import ./state { database, State }
 
 // What the page needs to greet someone, and to offer them the right screens.
@@ -22,7 +22,7 @@ export query me(user: User, db: State) -> Me {
     id: viewer.person_id,
     name: viewer.person.name,
     wants_help: viewer.person.wants_help,
-    helpers: if is_helped { Plan(db, viewer.person_id).helpers } else { [] },
+    helpers: if is_helped { rounds.helpers_of(db, viewer.person_id) } else { [] },
     may_vote: viewer.may(:vote),
     may_visit: viewer.may(:visit),
     may_organize: viewer.may(:organize),

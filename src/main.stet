@@ -43,6 +43,7 @@ claim never uses ballot_box.unseal except [
   rounds.share_out,
   visits.enter,
   visits.list,
+  visits.not_at_home,
   visits.one,
   visits.take_back,
   voting.cast,

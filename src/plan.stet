@@ -1,4 +1,5 @@
 // Who is to call on a member. This is only a plan, so nothing about a ballot goes by it.
+import server/store
 import ../share/limits { places_each }
 
 // The helpers who have a member on their round. Either may go first.
@@ -17,6 +18,17 @@ pub fn Places.plus(self, helper_id: Str) -> Places {
 
 pub fn Places.without(self, helper_id: Str) -> Places {
   Places { helper_ids: @helper_ids.filter(id => id != helper_id) }
+}
+
+// A call that found nobody at home. It isn't a visit.
+pub data MissedCall { helper_id: Text, at: Moment }
+
+pub fn MissedCall.lapses_at(self) -> Moment { @at + 24h * 7 }
+
+pub data MissedCallIndexes { lapses: store.Due }
+
+pub MissedCallIndexes is store.Indexes<Text, MissedCall> {
+  fn add_keys(edit self, _member_id: Text, call: MissedCall) { @lapses.add(call.lapses_at()) }
 }
 
 // ## Sharing out

@@ -1,6 +1,7 @@
 // Which helpers call on which members. Nothing here changes a ballot, or is given a saved choice.
 import calls
 import server/backend { Now, Tx, User }
+import server/jobs
 import server/store
 import ./access { Viewer }
 import ./ballot_box
@@ -15,11 +16,32 @@ fn Helper.new(db: State, id: Str) -> Helper {
   Helper { id, name: db.people.get(id)?.name else panic("nobody is deleted") }
 }
 
-// Who is to call on one member.
-pub data Plan { helpers: List<Helper> }
+pub data NotAtHome { caller: Text, at: Moment }
 
-pub fn Plan.new(db: State, member_id: Str) -> Plan {
-  Plan { helpers: places_of(db.places, member_id).helper_ids.map(id => Helper(db, id)) }
+// Who is to call on one member, and who last tried in vain.
+pub data Plan { helpers: List<Helper>, not_at_home: NotAtHome? }
+
+pub fn Plan.new(db: State, member_id: Str, now: Moment) -> Plan {
+  Plan { helpers: helpers_of(db, member_id), not_at_home: last_missed(db, member_id, now) }
+}
+
+pub fn helpers_of(db: State, member_id: Str) -> List<Helper> {
+  places_of(db.places, member_id).helper_ids.map(id => Helper(db, id))
+}
+
+fn last_missed(db: State, member_id: Str, now: Moment) -> NotAtHome? {
+  call = try db.missed_calls.get(member_id)
+  if now >= call.lapses_at() { return none }
+  NotAtHome { caller: Helper(db, call.helper_id).name, at: call.at }
+}
+
+// Runs until the server stops. Removing a call that has lapsed takes it off screens that are open.
+pub fn forget_missed_calls_when_due() {
+  jobs.when_due(database, db => db.missed_calls.times(it => it.lapses), forget_missed_call)
+}
+
+fn forget_missed_call(edit db: State, edit _tx: Tx, member_id: Text) {
+  db.missed_calls.remove(member_id)
 }
 
 type PlaceTable = store.Table<Text, Places>
@@ -30,7 +52,7 @@ pub data ListedMember { key id: Text, name: Text, plan: Plan }
 
 export query list(user: User, db: State, now: Now) -> List<ListedMember> {
   members_to_cover(db, access.permit(db, user, :organize), now)
-    .map(((id, member)) => ListedMember { id, name: member.name, plan: Plan(db, id) })
+    .map(((id, member)) => ListedMember { id, name: member.name, plan: Plan(db, id, now) })
 }
 
 // Each voter who wants help, or still needs a second visit.

@@ -36,6 +36,7 @@ pub fn add(edit router: backend.Router) {
   backend.add_sign_out(edit router, database)
   router.background(() => account_mail.send_links(database))
   router.background(() => questions.close_when_due())
+  router.background(() => rounds.forget_missed_calls_when_due())
 }
 
 // Says who sent each request.

@@ -67,7 +67,7 @@ test "each route serves just those whom it's for, and saves nothing for anyone e
 }
 
 fn club_rows() -> List<scenarios.StoredRow> {
-  ["people", "sign_ins", "questions", "ballots", "places"].flat_map(
+  ["people", "sign_ins", "questions", "ballots", "places", "missed_calls"].flat_map(
     table => stored_rows(table: table)
   )
 }
@@ -116,6 +116,7 @@ fn requests_from(caller: Caller) -> List<(Audience, Call)> {
     (:helpers, client.new_call(Server.visits.one(edith))),
     (:planners, client.new_call(Server.rounds.fill(edith, planned))),
     (:planners, client.new_call(Server.rounds.free(edith, planned))),
+    (:helpers, client.new_call(Server.visits.not_at_home(edith))),
     (:helpers, client.new_call(club.entering(1))),
     (:helpers, client.new_call(Server.visits.take_back(id, walter))),
     (:secretaries, client.new_call(Server.follow_up.open_questions())),

@@ -8,7 +8,7 @@ import ../share/roles { Role }
 import ./ballot { Ballot }
 import ./ballot_rules { Author, Change }
 import ./person { Person, PersonIndexes, SignIn, SignInIndexes }
-import ./plan { Places }
+import ./plan { MissedCall, MissedCallIndexes, Places }
 import ./plan_rules
 import ./question { Question, QuestionIndexes }
 
@@ -26,6 +26,10 @@ pub type State {
 
   // By member. Someone who has no row has both places free.
   pub places: store.Table<Text, Places> = store.Table(),
+
+  // Each member's latest.
+  pub missed_calls: store.Table<Text, MissedCall, store.InMemory, MissedCallIndexes> =
+    store.Table(),
 }
 
 pub State is store.Tables
@@ -54,7 +58,7 @@ pub State is saved_state.Stored {
   // This runs after every change, and nothing is saved if a rule is broken. Each `proved require`
   // has `stet prove` show that no mutation can break that rule. state.tests breaks each on purpose.
   fn rules(before: State, after: State, edit tx: saved_state.Tx) {
-    State { people, sign_ins, questions, ballots, places } = after
+    State { people, sign_ins, questions, ballots, places, missed_calls } = after
     author = Author {
       account_id: tx.user_id,
       person_id: before.sign_ins.get(tx.user_id)?.person_id,
@@ -181,7 +185,17 @@ pub State is saved_state.Stored {
       tx.keeps_rule("someone who loses their sign-in loses their places", go_with_sign_in)
     proved require kept_leavers
 
+    calls_are_own = missed_calls.all_changes(before.missed_calls, (_, _, later) => {
+      call = later else return true
+      author.role is :helper and author.person_id == call.helper_id and call.at == tx.now
+    })
+
+    kept_calls = tx.keeps_rule("a helper notes only their own missed call", calls_are_own)
+    proved require kept_calls
+
+    // An entry does take a missed call away.
     is_plan_kept = places.all_changes(before.places, (_, _, _) => false)
+      and missed_calls.all_changes(before.missed_calls, (_, _, later) => later is none)
     are_ballots_kept = ballots.all_changes(before.ballots, (_, _, _) => false)
     kept_apart =
       tx.keeps_rule("planning a visit changes no ballot", is_plan_kept or are_ballots_kept)

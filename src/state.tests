@@ -313,14 +313,24 @@ test "someone who loses their sign-in loses their places" {
   }) == (not later.has("hugh"))
 }
 
+test "a helper notes only their own missed call" {
+  (id, helper_id, at) = (each("hugh", "sue", "edith"), each("hugh", "sue"), each(now, now + 1h))
+  expect is_allowed(id, club => club.missed_calls.put("edith", MissedCall { helper_id, at }))
+    == (id == "hugh" and helper_id == "hugh" and at == now)
+}
+
 test "planning a visit changes no ballot" {
-  (hands_back, enters) = (each(true, false), each(true, false))
+  (hands_back, calls, enters) = (each(true, false), each(true, false), each(true, false))
   var before = sample_club()
   before.places.put("edith", places_of(["hugh"]))
   expect is_allowed("hugh", before: before, club => {
     if hands_back { club.places.remove("edith") }
+    if calls {
+      club.missed_calls.put("edith", MissedCall { helper_id: "hugh", at: now })
+    }
+
     if enters {
       club.ballots.put(("open", "edith"), Private("edith", once("hugh")))
     }
-  }) == (not (hands_back and enters))
+  }) == (not ((hands_back or calls) and enters))
 }

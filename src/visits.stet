@@ -5,6 +5,7 @@ import ./access { Viewer }
 import ./ballot { Entry, Need }
 import ./ballot_box
 import ./person { Person }
+import ./plan { MissedCall }
 import ./question { Question, Wording }
 import ./rounds { Plan }
 import ./state { State }
@@ -30,7 +31,7 @@ export query list(user: User, db: State, now: Now) -> List<Visit> {
   helper = access.permit(db, user, :visit)
   open = access.open_questions(db, helper, now)
   members = access.members_to_help(db, helper)
-  listed = members.filter_map(((id, member)) => visit(db, helper, open, id, member))
+  listed = members.filter_map(((id, member)) => visit(db, helper, now, open, id, member))
 
   // Whoever belongs on the list is among `members`, and gets a Visit.
   proof filter_twice(
@@ -58,11 +59,18 @@ export query one(user: User, db: State, now: Now, member_id: Text) -> Visit {
 
   helper = access.permit(db, user, :visit)
   member = access.member_to_help(db, helper, member_id)
-  visit(db, helper, access.open_questions(db, helper, now), member_id, member)
+  visit(db, helper, now, access.open_questions(db, helper, now), member_id, member)
     else fail calls.not_found("There's nothing to ask this member just now.")
 }
 
-fn visit(db: State, helper: Viewer, open: [(Text, Question)], id: Str, member: Person) -> Visit? {
+fn visit(
+  db: State,
+  helper: Viewer,
+  now: Moment,
+  open: [(Text, Question)],
+  id: Str,
+  member: Person,
+) -> Visit? {
   proved require helper.role is :helper and id != helper.person_id
   proved require db.people.row(id) == member and member.has_vote
   claim succeeds and (result is none) == to_ask(db, helper.person_id, id, open).is_empty()
@@ -78,7 +86,13 @@ fn visit(db: State, helper: Viewer, open: [(Text, Question)], id: Str, member: P
   })
 
   if questions.is_empty() { return none }
-  Visit { member_id: id, name: member.name, contact: member.contact, plan: Plan(db, id), questions }
+  Visit {
+    member_id: id,
+    name: member.name,
+    contact: member.contact,
+    plan: Plan(db, id, now),
+    questions,
+  }
 }
 
 export mutation enter(
@@ -105,6 +119,21 @@ export mutation enter(
   claim if fails { identical(db, old db) }
 
   ballot_box.enter(edit db, access.viewer(db, user), tx.now, question_id, member_id, choice)
+  db.missed_calls.remove(member_id)
+}
+
+export mutation not_at_home(user: User, edit db: State, edit tx: Tx, member_id: Text) {
+  helper = access.permit(db, user, :visit)
+  member = access.member_to_help(db, helper, member_id)
+  is_due = access.open_questions(db, helper, tx.now).any(((id, _)) => {
+    ballot_box.need(db, helper, id, member_id) is some(:first_visit | :second_visit)
+  })
+
+  if not is_due {
+    fail calls.invalid("{member.name} doesn't need a visit from you just now.")
+  }
+
+  db.missed_calls.put(member_id, MissedCall { helper_id: helper.person_id, at: tx.now })
 }
 
 export mutation take_back(

@@ -1,7 +1,9 @@
 // The pieces that show who is to call on a member.
+import icons { Icon }
 import locale
 import ../../share/limits { places_each }
 import ../../src/rounds { Helper, Plan }
+import ./words
 
 pub fn by_name(take helpers: List<Helper>) -> List<Helper> {
   locale.sort_by(edit helpers, helper => helper.name)
@@ -17,6 +19,15 @@ pub fn has_free_place(plan: Plan) -> Bool { plan.helpers.size < places_each }
 // As in "Hugh and Ida".
 pub fn names_of(helpers: List<Helper>) -> Text {
   by_name(helpers).map(helper => helper.name).join(" and ")
+}
+
+pub view MissedCall(plan: Plan) {
+  call = plan.not_at_home else return
+
+  <p class="marked">
+    <Icon name={icons.door_closed}/>
+    "Not at home when {call.caller} called, on {words.day_and_time(call.at)}"
+  </p>
 }
 
 // A list changes as soon as a button on it is pressed, so the second half of a double click could

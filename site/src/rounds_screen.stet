@@ -6,7 +6,7 @@ import widgets/dialog
 import ../../share/limits { places_each }
 import ../../src/rounds { Helper, ListedMember }
 import ./layout { Shell }
-import ./plan_parts { ListButton, by_name, has_free_place, has_helper }
+import ./plan_parts { ListButton, MissedCall, by_name, has_free_place, has_helper }
 
 view RoundsScreen() at "/rounds" in Shell {
   live members = await Server.rounds.list()
@@ -124,6 +124,7 @@ view PlaceTable(helpers: List<Helper>, members: List<ListedMember>) {
         member = members.first_where(it => it.id == row.id) else return
         if field == "name" {
           <strong>{member.name}</strong>
+          <MissedCall plan={member.plan}/>
         } else {
           <Places member={member} on.fill={@filling = member}/>
         }

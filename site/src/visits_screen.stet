@@ -7,7 +7,7 @@ import ../../src/ballot { Need }
 import ../../src/rounds
 import ../../src/visits { ToAsk, Visit }
 import ./layout { Shell }
-import ./plan_parts { ListButton, has_free_place, has_helper, names_of }
+import ./plan_parts { ListButton, MissedCall, has_free_place, has_helper, names_of }
 import ./words
 
 // The questions that this helper can ask the member now.
@@ -41,9 +41,13 @@ fn Group.members(self, visits: [Visit], helper_id: Str) -> List<Visit> {
   in_calling_order(visits.filter(visit => group_of(visit, helper_id) == self))
 }
 
-// The soonest closing time comes first, and then it goes by name.
+// The soonest closing time comes first, and then it goes by name. But each missed call puts that
+// member last.
 fn in_calling_order(take visits: List<Visit>) -> List<Visit> {
-  by_name(visits).sorted_by(visit => still_to_ask(visit).first()?.closes_at else Moment.epoch())
+  by_name(visits).sorted_by(visit => (
+    visit.plan.not_at_home?.at else Moment.epoch(),
+    still_to_ask(visit).first()?.closes_at else Moment.epoch(),
+  ))
 }
 
 view VisitsScreen(edit search: Text = "") at "/visits" in Shell {
@@ -105,7 +109,14 @@ view VisitGroup(group: Group, visits: List<Visit>, helper_id: Text) {
             "{to_ask.size.with_noun("question", "questions")}, by {words.day_and_time(soonest.closes_at)}"
           </p>
           <p>{describe_helpers(visit)}</p>
+          <MissedCall plan={visit.plan}/>
           <div class="row">
+            <ListButton
+              aria-label="Not at home: {visit.name}"
+              on.press={await Server.visits.not_at_home(visit.member_id)}
+            >
+              "Not at home"
+            </ListButton>
             if group is :own_round {
               <ListButton
                 aria-label="Hand back {visit.name}"
