@@ -244,6 +244,17 @@ main > header > * { flex: 0 1 auto }
 .places td .rows { margin: 0 }
 .places td li { justify-content: space-between; padding-block: 0.1rem; border: 0 }
 
+/* A helper's sheet */
+
+.round-sheet { padding: 0; list-style: none }
+.round-sheet > li { padding-block: 0.7rem; border-top: var(--bold-line); break-inside: avoid }
+.round-sheet :is(h2, p) { margin: 0 }
+.round-sheet ul { margin: 0.4rem 0 0; padding-inline-start: 1.2rem; list-style: square }
+
+@media print {
+  :root:has(.round-sheet) { font-size: 18pt; --foreground: #000 }
+}
+
 /* A question's words */
 
 .background { white-space: pre-line }

@@ -77,14 +77,19 @@ pub fn person_to_manage(db: State, user: User, id: Str) -> Person {
 }
 
 // Everyone whom this helper could be asked to visit, by id.
-pub fn members_to_help(db: State, helper: Viewer) -> List<(Text, Person)> {
-  helper.check_may(:visit)
-  db.people.all().to_list().filter(((id, member)) => member.has_vote and id != helper.person_id)
+pub fn members_to_help(db: State, planner: Viewer, helper_id: Str) -> List<(Text, Person)> {
+  planner.check_may_plan_for(helper_id)
+  db.people.all().to_list().filter(((id, member)) => member.has_vote and id != helper_id)
 }
 
 pub fn member_to_help(db: State, helper: Viewer, id: Str) -> Person {
   helper.check_may(:visit)
-  if id == helper.person_id { fail calls.forbidden("You can't be your own helper.") }
+  member_to_plan_for(db, helper, helper.person_id, id)
+}
+
+pub fn member_to_plan_for(db: State, planner: Viewer, helper_id: Str, id: Str) -> Person {
+  planner.check_may_plan_for(helper_id)
+  if id == helper_id { fail calls.forbidden("You can't be your own helper.") }
   if db.people.get(id) is some(member) and member.has_vote { return member }
   fail calls.not_found("They aren't on the list of voters.")
 }

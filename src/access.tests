@@ -60,7 +60,8 @@ fn set_up_member(name: Str) -> Customer {
   secretary.send(Server.rounds.fill(housebound, helper_id))
   helper.send(Server.rounds.free(housebound, helper_id))
   helper.send(Server.rounds.fill(housebound, helper_id))
-  _ = secretary.send(Server.rounds.share_out([helper_id]))
+  _ = secretary.send(Server.rounds.share_out([copy helper_id]))
+  _ = helper.send(Server.visits.sheet(helper_id))
 
   // These work only once, so they come after the helper's last request.
   seen = Seen.of(progress_on(question_id, housebound))
@@ -87,7 +88,7 @@ fn set_up_member(name: Str) -> Customer {
       (signed_out, "/_calls/account/me"),
       (helper, "/_calls/follow_up/* /_calls/people/* /_calls/questions/* /_calls/sign_ins/*"),
       (helper, "/_calls/rounds/* except /_calls/rounds/fill /_calls/rounds/free"),
-      (secretary, "/_calls/visits/*"),
+      (secretary, "/_calls/visits/* except /_calls/visits/sheet"),
     ],
     leavers: [(copy leaver.client, removal)],
   }
@@ -206,6 +207,7 @@ fn probe(outsiders: [TestClient], club: Club) {
   for outsider in outsiders {
     _ = outsider.post_call(Server.rounds.fill(club.edith_id, hugh_id))
     _ = outsider.post_call(Server.rounds.share_out([copy hugh_id]))
+    _ = outsider.post_call(Server.visits.sheet(hugh_id))
     _ = outsider.post_call(Server.visits.not_at_home(club.edith_id))
     _ = outsider.post_call(strike)
     for call in restarts { _ = outsider.post_call(call) }

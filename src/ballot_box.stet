@@ -89,11 +89,12 @@ fn is_for_helpers(member: Person, saved: Ballot) -> Bool {
   member.wants_help or saved.visits is not :unvisited
 }
 
-// Returns none if this ballot is no business of a helper's.
-pub fn need(db: State, helper: Viewer, question_id: Str, member_id: Str) -> Need? {
-  member = access.member_to_help(db, helper, member_id)
+// Returns none if this ballot is no business of a helper's. The secretary may ask on a helper's
+// behalf, to print their sheet.
+pub fn need(db: State, planner: Viewer, helper_id: Str, question_id: Str, member_id: Str) -> Need? {
+  member = access.member_to_plan_for(db, planner, helper_id, member_id)
   saved = unseal(db, question_id, member_id)
-  if is_for_helpers(member, saved) { saved.need(helper.person_id) } else { none }
+  if is_for_helpers(member, saved) { saved.need(helper_id) } else { none }
 }
 
 pub fn enter(

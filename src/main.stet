@@ -45,6 +45,7 @@ claim never uses ballot_box.unseal except [
   visits.list,
   visits.not_at_home,
   visits.one,
+  visits.sheet,
   visits.take_back,
   voting.cast,
   voting.list,

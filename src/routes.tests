@@ -115,6 +115,7 @@ fn requests_from(caller: Caller) -> List<(Audience, Call)> {
     (:helpers, client.new_call(Server.visits.list())),
     (:helpers, client.new_call(Server.visits.one(edith))),
     (:planners, client.new_call(Server.rounds.fill(edith, planned))),
+    (:planners, client.new_call(Server.visits.sheet(planned))),
     (:planners, client.new_call(Server.rounds.free(edith, planned))),
     (:helpers, client.new_call(Server.visits.not_at_home(edith))),
     (:helpers, client.new_call(club.entering(1))),

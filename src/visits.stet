@@ -29,19 +29,40 @@ export query list(user: User, db: State, now: Now) -> List<Visit> {
   }
 
   helper = access.permit(db, user, :visit)
-  open = access.open_questions(db, helper, now)
-  members = access.members_to_help(db, helper)
-  listed = members.filter_map(((id, member)) => visit(db, helper, now, open, id, member))
+  visits_for(db, helper, helper.person_id, now)
+}
+
+// `at` is when it was drawn up.
+pub data Sheet { helper: Text, at: Moment, visits: List<Visit> }
+
+// The members on this helper's own round, who need a visit from them.
+export query sheet(user: User, db: State, now: Now, helper_id: Text) -> Sheet {
+  all = visits_for(db, access.viewer(db, user), helper_id, now)
+  Sheet {
+    helper: db.people.get(helper_id)?.name else fail calls.not_found("There's no such helper."),
+    at: now,
+    visits: all.filter(shown => {
+      shown.plan.helpers.any(helper => helper.id == helper_id)
+        and shown.questions.any(question => question.need is :first_visit | :second_visit)
+    }),
+  }
+}
+
+fn visits_for(db: State, planner: Viewer, helper_id: Str, now: Moment) -> List<Visit> {
+  open = access.open_questions(db, planner, now)
+  members = access.members_to_help(db, planner, helper_id)
+  listed =
+    members.filter_map(((id, member)) => visit(db, planner, helper_id, now, open, id, member))
 
   // Whoever belongs on the list is among `members`, and gets a Visit.
   proof filter_twice(
     db.people.entries(),
-    ((id, member)) => member.has_vote and id != helper.person_id,
-    ((id, _)) => belongs(db, helper.person_id, id, open),
+    ((id, member)) => member.has_vote and id != helper_id,
+    ((id, _)) => belongs(db, helper_id, id, open),
   )
-  spec is_due = members.filter(((id, _)) => belongs(db, helper.person_id, id, open))
+  spec is_due = members.filter(((id, _)) => belongs(db, helper_id, id, open))
   prove listed.map(shown => shown.member_id) == is_due.map(((id, _)) => id)
-  prove every shown in listed { is_accurate(shown, db, helper.person_id, open) }
+  prove every shown in listed { is_accurate(shown, db, helper_id, open) }
   listed
 }
 
@@ -59,30 +80,40 @@ export query one(user: User, db: State, now: Now, member_id: Text) -> Visit {
 
   helper = access.permit(db, user, :visit)
   member = access.member_to_help(db, helper, member_id)
-  visit(db, helper, now, access.open_questions(db, helper, now), member_id, member)
-    else fail calls.not_found("There's nothing to ask this member just now.")
+  visit(
+    db,
+    helper,
+    helper.person_id,
+    now,
+    access.open_questions(db, helper, now),
+    member_id,
+    member,
+  ) else fail calls.not_found("There's nothing to ask this member just now.")
 }
 
 fn visit(
   db: State,
-  helper: Viewer,
+  planner: Viewer,
+  helper_id: Str,
   now: Moment,
   open: [(Text, Question)],
   id: Str,
   member: Person,
 ) -> Visit? {
-  proved require helper.role is :helper and id != helper.person_id
+  proved require (planner.role is :secretary
+      or (planner.role is :helper and planner.person_id == helper_id))
+    and id != helper_id
   proved require db.people.row(id) == member and member.has_vote
-  claim succeeds and (result is none) == to_ask(db, helper.person_id, id, open).is_empty()
+  claim succeeds and (result is none) == to_ask(db, helper_id, id, open).is_empty()
   claim if succeeds and result is some(shown) {
-    shown.member_id == id and is_accurate(shown, db, helper.person_id, open)
+    shown.member_id == id and is_accurate(shown, db, helper_id, open)
   }
 
   questions = open.filter_map(((question_id, question)) => ToAsk {
     id: question_id,
     wording: question.wording,
     closes_at: try question.closes_at(),
-    need: try ballot_box.need(db, helper, question_id, id),
+    need: try ballot_box.need(db, planner, helper_id, question_id, id),
   })
 
   if questions.is_empty() { return none }
@@ -126,7 +157,8 @@ export mutation not_at_home(user: User, edit db: State, edit tx: Tx, member_id: 
   helper = access.permit(db, user, :visit)
   member = access.member_to_help(db, helper, member_id)
   is_due = access.open_questions(db, helper, tx.now).any(((id, _)) => {
-    ballot_box.need(db, helper, id, member_id) is some(:first_visit | :second_visit)
+    ballot_box.need(db, helper, helper.person_id, id, member_id)
+      is some(:first_visit | :second_visit)
   })
 
   if not is_due {

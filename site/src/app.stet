@@ -14,6 +14,7 @@ import ./questions_screen
 import ./reset_screens
 import ./results_screen
 import ./rounds_screen
+import ./sheet_screen
 import ./sign_in { SignInForm }
 import ./visit_screen
 import ./visits_screen

@@ -62,6 +62,7 @@ view ShareOut(helpers: List<Helper>, members: List<ListedMember>) {
                 </label>
               </div>
               <p>{describe_load(helper, members)}</p>
+              <a href="/rounds/{helper.id}">"{helper.name}'s sheet"</a>
             </li>
           }
         </ul>

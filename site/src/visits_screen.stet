@@ -43,7 +43,7 @@ fn Group.members(self, visits: [Visit], helper_id: Str) -> List<Visit> {
 
 // The soonest closing time comes first, and then it goes by name. But each missed call puts that
 // member last.
-fn in_calling_order(take visits: List<Visit>) -> List<Visit> {
+pub fn in_calling_order(take visits: List<Visit>) -> List<Visit> {
   by_name(visits).sorted_by(visit => (
     visit.plan.not_at_home?.at else Moment.epoch(),
     still_to_ask(visit).first()?.closes_at else Moment.epoch(),
@@ -66,6 +66,7 @@ view VisitsScreen(edit search: Text = "") at "/visits" in Shell {
       value={edit @search}
     />
   </header>
+  <p><a class="button" href="/rounds/{@me.id}"><Icon name={icons.printer}/>"Print my round"</a></p>
   if @found.all(visit => still_to_ask(visit).is_empty()) {
     <p class="empty">
       if @search.is_blank() {
