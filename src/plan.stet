@@ -10,10 +10,10 @@ pub fn Places.has(self, helper_id: Str) -> Bool { @helper_ids.any(id => id == he
 
 pub fn Places.is_full(self) -> Bool { @helper_ids.size == places_each }
 
-pub fn Places.plus(self, helper_id: Str) -> Places {
+pub fn Places.add(edit self, helper_id: Str) {
   proved require not @is_full() and not @has(helper_id)
 
-  Places { helper_ids: @helper_ids + [Text(helper_id)] }
+  @helper_ids.push(helper_id)
 }
 
 pub fn Places.without(self, helper_id: Str) -> Places {
@@ -37,7 +37,7 @@ pub MissedCallIndexes is store.Indexes<Text, MissedCall> {
 pub fn Places.share_out(edit self, member_id: Str, edit loads: Map<Text, Int>) {
   while not @is_full() {
     helper_id = @least_busy(member_id, loads) else return
-    self = @plus(helper_id)
+    @add(helper_id)
     loads[helper_id] += 1
   }
 }

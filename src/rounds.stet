@@ -93,7 +93,7 @@ export mutation fill(user: User, edit db: State, edit tx: Tx, member_id: Text, h
   member = db.people.get(member_id) else fail needs_no_helper()
   if not needs_helpers(db, planner, open, member_id, member) { fail needs_no_helper() }
 
-  places = places_of(db.places, member_id)
+  var places = places_of(db.places, member_id)
   if places.has(helper_id) {
     fail calls.invalid("{member.name} is already on {Helper(db, helper_id).name}'s round.")
   }
@@ -102,7 +102,8 @@ export mutation fill(user: User, edit db: State, edit tx: Tx, member_id: Text, h
     fail calls.invalid("That place is taken. {member.name} already has two helpers.")
   }
 
-  db.places.put(member_id, places.plus(helper_id))
+  places.add(helper_id)
+  db.places.put(member_id, places)
 }
 
 fn not_a_helper() -> calls.CallError { calls.invalid("Only a helper can have a place.") }

@@ -29,9 +29,3 @@ pub view MissedCall(plan: Plan) {
     "Not at home when {call.caller} called, on {words.day_and_time(call.at)}"
   </p>
 }
-
-// A list changes as soon as a button on it is pressed, so the second half of a double click could
-// land on another member's.
-pub view ListButton(on.press, children: view(), ...button) {
-  <button on.click={if event.click_count < 2 { await on.press() }} ...>children()</button>
-}

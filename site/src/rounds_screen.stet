@@ -6,7 +6,7 @@ import widgets/dialog
 import ../../share/limits { places_each }
 import ../../src/rounds { Helper, ListedMember }
 import ./layout { Shell }
-import ./plan_parts { ListButton, MissedCall, by_name, has_free_place, has_helper }
+import ./plan_parts { MissedCall, by_name, has_free_place, has_helper }
 
 view RoundsScreen() at "/rounds" in Shell {
   live members = await Server.rounds.list()
@@ -141,9 +141,9 @@ view PlaceTable(helpers: List<Helper>, members: List<ListedMember>) {
       if offered.is_empty() { <p>"No other helper can. You can invite one under People."</p> }
       <div class="choices">
         for helper in offered {
-          <ListButton on.press={fill(member.id, helper.id)}>
+          <button on.click={fill(member.id, helper.id)}>
             "{helper.name} ({describe_load(helper, members)})"
-          </ListButton>
+          </button>
         }
         <button on.click={@filling = none}>"Cancel"</button>
       </div>
@@ -156,20 +156,20 @@ view Places(member: ListedMember, on.fill) {
     for helper in by_name(member.plan.helpers) {
       <li>
         <span>{helper.name}</span>
-        <ListButton
+        <button
           aria-label="Remove {helper.name} from {member.name}'s helpers"
-          on.press={await Server.rounds.free(member.id, helper.id)}
+          on.click={await Server.rounds.free(member.id, helper.id)}
         >
           "Remove"
-        </ListButton>
+        </button>
       </li>
     }
     for place in member.plan.helpers.size..places_each {
       <li>
         <span>"Nobody yet"</span>
-        <ListButton aria-label="Choose helper {place + 1} for {member.name}" on.press={on.fill()}>
+        <button aria-label="Choose helper {place + 1} for {member.name}" on.click={on.fill()}>
           "Choose"
-        </ListButton>
+        </button>
       </li>
     }
   </ul>

@@ -7,7 +7,7 @@ import ../../src/ballot { Need }
 import ../../src/rounds
 import ../../src/visits { ToAsk, Visit }
 import ./layout { Shell }
-import ./plan_parts { ListButton, MissedCall, has_free_place, has_helper, names_of }
+import ./plan_parts { MissedCall, has_free_place, has_helper, names_of }
 import ./words
 
 // The questions that this helper can ask the member now.
@@ -112,26 +112,26 @@ view VisitGroup(group: Group, visits: List<Visit>, helper_id: Text) {
           <p>{describe_helpers(visit)}</p>
           <MissedCall plan={visit.plan}/>
           <div class="row">
-            <ListButton
+            <button
               aria-label="Not at home: {visit.name}"
-              on.press={await Server.visits.not_at_home(visit.member_id)}
+              on.click={await Server.visits.not_at_home(visit.member_id)}
             >
               "Not at home"
-            </ListButton>
+            </button>
             if group is :own_round {
-              <ListButton
+              <button
                 aria-label="Hand back {visit.name}"
-                on.press={await Server.rounds.free(visit.member_id, helper_id)}
+                on.click={await Server.rounds.free(visit.member_id, helper_id)}
               >
                 "Hand back"
-              </ListButton>
+              </button>
             } else if group is :free_place {
-              <ListButton
+              <button
                 aria-label="I'll visit {visit.name}"
-                on.press={await Server.rounds.fill(visit.member_id, helper_id)}
+                on.click={await Server.rounds.fill(visit.member_id, helper_id)}
               >
                 "I'll visit"
-              </ListButton>
+              </button>
             }
           </div>
         </li>
