@@ -1,7 +1,7 @@
 // What a helper sees of the rounds.
 import calls { Seen }
 import test_tabs { BrowserTab, css }
-import server/scenarios { wait }
+import server/scenarios { TestClient, wait }
 import ./follow_up { progress_on }
 import ./main { play }
 import ./people { added }
@@ -136,5 +136,55 @@ test "a helper's first screen has the numbers under the first two headings" with
       "On other rounds (1)",
       "Walter",
     ]
+  })
+}
+
+// Leaves out the first line, which has the address. Each club has ids of its own.
+fn screen_at(client: TestClient, address: Str) -> Text {
+  tab = client.open_tab(address)
+  shown = tab.screen().lines()[1..].join("\n")
+  tab.close()
+  shown
+}
+
+test "every round, every sheet and the Rounds screen are the same whatever was entered"
+    with test_tabs {
+  set_time_limit(2m)
+  is_frank_helped = each(true, false)
+  var clubs = List<List<Text>>()
+  for (first, second) in [(1, 1), (1, 0), (2, 2)] {
+    play(() => {
+      (club, _) = (team(), opened(wording: lunch()))
+      _ = share_among([club.hugh, club.ida])
+      club.hugh.client.send(Server.visits.enter(club.question_id, club.frank, first))
+      club.ida.client.send(Server.visits.enter(club.question_id, club.frank, second))
+      club.jo.client.send(Server.visits.enter(club.question_id, club.edith, second))
+      give_sign_in(club.gwen, "Gwen").send(Server.voting.cast(club.question_id, first))
+      give_sign_in(club.frank, "Frank").send(Server.voting.set_wants_help(is_frank_helped))
+
+      var screens: List<Text> = [screen_at(club.secretary, "/rounds")]
+      for helper in [copy club.hugh, copy club.ida, copy club.jo] {
+        for address in ["/", "/visits", "/rounds/{helper.id}"] {
+          screens.push(screen_at(helper.client, address))
+        }
+
+        screens.push(screen_at(club.secretary, "/rounds/{helper.id}"))
+      }
+
+      clubs.push(screens)
+    })
+  }
+
+  expect clubs[0] == clubs[1] and clubs[0] == clubs[2]
+}
+
+test "a double click hands back one member, and not the next as well" with test_tabs {
+  play(() => {
+    club = team()
+    _ = share_among([club.hugh])
+    tab = club.hugh.client.open_tab("/visits")
+    tab.double_click("Hand back Edith")
+    wait(5s)
+    expect places_listed() == ["Edith:", "Frank: Hugh", "Gwen: Hugh"]
   })
 }

@@ -1,15 +1,16 @@
 // What has to be true of every screen.
 import test_tabs { BrowserTab, css }
-import server/scenarios { anonymous }
+import server/scenarios { TestClient, anonymous }
 import ./account { signed_in }
 import ./main { play }
-import ./people { added }
+import ./people { added, set_contact }
 import ./questions { opened, outing }
 import ./results { final_votes }
-import ./sign_ins { invited }
+import ./sign_ins { give_sign_in, invited }
 import ./striking_out { cast_stray_vote }
 import ./visits { small_club }
 import ./voting { lunch }
+import ./rounds
 
 with scenarios
 
@@ -112,5 +113,42 @@ test "a confirmation has room for whole words on a phone, in the largest text" w
     }
 
     expect cramped == []
+  })
+}
+
+test "with names of 60 letters, the screens about rounds fit a phone in the largest text"
+    with test_tabs {
+  set_time_limit(5m)
+  reader = each(Reader.member, Reader.helper, Reader.secretary)
+  play(() => {
+    _ = opened(wording: outing(title: "Q".repeat(120)))
+    [edith, _, hugh, ida] =
+      ["E", "F", "H", "W"].map(letter => added(letter.repeat(60))) else panic("there are four")
+    (member, helper) = (give_sign_in(edith, "Edith"), give_sign_in(hugh, "Hugh", :helper))
+    _ = give_sign_in(ida, "Ida", :helper)
+    secretary = signed_in("secretary")
+    set_contact(edith, "M".repeat(200))
+    for id in [copy hugh, ida] { secretary.send(Server.rounds.fill(edith, id)) }
+    helper.send(Server.visits.not_at_home(edith))
+
+    (client, addresses): (TestClient, List<Text>) = match reader {
+      :member => (member, ["/"])
+      :helper => (helper, ["/", "/visits", "/rounds/{hugh}"])
+      else => (secretary, ["/rounds/{hugh}", "/rounds"])
+    }
+
+    tab = client.open_tab("/")
+    tab.resize(360, 700)
+    for _ in 0..2 { tab.click("Larger text") }
+    for address in addresses {
+      tab.visit(address)
+      expect (address, tab.overflows_horizontally(css("html"))) == (address, false)
+    }
+
+    if reader is :secretary {
+      expect not tab.overflows_horizontally(css(".data-table"))
+      tab.click("Choose helper 1 for {"F".repeat(60)}")
+      expect not tab.overflows_horizontally(css("dialog"))
+    }
   })
 }
