@@ -116,7 +116,7 @@ pub fn Viewer.check_may_plan_for(self, helper_id: Str) {
 pub fn is_helper(db: State, accounts: Members, person_id: Str) -> Bool {
   (account_id, _) = db.sign_ins.find(it => it.person, person_id) else return false
   account = accounts.get(account_id) else return false
-  roles.with_rank(account.role) is :helper
+  db.people.has(person_id) and roles.with_rank(account.role) is :helper
 }
 
 // ## Questions

@@ -3,6 +3,7 @@ import server/backend { Password, Session, User }
 import ./access
 import ./rounds { Helper }
 import ./state { database, State }
+import ./terms
 
 // What the page needs to greet someone, and to offer them the right screens.
 pub data Me {
@@ -16,6 +17,14 @@ pub data Me {
 }
 
 export query me(user: User, db: State) -> Me {
+  claim if succeeds {
+    if result.may_vote and result.wants_help {
+      terms.person_of(db, user) is some(id) and rounds.are_helpers_of(result.helpers, db, id)
+    } else {
+      result.helpers.is_empty()
+    }
+  }
+
   viewer = access.viewer(db, user)
   is_helped = viewer.may(:vote) and viewer.person.wants_help
   Me {

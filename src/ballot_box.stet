@@ -146,6 +146,11 @@ pub fn take_back(edit db: State, helper: Viewer, now: Moment, question_id: Str, 
 // ## For whoever plans a round
 
 pub fn awaits_second_visit(db: State, planner: Viewer, question_id: Str, member_id: Str) -> Bool {
+  claim succeeds == (planner.role is not :member)
+  claim if succeeds {
+    result == terms.awaits_second_visit(db, question_id, member_id)
+  }
+
   planner.check_may_plan_for(planner.person_id)
   saved = unseal(db, question_id, member_id)
   saved.own is none and saved.visits is :once(_)

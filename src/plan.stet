@@ -35,6 +35,9 @@ pub MissedCallIndexes is store.Indexes<Text, MissedCall> {
 
 // `loads` has the helpers to share among, each with the number of members that they have.
 pub fn Places.share_out(edit self, member_id: Str, edit loads: Map<Text, Int>) {
+  claim is_shared_out(self, old self, member_id, (old loads).keys())
+  claim loads.keys() == (old loads).keys()
+
   while not @is_full() {
     helper_id = @least_busy(member_id, loads) else return
     @add(helper_id)
@@ -42,7 +45,27 @@ pub fn Places.share_out(edit self, member_id: Str, edit loads: Map<Text, Int>) {
   }
 }
 
+// Whether nobody has moved, anyone new is one of `ticked`, and none of those could have another
+// place here.
+pub spec fn is_shared_out(later: Places, earlier: Places, member_id: Text, ticked: [Text]) -> Bool {
+  (every id in earlier.helper_ids { later.helper_ids.has(id) })
+    and (every id in later.helper_ids {
+      earlier.helper_ids.has(id) or (ticked.has(id) and id != member_id)
+    })
+    and (later.helper_ids.size == 2
+      or every id in ticked { id == member_id or later.helper_ids.has(id) })
+}
+
 // Returns none if no helper may have a place here. A tie goes to the first.
 fn Places.least_busy(self, member_id: Str, loads: Map<Text, Int>) -> Text? {
+  spec is_free = every id, _ in loads { id == member_id or @has(id) }
+  claim (result is none) == is_free
+  claim if result is some(chosen) {
+    loads.has(chosen)
+      and chosen != member_id
+      and not @has(chosen)
+      and every id, load in loads { id == member_id or @has(id) or loads[chosen] <= load }
+  }
+
   loads.keys().filter(id => id != member_id and not @has(id)).min_by(id => loads[id])
 }

@@ -5,6 +5,7 @@ import ../share/roles
 import ./ballot_rules { Author }
 import ./plan { Places }
 import ./state { State }
+import ./terms
 
 // The helpers who are in `places` and not in `others`. A row that isn't saved has nobody.
 pub fn only_in(places: Places?, others: Places?) -> List<Text> {
@@ -20,9 +21,13 @@ pub fn moves_only_own_place(author: Author, earlier: Places?, later: Places?) ->
 
 pub fn is_helper(db: State, accounts: Members, person_id: Str) -> Bool {
   (account_id, _) = db.sign_ins.find(it => it.person, person_id) else return false
-  accounts.get(account_id) is some(account) and roles.with_rank(account.role) is :helper
+  db.people.has(person_id)
+    and accounts.get(account_id) is some(account)
+    and roles.with_rank(account.role) is :helper
 }
 
 pub fn has_no_place(db: State, person_id: Str) -> Bool {
-  db.places.all().to_list().all(((_, places)) => not places.helper_ids.has(person_id))
+  claim result == terms.has_no_place(db, person_id)
+
+  db.places.all().keys().all(id => not (db.places.get(id)?.helper_ids else []).has(person_id))
 }

@@ -10,6 +10,7 @@ import ./ballot_box { Progress }
 import ./follow_up { QuestionProgress }
 import ./question { Question }
 import ./results { Outcome }
+import ./rounds
 import ./state { State }
 import ./terms { ballot_of }
 import ./visits { Visit }
@@ -35,6 +36,7 @@ spec fn hide_same(one: State, other: State, user: User, duty: Duty) -> Bool {
     (one.people, one.sign_ins, one.questions),
     (other.people, other.sign_ins, other.questions),
   )
+    and identical((one.places, one.missed_calls), (other.places, other.missed_calls))
     and every key: (Text, Text) {
       look_alike(ballot_of(one, key.0, key.1), ballot_of(other, key.0, key.1), one, user, duty)
     }
@@ -101,9 +103,16 @@ fn reply<T, E>(call: fn() -> T fails E) -> Reply<T, E> {
 
 // ## Queries
 
-pub fn visits_list(one: State, other: State, user: User, now: Now) -> ProofOnly<Bool>
-    fails nothing {
-  proved require seem_same(one, other, user, :visit)
+// Here and wherever there's an `outsider`, that can be anyone at all. So the reply doesn't depend
+// even on what the caller may know, such as their own vote or, for a secretary, who disagreed.
+pub fn visits_list(
+  one: State,
+  other: State,
+  user: User,
+  outsider: User,
+  now: Now,
+) -> ProofOnly<Bool> fails nothing {
+  proved require hide_same(one, other, outsider, :visit)
   claim result
 
   a = reply(() => visits.list(user, one, now))
@@ -111,7 +120,7 @@ pub fn visits_list(one: State, other: State, user: User, now: Now) -> ProofOnly<
   if a is :replied(x) and b is :replied(y) {
     helper = access.viewer(one, user) catch _ { return proof_only(false) }
     open = access.open_questions(one, helper, now)
-    proof same_visits(x, y, one, other, user, helper.person_id, open)
+    proof same_visits(x, y, one, other, outsider, helper.person_id, now, open)
   }
 
   proof_only(identical(a, b))
@@ -129,6 +138,46 @@ pub fn visits_one(one: State, other: State, user: User, now: Now, id: Text) -> P
     proof same_to_ask(one, other, user, helper.person_id, id, open)
   }
 
+  proof_only(identical(a, b))
+}
+
+pub fn sheet(
+  one: State,
+  other: State,
+  user: User,
+  outsider: User,
+  now: Now,
+  helper_id: Text,
+) -> ProofOnly<Bool> fails nothing {
+  proved require hide_same(one, other, outsider, :visit)
+  claim result
+
+  a = reply(() => visits.sheet(user, one, now, helper_id))
+  b = reply(() => visits.sheet(user, other, now, helper_id))
+  if a is :replied(_) and b is :replied(_) {
+    planner = access.viewer(one, user) catch _ { return proof_only(false) }
+    x = visits.visits_for(one, planner, helper_id, now) catch _ { return proof_only(false) }
+    y = visits.visits_for(other, planner, helper_id, now) catch _ { return proof_only(false) }
+    open = access.open_questions(one, planner, now)
+    proof same_visits(x, y, one, other, outsider, helper_id, now, open)
+  }
+
+  proof_only(identical(a, b))
+}
+
+pub fn rounds_list(
+  one: State,
+  other: State,
+  user: User,
+  outsider: User,
+  now: Now,
+) -> ProofOnly<Bool> fails nothing {
+  proved require hide_same(one, other, outsider, :visit)
+  claim result
+
+  proof same_needs(one, other, outsider, :visit, now)
+  a = reply(() => rounds.list(user, one, now))
+  b = reply(() => rounds.list(user, other, now))
   proof_only(identical(a, b))
 }
 
@@ -346,7 +395,114 @@ pub fn strike_out(
   )
 }
 
+pub fn fill(
+  edit one: State,
+  edit other: State,
+  user: User,
+  outsider: User,
+  edit tx: Tx,
+  member_id: Text,
+  helper_id: Text,
+  duty: Duty,
+) -> ProofOnly<Bool> fails nothing {
+  proved require hide_same(one, other, outsider, duty)
+  claim result
+
+  proof same_needs(one, other, outsider, duty, tx.now)
+  a = reply(() => rounds.fill(user, edit one, edit tx, member_id, helper_id))
+  b = reply(() => rounds.fill(user, edit other, edit tx, member_id, helper_id))
+  proof_only(identical(a, b) and hide_same(one, other, outsider, duty))
+}
+
+pub fn share_out(
+  edit one: State,
+  edit other: State,
+  user: User,
+  outsider: User,
+  edit tx: Tx,
+  helper_ids: List<Text>,
+  duty: Duty,
+) -> ProofOnly<Bool> fails nothing {
+  proved require hide_same(one, other, outsider, duty)
+  claim result
+
+  proof same_needs(one, other, outsider, duty, tx.now)
+  a = reply(() => rounds.share_out(user, edit one, edit tx, helper_ids))
+  b = reply(() => rounds.share_out(user, edit other, edit tx, helper_ids))
+  proof_only(identical(a, b) and hide_same(one, other, outsider, duty))
+}
+
+pub fn not_at_home(
+  edit one: State,
+  edit other: State,
+  user: User,
+  outsider: User,
+  edit tx: Tx,
+  member_id: Text,
+  duty: Duty,
+) -> ProofOnly<Bool> fails nothing {
+  proved require hide_same(one, other, outsider, duty)
+  claim result
+
+  prove every id: Text {
+    every helper_id: Text {
+      terms.is_due_a_visit(one, id, member_id, helper_id)
+        == terms.is_due_a_visit(other, id, member_id, helper_id)
+    }
+  }
+
+  a = reply(() => visits.not_at_home(user, edit one, edit tx, member_id))
+  b = reply(() => visits.not_at_home(user, edit other, edit tx, member_id))
+  prove (a is :replied(_)) == (b is :replied(_))
+  prove identical(a, b)
+  prove identical(one.missed_calls, other.missed_calls)
+  proof_only(identical(a, b) and hide_same(one, other, outsider, duty))
+}
+
+// A round is only a plan. Whoever has the places, and whoever has called, an entry gets the same
+// reply and leaves the same ballots.
+pub fn entry_ignores_the_plan(
+  edit one: State,
+  edit other: State,
+  user: User,
+  edit tx: Tx,
+  question_id: Text,
+  member_id: Text,
+  choice: Int,
+) -> ProofOnly<Bool> fails nothing {
+  proved require identical(other, State {
+    ..one,
+    places: other.places,
+    missed_calls: other.missed_calls,
+  })
+
+  claim result
+
+  a = reply(() => visits.enter(user, edit one, edit tx, question_id, member_id, choice))
+  b = reply(() => visits.enter(user, edit other, edit tx, question_id, member_id, choice))
+  proof_only(identical(a, b) and identical(one.ballots, other.ballots))
+}
+
 // ## Lemmas
+
+proof fn same_needs(one: State, other: State, user: User, duty: Duty, now: Moment) {
+  require hide_same(one, other, user, duty)
+  claim every id: Text {
+    terms.needs_helpers(one, now, id) == terms.needs_helpers(other, now, id)
+  }
+
+  claim identical(
+    one.people.entries().filter(((id, _)) => terms.needs_helpers(one, now, id)),
+    other.people.entries().filter(((id, _)) => terms.needs_helpers(other, now, id)),
+  )
+
+  prove every id: Text {
+    every question_id: Text {
+      terms.awaits_second_visit(one, question_id, id)
+        == terms.awaits_second_visit(other, question_id, id)
+    }
+  }
+}
 
 proof fn same_to_ask(
   one: State,
@@ -376,11 +532,12 @@ proof fn same_visits(
   other: State,
   user: User,
   helper_id: Text,
+  now: Moment,
   open: [(Text, Question)],
 ) {
   require hide_same(one, other, user, :visit)
-  require visits.is_right_list(x, one, helper_id, open)
-    and visits.is_right_list(y, other, helper_id, open)
+  require visits.is_right_list(x, one, helper_id, now, open)
+    and visits.is_right_list(y, other, helper_id, now, open)
   claim identical(x, y)
 
   prove every id: Text {

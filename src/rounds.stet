@@ -7,8 +7,10 @@ import ./access { Viewer }
 import ./ballot_box
 import ./person { Person }
 import ./plan { Places }
+import ./plan_rules
 import ./question { Question }
 import ./state { database, State }
+import ./terms
 
 pub data Helper { key id: Text, name: Text }
 
@@ -22,6 +24,8 @@ pub data NotAtHome { caller: Text, at: Moment }
 pub data Plan { helpers: List<Helper>, not_at_home: NotAtHome? }
 
 pub fn Plan.new(db: State, member_id: Str, now: Moment) -> Plan {
+  claim is_true_plan(result, db, member_id, now)
+
   Plan { helpers: helpers_of(db, member_id), not_at_home: last_missed(db, member_id, now) }
 }
 
@@ -51,24 +55,45 @@ fn places_of(table: PlaceTable, member_id: Str) -> Places { table.get(member_id)
 pub data ListedMember { key id: Text, name: Text, plan: Plan }
 
 export query list(user: User, db: State, now: Now) -> List<ListedMember> {
+  claim succeeds == terms.is_secretary(db, user)
+  claim if succeeds { is_right_list(result, db, now) }
+
   members_to_cover(db, access.permit(db, user, :organize), now)
     .map(((id, member)) => ListedMember { id, name: member.name, plan: Plan(db, id, now) })
 }
 
 // Each voter who wants help, or still needs a second visit.
 fn members_to_cover(db: State, secretary: Viewer, now: Moment) -> List<(Text, Person)> {
+  claim succeeds == (secretary.role is :secretary)
+  claim if succeeds {
+    identical(result, db.people.entries().filter(((id, _)) => terms.needs_helpers(db, now, id)))
+  }
+
   open = access.open_questions(db, secretary, now)
-  access.everyone(db, secretary)
-    .filter(((id, member)) => needs_helpers(db, secretary, open, id, member))
+  everyone = access.everyone(db, secretary)
+  listed = everyone.filter(((id, member)) => needs_helpers(db, secretary, now, open, id, member))
+  prove identical(listed, everyone.filter(((id, _)) => terms.needs_helpers(db, now, id)))
+  listed
 }
 
 fn needs_helpers(
   db: State,
   planner: Viewer,
+  now: Moment,
   open: [(Text, Question)],
   id: Str,
   member: Person,
 ) -> Bool {
+  proved require planner.role is not :member and db.people.row(id) == member
+  proved require every (question_id, _) in open { terms.is_open(db, question_id, now) }
+  proved require every question_id: Text {
+    if terms.is_open(db, question_id, now) {
+      any (listed, _) in open { listed == question_id }
+    }
+  }
+
+  claim succeeds and result == terms.needs_helpers(db, now, id)
+
   member.has_vote
     and (member.wants_help
       or open.any(
@@ -85,13 +110,25 @@ export query helpers(user: User) -> List<Helper> {
 }
 
 export mutation fill(user: User, edit db: State, edit tx: Tx, member_id: Text, helper_id: Text) {
+  claim succeeds
+    == (terms.may_plan_for(old db, user, helper_id)
+      and plan_rules.is_helper(old db, old tx.members, helper_id)
+      and terms.can_have_place(old db, old tx.now, member_id, helper_id))
+  claim if succeeds {
+    terms.helpers_of(db, member_id) == terms.helpers_of(old db, member_id) + [helper_id]
+  }
+
+  claim terms.changes_only_places(db, old db)
+    and db.places.differs_only_at(old db.places, member_id)
+  claim if fails { identical(db, old db) }
+
   planner = access.viewer(db, user)
   planner.check_may_plan_for(helper_id)
   if not access.is_helper(db, tx.members, helper_id) { fail not_a_helper() }
   if helper_id == member_id { fail calls.invalid("Nobody can be their own helper.") }
   open = access.open_questions(db, planner, tx.now)
   member = db.people.get(member_id) else fail needs_no_helper()
-  if not needs_helpers(db, planner, open, member_id, member) { fail needs_no_helper() }
+  if not needs_helpers(db, planner, tx.now, open, member_id, member) { fail needs_no_helper() }
 
   var places = places_of(db.places, member_id)
   if places.has(helper_id) {
@@ -112,6 +149,15 @@ fn needs_no_helper() -> calls.CallError { calls.not_found("They don't need a hel
 
 // It names the helper, so an old screen can't free a place that someone else has since been given.
 export mutation free(user: User, edit db: State, member_id: Text, helper_id: Text) {
+  claim succeeds == terms.may_plan_for(old db, user, helper_id)
+  claim if succeeds {
+    terms.helpers_of(db, member_id)
+      == terms.helpers_of(old db, member_id).filter(id => id != helper_id)
+  }
+
+  claim terms.changes_only_places(db, old db)
+    and db.places.differs_only_at(old db.places, member_id)
+
   access.viewer(db, user).check_may_plan_for(helper_id)
   places = places_of(db.places, member_id)
   if places.has(helper_id) { db.places.put(member_id, places.without(helper_id)) }
@@ -119,6 +165,34 @@ export mutation free(user: User, edit db: State, member_id: Text, helper_id: Tex
 
 // Fills the free places from these helpers. Returns the number of members who still have one.
 export mutation share_out(user: User, edit db: State, edit tx: Tx, helper_ids: List<Text>) -> Int {
+  claim succeeds
+    == (terms.is_secretary(old db, user)
+      and helper_ids.size > 0
+      and every id in helper_ids { plan_rules.is_helper(old db, old tx.members, id) })
+  claim terms.changes_only_places(db, old db)
+
+  // Nobody moves, only these helpers gain a place, and none is left that one of them could have.
+  claim if succeeds {
+    every member_id: Text {
+      if terms.needs_helpers(old db, old tx.now, member_id) {
+        plan.is_shared_out(
+          places_of(db.places, member_id),
+          places_of(old db.places, member_id),
+          member_id,
+          helper_ids,
+        )
+      } else {
+        db.places.row(member_id) == (old db).places.row(member_id)
+      }
+    }
+  }
+
+  claim if succeeds {
+    result == db.people.entries().count(
+      ((id, _)) => terms.needs_helpers(old db, old tx.now, id) and terms.helpers_of(db, id).size < 2
+    )
+  }
+
   secretary = access.permit(db, user, :organize)
   if helper_ids.is_empty() {
     fail calls.invalid("First tick the helpers to share out among.")
@@ -127,10 +201,29 @@ export mutation share_out(user: User, edit db: State, edit tx: Tx, helper_ids: L
   if not helper_ids.all(id => access.is_helper(db, tx.members, id)) { fail not_a_helper() }
 
   member_ids = members_to_cover(db, secretary, tx.now).map(((id, _)) => id)
-  fill_free_places(edit db.places, member_ids, helper_ids)
+  spec was = db
+  still_in_need = fill_free_places(edit db.places, member_ids, helper_ids)
+  prove every member_id: Text {
+    every id in plan_rules.only_in(db.places.row(member_id), was.places.row(member_id)) {
+      id != member_id and helper_ids.has(id)
+    }
+  }
+
+  prove every id in helper_ids { plan_rules.is_helper(db, tx.members, id) }
+  still_in_need
 }
 
 fn fill_free_places(edit table: PlaceTable, member_ids: [Text], helper_ids: [Text]) -> Int {
+  claim every id: Text {
+    if member_ids.has(id) {
+      plan.is_shared_out(places_of(table, id), places_of(old table, id), id, helper_ids)
+    } else {
+      table.row(id) == (old table).row(id)
+    }
+  }
+
+  claim result == member_ids.count(id => not places_of(table, id).is_full())
+
   // Ids sort in the order that people were added, so the order of the ticks makes no difference.
   var loads = Map.of(helper_ids.sorted(), id => (id, 0))
   for member_id in member_ids {
@@ -139,7 +232,17 @@ fn fill_free_places(edit table: PlaceTable, member_ids: [Text], helper_ids: [Tex
     }
   }
 
-  for member_id in member_ids {
+  for done, member_id in member_ids {
+    invariant every id in loads.keys() { helper_ids.has(id) }
+    invariant every id in helper_ids { loads.keys().has(id) }
+    invariant every id: Text {
+      if member_ids[..done].has(id) {
+        plan.is_shared_out(places_of(table, id), places_of(old table, id), id, helper_ids)
+      } else {
+        table.row(id) == (old table).row(id)
+      }
+    }
+
     var places = places_of(table, member_id)
     places.share_out(member_id, edit loads)
     if places != places_of(table, member_id) { table.put(member_id, places) }
@@ -150,7 +253,50 @@ fn fill_free_places(edit table: PlaceTable, member_ids: [Text], helper_ids: [Tex
 
 // For someone who is no longer a helper.
 pub fn free_every_place(edit db: State, helper_id: Str) {
-  for (member_id, places) in db.places.all().to_list() {
+  claim terms.changes_only_places(db, old db)
+  claim every member_id: Text {
+    terms.helpers_of(db, member_id)
+      == terms.helpers_of(old db, member_id).filter(id => id != helper_id)
+  }
+
+  member_ids = db.places.all().keys()
+  for done, member_id in member_ids {
+    invariant terms.changes_only_places(db, old db)
+    invariant every id: Text {
+      if member_ids[..done].has(id) {
+        terms.helpers_of(db, id) == terms.helpers_of(old db, id).filter(it => it != helper_id)
+      } else {
+        db.places.row(id) == (old db).places.row(id)
+      }
+    }
+
+    places = places_of(db.places, member_id)
     if places.has(helper_id) { db.places.put(member_id, places.without(helper_id)) }
+  }
+}
+
+// ## What's claimed of the list
+
+// Whether the list has everyone who needs helpers, once each, and nobody else.
+pub spec fn is_right_list(list: [ListedMember], db: State, now: Moment) -> Bool {
+  members = db.people.entries().filter(((id, _)) => terms.needs_helpers(db, now, id))
+  list.map(shown => (shown.id, shown.name)) == members.map(((id, member)) => (id, member.name))
+    and every shown in list { is_true_plan(shown.plan, db, shown.id, now) }
+}
+
+// Whether this names the member's helpers, and has any missed call from the last seven days.
+pub spec fn is_true_plan(shown: Plan, db: State, member_id: Text, now: Moment) -> Bool {
+  are_helpers_of(shown.helpers, db, member_id) and match db.missed_calls.row(member_id) {
+    some(call) if now < call.at + 168h => shown.not_at_home is some(note)
+      and note.at == call.at
+      and db.people.row(call.helper_id)?.name == note.caller
+    else => shown.not_at_home is none
+  }
+}
+
+pub spec fn are_helpers_of(shown: [Helper], db: State, member_id: Text) -> Bool {
+  ids = terms.helpers_of(db, member_id)
+  shown.size == ids.size and every i, helper in shown {
+    helper.id == ids[i] and db.people.row(helper.id)?.name == helper.name
   }
 }

@@ -12,6 +12,7 @@ import ./account_mail
 import ./person { Name, Person, SignIn }
 import ./rounds
 import ./state { database, State }
+import ./terms
 
 // If the role went to whoever came first, a stranger could take over a new server. If no secretary
 // can sign in, a new ADMIN_EMAIL adds another.
@@ -65,6 +66,8 @@ data Invitation { person_id: Text, email: Text, role: Role }
 
 Invitation is backend.Change {
   fn save(self, staff: Staff, edit db: State, edit tx: Tx) {
+    claim if succeeds and @role is not :helper { terms.has_no_place(db, @person_id) }
+
     invitee = access.person_to_manage(db, User.of_staff(staff), @person_id)
     account = password_reset.invite(edit tx, @email, members.as_staff(staff), database)
     if db.sign_ins.get(account.id) is some(taken) and taken.person_id != @person_id {
@@ -84,6 +87,10 @@ Invitation is backend.Change {
 }
 
 export mutation set_role(staff: Staff, edit db: State, edit tx: Tx, account_id: Text, role: Role) {
+  claim if succeeds and role is not :helper and (old db).sign_ins.row(account_id) is some(sign_in) {
+    terms.has_no_place(db, sign_in.person_id)
+  }
+
   person_id = access.account_to_change(db, User.of_staff(staff), account_id).person_id
   members.set_role(edit tx, account_id, role.rank, members.as_staff(staff), database)
   if role is not :helper { rounds.free_every_place(edit db, person_id) }
@@ -91,6 +98,10 @@ export mutation set_role(staff: Staff, edit db: State, edit tx: Tx, account_id: 
 
 // For someone who has left, or has a new address. They stay on the list, and their answers count.
 export mutation remove(staff: Staff, edit db: State, edit tx: Tx, account_id: Text) {
+  claim if succeeds and (old db).sign_ins.row(account_id) is some(sign_in) {
+    terms.has_no_place(db, sign_in.person_id)
+  }
+
   person_id = access.account_to_change(db, User.of_staff(staff), account_id).person_id
   members.remove_account(edit tx, account_id, members.as_staff(staff), database)
   db.sign_ins.remove(account_id)

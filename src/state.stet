@@ -173,7 +173,8 @@ pub State is saved_state.Stored {
       given.role == Role.helper.rank or plan_rules.has_no_place(after, sign_in.person_id)
     })
 
-    // This is only checked, since a proof can't tell that the other mutations give no role.
+    // This is only checked, since a proof can't tell that the other mutations give no role. The two
+    // in sign_ins.stet that do give one claim it for themselves.
     tx.guard_rule("someone who is given another role loses their places", go_with_role)
 
     go_with_sign_in = sign_ins.all_changes(before.sign_ins, (_, earlier, later) => {

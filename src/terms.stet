@@ -50,6 +50,11 @@ pub spec fn ballot_keys(db: State, question_id: Text) -> List<(Text, Text)> {
 
 // Whether every ballot but this one is as it was, and so is all else.
 pub spec fn changes_only(db: State, was: State, question_id: Text, person_id: Text) -> Bool {
+  keeps_all_but_calls(db, was, question_id, person_id)
+    and identical(db.missed_calls, was.missed_calls)
+}
+
+spec fn keeps_all_but_calls(db: State, was: State, question_id: Text, person_id: Text) -> Bool {
   db.ballots.differs_only_at(was.ballots, (question_id, person_id))
     and identical((db.people, db.sign_ins, db.questions), (was.people, was.sign_ins, was.questions))
     and identical(db.places, was.places)
@@ -62,7 +67,8 @@ pub spec fn is_cleared(db: State, was: State, question_id: Text, person_id: Text
     and changes_only(db, was, question_id, person_id)
 }
 
-// Whether this ballot has gained this entry, and nothing else has changed.
+// Whether this ballot has gained this entry, that member has no missed call, and nothing else has
+// changed.
 pub spec fn has_gained(
   db: State,
   was: State,
@@ -79,7 +85,9 @@ pub spec fn has_gained(
 
   is_added
     and saved == Ballot { ..earlier, visits: saved.visits }
-    and changes_only(db, was, question_id, person_id)
+    and keeps_all_but_calls(db, was, question_id, person_id)
+    and db.missed_calls.differs_only_at(was.missed_calls, person_id)
+    and db.missed_calls.row(person_id) is none
 }
 
 // Whether this ballot's vote is now marked as this account's. Another account's vote, the visits
@@ -122,6 +130,39 @@ pub spec fn stray_account(db: State, saved: Ballot) -> Text? {
   }
 }
 
+// ## Rounds
+
+// The helpers who have this member's places.
+pub spec fn helpers_of(db: State, member_id: Text) -> [Text] {
+  db.places.row(member_id)?.helper_ids else []
+}
+
+pub spec fn has_no_place(db: State, helper_id: Text) -> Bool {
+  every member_id: Text { not helpers_of(db, member_id).has(helper_id) }
+}
+
+pub spec fn may_plan_for(db: State, user: User, helper_id: Text) -> Bool {
+  is_secretary(db, user) or (is_helper(db, user) and person_of(db, user) == helper_id)
+}
+
+// Whether this is a voter who wants help, or still needs a second visit.
+pub spec fn needs_helpers(db: State, now: Moment, member_id: Text) -> Bool {
+  awaits_visit = any question_id: Text {
+    is_open(db, question_id, now) and awaits_second_visit(db, question_id, member_id)
+  }
+
+  has_vote(db, member_id) and (db.people.row(member_id)?.wants_help == true or awaits_visit)
+}
+
+pub spec fn awaits_second_visit(db: State, question_id: Text, member_id: Text) -> Bool {
+  saved = ballot_of(db, question_id, member_id)
+  saved.own is none and saved.entries().size == 1
+}
+
+pub spec fn changes_only_places(db: State, was: State) -> Bool {
+  identical(db, State { ..was, places: db.places })
+}
+
 // ## When a request is valid, from someone who has the role for it
 
 pub spec fn can_answer(
@@ -145,6 +186,14 @@ pub spec fn is_due_a_visit(db: State, question_id: Text, member_id: Text, helper
     :once(first) => first.helper_id != helper_id
     :twice(_) => false
   }
+}
+
+// For someone who is a helper.
+pub spec fn can_have_place(db: State, now: Moment, member_id: Text, helper_id: Text) -> Bool {
+  needs_helpers(db, now, member_id)
+    and helper_id != member_id
+    and helpers_of(db, member_id).size < 2
+    and not helpers_of(db, member_id).has(helper_id)
 }
 
 pub spec fn can_take_back(

@@ -25,7 +25,7 @@ pub data Visit {
 export query list(user: User, db: State, now: Now) -> List<Visit> {
   claim succeeds == terms.is_helper(db, user)
   claim if succeeds and access.viewer(db, user) returns caller {
-    is_right_list(result, db, caller.person_id, access.open_questions(db, caller, now))
+    is_right_list(result, db, caller.person_id, now, access.open_questions(db, caller, now))
   }
 
   helper = access.permit(db, user, :visit)
@@ -37,18 +37,41 @@ pub data Sheet { helper: Text, at: Moment, visits: List<Visit> }
 
 // The members on this helper's own round, who need a visit from them.
 export query sheet(user: User, db: State, now: Now, helper_id: Text) -> Sheet {
+  claim succeeds
+    == (terms.may_plan_for(db, user, helper_id) and db.people.row(helper_id) is not none)
+
+  // Whoever asks, it's this helper's own list, less those who aren't theirs to visit now.
+  claim if succeeds
+      and access.viewer(db, user) returns caller
+      and visits_for(db, caller, helper_id, now) returns whole {
+    db.people.row(helper_id)?.name == result.helper
+      and identical(result.visits, whole.filter(shown => is_on_round(shown, db, helper_id)))
+  }
+
   all = visits_for(db, access.viewer(db, user), helper_id, now)
+  prove every shown in all {
+    shown.is_to_carry(helper_id) == is_on_round(shown, db, helper_id)
+  }
+
   Sheet {
     helper: db.people.get(helper_id)?.name else fail calls.not_found("There's no such helper."),
     at: now,
-    visits: all.filter(shown => {
-      shown.plan.helpers.any(helper => helper.id == helper_id)
-        and shown.questions.any(question => question.need is :first_visit | :second_visit)
-    }),
+    visits: all.filter(shown => shown.is_to_carry(helper_id)),
   }
 }
 
-fn visits_for(db: State, planner: Viewer, helper_id: Str, now: Moment) -> List<Visit> {
+fn Visit.is_to_carry(self, helper_id: Str) -> Bool {
+  @plan.helpers.any(helper => helper.id == helper_id)
+    and @questions.any(question => question.need is :first_visit | :second_visit)
+}
+
+pub fn visits_for(db: State, planner: Viewer, helper_id: Str, now: Moment) -> List<Visit> {
+  claim succeeds
+    == (planner.role is :secretary or (planner.role is :helper and planner.person_id == helper_id))
+  claim if succeeds {
+    is_right_list(result, db, helper_id, now, access.open_questions(db, planner, now))
+  }
+
   open = access.open_questions(db, planner, now)
   members = access.members_to_help(db, planner, helper_id)
   listed =
@@ -62,7 +85,7 @@ fn visits_for(db: State, planner: Viewer, helper_id: Str, now: Moment) -> List<V
   )
   spec is_due = members.filter(((id, _)) => belongs(db, helper_id, id, open))
   prove listed.map(shown => shown.member_id) == is_due.map(((id, _)) => id)
-  prove every shown in listed { is_accurate(shown, db, helper_id, open) }
+  prove every shown in listed { is_accurate(shown, db, helper_id, now, open) }
   listed
 }
 
@@ -75,7 +98,7 @@ export query one(user: User, db: State, now: Now, member_id: Text) -> Visit {
 
   claim if succeeds and access.viewer(db, user) returns caller {
     result.member_id == member_id
-      and is_accurate(result, db, caller.person_id, access.open_questions(db, caller, now))
+      and is_accurate(result, db, caller.person_id, now, access.open_questions(db, caller, now))
   }
 
   helper = access.permit(db, user, :visit)
@@ -106,7 +129,7 @@ fn visit(
   proved require db.people.row(id) == member and member.has_vote
   claim succeeds and (result is none) == to_ask(db, helper_id, id, open).is_empty()
   claim if succeeds and result is some(shown) {
-    shown.member_id == id and is_accurate(shown, db, helper_id, open)
+    shown.member_id == id and is_accurate(shown, db, helper_id, now, open)
   }
 
   questions = open.filter_map(((question_id, question)) => ToAsk {
@@ -154,6 +177,23 @@ export mutation enter(
 }
 
 export mutation not_at_home(user: User, edit db: State, edit tx: Tx, member_id: Text) {
+  claim succeeds
+    == (terms.is_helper(old db, user)
+      and terms.person_of(old db, user) is some(helper_id)
+      and terms.has_vote(old db, member_id)
+      and any id: Text {
+        terms.is_open(old db, id, old tx.now)
+          and terms.is_due_a_visit(old db, id, member_id, helper_id)
+      })
+
+  claim if succeeds and terms.person_of(old db, user) is some(helper_id) {
+    db.missed_calls.row(member_id) == MissedCall { helper_id, at: old tx.now }
+  }
+
+  claim identical(db, State { ..old db, missed_calls: db.missed_calls })
+    and db.missed_calls.differs_only_at(old db.missed_calls, member_id)
+  claim if fails { identical(db, old db) }
+
   helper = access.permit(db, user, :visit)
   member = access.member_to_help(db, helper, member_id)
   is_due = access.open_questions(db, helper, tx.now).any(((id, _)) => {
@@ -191,11 +231,12 @@ pub spec fn is_right_list(
   list: [Visit],
   db: State,
   helper_id: Text,
+  now: Moment,
   open: [(Text, Question)],
 ) -> Bool {
   members = db.people.entries().filter(((id, _)) => belongs(db, helper_id, id, open))
   list.map(shown => shown.member_id) == members.map(((id, _)) => id)
-    and every shown in list { is_accurate(shown, db, helper_id, open) }
+    and every shown in list { is_accurate(shown, db, helper_id, now, open) }
 }
 
 pub spec fn belongs(db: State, helper_id: Text, member_id: Text, open: [(Text, Question)]) -> Bool {
@@ -208,10 +249,12 @@ pub spec fn is_accurate(
   shown: Visit,
   db: State,
   helper_id: Text,
+  now: Moment,
   open: [(Text, Question)],
 ) -> Bool {
   db.people.row(shown.member_id) is some(member)
     and (shown.name, shown.contact) == (member.name, member.contact)
+    and rounds.is_true_plan(shown.plan, db, shown.member_id, now)
     and identical(shown.questions, to_ask(db, helper_id, shown.member_id, open))
 }
 
@@ -222,6 +265,12 @@ pub spec fn to_ask(
   open: [(Text, Question)],
 ) -> List<ToAsk> {
   open.filter_map(asked => line_for(db, helper_id, member_id, asked))
+}
+
+spec fn is_on_round(shown: Visit, db: State, helper_id: Text) -> Bool {
+  terms.helpers_of(db, shown.member_id).has(helper_id) and any question in shown.questions {
+    question.need is :first_visit or question.need is :second_visit
+  }
 }
 
 // A question is listed if the member wants help, or has had a visit for it.

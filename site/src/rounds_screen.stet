@@ -45,7 +45,9 @@ view ShareOut(helpers: List<Helper>, members: List<ListedMember>) {
       <p class="empty">"There are no helpers yet. You can invite some under People."</p>
     } else {
       <form on.submit={share_out()}>
-        <p>"Tick the helpers who can take more. Share out fills the free places, and moves nobody."</p>
+        <p>
+          "Tick the helpers who can take more. Share out fills the free places, and moves nobody."
+        </p>
         <ul class="rows helpers">
           for helper in helpers {
             <li>
@@ -70,7 +72,8 @@ view ShareOut(helpers: List<Helper>, members: List<ListedMember>) {
           <button class="primary">"Share out"</button>
           <p role="status">
             // Once a place has been filled or freed since, the number may no longer be true.
-            if @still_in_need is some(count) and count == members.count(it => has_free_place(it.plan)) {
+            if @still_in_need is some(count)
+                and count == members.count(it => has_free_place(it.plan)) {
               "{count.with_noun("member still needs", "members still need")} a helper."
             }
           </p>
@@ -138,7 +141,9 @@ view PlaceTable(helpers: List<Helper>, members: List<ListedMember>) {
     <dialog.Dialog aria-labelledby="fill-title" on.close={@filling = none}>
       // With the focus here, a small screen opens at the name and not at the buttons.
       <h2 id="fill-title" tabindex="-1" autofocus>"Who will visit {member.name}?"</h2>
-      if offered.is_empty() { <p>"No other helper can. You can invite one under People."</p> }
+      if offered.is_empty() {
+        <p>"No other helper can. You can invite one under People."</p>
+      }
       <div class="choices">
         for helper in offered {
           <button on.click={fill(member.id, helper.id)}>

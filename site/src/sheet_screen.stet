@@ -32,6 +32,8 @@ view SheetScreen(helper_id: Text) at "/rounds/{helper_id}" in Shell {
         </ul>
       </li>
     }
-    if @sheet.visits.is_empty() { <li><p>"Nobody on this round needs a visit just now."</p></li> }
+    if @sheet.visits.is_empty() {
+      <li><p>"Nobody on this round needs a visit just now."</p></li>
+    }
   </ul>
 }

@@ -37,17 +37,35 @@ fn group_of(visit: Visit, helper_id: Str) -> Group? {
   if has_free_place(visit.plan) { :free_place } else { :other_rounds }
 }
 
+// Who belongs under each heading.
+spec fn belongs_in(group: Group, visit: Visit, helper_id: Text) -> Bool {
+  is_due = any asked in visit.questions {
+    asked.need is :first_visit or asked.need is :second_visit
+  }
+
+  is_theirs = any helper in visit.plan.helpers { helper.id == helper_id }
+  is_due and match group {
+    :own_round => is_theirs
+    :free_place => not is_theirs and visit.plan.helpers.size < 2
+    :other_rounds => not is_theirs and visit.plan.helpers.size >= 2
+  }
+}
+
 fn Group.members(self, visits: [Visit], helper_id: Str) -> List<Visit> {
+  claim is_permutation(result, visits.filter(visit => belongs_in(self, visit, helper_id)))
+
   in_calling_order(visits.filter(visit => group_of(visit, helper_id) == self))
 }
 
 // The soonest closing time comes first, and then it goes by name. But each missed call puts that
 // member last.
 pub fn in_calling_order(take visits: List<Visit>) -> List<Visit> {
-  by_name(visits).sorted_by(visit => (
-    visit.plan.not_at_home?.at else Moment.epoch(),
-    still_to_ask(visit).first()?.closes_at else Moment.epoch(),
-  ))
+  by_name(visits).sorted_by(
+    visit => (
+      visit.plan.not_at_home?.at else Moment.epoch(),
+      still_to_ask(visit).first()?.closes_at else Moment.epoch(),
+    )
+  )
 }
 
 view VisitsScreen(edit search: Text = "") at "/visits" in Shell {
