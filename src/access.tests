@@ -10,11 +10,11 @@ import ./follow_up { progress_on }
 import ./main { play }
 import ./people { added, voter }
 import ./questions { opened, outing }
+import ./rounds
 import ./sign_ins { account_id_of, give_sign_in, invited }
 import ./striking_out { cast_stray_vote }
 import ./visits { Club, small_club }
 import ./voting { lunch }
-import ./rounds
 
 // This fails if a member can see or change what's another's, or use what's only for the secretary.
 // It finds each export by itself.

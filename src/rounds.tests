@@ -11,8 +11,8 @@ import ./questions { opened }
 import ./results { final_votes }
 import ./sign_ins { Someone, account_id_of, give_sign_in, invited }
 import ./striking_out { take_away_sign_in }
-import ./voting { FakeVoice, last_said, take_away_vote }
 import ./visits
+import ./voting { FakeVoice, last_said, take_away_vote }
 
 with scenarios
 

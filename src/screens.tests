@@ -6,11 +6,11 @@ import ./main { play }
 import ./people { added, set_contact }
 import ./questions { opened, outing }
 import ./results { final_votes }
+import ./rounds
 import ./sign_ins { give_sign_in, invited }
 import ./striking_out { cast_stray_vote }
 import ./visits { small_club }
 import ./voting { lunch }
-import ./rounds
 
 with scenarios
 
