@@ -1,10 +1,11 @@
 # Notes
 
 ## Open questions
-- **Should a helper be able to hand back a member who needs no visit just now?** "Hand back" is on
-  the lines of a helper's round, and those are only the members who need a visit from them. So
-  between questions, a helper who is going away has to ask the secretary to free their places. The
-  alternative is a fourth heading, for the rest of their members.
+- **When Hugh's round is handed to Jo, what should become of a place that she can't have?** She may
+  already be that member's other helper, or be that member herself, and rule 13 forbids both. For
+  now the place is freed, so that the member shows as needing a helper and doesn't wait for someone
+  who has gone away. The alternatives are to leave it with Hugh, or to refuse the whole hand-over.
+  This will be common, since "Share out" tends to give the same two helpers the same members.
 
 ## Rules that must always hold
 1. An answer that helpers entered counts only when two different helpers entered the same choice.
@@ -29,6 +30,9 @@
 14. Places and "Not at home" never change a ballot, or whether an entry is accepted.
 15. Nothing on a round, a sheet or the Rounds screen depends on a saved choice, or on whether two
     entries agreed.
+16. Only a secretary can hand over a round.
+17. Handing over a helper's round takes a place from nobody but that helper, and gives one to nobody
+    but the helper who was chosen.
 
 ## Who may see and do what
 | Who | May | May see |
@@ -37,7 +41,7 @@
 | Anyone signed in | Change their password | The results of closed questions |
 | Anyone who has a vote | Vote, change their vote, and ask for a helper's visits | The open questions, their own vote, how far their own visits have got, and who their helpers are |
 | A helper | Enter a member's answer, and take it back. Take a free place, and hand back their own. Say that a member wasn't at home | The members who want help or have had a visit, how to reach them, whether each still needs a visit, who their helpers are, and who last called when they weren't at home. Their own sheet |
-| The secretary | Write, open, close and withdraw questions. Keep the list of people, and give out sign-ins and roles. Start a member's visits again. Strike out a vote whose sign-in has been taken away. Fill, free and share out places | Who has voted, who needs a visit, whose helpers disagreed, and who those helpers were. Every round, and every helper's sheet |
+| The secretary | Write, open, close and withdraw questions. Keep the list of people, and give out sign-ins and roles. Start a member's visits again. Strike out a vote whose sign-in has been taken away. Fill, free and share out places, and hand over a round | Who has voted, who needs a visit, whose helpers disagreed, and who those helpers were. Every round, and every helper's sheet |
 
 ## Other rules
 - A member needs no email address and no sign-in. Helpers can do it all with them.
@@ -97,10 +101,23 @@
   ticked helper who then has the fewest members, of those who may have it, and a tie goes to the one
   who was added first. It moves nobody, and says how many members still have a free place. It's
   refused if nobody is ticked, or if someone who is ticked is no longer a helper.
+- "Hand over" is beside each helper who has members, and offers every other helper. It asks first,
+  with both names and the number. It moves all the places that the helper has when the secretary says
+  yes, including those kept for members who are off the list, and says how many members on the list
+  the other has gained.
+- A place that the chosen helper can't have, by rule 13, is freed and isn't counted as gained. The
+  secretary is told how many members on the list that affects, both before and after.
+- Handing over is refused if the chosen helper is the same one or is no longer a helper, or if the
+  first has no members on the list, even when places are kept for them off it.
+- A helper whose round is handed over is still a helper, and their entries and "Not at home" calls
+  stay in their name. One who takes over a member whom they've already asked gets the place, but that
+  second visit is still for someone else to make.
 - A member who wants help sees and hears their helpers' names on their first screen.
 - A helper's list has the members who need a visit from them under "Your round", "Need a helper" and
   "On other rounds". Their first screen has the numbers under the first two. Within a heading, it
   goes by the soonest closing time that this helper still has to ask about, and then by name.
+- "Hand back" is only on the lines under "Your round", and there's no fourth heading for a helper's
+  other members. A helper who is going away asks the secretary to hand over their round.
 - A line says whether it's a first or a second visit, or how many questions need each.
 - A round is only a plan. Any helper can enter any answer that's due, whoever has the places.
 - "Not at home" is for any member who needs a visit from that helper, and isn't a visit. Only the
