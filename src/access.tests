@@ -62,6 +62,9 @@ fn set_up_member(name: Str) -> Customer {
   helper.send(Server.rounds.fill(housebound, helper_id))
   _ = secretary.send(Server.rounds.share_out([copy helper_id]))
   _ = helper.send(Server.visits.sheet(helper_id))
+  friend = invited("friend-{name}", :helper)
+  _ = secretary.send(Server.rounds.hand_over(helper_id, friend.id))
+  _ = secretary.send(Server.rounds.hand_over(friend.id, helper_id))
 
   // These work only once, so they come after the helper's last request.
   seen = Seen.of(progress_on(question_id, housebound))
@@ -204,10 +207,12 @@ fn probe(outsiders: [TestClient], club: Club) {
   )
   draft_id = secretary.send(Server.questions.add(outing()))
   hugh_id = club.hugh.send(Server.account.me()).id
+  ida_id = club.ida.send(Server.account.me()).id
   for outsider in outsiders {
     _ = outsider.post_call(Server.rounds.fill(club.edith_id, hugh_id))
     _ = outsider.post_call(Server.rounds.share_out([copy hugh_id]))
     _ = outsider.post_call(Server.visits.sheet(hugh_id))
+    _ = outsider.post_call(Server.rounds.hand_over(hugh_id, ida_id))
     _ = outsider.post_call(Server.visits.not_at_home(club.edith_id))
     _ = outsider.post_call(strike)
     for call in restarts { _ = outsider.post_call(call) }

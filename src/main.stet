@@ -39,6 +39,7 @@ claim never uses ballot_box.unseal except [
   results.list,
   results.one,
   rounds.fill,
+  rounds.hand_over,
   rounds.list,
   rounds.share_out,
   visits.enter,

@@ -20,6 +20,15 @@ pub fn Places.without(self, helper_id: Str) -> Places {
   Places { helper_ids: @helper_ids.filter(id => id != helper_id) }
 }
 
+// The place is left free if the new helper is this member, or already has their other place.
+pub fn Places.handed_over(self, member_id: Str, from_id: Str, to_id: Str) -> Places {
+  proved require @has(from_id)
+
+  var places = @without(from_id)
+  if to_id != member_id and not @has(to_id) { places.add(to_id) }
+  places
+}
+
 // A call that found nobody at home. It isn't a visit.
 pub data MissedCall { helper_id: Text, at: Moment }
 

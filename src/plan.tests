@@ -19,6 +19,7 @@ type Step =
   | fill(member: Who, helper: Who, is_by_secretary: Bool)
   | free(member: Who, helper: Who)
   | share_out(first: Who, second: Who, third: Who)
+  | hand_over(from: Who, to: Who)
   | set_role(helper: Who, is_helper: Bool)
   | set_wish(member: Who, wants_help: Bool)
   | enter(member: Who, helper: Who)
@@ -77,6 +78,15 @@ fn write_down(edit paper: List<Line>, step: Step) -> Bool {
       if not [a, b, c].all(helper => paper[helper].is_helper) { return false }
       share_on_paper(edit paper, [a, b, c])
     }
+    :hand_over(from, to) => {
+      has_members = paper.any(line => line.is_listed() and line.helpers.has(from))
+      if from == to or not has_members or not paper[to].is_helper { return false }
+      for member in 0..4 {
+        if not paper[member].helpers.has(from) { continue }
+        paper[member].helpers.retain(it => it != from)
+        if member != to and not paper[member].helpers.has(to) { paper[member].helpers.push(to) }
+      }
+    }
     :set_role(helper, is_helper) => {
       paper[helper].is_helper = is_helper
       for edit line in paper { line.helpers.retain(it => is_helper or it != helper) }
@@ -113,6 +123,7 @@ fn send(club: [Someone], question_id: Str, step: Step) -> Int {
       secretary.post_call(Server.rounds.free(club[member].id, club[helper].id))
     :share_out(a, b, c) =>
       secretary.post_call(Server.rounds.share_out([a, b, c].map(it => club[it].id)))
+    :hand_over(from, to) => secretary.post_call(Server.rounds.hand_over(club[from].id, club[to].id))
     :set_role(helper, is_helper) => {
       stand_down(club[helper].id, if is_helper { Role.helper } else { Role.member })
       return 200

@@ -432,6 +432,25 @@ pub fn share_out(
   proof_only(identical(a, b) and hide_same(one, other, outsider, duty))
 }
 
+pub fn hand_over(
+  edit one: State,
+  edit other: State,
+  user: User,
+  outsider: User,
+  edit tx: Tx,
+  from_id: Text,
+  to_id: Text,
+  duty: Duty,
+) -> ProofOnly<Bool> fails nothing {
+  proved require hide_same(one, other, outsider, duty)
+  claim result
+
+  proof same_needs(one, other, outsider, duty, tx.now)
+  a = reply(() => rounds.hand_over(user, edit one, edit tx, from_id, to_id))
+  b = reply(() => rounds.hand_over(user, edit other, edit tx, from_id, to_id))
+  proof_only(identical(a, b) and hide_same(one, other, outsider, duty))
+}
+
 pub fn not_at_home(
   edit one: State,
   edit other: State,

@@ -251,6 +251,46 @@ fn fill_free_places(edit table: PlaceTable, member_ids: [Text], helper_ids: [Tex
   member_ids.count(id => not places_of(table, id).is_full())
 }
 
+// Of a round's members on the list, how many the new helper has gained, and how many they couldn't.
+pub data HandedOver { gained: Int, left_free: Int }
+
+// Moves every place that one helper has to another, even for members who are off the list.
+export mutation hand_over(
+  user: User,
+  edit db: State,
+  edit tx: Tx,
+  from_id: Text,
+  to_id: Text,
+) -> HandedOver {
+  secretary = access.permit(db, user, :organize)
+  giver = access.person_to_manage(db, user, from_id)
+  taker = access.person_to_manage(db, user, to_id)
+  if to_id == from_id { fail calls.invalid("Choose another helper to take over.") }
+  if not access.is_helper(db, tx.members, to_id) {
+    fail calls.invalid("{taker.name} is no longer a helper.")
+  }
+
+  round = members_to_cover(db, secretary, tx.now)
+    .map(((id, _)) => id)
+    .filter(id => places_of(db.places, id).has(from_id))
+  if round.is_empty() {
+    fail calls.invalid("{giver.name} has no members to hand over.")
+  }
+
+  gained = round.count(id => id != to_id and not places_of(db.places, id).has(to_id))
+  move_places(edit db.places, from_id, to_id)
+  HandedOver { gained, left_free: round.size - gained }
+}
+
+fn move_places(edit table: PlaceTable, from_id: Str, to_id: Str) {
+  for member_id in table.all().keys() {
+    places = places_of(table, member_id)
+    if places.has(from_id) {
+      table.put(member_id, places.handed_over(member_id, from_id, to_id))
+    }
+  }
+}
+
 // For someone who is no longer a helper.
 pub fn free_every_place(edit db: State, helper_id: Str) {
   claim terms.changes_only_places(db, old db)

@@ -103,6 +103,7 @@ fn requests_from(caller: Caller) -> List<(Audience, Call)> {
 
   client = become(pat, caller)
   hugh_id = club.hugh.send(Server.account.me()).id
+  ida_id = club.ida.send(Server.account.me()).id
   planned = if caller is :secretary | :voteless_secretary { copy hugh_id } else { pat.id }
   [
     (:signed_in, client.new_call(Server.account.me())),
@@ -127,7 +128,8 @@ fn requests_from(caller: Caller) -> List<(Audience, Call)> {
     (:secretaries, client.new_call(Server.follow_up.strike_out(id, alma, strays_account))),
     (:secretaries, client.new_call(Server.rounds.list())),
     (:secretaries, client.new_call(Server.rounds.helpers())),
-    (:secretaries, client.new_call(Server.rounds.share_out([hugh_id]))),
+    (:secretaries, client.new_call(Server.rounds.share_out([copy hugh_id]))),
+    (:secretaries, client.new_call(Server.rounds.hand_over(hugh_id, ida_id))),
     (:secretaries, client.new_call(Server.people.list())),
     (:secretaries, client.new_call(Server.people.one(edith))),
     (:secretaries, client.new_call(Server.people.add(voter("Gus")))),
