@@ -1,13 +1,20 @@
 // Giving one helper's whole round to another.
 import tasks
-import server/scenarios { kill, start, stored_rows }
+import test_tabs { BrowserTab, css }
+import server/scenarios { kill, start, stored_rows, wait }
 import ../share/roles { Role }
 import ./account { signed_in }
+import ./follow_up { progress_on }
+import ./helpers_round { headings_and_names }
 import ./main { play }
-import ./rounds { HandedOver, Team, places_listed, stand_down, team }
+import ./people { added }
+import ./results { final_votes }
+import ./rounds { HandedOver, Team, loads_shown, places_listed, rows_shown, stand_down, team }
+import ./sharing_out { share_among }
 import ./sign_ins { Someone, account_id_of, give_sign_in, invited }
 import ./visits
 import ./voting { take_away_vote }
+import ./questions
 
 with scenarios
 
@@ -117,5 +124,184 @@ test "a helper who is handed a round just as they stop being one is left with no
     expect statuses[0] is 200 | 400 and statuses[1] == 200
     freed: List<Text> = ["Edith: Ida", "Frank: Ida", "Gwen: Ida Jo"]
     expect places_listed() == if statuses[0] == 200 { freed } else { at_first }
+  })
+}
+
+// ## Through the page
+
+// Goes as far as being asked.
+fn choose(tab: BrowserTab, from: Str, to: Str) {
+  tab.click("Hand over {from}'s round")
+  offered = tab.texts(css("dialog button"))
+  tab.click(offered.first_where(it => it.starts_with("{to} (")) else panic("not offered"))
+}
+
+fn hand_over_in(tab: BrowserTab, from: Str, to: Str) {
+  choose(tab, from, to)
+  tab.click("Yes, hand over")
+}
+
+fn asked(tab: BrowserTab) -> List<Text> { tab.texts(css("dialog h2, dialog p")) }
+
+fn outcome_shown(tab: BrowserTab) -> Text { tab.texts(css(".note")).join("") }
+
+fn names_on_sheet(helper: Someone) -> List<Text> {
+  helper.client.open_tab("/rounds/{helper.id}").texts(css("main h2"))
+}
+
+test "the secretary is asked first, and then everyone's screen follows the hand-over"
+    with test_tabs {
+  play(() => {
+    (club, _) = team_and_kit()
+    tab = club.secretary.open_tab("/rounds")
+    expect tab.count(css(".helpers button")) == 3 and not tab.is_visible("Hand over Kit's round")
+    tab.click("Hand over Hugh's round")
+    expect tab.texts(css("dialog button"))
+      == ["Ida (3 members)", "Jo (1 member)", "Kit (0 members)", "Cancel"]
+    tab.click("Cancel")
+    choose(tab, "Hugh", "Jo")
+    expect asked(tab) == ["Hand Hugh's 2 members over to Jo?", "Hugh will still be a helper."]
+    tab.click("Cancel")
+    expect asked(tab) == [] and places_listed() == at_first
+
+    hand_over_in(tab, "Hugh", "Jo")
+    expect outcome_shown(tab) == "Jo has taken over 2 members from Hugh."
+    expect tab.is_focused(css(".note")) and not tab.is_visible("Hand over Hugh's round")
+    expect rows_shown(tab) == ["Edith | Ida | Jo", "Frank | Ida | Jo", "Gwen | Ida | Jo"]
+    expect give_sign_in(club.edith, "Edith").open_tab("/").is_visible("Your helpers are Ida and Jo")
+    expect names_on_sheet(club.jo) == ["Edith", "Frank", "Gwen"]
+    expect names_on_sheet(club.hugh) == []
+    expect headings_and_names(club.hugh.client.open_tab("/visits"))
+      == ["On other rounds (3)", "Edith", "Frank", "Gwen"]
+  })
+}
+
+test "entries stay in their helpers' names, and the new helper makes the second visits"
+    with test_tabs {
+  play(() => {
+    (club, kit) = team_and_kit()
+    club.hugh.client.send(club.gardens_for(club.edith))
+    club.ida.client.send(club.gardens_for(club.frank))
+    _ = hand_over(club.hugh, kit)
+    tab = kit.client.open_tab("/visits")
+    expect headings_and_names(tab)[..3] == ["Your round (2)", "Edith", "Frank"]
+    expect tab.texts(css(".tiles a + p"))[..2] == ["Second visit", "Second visit"]
+    expect club.hugh.client.open_tab("/visits").texts(css("section:has(.rows) h2, .rows strong"))
+      == ["Waiting for another helper", "Edith"]
+
+    for id in [copy club.edith, copy club.frank] { kit.client.send(club.gardens_for(id)) }
+    expect progress_on(club.question_id, club.edith).visits.map(it => it.helper) == ["Hugh", "Kit"]
+    expect final_votes(club.question_id) == [0, 2, 0]
+  })
+}
+
+test "a missed call stays in its helper's name, and a round can be handed back again"
+    with test_tabs {
+  play(() => {
+    (club, kit) = team_and_kit()
+    club.hugh.client.send(Server.visits.not_at_home(club.edith))
+    office = club.secretary.open_tab("/rounds")
+    hand_over_in(office, "Hugh", "Kit")
+    tab = kit.client.open_tab("/visits")
+    expect headings_and_names(tab)[..3] == ["Your round (2)", "Frank", "Edith"]
+    expect tab.texts(css(".marked"))
+      == ["Not at home when Hugh called, on Monday, Mar 1 at 9:00 AM"]
+
+    hand_over_in(office, "Kit", "Hugh")
+    expect outcome_shown(office) == "Hugh has taken over 2 members from Kit."
+    expect office.is_focused(css(".note")) and places_listed() == at_first
+  })
+}
+
+test "a place that's kept for someone off the list is handed over, but isn't counted"
+    with test_tabs {
+  play(() => {
+    (club, _) = team_and_kit()
+    club.secretary.send(Server.questions.close_now(club.question_id))
+    frank = give_sign_in(club.frank, "Frank")
+    frank.send(Server.voting.set_wants_help(false))
+    tab = club.secretary.open_tab("/rounds")
+    choose(tab, "Hugh", "Kit")
+    expect asked(tab)[0] == "Hand Hugh's 1 member over to Kit?"
+    tab.click("Yes, hand over")
+    expect outcome_shown(tab) == "Kit has taken over 1 member from Hugh."
+    frank.send(Server.voting.set_wants_help(true))
+    expect places_listed() == ["Edith: Ida Kit", "Frank: Ida Kit", "Gwen: Ida Jo"]
+  })
+}
+
+test "the secretary is told, before and after, of the places that are left free" with test_tabs {
+  play(() => {
+    (club, kit) = team_and_kit()
+    club.jo.client.send(Server.voting.set_wants_help(true))
+    club.give(club.jo.id, [club.ida, kit])
+    club.give(added("Alma"), [club.ida, kit])
+    tab = club.secretary.open_tab("/rounds")
+    choose(tab, "Ida", "Jo")
+    expect asked(tab) == [
+      "Hand Ida's 5 members over to Jo?",
+      "2 members will be left with a free place, since Jo can't be both of a member's helpers, or their own helper. Ida will still be a helper.",
+    ]
+    tab.click("Yes, hand over")
+    expect outcome_shown(tab)
+      == "Jo has taken over 3 members from Ida. 2 members are left with a free place."
+    expect rows_shown(tab)[..2] == ["Gwen | Jo | Nobody yet", "Jo | Kit | Nobody yet"]
+  })
+}
+
+test "a secretary whose question has gone out of date is told why it's refused" with test_tabs {
+  is_kit_stood_down = each(true, false)
+  play(() => {
+    (club, kit) = team_and_kit()
+    tab = club.secretary.open_tab("/rounds")
+    choose(tab, "Hugh", "Kit")
+    if is_kit_stood_down {
+      stand_down(kit.id, Role.member)
+    } else {
+      _ = hand_over(club.hugh, club.jo)
+    }
+
+    earlier = stored_rows(table: "places")
+    wait(5s)
+    tab.click("Yes, hand over")
+    reason = if is_kit_stood_down {
+      "Kit is no longer a helper."
+    } else {
+      "Hugh has no members to hand over."
+    }
+
+    expect tab.has_text(css("body"), reason) and outcome_shown(tab) == ""
+    expect stored_rows(table: "places") == earlier
+  })
+}
+
+test "a hand-over whose reply is lost still says what was gained" with test_tabs {
+  play(() => {
+    (club, _) = team_and_kit()
+    tab = club.secretary.open_tab("/rounds")
+    choose(tab, "Hugh", "Kit")
+    tab.set_network(:lost_reply(1))
+    tab.click("Yes, hand over")
+    wait(30s)
+    expect outcome_shown(tab) == "Kit has taken over 2 members from Hugh."
+  })
+}
+
+test "a helper who has only just been invited takes over 15 members, and no other round changes"
+    with test_tabs {
+  play(() => {
+    helpers = ["Hugh", "Ida", "Jo", "Kit"].map(name => invited(name, :helper))
+    for number in 0..30 { _ = added("Member {number}") }
+    _ = share_among(helpers)
+    secretary = signed_in("secretary")
+    secretary.send(
+      Server.sign_ins.invite(added("Lena", wants_help: false), "lena@example.com", :helper)
+    )
+    tab = secretary.open_tab("/rounds")
+    hand_over_in(tab, "Hugh", "Lena")
+    expect outcome_shown(tab) == "Lena has taken over 15 members from Hugh."
+    expect loads_shown(tab) == [
+      "Hugh: 0 members", "Ida: 15 members", "Jo: 15 members", "Kit: 15 members", "Lena: 15 members",
+    ]
   })
 }

@@ -221,7 +221,7 @@ pub fn rows_shown(tab: BrowserTab) -> List<Text> {
   tab.texts(css("tbody strong, tbody li > span")).chunks(3).map(cells => cells.join(" | "))
 }
 
-fn loads_shown(tab: BrowserTab) -> List<Text> {
+pub fn loads_shown(tab: BrowserTab) -> List<Text> {
   tab.texts(css(".helpers label, .helpers p")).chunks(2).map(cells => cells.join(": "))
 }
 

@@ -1,8 +1,9 @@
 // The pieces that show who is to call on a member.
 import icons { Icon }
 import locale
+import widgets/dialog
 import ../../share/limits { places_each }
-import ../../src/rounds { Helper, Plan }
+import ../../src/rounds { Helper, ListedMember, Plan }
 import ./words
 
 pub fn by_name(take helpers: List<Helper>) -> List<Helper> {
@@ -19,6 +20,34 @@ pub fn has_free_place(plan: Plan) -> Bool { plan.helpers.size < places_each }
 // As in "Hugh and Ida".
 pub fn names_of(helpers: List<Helper>) -> Text {
   by_name(helpers).map(helper => helper.name).join(" and ")
+}
+
+pub fn describe_load(helper: Helper, members: [ListedMember]) -> Text {
+  members.count(member => has_helper(member.plan, helper.id)).with_noun("member", "members")
+}
+
+pub view ChooseHelper(
+  question: Text,
+  offered: List<Helper>,
+  members: List<ListedMember>,
+  on.choose: Helper,
+  on.cancel,
+) {
+  <dialog.Dialog aria-labelledby="choose-title" on.close={on.cancel()}>
+    // With the focus here, a small screen opens at the name and not at the buttons.
+    <h2 id="choose-title" tabindex="-1" autofocus>{question}</h2>
+    if offered.is_empty() {
+      <p>"No other helper can. You can invite one under People."</p>
+    }
+    <div class="choices">
+      for helper in offered {
+        <button on.click={on.choose(helper)}>
+          "{helper.name} ({describe_load(helper, members)})"
+        </button>
+      }
+      <button on.click={on.cancel()}>"Cancel"</button>
+    </div>
+  </dialog.Dialog>
 }
 
 pub view MissedCall(plan: Plan) {

@@ -2,11 +2,11 @@
 import fields
 import locale
 import extra/data_table
-import widgets/dialog
 import ../../share/limits { places_each }
 import ../../src/rounds { Helper, ListedMember }
+import ./hand_over { HandOver, describe_outcome }
 import ./layout { Shell }
-import ./plan_parts { MissedCall, by_name, has_free_place, has_helper }
+import ./plan_parts { ChooseHelper, MissedCall, by_name, describe_load, has_free_place, has_helper }
 
 view RoundsScreen() at "/rounds" in Shell {
   live members = await Server.rounds.list()
@@ -19,17 +19,15 @@ view RoundsScreen() at "/rounds" in Shell {
       "{@members.size.with_noun("member", "members")}, {@members.count(member => has_free_place(member.plan))} with a free place"
     </p>
   </hgroup>
-  <ShareOut helpers={by_name(@helpers)} members={@members}/>
+  <HelperList helpers={by_name(@helpers)} members={@members}/>
   <PlaceTable helpers={by_name(@helpers)} members={@members}/>
 }
 
-fn describe_load(helper: Helper, members: [ListedMember]) -> Text {
-  members.count(member => has_helper(member.plan, helper.id)).with_noun("member", "members")
-}
-
-view ShareOut(helpers: List<Helper>, members: List<ListedMember>) {
+view HelperList(helpers: List<Helper>, members: List<ListedMember>) {
   var ticked = Set<Text>()
   var still_in_need: Int? = none
+  var handing: Helper? = none
+  var outcome: Text? = none
 
   action share_out() {
     skip if running
@@ -39,8 +37,19 @@ view ShareOut(helpers: List<Helper>, members: List<ListedMember>) {
     @still_in_need = await Server.rounds.share_out(helper_ids)
   }
 
+  // This outlives the dialog, so that a refusal is still shown.
+  action hand_round_over(from: Helper, to: Helper) {
+    queue if running
+
+    @handing = none
+    @outcome = none
+    @outcome = describe_outcome(from, to, await Server.rounds.hand_over(from.id, to.id))
+  }
+
   <section>
     <h2>"Helpers"</h2>
+    // The button that was pressed has gone by now, so a screen reader or a magnifier comes here.
+    if @outcome is some(outcome) { <p class="note" tabindex="-1" autofocus>{outcome}</p> }
     if helpers.is_empty() {
       <p class="empty">"There are no helpers yet. You can invite some under People."</p>
     } else {
@@ -65,6 +74,15 @@ view ShareOut(helpers: List<Helper>, members: List<ListedMember>) {
               </div>
               <p>{describe_load(helper, members)}</p>
               <a href="/rounds/{helper.id}">"{helper.name}'s sheet"</a>
+              if members.any(member => has_helper(member.plan, helper.id)) {
+                <button
+                  type="button"
+                  aria-label="Hand over {helper.name}'s round"
+                  on.click={@handing = helper}
+                >
+                  "Hand over"
+                </button>
+              }
             </li>
           }
         </ul>
@@ -81,6 +99,15 @@ view ShareOut(helpers: List<Helper>, members: List<ListedMember>) {
       </form>
     }
   </section>
+  if @handing is some(from) {
+    <HandOver
+      from={from}
+      helpers={helpers}
+      members={members}
+      on.accept={hand_round_over(from, value)}
+      on.cancel={@handing = none}
+    />
+  }
 }
 
 // A member as the table searches them.
@@ -137,22 +164,13 @@ view PlaceTable(helpers: List<Helper>, members: List<ListedMember>) {
     <data_table.Footer table={@table}/>
   </section>
   if @filling is some(member) {
-    offered = helpers.filter(it => it.id != member.id and not has_helper(member.plan, it.id))
-    <dialog.Dialog aria-labelledby="fill-title" on.close={@filling = none}>
-      // With the focus here, a small screen opens at the name and not at the buttons.
-      <h2 id="fill-title" tabindex="-1" autofocus>"Who will visit {member.name}?"</h2>
-      if offered.is_empty() {
-        <p>"No other helper can. You can invite one under People."</p>
-      }
-      <div class="choices">
-        for helper in offered {
-          <button on.click={fill(member.id, helper.id)}>
-            "{helper.name} ({describe_load(helper, members)})"
-          </button>
-        }
-        <button on.click={@filling = none}>"Cancel"</button>
-      </div>
-    </dialog.Dialog>
+    <ChooseHelper
+      question="Who will visit {member.name}?"
+      offered={helpers.filter(it => it.id != member.id and not has_helper(member.plan, it.id))}
+      members={members}
+      on.choose={fill(member.id, value.id)}
+      on.cancel={@filling = none}
+    />
   }
 }
 
