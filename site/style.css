@@ -237,6 +237,22 @@ main > header > * { flex: 0 1 auto }
 .rows > li > div { flex: 1 1 16rem }
 .rows p { margin: 0 }
 
+/* The helpers on the Rounds screen. Where the text is too large for four columns, each name has a
+   line to itself, and the numbers line up below the names. */
+
+form:has(> .helpers) { max-width: none; container-type: inline-size }
+.rows.helpers > li > div { flex-basis: 100% }
+
+@container (width >= 36rem) {
+  .rows.helpers {
+    display: grid;
+    grid-template-columns: 4fr max-content 3fr max-content;
+    column-gap: 1rem;
+  }
+
+  .rows.helpers > li { display: grid; grid-column: 1 / -1; grid-template-columns: subgrid }
+}
+
 /* A member's two places */
 
 .places th { width: 50% }

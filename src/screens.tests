@@ -7,7 +7,8 @@ import ./people { added, set_contact }
 import ./questions { opened, outing }
 import ./results { final_votes }
 import ./rounds
-import ./sign_ins { give_sign_in, invited }
+import ./sharing_out { share_among }
+import ./sign_ins { Someone, give_sign_in, invited }
 import ./striking_out { cast_stray_vote }
 import ./visits { small_club }
 import ./voting { lunch }
@@ -149,6 +150,60 @@ test "with names of 60 letters, the screens about rounds fit a phone in the larg
       expect not tab.overflows_horizontally(css(".data-table"))
       tab.click("Choose helper 1 for {"F".repeat(60)}")
       expect not tab.overflows_horizontally(css("dialog"))
+    }
+  })
+}
+
+fn helper_with_long_name(letter: Str) -> Someone {
+  id = added(letter.repeat(60), wants_help: false)
+  Someone { client: give_sign_in(id, letter, :helper), id }
+}
+
+test "with names of 60 letters, each step of handing over fits a phone in the largest text"
+    with test_tabs {
+  set_time_limit(5m)
+  play(() => {
+    (hugh, wanda) = (helper_with_long_name("H"), helper_with_long_name("W"))
+    _ = (added("Edith"), share_among([hugh, wanda]))
+    _ = (added("Frank"), share_among([hugh]))
+    tab = signed_in("secretary").open_tab("/rounds")
+    tab.resize(360, 700)
+    for _ in 0..2 { tab.click("Larger text") }
+    labels: List<Text> = ["Hand over {"H".repeat(60)}'s round", "{"W".repeat(60)} (1 member)"]
+    for label in labels {
+      expect not tab.overflows_horizontally(css("html"))
+      tab.click(label)
+      box = tab.bounding_box(css("dialog"))
+      expect box.x >= 0.0 and box.x + box.width <= 360.0
+      expect not tab.overflows_horizontally(css("dialog"))
+    }
+
+    tab.click("Yes, hand over")
+    expect not tab.overflows_horizontally(css("html"))
+
+    // The outcome is in sight, though the button that was pressed was far below it.
+    outcome = tab.bounding_box(css(".note"))
+    expect outcome.y < 700.0 and outcome.y + outcome.height > 0.0
+  })
+}
+
+test "the helpers' numbers line up on a wide screen, in any size of text" with test_tabs {
+  set_time_limit(5m)
+  play(() => {
+    helpers = [invited("Jo", :helper), invited("Wilhelmina", :helper), helper_with_long_name("W")]
+    for number in 0..14 { _ = added("Member {number}") }
+    _ = (share_among(helpers), invited("Kit", :helper))
+    tab = signed_in("secretary").open_tab("/rounds")
+    tab.resize(1280, 800)
+    expect tab.texts(css(".helpers p")) == ["10 members", "0 members", "9 members", "9 members"]
+    for press in ["Smaller text", "Larger text", "Larger text", "Larger text"] {
+      tab.click(press)
+      (names, numbers) =
+        (tab.bounding_boxes(css(".helpers label")), tab.bounding_boxes(css(".helpers p")))
+      expect numbers.all(number => number.x == numbers[0].x)
+
+      // The columns don't squeeze Wilhelmina on to more lines than Jo.
+      expect names[2].height == names[0].height
     }
   })
 }
