@@ -23,10 +23,18 @@ pub fn Places.without(self, helper_id: Str) -> Places {
 // The place is left free if the new helper is this member, or already has their other place.
 pub fn Places.handed_over(self, member_id: Str, from_id: Str, to_id: Str) -> Places {
   proved require @has(from_id)
+  claim result.helper_ids == after_hand_over(@helper_ids, member_id, from_id, to_id)
 
   var places = @without(from_id)
   if to_id != member_id and not @has(to_id) { places.add(to_id) }
   places
+}
+
+// Who a member's helpers are to be, once one helper's round has gone to another.
+pub spec fn after_hand_over(ids: [Text], member_id: Text, from_id: Text, to_id: Text) -> [Text] {
+  if not ids.has(from_id) { return ids }
+  others = ids.filter(id => id != from_id)
+  if to_id == member_id or ids.has(to_id) { others } else { others + [to_id] }
 }
 
 // A call that found nobody at home. It isn't a visit.

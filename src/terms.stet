@@ -159,6 +159,14 @@ pub spec fn awaits_second_visit(db: State, question_id: Text, member_id: Text) -
   saved.own is none and saved.entries().size == 1
 }
 
+// The members on the Rounds list who have this helper.
+pub spec fn round_of(db: State, now: Moment, helper_id: Text) -> List<Text> {
+  db.people.entries()
+    .filter(((id, _)) => needs_helpers(db, now, id))
+    .map(((id, _)) => id)
+    .filter(id => helpers_of(db, id).has(helper_id))
+}
+
 pub spec fn changes_only_places(db: State, was: State) -> Bool {
   identical(db, State { ..was, places: db.places })
 }
@@ -194,6 +202,11 @@ pub spec fn can_have_place(db: State, now: Moment, member_id: Text, helper_id: T
     and helper_id != member_id
     and helpers_of(db, member_id).size < 2
     and not helpers_of(db, member_id).has(helper_id)
+}
+
+// To someone who is a helper.
+pub spec fn can_hand_over(db: State, now: Moment, from_id: Text, to_id: Text) -> Bool {
+  db.people.row(from_id) is not none and to_id != from_id and round_of(db, now, from_id).size > 0
 }
 
 pub spec fn can_take_back(
