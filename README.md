@@ -4,7 +4,7 @@ A large-print ballot for a club of people with failing sight.
 
 - **Members** answer one large question at a time, and their name and their choice are read back before it's saved. The page has four text sizes and three color schemes, reads itself aloud, and takes number keys. One who wants help is told who will call.
 - **Helpers** ask a member who wants help, and enter the answer. It counts once a different helper, who isn't shown the first entry, has entered the same. That member needs no email or device. Each helper has a round of their own, which they can print. They can take on a member, hand one back, and say that one wasn't at home.
-- **The secretary** writes the questions, keeps the list of people, and gets a list to print of who needs a visit and whose answers disagreed. Under Rounds, they give each member two helpers, one at a time or by sharing out. If someone votes in the wrong name, the secretary takes away that sign-in and strikes the vote out. Totals appear when a question closes, with the number that were struck out.
+- **The secretary** writes the questions, keeps the list of people, and gets a list to print of who needs a visit and whose answers disagreed. Under Rounds, they give each member two helpers, one at a time or by sharing out, and can hand one helper's whole round over to another. If someone votes in the wrong name, the secretary takes away that sign-in and strikes the vote out. Totals appear when a question closes, with the number that were struck out.
 
 NOTES.md has the rules, and any open question.
 
@@ -15,7 +15,8 @@ NOTES.md has the rules, and any open question.
 - **Being asked to visit again is a hint** that two helpers disagreed, though only about entries that no longer count. There's no third helper, since with two choices a third answer always matches one of the first two.
 - **Both visits can be moments apart.** The secretary sees who made each, and when.
 - **A helper who holds a member's device is that member,** and can read or cast their own vote with no second visit. If the member is also a secretary, that device shows whose helpers disagreed.
-- **A round is only a plan.** Nothing stops another helper from making the visit. Sharing out moves nobody, so a new helper gets members only as places come free.
+- **A round is only a plan.** Nothing stops another helper from making the visit. Sharing out moves nobody, so a new helper gets members only as places come free, or by taking over a round.
+- **Handing over can leave places free.** Nobody can be both of a member's helpers, or their own, so such a place is freed, and the secretary is told first. Handing back isn't an undo, since it moves the second helper's own members too.
 - **A sheet is as old as its date,** and has members' addresses on it. A member who has more questions than fit on one page, which is about a dozen, has to run on to the next.
 - **Reading aloud may use an online voice,** on a device with no English one of its own. The member's name and choice, and their helpers' names, are then sent to the browser's maker.
 
@@ -39,11 +40,12 @@ Open http://127.0.0.1:8081, and sign in with those as the secretary. Under Peopl
 | A helper is sent every other voter who wants help or has had a visit, with what each open question needs, and the page puts each who needs their visit under the right heading. A member is sent every open question, and the voting screen gets its choices in the order that the totals go by. | The order under each heading, and how the page shows them. |
 | A member has two helpers at most. They're different people, and neither is that member. No mutation gives a place to anyone but a helper, or leaves one with someone whose sign-in it takes away. Changing a helper's role, or inviting them again in another, frees their places. Only the secretary moves someone else's place. | That no other mutation leaves a place with someone whose role it changes, which is checked at every change. Whom the Rounds screen offers as helpers. |
 | A place is filled or freed exactly when that's allowed, and nothing else changes. Share out moves nobody, gives places only to the ticked helpers, leaves none free that one of them could have, and returns the number of members who still have one. | That each place goes to whoever has the fewest members. The pick is proved to be the lowest of a tally, but keeping that tally is only tested. |
+| A round is handed over exactly when a secretary asks, it has a member on the Rounds list, and the person chosen is another helper. They get each of its places, on that list or off it, except that one is freed if they're that member or already have the other. The first helper is left with none, nobody else gains or loses one, and nothing else changes. The reply has the numbers of listed members who were gained and who weren't. | That the page asks first, sends the two helpers that it named, and shows the reply. The numbers in its question, and that the helpers' numbers line up. |
 | The secretary is sent just the voters who want help or need a second visit. Those lines, and a helper's, have that member's helpers and any missed call from the last seven days. A member who wants help is sent their own helpers. A sheet is sent only to its helper or a secretary, and has just the members on that round who need that helper's visit. | Putting free places first, each helper's number, and which questions the page prints on a sheet. That a sheet prints large, with no menus or buttons. Its colors and page breaks were only checked by hand, in Chromium. |
 | "Not at home" is accepted exactly for a member who needs a visit from that helper, is saved in that helper's name, and goes with the next entry for that member. No mutation that moves a place or saves a missed call changes a ballot, and an entry gets the same reply and leaves the same ballots whatever the places and calls are. | That a missed call puts the member last, and isn't removed early. |
 | The results that members are sent have each choice beside the number of ballots that count for it, and the number of votes that were struck out. They're sent only once the question is saved as closed, and from then on neither it nor its ballots can change, whatever the clock says. | Naming the winner or a tie, showing the number struck out, and that the close is saved when its time comes. |
 | Each person on the list has one ballot on a question and one sign-in at most, and an account never passes to someone else. No two have the same name. | Which spellings count as the same name. Nothing can tell that "Edith" and "Edie" are one person, and an address that's been taken from one person can be invited as another. |
-| No reply or refusal of the nineteen exports that open a ballot depends on a saved choice, except that it may show a vote to the sign-in that cast it, and a closed question's totals to anyone who is signed in. Only the secretary's lists say whether two entries agree, and not to a secretary who made one. Apart from those totals, nothing that's sent to a member as a voter depends on it. What's sent for a round, a sheet or the Rounds screen depends on no choice and no agreement, whoever asks. No other export opens a ballot, or makes one to compare with it. | That a member's screens show and say the same whether or not their helpers agreed, as do the rounds and the sheets. That the other exports give nothing away, such as an email address, or whether two saved ballots are equal. Nothing checks how long a reply takes, or what can be worked out from the totals. |
+| No reply or refusal of the twenty exports that open a ballot depends on a saved choice, except that it may show a vote to the sign-in that cast it, and a closed question's totals to anyone who is signed in. Only the secretary's lists say whether two entries agree, and not to a secretary who made one. Apart from those totals, nothing that's sent to a member as a voter depends on it. What's sent for a round, a sheet or the Rounds screen depends on no choice and no agreement, whoever asks. No other export opens a ballot, or makes one to compare with it. | That a member's screens show and say the same whether or not their helpers agreed, as do the rounds and the sheets. That the other exports give nothing away, such as an email address, or whether two saved ballots are equal. Nothing checks how long a reply takes, or what can be worked out from the totals. |
 | No mutation can cast a vote for someone else, make an entry in another helper's name or for oneself, or alter an entry. A vote is removed only by a secretary, once the sign-in that cast it has gone, and each adds one to the number struck out, which nothing else changes. An entry is removed only by its helper before the second visit, or by a secretary. Each new answer is a voter's, and is one of the choices. | Signing in, who is given which role, and that each route serves only those whom it's for. A member's new sign-in can replace the vote that the old one cast. |
 | No mutation can change a ballot unless its question is open, or reword a question that has opened. One that has ended changes only to save that it has closed. | Races, lost replies, crashes and restarts. |
 | Only a secretary can change a question or the list of people, except that the server saves a close and a person may say whether they want help. | That every link leads somewhere, and every screen fits a phone. That the read-back names the right member. Reading aloud, with a stand-in for the voice. Nobody has listened to it, or tried a screen reader. |
