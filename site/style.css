@@ -187,6 +187,10 @@ main > header > * { flex: 0 1 auto }
 
   .sections a { padding-inline: 0.4rem }
   dialog:not(.sign-in-again) { max-width: none; padding: var(--gutter) }
+
+  /* Beside Dismiss, a refusal in large text would have room for one letter on each line. */
+  #notices { inset: auto 12px 12px; width: auto; max-width: none; padding: var(--gutter) }
+  #notices > * { display: flex; flex-direction: column; align-items: start }
 }
 
 @media print {

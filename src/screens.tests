@@ -187,6 +187,23 @@ test "with names of 60 letters, each step of handing over fits a phone in the la
   })
 }
 
+test "a refusal has room for whole words on a phone, in the largest text" with test_tabs {
+  set_time_limit(2m)
+  play(() => {
+    club = rounds.team()
+    club.give(club.edith, [club.hugh])
+    tab = club.secretary.open_tab("/rounds")
+    tab.resize(360, 700)
+    for _ in 0..2 { tab.click("Larger text") }
+    tab.click("Hand over Hugh's round")
+    tab.click("Jo (0 members)")
+    rounds.stand_down(club.jo.id, none)
+    tab.click("Yes, hand over")
+    reason = tab.bounding_box(css("#notices > * > *", text: "Jo is no longer a helper."))
+    expect reason.width > reason.height and not tab.overflows_horizontally(css("#notices"))
+  })
+}
+
 test "the helpers' numbers line up on a wide screen, in any size of text" with test_tabs {
   set_time_limit(5m)
   play(() => {
