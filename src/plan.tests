@@ -111,12 +111,13 @@ fn write_down(edit paper: List<Line>, step: Step) -> Bool {
   true
 }
 
-// Returns the status of the server's reply.
+// Returns the status of the server's reply. The caller signs in afresh, since that lasts only a
+// year.
 fn send(club: [Someone], question_id: Str, step: Step) -> Int {
   secretary = signed_in("secretary")
   reply = match step {
     :fill(member, helper, is_by_secretary) => {
-      caller = if is_by_secretary { secretary } else { club[helper].client }
+      caller = if is_by_secretary { secretary } else { signed_in(names[helper]) }
       caller.post_call(Server.rounds.fill(club[member].id, club[helper].id))
     }
     :free(member, helper) =>
@@ -129,11 +130,11 @@ fn send(club: [Someone], question_id: Str, step: Step) -> Int {
       return 200
     }
     :set_wish(member, wants_help) =>
-      club[member].client.post_call(Server.voting.set_wants_help(wants_help))
+      signed_in(names[member]).post_call(Server.voting.set_wants_help(wants_help))
     :enter(member, helper) =>
-      club[helper].client.post_call(Server.visits.enter(question_id, club[member].id, 0))
+      signed_in(names[helper]).post_call(Server.visits.enter(question_id, club[member].id, 0))
     :not_at_home(member, helper) =>
-      club[helper].client.post_call(Server.visits.not_at_home(club[member].id))
+      signed_in(names[helper]).post_call(Server.visits.not_at_home(club[member].id))
     :three_days_pass => {
       wait(72h)
       return 200
@@ -145,6 +146,17 @@ fn send(club: [Someone], question_id: Str, step: Step) -> Int {
 
 test "the server's rounds match a list on paper" (steps: List<Step>) {
   set_time_limit(5m)
+  compare_with_paper(steps)
+}
+
+test "the rounds still match after more than a year" {
+  set_time_limit(2m)
+  var steps: List<Step> = [:share_out(0, 1, 2)]
+  for _ in 0..124 { steps.push(:three_days_pass) }
+  compare_with_paper(steps + [Step.set_wish(2, false), Step.hand_over(0, 3), Step.enter(1, 3)])
+}
+
+fn compare_with_paper(steps: [Step]) {
   play(() => {
     (id, club) = (opened(), names.map(name => invited(name, :helper)))
     for member in club { member.client.send(Server.voting.set_wants_help(true)) }
