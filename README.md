@@ -31,28 +31,48 @@ Open http://127.0.0.1:8081, and sign in with those as the secretary. Under Peopl
     stet prove    # proves the claims
 
 ## What's proved, and what's only tested
-| Proved | Where that stops. These are only tested |
-|-|-|
-| A member's own vote is what their ballot counts for. Without one, it counts for a choice exactly when two different helpers entered that choice. | That the page sends the choice that was pressed. |
-| A vote, an entry, a take-back, a fresh start or a strike is accepted exactly when it's allowed, and changes only that member's ballot. | That a valid change to a question, a person or a sign-in is accepted. |
-| A strike takes out just the vote of the sign-in that it names. The helpers' entries stand, and any vote that it had replaced counts again. The secretary's lists mark exactly the votes whose sign-ins have gone, and the number of open questions that a sign-in has voted on is right. | That the page offers Strike out just for those, names the right sign-in, and shows that number. |
-| The secretary is sent every voter on each open question, and anyone else who has answered it, once each, with how far they've really got. The follow-up page puts each under the right heading. | Drawing those lists, their order, and every figure that the page works out. |
-| A helper is sent every other voter who wants help or has had a visit, with what each open question needs, and the page puts each who needs their visit under the right heading. A member is sent every open question, and the voting screen gets its choices in the order that the totals go by. | The order under each heading, and how the page shows them. |
-| A member has two helpers at most. They're different people, and neither is that member. No mutation gives a place to anyone but a helper, or leaves one with someone whose sign-in it takes away. Changing a helper's role, or inviting them again in another, frees their places. Only the secretary moves someone else's place. | That no other mutation leaves a place with someone whose role it changes, which is checked at every change. Whom the Rounds screen offers as helpers. |
-| A place is filled or freed exactly when that's allowed, and nothing else changes. Share out moves nobody, gives places only to the ticked helpers, leaves none free that one of them could have, and returns the number of members who still have one. | That each place goes to whoever has the fewest members. The pick is proved to be the lowest of a tally, but keeping that tally is only tested. |
-| A round is handed over exactly when a secretary asks, it has a member on the Rounds list, and the person chosen is another helper. They get each of its places, on that list or off it, except that one is freed if they're that member or already have the other. The first helper is left with none, nobody else gains or loses one, and nothing else changes. The reply has the numbers of listed members who were gained and who weren't. | That the page asks first, sends the two helpers that it named, and shows the reply. The numbers in its question, and that the helpers' numbers line up. |
-| The secretary is sent just the voters who want help or need a second visit. Those lines, and a helper's, have that member's helpers and any missed call from the last seven days. A member who wants help is sent their own helpers. A sheet is sent only to its helper or a secretary, and has just the members on that round who need that helper's visit. | Putting free places first, each helper's number, and which questions the page prints on a sheet. That a sheet prints large, with no menus or buttons. Its colors and page breaks were only checked by hand, in Chromium. |
-| "Not at home" is accepted exactly for a member who needs a visit from that helper, is saved in that helper's name, and goes with the next entry for that member. No mutation that moves a place or saves a missed call changes a ballot, and an entry gets the same reply and leaves the same ballots whatever the places and calls are. | That a missed call puts the member last, and isn't removed early. |
-| The results that members are sent have each choice beside the number of ballots that count for it, and the number of votes that were struck out. They're sent only once the question is saved as closed, and from then on neither it nor its ballots can change, whatever the clock says. | Naming the winner or a tie, showing the number struck out, and that the close is saved when its time comes. |
-| Each person on the list has one ballot on a question and one sign-in at most, and an account never passes to someone else. No two have the same name. | Which spellings count as the same name. Nothing can tell that "Edith" and "Edie" are one person, and an address that's been taken from one person can be invited as another. |
-| No reply or refusal of the twenty exports that open a ballot depends on a saved choice, except that it may show a vote to the sign-in that cast it, and a closed question's totals to anyone who is signed in. Only the secretary's lists say whether two entries agree, and not to a secretary who made one. Apart from those totals, nothing that's sent to a member as a voter depends on it. What's sent for a round, a sheet or the Rounds screen depends on no choice and no agreement, whoever asks. No other export opens a ballot, or makes one to compare with it. | That a member's screens show and say the same whether or not their helpers agreed, as do the rounds and the sheets. That the other exports give nothing away, such as an email address, or whether two saved ballots are equal. Nothing checks how long a reply takes, or what can be worked out from the totals. |
-| No mutation can cast a vote for someone else, make an entry in another helper's name or for oneself, or alter an entry. A vote is removed only by a secretary, once the sign-in that cast it has gone, and each adds one to the number struck out, which nothing else changes. An entry is removed only by its helper before the second visit, or by a secretary. Each new answer is a voter's, and is one of the choices. | Signing in, who is given which role, and that each route serves only those whom it's for. A member's new sign-in can replace the vote that the old one cast. |
-| No mutation can change a ballot unless its question is open, or reword a question that has opened. One that has ended changes only to save that it has closed. | Races, lost replies, crashes and restarts. |
-| Only a secretary can change a question or the list of people, except that the server saves a close and a person may say whether they want help. | That every link leads somewhere, and every screen fits a phone. That the read-back names the right member. Reading aloud, with a stand-in for the voice. Nobody has listened to it, or tried a screen reader. |
+The proofs are about what the server saves and sends. Two gaps apply to every rule below.
+- **The page is only tested,** apart from which heading a member goes under on the follow-up list and on a helper's list. That includes sending the choice or the person that was pressed, asking first, the name in the read-back, the keys, reading aloud, searching, the order of each list, the figures that the page works out, naming a winner or a tie, and fitting a phone. A sheet's colors and page breaks were only checked by hand. Nobody has listened to the voice, or tried a screen reader.
+- **Whoever holds a person's sign-in is taken to be that person,** and the secretary gives those out. So "someone else" and "two different helpers" mean different people on the club's list. Signing in, and who is given which role, are only tested.
 
-The rules and invariants in src/state.stet are also checked at every change. The proofs cover only this build's changes, so the invariants are checked on rows that another release saved, as it starts.
+### Votes and results
+- A member's own vote is the one that counts. Without one, their answer counts exactly when two different helpers entered the same choice.
+- Each person on the list has one ballot on a question, and one sign-in at most. A sign-in never passes to someone else, though its email address can be used for a new one.
+- No two people on the list have the same name. Deciding which spellings are the same name is only tested, and a person who is listed under two, such as "Edith" and "Edie", has two votes.
+- Voting, entering an answer, taking it back, starting visits again and striking out are each accepted exactly when they're allowed. None touches another ballot.
+- Nobody can cast a vote or make an entry in someone else's name, be their own helper, or alter an entry. Every new answer is a voter's, and is one of the choices.
+- An entry is removed only by a secretary, or by its helper before the second visit.
+- A member's new sign-in can replace their vote. Otherwise a vote goes only when a secretary strikes it out, after the sign-in that cast it has been taken away. The helpers' entries then stand, any vote that it had replaced counts again, and the number struck out goes up by one. Nothing else changes that number.
+- A result has the right number of votes for each choice, and the right number struck out. It's sent only once the question has been saved as closed. That this happens at the closing time is only tested.
 
-The proofs trust Stet's store, and trust the server's clock to say when voting ends. They take whoever holds a person's sign-in to be that person, and the secretary gives those out. They say nothing of a call that panics, as one would if a sign-in, an entry, a place or a missed call named someone who isn't on the list.
+### Questions and people
+- Only a secretary can change a question or the list of people. The exceptions are that a question closes at its time, and that a person may say whether they want help. Whoever runs the server can also add a secretary.
+- A ballot changes only while its question is open, and a question's words never change once it has opened. Once it's saved as closed or withdrawn it stays so, even if the clock is set back.
+- That the secretary's changes to a question, a person or a sign-in are accepted, and do what was asked, is only tested.
+
+### Who is told what
+- A member's choice is sent only to the sign-in that cast it, and a helper's entry is sent to nobody. Apart from that and a closed question's totals, no reply or refusal depends on what anyone chose.
+- Only a secretary is told whether two entries agreed, and not if they made one of them. A member's own questions, the rounds and the sheets are the same either way.
+- Those two rules cover the twenty kinds of request that can look inside a ballot, and it's proved that no other can. It's only tested that the others are refused to the wrong people, and give away nothing such as an email address or whether two ballots are alike. Nothing checks what can be worked out from the totals, or from how long a reply takes.
+- A voter is sent every open question, with its choices in the order that the totals use.
+- A helper is sent every other voter who wants help with an open question, or has had a visit for one, and which visit each needs.
+- For each open question, the secretary is sent every voter and anyone else who has answered, once each, with how far they've got. Exactly the votes that can be struck out are marked. The number of open questions that a sign-in has voted on is right too.
+
+### Rounds
+- A member has two helpers at most. They're different people, and neither is that member.
+- Only a helper is given a place, and only a secretary moves someone else's. A place is filled or freed exactly when that's allowed, and nothing else changes.
+- A helper loses their places when their sign-in is taken away, their role is changed, or they're invited again in another role. That no other way of changing a role skips this is checked at every change, but isn't proved.
+- Share out moves nobody, gives places only to the ticked helpers, and leaves none free that one of them could have. Its number of members who still need a helper is right. That each place goes to the helper with the fewest members is only tested.
+- A round is handed over exactly when a secretary asks, it has a member on the Rounds list, and the person chosen is another helper. That helper gets all its places, on the list or off it, but a place is freed if they're that member or already have the other place. The first helper is left with none, nobody else gains or loses one, and nothing else changes. The reply has the right numbers gained and freed.
+- "Not at home" is accepted exactly for a member who needs a visit from that helper, and is saved in that helper's name. It goes when a helper next enters an answer for them, and isn't shown after seven days. That it doesn't go sooner is only tested.
+- Places and "Not at home" never change a ballot, or whether an entry is accepted.
+- The Rounds list has just the voters who want help or need a second visit. It and a helper's list have each member's helpers and latest missed call, and a member who wants help is sent their own helpers. Which helpers the secretary is offered is only tested.
+- A sheet is sent only to its helper or a secretary, and has just the members on that round who need that helper's visit.
+
+### What the proofs rely on
+They trust Stet's store, and trust the server's clock to say when voting ends. Requests that arrive together, lost replies, crashes and restarts are only tested. The proofs say nothing of a request that stops on an internal error, as one would if saved data named someone who isn't on the list.
+
+The rules in src/state.stet are also checked at every change. The proofs cover only this build, so data that another release saved is checked against that file's invariants as the server starts.
 
 ## Reading the code
 Start with src/ballot.stet, which says what a ballot counts for. src/state.stet has the saved tables and their rules, src/access.stet says who may do what, and src/ballot_box.stet is the only way for a query or a mutation to open a ballot. src/plan.stet and src/rounds.stet say who is to call on whom. Most claims are at the top of the export that they're about, in the words of src/terms.stet, and src/privacy.stet says what's secret from whom. The page starts in site/src/app.stet, and the .tests files in src/ try the page and the server together.
