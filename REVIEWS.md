@@ -65,3 +65,72 @@ I tried each of these. None breaks a rule, and README.md or NOTES.md names most,
 ### Looks only
 In the largest text, a question's table breaks its headings into "Answ er" and "He lp er s" at 1280
 pixels. On a phone, "Featherstonehaugh" makes that table and the one under People scroll sideways.
+
+## 2027-01-09, a second look, of 16e21e1
+Three new bugs, all in what's only tested. Again I found no fault in counting or in keeping choices
+secret. The code is the same as in the review above, whose bugs are still open.
+
+I looked where that review didn't, with the built server and Chromium:
+- Voting by keys that are pressed twice, the number pad, coming back with reading aloud left on, and
+  a session that ends during the read-back, after which the same member or another signs in.
+- Two edits of one draft or one person, leaving a form and coming back, closing times at both clock
+  changes, invitations that are resent or reused, and a connection that drops just after a save.
+- Printing a sheet and the follow-up list to PDF, high-contrast mode, and plain HTTP by a local name.
+- README.md's steps for starting it, adding a secretary by ADMIN_EMAIL, and upgrading the data of
+  two earlier releases, which kept their votes, results and sessions.
+- 260 questions for 100 members, with own votes racing both helpers' entries. After a kill, the
+  release started in under a second, and all 260 results matched my own tally.
+
+I had no real voice, screen reader or printer, so I recorded what the page asked the browser to say,
+and its answer. `stet deploy` lacks a tool here, so I couldn't try Docker or a backup.
+
+### Bugs
+1. **A double press of Enter saves an answer with no read-back.**
+   - Input: with reading aloud on, Edith tabs to "The gardens" and presses Enter twice, 0.06 or 0.15
+     seconds apart, as an unsteady hand does. The key is let go in between.
+   - Right answer: the read-back waits for her, as it does after a double click or a held key.
+     NOTES.md says that it shows and says whose vote it is "before anything is saved".
+   - What happened: the vote was saved. The voice went from the question straight to "Thank you",
+     and never said her name or "Is that right?". A helper's second entry was saved in the same way,
+     and that can't be taken back.
+2. **Reading aloud is silent when a member comes back, though it shows as on.**
+   - Input: Edith presses "Read aloud to me". Later she opens the site in a new tab, still signed in.
+   - Right answer: she's greeted by name and told to press Start voting, as NOTES.md says. A browser
+     may wait for a first press before it speaks, but she should then hear it, or be told what to do.
+   - What happened: Chromium refused the speech as "not-allowed". The page showed nothing of that,
+     and didn't try again after a click on it. Its button said "Stop reading aloud". "Read it again"
+     works, if she can find it. A question that's reloaded or opened by a link is silent too. A
+     sign-in lasts a year, so this is how most visits begin.
+3. **Started as README.md says, an invitation's link opens a blank page.**
+   - Input: start it by `stet run --watch`, as under "Starting it". Invite a helper, and open the
+     link that's printed in the terminal.
+   - Right answer: "Choose a password", since README.md sends a newcomer this way to get helpers.
+   - What happened: the link is to port 8080, where the page stayed blank, with no message. The same
+     link showed the form once I changed 8080 to 8081. The built server's links work.
+
+Two bugs of the review above have other ways in, which their fixes should cover:
+- **Its bug 2:** a member who was added as "Ann  Lee", with two spaces, looks like "Ann Lee", but a
+  helper's search for that finds nobody. And " Zed Young" comes first on lists that go by name.
+- **Its bug 3:** Enter also goes dead if Edith presses "Larger" once more at the largest size.
+
+### For the owner to decide
+I tried each of these. None breaks a rule.
+- **A second press changes a different member.** After "Not at home", "Hand back" or "Remove", the
+  next member's button slides under the pointer, and nothing says what was done. Pressing again
+  after 0.8 seconds marked, handed back or freed that member too. A false "Not at home" has no undo.
+- **The printed follow-up list tells helpers who disagreed,** if it's handed round. That part says
+  not to show them, but it shares a page with who needs a visit. Should it have a page of its own?
+- **"Close now" can leave out its warning.** A first visit that was entered while the secretary was
+  being asked didn't add the words about an answer that won't count.
+- **The voice leaves out asking for help, and closing times.** It never mentions "Ask for a helper",
+  and said nothing when Edith, who had no helpers yet, pressed "I no longer need a helper".
+- **When a session ends at the read-back, the screen is hidden, but the voice isn't.** It says
+  "Please sign in", and then her name, her choice and "Press Yes", though there's no Yes to press.
+- **A half-written question with three choices has to be typed again** after a look at another
+  screen and Back. The form is empty, and its words are only quoted in a notice.
+- **Two secretaries who change a draft's choices have to choose blind.** The second is offered "Keep
+  mine" or "Use theirs", and isn't shown theirs.
+
+### Looks only
+In high-contrast mode, the bars in a result are all empty. On a phone in the largest text, a lost
+connection's notice covers most of the words that say that a vote wasn't saved.
