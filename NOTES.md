@@ -1,11 +1,7 @@
 # Notes
 
 ## Open questions
-- **When Hugh's round is handed to Jo, what should become of a place that she can't have?** She may
-  already be that member's other helper, or be that member herself, and rule 13 forbids both. For
-  now the place is freed, so that the member shows as needing a helper and doesn't wait for someone
-  who has gone away. The alternatives are to leave it with Hugh, or to refuse the whole hand-over.
-  This will be common, since "Share out" tends to give the same two helpers the same members.
+None.
 
 ## Rules that must always hold
 1. An answer that helpers entered counts only when two different helpers entered the same choice.
@@ -105,8 +101,9 @@
   with both names and the number. It moves all the places that the helper has when the secretary says
   yes, including those kept for members who are off the list, and says how many members on the list
   the other has gained.
-- A place that the chosen helper can't have, by rule 13, is freed and isn't counted as gained. The
-  secretary is told how many members on the list that affects, both before and after.
+- A place that the chosen helper can't have, by rule 13, is freed, so that the member shows as
+  needing a helper. It isn't counted as gained. The secretary is told how many members on the list
+  that affects, both before and after.
 - Handing over is refused if the chosen helper is the same one or is no longer a helper, or if the
   first has no members on the list, even when places are kept for them off it.
 - A helper whose round is handed over is still a helper, and their entries and "Not at home" calls
