@@ -1,13 +1,15 @@
 // What it takes to confirm an answer that has been read back.
-import test_tabs { css }
+import test_tabs { BrowserTab, css }
 import server/scenarios { wait }
 import ../site/src/voice { Voice }
 import ./follow_up { progress_on }
 import ./main { play }
+import ./people { added }
 import ./question { Wording }
 import ./questions { opened, outing }
+import ./results { final_votes }
 import ./rounds { team }
-import ./sign_ins { invited }
+import ./sign_ins { give_sign_in, invited }
 import ./voting { FakeVoice, ballot_of, last_said }
 import ./visits
 
@@ -17,6 +19,21 @@ const yes = "Yes, that's right"
 
 fn four_outings() -> Wording {
   Wording { ..outing(), choices: ["The seaside", "The gardens", "A concert", "The zoo"] }
+}
+
+type Asker = member | helper
+
+// Opens a question for Edith, and returns its id. One entry is there already, so whatever this tab
+// saves is what counts, as long as it's "The gardens".
+fn Asker.arrive(self) -> (BrowserTab, Text) {
+  (id, edith) = (opened(wording: four_outings()), added("Edith"))
+  invited("Hugh", :helper).client.send(Server.visits.enter(id, edith, 1))
+  tab = match self {
+    :member => give_sign_in(edith, "Edith").open_tab("/vote/{id}")
+    :helper => invited("Ida", :helper).client.open_tab("/visits/{edith}/{id}")
+  }
+
+  (tab, id)
 }
 
 // ## The first second
@@ -72,5 +89,90 @@ test "going back from a read-back works at once" with test_tabs {
     wait(200ms)
     if by_key { tab.press("escape") } else { tab.click("No, go back") }
     expect tab.texts(css("h1")) == ["Where shall we go?"]
+  })
+}
+
+table Pause | length: Duration {
+  blink     | 60ms
+  half      | 500ms
+  nearly    | 999ms
+  whole     | 1s
+}
+
+type Press = enter | enter_on_yes | space_on_yes | pointer_on_yes
+
+fn Press.hold(self, tab: BrowserTab, length: Duration) {
+  if self is :pointer_on_yes {
+    tab.hover(yes)
+    tab.pointer_down()
+    wait(length)
+    tab.pointer_up()
+    return
+  }
+
+  key = if self is :space_on_yes { "space" } else { "enter" }
+  if self is not :enter { tab.focus(yes) }
+  tab.key_down(key)
+  wait(length)
+  tab.key_repeat(key)
+  tab.key_up(key)
+}
+
+type Step = pause(Pause) | press(Press, Pause) | choose_again
+
+// Returns whether any of these steps ought to have confirmed the answer, and stops at that one.
+fn take_steps(tab: BrowserTab, steps: [Step]) -> Bool {
+  tab.press("2")
+  var shown_for = 0s
+  for step in steps {
+    match step {
+      :pause(pause) => {
+        wait(pause.length)
+        shown_for += pause.length
+      }
+      :press(press, pause) => {
+        press.hold(tab, pause.length)
+        if shown_for >= 1s { return true }
+        shown_for += pause.length
+      }
+      :choose_again => {
+        for key in ["escape", "2"] { tab.press(key) }
+        shown_for = 0s
+      }
+    }
+
+    expect tab.texts(css(".chosen")) == ["The gardens"]
+  }
+
+  false
+}
+
+fn expect_saved(tab: BrowserTab, id: Str, is_saved: Bool) {
+  wait(5s)
+  expect tab.is_visible(css(".saved-mark")) == is_saved
+  expect final_votes(id) == [0, if is_saved { 1 } else { 0 }, 0, 0]
+}
+
+type Steps = List<Step> where it.size <= 8
+
+test "an answer is saved exactly by a press that begins once its read-back is a second old" (
+  asker: Asker,
+  steps: Steps,
+) with test_tabs {
+  set_time_limit(2m)
+  play(() => {
+    (tab, id) = asker.arrive()
+    expect_saved(tab, id, take_steps(tab, steps))
+  })
+}
+
+test "each way to confirm works from the end of the first second, even after one that straddled it"
+    with test_tabs {
+  (press, tries_again) = (each(Press.all), each(false, true))
+  play(() => {
+    (tab, id) = Asker.member.arrive()
+    var steps: List<Step> = [:pause(:nearly), :press(press, :half)]
+    if tries_again { steps.push(:press(press, :blink)) }
+    expect_saved(tab, id, take_steps(tab, steps))
   })
 }
