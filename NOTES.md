@@ -29,6 +29,8 @@ None.
 16. Only a secretary can hand over a round.
 17. Handing over a helper's round takes a place from nobody but that helper, and gives one to nobody
     but the helper who was chosen.
+18. No answer is saved from the page until its read-back has been shown for a second, and is then
+    confirmed.
 
 ## Who may see and do what
 | Who | May | May see |
@@ -45,6 +47,8 @@ None.
   is turned off by signing out.
 - Reading aloud greets a voter by name on their first screen. Each read-back shows and says whose
   vote or answer it is, before anything is saved.
+- A press that begins in a read-back's first second is dropped, even if it's held until later. That
+  second begins again when the read-back comes back from behind the sign-in form.
 - A device with no English voice of its own still reads aloud.
 - Having a vote is separate from a role, so a helper or a secretary may have one too.
 - A name is refused if someone else on the list has it, whatever its capitals, its spacing, any

@@ -10,6 +10,7 @@ NOTES.md has the rules, and any open question.
 
 ## Limits
 - **The secretary is trusted.** One secretary alone can list a person under two names, make up two helpers and enter a pair as both, or throw away a confirmed pair. They can take away a member's sign-in and strike out a rightful vote, which the result counts as struck out. Or they can give that member's sign-in to themselves and replace the vote, which the result doesn't show.
+- **For one second after a read-back appears, nothing confirms it.** A press in that second is dropped, and isn't kept for later. Going back works at once. A second press that's slower than that does save the answer, even if the voice hasn't finished.
 - **A vote in the wrong name counts until it's struck out,** and that can't be done after the close. The app can't tell which votes those are. It only says the member's name before each is saved.
 - **Totals can give a choice away,** as when everyone agrees. A helper who becomes secretary can take the answers that they see were counted from a closed question's total, and so tell how many of their own pairs agreed. With one such pair, that can give away the other helper's entry.
 - **Being asked to visit again is a hint** that two helpers disagreed, though only about entries that no longer count. There's no third helper, since with two choices a third answer always matches one of the first two.
@@ -32,7 +33,7 @@ Open http://127.0.0.1:8081, and sign in with those as the secretary. Under Peopl
 
 ## What's proved, and what's only tested
 The proofs are about what the server saves and sends. Two gaps apply to every rule below.
-- **The page is only tested,** apart from which heading a member goes under on the follow-up list and on a helper's list. That includes sending the choice or the person that was pressed, asking first, the name in the read-back, the keys, reading aloud, searching, the order of each list, the figures that the page works out, naming a winner or a tie, and fitting a phone. A sheet's colors and page breaks were only checked by hand. Nobody has listened to the voice, or tried a screen reader.
+- **The page is only tested,** apart from which heading a member goes under on the follow-up list and on a helper's list. That includes sending the choice or the person that was pressed, asking first, the name in the read-back, its first second, the keys, reading aloud, searching, the order of each list, the figures that the page works out, naming a winner or a tie, and fitting a phone. A sheet's colors and page breaks were only checked by hand. Nobody has listened to the voice, or tried a screen reader.
 - **Whoever holds a person's sign-in is taken to be that person,** and the secretary gives those out. So "someone else" and "two different helpers" mean different people on the club's list. Signing in, and who is given which role, are only tested.
 
 ### Votes and results

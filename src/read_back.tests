@@ -1,7 +1,8 @@
 // What it takes to confirm an answer that has been read back.
 import test_tabs { BrowserTab, css }
-import server/scenarios { wait }
+import server/scenarios { becomes_true, wait }
 import ../site/src/voice { Voice }
+import ./account { sign_in_by_form }
 import ./follow_up { progress_on }
 import ./main { play }
 import ./people { added }
@@ -89,6 +90,26 @@ test "going back from a read-back works at once" with test_tabs {
     wait(200ms)
     if by_key { tab.press("escape") } else { tab.click("No, go back") }
     expect tab.texts(css("h1")) == ["Where shall we go?"]
+  })
+}
+
+test "a read-back that the sign-in form had hidden has its first second again" with test_tabs {
+  play(() => {
+    (edith, id) = (invited("Edith").client, opened())
+    tab = edith.open_tab("/vote/{id}")
+    tab.click("The gardens")
+    wait(2s)
+    expect edith.post("/_calls/sign_out", "").status() == 204
+    tab.click(yes)
+    wait(5s)
+    sign_in_by_form(tab, "edith", "a-password")
+    expect becomes_true(5s, () => tab.is_visible(yes))
+    wait(900ms)
+    tab.press_in(yes, "enter")
+    wait(5s)
+    expect tab.texts(css(".chosen")) == ["The gardens"]
+    tab.press("enter")
+    expect final_votes(id) == [0, 1, 0]
   })
 }
 

@@ -88,6 +88,7 @@ pub fn lunch() -> Wording {
 pub fn answer(tab: BrowserTab, label: Str) {
   tab.click(label)
   expect tab.texts(css(".chosen")) == [label]
+  wait(1s)
   tab.click("Yes, that's right")
 }
 
@@ -156,6 +157,7 @@ test "the longest question fits across a phone, in the largest text" with test_t
     for _ in 0..2 { tab.click("Larger text") }
     for label in ["W".repeat(60), "Yes, that's right", "Finish", "Results"] {
       tab.click(label)
+      wait(1s)
       expect not tab.overflows_horizontally(css("html"))
     }
   })
@@ -166,6 +168,7 @@ test "a member whose vote arrives after the close is told so, and isn't thanked"
     (edith, id) = (invited("Edith").client, opened())
     tab = edith.open_tab("/vote/{id}")
     tab.click("A concert")
+    wait(1s)
     tab.set_network(:late_request(2s))
     tab.click("Yes, that's right")
     signed_in("secretary").send(Server.questions.close_now(id))
@@ -193,6 +196,7 @@ test "a member whose session ends as they confirm signs in, and isn't asked to a
     edith = invited("Edith").client
     tab = edith.open_tab("/vote/{opened()}")
     tab.click("A concert")
+    wait(1s)
     expect edith.post("/_calls/sign_out", "").status() == 204
     tab.click("Yes, that's right")
     sign_in_by_form(tab, "edith", "a-password")
@@ -272,9 +276,9 @@ test "the keys that the voice names work after a click on any aid to seeing or h
     for i, key in ["1", "escape", "2", "enter"] {
       if i == step { tab.click(aid) }
       tab.press(key)
+      wait(1s)
     }
 
-    wait(1s)
     expect ballot_of(edith, id).choice == 1
   })
 }
@@ -285,6 +289,7 @@ test "an Enter key that's held down doesn't skip the read-back" with test_tabs {
     tab = edith.open_tab("/vote/{id}")
     tab.focus("The gardens")
     tab.key_down("enter")
+    wait(2s)
     tab.key_repeat("enter")
     tab.key_up("enter")
     expect tab.texts(css(".chosen")) == ["The gardens"]

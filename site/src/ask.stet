@@ -5,17 +5,34 @@ import widgets/shortcuts { Command }
 import ../../src/question { Wording }
 import ./voice { Narrator, sentences }
 
+// For this long after a read-back appears, nothing confirms it. An unsteady hand presses twice.
+const time_to_notice = 1s
+
 // `whose` names the member in the read-back, in case the device is signed in as someone else.
 // `preface` is read aloud before the question.
 pub view Ask(wording: Wording, whose: Text, preface: Text = "", on.answer: Int) {
   var chosen: Int? = none
   var problem = ""
   var listener = shortcuts.Listener()
+  var may_confirm = false
+  var began_too_soon = false  // Yes is clicked as a press ends, which may be well after it began.
+
+  // The sign-in form hides the read-back, so the wait begins again when that goes.
+  task time_read_back {
+    restart on @chosen, Server.session_ended
+
+    @may_confirm = false
+    if @chosen is none or Server.session_ended { return }
+    await next_draw()
+    await sleep(time_to_notice)
+    @may_confirm = true
+  }
 
   // Left to the page, a failure would stay up even after another choice had been saved.
   action confirm(position: Int) {
     skip if running
 
+    if not @may_confirm { return }
     @problem = ""
     await on.answer(position) catch e {
       if e.kind is :signed_out { fail e }  // The page takes that back once they've signed in.
@@ -52,7 +69,16 @@ pub view Ask(wording: Wording, whose: Text, preface: Text = "", on.answer: Int) 
         <p class="note" role="alert"><strong>{@problem}</strong></p>
       }
       <div class="choices">
-        <button class="primary" aria-busy={confirm.running} on.click={confirm(position)}>
+        <button
+          class="primary"
+          aria-busy={confirm.running}
+          on.pointerdown={@began_too_soon = not @may_confirm}
+          on.keydown={if not event.repeat { @began_too_soon = not @may_confirm }}
+          on.click={
+            if not @began_too_soon { confirm(position) }
+            @began_too_soon = false
+          }
+        >
           <Icon name={icons.check}/>
           "Yes, that's right"
         </button>
