@@ -1,8 +1,8 @@
 // Scenes run the real main on a simulated network, disk and clock.
 import server/scenarios
 
-// Starts the server and runs a scene.
-pub fn play(scene: fn()) {
+// Starts the server, on a disk that has `files`, and runs a scene.
+pub fn play(files: [(Str, [u8])] = [], scene: fn()) {
   settings: [Str] = [
     "ADMIN_EMAIL=secretary@example.com",
     "ADMIN_PASSWORD=a-password",
@@ -11,5 +11,5 @@ pub fn play(scene: fn()) {
     "SITE_URL=https://app.example",
   ]
 
-  scenarios.run(main, settings: settings, scene)
+  scenarios.run(main, settings: settings, files: files, scene)
 }

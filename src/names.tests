@@ -1,0 +1,89 @@
+// Which spellings are the same name, or the same choice.
+import calls { Edit }
+import server/scenarios { wait }
+import ./account { signed_in }
+import ./main { play }
+import ./people { Details, added, voter }
+import ./question { Wording }
+import ./questions { outing }
+import ./results { final_votes }
+
+with scenarios
+
+// Returns why the secretary can't save these details, or none if they were saved.
+fn refusal_to_edit(id: Str, details: Details) -> Text? {
+  secretary = signed_in("secretary")
+  saved = secretary.send(Server.people.one(id)).details
+  _ = secretary.send(Server.people.update(id, Edit.of(saved, details))) catch e { return e.message }
+  none
+}
+
+fn is_taken_by(name: Str, refusal: Text?) -> Bool {
+  refusal is some(message) and message.starts_with("{name} is already on the list.")
+}
+
+test "a name that's spaced or typed another way is refused, as a new person or a new name" {
+  (listed, again) = each(
+    ("J. R. Smith", "J.R. Smith"),
+    ("Mac Donald", "MacDonald"),
+    ("Ann-Marie", "Ann - Marie"),
+    ("Işık", "IŞIK"),
+    ("O'Neil", "O\u{2bb}Neil"),
+  )
+  play(() => {
+    (id, gwen) = (added(listed), added("Gwen"))
+    expect added(again) fails e and is_taken_by(listed, e.message)
+    expect is_taken_by(listed, refusal_to_edit(gwen, voter(again)))
+    expect added("J. R. Smyth") succeeds
+    expect refusal_to_edit(id, voter(again)) is none
+  })
+}
+
+test "two choices have to differ by more than a space" {
+  play(() => {
+    secretary = signed_in("secretary")
+    times = Wording { ..outing(), choices: ["10am", "10 am"] }
+    distances = Wording { ..outing(), choices: ["1.5 miles", "15 miles"] }
+    id = secretary.send(Server.questions.add(distances))
+    expect secretary.send(Server.questions.add(times)) fails e
+      and e.message == "Two of the choices are the same."
+    expect secretary.send(Server.questions.reword(id, Edit.of(distances, times))) fails e
+      and e.message == "Two of the choices are the same."
+  })
+}
+
+// ## A club that already has such a pair
+
+// What a release that let spacing tell names apart saved, in a scene. It has "J. R. Smith" and then
+// "J.R. Smith", and an open question with "10am" and "10 am", on which Edith chose the second.
+const two_smiths = embed "two_smiths/"
+
+fn play_with_two_smiths(scene: fn()) {
+  play(files: two_smiths, () => {
+    wait(48h)  // Every scene numbers its requests alike, and the server remembers them for a day.
+    scene()
+  })
+}
+
+fn id_of(name: Str) -> Text {
+  everyone = signed_in("secretary").send(Server.people.list())
+  everyone.first_where(it => it.details.name == name)?.id else panic("they're on the list")
+}
+
+test "a club that has such a pair starts, keeps its votes, and can edit either person" {
+  name = each("J. R. Smith", "J.R. Smith")
+  play_with_two_smiths(() => {
+    id = id_of(name)
+    expect refusal_to_edit(id, Details { ..voter(name), has_vote: false }) is none
+    expect refusal_to_edit(id, voter("John Smith")) is none
+    expect final_votes(signed_in("secretary").send(Server.questions.list())[0].id) == [0, 1]
+  })
+}
+
+test "neither of such a pair is given a third spacing of that name" {
+  (name, other) = each(("J. R. Smith", "J.R. Smith"), ("J.R. Smith", "J. R. Smith"))
+  respaced = each("J.R.Smith", "{name} ", other)
+  play_with_two_smiths(() => {
+    expect is_taken_by(other, refusal_to_edit(id_of(name), voter(respaced)))
+  })
+}
