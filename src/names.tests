@@ -1,9 +1,11 @@
 // Which spellings are the same name, or the same choice.
 import calls { Edit }
-import server/scenarios { wait }
+import unicode
+import server/scenarios { start, wait }
 import ./account { signed_in }
 import ./main { play }
 import ./people { Details, added, voter }
+import ./person { likeness }
 import ./question { Wording }
 import ./questions { outing }
 import ./results { final_votes }
@@ -50,6 +52,34 @@ test "two choices have to differ by more than a space" {
     expect secretary.send(Server.questions.reword(id, Edit.of(distances, times))) fails e
       and e.message == "Two of the choices are the same."
   })
+}
+
+test "a secretary who is added by the server's settings isn't given someone else's name" {
+  play(() => {
+    _ = added("Secretary2")
+    start(["ADMIN_EMAIL=sue@example.com"])
+    expect signed_in("sue").send(Server.account.me()).name == "Secretary 3"
+  })
+}
+
+test "a name is the same in capitals and in small letters, whatever letter is in it" {
+  var told_apart = List<Char>()
+  for code in 0..0x20000 {
+    letter = Char.of(code) else continue
+    if not unicode.is_upper(letter) and not unicode.is_lower(letter) { continue }
+    name = "a{letter}b"
+    spellings = [unicode.upper(name), unicode.lower(name), unicode.lower_simple(name)]
+    if spellings.any(other => likeness(other) != likeness(name)) { told_apart.push(letter) }
+  }
+
+  expect told_apart == []
+}
+
+test "other letters, accents, digits and punctuation still make two names" {
+  names = [
+    "Ann Lee", "Anne Lee", "Ánn Lee", "Ann Lee 2", "Ann-Lee", "Ann. Lee", "Ann'Lee", "Lee Ann",
+  ]
+  expect Set.of(names.map(name => likeness(name))).size == names.size
 }
 
 // ## A club that already has such a pair

@@ -62,7 +62,10 @@ test "nobody is listed again with a phone's curly apostrophe" {
 }
 
 test "two names, or two choices, are the same whichever apostrophe or hyphen they're typed with" {
-  marks: List<Text> = each(["'", "’", "‘", "ʼ", "`", "´"], ["-", "‐", "‑", "–", "—", "−"])
+  marks: List<Text> = each(
+    ["'", "’", "‘", "‛", "ʼ", "ʻ", "ʽ", "ʹ", "′", "`", "´", "ꞌ", "＇"],
+    ["-", "‐", "‑", "‒", "–", "—", "―", "−", "﹣", "－"],
+  )
   play(() => {
     (secretary, frank) = (signed_in("secretary"), added("Frank"))
     for i, first in marks {

@@ -48,6 +48,11 @@ pub fn likeness(name: Str) -> Text {
   plain
 }
 
+pub proof fn spaces_count_for_nothing(start: Str, space: Char, end: Str) {
+  require space.is_space()
+  claim likeness("{start}{space}{end}") == likeness("{start}{end}")
+}
+
 // Says whose an account is.
 pub data SignIn { person_id: Text }
 

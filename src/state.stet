@@ -82,6 +82,17 @@ pub State is saved_state.Stored {
     kept_people = tx.keeps_rule("nobody is deleted", nobody_is_deleted)
     proved require kept_people
 
+    // This isn't an invariant, since a list from an earlier release may already have such a pair.
+    names_are_free = people.all_changes(before.people, (id, earlier, later) => {
+      name = later?.name else return true
+      likeness = person.likeness(name)
+      earlier?.name == name
+        or people.all().to_list().all(it => it.0 == id or person.likeness(it.1.name) != likeness)
+    })
+
+    kept_new_names = tx.keeps_rule("nobody is given a name like someone else's", names_are_free)
+    proved require kept_new_names
+
     // A sign-in that had voted for one person could then vote for another.
     stay_put = sign_ins.all_changes(before.sign_ins, (_, earlier, later) => {
       earlier is none or later is none or earlier?.person_id == later?.person_id

@@ -70,6 +70,15 @@ test "nobody's name is on the list twice" {
   expect is_allowed("sue", club => club.people.put(id, voter(name))) == (name == "Edie")
 }
 
+test "nobody is given a name like someone else's, but a pair that's already listed keeps theirs" {
+  var before = sample_club()
+  before.people.put("twin", voter("ed ith"))
+  (id, name) = (each("new", "hugh", "twin"), each("ed ith", "e dith", "Edie"))
+  details = Person { ..voter(name), has_vote: false }
+  expect is_allowed("sue", before: before, club => club.people.put(id, details))
+    == (name == "Edie" or (id, name) == ("twin", "ed ith"))
+}
+
 test "a sign-in is the only one of someone on the list, and never passes to another person" {
   var before = sample_club()
   before.people.put("frank", voter("frank"))
