@@ -31,6 +31,7 @@ None.
     but the helper who was chosen.
 18. No answer is saved from the page until its read-back has been shown for a second, and is then
     confirmed.
+19. No name is accepted that differs from someone else's only in its spacing.
 
 ## Who may see and do what
 | Who | May | May see |
@@ -51,8 +52,9 @@ None.
   second begins again when the read-back comes back from behind the sign-in form.
 - A device with no English voice of its own still reads aloud.
 - Having a vote is separate from a role, so a helper or a secretary may have one too.
-- A name is refused if someone else on the list has it, whatever its capitals, its spacing, any
-  invisible characters, or which apostrophe or hyphen it has. The same goes for a question's choices.
+- Two people who were already listed under what now counts as one name can each keep theirs, exactly
+  as it's typed. Any change to it has to be to a name that's free. A question that already has two
+  such choices keeps them, though a draft's words can't be saved again until they differ.
 - Nobody is deleted. For someone who leaves, the secretary takes away their vote and their sign-in.
   Answers that they gave, or entered as a helper, still count.
 - Each person has one sign-in at most. If it's replaced, they're still the same voter and the same

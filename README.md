@@ -10,6 +10,7 @@ NOTES.md has the rules, and any open question.
 
 ## Limits
 - **The secretary is trusted.** One secretary alone can list a person under two names, make up two helpers and enter a pair as both, or throw away a confirmed pair. They can take away a member's sign-in and strike out a rightful vote, which the result counts as struck out. Or they can give that member's sign-in to themselves and replace the vote, which the result doesn't show.
+- **Some differences still make two names.** A name is refused if someone else has it, whatever its spaces, its capitals, any invisible characters, or which apostrophe or hyphen it has. The Turkish ı and İ count as i. Anything else makes another name: a different letter or digit, an accent, the order of the words, a look-alike letter from another alphabet, or a period, hyphen or apostrophe that only one has. So "J. R. Smith" and "J R Smith" can both be listed, as can "Ann-Marie" and "Ann Marie", or "Renée" and "Renee". The same goes for a question's choices. A pair that an earlier release let in stays, with a vote each, until the secretary takes one away.
 - **For one second after a read-back appears, nothing confirms it.** A press in that second is dropped, and isn't kept for later. Going back works at once. A second press that's slower than that does save the answer, even if the voice hasn't finished.
 - **A vote in the wrong name counts until it's struck out,** and that can't be done after the close. The app can't tell which votes those are. It only says the member's name before each is saved.
 - **Totals can give a choice away,** as when everyone agrees. A helper who becomes secretary can take the answers that they see were counted from a closed question's total, and so tell how many of their own pairs agreed. With one such pair, that can give away the other helper's entry.
@@ -39,7 +40,7 @@ The proofs are about what the server saves and sends. Two gaps apply to every ru
 ### Votes and results
 - A member's own vote is the one that counts. Without one, their answer counts exactly when two different helpers entered the same choice.
 - Each person on the list has one ballot on a question, and one sign-in at most. A sign-in never passes to someone else, though its email address can be used for a new one.
-- No two people on the list have the same name. Deciding which spellings are the same name is only tested, and a person who is listed under two, such as "Edith" and "Edie", has two votes.
+- No two people on the list have exactly the same name, and nobody is added or renamed with one that differs from someone else's only in its spaces. Which other spellings are the same name is only tested, and so is refusing two choices that are alike. A person who is listed under two names, such as "Edith" and "Edie", has two votes.
 - Voting, entering an answer, taking it back, starting visits again and striking out are each accepted exactly when they're allowed. None touches another ballot.
 - Nobody can cast a vote or make an entry in someone else's name, be their own helper, or alter an entry. Every new answer is a voter's, and is one of the choices.
 - An entry is removed only by a secretary, or by its helper before the second visit.

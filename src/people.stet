@@ -63,16 +63,25 @@ export mutation update(user: User, edit db: State, id: Text, change: Edit<Detail
   details
 }
 
-// The index comes first, so that someone who keeps their name can always be edited.
+// Someone who keeps their name can always be edited, even if an earlier release let in one like it.
 fn check_name_is_free(db: State, id: Str, name: Str) {
-  likeness = person.likeness(name)
-  (other_id, other) = db.people.find(it => it.name, person.name_key(name))
-    else db.people.all().to_list().first_where(it => person.likeness(it.1.name) == likeness)
-    else return
-  if other_id != id {
-    fail calls.invalid(
-      "{other.name} is already on the list. If this is someone else, add something to tell them apart.",
-      field: "name",
-    )
+  if db.people.get(id)?.name == name { return }
+  other = namesake(db, name, apart_from: id) else return
+  fail calls.invalid(
+    "{other.name} is already on the list. If this is someone else, add something to tell them apart.",
+    field: "name",
+  )
+}
+
+// Anyone on the list whose name is like this one. Asking the index first shows the prover that it
+// has room for the name too.
+pub fn namesake(db: State, name: Str, apart_from: Str? = none) -> Person? {
+  if db.people.find(it => it.name, person.name_key(name)) is some((other_id, other))
+      and apart_from != other_id {
+    return other
   }
+
+  likeness = person.likeness(name)
+  everyone = db.people.all().to_list()
+  everyone.first_where(it => apart_from != it.0 and person.likeness(it.1.name) == likeness)?.1
 }

@@ -2,6 +2,7 @@
 // sign-in. Ballots and visits go by the person, and not by their account.
 import unicode
 import server/store
+import ../share/spacing { without_spaces }
 
 // A form shows the message that follows each `where`.
 pub type Name = Text
@@ -19,8 +20,9 @@ pub PersonIndexes is store.Indexes<Text, Person> {
   fn add_keys(edit self, _id: Text, person: Person) { @name.add_unique(name_key(person.name)) }
 }
 
-// Names that differ only in their capitals, their spacing or characters that can't be seen have the
-// same key. A server won't start if two saved names share one, so add any new rule to `likeness`.
+// Names that differ only in their capitals, the width of a gap or characters that can't be seen
+// have the same key. A server won't start if two saved names share one, so add any new rule to
+// `likeness`.
 pub fn name_key(name: Str) -> Text {
   var visible = ""
   for char in name.chars {
@@ -34,23 +36,27 @@ expect name_key(" Edith  PARK ") == name_key("Edith Park")
 expect name_key("Ren\u{e9}e") == name_key("Rene\u{301}e")
 expect name_key("Edith Park") != name_key("Edith Parks")
 
-// Like `name_key`, but it also doesn't matter which apostrophe or hyphen a keyboard gave.
+// Like `name_key`, but spaces count for nothing, and nor does which apostrophe or hyphen a keyboard
+// gave.
 pub fn likeness(name: Str) -> Text {
   var plain = ""
-  for char in name_key(name).chars {
+  for char in name_key(without_spaces(name)).chars {
     plain.push_char(match char {
-      '‘' | '’' | 'ʼ' | '`' | '´' => '\''
-      '‐' | '‑' | '–' | '—' | '−' => '-'
+      '‘' | '’' | '‛' | 'ʼ' | 'ʻ' | 'ʽ' | 'ʹ' | '′' | '`' | '´' | 'ꞌ' | '＇' => '\''
+      '‐' | '‑' | '‒' | '–' | '—' | '―' | '−' | '﹣' | '－' => '-'
       else => char
     })
   }
 
-  plain
+  // I is the capital of both i and the Turkish ı, and a Turkish İ has become an i and a dot.
+  plain.replace("ı", "i").replace("i\u{307}", "i")
 }
 
-pub proof fn spaces_count_for_nothing(start: Str, space: Char, end: Str) {
-  require space.is_space()
-  claim likeness("{start}{space}{end}") == likeness("{start}{end}")
+pub proof fn spaces_count_for_nothing(one: Text, other: Text) {
+  require utf8_chars(one).filter(spacing.shows) == utf8_chars(other).filter(spacing.shows)
+  claim likeness(one) == likeness(other)
+
+  utf8_back(without_spaces(one), without_spaces(other))
 }
 
 // Says whose an account is.

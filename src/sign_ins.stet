@@ -9,6 +9,7 @@ import server/password_reset
 import ../share/roles { Role }
 import ./access
 import ./account_mail
+import ./people
 import ./person { Name, Person, SignIn }
 import ./rounds
 import ./state { database, State }
@@ -42,7 +43,7 @@ pub fn add_first_secretary() {
 // A name to go by until the new secretary types their own.
 fn free_name(db: State) -> Name {
   var name = "Secretary", number = 1
-  while db.people.find(it => it.name, person.name_key(name)) is not none {
+  while people.namesake(db, name) is not none {
     number += 1
     name = "Secretary {number}"
   }
