@@ -1,9 +1,13 @@
 // Reading aloud in a browser that won't speak until the page has been pressed.
-import test_tabs { css }
+import test_tabs { BrowserTab, css }
 import server/scenarios { TestClient, wait }
+import ../site/src/voice { Voice }
 import ./main { play }
+import ./people { added }
 import ./questions { opened }
+import ./results { final_votes }
 import ./sign_ins { invited }
+import ./voting { FakeVoice, lunch }
 
 with scenarios
 
@@ -28,5 +32,112 @@ test "a member who comes back is asked for a press, which the browser then accep
     if by_key { tab.press("space") } else { tab.click(css("h1")) }
     wait(5s)
     expect not tab.is_visible(prompt) and tab.is_visible("Stop reading aloud")
+  })
+}
+
+// Opens a new tab, whose browser refuses the first thing that it's asked to say.
+fn come_back(member: TestClient, address: Str) -> BrowserTab {
+  leave_reading_on(member)
+  Voice.say.answer_next(:needs_press)
+  tab = member.open_tab(address)
+  wait(5s)
+  expect tab.is_visible(prompt)
+  tab
+}
+
+// All that the page asks to have said because of these steps.
+fn heard_after(steps: fn()) -> List<Text> {
+  earlier = Voice.say.calls.size
+  steps()
+  wait(5s)
+  Voice.say.calls[earlier..].map(call => Text(call.args.text))
+}
+
+table Screen | opening: Str {
+  first      | "Hello, Edith. 1 question is waiting"
+  question   | "Where shall we go? Number 1:"
+  visit      | "Where shall we go? Number 1:"
+  results    | "Shall we have lunch? No votes were counted."
+  refusal    | "Only the secretary can do that."
+}
+
+// The presses that leave a member on the same screen.
+type Press = blank | space | tab_key | larger | read_again | stop | slow_stop
+
+fn Press.make(self, tab: BrowserTab) {
+  match self {
+    :blank => tab.click(css("footer p"))
+    :space => tab.press("space")
+    :tab_key => tab.press("tab")
+    :larger => tab.click("Larger text")
+    :read_again => tab.click("Read it again")
+    :stop => tab.click("Stop reading aloud")
+    :slow_stop => {
+      tab.hover("Stop reading aloud")
+      tab.pointer_down()
+      wait(2s)
+      tab.pointer_up()
+    }
+  }
+}
+
+test "every screen that's refused asks for a press, and is then read once unless that was Stop"
+    with test_tabs, Voice = FakeVoice {} {
+  set_time_limit(2m)
+  (screen, press) = (each(Screen.all), each(Press.all))
+  play(() => {
+    (edith, id) = (invited("Edith", :helper).client, opened())
+    _ = final_votes(opened(wording: lunch()))
+    tab = come_back(edith, match screen {
+      :first => "/"
+      :question => "/vote/{id}"
+      :visit => "/visits/{added("Frank")}/{id}"
+      :results => "/results"
+      :refusal => "/people"
+    })
+
+    heard = heard_after(() => press.make(tab))
+    expect heard.size == if press is :stop | :slow_stop { 0 } else { 1 }
+    expect heard.all(script => script.starts_with(screen.opening))
+    expect not tab.is_visible(prompt) and tab.count(css(".chosen")) == 0
+    expect heard_after(() => Press.blank.make(tab)) == []
+  })
+}
+
+test "a first press that moves on does so, and only the new screen is read"
+    with test_tabs, Voice = FakeVoice {} {
+  play(() => {
+    (edith, id) = (invited("Edith").client, opened())
+    by_key = each(false, true)
+    tab = come_back(edith, if by_key { "/vote/{id}" } else { "/" })
+    heard = heard_after(() => if by_key { tab.press("2") } else { tab.click("Start voting") })
+    expect heard.size == 1 and not tab.is_visible(prompt)
+    expect heard[0].starts_with(
+      if by_key { "This is Edith's vote. You chose: The gardens." } else { "Where shall we go?" }
+    )
+  })
+}
+
+test "a press that the browser doesn't count is asked for again"
+    with test_tabs, Voice = FakeVoice {} {
+  play(() => {
+    tab = come_back(invited("Edith").client, "/")
+    Voice.say.answer_next(:needs_press)
+    _ = heard_after(() => tab.press("escape"))
+    expect tab.is_visible(prompt)
+    expect heard_after(() => tab.press("space")).size == 1 and not tab.is_visible(prompt)
+  })
+}
+
+test "no press is asked for if the browser speaks at once, or if reading aloud is off"
+    with test_tabs, Voice = FakeVoice {} {
+  is_on = each(true, false)
+  play(() => {
+    edith = invited("Edith").client
+    if is_on { leave_reading_on(edith) }
+    tab = edith.open_tab("/")
+    expect heard_after(() => wait(1s)).size == if is_on { 1 } else { 0 }
+    expect not tab.is_visible(prompt)
+    expect heard_after(() => Press.blank.make(tab)) == []
   })
 }

@@ -212,7 +212,7 @@ test "a member whose session ends as they confirm signs in, and isn't asked to a
 pub data FakeVoice {}
 
 pub FakeVoice is Voice {
-  fn say(self, _text: Str) {}
+  fn say(self, _text: Str) -> Voice.say { :ended }
   fn hush(self) {}
 }
 

@@ -5,14 +5,15 @@ import notices
 import storage
 
 pub port Voice {
-  say(text: Str)
+  // A browser may refuse to speak until the page has been pressed.
+  say(text: Str) within forever -> ended | needs_press
   hush()
 }
 
 pub data BrowserVoice {}
 
 pub BrowserVoice is Voice {
-  fn say(self, text: Str) {
+  fn say(self, text: Str) -> Voice.say {
     utterance = SpeechSynthesisUtterance(text)
     utterance.lang = "en"
     utterance.rate = 0.9
@@ -21,7 +22,16 @@ pub BrowserVoice is Voice {
     voices = window.speech_synthesis.get_voices()
     on_device = voices.filter(voice => voice.local_service and voice.lang.starts_with("en"))
     utterance.voice = on_device.first_where(voice => voice.default) else on_device.first()
-    window.speech_synthesis.speak(utterance)
+
+    // The wait for an error begins first, since a refusal can come before `speak` has returned.
+    await race(
+      () => if (await utterance.next_error()).error is :not_allowed { :needs_press } else { :ended },
+      () => {
+        window.speech_synthesis.speak(utterance)
+        _ = await utterance.next_end()
+        :ended
+      },
+    )
   }
 
   fn hush(self) { window.speech_synthesis.cancel() }
@@ -46,7 +56,7 @@ pub view Narrator(script: Text) {
 
     await sleep(300ms)  // The last screen's narrator has to fall silent first.
     _speech = Speech {}
-    Voice.say(@spoken)
+    _ = await Voice.say(@spoken)
     await until not @is_reading.value
   }
 
