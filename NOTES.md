@@ -50,6 +50,10 @@ None.
   vote or answer it is, before anything is saved.
 - A press that begins in a read-back's first second is dropped, even if it's held until later. That
   second begins again when the read-back comes back from behind the sign-in form.
+- If the browser refuses to speak before a press, any screen that reads aloud says "Tap the screen or
+  press the space bar to hear this", and scrolls to those words. The next click or key removes them
+  and does its usual job, and the screen is then read once. They come back if the browser still
+  refuses, as it may after Escape.
 - A device with no English voice of its own still reads aloud.
 - Having a vote is separate from a role, so a helper or a secretary may have one too.
 - Two people who were already listed under what now counts as one name can each keep theirs, exactly

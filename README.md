@@ -20,6 +20,7 @@ NOTES.md has the rules, and any open question.
 - **A round is only a plan.** Nothing stops another helper from making the visit. Sharing out moves nobody, so a new helper gets members only as places come free, or by taking over a round.
 - **Handing over can leave places free.** Nobody can be both of a member's helpers, or their own, so such a place is freed, and the secretary is told first. Handing back isn't an undo, since it moves the second helper's own members too.
 - **A sheet is as old as its date,** and has members' addresses on it. A member who has more questions than fit on one page, which is about a dozen, has to run on to the next.
+- **Reading aloud may wait for a press,** since a browser can refuse to speak in a new tab. The screen then asks for one. That relies on the browser saying that it refused, and only Chromium has been tried. In one that's just silent, "Read it again" is the button to press.
 - **Reading aloud may use an online voice,** on a device with no English one of its own. The member's name and choice, and their helpers' names, are then sent to the browser's maker.
 
 ## Starting it

@@ -292,6 +292,8 @@ form:has(> .helpers) { max-width: none; container-type: inline-size }
   background: var(--selected);
 }
 
+#press-to-hear { flex-basis: 100%; margin: 0; scroll-margin: 0.5rem }
+
 .marked { display: flex; gap: 0.4rem }
 .marked > svg { flex: none; width: 1.2rem; height: 1.4rem }
 

@@ -141,3 +141,23 @@ test "no press is asked for if the browser speaks at once, or if reading aloud i
     expect heard_after(() => Press.blank.make(tab)) == []
   })
 }
+
+test "the words that ask for a press are in sight on a phone, in the largest text"
+    with test_tabs, Voice = FakeVoice {} {
+  set_time_limit(2m)
+  address = each("/", "/results")
+  play(() => {
+    (edith, _) = (invited("Edith", :helper).client, opened())
+    _ = final_votes(opened(wording: lunch()))
+    tab = edith.open_tab(address)
+    tab.resize(360, 700)
+    for label in ["Larger text", "Larger text", "Read aloud to me"] { tab.click(label) }
+    wait(1s)
+    Voice.say.answer_next(:needs_press)
+    tab.visit(address)
+    wait(1s)
+    box = tab.bounding_box(css(".note", text: prompt))
+    expect box.y >= 0.0 and box.y + box.height <= 700.0
+    expect not tab.overflows_horizontally(css("html"))
+  })
+}

@@ -25,7 +25,11 @@ pub BrowserVoice is Voice {
 
     // The wait for an error begins first, since a refusal can come before `speak` has returned.
     await race(
-      () => if (await utterance.next_error()).error is :not_allowed { :needs_press } else { :ended },
+      () => if (await utterance.next_error()).error is :not_allowed {
+        :needs_press
+      } else {
+        :ended
+      },
       () => {
         window.speech_synthesis.speak(utterance)
         _ = await utterance.next_end()
@@ -49,15 +53,26 @@ pub view Narrator(script: Text) {
   live problems = notices.all.filter(notice => not notice.is_status).map(notice => notice.text)
   live spoken = sentences(@problems.filter(problem => problem != script) + [script])
   var repeats = 0
+  var needs_press = false
 
   task narrate {
-    run while @is_reading.value
+    run while @is_reading.value and not @needs_press
     restart on @spoken, @repeats
 
     await sleep(300ms)  // The last screen's narrator has to fall silent first.
     _speech = Speech {}
-    _ = await Voice.say(@spoken)
+    @needs_press = (await Voice.say(@spoken)) is :needs_press
     await until not @is_reading.value
+  }
+
+  // This waits for the end of a press. Any sooner, and a slow press of Stop would be read over, or
+  // a button would move from under the finger as the words above it go.
+  task wait_for_press {
+    run while @needs_press
+
+    Window.scroll_into_view("press-to-hear")
+    await Window.wait_for(["click", "keyup"])
+    @needs_press = false
   }
 
   // A click leaves the focus where it was, so Enter does what the voice says that it will.
@@ -68,6 +83,11 @@ pub view Narrator(script: Text) {
     </button>
     if @is_reading.value {
       <button on.click={@repeats += 1}><Icon name={icons.rotate_ccw}/>"Read it again"</button>
+      if @needs_press {
+        <p id="press-to-hear" class="note" role="status">
+          <strong>"Tap the screen or press the space bar to hear this"</strong>
+        </p>
+      }
     }
   </div>
 }
