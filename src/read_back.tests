@@ -197,3 +197,53 @@ test "each way to confirm works from the end of the first second, even after one
     expect_saved(tab, id, take_steps(tab, steps))
   })
 }
+
+// ## After a click that misses
+
+type Miss = above_yes | on_words | margin | largest
+
+fn Miss.make(self, tab: BrowserTab) {
+  match self {
+    :above_yes => {
+      (box, ask) = (tab.bounding_box(yes), tab.bounding_box(css(".ask")))
+      click_at(tab, css(".ask"), 40.0, box.y - ask.y - 6.0)
+    }
+    :on_words => tab.click(css("h2"))
+    :margin => click_at(tab, css("main"), 4.0, 4.0)
+    :largest => for _ in 0..3 { click_at(tab, "Larger text", 20.0, 20.0) }
+  }
+}
+
+fn click_at(tab: BrowserTab, target: Str, x: F64, y: F64) {
+  tab.point_at(target, x, y)
+  tab.pointer_down()
+  tab.pointer_up()
+}
+
+test "Enter saves and Escape goes back, after a click that misses" with test_tabs {
+  set_time_limit(5m)
+  (asker, miss) = (each(Asker.all), each(Miss.all))
+  play(() => {
+    (tab, id) = asker.arrive()
+    for key in ["escape", "enter"] {
+      expect tab.texts(css("h1")) == ["Where shall we go?"]
+      tab.click("The gardens")
+      wait(2s)
+      miss.make(tab)
+      tab.press(key)
+    }
+
+    expect_saved(tab, id, true)
+  })
+}
+
+test "a number picks its choice after a click in the margin" with test_tabs {
+  set_time_limit(2m)
+  asker = each(Asker.all)
+  play(() => {
+    (tab, _) = asker.arrive()
+    Miss.margin.make(tab)
+    tab.press("2")
+    expect tab.texts(css(".chosen")) == ["The gardens"]
+  })
+}
