@@ -1,8 +1,8 @@
 // What it takes to confirm an answer that has been read back.
-import test_tabs { BrowserTab, css }
+import test_tabs { BoundingBox, BrowserTab, css }
 import server/scenarios { becomes_true, wait }
 import ../site/src/voice { Voice }
-import ./account { sign_in_by_form }
+import ./account { sign_in_by_form, signed_in }
 import ./follow_up { progress_on }
 import ./main { play }
 import ./people { added }
@@ -245,5 +245,125 @@ test "a number picks its choice after a click in the margin" with test_tabs {
     Miss.margin.make(tab)
     tab.press("2")
     expect tab.texts(css(".chosen")) == ["The gardens"]
+  })
+}
+
+test "every key does what the voice says, after a click on any part of the page but a control"
+    with test_tabs {
+  set_time_limit(5m)
+  play(() => {
+    (tab, _) = Asker.member.arrive()
+    tab.resize(1280, 1400)
+    parts = ["header", "nav", "main", "footer", "footer p", ".note", ".ask", "h1", ".choices"]
+    for part in parts {
+      for key in ["1", "escape", "2", "enter"] {
+        click_beside_controls(tab, css(part))
+        tab.press(key)
+        wait(1s)
+      }
+
+      expect (part, tab.is_visible("You voted for “The gardens”.")) == (part, true)
+      tab.reload()
+    }
+  })
+}
+
+// Clicks the highest point down the target's left edge that isn't on a button or a link.
+fn click_beside_controls(tab: BrowserTab, target: Str) {
+  (box, controls) = (tab.bounding_box(target), tab.bounding_boxes(css("a, button")))
+  var y = 2.0
+  while controls.any(it => it.overlaps(BoundingBox {
+    x: box.x + 1.0,
+    y: box.y + y - 1.0,
+    width: 2.0,
+    height: 2.0,
+  })) {
+    y += 2.0
+  }
+
+  click_at(tab, target, 2.0, y)
+}
+
+test "Enter saves after a double click on a choice, whatever came under the pointer"
+    with test_tabs {
+  set_time_limit(5m)
+  (asker, label) = (each(Asker.all), each(four_outings().choices))
+  play(() => {
+    (tab, _) = asker.arrive()
+    _ = tab.bounding_box(label)  // This takes a real browser, which has a layout.
+    tab.double_click(label)
+    wait(2s)
+    tab.press("enter")
+    expect tab.is_visible(css(".saved-mark"))
+  })
+}
+
+test "Enter presses the button or the link that has been tabbed to, and saves nothing"
+    with test_tabs, Voice = FakeVoice {} {
+  set_time_limit(2m)
+  (control, then_shown) = each(
+    ("No, go back", css("h1", text: "Where shall we go?")),
+    ("Skip this question", css("h1", text: "Members to visit")),
+    ("Home", css("h1", text: "Hello, Ida")),
+    ("Your account", css("input[type=password][autocomplete=new-password]")),
+    ("Read aloud to me", css("button", text: "Stop reading aloud")),
+    ("Colors: change to Light on dark", css(".colors-night")),
+  )
+  play(() => {
+    (tab, id) = Asker.helper.arrive()
+    tab.click("The gardens")
+    wait(2s)
+    tab.press_in(control, "enter")
+    expect tab.is_visible(then_shown)
+    expect_saved(tab, id, false)
+  })
+}
+
+test "Enter stays with Larger or Smaller, when that has gone as far as it can" with test_tabs {
+  set_time_limit(2m)
+  control = each("Larger text", "Smaller text")
+  play(() => {
+    (tab, id) = Asker.member.arrive()
+    _ = tab.bounding_box(control)  // A real browser takes the focus from a disabled button.
+    tab.click("The gardens")
+    tab.focus(control)
+    for _ in 0..4 {
+      wait(1s)
+      tab.press("enter")
+    }
+
+    expect tab.is_disabled(control)
+    expect_saved(tab, id, false)
+  })
+}
+
+test "keys that are typed into the sign-in form never reach the ballot behind it" with test_tabs {
+  set_time_limit(2m)
+  has_chosen = each(true, false)
+  play(() => {
+    (edith, id) = (invited("Edith").client, opened())
+    tab = edith.open_tab("/vote/{id}")
+    if has_chosen { tab.click("The gardens") }
+    wait(2s)
+    expect edith.post("/_calls/sign_out", "").status() == 204
+    tab.hide()
+    tab.show()
+    expect becomes_true(5s, () => tab.is_visible("Your session has ended."))
+    for target in [Text("Email"), css("dialog h1")] {
+      click_at(tab, target, 10.0, 10.0)
+      for key in ["escape", "escape", "1", "enter"] { tab.press(key) }
+    }
+
+    tab.type("Email", "edith@example.com")
+    tab.type("Password", "a-password")
+    tab.press("enter")
+    wait(5s)
+    expect tab.texts(css(".chosen")) == if has_chosen { ["The gardens"] } else { [] }
+    expect ballot_of(signed_in("Edith"), id).choice is none
+
+    tab.press("2")
+    wait(1s)
+    tab.press("enter")
+    expect final_votes(id) == [0, 1, 0]
   })
 }
