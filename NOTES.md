@@ -50,6 +50,9 @@ None.
   vote or answer it is, before anything is saved.
 - A press that begins in a read-back's first second is dropped, even if it's held until later. That
   second begins again when the read-back comes back from behind the sign-in form.
+- Enter, Escape and the number keys do what the voice says after a click that misses, for members and
+  helpers alike. Enter presses any other button or link that has been tabbed to, and does nothing on
+  Larger or Smaller at its limit. Keys typed into the sign-in form never reach the ballot behind it.
 - If the browser refuses to speak before a press, any screen that reads aloud says "Tap the screen or
   press the space bar to hear this", and scrolls to those words. The next click or key removes them
   and does its usual job, and the screen is then read once. They come back if the browser still

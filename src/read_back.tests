@@ -24,10 +24,10 @@ fn four_outings() -> Wording {
 
 type Asker = member | helper
 
-// Opens a question for Edith, and returns its id. One entry is there already, so whatever this tab
-// saves is what counts, as long as it's "The gardens".
-fn Asker.arrive(self) -> (BrowserTab, Text) {
-  (id, edith) = (opened(wording: four_outings()), added("Edith"))
+// Opens a tab that asks for Edith's answer, and returns it with the question's id. Hugh has already
+// entered "The gardens", so that choice is counted whoever saves it.
+fn Asker.arrive(self, wording: Wording = four_outings()) -> (BrowserTab, Text) {
+  (id, edith) = (opened(wording: wording), added("Edith"))
   invited("Hugh", :helper).client.send(Server.visits.enter(id, edith, 1))
   tab = match self {
     :member => give_sign_in(edith, "Edith").open_tab("/vote/{id}")
@@ -210,7 +210,15 @@ fn Miss.make(self, tab: BrowserTab) {
     }
     :on_words => tab.click(css("h2"))
     :margin => click_at(tab, css("main"), 4.0, 4.0)
-    :largest => for _ in 0..3 { click_at(tab, "Larger text", 20.0, 20.0) }
+    :largest => {
+      // A test can't aim at a disabled button, so this aims at the same spot in its group.
+      (box, group) = (tab.bounding_box("Larger text"), tab.bounding_box(css(".display-controls")))
+      for _ in 0..3 {
+        click_at(tab, css(".display-controls"), box.x - group.x + 20.0, 20.0)
+      }
+
+      expect tab.is_disabled("Larger text")
+    }
   }
 }
 
@@ -287,9 +295,10 @@ fn click_beside_controls(tab: BrowserTab, target: Str) {
 test "Enter saves after a double click on a choice, whatever came under the pointer"
     with test_tabs {
   set_time_limit(5m)
-  (asker, label) = (each(Asker.all), each(four_outings().choices))
+  choices = four_outings().choices + ["A castle", "A farm"]
+  (asker, label) = (each(Asker.all), each(choices))
   play(() => {
-    (tab, _) = asker.arrive()
+    (tab, _) = asker.arrive(wording: Wording { ..outing(), choices })
     _ = tab.bounding_box(label)  // This takes a real browser, which has a layout.
     tab.double_click(label)
     wait(2s)

@@ -1,6 +1,7 @@
 // One large question, and then the answer read back before it's saved. A member and a helper go
 // through the same two steps, in the same words.
 import icons { Icon }
+import page
 import widgets/shortcuts { Command }
 import ../../src/question { Wording }
 import ./voice { Narrator, sentences }
@@ -51,14 +52,22 @@ pub view Ask(wording: Wording, whose: Text, preface: Text = "", on.answer: Int) 
     if @chosen is none { @chosen = @listener.press(key, number_keys(wording)) }
   }
 
+  // A button or a link that has the focus keeps Enter for itself.
+  fn press_enter(key: KeyEvent) {
+    position = @chosen else return
+    if not key.repeat and not page.exists("a:focus, button:focus") { confirm(position) }
+  }
+
+  // After a click that misses, nothing has the focus. Only an outermost element hears keys then.
   <div
     class="ask"
     on.keydown={press(event)}
+    on.keydown.enter={press_enter(event)}
     on.keydown.escape={if not confirm.running { go_back() }}
   >
     <Narrator script={sentences([@problem, script(wording, whose, preface, @chosen)])}/>
     if @chosen is some(position) {
-      <Headline on.keydown.enter={if not event.repeat { confirm(position) }}>
+      <Headline>
         <span class="whose">{whose}</span>
         " You chose "
         <strong class="chosen">{wording.choices[position]}</strong>
@@ -125,7 +134,7 @@ fn script(wording: Wording, whose: Text, preface: Str, chosen: Int?) -> Text {
 }
 
 // Takes the focus as it appears, so that a screen reader or a magnifier starts each step here.
-pub view Headline(children: view(), ...h1) {<h1 tabindex="-1" autofocus ...>children()</h1>}
+pub view Headline(children: view()) { <h1 tabindex="-1" autofocus>children()</h1> }
 
 // Shown in the question's place once an answer has been saved. `hint` is only read aloud.
 pub view Saved(headline: Text, detail: Text, hint: Text = "", children: view()) {

@@ -25,18 +25,28 @@ fn resize(steps: Int) {
 pub view DisplayControls() {
   live next_colors = Colors.all[(Int(@colors.value) + 1) % Colors.all.size]
 
-  // A click leaves the focus where it was, so the screen's own keys go on working.
+  // A click leaves the focus where it was, so the screen's own keys go on working. A button that
+  // was really disabled would lose the focus, and one more Enter meant for it would confirm a
+  // read-back.
   <div
     class="display-controls"
     role="group"
     aria-label="Make this easier to see"
     on.mousedown.prevent={}
   >
-    <button aria-label="Smaller text" disabled={@text_size.value is :regular} on.click={resize(-1)}>
+    <button
+      aria-label="Smaller text"
+      aria-disabled={@text_size.value is :regular}
+      on.click={resize(-1)}
+    >
       <Icon name={icons.zoom_out}/>
       "Smaller"
     </button>
-    <button aria-label="Larger text" disabled={@text_size.value is :largest} on.click={resize(1)}>
+    <button
+      aria-label="Larger text"
+      aria-disabled={@text_size.value is :largest}
+      on.click={resize(1)}
+    >
       <Icon name={icons.zoom_in}/>
       "Larger"
     </button>

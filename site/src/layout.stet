@@ -1,5 +1,6 @@
 // What the screens share.
 import icons { Icon }
+import page
 import router
 import widgets/dialog
 import ../../src/account
@@ -17,6 +18,7 @@ pub view Layout(children: view()) {
     class.light={display.colors.value is :paper}
     class.dark={display.colors.value is not :paper}
     class.signed-out={Server.session_ended}
+    on.mousedown={keep_focus(event)}
   >
     <header class="masthead">
       <a href="/"><Icon name={icons.speech}/>"Read Back to Me"</a>
@@ -27,6 +29,12 @@ pub view Layout(children: view()) {
 
   // The last title wins, and the screen's may be private.
   if Server.session_ended { <title>"Sign in again"</title> }
+}
+
+// The second half of a double click may land on a control that has only just appeared. That isn't
+// pressed, and it mustn't get the focus either, or it would take the next Enter.
+fn keep_focus(press: PointerEvent) {
+  if press.click_count > 1 and page.exists("a:hover, button:hover") { press.prevent_default() }
 }
 
 // Goes around the screens that need a sign-in.
