@@ -32,6 +32,7 @@ None.
 18. No answer is saved from the page until its read-back has been shown for a second, and is then
     confirmed.
 19. No name is accepted that differs from someone else's only in its spacing.
+20. Extra spaces never hide a member from a search.
 
 ## Who may see and do what
 | Who | May | May see |
@@ -62,6 +63,9 @@ None.
 - Two people who were already listed under what now counts as one name can each keep theirs, exactly
   as it's typed. Any change to it has to be to a name that's free. A question that already has two
   such choices keeps them, though a draft's words can't be saved again until they differ.
+- A name is saved as it was typed. Every search for a name ignores spaces, so "MacDonald" finds "Mac
+  Donald", and a search of only spaces shows everyone. A list that goes by name treats any gap as one
+  space, and ignores those at the ends.
 - Nobody is deleted. For someone who leaves, the secretary takes away their vote and their sign-in.
   Answers that they gave, or entered as a helper, still count.
 - Each person has one sign-in at most. If it's replaced, they're still the same voter and the same

@@ -4,6 +4,7 @@ import locale
 import ../../src/ballot { Standing }
 import ../../src/follow_up { MemberProgress, QuestionProgress }
 import ./layout { Shell }
+import ./names { single_spaced }
 import ./progress { StartAgain, Turnout, VisitsMade }
 import ./words
 
@@ -36,7 +37,7 @@ fn Group.members(self, question: QuestionProgress) -> List<MemberProgress> {
       and (member.wants_help or self is not :first_visit)
   })
 
-  locale.sort_by(edit members, member => member.name)
+  locale.sort_by(edit members, member => single_spaced(member.name))
   members
 }
 

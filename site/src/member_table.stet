@@ -4,23 +4,26 @@ import extra/data_table
 import widgets/dialog
 import ../../src/ballot_box { StrayVote }
 import ../../src/follow_up { MemberProgress, QuestionProgress }
+import ./names { single_spaced }
 import ./progress { StartAgain, Turnout }
 
-data MemberRow { id: Text, name: Text, standing: Text, helpers: Text }
+data MemberRow { id: Text, name: Text, standing: Text, helpers: Text, unspaced: Text }
 MemberRow is fields.Fields
 
 fn MemberRow.new(member: MemberProgress) -> MemberRow {
+  helpers = member.progress.visits.map(visit => single_spaced(visit.helper))
   MemberRow {
     id: member.id,
-    name: member.name,
+    name: single_spaced(member.name),
     standing: progress.describe(member.progress.standing),
-    helpers: member.progress.visits.map(visit => visit.helper).join(", then "),
+    helpers: helpers.join(", then "),
+    unspaced: names.unspaced([member.name] + helpers),
   }
 }
 
 pub view MemberTable(question: QuestionProgress, is_open: Bool) {
   live columns = [
-    data_table.column("name", "Member"),
+    data_table.column("name", "Member", also_shows: ["unspaced"]),
     data_table.column("standing", "Answer"),
     data_table.column("helpers", "Helpers"),
     data_table.actions_column("Corrections", width: 230),

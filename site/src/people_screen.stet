@@ -3,9 +3,10 @@ import fields
 import extra/data_table
 import ../../src/people { ListedPerson }
 import ./layout { Shell }
+import ./names { single_spaced }
 
 // A person as the table shows, sorts and searches them.
-data PersonRow { id: Text, name: Text, votes: Text, sign_in: Text }
+data PersonRow { id: Text, name: Text, votes: Text, sign_in: Text, unspaced: Text }
 PersonRow is fields.Fields
 
 fn PersonRow.new(person: ListedPerson) -> PersonRow {
@@ -21,14 +22,15 @@ fn PersonRow.new(person: ListedPerson) -> PersonRow {
     some(account) => "{account.role.title}"
   }
 
-  PersonRow { id: person.id, name: person.details.name, votes, sign_in }
+  name = single_spaced(person.details.name)
+  PersonRow { id: person.id, name, votes, sign_in, unspaced: names.unspaced([name]) }
 }
 
 view PeopleScreen() at "/people" in Shell {
   live everyone = await Server.people.list()
   live voters = @everyone.count(person => person.details.has_vote)
   live columns = [
-    data_table.column("name", "Name"),
+    data_table.column("name", "Name", also_shows: ["unspaced"]),
     data_table.column("votes", "Votes"),
     data_table.column("sign_in", "Sign-in"),
   ]

@@ -4,10 +4,11 @@ import locale
 import widgets/dialog
 import ../../share/limits { places_each }
 import ../../src/rounds { Helper, ListedMember, Plan }
+import ./names { single_spaced }
 import ./words
 
 pub fn by_name(take helpers: List<Helper>) -> List<Helper> {
-  locale.sort_by(edit helpers, helper => helper.name)
+  locale.sort_by(edit helpers, helper => single_spaced(helper.name))
   helpers
 }
 

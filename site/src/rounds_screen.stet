@@ -6,6 +6,7 @@ import ../../share/limits { places_each }
 import ../../src/rounds { Helper, ListedMember }
 import ./hand_over { HandOver, describe_outcome }
 import ./layout { Shell }
+import ./names { single_spaced }
 import ./plan_parts { ChooseHelper, MissedCall, by_name, describe_load, has_free_place, has_helper }
 
 view RoundsScreen() at "/rounds" in Shell {
@@ -111,7 +112,7 @@ view HelperList(helpers: List<Helper>, members: List<ListedMember>) {
 }
 
 // A member as the table searches them.
-data PlaceRow { id: Text, name: Text, helpers: Text }
+data PlaceRow { id: Text, name: Text, helpers: Text, unspaced: Text }
 PlaceRow is fields.Fields
 
 fn PlaceRow.new(member: ListedMember) -> PlaceRow {
@@ -119,17 +120,18 @@ fn PlaceRow.new(member: ListedMember) -> PlaceRow {
     id: member.id,
     name: member.name,
     helpers: member.plan.helpers.map(helper => helper.name).join(", "),
+    unspaced: names.unspaced([member.name] + member.plan.helpers.map(helper => helper.name)),
   }
 }
 
 fn free_places_first(take members: List<ListedMember>) -> List<ListedMember> {
-  locale.sort_by(edit members, member => member.name)
+  locale.sort_by(edit members, member => single_spaced(member.name))
   members.sorted_by(member => not has_free_place(member.plan))
 }
 
 view PlaceTable(helpers: List<Helper>, members: List<ListedMember>) {
   live columns = [
-    data_table.column("name", "Member", sortable: false),
+    data_table.column("name", "Member", sortable: false, also_shows: ["unspaced"]),
     data_table.column("helpers", "Helpers", sortable: false),
   ]
   live table = data_table.table(

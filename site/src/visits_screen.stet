@@ -1,12 +1,12 @@
 // A helper's list of members to visit.
 import icons { Icon }
 import locale
-import text_search
 import ../../src/account
 import ../../src/ballot { Need }
 import ../../src/rounds
 import ../../src/visits { ToAsk, Visit }
 import ./layout { Shell }
+import ./names { single_spaced }
 import ./plan_parts { MissedCall, has_free_place, has_helper, names_of }
 import ./words
 
@@ -20,7 +20,7 @@ fn has_need(visit: Visit, need: Need) -> Bool {
 }
 
 fn by_name(take visits: List<Visit>) -> List<Visit> {
-  locale.sort_by(edit visits, visit => visit.name)
+  locale.sort_by(edit visits, visit => single_spaced(visit.name))
   visits
 }
 
@@ -71,7 +71,7 @@ pub fn in_calling_order(take visits: List<Visit>) -> List<Visit> {
 view VisitsScreen(edit search: Text = "") at "/visits" in Shell {
   live me = await Server.account.me()
   live all = await Server.visits.list()
-  live found = @all.filter(visit => text_search.contains(visit.name, @search))
+  live found = @all.filter(visit => names.is_found_by(visit.name, @search))
   live entered = by_name(@found.filter(visit => has_need(visit, :another_helper)))
 
   <title>"Visits"</title>
@@ -87,7 +87,7 @@ view VisitsScreen(edit search: Text = "") at "/visits" in Shell {
   <p><a class="button" href="/rounds/{@me.id}"><Icon name={icons.printer}/>"Print my round"</a></p>
   if @found.all(visit => still_to_ask(visit).is_empty()) {
     <p class="empty">
-      if @search.is_blank() {
+      if single_spaced(@search).is_empty() {
         "Nobody is waiting for a visit from you. Thank you."
       } else {
         "Nobody of that name is waiting for you. The secretary can put a member down for visits."
