@@ -1,5 +1,6 @@
 // Which spellings are the same name, or the same choice.
 import calls { Edit }
+import tasks
 import unicode
 import server/scenarios { start, wait }
 import ./account { signed_in }
@@ -38,6 +39,18 @@ test "a name that's spaced or typed another way is refused, as a new person or a
     expect is_taken_by(listed, refusal_to_edit(gwen, voter(again)))
     expect added("J. R. Smyth") succeeds
     expect refusal_to_edit(id, voter(again)) is none
+  })
+}
+
+test "of three spacings of a name that are added at once, one is taken" {
+  play(() => {
+    secretary = signed_in("secretary")
+    spellings: List<Text> = ["J. R. Smith", "J.R. Smith", "J.R.Smith"]
+    statuses = simulate(only: [], () => tasks.map(spellings, name => {
+      secretary.post_call(Server.people.add(voter(name))).status()
+    }))
+
+    expect statuses.sorted() == [200, 400, 400]
   })
 }
 
