@@ -1,8 +1,5 @@
 # Notes
 
-## Open questions
-None.
-
 ## Rules that must always hold
 1. An answer that helpers entered counts only when two different helpers entered the same choice.
 2. Neither helper is shown the other's entry, or told whether the two agreed. What can be worked out
@@ -23,18 +20,21 @@ None.
     choice.
 13. A member has two helpers at most. They're different people, each is a helper now, and neither is
     that member.
-14. Places and "Not at home" never change a ballot, or whether an entry is accepted.
+14. A round is only a plan. Places and "Not at home" never change a ballot, and any helper can enter
+    any answer that's due, whoever has the places.
 15. Nothing on a round, a sheet or the Rounds screen depends on a saved choice, or on whether two
     entries agreed.
 16. Only a secretary can hand over a round.
 17. Handing over a helper's round takes a place from nobody but that helper, and gives one to nobody
     but the helper who was chosen.
 18. No answer is saved from the page until its read-back has been shown for a second, and is then
-    confirmed.
+    confirmed. A press that begins in that second is dropped, even if it's held until later. The
+    second begins again when the read-back comes back from behind the sign-in form.
 19. No name is accepted that differs from someone else's only in its spacing.
-20. Extra spaces never hide a member from a search.
+20. Extra spaces never hide a member from a search. Every search for a name ignores spaces, so
+    "MacDonald" finds "Mac Donald", and a search of only spaces shows everyone.
 
-## Who may see and do what
+### Who may see and do what
 | Who | May | May see |
 |-|-|-|
 | A visitor | Sign in, or reset a password. Nobody joins by themselves | Nothing |
@@ -44,85 +44,71 @@ None.
 | The secretary | Write, open, close and withdraw questions. Keep the list of people, and give out sign-ins and roles. Start a member's visits again. Strike out a vote whose sign-in has been taken away. Fill, free and share out places, and hand over a round | Who has voted, who needs a visit, whose helpers disagreed, and who those helpers were. Every round, and every helper's sheet |
 
 ## Other rules
-- A member needs no email address and no sign-in. Helpers can do it all with them.
-- Signing in lasts a year on that device. Text size and colors stay on the device, but reading aloud
-  is turned off by signing out.
-- Reading aloud greets a voter by name on their first screen. Each read-back shows and says whose
-  vote or answer it is, before anything is saved.
-- A press that begins in a read-back's first second is dropped, even if it's held until later. That
-  second begins again when the read-back comes back from behind the sign-in form.
+These are the ones that neither SPEC.md nor README.md gives.
+
+### Seeing, hearing and keys
+- Text size and colors stay on the device, but reading aloud is turned off by signing out.
+- Reading aloud greets a voter by name on their first screen.
 - Enter, Escape and the number keys do what the voice says after a click that misses, for members and
   helpers alike. Enter presses any other button or link that has been tabbed to, and does nothing on
   Larger or Smaller at its limit. Keys typed into the sign-in form never reach the ballot behind it.
-- If the browser refuses to speak before a press, any screen that reads aloud says "Tap the screen or
-  press the space bar to hear this", and scrolls to those words. The next click or key removes them
-  and does its usual job, and the screen is then read once. They come back if the browser still
-  refuses, as it may after Escape.
-- A device with no English voice of its own still reads aloud.
+- If the browser refuses to speak, the screen scrolls to "Tap the screen or press the space bar to
+  hear this". The next click or key removes those words and does its usual job, and the screen is
+  then read once. They come back if the browser still refuses, as it may after Escape.
+
+### People and sign-ins
 - Having a vote is separate from a role, so a helper or a secretary may have one too.
-- Two people who were already listed under what now counts as one name can each keep theirs, exactly
-  as it's typed. Any change to it has to be to a name that's free. A question that already has two
-  such choices keeps them, though a draft's words can't be saved again until they differ.
-- A name is saved as it was typed. Every search for a name ignores spaces, so "MacDonald" finds "Mac
-  Donald", and a search of only spaces shows everyone. A list that goes by name treats any gap as one
-  space, and ignores those at the ends.
+- A name is saved as it was typed. A list that goes by name treats any gap as one space, and ignores
+  those at the ends.
+- Two people whom an earlier release listed under one name can each keep theirs, exactly as it's
+  typed. Any change to it has to be to a name that's free.
 - Nobody is deleted. For someone who leaves, the secretary takes away their vote and their sign-in.
   Answers that they gave, or entered as a helper, still count.
-- Each person has one sign-in at most. If it's replaced, they're still the same voter and the same
-  helper. The new sign-in may replace the old one's vote, but isn't shown what that was.
-- Taking away a sign-in strikes nothing out. The secretary is first told how many votes it has cast
-  on open questions, and that they count unless they're struck out.
-- Strike out is on each open question's screen. It asks first, by name, and never shows a choice.
-- After a strike, the ballot is as if that sign-in had never voted. Helpers' entries stand.
-- A strike brings back the vote that it had replaced. That one counts again, and can be struck out
-  in turn. The secretary is told so first.
-- A strike is refused if the vote has been replaced since the secretary pressed Strike out.
-- The secretary is trusted, and needs no second approval for anything.
-- A secretary can demote another, or take away their sign-in, but can't do either to themselves.
-- The secretary can't act as a helper, because the secretary is told whether two entries agreed. A
-  helper may become secretary, but isn't told that about the visits that they made.
+- Signing in lasts a year on that device.
+- Someone whose sign-in is replaced is still the same voter and the same helper.
+- Before taking away a sign-in, the secretary is told how many votes it has cast on open questions,
+  and that they count unless they're struck out.
+- A secretary can't demote themselves, or take away their own sign-in.
+
+### Questions and results
+- A question has two to six different choices. One that an earlier release let have two alike keeps
+  them, though a draft's words can't be saved again until they differ.
+- A question closes at a time that the secretary sets, at most a year ahead, and can move while it's
+  open. The close is saved within moments of that time.
+- A withdrawn question is never counted. Only a draft can be deleted.
+- A tie is shown as a tie, and left to the club.
+- A result shows and reads aloud the number of votes struck out only if there were any.
+
+### Visits
+- The secretary can't act as a helper, because the secretary is told whether two entries agreed.
 - A first visit is only for a member who is down as wanting help. A second can follow any first.
-- There's no minimum time between visits. A clock can't tell whether two helpers asked apart, and a
-  wait would lose votes near the close.
-- Nothing can stop a helper from voting on a member's own device.
+  Neither can be made to a member who has cast their own vote.
 - A helper can skip a question that a member won't answer. Nothing is saved, so the member stays on
   the lists for that one.
 - After both visits, a member is told only that they've been made, since a helper often reads that
   screen. The question isn't among those waiting for their vote, though they can still vote on it.
-- Helpers can't enter an answer for a member who has cast their own vote.
-- A question has two to six different choices. It closes at a time that the secretary sets, at most
-  a year ahead, and can move while it's open.
-- Closing is saved, within moments of its time, and the totals wait for that. Setting the server's
-  clock back doesn't reopen a question, so one that a fast clock closed early stays closed.
-- Starting again settles a disagreement, by throwing away both entries. There's no third helper.
-- The secretary can also start visits again for a member who has changed their mind. Helpers come
-  again only if that member still has a vote and wants help, and the secretary is told so first.
-- A withdrawn question is never counted. Only a draft can be deleted.
-- A result shows and reads aloud how many votes were struck out, if any were.
-- A tie is shown as a tie, and left to the club.
+- The secretary starts a member's visits again to settle a disagreement, or if the member has changed
+  their mind. Helpers come again only if that member still has a vote and wants help, and the
+  secretary is told so first.
+
+### Striking out
+- Strike out is on each open question's screen. It asks first, by name, and says if it will bring
+  back an earlier vote. That one can be struck out in turn.
+- A strike is refused if the vote has been replaced since the secretary pressed Strike out.
 
 ### Rounds
-- The Rounds screen lists each voter who wants help, or still needs a second visit on an open
-  question. Those with a free place come first, and then it goes by name. A helper's number counts
-  only these members.
-- Each has two places, and neither comes first. Places last from one question to the next. They're
-  kept while a member is off that list, but none can be filled then.
+- The Rounds screen has the members with a free place first, and then goes by name. A helper's number
+  counts only the members on that list.
+- Neither of a member's two places comes first. Places last from one question to the next. They're
+  kept while a member is off the list, but none can be filled then.
 - Someone who has been invited as a helper can have a place before they've chosen a password.
-- Someone who stops being a helper, or whose sign-in is taken away, loses their places at once. So
-  does someone who is invited again in another role. Their entries stand.
-- "Share out" goes through the members in the order that they were added. Each free place goes to the
-  ticked helper who then has the fewest members, of those who may have it, and a tie goes to the one
-  who was added first. It moves nobody, and says how many members still have a free place. It's
-  refused if nobody is ticked, or if someone who is ticked is no longer a helper.
+- "Share out" goes through the members in the order that they were added, and a tie between helpers
+  goes to the one who was added first. It's refused if nobody is ticked, or if someone who is ticked
+  is no longer a helper.
 - "Hand over" is beside each helper who has members, and offers every other helper. It asks first,
-  with both names and the number. It moves all the places that the helper has when the secretary says
-  yes, including those kept for members who are off the list, and says how many members on the list
-  the other has gained.
-- A place that the chosen helper can't have, by rule 13, is freed, so that the member shows as
-  needing a helper. It isn't counted as gained. The secretary is told how many members on the list
-  that affects, both before and after.
-- Handing over is refused if the chosen helper is the same one or is no longer a helper, or if the
-  first has no members on the list, even when places are kept for them off it.
+  with both names and the number, and moves the places that the helper has when the secretary says
+  yes. Afterward it says how many members were gained, and how many were left with a free place.
+  Each of these numbers counts only the members on the list.
 - A helper whose round is handed over is still a helper, and their entries and "Not at home" calls
   stay in their name. One who takes over a member whom they've already asked gets the place, but that
   second visit is still for someone else to make.
@@ -130,14 +116,11 @@ None.
 - A helper's list has the members who need a visit from them under "Your round", "Need a helper" and
   "On other rounds". Their first screen has the numbers under the first two. Within a heading, it
   goes by the soonest closing time that this helper still has to ask about, and then by name.
-- "Hand back" is only on the lines under "Your round", and there's no fourth heading for a helper's
-  other members. A helper who is going away asks the secretary to hand over their round.
-- A line says whether it's a first or a second visit, or how many questions need each.
-- A round is only a plan. Any helper can enter any answer that's due, whoever has the places.
-- "Not at home" is for any member who needs a visit from that helper, and isn't a visit. Only the
-  latest call is kept. It puts the member last under their heading for every helper, after those who
-  were missed earlier. It goes when a helper next enters an answer for them, or after seven days,
-  and taking that entry back doesn't bring it back.
-- A sheet has just the members under "Your round", in the same order, each with the questions that
-  this helper still has to ask. It prints in large black type on white, with no menus or buttons,
-  and no member is split across pages.
+- A line says whether it's a first or a second visit, or how many questions need each. Only those
+  under "Your round" have "Hand back".
+- Only the latest "Not at home" is kept. It puts the member last under their heading for every
+  helper, after those who were missed earlier. Taking back the entry that cleared it doesn't bring it
+  back.
+- A sheet is in the same order as "Your round", and has the questions that this helper still has to
+  ask each member. It prints in large black type on white, with no menus or buttons, and no member is
+  split across pages.
