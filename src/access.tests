@@ -3,18 +3,22 @@ import server/access_test { Customer }
 import server/request_search
 import server/scenarios { TestClient, anonymous }
 import server/two_worlds
-import ./account { signed_in }
+import ./account
 import ./ballot { Standing }
 import ./ballot_box { Progress }
-import ./follow_up { progress_on }
+import ./follow_up
 import ./main { play }
-import ./people { added, voter }
-import ./questions { opened, outing }
+import ./people
+import ./questions
 import ./rounds
-import ./sign_ins { account_id_of, give_sign_in, invited }
-import ./striking_out { cast_stray_vote }
-import ./visits { Club, small_club }
-import ./voting { lunch }
+import ./sign_ins
+import ./support/sample { Club, small_club }
+import ./support/setup {
+  account_id_of, added, cast_stray_vote, give_sign_in, invited, lunch, opened, outing, progress_on,
+  signed_in, voter,
+}
+import ./visits
+import ./voting
 
 // This fails if a member can see or change what's another's, or use what's only for the secretary.
 // It finds each export by itself.

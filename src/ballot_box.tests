@@ -3,15 +3,16 @@ import calls { Seen }
 import concurrency_check
 import tasks
 import server/scenarios { TestClient, set_disk_fault, wait }
-import ./account { signed_in }
-import ./follow_up { progress_on }
+import ./follow_up
 import ./main { play }
-import ./people { added }
-import ./questions { opened }
-import ./results { final_votes, struck_out_of, votes_on }
-import ./sign_ins { Someone, account_id_of, give_sign_in, invited }
-import ./striking_out { cast_stray_vote, take_away_sign_in }
-import ./visits { small_club }
+import ./questions
+import ./results
+import ./support/sample { small_club }
+import ./support/setup {
+  Someone, account_id_of, added, cast_stray_vote, final_votes, give_sign_in, invited, opened,
+  progress_on, signed_in, struck_out_of, take_away_sign_in, votes_on,
+}
+import ./visits
 import ./voting
 
 with scenarios

@@ -1,12 +1,9 @@
 // Finding a member in a list, by searching or by the order of the names.
 import test_tabs { BrowserTab, css }
 import server/scenarios
-import ./account { signed_in }
 import ./main { play }
-import ./people { added }
-import ./questions { opened }
 import ./rounds
-import ./sign_ins { give_sign_in, invited }
+import ./support/setup { added, give_sign_in, invited, opened, signed_in }
 import ./visits
 
 with scenarios

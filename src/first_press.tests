@@ -3,11 +3,8 @@ import test_tabs { BrowserTab, css }
 import server/scenarios { TestClient, wait }
 import ../site/src/voice { Voice }
 import ./main { play }
-import ./people { added }
-import ./questions { opened }
-import ./results { final_votes }
-import ./sign_ins { invited }
-import ./voting { FakeVoice, lunch }
+import ./support/pages { FakeVoice }
+import ./support/setup { added, final_votes, invited, lunch, opened }
 
 with scenarios
 

@@ -1,31 +1,21 @@
 import calls { Edit }
 import test_tabs { css }
 import server/scenarios { TestClient, becomes_true, wait }
-import ./account { signed_in }
+import ./account
 import ./main { play }
-import ./people { Details, added, set_contact, voter }
-import ./questions { opened }
-import ./results { votes_on }
-import ./sign_ins { account_id_of, give_sign_in, invited }
-import ./visits { Club, small_club }
-import ./voting { lunch, take_away_vote }
+import ./people { Details }
+import ./sign_ins
+import ./support/sample { Club, busy_club, disagreeing_club, small_club }
+import ./support/setup {
+  account_id_of, added, give_sign_in, invited, lunch, opened, progress_on, set_contact, signed_in,
+  voter, votes_on,
+}
+import ./visits
+import ./voting
 
 with scenarios
 
-pub fn progress_on(question_id: Str, member_id: Str) -> Progress {
-  members = signed_in("secretary").send(Server.follow_up.one(question_id)).members
-  members.first_where(member => member.id == member_id)?.progress else panic("not listed")
-}
-
 fn ediths_progress(club: Club) -> Progress { progress_on(club.question_id, club.edith_id) }
-
-fn disagreeing_club() -> Club {
-  club = small_club()
-  club.hugh.send(club.entering(0))
-  wait(90m)
-  club.ida.send(club.entering(1))
-  club
-}
 
 fn starting_again(club: Club) -> calls.ExportCall<()> {
   Server.follow_up.start_again(club.question_id, club.edith_id, Seen.of(ediths_progress(club)))
@@ -71,23 +61,6 @@ test "a helper can't see who disagreed, or start their visits again" {
 }
 
 // ## Through the page
-
-// Edith's helpers disagreed. Alma is confirmed, Walter and Bea have had one visit, and Olive none.
-// Frank voted after one visit, Gus left after one, and neither helper has voted.
-pub fn busy_club() -> Club {
-  club = disagreeing_club()
-  (walter, bea, alma, frank, gus) =
-    (added("Walter"), added("Bea"), added("Alma"), added("Frank"), added("Gus"))
-  _ = added("Olive")
-  for id in [copy walter, copy bea, copy alma, copy frank, copy gus] {
-    club.ida.send(Server.visits.enter(club.question_id, id, 2))
-  }
-
-  club.hugh.send(Server.visits.enter(club.question_id, alma, 2))
-  give_sign_in(frank, "Frank").send(Server.voting.cast(club.question_id, 0))
-  take_away_vote(gus)
-  club
-}
 
 test "the secretary's list has who disagreed, and who needs which visit" with test_tabs {
   play(() => {

@@ -3,17 +3,17 @@ import tasks
 import test_tabs { BrowserTab, css }
 import server/scenarios { kill, start, stored_rows, wait }
 import ../share/roles { Role }
-import ./account { signed_in }
-import ./follow_up { progress_on }
-import ./helpers_round { headings_and_names }
 import ./main { play }
-import ./people { added }
-import ./results { final_votes }
-import ./rounds { HandedOver, Team, loads_shown, places_listed, rows_shown, stand_down, team }
-import ./sharing_out { share_among }
-import ./sign_ins { Someone, account_id_of, give_sign_in, invited }
+import ./rounds { HandedOver }
+import ./sign_ins
+import ./support/pages { headings_and_names, loads_shown, rows_shown }
+import ./support/sample { Team, team }
+import ./support/setup {
+  Someone, account_id_of, added, final_votes, give_sign_in, invited, places_listed, progress_on,
+  share_among, signed_in, stand_down, take_away_vote,
+}
 import ./visits
-import ./voting { take_away_vote }
+import ./voting
 import ./questions
 
 with scenarios

@@ -1,24 +1,20 @@
 // What a helper sees of the rounds.
 import calls { Seen }
-import test_tabs { BrowserTab, css }
+import test_tabs { css }
 import server/scenarios { TestClient, wait }
-import ./follow_up { progress_on }
+import ./follow_up
 import ./main { play }
-import ./people { added }
-import ./questions { opened }
-import ./results { final_votes }
-import ./rounds { Team, places_listed, team }
-import ./sharing_out { share_among }
-import ./sign_ins { Someone, give_sign_in }
+import ./questions
+import ./rounds
+import ./support/pages { headings_and_names }
+import ./support/sample { Team, team }
+import ./support/setup {
+  added, final_votes, give_sign_in, lunch, opened, places_listed, progress_on, share_among,
+}
 import ./visits
-import ./voting { lunch }
+import ./voting
 
 with scenarios
-
-// Each heading that has members to visit, and then their names.
-pub fn headings_and_names(tab: BrowserTab) -> List<Text> {
-  tab.texts(css("section:has(.tiles) h2, .tiles a"))
-}
 
 // The heading that Edith is under and the visit that she needs, on Hugh's list and then on Ida's.
 fn Team.ediths_lines(self) -> List<Text> {

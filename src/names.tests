@@ -3,13 +3,13 @@ import calls { Edit }
 import tasks
 import unicode
 import server/scenarios { start, wait }
-import ./account { signed_in }
+import ./account
 import ./main { play }
-import ./people { Details, added, voter }
+import ./people { Details }
 import ./person { likeness }
 import ./question { Wording }
-import ./questions { outing }
-import ./results { final_votes }
+import ./questions
+import ./support/setup { added, final_votes, outing, signed_in, voter }
 
 with scenarios
 

@@ -1,15 +1,14 @@
 // Calls that find nobody at home.
 import test_tabs { BrowserTab, css }
 import server/scenarios { kill, start, stored_rows, wait }
-import ./helpers_round { headings_and_names }
 import ./main { play }
-import ./people { added }
-import ./questions { opened }
-import ./rounds { Team, team }
-import ./sharing_out { share_among }
-import ./sign_ins { give_sign_in }
+import ./questions
+import ./rounds
+import ./support/pages { headings_and_names }
+import ./support/sample { Team, team }
+import ./support/setup { added, give_sign_in, lunch, opened, share_among }
 import ./visits
-import ./voting { lunch }
+import ./voting
 
 with scenarios
 

@@ -1,27 +1,11 @@
 import test_tabs { css }
 import server/scenarios
-import ./account { signed_in }
 import ./main { play }
 import ./question { Wording }
-import ./questions { outing }
-import ./sign_ins { invited }
+import ./questions
+import ./support/setup { added, invited, outing, signed_in, voter }
 
 with scenarios
-
-pub fn voter(name: Str, wants_help: Bool = true) -> Details {
-  Details { name, contact: "", has_vote: true, wants_help }
-}
-
-// Adds a member who has no sign-in, and returns their id.
-pub fn added(name: Str, wants_help: Bool = true) -> Text {
-  signed_in("secretary").send(Server.people.add(voter(name, wants_help: wants_help)))
-}
-
-pub fn set_contact(id: Str, contact: Contact) {
-  secretary = signed_in("secretary")
-  details = secretary.send(Server.people.one(id)).details
-  _ = secretary.send(Server.people.update(id, Edit.of(details, Details { ..details, contact })))
-}
 
 test "the list shows how each person votes and signs in" with test_tabs {
   play(() => {

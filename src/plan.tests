@@ -1,11 +1,10 @@
 // Generated changes to the rounds, sent to the real server and compared with a list on paper.
 import server/scenarios { wait }
 import ../share/roles { Role }
-import ./account { signed_in }
 import ./main { play }
-import ./questions { opened }
-import ./rounds { stand_down }
-import ./sign_ins { Someone, invited }
+import ./questions
+import ./rounds
+import ./support/setup { Someone, invited, opened, signed_in, stand_down }
 import ./visits
 import ./voting
 

@@ -2,23 +2,11 @@ import test_tabs { css, open_blank_tab }
 import time
 import server/scenarios { wait }
 import ../share/roles { Role }
-import ./account { sign_in_by_form, signed_in }
 import ./main { play }
-import ./sign_ins { invited }
+import ./support/pages { sign_in_by_form }
+import ./support/setup { invited, opened, outing, signed_in }
 
 with scenarios
-
-pub fn outing(title: Str = "Where shall we go?") -> Wording {
-  Wording { title, background: "", choices: ["The seaside", "The gardens", "A concert"] }
-}
-
-// Opens a question for a week, and returns its id.
-pub fn opened(wording: Wording = outing()) -> Text {
-  secretary = signed_in("secretary")
-  id = secretary.send(Server.questions.add(wording))
-  secretary.send(Server.questions.open(id, Seen.of(wording), Clock.now() + 168h))
-  id
-}
 
 fn phase_of(id: Str) -> Phase { signed_in("secretary").send(Server.questions.one(id)).phase }
 

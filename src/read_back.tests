@@ -2,16 +2,13 @@
 import test_tabs { BoundingBox, BrowserTab, css }
 import server/scenarios { becomes_true, wait }
 import ../site/src/voice { Voice }
-import ./account { sign_in_by_form, signed_in }
-import ./follow_up { progress_on }
 import ./main { play }
-import ./people { added }
 import ./question { Wording }
-import ./questions { opened, outing }
-import ./results { final_votes }
-import ./rounds { team }
-import ./sign_ins { give_sign_in, invited }
-import ./voting { FakeVoice, ballot_of, last_said }
+import ./support/pages { FakeVoice, last_said, sign_in_by_form }
+import ./support/sample { team }
+import ./support/setup {
+  added, ballot_of, final_votes, give_sign_in, invited, opened, outing, progress_on, signed_in,
+}
 import ./visits
 
 with scenarios

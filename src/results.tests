@@ -1,30 +1,15 @@
 import tasks
 import test_tabs { css }
 import server/scenarios { anonymous, kill, move_clock, set_disk_fault, start, wait }
-import ./account { signed_in }
-import ./follow_up { busy_club }
 import ./main { play }
-import ./questions { opened, outing }
-import ./sign_ins { give_sign_in, invited }
-import ./visits { small_club }
-import ./voting { lunch, take_away_vote }
+import ./questions
+import ./support/sample { busy_club, small_club }
+import ./support/setup {
+  final_votes, give_sign_in, invited, lunch, opened, outing, signed_in, take_away_vote, votes_on,
+}
+import ./voting
 
 with scenarios
-
-// Closes the question, and returns the votes for each choice.
-pub fn final_votes(question_id: Str) -> List<Int> {
-  signed_in("secretary").send(Server.questions.close_now(question_id))
-  votes_on(question_id)
-}
-
-pub fn votes_on(question_id: Str) -> List<Int> {
-  closed = signed_in("secretary").send(Server.results.one(question_id)) else panic("no totals")
-  closed.totals.map(total => total.votes)
-}
-
-pub fn struck_out_of(question_id: Str) -> Int {
-  signed_in("secretary").send(Server.results.one(question_id))?.struck_out else panic("no totals")
-}
 
 test "a member's own vote replaces a confirmed one, and is counted once" {
   play(() => {

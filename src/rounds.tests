@@ -1,61 +1,21 @@
-import calls { ExportCall }
+import calls
 import tasks
-import test_tabs { BrowserTab, css }
-import server/scenarios { TestClient, kill, start, stored_rows, wait }
+import test_tabs { css }
+import server/scenarios { kill, start, stored_rows, wait }
 import ../share/roles { Role }
 import ../site/src/voice { Voice }
-import ./account { signed_in }
+import ./account
 import ./main { play }
-import ./people { added }
-import ./questions { opened }
-import ./results { final_votes }
-import ./sign_ins { Someone, account_id_of, give_sign_in, invited }
-import ./striking_out { take_away_sign_in }
-import ./visits
-import ./voting { FakeVoice, last_said, take_away_vote }
+import ./sign_ins
+import ./support/pages { FakeVoice, last_said, loads_shown, rows_shown }
+import ./support/sample { team }
+import ./support/setup {
+  account_id_of, added, final_votes, give_sign_in, places_listed, signed_in, stand_down,
+  take_away_vote,
+}
+import ./voting
 
 with scenarios
-
-// An open question, three helpers, and the ids of three members who want help.
-pub data Team {
-  secretary: TestClient,
-  question_id: Text,
-  hugh: Someone,
-  ida: Someone,
-  jo: Someone,
-  edith: Text,
-  frank: Text,
-  gwen: Text,
-}
-
-pub fn team() -> Team {
-  Team {
-    question_id: opened(),
-    hugh: invited("Hugh", :helper),
-    ida: invited("Ida", :helper),
-    jo: invited("Jo", :helper),
-    edith: added("Edith"),
-    frank: added("Frank"),
-    gwen: added("Gwen"),
-    secretary: signed_in("secretary"),
-  }
-}
-
-pub fn Team.give(self, member_id: Str, helpers: [Someone]) {
-  for helper in helpers { @secretary.send(Server.rounds.fill(member_id, helper.id)) }
-}
-
-// The call that enters "The gardens" for this member.
-pub fn Team.gardens_for(self, member_id: Str) -> ExportCall<()> {
-  Server.visits.enter(@question_id, member_id, 1)
-}
-
-// Each listed member and their helpers, as in "Edith: Hugh Ida".
-pub fn places_listed() -> List<Text> {
-  signed_in("secretary").send(Server.rounds.list()).map(member => {
-    "{member.name}:{member.plan.helpers.map(helper => " {helper.name}").sorted().join("")}"
-  })
-}
 
 test "the secretary fills and frees any place, and a helper their own" {
   play(() => {
@@ -151,15 +111,6 @@ test "of two helpers who ask for the last place at once, one gets it and the oth
 
 // ## Someone who stops being a helper
 
-// Gives them this role, or with none takes away their sign-in.
-pub fn stand_down(helper_id: Str, role: Role?) {
-  match role {
-    some(other) =>
-      signed_in("secretary").send(Server.sign_ins.set_role(account_id_of(helper_id), other))
-    none => _ = take_away_sign_in(helper_id)
-  }
-}
-
 test "someone who stops being a helper loses their places for good, and their entry stands" {
   role: Role? = each(some(Role.member), some(Role.secretary), none)
   play(() => {
@@ -215,15 +166,6 @@ test "a helper who is given places just as they stop being one is left with none
 }
 
 // ## Through the page
-
-// Each row of the Rounds screen, as in "Edith | Hugh | Nobody yet".
-pub fn rows_shown(tab: BrowserTab) -> List<Text> {
-  tab.texts(css("tbody strong, tbody li > span")).chunks(3).map(cells => cells.join(" | "))
-}
-
-pub fn loads_shown(tab: BrowserTab) -> List<Text> {
-  tab.texts(css(".helpers label, .helpers p")).chunks(2).map(cells => cells.join(": "))
-}
 
 test "the Rounds screen has free places first, and each helper's number of members" with test_tabs {
   play(() => {

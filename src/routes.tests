@@ -1,15 +1,19 @@
 // Every route, tried by every kind of caller, with a request that works for whoever may send it.
 import calls { Edit, Seen }
 import server/scenarios { Call, TestClient, anonymous, served_routes, stored_rows }
-import ./account { signed_in }
-import ./follow_up { progress_on }
+import ./account
+import ./follow_up
 import ./main { play }
-import ./people { added, voter }
-import ./questions { opened, outing }
-import ./sign_ins { account_id_of, invited }
-import ./striking_out { cast_stray_vote }
-import ./visits { small_club }
-import ./voting { lunch, take_away_vote }
+import ./people
+import ./questions
+import ./sign_ins
+import ./support/sample { small_club }
+import ./support/setup {
+  Someone, account_id_of, added, cast_stray_vote, invited, lunch, opened, outing, progress_on,
+  signed_in, take_away_vote, voter,
+}
+import ./visits
+import ./voting
 
 with scenarios
 
@@ -73,7 +77,7 @@ fn club_rows() -> List<scenarios.StoredRow> {
 }
 
 // Pat has been a helper and a secretary on this same session, so a role that lingers is noticed.
-fn become(pat: sign_ins.Someone, caller: Caller) -> TestClient {
+fn become(pat: Someone, caller: Caller) -> TestClient {
   (secretary, account_id) = (signed_in("secretary"), account_id_of(pat.id))
   secretary.send(Server.sign_ins.set_role(account_id, :secretary))
   match caller {

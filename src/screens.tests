@@ -1,17 +1,15 @@
 // What has to be true of every screen.
 import test_tabs { BrowserTab, css }
 import server/scenarios { TestClient, anonymous }
-import ./account { signed_in }
 import ./main { play }
-import ./people { added, set_contact }
-import ./questions { opened, outing }
-import ./results { final_votes }
+import ./questions
 import ./rounds
-import ./sharing_out { share_among }
-import ./sign_ins { Someone, give_sign_in, invited }
-import ./striking_out { cast_stray_vote }
-import ./visits { small_club }
-import ./voting { lunch }
+import ./support/sample { small_club, team }
+import ./support/setup {
+  Someone, added, cast_stray_vote, final_votes, give_sign_in, invited, lunch, opened, outing,
+  set_contact, share_among, signed_in, stand_down,
+}
+import ./visits
 
 with scenarios
 
@@ -190,14 +188,14 @@ test "with names of 60 letters, each step of handing over fits a phone in the la
 test "a refusal has room for whole words on a phone, in the largest text" with test_tabs {
   set_time_limit(2m)
   play(() => {
-    club = rounds.team()
+    club = team()
     club.give(club.edith, [club.hugh])
     tab = club.secretary.open_tab("/rounds")
     tab.resize(360, 700)
     for _ in 0..2 { tab.click("Larger text") }
     tab.click("Hand over Hugh's round")
     tab.click("Jo (0 members)")
-    rounds.stand_down(club.jo.id, none)
+    stand_down(club.jo.id, none)
     tab.click("Yes, hand over")
     reason = tab.bounding_box(css("#notices > * > *", text: "Jo is no longer a helper."))
     expect reason.width > reason.height and not tab.overflows_horizontally(css("#notices"))

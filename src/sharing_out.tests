@@ -1,22 +1,16 @@
 // Filling the free places all at once.
 import tasks
 import server/scenarios { kill, start, stored_rows }
-import ./account { signed_in }
 import ./main { play }
-import ./people { added }
-import ./questions { opened }
-import ./results { final_votes }
-import ./rounds { places_listed, stand_down, team }
-import ./sign_ins { Someone, give_sign_in, invited }
+import ./rounds
+import ./support/sample { team }
+import ./support/setup {
+  added, final_votes, give_sign_in, invited, opened, places_listed, share_among, stand_down,
+}
 import ./visits
 import ./voting
 
 with scenarios
-
-// Returns the number of members who still need a helper.
-pub fn share_among(helpers: [Someone]) -> Int {
-  signed_in("secretary").send(Server.rounds.share_out(helpers.map(helper => helper.id)))
-}
 
 test "three helpers get two members each, and neither sharing again nor a restart moves anyone" {
   play(() => {

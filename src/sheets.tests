@@ -2,13 +2,9 @@
 import test_tabs { BrowserTab, css }
 import server/scenarios { wait }
 import ./main { play }
-import ./people { added, set_contact }
-import ./questions { opened }
-import ./rounds { team }
-import ./sharing_out { share_among }
-import ./sign_ins { give_sign_in }
+import ./support/sample { team }
+import ./support/setup { added, give_sign_in, lunch, opened, set_contact, share_among }
 import ./visits
-import ./voting { lunch }
 
 with scenarios
 

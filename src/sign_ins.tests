@@ -1,33 +1,13 @@
 import tasks
 import test_tabs { css }
-import server/scenarios { TestClient, anonymous, checkpoint }
-import ./account { mailed_code, signed_in }
+import server/scenarios { anonymous, checkpoint }
+import ./account
 import ./main { play }
-import ./people { added }
+import ./people
 import ./reset
+import ./support/setup { Someone, account_id_of, added, invited, mailed_code, signed_in }
 
 with scenarios
-
-// Someone who is signed in, and their id on the club's list.
-pub data Someone { client: TestClient, id: Text }
-
-// Adds someone who has a vote, and gives them a sign-in.
-pub fn invited(name: Str, role: Role = :member) -> Someone {
-  id = added(name, wants_help: false)
-  Someone { client: give_sign_in(id, name, role), id }
-}
-
-// Invites them at NAME@example.com, and has them accept.
-pub fn give_sign_in(person_id: Str, name: Str, role: Role = :member) -> TestClient {
-  (secretary, since) = (signed_in("secretary"), checkpoint())
-  secretary.send(Server.sign_ins.invite(person_id, "{name.lower_ascii()}@example.com", role))
-  anonymous().send(Server.reset.set_password(mailed_code(name, since), "a-password"))
-  signed_in(name)
-}
-
-pub fn account_id_of(person_id: Str) -> Text {
-  signed_in("secretary").send(Server.people.one(person_id)).account?.id else panic("no sign-in")
-}
 
 test "the secretary invites a helper, changes their role, and takes their sign-in away"
     with test_tabs {

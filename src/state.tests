@@ -1,9 +1,9 @@
 // These tests break each rule in `State.rules` and `State.invariants` on purpose. The mutations
 // never do, so nothing else would notice if a rule were weakened or removed.
 
-import ./ballot { Choice, Entry, OwnVote, Pair, Visits }
+import ./ballot { Choice, Entry, OwnVote, Pair }
 import ./question { Stage }
-import ./questions { outing }
+import ./support/setup { outing }
 
 fn voter(name: Str) -> Person {
   Person { name, contact: "", has_vote: true, wants_help: true }

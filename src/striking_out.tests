@@ -2,31 +2,19 @@
 import test_tabs { BrowserTab, css }
 import server/scenarios { kill, start, stored_rows, wait }
 import ../site/src/voice { Voice }
-import ./account { signed_in }
-import ./follow_up { progress_on }
+import ./follow_up
 import ./main { play }
-import ./people { added }
-import ./questions { opened }
-import ./results { final_votes, struck_out_of }
-import ./sign_ins { account_id_of, give_sign_in, invited }
-import ./visits { small_club }
-import ./voting { FakeVoice, last_said, take_away_vote }
+import ./questions
+import ./support/pages { FakeVoice, last_said }
+import ./support/sample { small_club }
+import ./support/setup {
+  account_id_of, added, cast_stray_vote, final_votes, give_sign_in, invited, opened, signed_in,
+  struck_out_of, take_away_sign_in, take_away_vote,
+}
+import ./visits
+import ./voting
 
 with scenarios
-
-// Returns the id that its account had.
-pub fn take_away_sign_in(person_id: Str) -> Text {
-  account_id = account_id_of(person_id)
-  signed_in("secretary").send(Server.sign_ins.remove(account_id))
-  account_id
-}
-
-// Has a stranger vote for the first choice on this member's line, and then takes that sign-in away.
-// Returns the id that its account had.
-pub fn cast_stray_vote(question_id: Str, member_id: Str, stranger: Str) -> Text {
-  give_sign_in(member_id, stranger).send(Server.voting.cast(question_id, 0))
-  take_away_sign_in(member_id)
-}
 
 // Returns what the secretary is told before they confirm.
 fn take_away_by_page(person_id: Str) -> Text {

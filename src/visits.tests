@@ -1,34 +1,21 @@
-import calls { ExportCall, Seen }
+import calls { Seen }
 import tasks
 import test_tabs { css }
 import server/scenarios { TestClient, becomes_true, kill, start, wait }
-import ./account { signed_in }
-import ./follow_up { progress_on }
+import ../site/src/voice { Voice }
+import ./account
+import ./follow_up
 import ./main { play }
-import ./people { added, set_contact }
-import ./questions { opened, outing }
-import ./results { final_votes }
-import ./sign_ins { account_id_of, give_sign_in, invited }
-import ./voting { answer, ballot_of, both_visits_made, lunch, take_away_vote }
+import ./sign_ins
+import ./support/pages { FakeVoice, answer, last_said }
+import ./support/sample { Club, small_club }
+import ./support/setup {
+  account_id_of, added, ballot_of, final_votes, give_sign_in, invited, lunch, opened, outing,
+  progress_on, set_contact, signed_in, take_away_vote,
+}
+import ./voting
 
 with scenarios
-
-// An open question, two helpers, and a member who wants their help.
-pub data Club { question_id: Text, hugh: TestClient, ida: TestClient, edith_id: Text }
-
-pub fn small_club() -> Club {
-  Club {
-    question_id: opened(),
-    hugh: invited("Hugh", :helper).client,
-    ida: invited("Ida", :helper).client,
-    edith_id: added("Edith"),
-  }
-}
-
-// The call that enters an answer for Edith.
-pub fn Club.entering(self, choice: Int) -> ExportCall<()> {
-  Server.visits.enter(@question_id, @edith_id, choice)
-}
 
 fn Club.need_from(self, helper: TestClient) -> Need {
   helper.send(Server.visits.one(@edith_id)).questions[0].need
@@ -159,6 +146,8 @@ test "an entry is saved once, and kept, even if the server crashes or its disk f
 
 // ## Through the page
 
+const both_visits_made = "Both visits have been made. Your answer counts if both helpers heard the same. If not, the secretary is told."
+
 test "a helper's list says which visit each member needs, and then has their own entries"
     with test_tabs {
   play(() => {
@@ -231,6 +220,31 @@ test "two helpers take a member through every question" with test_tabs {
       == ["{both_visits_made} If you vote now, only this vote will count."]
     answer(edith, "The seaside")
     expect edith.is_visible("You voted for “The seaside”.")
+  })
+}
+
+test "a member is shown and told the same whether or not their helpers agreed"
+    with test_tabs, Voice = FakeVoice {} {
+  (idas_entry, secretary_sees) = each((1, "Confirmed by two helpers"), (0, "Helpers disagreed"))
+  play(() => {
+    club = small_club()
+    club.hugh.send(club.entering(1))
+    club.ida.send(club.entering(idas_entry))
+    office = signed_in("secretary").open_tab("/questions/{club.question_id}")
+    expect office.is_visible(secretary_sees)
+
+    tab = give_sign_in(club.edith_id, "Edith").open_tab("/")
+    tab.click("Read aloud to me")
+    expect tab.texts(css(".lead, .marked, a.primary"))
+      == ["You've answered every question. Thank you.", both_visits_made]
+    expect last_said() == "Hello, Edith. You've answered every question. Thank you."
+
+    tab.click("Where shall we go?")
+    reminder = "{both_visits_made} If you vote now, only this vote will count."
+    expect tab.texts(css(".note")) == [reminder]
+    expect last_said().starts_with("{reminder} Where shall we go? Number 1:")
+    answer(tab, "A concert")
+    expect final_votes(club.question_id) == [0, 0, 1]
   })
 }
 

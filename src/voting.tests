@@ -1,30 +1,18 @@
-import calls { Edit, Seen }
-import test_tabs { BrowserTab, css }
-import server/scenarios { TestClient, anonymous, becomes_true, wait }
+import calls
+import test_tabs { css }
+import server/scenarios { anonymous, becomes_true, wait }
 import ../site/src/voice { Voice }
-import ./account { sign_in_by_form, signed_in }
-import ./follow_up { progress_on }
 import ./main { play }
-import ./people { Details, added, voter }
-import ./questions { opened, outing }
-import ./results { final_votes }
-import ./sign_ins { account_id_of, give_sign_in, invited }
-import ./visits { small_club }
+import ./questions
+import ./sign_ins
+import ./support/pages { FakeVoice, answer, last_said, sign_in_by_form }
+import ./support/setup {
+  account_id_of, added, ballot_of, give_sign_in, invited, lunch, opened, outing, progress_on,
+  signed_in, take_away_vote,
+}
+import ./visits
 
 with scenarios
-
-pub fn ballot_of(member: TestClient, question_id: Str) -> OwnBallot {
-  member.send(Server.voting.one(question_id)).ballot
-}
-
-pub fn take_away_vote(id: Str) {
-  secretary = signed_in("secretary")
-  details = secretary.send(Server.people.one(id)).details
-  _ = secretary.send(Server.people.update(id, Edit.of(details, Details {
-    ..details,
-    has_vote: false,
-  })))
-}
 
 test "a member can change their vote until the question closes" {
   play(() => {
@@ -79,18 +67,6 @@ test "a new sign-in has the same ballot, and isn't shown its choice" {
 }
 
 // ## Through the page
-
-pub fn lunch() -> Wording {
-  Wording { title: "Shall we have lunch?", background: "It costs $12.", choices: ["Yes", "No"] }
-}
-
-// Picks a choice, and agrees when it's read back.
-pub fn answer(tab: BrowserTab, label: Str) {
-  tab.click(label)
-  expect tab.texts(css(".chosen")) == [label]
-  wait(1s)
-  tab.click("Yes, that's right")
-}
 
 test "a member is taken through the questions one at a time, soonest first" with test_tabs {
   play(() => {
@@ -208,18 +184,6 @@ test "a member whose session ends as they confirm signs in, and isn't asked to a
 }
 
 // ## By ear
-
-pub data FakeVoice {}
-
-pub FakeVoice is Voice {
-  fn say(self, _text: Str) -> Voice.say { :ended }
-  fn hush(self) {}
-}
-
-pub fn last_said() -> Text {
-  wait(1s)
-  Voice.say.calls.last()?.args.text else ""
-}
 
 test "a member votes by ear and by keys alone" with test_tabs, Voice = FakeVoice {} {
   play(() => {
@@ -472,34 +436,5 @@ test "a name of 60 letters fits across a phone in each read-back, in the largest
     tab.click("The gardens")
     expect tab.has_text(css("main"), "This is {name}'s")
     expect not tab.overflows_horizontally(css("html"))
-  })
-}
-
-// ## With a helper in the room
-
-pub const both_visits_made = "Both visits have been made. Your answer counts if both helpers heard the same. If not, the secretary is told."
-
-test "a member is shown and told the same whether or not their helpers agreed"
-    with test_tabs, Voice = FakeVoice {} {
-  (idas_entry, secretary_sees) = each((1, "Confirmed by two helpers"), (0, "Helpers disagreed"))
-  play(() => {
-    club = small_club()
-    club.hugh.send(club.entering(1))
-    club.ida.send(club.entering(idas_entry))
-    office = signed_in("secretary").open_tab("/questions/{club.question_id}")
-    expect office.is_visible(secretary_sees)
-
-    tab = give_sign_in(club.edith_id, "Edith").open_tab("/")
-    tab.click("Read aloud to me")
-    expect tab.texts(css(".lead, .marked, a.primary"))
-      == ["You've answered every question. Thank you.", both_visits_made]
-    expect last_said() == "Hello, Edith. You've answered every question. Thank you."
-
-    tab.click("Where shall we go?")
-    reminder = "{both_visits_made} If you vote now, only this vote will count."
-    expect tab.texts(css(".note")) == [reminder]
-    expect last_said().starts_with("{reminder} Where shall we go? Number 1:")
-    answer(tab, "A concert")
-    expect final_votes(club.question_id) == [0, 0, 1]
   })
 }
