@@ -3,7 +3,7 @@ import test_tabs { BrowserTab, css }
 import server/scenarios { TestClient, wait }
 import ../site/src/voice { Voice }
 import ./main { play }
-import ./support/pages { FakeVoice }
+import ./support/pages { FakeVoice, use_largest_text_on_phone }
 import ./support/setup { added, final_votes, invited, lunch, opened }
 
 with scenarios
@@ -147,8 +147,8 @@ test "the words that ask for a press are in sight on a phone, in the largest tex
     (edith, _) = (invited("Edith", :helper).client, opened())
     _ = final_votes(opened(wording: lunch()))
     tab = edith.open_tab(address)
-    tab.resize(360, 700)
-    for label in ["Larger text", "Larger text", "Read aloud to me"] { tab.click(label) }
+    use_largest_text_on_phone(tab)
+    tab.click("Read aloud to me")
     wait(1s)
     Voice.say.answer_next(:needs_press)
     tab.visit(address)

@@ -1,14 +1,14 @@
-import calls { Edit }
+import calls
 import test_tabs { css }
-import server/scenarios { TestClient, becomes_true, wait }
+import server/scenarios { becomes_true, wait }
+import ../share/roles { Role }
 import ./account
 import ./main { play }
 import ./people { Details }
-import ./sign_ins
 import ./support/sample { Club, busy_club, disagreeing_club, small_club }
 import ./support/setup {
-  account_id_of, added, give_sign_in, invited, lunch, opened, progress_on, set_contact, signed_in,
-  voter, votes_on,
+  added, change_role, edit_person, give_sign_in, invited, lunch, opened, progress_on, set_contact,
+  signed_in, voter, votes_on,
 }
 import ./visits
 import ./voting
@@ -138,21 +138,16 @@ test "a question lists every voter while it's open, and then only those who answ
 test "a helper who has become secretary is sent to another secretary" with test_tabs {
   play(() => {
     club = disagreeing_club()
-    make_secretary(club.hugh)
+    change_role(club.hugh.send(Server.account.me()).id, Role.secretary)
     expect club.hugh.open_tab("/follow-up").texts(css(".group h3, .group strong"))
       == ["Ask another secretary, as you were one of the helpers (1)", "Edith"]
   })
 }
 
-fn make_secretary(helper: TestClient) {
-  account_id = account_id_of(helper.send(Server.account.me()).id)
-  signed_in("secretary").send(Server.sign_ins.set_role(account_id, :secretary))
-}
-
 test "a helper who has become secretary is warned of answers that may not count" with test_tabs {
   play(() => {
     club = disagreeing_club()
-    make_secretary(club.hugh)
+    change_role(club.hugh.send(Server.account.me()).id, Role.secretary)
     tab = club.hugh.open_tab("/questions/{club.question_id}")
     tab.click("Close now")
     expect tab.has_text(
@@ -172,7 +167,10 @@ test "whoever the secretary is, no figure is wrong and no answer is lost without
       [copy club.hugh, copy club.ida][i].send(club.entering(choice))
     }
 
-    if was_helper { make_secretary(club.hugh) }
+    if was_helper {
+      change_role(club.hugh.send(Server.account.me()).id, Role.secretary)
+    }
+
     tab = (if was_helper { club.hugh } else { signed_in("secretary") }).open_tab("/")
     is_flagged = tab.texts(css("dd")).any(figure => figure != "0")
 
@@ -209,7 +207,7 @@ test "starting again promises new visits just when helpers will be sent the memb
       [copy club.hugh, copy club.ida][i].send(club.entering(choice))
     }
 
-    _ = secretary.send(Server.people.update(club.edith_id, Edit.of(voter("Edith"), details)))
+    edit_person(club.edith_id, _ => details)
 
     tab = secretary.open_tab("/questions/{club.question_id}")
     tab.click("Start again for Edith")

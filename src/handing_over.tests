@@ -9,8 +9,8 @@ import ./sign_ins
 import ./support/pages { headings_and_names, loads_shown, rows_shown }
 import ./support/sample { Team, team }
 import ./support/setup {
-  Someone, account_id_of, added, final_votes, give_sign_in, invited, places_listed, progress_on,
-  share_among, signed_in, stand_down, take_away_vote,
+  Someone, account_id_of, added, change_role, final_votes, give_sign_in, invited, places_listed,
+  progress_on, share_among, signed_in, take_away_vote,
 }
 import ./visits
 import ./voting
@@ -83,7 +83,7 @@ test "only the secretary hands over, and only a round that has members, to anoth
     expect hand_over(stranger, club.jo) fails e and e.kind is :not_found
     expect hand_over(club.hugh, stranger) fails e and e.kind is :not_found
     for role in [some(Role.member), some(Role.secretary), none] {
-      stand_down(kit.id, role)
+      change_role(kit.id, role)
       expect hand_over(club.hugh, kit) fails e and e.message == "Kit is no longer a helper."
     }
 
@@ -256,7 +256,7 @@ test "a secretary whose question has gone out of date is told why it's refused" 
     tab = club.secretary.open_tab("/rounds")
     choose(tab, "Hugh", "Kit")
     if is_kit_stood_down {
-      stand_down(kit.id, Role.member)
+      change_role(kit.id, Role.member)
     } else {
       _ = hand_over(club.hugh, club.jo)
     }

@@ -9,20 +9,12 @@ import ./people { Details }
 import ./person { likeness }
 import ./question { Wording }
 import ./questions
-import ./support/setup { added, final_votes, outing, signed_in, voter }
+import ./support/setup { added, edit_person, final_votes, outing, signed_in, voter }
 
 with scenarios
 
-// Returns why the secretary can't save these details, or none if they were saved.
-fn refusal_to_edit(id: Str, details: Details) -> Text? {
-  secretary = signed_in("secretary")
-  saved = secretary.send(Server.people.one(id)).details
-  _ = secretary.send(Server.people.update(id, Edit.of(saved, details))) catch e { return e.message }
-  none
-}
-
-fn is_taken_by(name: Str, refusal: Text?) -> Bool {
-  refusal is some(message) and message.starts_with("{name} is already on the list.")
+fn is_taken_by(name: Str, refusal: Str) -> Bool {
+  refusal.starts_with("{name} is already on the list.")
 }
 
 test "a name that's spaced or typed another way is refused, as a new person or a new name" {
@@ -36,9 +28,9 @@ test "a name that's spaced or typed another way is refused, as a new person or a
   play(() => {
     (id, gwen) = (added(listed), added("Gwen"))
     expect added(again) fails e and is_taken_by(listed, e.message)
-    expect is_taken_by(listed, refusal_to_edit(gwen, voter(again)))
+    expect edit_person(gwen, _ => voter(again)) fails e and is_taken_by(listed, e.message)
     expect added("J. R. Smyth") succeeds
-    expect refusal_to_edit(id, voter(again)) is none
+    expect edit_person(id, _ => voter(again)) succeeds
   })
 }
 
@@ -117,8 +109,8 @@ test "a club that has such a pair starts, keeps its votes, and can edit either p
   name = each("J. R. Smith", "J.R. Smith")
   play_with_two_smiths(() => {
     id = id_of(name)
-    expect refusal_to_edit(id, Details { ..voter(name), has_vote: false }) is none
-    expect refusal_to_edit(id, voter("John Smith")) is none
+    expect edit_person(id, _ => Details { ..voter(name), has_vote: false }) succeeds
+    expect edit_person(id, _ => voter("John Smith")) succeeds
     expect final_votes(signed_in("secretary").send(Server.questions.list())[0].id) == [0, 1]
   })
 }
@@ -127,6 +119,6 @@ test "neither of such a pair is given a third spacing of that name" {
   (name, other) = each(("J. R. Smith", "J.R. Smith"), ("J.R. Smith", "J. R. Smith"))
   respaced = each("J.R.Smith", "{name} ", other)
   play_with_two_smiths(() => {
-    expect is_taken_by(other, refusal_to_edit(id_of(name), voter(respaced)))
+    expect edit_person(id_of(name), _ => voter(respaced)) fails e and is_taken_by(other, e.message)
   })
 }

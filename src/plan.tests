@@ -4,7 +4,7 @@ import ../share/roles { Role }
 import ./main { play }
 import ./questions
 import ./rounds
-import ./support/setup { Someone, invited, opened, signed_in, stand_down }
+import ./support/setup { Someone, change_role, invited, opened, signed_in }
 import ./visits
 import ./voting
 
@@ -125,7 +125,7 @@ fn send(club: [Someone], question_id: Str, step: Step) -> Int {
       secretary.post_call(Server.rounds.share_out([a, b, c].map(it => club[it].id)))
     :hand_over(from, to) => secretary.post_call(Server.rounds.hand_over(club[from].id, club[to].id))
     :set_role(helper, is_helper) => {
-      stand_down(club[helper].id, if is_helper { Role.helper } else { Role.member })
+      change_role(club[helper].id, if is_helper { Role.helper } else { Role.member })
       return 200
     }
     :set_wish(member, wants_help) =>

@@ -10,7 +10,7 @@ import ./sign_ins
 import ./support/pages { FakeVoice, last_said, loads_shown, rows_shown }
 import ./support/sample { team }
 import ./support/setup {
-  account_id_of, added, final_votes, give_sign_in, places_listed, signed_in, stand_down,
+  account_id_of, added, change_role, final_votes, give_sign_in, places_listed, signed_in,
   take_away_vote,
 }
 import ./voting
@@ -119,7 +119,7 @@ test "someone who stops being a helper loses their places for good, and their en
     for id in [copy club.edith, copy club.gwen] { club.give(id, [club.hugh, club.ida]) }
     gwen.send(Server.voting.set_wants_help(false))
     club.hugh.client.send(club.gardens_for(club.edith))
-    stand_down(club.hugh.id, role)
+    change_role(club.hugh.id, role)
     expect places_listed() == ["Edith: Ida", "Frank:"]
     expect signed_in("secretary").send(Server.rounds.helpers()).map(it => it.name) == ["Ida", "Jo"]
 
@@ -127,7 +127,7 @@ test "someone who stops being a helper loses their places for good, and their en
     if role is none {
       _ = give_sign_in(club.hugh.id, "Hugh", :helper)
     } else {
-      stand_down(club.hugh.id, Role.helper)
+      change_role(club.hugh.id, Role.helper)
     }
 
     gwen.send(Server.voting.set_wants_help(true))
@@ -250,7 +250,7 @@ test "a member who wants help sees and hears who will call" with test_tabs, Voic
     expect last_said()
       == "Hello, Edith. Your helpers are Hugh and Ida. {waiting} Press Start voting."
 
-    stand_down(club.hugh.id, role)
+    change_role(club.hugh.id, role)
     wait(5s)
     expect tab.texts(css(".lead")) == ["Your helper is Ida", waiting]
     expect last_said().starts_with("Hello, Edith. Your helper is Ida. ")

@@ -4,10 +4,11 @@ import server/scenarios { TestClient, anonymous }
 import ./main { play }
 import ./questions
 import ./rounds
+import ./support/pages { use_largest_text_on_phone }
 import ./support/sample { small_club, team }
 import ./support/setup {
-  Someone, added, cast_stray_vote, final_votes, give_sign_in, invited, lunch, opened, outing,
-  set_contact, share_among, signed_in, stand_down,
+  Someone, added, cast_stray_vote, change_role, final_votes, give_sign_in, invited, lunch, opened,
+  outing, set_contact, share_among, signed_in,
 }
 import ./visits
 
@@ -67,8 +68,7 @@ test "every link that someone is shown leads to a screen that they may use" with
 test "the list of people fits across a phone, in the largest text" with test_tabs {
   play(() => {
     tab = signed_in("secretary").open_tab("/people")
-    tab.resize(360, 700)
-    for _ in 0..2 { tab.click("Larger text") }
+    use_largest_text_on_phone(tab)
     expect not tab.overflows_horizontally(css("html"))
   })
 }
@@ -78,8 +78,7 @@ test "every screen fits across a phone, in the largest text" with test_tabs {
   reader = each(Reader.all)
   play(() => {
     tab = reader.arrive()
-    tab.resize(360, 700)
-    for _ in 0..2 { tab.click("Larger text") }
+    use_largest_text_on_phone(tab)
     var too_wide = List<Text>()
     tour(tab, _ => {
       if tab.overflows_horizontally(css("html")) { too_wide.push(tab.title()) }
@@ -96,8 +95,7 @@ test "a confirmation has room for whole words on a phone, in the largest text" w
     club.hugh.send(club.entering(0))
     _ = cast_stray_vote(club.question_id, added("Frank"), "Gus")
     tab = signed_in("secretary").open_tab("/questions/{club.question_id}")
-    tab.resize(360, 700)
-    for _ in 0..2 { tab.click("Larger text") }
+    use_largest_text_on_phone(tab)
     var cramped = List<Text>()
     for label in [
       "Strike out the vote in Frank's name",
@@ -137,8 +135,7 @@ test "with names of 60 letters, the screens about rounds fit a phone in the larg
     }
 
     tab = client.open_tab("/")
-    tab.resize(360, 700)
-    for _ in 0..2 { tab.click("Larger text") }
+    use_largest_text_on_phone(tab)
     for address in addresses {
       tab.visit(address)
       expect (address, tab.overflows_horizontally(css("html"))) == (address, false)
@@ -165,8 +162,7 @@ test "with names of 60 letters, each step of handing over fits a phone in the la
     _ = (added("Edith"), share_among([hugh, wanda]))
     _ = (added("Frank"), share_among([hugh]))
     tab = signed_in("secretary").open_tab("/rounds")
-    tab.resize(360, 700)
-    for _ in 0..2 { tab.click("Larger text") }
+    use_largest_text_on_phone(tab)
     labels: List<Text> = ["Hand over {"H".repeat(60)}'s round", "{"W".repeat(60)} (1 member)"]
     for label in labels {
       expect not tab.overflows_horizontally(css("html"))
@@ -191,11 +187,10 @@ test "a refusal has room for whole words on a phone, in the largest text" with t
     club = team()
     club.give(club.edith, [club.hugh])
     tab = club.secretary.open_tab("/rounds")
-    tab.resize(360, 700)
-    for _ in 0..2 { tab.click("Larger text") }
+    use_largest_text_on_phone(tab)
     tab.click("Hand over Hugh's round")
     tab.click("Jo (0 members)")
-    stand_down(club.jo.id, none)
+    change_role(club.jo.id, none)
     tab.click("Yes, hand over")
     reason = tab.bounding_box(css("#notices > * > *", text: "Jo is no longer a helper."))
     expect reason.width > reason.height and not tab.overflows_horizontally(css("#notices"))

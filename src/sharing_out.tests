@@ -5,7 +5,7 @@ import ./main { play }
 import ./rounds
 import ./support/sample { team }
 import ./support/setup {
-  added, final_votes, give_sign_in, invited, opened, places_listed, share_among, stand_down,
+  added, change_role, final_votes, give_sign_in, invited, opened, places_listed, share_among,
 }
 import ./visits
 import ./voting
@@ -78,7 +78,7 @@ test "only the secretary shares out, and only among helpers" {
         and e.kind is :forbidden
     }
 
-    stand_down(club.jo.id, none)
+    change_role(club.jo.id, none)
     expect share_among([club.hugh, club.jo]) fails e
       and e.message == "Only a helper can have a place."
     expect share_among([]) fails e and e.message == "First tick the helpers to share out among."

@@ -5,7 +5,7 @@ import ../site/src/voice { Voice }
 import ./follow_up
 import ./main { play }
 import ./questions
-import ./support/pages { FakeVoice, last_said }
+import ./support/pages { FakeVoice, last_said, use_largest_text_on_phone }
 import ./support/sample { small_club }
 import ./support/setup {
   account_id_of, added, cast_stray_vote, final_votes, give_sign_in, invited, opened, signed_in,
@@ -288,8 +288,7 @@ test "the question about a strike fits across a phone, with the longest name in 
     (id, name) = (opened(), "W".repeat(60))
     _ = cast_stray_vote(id, added(name), "Gus")
     tab = signed_in("secretary").open_tab("/questions/{id}")
-    tab.resize(360, 700)
-    for _ in 0..2 { tab.click("Larger text") }
+    use_largest_text_on_phone(tab)
     expect not tab.overflows_horizontally(css("html"))
     tab.click("Strike out the vote in {name}'s name")
     expect not tab.overflows_horizontally(css("dialog"))

@@ -6,12 +6,11 @@ import ../site/src/voice { Voice }
 import ./account
 import ./follow_up
 import ./main { play }
-import ./sign_ins
 import ./support/pages { FakeVoice, answer, last_said }
 import ./support/sample { Club, small_club }
 import ./support/setup {
-  account_id_of, added, ballot_of, final_votes, give_sign_in, invited, lunch, opened, outing,
-  progress_on, set_contact, signed_in, take_away_vote,
+  added, ballot_of, final_votes, give_sign_in, invited, lunch, opened, outing, progress_on,
+  set_contact, signed_in, take_away_sign_in, take_away_vote,
 }
 import ./voting
 
@@ -43,7 +42,7 @@ test "a helper with a new sign-in is still the same helper" {
     club = small_club()
     hugh_id = club.hugh.send(Server.account.me()).id
     club.hugh.send(club.entering(1))
-    signed_in("secretary").send(Server.sign_ins.remove(account_id_of(hugh_id)))
+    _ = take_away_sign_in(hugh_id)
     expect give_sign_in(hugh_id, "hughie", :helper).send(club.entering(1)) fails e
       and e.message.contains("A different helper")
   })

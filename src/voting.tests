@@ -4,11 +4,10 @@ import server/scenarios { anonymous, becomes_true, wait }
 import ../site/src/voice { Voice }
 import ./main { play }
 import ./questions
-import ./sign_ins
-import ./support/pages { FakeVoice, answer, last_said, sign_in_by_form }
+import ./support/pages { FakeVoice, answer, last_said, sign_in_by_form, use_largest_text_on_phone }
 import ./support/setup {
-  account_id_of, added, ballot_of, give_sign_in, invited, lunch, opened, outing, progress_on,
-  signed_in, take_away_vote,
+  added, ballot_of, give_sign_in, invited, lunch, opened, outing, progress_on, signed_in,
+  take_away_sign_in, take_away_vote,
 }
 import ./visits
 
@@ -60,7 +59,7 @@ test "a new sign-in has the same ballot, and isn't shown its choice" {
   play(() => {
     (edith, id) = (invited("Edith"), opened())
     edith.client.send(Server.voting.cast(id, 1))
-    signed_in("secretary").send(Server.sign_ins.remove(account_id_of(edith.id)))
+    _ = take_away_sign_in(edith.id)
     renewed = give_sign_in(edith.id, "edie")
     expect ballot_of(renewed, id) == OwnBallot { standing: :voted_themselves, choice: none }
   })
@@ -129,8 +128,7 @@ test "the longest question fits across a phone, in the largest text" with test_t
     }
 
     tab = invited("Edith").client.open_tab("/vote/{opened(wording: long)}")
-    tab.resize(360, 700)
-    for _ in 0..2 { tab.click("Larger text") }
+    use_largest_text_on_phone(tab)
     for label in ["W".repeat(60), "Yes, that's right", "Finish", "Results"] {
       tab.click(label)
       wait(1s)
@@ -429,8 +427,7 @@ test "a name of 60 letters fits across a phone in each read-back, in the largest
       give_sign_in(member_id, "Edith").open_tab("/")
     }
 
-    tab.resize(360, 700)
-    for _ in 0..2 { tab.click("Larger text") }
+    use_largest_text_on_phone(tab)
     expect not tab.overflows_horizontally(css("html"))
     if not is_visit { tab.click("Start voting") }
     tab.click("The gardens")

@@ -17,6 +17,12 @@ pub fn answer(tab: BrowserTab, label: Str) {
   tab.click("Yes, that's right")
 }
 
+// Makes the tab 360 pixels by 700, and goes from the usual size of text to the largest.
+pub fn use_largest_text_on_phone(tab: BrowserTab) {
+  tab.resize(360, 700)
+  for _ in 0..2 { tab.click("Larger text") }
+}
+
 // ## The voice
 
 pub data FakeVoice {}

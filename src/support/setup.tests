@@ -28,20 +28,16 @@ pub fn added(name: Str, wants_help: Bool = true) -> Text {
   signed_in("secretary").send(Server.people.add(voter(name, wants_help: wants_help)))
 }
 
-pub fn set_contact(id: Str, contact: Contact) {
+// `change` is given their saved details, and returns the new ones.
+pub fn edit_person(id: Str, change: fn(Details) -> Details) {
   secretary = signed_in("secretary")
-  details = secretary.send(Server.people.one(id)).details
-  _ = secretary.send(Server.people.update(id, Edit.of(details, Details { ..details, contact })))
+  saved = secretary.send(Server.people.one(id)).details
+  _ = secretary.send(Server.people.update(id, Edit.of(saved, change(saved))))
 }
 
-pub fn take_away_vote(id: Str) {
-  secretary = signed_in("secretary")
-  details = secretary.send(Server.people.one(id)).details
-  _ = secretary.send(Server.people.update(id, Edit.of(details, Details {
-    ..details,
-    has_vote: false,
-  })))
-}
+pub fn set_contact(id: Str, contact: Contact) { edit_person(id, it => Details { ..it, contact }) }
+
+pub fn take_away_vote(id: Str) { edit_person(id, it => Details { ..it, has_vote: false }) }
 
 // ## Sign-ins
 
@@ -88,11 +84,11 @@ pub fn take_away_sign_in(person_id: Str) -> Text {
 }
 
 // Gives them this role, or with none takes away their sign-in.
-pub fn stand_down(helper_id: Str, role: Role?) {
+pub fn change_role(person_id: Str, role: Role?) {
   match role {
     some(other) =>
-      signed_in("secretary").send(Server.sign_ins.set_role(account_id_of(helper_id), other))
-    none => _ = take_away_sign_in(helper_id)
+      signed_in("secretary").send(Server.sign_ins.set_role(account_id_of(person_id), other))
+    none => _ = take_away_sign_in(person_id)
   }
 }
 
