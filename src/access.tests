@@ -12,10 +12,10 @@ import ./people
 import ./questions
 import ./rounds
 import ./sign_ins
-import ./support/sample { Club, small_club }
+import ./support/sample { Club, sample_club }
 import ./support/setup {
-  account_id_of, added, cast_stray_vote, give_sign_in, invited, lunch, opened, outing, progress_on,
-  signed_in, voter,
+  account_id_of, added, cast_stray_vote, change_role, give_sign_in, invited, lunch, opened, outing,
+  progress_on, signed_in, voter,
 }
 import ./visits
 import ./voting
@@ -106,14 +106,14 @@ fn set_up_member(name: Str) -> Customer {
 test "only the secretary can tell what a member's email address is" with scenarios {
   set_time_limit(5m)
   two_worlds.run(play, worlds => {
-    (secretary, club) = (signed_in("secretary"), small_club())
+    club = sample_club()
     edith = club.edith_id
-    outsiders = [copy club.hugh, invited("Frank").client, anonymous()]
+    outsiders = [copy club.hugh.client, give_sign_in(club.frank_id, "Frank"), anonymous()]
     _ = worlds.secretly_either(
-      owner: secretary,
+      owner: club.secretary,
       outsiders: outsiders,
-      () => secretary.post_call(Server.sign_ins.invite(edith, "edith@example.com", :member)),
-      () => secretary.post_call(Server.sign_ins.invite(edith, "edie1@example.com", :member)),
+      () => club.secretary.post_call(Server.sign_ins.invite(edith, "edith@example.com", :member)),
+      () => club.secretary.post_call(Server.sign_ins.invite(edith, "edie1@example.com", :member)),
     )
 
     probe(outsiders, club)
@@ -126,11 +126,16 @@ test "nobody else can tell how a member voted, or whether it's what she told her
   set_time_limit(5m)
   heard: List<Int> = each([], [0], [0, 0], [0, 2])
   two_worlds.run(play, worlds => {
-    club = small_club()
+    club = sample_club()
     edith = give_sign_in(club.edith_id, "Edith")
-    helpers = [copy club.hugh, copy club.ida]
+    helpers = [copy club.hugh.client, copy club.ida.client]
     for i, choice in heard { helpers[i].send(club.entering(choice)) }
-    outsiders = [signed_in("secretary"), copy club.hugh, copy club.ida, invited("Frank").client]
+    outsiders = [
+      signed_in("secretary"),
+      copy club.hugh.client,
+      copy club.ida.client,
+      give_sign_in(club.frank_id, "Frank"),
+    ]
     _ = worlds.secretly_either(
       owner: edith,
       outsiders: outsiders,
@@ -148,21 +153,21 @@ test "a helper can't tell what the other entered, at any time, even on the membe
   set_time_limit(5m)
   is_hugh_first = each(true, false)
   two_worlds.run(play, worlds => {
-    club = small_club()
+    club = sample_club()
     edith = give_sign_in(club.edith_id, "Edith")
-    if is_hugh_first { club.hugh.send(club.entering(0)) }
-    outsiders = [copy club.hugh, invited("Jo", :helper).client, invited("Frank").client, edith]
+    if is_hugh_first { club.hugh.client.send(club.entering(0)) }
+    outsiders = [copy club.hugh.client, club.jo.client, give_sign_in(club.frank_id, "Frank"), edith]
     _ = worlds.secretly_either(
       owner: signed_in("secretary"),
       outsiders: outsiders,
-      () => club.ida.post_call(club.entering(0)),
-      () => club.ida.post_call(club.entering(1)),
+      () => club.ida.client.post_call(club.entering(0)),
+      () => club.ida.client.post_call(club.entering(1)),
     )
 
-    _ = club.hugh.send(Server.visits.list())
-    _ = club.hugh.send(Server.visits.one(club.edith_id))
-    _ = club.hugh.post_call(club.entering(0))
-    _ = club.hugh.post_call(Server.visits.take_back(club.question_id, club.edith_id))
+    _ = club.hugh.client.send(Server.visits.list())
+    _ = club.hugh.client.send(Server.visits.one(club.edith_id))
+    _ = club.hugh.client.post_call(club.entering(0))
+    _ = club.hugh.client.post_call(Server.visits.take_back(club.question_id, club.edith_id))
     probe(outsiders, club)
   })
 }
@@ -170,18 +175,17 @@ test "a helper can't tell what the other entered, at any time, even on the membe
 test "a helper who becomes secretary still can't tell what the other entered" with scenarios {
   set_time_limit(5m)
   two_worlds.run(play, worlds => {
-    (secretary, club) = (signed_in("secretary"), small_club())
-    club.hugh.send(club.entering(0))
+    club = sample_club()
+    club.hugh.client.send(club.entering(0))
     _ = worlds.secretly_either(
-      owner: secretary,
-      outsiders: [copy club.hugh],
-      () => club.ida.post_call(club.entering(0)),
-      () => club.ida.post_call(club.entering(1)),
+      owner: club.secretary,
+      outsiders: [copy club.hugh.client],
+      () => club.ida.client.post_call(club.entering(0)),
+      () => club.ida.client.post_call(club.entering(1)),
     )
 
-    account_id = account_id_of(club.hugh.send(Server.account.me()).id)
-    secretary.send(Server.sign_ins.set_role(account_id, :secretary))
-    _ = club.hugh.send(Server.follow_up.open_questions())
+    change_role(club.hugh.id, Role.secretary)
+    _ = club.hugh.client.send(Server.follow_up.open_questions())
 
     // Nor does a refusal tell him whether he has guessed right.
     guess = Seen.of(Progress {
@@ -189,8 +193,10 @@ test "a helper who becomes secretary still can't tell what the other entered" wi
       standing: Standing.confirmed,
     })
 
-    _ = club.hugh.post_call(Server.follow_up.start_again(club.question_id, club.edith_id, guess))
-    probe([copy club.hugh], club)
+    _ = club.hugh.client.post_call(
+      Server.follow_up.start_again(club.question_id, club.edith_id, guess)
+    )
+    probe([copy club.hugh.client], club)
   })
 }
 
@@ -198,7 +204,7 @@ test "a helper who becomes secretary still can't tell what the other entered" wi
 // agree. Those for Walter and Alma work for a secretary, and leave Edith's ballot as it is.
 fn probe(outsiders: [TestClient], club: Club) {
   (secretary, walter) = (signed_in("secretary"), added("Walter"))
-  club.ida.send(Server.visits.enter(club.question_id, walter, 0))
+  club.ida.client.send(Server.visits.enter(club.question_id, walter, 0))
   restarts = [copy club.edith_id, walter].map(id => {
     Server.follow_up.start_again(club.question_id, id, Seen.of(progress_on(club.question_id, id)))
   })
@@ -210,13 +216,11 @@ fn probe(outsiders: [TestClient], club: Club) {
     cast_stray_vote(club.question_id, alma, "Gus"),
   )
   draft_id = secretary.send(Server.questions.add(outing()))
-  hugh_id = club.hugh.send(Server.account.me()).id
-  ida_id = club.ida.send(Server.account.me()).id
   for outsider in outsiders {
-    _ = outsider.post_call(Server.rounds.fill(club.edith_id, hugh_id))
-    _ = outsider.post_call(Server.rounds.share_out([copy hugh_id]))
-    _ = outsider.post_call(Server.visits.sheet(hugh_id))
-    _ = outsider.post_call(Server.rounds.hand_over(hugh_id, ida_id))
+    _ = outsider.post_call(Server.rounds.fill(club.edith_id, club.hugh.id))
+    _ = outsider.post_call(Server.rounds.share_out([copy club.hugh.id]))
+    _ = outsider.post_call(Server.visits.sheet(club.hugh.id))
+    _ = outsider.post_call(Server.rounds.hand_over(club.hugh.id, club.ida.id))
     _ = outsider.post_call(Server.visits.not_at_home(club.edith_id))
     _ = outsider.post_call(strike)
     for call in restarts { _ = outsider.post_call(call) }

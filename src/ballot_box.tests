@@ -7,7 +7,7 @@ import ./follow_up
 import ./main { play }
 import ./questions
 import ./results
-import ./support/sample { small_club }
+import ./support/sample { sample_club }
 import ./support/setup {
   Someone, account_id_of, added, cast_stray_vote, final_votes, give_sign_in, invited, opened,
   progress_on, signed_in, struck_out_of, take_away_sign_in, votes_on,
@@ -226,12 +226,12 @@ test "whatever three callers do at once, the replies and the totals fit one orde
 
 test "a member who votes at the same moment as both helpers is counted once, for their own choice" {
   play(() => {
-    club = small_club()
+    club = sample_club()
     edith = give_sign_in(club.edith_id, "Edith")
     simulate(only: [], () => {
       _ = tasks.map_index(3, i => match i {
-        0 => club.hugh.post_call(club.entering(0))
-        1 => club.ida.post_call(club.entering(0))
+        0 => club.hugh.client.post_call(club.entering(0))
+        1 => club.ida.client.post_call(club.entering(0))
         else => edith.post_call(Server.voting.cast(club.question_id, 2))
       })
     })
@@ -242,14 +242,14 @@ test "a member who votes at the same moment as both helpers is counted once, for
 
 test "a second entry that races the close counts just if its helper was told that it's saved" {
   play(() => {
-    (secretary, club) = (signed_in("secretary"), small_club())
-    club.hugh.send(club.entering(1))
+    club = sample_club()
+    club.hugh.client.send(club.entering(1))
     replies = simulate(only: [], () => tasks.map_index(2, i => match i {
-      0 => club.ida.post_call(club.entering(1))
-      else => secretary.post_call(Server.questions.close_now(club.question_id))
+      0 => club.ida.client.post_call(club.entering(1))
+      else => club.secretary.post_call(Server.questions.close_now(club.question_id))
     }))
 
-    outcome = secretary.send(Server.results.one(club.question_id)) else panic("it has closed")
+    outcome = club.secretary.send(Server.results.one(club.question_id)) else panic("it has closed")
     expect outcome.totals[1].votes == if replies[0].status() == 200 { 1 } else { 0 }
   })
 }

@@ -7,7 +7,7 @@ import ./main { play }
 import ./rounds { HandedOver }
 import ./sign_ins
 import ./support/pages { headings_and_names, loads_shown, rows_shown }
-import ./support/sample { Team, team }
+import ./support/sample { Club, sample_club }
 import ./support/setup {
   Someone, account_id_of, added, change_role, final_votes, give_sign_in, invited, places_listed,
   progress_on, share_among, signed_in, take_away_vote,
@@ -18,12 +18,12 @@ import ./questions
 
 with scenarios
 
-// Returns a team whose places are `at_first`, and Kit, a fourth helper who has no members.
-fn team_and_kit() -> (Team, Someone) {
-  club = team()
-  club.give(club.edith, [club.hugh, club.ida])
-  club.give(club.frank, [club.hugh, club.ida])
-  club.give(club.gwen, [club.ida, club.jo])
+// Returns a club whose places are `at_first`, and Kit, a fourth helper who has no members.
+fn club_and_kit() -> (Club, Someone) {
+  club = sample_club()
+  club.give(club.edith_id, [club.hugh, club.ida])
+  club.give(club.frank_id, [club.hugh, club.ida])
+  club.give(club.gwen_id, [club.ida, club.jo])
   (club, invited("Kit", :helper))
 }
 
@@ -35,7 +35,7 @@ fn hand_over(from: Someone, to: Someone) -> HandedOver {
 
 test "a helper who takes over a round has it as well as their own, even after a restart" {
   play(() => {
-    (club, _) = team_and_kit()
+    (club, _) = club_and_kit()
     expect hand_over(club.hugh, club.jo) == HandedOver { gained: 2, left_free: 0 }
     kill()
     start([])
@@ -46,7 +46,7 @@ test "a helper who takes over a round has it as well as their own, even after a 
 test "a place is left free if the new helper has the other one, or is that member" {
   is_jo_listed = each(true, false)
   play(() => {
-    (club, kit) = team_and_kit()
+    (club, kit) = club_and_kit()
     club.jo.client.send(Server.voting.set_wants_help(true))
     club.give(club.jo.id, [club.ida, kit])
     club.jo.client.send(Server.voting.set_wants_help(is_jo_listed))
@@ -59,19 +59,19 @@ test "a place is left free if the new helper has the other one, or is that membe
 
 test "a helper who takes over a member whom they've already asked can't ask again" {
   play(() => {
-    (club, kit) = team_and_kit()
-    kit.client.send(club.gardens_for(club.edith))
+    (club, kit) = club_and_kit()
+    kit.client.send(club.gardens_for(club.edith_id))
     expect hand_over(club.hugh, kit).gained == 2
     expect kit.client.send(Server.visits.sheet(kit.id)).visits.map(it => it.name) == ["Frank"]
-    expect kit.client.send(club.gardens_for(club.edith)) fails e and e.kind is :invalid
+    expect kit.client.send(club.gardens_for(club.edith_id)) fails e and e.kind is :invalid
   })
 }
 
 test "only the secretary hands over, and only a round that has members, to another helper" {
   play(() => {
-    (club, kit) = team_and_kit()
+    (club, kit) = club_and_kit()
     earlier = stored_rows(table: "places")
-    for other in [copy club.hugh.client, copy kit.client, give_sign_in(club.edith, "Edith")] {
+    for other in [copy club.hugh.client, copy kit.client, give_sign_in(club.edith_id, "Edith")] {
       expect other.send(Server.rounds.hand_over(club.hugh.id, kit.id)) fails e
         and e.kind is :forbidden
     }
@@ -88,7 +88,7 @@ test "only the secretary hands over, and only a round that has members, to anoth
     }
 
     // Jo's only place is now for someone who is off the list.
-    take_away_vote(club.gwen)
+    take_away_vote(club.gwen_id)
     expect hand_over(club.jo, club.hugh) fails e and e.message == "Jo has no members to hand over."
     expect stored_rows(table: "places") == earlier
   })
@@ -96,7 +96,7 @@ test "only the secretary hands over, and only a round that has members, to anoth
 
 test "of two secretaries who hand over one round at once, one moves it all and the other is told" {
   play(() => {
-    (club, kit) = team_and_kit()
+    (club, kit) = club_and_kit()
     attempts = [(copy club.secretary, copy club.jo.id), (invited("Sue", :secretary).client, kit.id)]
     answers = simulate(only: [], () => tasks.map(attempts, ((secretary, to_id)) => {
       handed = secretary.send(Server.rounds.hand_over(club.hugh.id, to_id)) catch e {
@@ -114,7 +114,7 @@ test "of two secretaries who hand over one round at once, one moves it all and t
 
 test "a helper who is handed a round just as they stop being one is left with no places" {
   play(() => {
-    (club, kit) = team_and_kit()
+    (club, kit) = club_and_kit()
     account_id = account_id_of(kit.id)
     statuses = simulate(only: [], () => tasks.map_index(2, i => match i {
       0 => club.secretary.post_call(Server.rounds.hand_over(club.hugh.id, kit.id)).status()
@@ -152,7 +152,7 @@ fn names_on_sheet(helper: Someone) -> List<Text> {
 test "the secretary is asked first, and then everyone's screen follows the hand-over"
     with test_tabs {
   play(() => {
-    (club, _) = team_and_kit()
+    (club, _) = club_and_kit()
     tab = club.secretary.open_tab("/rounds")
     expect tab.count(css(".helpers button")) == 3 and not tab.is_visible("Hand over Kit's round")
     tab.click("Hand over Hugh's round")
@@ -168,7 +168,9 @@ test "the secretary is asked first, and then everyone's screen follows the hand-
     expect outcome_shown(tab) == "Jo has taken over 2 members from Hugh."
     expect tab.is_focused(css(".note")) and not tab.is_visible("Hand over Hugh's round")
     expect rows_shown(tab) == ["Edith | Ida | Jo", "Frank | Ida | Jo", "Gwen | Ida | Jo"]
-    expect give_sign_in(club.edith, "Edith").open_tab("/").is_visible("Your helpers are Ida and Jo")
+    expect give_sign_in(club.edith_id, "Edith")
+      .open_tab("/")
+      .is_visible("Your helpers are Ida and Jo")
     expect names_on_sheet(club.jo) == ["Edith", "Frank", "Gwen"]
     expect names_on_sheet(club.hugh) == []
     expect headings_and_names(club.hugh.client.open_tab("/visits"))
@@ -179,9 +181,9 @@ test "the secretary is asked first, and then everyone's screen follows the hand-
 test "entries stay in their helpers' names, and the new helper makes the second visits"
     with test_tabs {
   play(() => {
-    (club, kit) = team_and_kit()
-    club.hugh.client.send(club.gardens_for(club.edith))
-    club.ida.client.send(club.gardens_for(club.frank))
+    (club, kit) = club_and_kit()
+    club.hugh.client.send(club.gardens_for(club.edith_id))
+    club.ida.client.send(club.gardens_for(club.frank_id))
     _ = hand_over(club.hugh, kit)
     tab = kit.client.open_tab("/visits")
     expect headings_and_names(tab)[..3] == ["Your round (2)", "Edith", "Frank"]
@@ -189,8 +191,9 @@ test "entries stay in their helpers' names, and the new helper makes the second 
     expect club.hugh.client.open_tab("/visits").texts(css("section:has(.rows) h2, .rows strong"))
       == ["Waiting for another helper", "Edith"]
 
-    for id in [copy club.edith, copy club.frank] { kit.client.send(club.gardens_for(id)) }
-    expect progress_on(club.question_id, club.edith).visits.map(it => it.helper) == ["Hugh", "Kit"]
+    for id in [copy club.edith_id, copy club.frank_id] { kit.client.send(club.gardens_for(id)) }
+    expect progress_on(club.question_id, club.edith_id).visits.map(it => it.helper)
+      == ["Hugh", "Kit"]
     expect final_votes(club.question_id) == [0, 2, 0]
   })
 }
@@ -198,8 +201,8 @@ test "entries stay in their helpers' names, and the new helper makes the second 
 test "a missed call stays in its helper's name, and a round can be handed back again"
     with test_tabs {
   play(() => {
-    (club, kit) = team_and_kit()
-    club.hugh.client.send(Server.visits.not_at_home(club.edith))
+    (club, kit) = club_and_kit()
+    club.hugh.client.send(Server.visits.not_at_home(club.edith_id))
     office = club.secretary.open_tab("/rounds")
     hand_over_in(office, "Hugh", "Kit")
     tab = kit.client.open_tab("/visits")
@@ -216,9 +219,9 @@ test "a missed call stays in its helper's name, and a round can be handed back a
 test "a place that's kept for someone off the list is handed over, but isn't counted"
     with test_tabs {
   play(() => {
-    (club, _) = team_and_kit()
+    (club, _) = club_and_kit()
     club.secretary.send(Server.questions.close_now(club.question_id))
-    frank = give_sign_in(club.frank, "Frank")
+    frank = give_sign_in(club.frank_id, "Frank")
     frank.send(Server.voting.set_wants_help(false))
     tab = club.secretary.open_tab("/rounds")
     choose(tab, "Hugh", "Kit")
@@ -232,7 +235,7 @@ test "a place that's kept for someone off the list is handed over, but isn't cou
 
 test "the secretary is told, before and after, of the places that are left free" with test_tabs {
   play(() => {
-    (club, kit) = team_and_kit()
+    (club, kit) = club_and_kit()
     club.jo.client.send(Server.voting.set_wants_help(true))
     club.give(club.jo.id, [club.ida, kit])
     club.give(added("Alma"), [club.ida, kit])
@@ -252,7 +255,7 @@ test "the secretary is told, before and after, of the places that are left free"
 test "a secretary whose question has gone out of date is told why it's refused" with test_tabs {
   is_kit_stood_down = each(true, false)
   play(() => {
-    (club, kit) = team_and_kit()
+    (club, kit) = club_and_kit()
     tab = club.secretary.open_tab("/rounds")
     choose(tab, "Hugh", "Kit")
     if is_kit_stood_down {
@@ -277,7 +280,7 @@ test "a secretary whose question has gone out of date is told why it's refused" 
 
 test "a hand-over whose reply is lost still says what was gained" with test_tabs {
   play(() => {
-    (club, _) = team_and_kit()
+    (club, _) = club_and_kit()
     tab = club.secretary.open_tab("/rounds")
     choose(tab, "Hugh", "Kit")
     tab.set_network(:lost_reply(1))

@@ -7,7 +7,7 @@ import ./main { play }
 import ./questions
 import ./rounds
 import ./support/pages { headings_and_names }
-import ./support/sample { Team, team }
+import ./support/sample { Club, sample_club }
 import ./support/setup {
   added, final_votes, give_sign_in, lunch, opened, places_listed, progress_on, share_among,
 }
@@ -17,7 +17,7 @@ import ./voting
 with scenarios
 
 // The heading that Edith is under and the visit that she needs, on Hugh's list and then on Ida's.
-fn Team.ediths_lines(self) -> List<Text> {
+fn Club.ediths_lines(self) -> List<Text> {
   [copy @hugh, copy @ida].map(helper => {
     tab = helper.client.open_tab("/visits?search=Edith")
     line = tab.texts(css("section:has(.tiles) h2, .tiles a + p")).join(" ")
@@ -31,7 +31,7 @@ const second_visit = "Your round (1) Second visit"
 
 test "a helper takes a free place, and hands it back" with test_tabs {
   play(() => {
-    club = team()
+    club = sample_club()
     club.jo.client.send(Server.voting.set_wants_help(true))
     _ = (share_among([club.hugh]), share_among([club.jo]))
     tab = club.ida.client.open_tab("/visits")
@@ -52,14 +52,14 @@ test "a helper takes a free place, and hands it back" with test_tabs {
 
 test "a helper who is too late for the last place is told that it's taken" with test_tabs {
   play(() => {
-    club = team()
-    club.give(club.frank, [club.ida])
+    club = sample_club()
+    club.give(club.frank_id, [club.ida])
     tab = club.hugh.client.open_tab("/visits")
 
     // His screen moves Frank to another heading while his own request is still on its way.
     tab.set_network(:late_request(5s))
     tab.click("I'll visit Frank")
-    club.jo.client.send(Server.rounds.fill(club.frank, club.jo.id))
+    club.jo.client.send(Server.rounds.fill(club.frank_id, club.jo.id))
     wait(10s)
     expect tab.has_text(css("body"), "That place is taken. Frank already has two helpers.")
     expect headings_and_names(tab)[3..] == ["On other rounds (1)", "Frank"]
@@ -69,18 +69,18 @@ test "a helper who is too late for the last place is told that it's taken" with 
 test "a member is on both rounds for just as long as they need a visit from that helper"
     with test_tabs {
   play(() => {
-    club = team()
-    club.give(club.edith, [club.hugh, club.ida])
+    club = sample_club()
+    club.give(club.edith_id, [club.hugh, club.ida])
     expect club.ediths_lines() == [first_visit, first_visit]
-    club.ida.client.send(club.gardens_for(club.edith))
+    club.ida.client.send(club.gardens_for(club.edith_id))
     expect club.ediths_lines() == [second_visit, ""]
-    club.hugh.client.send(club.gardens_for(club.edith))
+    club.hugh.client.send(club.gardens_for(club.edith_id))
     expect club.ediths_lines() == ["", ""]
 
-    seen = Seen.of(progress_on(club.question_id, club.edith))
-    club.secretary.send(Server.follow_up.start_again(club.question_id, club.edith, seen))
+    seen = Seen.of(progress_on(club.question_id, club.edith_id))
+    club.secretary.send(Server.follow_up.start_again(club.question_id, club.edith_id, seen))
     expect club.ediths_lines() == [first_visit, first_visit]
-    give_sign_in(club.edith, "Edith").send(Server.voting.cast(club.question_id, 0))
+    give_sign_in(club.edith_id, "Edith").send(Server.voting.cast(club.question_id, 0))
     expect club.ediths_lines() == ["", ""]
     _ = opened(wording: lunch())
     expect club.ediths_lines() == [first_visit, first_visit]
@@ -89,11 +89,11 @@ test "a member is on both rounds for just as long as they need a visit from that
 
 test "a helper who has no place can still enter an answer, as at a meeting" with test_tabs {
   play(() => {
-    club = team()
-    club.give(club.edith, [club.hugh, club.ida])
-    club.jo.client.send(club.gardens_for(club.edith))
+    club = sample_club()
+    club.give(club.edith_id, [club.hugh, club.ida])
+    club.jo.client.send(club.gardens_for(club.edith_id))
     expect club.ediths_lines() == [second_visit, second_visit]
-    club.ida.client.send(club.gardens_for(club.edith))
+    club.ida.client.send(club.gardens_for(club.edith_id))
     expect club.ediths_lines() == ["", ""]
     expect places_listed()[0] == "Edith: Hugh Ida"
     expect final_votes(club.question_id) == [0, 1, 0]
@@ -103,11 +103,11 @@ test "a helper who has no place can still enter an answer, as at a meeting" with
 test "a round goes by the soonest question that this helper has to ask, and then by name"
     with test_tabs {
   play(() => {
-    (club, lunch_id, alma) = (team(), opened(wording: lunch()), added("alma"))
+    (club, lunch_id, alma) = (sample_club(), opened(wording: lunch()), added("alma"))
     club.secretary.send(Server.questions.reschedule(lunch_id, Clock.now() + 3h))
     _ = share_among([club.hugh])
-    club.hugh.client.send(Server.visits.enter(lunch_id, club.edith, 0))
-    club.ida.client.send(Server.visits.enter(lunch_id, club.gwen, 0))
+    club.hugh.client.send(Server.visits.enter(lunch_id, club.edith_id, 0))
+    club.ida.client.send(Server.visits.enter(lunch_id, club.gwen_id, 0))
     give_sign_in(alma, "Alma").send(Server.voting.cast(lunch_id, 0))
     expect headings_and_names(club.hugh.client.open_tab("/visits"))
       == ["Your round (4)", "Frank", "Gwen", "alma", "Edith"]
@@ -116,8 +116,8 @@ test "a round goes by the soonest question that this helper has to ask, and then
 
 test "a helper's first screen has the numbers under the first two headings" with test_tabs {
   play(() => {
-    (club, alma, walter) = (team(), added("Alma"), added("Walter"))
-    for id in [copy club.edith, copy club.frank, copy alma] { club.give(id, [club.hugh]) }
+    (club, alma, walter) = (sample_club(), added("Alma"), added("Walter"))
+    for id in [copy club.edith_id, copy club.frank_id, copy alma] { club.give(id, [club.hugh]) }
     club.give(walter, [club.ida, club.jo])
     club.hugh.client.send(club.gardens_for(alma))
     tab = club.hugh.client.open_tab("/")
@@ -150,13 +150,13 @@ test "every round, every sheet and the Rounds screen are the same whatever was e
   var clubs = List<List<Text>>()
   for (first, second) in [(1, 1), (1, 0), (2, 2)] {
     play(() => {
-      (club, _) = (team(), opened(wording: lunch()))
+      (club, _) = (sample_club(), opened(wording: lunch()))
       _ = share_among([club.hugh, club.ida])
-      club.hugh.client.send(Server.visits.enter(club.question_id, club.frank, first))
-      club.ida.client.send(Server.visits.enter(club.question_id, club.frank, second))
-      club.jo.client.send(Server.visits.enter(club.question_id, club.edith, second))
-      give_sign_in(club.gwen, "Gwen").send(Server.voting.cast(club.question_id, first))
-      give_sign_in(club.frank, "Frank").send(Server.voting.set_wants_help(is_frank_helped))
+      club.hugh.client.send(Server.visits.enter(club.question_id, club.frank_id, first))
+      club.ida.client.send(Server.visits.enter(club.question_id, club.frank_id, second))
+      club.jo.client.send(Server.visits.enter(club.question_id, club.edith_id, second))
+      give_sign_in(club.gwen_id, "Gwen").send(Server.voting.cast(club.question_id, first))
+      give_sign_in(club.frank_id, "Frank").send(Server.voting.set_wants_help(is_frank_helped))
 
       var screens: List<Text> = [screen_at(club.secretary, "/rounds")]
       for helper in [copy club.hugh, copy club.ida, copy club.jo] {
@@ -176,7 +176,7 @@ test "every round, every sheet and the Rounds screen are the same whatever was e
 
 test "a double click hands back one member, and not the next as well" with test_tabs {
   play(() => {
-    club = team()
+    club = sample_club()
     _ = share_among([club.hugh])
     tab = club.hugh.client.open_tab("/visits")
     tab.double_click("Hand back Edith")

@@ -5,7 +5,7 @@ import ../site/src/voice { Voice }
 import ./main { play }
 import ./question { Wording }
 import ./support/pages { FakeVoice, last_said, sign_in_by_form }
-import ./support/sample { team }
+import ./support/sample { sample_club }
 import ./support/setup {
   added, ballot_of, final_votes, give_sign_in, invited, opened, outing, progress_on, signed_in,
 }
@@ -64,25 +64,25 @@ test "a double press of Enter waits at the read-back" with test_tabs, Voice = Fa
 
 test "a helper's slow double tap doesn't confirm a second entry" with test_tabs {
   play(() => {
-    club = team()
-    club.hugh.client.send(Server.visits.enter(club.question_id, club.frank, 2))
-    tab = club.ida.client.open_tab("/visits/{club.frank}/{club.question_id}")
+    club = sample_club()
+    club.hugh.client.send(Server.visits.enter(club.question_id, club.frank_id, 2))
+    tab = club.ida.client.open_tab("/visits/{club.frank_id}/{club.question_id}")
     tab.resize(390, 800)
     tab.tap("A concert")
     wait(500ms)
     tab.tap(yes)
     wait(2s)
-    expect progress_on(club.question_id, club.frank).standing is :needs_second_visit
+    expect progress_on(club.question_id, club.frank_id).standing is :needs_second_visit
     tab.tap(yes)
-    expect progress_on(club.question_id, club.frank).standing is :confirmed
+    expect progress_on(club.question_id, club.frank_id).standing is :confirmed
   })
 }
 
 test "going back from a read-back works at once" with test_tabs {
   by_key = each(true, false)
   play(() => {
-    club = team()
-    tab = club.ida.client.open_tab("/visits/{club.gwen}/{club.question_id}")
+    club = sample_club()
+    tab = club.ida.client.open_tab("/visits/{club.gwen_id}/{club.question_id}")
     tab.click("A concert")
     wait(200ms)
     if by_key { tab.press("escape") } else { tab.click("No, go back") }

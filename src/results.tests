@@ -3,7 +3,7 @@ import test_tabs { css }
 import server/scenarios { anonymous, kill, move_clock, set_disk_fault, start, wait }
 import ./main { play }
 import ./questions
-import ./support/sample { busy_club, small_club }
+import ./support/sample { busy_club, sample_club }
 import ./support/setup {
   final_votes, give_sign_in, invited, lunch, opened, outing, signed_in, take_away_vote, votes_on,
 }
@@ -13,9 +13,9 @@ with scenarios
 
 test "a member's own vote replaces a confirmed one, and is counted once" {
   play(() => {
-    (club, choice) = (small_club(), each(0, 1))
-    club.hugh.send(club.entering(0))
-    club.ida.send(club.entering(0))
+    (club, choice) = (sample_club(), each(0, 1))
+    club.hugh.client.send(club.entering(0))
+    club.ida.client.send(club.entering(0))
     give_sign_in(club.edith_id, "Edith").send(Server.voting.cast(club.question_id, choice))
     expect final_votes(club.question_id) == if choice == 0 { [1, 0, 0] } else { [0, 1, 0] }
   })
@@ -23,9 +23,9 @@ test "a member's own vote replaces a confirmed one, and is counted once" {
 
 test "a confirmed answer still counts after its member has left, and after a restart" {
   play(() => {
-    club = small_club()
-    club.hugh.send(club.entering(1))
-    club.ida.send(club.entering(1))
+    club = sample_club()
+    club.hugh.client.send(club.entering(1))
+    club.ida.client.send(club.entering(1))
     take_away_vote(club.edith_id)
     kill()
     start([])
@@ -99,11 +99,11 @@ test "a question whose time passes while the server is down is counted once it's
 test "the results count own votes and matching pairs, and leave out the rest" with test_tabs {
   play(() => {
     (club, lunch_id) = (busy_club(), opened(wording: lunch()))
-    club.hugh.send(Server.voting.cast(club.question_id, 2))
-    club.ida.send(Server.voting.cast(lunch_id, 1))
+    club.hugh.client.send(Server.voting.cast(club.question_id, 2))
+    club.ida.client.send(Server.voting.cast(lunch_id, 1))
     _ = final_votes(club.question_id)
 
-    tab = club.hugh.open_tab("/results")
+    tab = club.hugh.client.open_tab("/results")
     expect tab.texts(css("h2, section p")) == [
       "Where shall we go?",
       "The club chose “A concert”.",
@@ -123,11 +123,11 @@ test "the results count own votes and matching pairs, and leave out the rest" wi
 
 test "a tie, and a question that nobody answered, name no winner" with test_tabs {
   play(() => {
-    (club, lunch_id) = (small_club(), opened(wording: lunch()))
-    club.hugh.send(Server.voting.cast(club.question_id, 2))
-    club.ida.send(Server.voting.cast(club.question_id, 0))
+    (club, lunch_id) = (sample_club(), opened(wording: lunch()))
+    club.hugh.client.send(Server.voting.cast(club.question_id, 2))
+    club.ida.client.send(Server.voting.cast(club.question_id, 0))
     _ = (final_votes(lunch_id), final_votes(club.question_id))
-    expect club.hugh.open_tab("/results").texts(css(".verdict"))
+    expect club.hugh.client.open_tab("/results").texts(css(".verdict"))
       == ["It's a tie between “The seaside” and “A concert”.", "No votes were counted."]
   })
 }

@@ -8,7 +8,7 @@ import ./account
 import ./main { play }
 import ./sign_ins
 import ./support/pages { FakeVoice, last_said, loads_shown, rows_shown }
-import ./support/sample { team }
+import ./support/sample { sample_club }
 import ./support/setup {
   account_id_of, added, change_role, final_votes, give_sign_in, places_listed, signed_in,
   take_away_vote,
@@ -19,14 +19,14 @@ with scenarios
 
 test "the secretary fills and frees any place, and a helper their own" {
   play(() => {
-    club = team()
-    club.give(club.edith, [club.hugh, club.ida])
-    club.jo.client.send(Server.rounds.fill(club.frank, club.jo.id))
+    club = sample_club()
+    club.give(club.edith_id, [club.hugh, club.ida])
+    club.jo.client.send(Server.rounds.fill(club.frank_id, club.jo.id))
     expect places_listed() == ["Edith: Hugh Ida", "Frank: Jo", "Gwen:"]
 
-    club.secretary.send(Server.rounds.free(club.frank, club.jo.id))
-    club.hugh.client.send(Server.rounds.free(club.edith, club.hugh.id))
-    club.jo.client.send(Server.rounds.free(club.edith, club.jo.id))
+    club.secretary.send(Server.rounds.free(club.frank_id, club.jo.id))
+    club.hugh.client.send(Server.rounds.free(club.edith_id, club.hugh.id))
+    club.jo.client.send(Server.rounds.free(club.edith_id, club.jo.id))
     kill()
     start([])
     expect places_listed() == ["Edith: Ida", "Frank:", "Gwen:"]
@@ -36,22 +36,22 @@ test "the secretary fills and frees any place, and a helper their own" {
 test "a member is listed while they want help or need a second visit, and keeps their places" {
   ending = each("second visit", "own vote", "close", "no vote")
   play(() => {
-    club = team()
-    edith = give_sign_in(club.edith, "Edith")
-    club.give(club.edith, [club.hugh])
-    club.hugh.client.send(club.gardens_for(club.edith))
+    club = sample_club()
+    edith = give_sign_in(club.edith_id, "Edith")
+    club.give(club.edith_id, [club.hugh])
+    club.hugh.client.send(club.gardens_for(club.edith_id))
     edith.send(Server.voting.set_wants_help(false))
     expect places_listed() == ["Edith: Hugh", "Frank:", "Gwen:"]
 
     match ending {
-      "second visit" => club.ida.client.send(club.gardens_for(club.edith))
+      "second visit" => club.ida.client.send(club.gardens_for(club.edith_id))
       "own vote" => edith.send(Server.voting.cast(club.question_id, 0))
       "close" => wait(168h)
-      else => take_away_vote(club.edith)
+      else => take_away_vote(club.edith_id)
     }
 
     expect places_listed() == ["Frank:", "Gwen:"]
-    expect club.secretary.send(Server.rounds.fill(club.edith, club.ida.id)) fails e
+    expect club.secretary.send(Server.rounds.fill(club.edith_id, club.ida.id)) fails e
       and e.message == "They don't need a helper just now."
     if ending == "no vote" { return }
     edith.send(Server.voting.set_wants_help(true))
@@ -61,20 +61,21 @@ test "a member is listed while they want help or need a second visit, and keeps 
 
 test "a place is refused to anyone who may not have it or give it, and nothing changes" {
   play(() => {
-    club = team()
-    (secretary, hugh, edith) = (club.secretary, club.hugh.client, give_sign_in(club.edith, "Edith"))
+    club = sample_club()
+    (secretary, hugh, edith) =
+      (club.secretary, club.hugh.client, give_sign_in(club.edith_id, "Edith"))
     secretary_id = secretary.send(Server.account.me()).id
     club.jo.client.send(Server.voting.set_wants_help(true))
-    club.give(club.edith, [club.hugh, club.ida])
-    club.give(club.frank, [club.hugh])
+    club.give(club.edith_id, [club.hugh, club.ida])
+    club.give(club.frank_id, [club.hugh])
     earlier = stored_rows(table: "places")
     for (member_id, helper_id, reason) in [
-      (copy club.edith, copy club.jo.id, "That place is taken. Edith already has two helpers."),
-      (copy club.frank, copy club.hugh.id, "Frank is already on Hugh's round."),
+      (copy club.edith_id, copy club.jo.id, "That place is taken. Edith already has two helpers."),
+      (copy club.frank_id, copy club.hugh.id, "Frank is already on Hugh's round."),
       (copy club.jo.id, copy club.jo.id, "Nobody can be their own helper."),
-      (copy club.frank, copy club.gwen, "Only a helper can have a place."),
-      (copy club.frank, copy club.edith, "Only a helper can have a place."),
-      (copy club.frank, secretary_id, "Only a helper can have a place."),
+      (copy club.frank_id, copy club.gwen_id, "Only a helper can have a place."),
+      (copy club.frank_id, copy club.edith_id, "Only a helper can have a place."),
+      (copy club.frank_id, secretary_id, "Only a helper can have a place."),
       ("nobody", copy club.hugh.id, "They don't need a helper just now."),
     ] {
       expect secretary.send(Server.rounds.fill(member_id, helper_id)) fails e
@@ -83,8 +84,8 @@ test "a place is refused to anyone who may not have it or give it, and nothing c
     }
 
     for call in [
-      Server.rounds.fill(club.frank, club.ida.id),
-      Server.rounds.free(club.edith, club.ida.id),
+      Server.rounds.fill(club.frank_id, club.ida.id),
+      Server.rounds.free(club.edith_id, club.ida.id),
     ] {
       expect hugh.send(call) fails e and e.message == "That's another helper's round."
       expect edith.send(call) fails e and e.kind is :forbidden
@@ -96,10 +97,10 @@ test "a place is refused to anyone who may not have it or give it, and nothing c
 
 test "of two helpers who ask for the last place at once, one gets it and the other is told" {
   play(() => {
-    club = team()
-    club.give(club.frank, [club.ida])
+    club = sample_club()
+    club.give(club.frank_id, [club.ida])
     answers = simulate(only: [], () => tasks.map([copy club.hugh, copy club.jo], helper => {
-      helper.client.send(Server.rounds.fill(club.frank, helper.id)) catch e { return e.message }
+      helper.client.send(Server.rounds.fill(club.frank_id, helper.id)) catch e { return e.message }
       "got it"
     }))
 
@@ -114,16 +115,16 @@ test "of two helpers who ask for the last place at once, one gets it and the oth
 test "someone who stops being a helper loses their places for good, and their entry stands" {
   role: Role? = each(some(Role.member), some(Role.secretary), none)
   play(() => {
-    club = team()
-    gwen = give_sign_in(club.gwen, "Gwen")
-    for id in [copy club.edith, copy club.gwen] { club.give(id, [club.hugh, club.ida]) }
+    club = sample_club()
+    gwen = give_sign_in(club.gwen_id, "Gwen")
+    for id in [copy club.edith_id, copy club.gwen_id] { club.give(id, [club.hugh, club.ida]) }
     gwen.send(Server.voting.set_wants_help(false))
-    club.hugh.client.send(club.gardens_for(club.edith))
+    club.hugh.client.send(club.gardens_for(club.edith_id))
     change_role(club.hugh.id, role)
     expect places_listed() == ["Edith: Ida", "Frank:"]
     expect signed_in("secretary").send(Server.rounds.helpers()).map(it => it.name) == ["Ida", "Jo"]
 
-    club.ida.client.send(club.gardens_for(club.edith))
+    club.ida.client.send(club.gardens_for(club.edith_id))
     if role is none {
       _ = give_sign_in(club.hugh.id, "Hugh", :helper)
     } else {
@@ -151,11 +152,11 @@ test "a helper who is invited again keeps their places only if it's as a helper"
 test "a helper who is given places just as they stop being one is left with none" {
   is_removal = each(true, false)
   play(() => {
-    club = team()
+    club = sample_club()
     account_id = account_id_of(club.hugh.id)
     statuses = simulate(only: [], () => tasks.map_index(3, i => match i {
-      0 => club.hugh.client.post_call(Server.rounds.fill(club.edith, club.hugh.id)).status()
-      1 => club.secretary.post_call(Server.rounds.fill(club.frank, club.hugh.id)).status()
+      0 => club.hugh.client.post_call(Server.rounds.fill(club.edith_id, club.hugh.id)).status()
+      1 => club.secretary.post_call(Server.rounds.fill(club.frank_id, club.hugh.id)).status()
       _ if is_removal => club.secretary.post_call(Server.sign_ins.remove(account_id)).status()
       else => club.secretary.post_call(Server.sign_ins.set_role(account_id, :member)).status()
     }))
@@ -173,12 +174,12 @@ test "the Rounds screen has free places first, and each helper's number of membe
     tab.click("Rounds")
     expect tab.is_visible("Nobody needs a helper just now.")
 
-    club = team()
+    club = sample_club()
     _ = (added("Alma"), added("Walter", wants_help: false))
-    club.give(club.edith, [club.ida, club.hugh])
-    club.give(club.frank, [club.ida])
-    club.give(club.gwen, [club.jo])
-    take_away_vote(club.gwen)
+    club.give(club.edith_id, [club.ida, club.hugh])
+    club.give(club.frank_id, [club.ida])
+    club.give(club.gwen_id, [club.jo])
+    take_away_vote(club.gwen_id)
     tab.reload()
     expect tab.is_visible("3 members, 2 with a free place")
     expect loads_shown(tab) == ["Hugh: 1 member", "Ida: 2 members", "Jo: 0 members"]
@@ -189,10 +190,10 @@ test "the Rounds screen has free places first, and each helper's number of membe
 
 test "the secretary fills a place from those who may have it, and frees another" with test_tabs {
   play(() => {
-    club = team()
+    club = sample_club()
     club.jo.client.send(Server.voting.set_wants_help(true))
     club.give(club.jo.id, [club.ida])
-    club.give(club.edith, [club.hugh, club.ida])
+    club.give(club.edith_id, [club.hugh, club.ida])
     tab = club.secretary.open_tab("/rounds")
     tab.click("Choose helper 2 for Jo")
     expect tab.texts(css("dialog h2, dialog button"))
@@ -204,7 +205,7 @@ test "the secretary fills a place from those who may have it, and frees another"
 
     // Someone else gets there while the secretary is choosing.
     tab.click("Choose helper 2 for Edith")
-    club.jo.client.send(Server.rounds.fill(club.edith, club.jo.id))
+    club.jo.client.send(Server.rounds.fill(club.edith_id, club.jo.id))
     wait(5s)
     tab.click("Ida (1 member)")
     expect tab.has_text(css("body"), "That place is taken. Edith already has two helpers.")
@@ -213,7 +214,7 @@ test "the secretary fills a place from those who may have it, and frees another"
 
 test "Share out goes by the ticks, and says how many members still need a helper" with test_tabs {
   play(() => {
-    club = team()
+    club = sample_club()
     club.jo.client.send(Server.voting.set_wants_help(true))
     tab = club.secretary.open_tab("/rounds")
     tab.click("Share out")
@@ -237,14 +238,14 @@ test "Share out goes by the ticks, and says how many members still need a helper
 test "a member who wants help sees and hears who will call" with test_tabs, Voice = FakeVoice {} {
   role: Role? = each(some(Role.member), some(Role.secretary), none)
   play(() => {
-    club = team()
-    tab = give_sign_in(club.edith, "Edith").open_tab("/")
+    club = sample_club()
+    tab = give_sign_in(club.edith_id, "Edith").open_tab("/")
     tab.click("Read aloud to me")
     waiting = "1 question is waiting for your vote."
-    club.give(club.frank, [club.jo])
+    club.give(club.frank_id, [club.jo])
     expect tab.texts(css(".lead")) == [waiting]
 
-    club.give(club.edith, [club.ida, club.hugh])
+    club.give(club.edith_id, [club.ida, club.hugh])
     wait(5s)
     expect tab.texts(css(".lead")) == ["Your helpers are Hugh and Ida", waiting]
     expect last_said()

@@ -7,10 +7,10 @@ import ./main { play }
 import ./people
 import ./questions
 import ./sign_ins
-import ./support/sample { small_club }
+import ./support/sample { sample_club }
 import ./support/setup {
-  Someone, account_id_of, added, cast_stray_vote, invited, lunch, opened, outing, progress_on,
-  signed_in, take_away_vote, voter,
+  Someone, account_id_of, added, cast_stray_vote, give_sign_in, invited, lunch, opened, outing,
+  progress_on, signed_in, take_away_vote, voter,
 }
 import ./visits
 import ./voting
@@ -93,22 +93,21 @@ fn become(pat: Someone, caller: Caller) -> TestClient {
 }
 
 fn requests_from(caller: Caller) -> List<(Audience, Call)> {
-  (secretary, club, pat) = (signed_in("secretary"), small_club(), invited("Pat", :helper))
+  (club, pat) = (sample_club(), invited("Pat", :helper))
   (id, edith, walter, olive) = (club.question_id, club.edith_id, added("Walter"), added("Olive"))
   pat.client.send(Server.visits.enter(id, walter, 0))
-  club.hugh.send(Server.visits.enter(id, olive, 0))
+  club.hugh.client.send(Server.visits.enter(id, olive, 0))
   olives_progress = Seen.of(progress_on(id, olive))
   alma = added("Alma")
   strays_account = cast_stray_vote(id, alma, "Stranger")
-  drafts = List.filled_by(3, _ => secretary.send(Server.questions.add(outing())))
+  drafts = List.filled_by(3, _ => club.secretary.send(Server.questions.add(outing())))
   called_off = opened()
-  franks_account = account_id_of(invited("Frank").id)
+  _ = give_sign_in(club.frank_id, "Frank")
+  franks_account = account_id_of(club.frank_id)
   tomorrow = Clock.now() + 24h
 
   client = become(pat, caller)
-  hugh_id = club.hugh.send(Server.account.me()).id
-  ida_id = club.ida.send(Server.account.me()).id
-  planned = if caller is :secretary | :voteless_secretary { copy hugh_id } else { pat.id }
+  planned = if caller is :secretary | :voteless_secretary { copy club.hugh.id } else { pat.id }
   [
     (:signed_in, client.new_call(Server.account.me())),
     (:signed_in, client.new_call(Server.results.list(0))),
@@ -132,8 +131,8 @@ fn requests_from(caller: Caller) -> List<(Audience, Call)> {
     (:secretaries, client.new_call(Server.follow_up.strike_out(id, alma, strays_account))),
     (:secretaries, client.new_call(Server.rounds.list())),
     (:secretaries, client.new_call(Server.rounds.helpers())),
-    (:secretaries, client.new_call(Server.rounds.share_out([copy hugh_id]))),
-    (:secretaries, client.new_call(Server.rounds.hand_over(hugh_id, ida_id))),
+    (:secretaries, client.new_call(Server.rounds.share_out([copy club.hugh.id]))),
+    (:secretaries, client.new_call(Server.rounds.hand_over(club.hugh.id, club.ida.id))),
     (:secretaries, client.new_call(Server.people.list())),
     (:secretaries, client.new_call(Server.people.one(edith))),
     (:secretaries, client.new_call(Server.people.add(voter("Gus")))),

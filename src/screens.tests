@@ -5,7 +5,7 @@ import ./main { play }
 import ./questions
 import ./rounds
 import ./support/pages { use_largest_text_on_phone }
-import ./support/sample { small_club, team }
+import ./support/sample { sample_club }
 import ./support/setup {
   Someone, added, cast_stray_vote, change_role, final_votes, give_sign_in, invited, lunch, opened,
   outing, set_contact, share_among, signed_in,
@@ -26,14 +26,14 @@ type Reader = visitor | member | helper | secretary
 
 // Opens the first screen, in a club that has something to show on each of the others.
 fn Reader.arrive(self) -> BrowserTab {
-  club = small_club()
-  club.ida.send(club.entering(0))
+  club = sample_club()
+  club.ida.client.send(club.entering(0))
   _ = final_votes(opened(wording: lunch()))
   _ = signed_in("secretary").send(Server.questions.add(outing(title: "And in June?")))
   client = match self {
     :visitor => anonymous()
-    :member => invited("Frank").client
-    :helper => club.hugh
+    :member => give_sign_in(club.frank_id, "Frank")
+    :helper => club.hugh.client
     :secretary => signed_in("secretary")
   }
 
@@ -91,9 +91,9 @@ test "every screen fits across a phone, in the largest text" with test_tabs {
 test "a confirmation has room for whole words on a phone, in the largest text" with test_tabs {
   set_time_limit(2m)
   play(() => {
-    club = small_club()
-    club.hugh.send(club.entering(0))
-    _ = cast_stray_vote(club.question_id, added("Frank"), "Gus")
+    club = sample_club()
+    club.hugh.client.send(club.entering(0))
+    _ = cast_stray_vote(club.question_id, club.frank_id, "Gus")
     tab = signed_in("secretary").open_tab("/questions/{club.question_id}")
     use_largest_text_on_phone(tab)
     var cramped = List<Text>()
@@ -184,8 +184,8 @@ test "with names of 60 letters, each step of handing over fits a phone in the la
 test "a refusal has room for whole words on a phone, in the largest text" with test_tabs {
   set_time_limit(2m)
   play(() => {
-    club = team()
-    club.give(club.edith, [club.hugh])
+    club = sample_club()
+    club.give(club.edith_id, [club.hugh])
     tab = club.secretary.open_tab("/rounds")
     use_largest_text_on_phone(tab)
     tab.click("Hand over Hugh's round")

@@ -3,7 +3,7 @@ import tasks
 import server/scenarios { kill, start, stored_rows }
 import ./main { play }
 import ./rounds
-import ./support/sample { team }
+import ./support/sample { sample_club }
 import ./support/setup {
   added, change_role, final_votes, give_sign_in, invited, opened, places_listed, share_among,
 }
@@ -14,7 +14,7 @@ with scenarios
 
 test "three helpers get two members each, and neither sharing again nor a restart moves anyone" {
   play(() => {
-    club = team()
+    club = sample_club()
     expect share_among([club.jo, club.hugh, club.ida]) == 0
     expect places_listed() == ["Edith: Hugh Ida", "Frank: Hugh Jo", "Gwen: Ida Jo"]
 
@@ -48,7 +48,7 @@ test "four helpers who each visit just their own 15 members get all 30 counted" 
 
 test "nobody is given both of a member's places, or one of their own" {
   play(() => {
-    club = team()
+    club = sample_club()
     club.jo.client.send(Server.voting.set_wants_help(true))
     expect share_among([club.hugh, club.hugh]) == 4
     expect places_listed() == ["Jo: Hugh", "Edith: Hugh", "Frank: Hugh", "Gwen: Hugh"]
@@ -60,11 +60,11 @@ test "nobody is given both of a member's places, or one of their own" {
 test "a helper's members count toward their share, but not while they're off the list" {
   is_gwen_listed = each(true, false)
   play(() => {
-    club = team()
-    club.give(club.edith, [club.jo])
-    club.give(club.frank, [club.hugh, club.ida])
-    club.give(club.gwen, [club.hugh])
-    give_sign_in(club.gwen, "Gwen").send(Server.voting.set_wants_help(is_gwen_listed))
+    club = sample_club()
+    club.give(club.edith_id, [club.jo])
+    club.give(club.frank_id, [club.hugh, club.ida])
+    club.give(club.gwen_id, [club.hugh])
+    give_sign_in(club.gwen_id, "Gwen").send(Server.voting.set_wants_help(is_gwen_listed))
     expect share_among([club.hugh, club.ida]) == 0
     expect places_listed()[0] == if is_gwen_listed { "Edith: Ida Jo" } else { "Edith: Hugh Jo" }
   })
@@ -72,8 +72,8 @@ test "a helper's members count toward their share, but not while they're off the
 
 test "only the secretary shares out, and only among helpers" {
   play(() => {
-    club = team()
-    for other in [copy club.hugh.client, give_sign_in(club.edith, "Edith")] {
+    club = sample_club()
+    for other in [copy club.hugh.client, give_sign_in(club.edith_id, "Edith")] {
       expect other.send(Server.rounds.share_out([copy club.hugh.id])) fails e
         and e.kind is :forbidden
     }
@@ -88,9 +88,9 @@ test "only the secretary shares out, and only among helpers" {
 
 test "a helper who takes a place while it's being shared out has it just if they're told so" {
   play(() => {
-    club = team()
+    club = sample_club()
     statuses = simulate(only: [], () => tasks.map_index(3, i => match i {
-      0 => club.jo.client.post_call(Server.rounds.fill(club.edith, club.jo.id)).status()
+      0 => club.jo.client.post_call(Server.rounds.fill(club.edith_id, club.jo.id)).status()
       else =>
         club.secretary.post_call(Server.rounds.share_out([club.hugh.id, club.ida.id])).status()
     }))

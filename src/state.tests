@@ -14,7 +14,7 @@ fn question_at(stage: Stage) -> Question { Question { wording: outing(), stage }
 const now = Moment.epoch() + 1h
 
 // Each of these people's accounts is their id in capitals.
-fn sample_club() -> State {
+fn sample_state() -> State {
   var club = State {}
   for id in ["edith", "hugh", "ida", "sue"] {
     club.people.insert(id, voter(id))
@@ -36,7 +36,7 @@ table role_of(id: Str) -> Role {
 }
 
 // Returns whether the rules let this person make this edit.
-fn is_allowed(id: Str, before: State = sample_club(), make_edit: fn(edit State)) -> Bool {
+fn is_allowed(id: Str, before: State = sample_state(), make_edit: fn(edit State)) -> Bool {
   var after = copy before
   var tx = saved_state.fake_tx(id.upper_ascii(), now, role_of(id).rank)
   make_edit(edit after)
@@ -71,7 +71,7 @@ test "nobody's name is on the list twice" {
 }
 
 test "nobody is given a name like someone else's, but a pair that's already listed keeps theirs" {
-  var before = sample_club()
+  var before = sample_state()
   before.people.put("twin", voter("ed ith"))
   (id, name) = (each("new", "hugh", "twin"), each("ed ith", "e dith", "Edie"))
   details = Person { ..voter(name), has_vote: false }
@@ -80,7 +80,7 @@ test "nobody is given a name like someone else's, but a pair that's already list
 }
 
 test "a sign-in is the only one of someone on the list, and never passes to another person" {
-  var before = sample_club()
+  var before = sample_state()
   before.people.put("frank", voter("frank"))
   (account_id, person_id) = (each("NEW", "HUGH"), each("frank", "edith", "nobody"))
   expect is_allowed("sue", before: before, club => club.sign_ins.put(account_id, SignIn {
@@ -130,7 +130,7 @@ test "anyone may save that a closing time has passed, and no more" {
 
 // Returns whether this person may turn one of Edith's ballots into another.
 fn may_turn(id: Str, earlier: Ballot, later: Ballot, question_id: Str = "open") -> Bool {
-  var before = sample_club()
+  var before = sample_state()
   before.ballots.put((question_id, "edith"), Private("edith", earlier))
   is_allowed(
     id,
@@ -233,7 +233,7 @@ test "nobody alters an entry, though its helper or the secretary can clear it" {
 
 test "an answer is a voter's, and is one of the choices" {
   (has_vote, choice) = (each(true, false), Choice(each(2, 3)))
-  var before = sample_club()
+  var before = sample_state()
   before.people.put("edith", Person { ..voter("edith"), has_vote })
   second = Ballot { visits: :twice(Pair { first: entry("hugh", 0), second: entry("ida", choice) }) }
   for (id, earlier, later) in [
@@ -271,7 +271,7 @@ fn may_move(
   member_id: Str = "edith",
   jos_role: Role = :helper,
 ) -> Bool {
-  var before = sample_club()
+  var before = sample_state()
   var tx = saved_state.fake_tx("", now, if id == "jo" { jos_role.rank } else { role_of(id).rank })
   before.people.put("jo", voter("jo"))
   jos_account = give_account(edit before, edit tx, "jo", jos_role)
@@ -302,7 +302,7 @@ test "nobody is their own helper" {
 
 test "someone who is given another role loses their places" {
   (role, later) = (each(Role.all), each(places_of(["ida", "hugh"]), places_of(["ida"])))
-  var before = sample_club()
+  var before = sample_state()
   var tx = saved_state.fake_tx("SUE", now, Role.secretary.rank)
   before.places.put("edith", places_of(["ida", "hugh"]))
   _ = give_account(edit before, edit tx, "hugh", role)
@@ -314,7 +314,7 @@ test "someone who is given another role loses their places" {
 
 test "someone who loses their sign-in loses their places" {
   later = each(places_of(["ida", "hugh"]), places_of(["ida"]))
-  var before = sample_club()
+  var before = sample_state()
   before.places.put("edith", places_of(["ida", "hugh"]))
   expect is_allowed("sue", before: before, club => {
     club.sign_ins.remove("HUGH")
@@ -330,7 +330,7 @@ test "a helper notes only their own missed call" {
 
 test "planning a visit changes no ballot" {
   (hands_back, calls, enters) = (each(true, false), each(true, false), each(true, false))
-  var before = sample_club()
+  var before = sample_state()
   before.places.put("edith", places_of(["hugh"]))
   expect is_allowed("hugh", before: before, club => {
     if hands_back { club.places.remove("edith") }

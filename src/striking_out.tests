@@ -6,7 +6,7 @@ import ./follow_up
 import ./main { play }
 import ./questions
 import ./support/pages { FakeVoice, last_said, use_largest_text_on_phone }
-import ./support/sample { small_club }
+import ./support/sample { sample_club }
 import ./support/setup {
   account_id_of, added, cast_stray_vote, final_votes, give_sign_in, invited, opened, signed_in,
   struck_out_of, take_away_sign_in, take_away_vote,
@@ -139,8 +139,9 @@ test "after a strike, the member is on the lists for the visits that they still 
     with test_tabs {
   has_had_visit = each(true, false)
   play(() => {
-    club = small_club()
-    if has_had_visit { club.hugh.send(club.entering(1)) }
+    club = sample_club()
+    club.leave_only_edith_waiting()
+    if has_had_visit { club.hugh.client.send(club.entering(1)) }
     _ = cast_stray_vote(club.question_id, club.edith_id, "Gus")
     office = strike_out_by_page(club.question_id, "Edith")
 
@@ -152,8 +153,9 @@ test "after a strike, the member is on the lists for the visits that they still 
       "Edith",
       "{if has_had_visit { "Second" } else { "First" }} visit",
     ]
-    expect club.ida.open_tab("/visits").texts(css("h2, .tiles a, .tiles a + p")) == line
-    expect club.hugh.open_tab("/visits").texts(css("h2, .tiles a, .tiles a + p, .rows strong"))
+    expect club.ida.client.open_tab("/visits").texts(css("h2, .tiles a, .tiles a + p")) == line
+    expect club.hugh.client.open_tab("/visits")
+        .texts(css("h2, .tiles a, .tiles a + p, .rows strong"))
       == if has_had_visit { ["Waiting for another helper", "Edith"] } else { line }
   })
 }
@@ -161,10 +163,10 @@ test "after a strike, the member is on the lists for the visits that they still 
 test "Strike out is offered just for a vote whose sign-in has gone, and only until the close"
     with test_tabs {
   play(() => {
-    club = small_club()
-    (id, frank, olive) = (club.question_id, added("Frank"), added("Olive"))
-    club.hugh.send(club.entering(1))
-    club.hugh.send(Server.voting.cast(id, 1))
+    club = sample_club()
+    (id, frank, olive) = (club.question_id, club.frank_id, added("Olive"))
+    club.hugh.client.send(club.entering(1))
+    club.hugh.client.send(Server.voting.cast(id, 1))
     _ = cast_stray_vote(id, frank, "Gus")
     _ = give_sign_in(frank, "Frank")  // His own sign-in hasn't voted.
     _ = cast_stray_vote(id, olive, "Pat")
@@ -236,9 +238,10 @@ table reason(obstacle: Obstacle) -> Str {
 test "a strike that isn't allowed is refused, and changes nothing" {
   obstacle = each(Obstacle.all)
   play(() => {
-    (secretary, club, frank) = (signed_in("secretary"), small_club(), added("Frank"))
+    club = sample_club()
+    (secretary, frank) = (club.secretary, club.frank_id)
     (id, edith) = (club.question_id, give_sign_in(club.edith_id, "Edith"))
-    for helper in [copy club.hugh, copy club.ida] { helper.send(club.entering(1)) }
+    for helper in [copy club.hugh.client, copy club.ida.client] { helper.send(club.entering(1)) }
     guss_account = cast_stray_vote(id, frank, "Gus")
     var caller = secretary, strike = Server.follow_up.strike_out(id, frank, guss_account)
     match obstacle {
@@ -247,7 +250,7 @@ test "a strike that isn't allowed is refused, and changes nothing" {
         strike = Server.follow_up.strike_out(id, club.edith_id, account_id_of(club.edith_id))
       }
       :only_entries => strike = Server.follow_up.strike_out(id, club.edith_id, guss_account)
-      :by_helper => caller = club.hugh
+      :by_helper => caller = club.hugh.client
       :by_member => caller = edith
       :closed => secretary.send(Server.questions.close_now(id))
       :withdrawn => secretary.send(Server.questions.withdraw(id))

@@ -3,11 +3,10 @@ import tasks
 import test_tabs { css }
 import server/scenarios { TestClient, becomes_true, kill, start, wait }
 import ../site/src/voice { Voice }
-import ./account
 import ./follow_up
 import ./main { play }
 import ./support/pages { FakeVoice, answer, last_said }
-import ./support/sample { Club, small_club }
+import ./support/sample { Club, sample_club }
 import ./support/setup {
   added, ballot_of, final_votes, give_sign_in, invited, lunch, opened, outing, progress_on,
   set_contact, signed_in, take_away_sign_in, take_away_vote,
@@ -22,13 +21,14 @@ fn Club.need_from(self, helper: TestClient) -> Need {
 
 test "an answer is confirmed only by a different helper who hears the same" {
   play(() => {
-    (club, heard) = (small_club(), each(0, 1))
+    (club, heard) = (sample_club(), each(0, 1))
     edith = give_sign_in(club.edith_id, "Edith")
-    club.hugh.send(club.entering(1))
-    expect club.hugh.send(club.entering(1)) fails e and e.message.contains("A different helper")
+    club.hugh.client.send(club.entering(1))
+    expect club.hugh.client.send(club.entering(1)) fails e
+      and e.message.contains("A different helper")
     expect ballot_of(edith, club.question_id).standing is :needs_second_visit
 
-    club.ida.send(club.entering(heard))
+    club.ida.client.send(club.entering(heard))
     expect progress_on(club.question_id, club.edith_id).standing
       == if heard == 1 { :confirmed } else { :disagreed }
     ballot = ballot_of(edith, club.question_id)
@@ -39,64 +39,63 @@ test "an answer is confirmed only by a different helper who hears the same" {
 
 test "a helper with a new sign-in is still the same helper" {
   play(() => {
-    club = small_club()
-    hugh_id = club.hugh.send(Server.account.me()).id
-    club.hugh.send(club.entering(1))
-    _ = take_away_sign_in(hugh_id)
-    expect give_sign_in(hugh_id, "hughie", :helper).send(club.entering(1)) fails e
+    club = sample_club()
+    club.hugh.client.send(club.entering(1))
+    _ = take_away_sign_in(club.hugh.id)
+    expect give_sign_in(club.hugh.id, "hughie", :helper).send(club.entering(1)) fails e
       and e.message.contains("A different helper")
   })
 }
 
 test "a first entry can be taken back by its helper, until the second visit" {
   play(() => {
-    club = small_club()
+    club = sample_club()
     taking_back = Server.visits.take_back(club.question_id, club.edith_id)
-    club.hugh.send(club.entering(1))
-    expect club.ida.send(taking_back) fails e and e.message.contains("can't be taken back")
-    club.hugh.send(taking_back)
-    expect club.need_from(club.ida) is :first_visit
+    club.hugh.client.send(club.entering(1))
+    expect club.ida.client.send(taking_back) fails e and e.message.contains("can't be taken back")
+    club.hugh.client.send(taking_back)
+    expect club.need_from(club.ida.client) is :first_visit
 
-    club.hugh.send(club.entering(2))
-    club.ida.send(club.entering(0))
-    expect club.hugh.send(taking_back) fails e and e.message.contains("can't be taken back")
-    expect club.ida.send(taking_back) fails e and e.message.contains("can't be taken back")
+    club.hugh.client.send(club.entering(2))
+    club.ida.client.send(club.entering(0))
+    expect club.hugh.client.send(taking_back) fails e and e.message.contains("can't be taken back")
+    expect club.ida.client.send(taking_back) fails e and e.message.contains("can't be taken back")
   })
 }
 
 test "a second visit can follow a first, even if the member no longer wants help" {
   play(() => {
-    club = small_club()
-    club.hugh.send(club.entering(1))
+    club = sample_club()
+    club.hugh.client.send(club.entering(1))
     give_sign_in(club.edith_id, "Edith").send(Server.voting.set_wants_help(false))
-    expect club.need_from(club.ida) is :second_visit
-    club.ida.send(club.entering(1))
+    expect club.need_from(club.ida.client) is :second_visit
+    club.ida.client.send(club.entering(1))
   })
 }
 
 test "a helper can't enter an answer for themselves, or for a member who hasn't asked or has left" {
   play(() => {
-    (club, frank) = (small_club(), added("Frank", wants_help: false))
-    own_id = club.hugh.send(Server.account.me()).id
+    club = sample_club()
+    club.leave_only_edith_waiting()
     take_away_vote(club.edith_id)
     for (id, reason) in [
-      (own_id, "You can't be your own helper."),
-      (copy frank, "They haven't asked for a helper."),
+      (copy club.hugh.id, "You can't be your own helper."),
+      (copy club.frank_id, "They haven't asked for a helper."),
       (copy club.edith_id, "They aren't on the list of voters."),
     ] {
-      expect club.hugh.send(Server.visits.enter(club.question_id, id, 0)) fails e
+      expect club.hugh.client.send(Server.visits.enter(club.question_id, id, 0)) fails e
         and e.message == reason
     }
 
-    expect club.hugh.send(Server.visits.list()).is_empty()
-    expect club.hugh.send(Server.visits.one(frank)) fails e and e.kind is :not_found
+    expect club.hugh.client.send(Server.visits.list()).is_empty()
+    expect club.hugh.client.send(Server.visits.one(club.frank_id)) fails e and e.kind is :not_found
   })
 }
 
 test "neither a member nor the secretary can act as a helper" {
   play(() => {
-    club = small_club()
-    for other in [invited("Frank").client, signed_in("secretary")] {
+    club = sample_club()
+    for other in [give_sign_in(club.frank_id, "Frank"), copy club.secretary] {
       expect other.send(club.entering(0)) fails e and e.message == "Only a helper can do that."
       expect other.send(Server.visits.list()) fails e and e.kind is :forbidden
       expect other.send(Server.visits.one(club.edith_id)) fails e and e.kind is :forbidden
@@ -106,22 +105,25 @@ test "neither a member nor the secretary can act as a helper" {
 
 test "an entry is refused if it isn't a choice, if the member has voted, or after the close" {
   play(() => {
-    club = small_club()
-    expect club.hugh.send(club.entering(3)) fails e and e.message.contains("isn't one of the")
-    club.hugh.send(club.entering(0))
+    club = sample_club()
+    expect club.hugh.client.send(club.entering(3)) fails e
+      and e.message.contains("isn't one of the")
+    club.hugh.client.send(club.entering(0))
     give_sign_in(club.edith_id, "Edith").send(Server.voting.cast(club.question_id, 1))
-    expect club.ida.send(club.entering(0)) fails e and e.message.contains("voted for themselves")
+    expect club.ida.client.send(club.entering(0)) fails e
+      and e.message.contains("voted for themselves")
     wait(168h)
     for call in [club.entering(0), Server.visits.take_back(club.question_id, club.edith_id)] {
-      expect club.hugh.send(call) fails e and e.message == "Voting on this question has closed."
+      expect club.hugh.client.send(call) fails e
+        and e.message == "Voting on this question has closed."
     }
   })
 }
 
 test "of three helpers who each send an entry twice at once, two different ones are taken" {
   play(() => {
-    club = small_club()
-    helpers = [copy club.hugh, copy club.ida, invited("Jo", :helper).client]
+    club = sample_club()
+    helpers = [copy club.hugh.client, copy club.ida.client, club.jo.client]
     simulate(only: [], () => {
       is_taken = tasks.map_index(6, i => helpers[i % 3].post_call(club.entering(1)).status() == 200)
       expect is_taken.count(it => it) == 2
@@ -132,14 +134,14 @@ test "of three helpers who each send an entry twice at once, two different ones 
 
 test "an entry is saved once, and kept, even if the server crashes or its disk fails" {
   play(() => {
-    club = small_club()
-    same_call = club.hugh.with_header("idempotency-key", "first-visit")
+    club = sample_club()
+    same_call = club.hugh.client.with_header("idempotency-key", "first-visit")
     _ = simulate(() => same_call.post_call(club.entering(1)))
     same_call.send(club.entering(1))
     kill()
     start([])
-    expect club.need_from(club.hugh) is :another_helper
-    expect club.need_from(club.ida) is :second_visit
+    expect club.need_from(club.hugh.client) is :another_helper
+    expect club.need_from(club.ida.client) is :second_visit
   })
 }
 
@@ -150,17 +152,18 @@ const both_visits_made = "Both visits have been made. Your answer counts if both
 test "a helper's list says which visit each member needs, and then has their own entries"
     with test_tabs {
   play(() => {
-    (club, lunch_id) = (small_club(), opened(wording: lunch()))
-    (walter, alma, _) = (added("Walter"), added("Alma"), added("Frank", wants_help: false))
-    club.ida.send(Server.visits.enter(club.question_id, walter, 0))
-    club.hugh.send(Server.visits.enter(lunch_id, alma, 0))
+    (club, lunch_id) = (sample_club(), opened(wording: lunch()))
+    club.leave_only_edith_waiting()
+    (walter, alma) = (added("Walter"), added("Alma"))
+    club.ida.client.send(Server.visits.enter(club.question_id, walter, 0))
+    club.hugh.client.send(Server.visits.enter(lunch_id, alma, 0))
     set_contact(walter, "555-0177")
 
     // Olive wants help, but has already voted on both.
     olive = give_sign_in(added("Olive"), "Olive")
     for id in [copy club.question_id, copy lunch_id] { olive.send(Server.voting.cast(id, 0)) }
 
-    tab = club.hugh.open_tab("/")
+    tab = club.hugh.client.open_tab("/")
     expect tab.texts(css("dt, dd")) == ["Your round", "0", "Need a helper", "3"]
     tab.click("See who to visit")
     expect tab.texts(css("h2, .tiles a, .tiles p, .rows div > *")) == [
@@ -192,10 +195,11 @@ test "a helper's list says which visit each member needs, and then has their own
 
 test "two helpers take a member through every question" with test_tabs {
   play(() => {
-    (club, lunch_id) = (small_club(), opened(wording: lunch()))
+    (club, lunch_id) = (sample_club(), opened(wording: lunch()))
+    club.leave_only_edith_waiting()
     for (helper, visit, reply) in [
-      (copy club.hugh, "First", "Yes"),
-      (copy club.ida, "Second", "No"),
+      (copy club.hugh.client, "First", "Yes"),
+      (copy club.ida.client, "Second", "No"),
     ] {
       tab = helper.open_tab("/visits")
       tab.click("Edith")
@@ -226,9 +230,9 @@ test "a member is shown and told the same whether or not their helpers agreed"
     with test_tabs, Voice = FakeVoice {} {
   (idas_entry, secretary_sees) = each((1, "Confirmed by two helpers"), (0, "Helpers disagreed"))
   play(() => {
-    club = small_club()
-    club.hugh.send(club.entering(1))
-    club.ida.send(club.entering(idas_entry))
+    club = sample_club()
+    club.hugh.client.send(club.entering(1))
+    club.ida.client.send(club.entering(idas_entry))
     office = signed_in("secretary").open_tab("/questions/{club.question_id}")
     expect office.is_visible(secretary_sees)
 
@@ -249,8 +253,8 @@ test "a member is shown and told the same whether or not their helpers agreed"
 
 test "a member who won't answer one question can still be asked the next" with test_tabs {
   play(() => {
-    (club, lunch_id) = (small_club(), opened(wording: lunch()))
-    for helper in [copy club.hugh, copy club.ida] {
+    (club, lunch_id) = (sample_club(), opened(wording: lunch()))
+    for helper in [copy club.hugh.client, copy club.ida.client] {
       tab = helper.open_tab("/visits")
       tab.click("Edith")
       tab.click("Skip this question")
@@ -264,9 +268,10 @@ test "a member who won't answer one question can still be asked the next" with t
 
 test "a helper can finish a visit after the secretary has started it again" with test_tabs {
   play(() => {
-    club = small_club()
-    club.hugh.send(club.entering(0))
-    tab = club.ida.open_tab("/visits/{club.edith_id}/{club.question_id}")
+    club = sample_club()
+    club.leave_only_edith_waiting()
+    club.hugh.client.send(club.entering(0))
+    tab = club.ida.client.open_tab("/visits/{club.edith_id}/{club.question_id}")
     answer(tab, "A concert")
     seen = Seen.of(progress_on(club.question_id, club.edith_id))
     signed_in("secretary").send(Server.follow_up.start_again(club.question_id, club.edith_id, seen))
@@ -312,19 +317,22 @@ test "a visit comes to each question that's due once, and saves just the answers
 
 test "a member asks for a helper, and changes their mind" with test_tabs {
   play(() => {
-    (club, tab) = (small_club(), invited("Frank").client.open_tab("/"))
+    club = sample_club()
+    club.leave_only_edith_waiting()
+    tab = give_sign_in(club.frank_id, "Frank").open_tab("/")
     tab.click("Ask for a helper")
-    expect club.hugh.send(Server.visits.list()).map(visit => visit.name) == ["Edith", "Frank"]
+    expect club.hugh.client.send(Server.visits.list()).map(visit => visit.name)
+      == ["Edith", "Frank"]
     tab.click("I no longer need a helper")
-    expect club.hugh.send(Server.visits.list()).map(visit => visit.name) == ["Edith"]
+    expect club.hugh.client.send(Server.visits.list()).map(visit => visit.name) == ["Edith"]
   })
 }
 
 test "a helper is stopped if the member votes for themselves meanwhile" with test_tabs {
   play(() => {
-    club = small_club()
+    club = sample_club()
     edith = give_sign_in(club.edith_id, "Edith")
-    tab = club.hugh.open_tab("/visits/{club.edith_id}/{club.question_id}")
+    tab = club.hugh.client.open_tab("/visits/{club.edith_id}/{club.question_id}")
     tab.click("A concert")
     edith.send(Server.voting.cast(club.question_id, 0))
     expect becomes_true(5s, () => tab.is_visible("Edith has voted on this without a helper."))
@@ -333,12 +341,12 @@ test "a helper is stopped if the member votes for themselves meanwhile" with tes
 
 test "a helper's entry is saved once, whatever the network does" with test_tabs {
   play(() => {
-    club = small_club()
-    tab = club.hugh.open_tab("/visits/{club.edith_id}/{club.question_id}")
+    club = sample_club()
+    tab = club.hugh.client.open_tab("/visits/{club.edith_id}/{club.question_id}")
     tab.set_network(each(:lost_request(1), :lost_reply(1), :repeat(5s)))
     answer(tab, "A concert")
     wait(45s)
     expect tab.texts(css("h1")) == ["Edith's answer is saved."]
-    expect club.need_from(club.ida) is :second_visit
+    expect club.need_from(club.ida.client) is :second_visit
   })
 }
