@@ -1,40 +1,57 @@
-// What it takes to confirm an answer that has been read back.
-import test_tabs { BoundingBox, BrowserTab, css }
+// What a read-back says, and what it takes to confirm it.
+import test_tabs { BrowserTab, css }
 import server/scenarios { becomes_true, wait }
 import ../site/src/voice { Voice }
 import ./main { play }
-import ./question { Wording }
-import ./support/pages { FakeVoice, last_said, sign_in_by_form }
+import ./support/asking { Asker, expect_saved, four_outings, yes }
+import ./support/pages { FakeVoice, answer, last_said, sign_in_by_form }
 import ./support/sample { sample_club }
 import ./support/setup {
-  added, ballot_of, final_votes, give_sign_in, invited, opened, outing, progress_on, signed_in,
+  added, ballot_of, final_votes, give_sign_in, invited, opened, progress_on, signed_in,
 }
 import ./visits
 
 with scenarios
 
-const yes = "Yes, that's right"
-
-fn four_outings() -> Wording {
-  Wording { ..outing(), choices: ["The seaside", "The gardens", "A concert", "The zoo"] }
-}
-
-type Asker = member | helper
-
-// Opens a tab that asks for Edith's answer, and returns it with the question's id. Hugh has already
-// entered "The gardens", so that choice is counted whoever saves it.
-fn Asker.arrive(self, wording: Wording = four_outings()) -> (BrowserTab, Text) {
-  (id, edith) = (opened(wording: wording), added("Edith"))
-  invited("Hugh", :helper).client.send(Server.visits.enter(id, edith, 1))
-  tab = match self {
-    :member => give_sign_in(edith, "Edith").open_tab("/vote/{id}")
-    :helper => invited("Ida", :helper).client.open_tab("/visits/{edith}/{id}")
-  }
-
-  (tab, id)
+test "nothing is saved until the member agrees with what's read back" with test_tabs {
+  play(() => {
+    (edith, id) = (invited("Edith").client, opened())
+    tab = edith.open_tab("/vote/{id}")
+    tab.click("A concert")
+    expect tab.is_focused(css("h1"))
+    tab.click("No, go back")
+    expect ballot_of(edith, id).standing is :no_answer
+    answer(tab, "The seaside")
+    expect ballot_of(edith, id).choice == 0
+  })
 }
 
 // ## The first second
+
+test "a double click on a choice doesn't confirm it" with test_tabs {
+  play(() => {
+    (edith, id) = (invited("Edith").client, opened())
+    tab = edith.open_tab("/vote/{id}")
+    _ = tab.bounding_box("A concert")  // This takes a real browser, which puts Yes in its place.
+    tab.double_click("A concert")
+    expect tab.texts(css(".chosen")) == ["A concert"]
+    expect ballot_of(edith, id).choice is none
+  })
+}
+
+test "an Enter key that's held down doesn't skip the read-back" with test_tabs {
+  play(() => {
+    (edith, id) = (invited("Edith").client, opened())
+    tab = edith.open_tab("/vote/{id}")
+    tab.focus("The gardens")
+    tab.key_down("enter")
+    wait(2s)
+    tab.key_repeat("enter")
+    tab.key_up("enter")
+    expect tab.texts(css(".chosen")) == ["The gardens"]
+    expect ballot_of(edith, id).choice is none
+  })
+}
 
 test "a double press of Enter waits at the read-back" with test_tabs, Voice = FakeVoice {} {
   (gap, goes_back) = (each(60ms, 150ms, 900ms), each(false, true))
@@ -165,12 +182,6 @@ fn take_steps(tab: BrowserTab, steps: [Step]) -> Bool {
   false
 }
 
-fn expect_saved(tab: BrowserTab, id: Str, is_saved: Bool) {
-  wait(5s)
-  expect tab.is_visible(css(".saved-mark")) == is_saved
-  expect final_votes(id) == [0, if is_saved { 1 } else { 0 }, 0, 0]
-}
-
 type Steps = List<Step> where it.size <= 8
 
 test "an answer is saved exactly by a press that begins once its read-back is a second old" (
@@ -195,181 +206,65 @@ test "each way to confirm works from the end of the first second, even after one
   })
 }
 
-// ## After a click that misses
+// ## Whose answer it is
 
-type Miss = above_yes | on_words | margin | largest
-
-fn Miss.make(self, tab: BrowserTab) {
-  match self {
-    :above_yes => {
-      (box, ask) = (tab.bounding_box(yes), tab.bounding_box(css(".ask")))
-      click_at(tab, css(".ask"), 40.0, box.y - ask.y - 6.0)
-    }
-    :on_words => tab.click(css("h2"))
-    :margin => click_at(tab, css("main"), 4.0, 4.0)
-    :largest => {
-      // A test can't aim at a disabled button, so this aims at the same spot in its group.
-      (box, group) = (tab.bounding_box("Larger text"), tab.bounding_box(css(".display-controls")))
-      for _ in 0..3 {
-        click_at(tab, css(".display-controls"), box.x - group.x + 20.0, 20.0)
-      }
-
-      expect tab.is_disabled("Larger text")
-    }
-  }
-}
-
-fn click_at(tab: BrowserTab, target: Str, x: F64, y: F64) {
-  tab.point_at(target, x, y)
-  tab.pointer_down()
-  tab.pointer_up()
-}
-
-test "Enter saves and Escape goes back, after a click that misses" with test_tabs {
-  set_time_limit(5m)
-  (asker, miss) = (each(Asker.all), each(Miss.all))
-  play(() => {
-    (tab, id) = asker.arrive()
-    for key in ["escape", "enter"] {
-      expect tab.texts(css("h1")) == ["Where shall we go?"]
-      tab.click("The gardens")
-      wait(2s)
-      miss.make(tab)
-      tab.press(key)
-    }
-
-    expect_saved(tab, id, true)
-  })
-}
-
-test "a number picks its choice after a click in the margin" with test_tabs {
-  set_time_limit(2m)
-  asker = each(Asker.all)
-  play(() => {
-    (tab, _) = asker.arrive()
-    Miss.margin.make(tab)
-    tab.press("2")
-    expect tab.texts(css(".chosen")) == ["The gardens"]
-  })
-}
-
-test "every key does what the voice says, after a click on any part of the page but a control"
-    with test_tabs {
-  set_time_limit(5m)
-  play(() => {
-    (tab, _) = Asker.member.arrive()
-    tab.resize(1280, 1400)
-    parts = ["header", "nav", "main", "footer", "footer p", ".note", ".ask", "h1", ".choices"]
-    for part in parts {
-      for key in ["1", "escape", "2", "enter"] {
-        click_beside_controls(tab, css(part))
-        tab.press(key)
-        wait(1s)
-      }
-
-      expect (part, tab.is_visible("You voted for “The gardens”.")) == (part, true)
-      tab.reload()
-    }
-  })
-}
-
-// Clicks the highest point down the target's left edge that isn't on a button or a link.
-fn click_beside_controls(tab: BrowserTab, target: Str) {
-  (box, controls) = (tab.bounding_box(target), tab.bounding_boxes(css("a, button")))
-  var y = 2.0
-  while controls.any(it => it.overlaps(BoundingBox {
-    x: box.x + 1.0,
-    y: box.y + y - 1.0,
-    width: 2.0,
-    height: 2.0,
-  })) {
-    y += 2.0
-  }
-
-  click_at(tab, target, 2.0, y)
-}
-
-test "Enter saves after a double click on a choice, whatever came under the pointer"
-    with test_tabs {
-  set_time_limit(5m)
-  choices = four_outings().choices + ["A castle", "A farm"]
-  (asker, label) = (each(Asker.all), each(choices))
-  play(() => {
-    (tab, _) = asker.arrive(wording: Wording { ..outing(), choices })
-    _ = tab.bounding_box(label)  // This takes a real browser, which has a layout.
-    tab.double_click(label)
-    wait(2s)
-    tab.press("enter")
-    expect tab.is_visible(css(".saved-mark"))
-  })
-}
-
-test "Enter presses the button or the link that has been tabbed to, and saves nothing"
+test "a member is greeted by name, and hears whose vote it is before it's saved"
     with test_tabs, Voice = FakeVoice {} {
-  set_time_limit(2m)
-  (control, then_shown) = each(
-    ("No, go back", css("h1", text: "Where shall we go?")),
-    ("Skip this question", css("h1", text: "Members to visit")),
-    ("Home", css("h1", text: "Hello, Ida")),
-    ("Your account", css("input[type=password][autocomplete=new-password]")),
-    ("Read aloud to me", css("button", text: "Stop reading aloud")),
-    ("Colors: change to Light on dark", css(".colors-night")),
-  )
-  play(() => {
-    (tab, id) = Asker.helper.arrive()
-    tab.click("The gardens")
-    wait(2s)
-    tab.press_in(control, "enter")
-    expect tab.is_visible(then_shown)
-    expect_saved(tab, id, false)
-  })
-}
-
-test "Enter stays with Larger or Smaller, when that has gone as far as it can" with test_tabs {
-  set_time_limit(2m)
-  control = each("Larger text", "Smaller text")
-  play(() => {
-    (tab, id) = Asker.member.arrive()
-    _ = tab.bounding_box(control)  // A real browser takes the focus from a disabled button.
-    tab.click("The gardens")
-    tab.focus(control)
-    for _ in 0..4 {
-      wait(1s)
-      tab.press("enter")
-    }
-
-    expect tab.is_disabled(control)
-    expect_saved(tab, id, false)
-  })
-}
-
-test "keys that are typed into the sign-in form never reach the ballot behind it" with test_tabs {
-  set_time_limit(2m)
-  has_chosen = each(true, false)
   play(() => {
     (edith, id) = (invited("Edith").client, opened())
-    tab = edith.open_tab("/vote/{id}")
-    if has_chosen { tab.click("The gardens") }
-    wait(2s)
-    expect edith.post("/_calls/sign_out", "").status() == 204
-    tab.hide()
-    tab.show()
-    expect becomes_true(5s, () => tab.is_visible("Your session has ended."))
-    for target in [Text("Email"), css("dialog h1")] {
-      click_at(tab, target, 10.0, 10.0)
-      for key in ["escape", "escape", "1", "enter"] { tab.press(key) }
+    tab = edith.open_tab("/")
+    tab.click("Read aloud to me")
+    expect last_said().starts_with("Hello, Edith. ")
+    tab.click("Start voting")
+    tab.press("2")
+    expect tab.texts(css(".whose, .chosen")) == ["This is Edith's vote", "The gardens"]
+    expect last_said().starts_with("This is Edith's vote. You chose: The gardens.")
+    expect ballot_of(edith, id).standing is :no_answer
+  })
+}
+
+// The ways in which a tablet that Edith was using comes to take an answer from Frank.
+type Handover = signs_out | session_ends | first_visit | second_visit
+
+test "the read-back shows and says the name on the ballot that it then changes"
+    with test_tabs, Voice = FakeVoice {} {
+  handover = each(Handover.all)
+  play(() => {
+    (id, edith, frank_id) = (opened(), invited("Edith", :helper).client, added("Frank"))
+    _ = give_sign_in(frank_id, "Frank")
+    if handover is :second_visit {
+      invited("Ida", :helper).client.send(Server.visits.enter(id, frank_id, 1))
     }
 
-    tab.type("Email", "edith@example.com")
-    tab.type("Password", "a-password")
-    tab.press("enter")
-    wait(5s)
-    expect tab.texts(css(".chosen")) == if has_chosen { ["The gardens"] } else { [] }
-    expect ballot_of(signed_in("Edith"), id).choice is none
+    tab = edith.open_tab("/vote/{id}")
+    match handover {
+      :signs_out => {
+        tab.click("Sign out")
+        sign_in_by_form(tab, "frank", "a-password")
+        tab.click("Start voting")
+      }
+      :session_ends => {
+        expect edith.post("/_calls/sign_out", "").status() == 204
+        answer(tab, "A concert")
+        sign_in_by_form(tab, "frank", "a-password")
+        wait(5s)
+      }
+      :first_visit | :second_visit => {
+        tab.click("Visits")
+        tab.click("Frank")
+      }
+    }
 
-    tab.press("2")
-    wait(1s)
-    tab.press("enter")
-    expect final_votes(id) == [0, 1, 0]
+    earlier = progress_on(id, frank_id)
+    tab.click("Read aloud to me")
+    tab.click("The gardens")
+    whose =
+      "This is Frank's {if handover is :signs_out | :session_ends { "vote" } else { "answer" }}"
+    expect tab.texts(css(".whose")) == [whose]
+    expect last_said().starts_with("{whose}. You chose: The gardens.")
+    expect progress_on(id, frank_id) == earlier
+    tab.click("Yes, that's right")
+    expect progress_on(id, frank_id) != earlier
+    expect ballot_of(signed_in("Edith"), id).standing is :no_answer
   })
 }

@@ -1,7 +1,8 @@
 // What has to be true of every screen.
 import test_tabs { BrowserTab, css }
-import server/scenarios { TestClient, anonymous }
+import server/scenarios { TestClient, anonymous, wait }
 import ./main { play }
+import ./question { Wording }
 import ./questions
 import ./rounds
 import ./support/pages { use_largest_text_on_phone }
@@ -65,13 +66,7 @@ test "every link that someone is shown leads to a screen that they may use" with
   })
 }
 
-test "the list of people fits across a phone, in the largest text" with test_tabs {
-  play(() => {
-    tab = signed_in("secretary").open_tab("/people")
-    use_largest_text_on_phone(tab)
-    expect not tab.overflows_horizontally(css("html"))
-  })
-}
+// ## On a phone
 
 test "every screen fits across a phone, in the largest text" with test_tabs {
   set_time_limit(5m)
@@ -85,6 +80,57 @@ test "every screen fits across a phone, in the largest text" with test_tabs {
     })
 
     expect too_wide == []
+  })
+}
+
+test "the longest question fits across a phone, in the largest text" with test_tabs {
+  play(() => {
+    long = Wording {
+      title: "W".repeat(120),
+      background: "W".repeat(400),
+      choices: ["W".repeat(60), "No"],
+    }
+
+    tab = invited("Edith").client.open_tab("/vote/{opened(wording: long)}")
+    use_largest_text_on_phone(tab)
+    for label in ["W".repeat(60), "Yes, that's right", "Finish", "Results"] {
+      tab.click(label)
+      wait(1s)
+      expect not tab.overflows_horizontally(css("html"))
+    }
+  })
+}
+
+test "a name of 60 letters fits across a phone in each read-back, in the largest text"
+    with test_tabs {
+  (name, is_visit) = ("W".repeat(60), each(false, true))
+  play(() => {
+    (id, member_id) = (opened(), added(name))
+    tab = if is_visit {
+      invited("Hugh", :helper).client.open_tab("/visits/{member_id}/{id}")
+    } else {
+      give_sign_in(member_id, "Edith").open_tab("/")
+    }
+
+    use_largest_text_on_phone(tab)
+    expect not tab.overflows_horizontally(css("html"))
+    if not is_visit { tab.click("Start voting") }
+    tab.click("The gardens")
+    expect tab.has_text(css("main"), "This is {name}'s")
+    expect not tab.overflows_horizontally(css("html"))
+  })
+}
+
+test "the question about a strike fits across a phone, with the longest name in the largest text"
+    with test_tabs {
+  play(() => {
+    (id, name) = (opened(), "W".repeat(60))
+    _ = cast_stray_vote(id, added(name), "Gus")
+    tab = signed_in("secretary").open_tab("/questions/{id}")
+    use_largest_text_on_phone(tab)
+    expect not tab.overflows_horizontally(css("html"))
+    tab.click("Strike out the vote in {name}'s name")
+    expect not tab.overflows_horizontally(css("dialog"))
   })
 }
 
@@ -196,6 +242,8 @@ test "a refusal has room for whole words on a phone, in the largest text" with t
     expect reason.width > reason.height and not tab.overflows_horizontally(css("#notices"))
   })
 }
+
+// ## On a wide screen
 
 test "the helpers' numbers line up on a wide screen, in any size of text" with test_tabs {
   set_time_limit(5m)

@@ -5,7 +5,7 @@ import ../site/src/voice { Voice }
 import ./follow_up
 import ./main { play }
 import ./questions
-import ./support/pages { FakeVoice, last_said, use_largest_text_on_phone }
+import ./support/pages { FakeVoice, last_said }
 import ./support/sample { sample_club }
 import ./support/setup {
   account_id_of, added, cast_stray_vote, final_votes, give_sign_in, invited, opened, signed_in,
@@ -282,18 +282,5 @@ test "a secretary who confirms after the member has voted is refused, and told w
     expect final_votes(id) == [0, 0, 1]
     tab.visit("/results")
     expect tab.is_visible("A concert: 1 vote") and not tab.has_text(css("main"), "struck out")
-  })
-}
-
-test "the question about a strike fits across a phone, with the longest name in the largest text"
-    with test_tabs {
-  play(() => {
-    (id, name) = (opened(), "W".repeat(60))
-    _ = cast_stray_vote(id, added(name), "Gus")
-    tab = signed_in("secretary").open_tab("/questions/{id}")
-    use_largest_text_on_phone(tab)
-    expect not tab.overflows_horizontally(css("html"))
-    tab.click("Strike out the vote in {name}'s name")
-    expect not tab.overflows_horizontally(css("dialog"))
   })
 }

@@ -1,12 +1,137 @@
-// Reading aloud in a browser that won't speak until the page has been pressed.
+// What the page says aloud, and when.
 import test_tabs { BrowserTab, css }
 import server/scenarios { TestClient, wait }
 import ../site/src/voice { Voice }
 import ./main { play }
-import ./support/pages { FakeVoice, use_largest_text_on_phone }
-import ./support/setup { added, final_votes, invited, lunch, opened }
+import ./questions
+import ./support/pages { FakeVoice, answer, last_said, use_largest_text_on_phone }
+import ./support/setup { added, ballot_of, final_votes, invited, lunch, opened, outing, signed_in }
+import ./voting
 
 with scenarios
+
+test "a member votes by ear and by keys alone" with test_tabs, Voice = FakeVoice {} {
+  play(() => {
+    (edith, id) = (invited("Edith").client, opened(wording: lunch()))
+    tab = edith.open_tab("/")
+    expect last_said() == ""
+    tab.click("Read aloud to me")
+    expect last_said() == "Hello, Edith. 1 question is waiting for your vote. Press Start voting."
+
+    tab.click("Start voting")
+    expect last_said()
+      == "Shall we have lunch? It costs $12. Number 1: Yes. Number 2: No. Press your choice, or its number key."
+    for key in ["3", "1", "escape", "2", "1"] { tab.press(key) }
+    expect last_said().starts_with("This is Edith's vote. You chose: No. Is that right?")
+    expect ballot_of(edith, id).choice is none
+    tab.press("enter")
+    expect last_said()
+      == "Thank you. Your vote is in. You voted for “No”. That was the last question."
+    expect ballot_of(edith, id).choice == 1
+
+    hushes = Voice.hush.calls.size
+    tab.click("Stop reading aloud")
+    expect Voice.hush.calls.size == hushes + 1
+  })
+}
+
+test "the results are read aloud too" with test_tabs, Voice = FakeVoice {} {
+  play(() => {
+    (edith, id) = (invited("Edith").client, opened(wording: lunch()))
+    edith.send(Server.voting.cast(id, 1))
+    signed_in("secretary").send(Server.questions.close_now(id))
+    edith.open_tab("/results").click("Read aloud to me")
+    expect last_said() == "Shall we have lunch? The club chose “No”. Yes: 0 votes. No: 1 vote."
+  })
+}
+
+// ## When something has gone wrong
+
+test "a member who is listening is told if their vote wasn't saved"
+    with test_tabs, Voice = FakeVoice {} {
+  play(() => {
+    tab = invited("Edith").client.open_tab("/vote/{opened()}")
+    tab.click("Read aloud to me")
+    tab.set_network(:offline)
+    answer(tab, "A concert")
+    wait(1m)
+    expect last_said().contains("The server can't be reached")
+  })
+}
+
+test "a member who chooses again after a failed save hears their new choice, and that it's in"
+    with test_tabs, Voice = FakeVoice {} {
+  play(() => {
+    tab = invited("Edith").client.open_tab("/vote/{opened()}")
+    tab.click("Read aloud to me")
+    tab.set_network(:offline)
+    answer(tab, "A concert")
+    wait(1m)
+    tab.set_network(:ok)
+    for key in ["escape", "1"] { tab.press(key) }
+    expect last_said().contains("You chose: The seaside. Is that right?")
+    tab.press("enter")
+    expect last_said().starts_with("Thank you. Your vote is in. You voted for “The seaside”.")
+    expect not tab.has_text(css("body"), "The server can't be reached")
+  })
+}
+
+type Trouble = calm | offline | lost_replies
+
+test "whatever went wrong before, a listener hears each choice read back, and how its save ended"
+    with test_tabs, Voice = FakeVoice {} {
+  set_time_limit(2m)
+  attempts = [(0, each(Trouble.all)), (each(0, 1), each(Trouble.all)), (2, Trouble.calm)]
+  play(() => {
+    tab = invited("Edith").client.open_tab("/vote/{opened()}")
+    tab.click("Read aloud to me")
+    for (position, trouble) in attempts {
+      label = outing().choices[position]
+      expect last_said().contains("Number {position + 1}: {label}.")
+      tab.press("{position + 1}")
+      expect last_said().contains("You chose: {label}. Is that right?")
+
+      tab.set_network(match trouble {
+        :calm => :ok
+        :offline => :offline
+        :lost_replies => :lost_reply(1000)
+      })
+
+      tab.press("enter")
+      wait(1m)
+      tab.set_network(:ok)
+      wait(10s)
+      said = last_said()
+      expect match trouble {
+        :calm => said.starts_with("Thank you. Your vote is in. You voted for “{label}”.")
+        :offline => said.contains(
+          "server can't be reached. Please try again. This is Edith's vote. You chose: {label}."
+        )
+        :lost_replies => said.starts_with("This may or may not have been saved.")
+      }
+
+      if trouble is :calm { tab.reload() } else { tab.press("escape") }
+    }
+  })
+}
+
+test "a failure on an earlier screen doesn't keep a question from being read out"
+    with test_tabs, Voice = FakeVoice {} {
+  play(() => {
+    _ = opened()
+    tab = invited("Edith").client.open_tab("/")
+    tab.click("Read aloud to me")
+    tab.set_network(:offline)
+    tab.click("Ask for a helper")
+    wait(1m)
+    expect last_said().starts_with("The server can't be reached.")
+    tab.set_network(:ok)
+    tab.click("Start voting")
+    expect last_said().contains("Where shall we go? Number 1: The seaside.")
+  })
+}
+
+// ## In a browser that won't speak until the page has been pressed
 
 const prompt = "Tap the screen or press the space bar to hear this"
 
