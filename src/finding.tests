@@ -111,7 +111,7 @@ test "extra spaces change no list's order, and hide nobody from its search" (
   play(() => listing.check(spacings, typed))
 }
 
-test "that holds for each list, with each kind of space" with test_tabs {
+test "each list keeps its order and finds everyone, with each kind of extra space" with test_tabs {
   set_time_limit(2m)
   (listing, gap) = (each(Listing.all), each(Gap.space, Gap.no_break, Gap.wide))
   (tidy, untidy) = (

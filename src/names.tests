@@ -24,6 +24,14 @@ test "a name that's spaced or typed another way is refused, as a new person or a
     ("Ann-Marie", "Ann - Marie"),
     ("Işık", "IŞIK"),
     ("O'Neil", "O\u{2bb}Neil"),
+    ("Edith", "EDITH"),
+
+    // A name that's pasted from a spreadsheet or a web page can have any of these in it.
+    ("Edith Park", "edith  park "),
+    ("Edith Park", "Edith\tPark"),
+    ("Edith Park", "Edith\u{a0}Park"),
+    ("Edith Park", "Edith \u{200b}Park"),
+    ("Edith Park", "E\u{ad}dith Park"),
   )
   play(() => {
     (id, gwen) = (added(listed), added("Gwen"))
@@ -31,6 +39,35 @@ test "a name that's spaced or typed another way is refused, as a new person or a
     expect edit_person(gwen, _ => voter(again)) fails e and is_taken_by(listed, e.message)
     expect added("J. R. Smyth") succeeds
     expect edit_person(id, _ => voter(again)) succeeds
+  })
+}
+
+test "two names, or two choices, are the same whichever apostrophe or hyphen they're typed with" {
+  marks: List<Text> = each(
+    ["'", "’", "‘", "‛", "ʼ", "ʻ", "ʽ", "ʹ", "′", "`", "´", "ꞌ", "＇"],
+    ["-", "‐", "‑", "‒", "–", "—", "―", "−", "﹣", "－"],
+  )
+  play(() => {
+    (secretary, frank) = (signed_in("secretary"), added("Frank"))
+    for i, first in marks {
+      name = "Ann{first}Marie {i}"
+      _ = added(name)
+      for second in marks {
+        again = "ann{second}marie {i}"
+        renaming = Server.people.update(frank, Edit.of(voter("Frank"), voter(again)))
+        asking = Server.questions.add(Wording { ..outing(), choices: [name, again] })
+        expect secretary.send(Server.people.add(voter(again))) fails e
+          and is_taken_by(name, e.message)
+        expect secretary.send(renaming) fails e and is_taken_by(name, e.message)
+        expect secretary.send(asking) fails e and e.message == "Two of the choices are the same."
+      }
+    }
+
+    // A name can be retyped with another mark, and one with no mark is someone else's.
+    retyped = voter("Fran{marks[1]}k")
+    _ = secretary.send(Server.people.update(frank, Edit.of(voter("Frank"), retyped)))
+    _ = secretary.send(Server.people.update(frank, Edit.of(retyped, voter("Fran{marks[0]}k"))))
+    _ = added("Frank")
   })
 }
 
@@ -43,6 +80,18 @@ test "of three spacings of a name that are added at once, one is taken" {
     }))
 
     expect statuses.sorted() == [200, 400, 400]
+  })
+}
+
+test "a question's choices have to differ" {
+  play(() => {
+    wording = Wording {
+      ..outing(),
+      choices: ["Yes please", "No", each("yes please ", "Yes\u{a0}please")],
+    }
+
+    expect signed_in("secretary").send(Server.questions.add(wording)) fails e
+      and e.message == "Two of the choices are the same."
   })
 }
 

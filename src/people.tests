@@ -1,9 +1,7 @@
 import test_tabs { css }
 import server/scenarios
 import ./main { play }
-import ./question { Wording }
-import ./questions
-import ./support/setup { added, invited, outing, signed_in, voter }
+import ./support/setup { added, invited, signed_in, voter }
 
 with scenarios
 
@@ -17,60 +15,6 @@ test "the list shows how each person votes and signs in" with test_tabs {
       "Hugh | By themselves | Helper",
       "Secretary | No vote | Secretary",
     ]
-  })
-}
-
-test "nobody is listed twice" {
-  play(() => {
-    _ = added("Edith Park")
-
-    // A name that's pasted from a spreadsheet or a web page can have any of these in it.
-    again = each(
-      "edith  park ",
-      "Edith\tPark",
-      "Edith\u{a0}Park",
-      "Edith \u{200b}Park",
-      "E\u{ad}dith Park",
-    )
-    expect signed_in("secretary").send(Server.people.add(voter(again))) fails e
-      and e.message.starts_with("Edith Park is already on the list.")
-  })
-}
-
-test "nobody is listed again with a phone's curly apostrophe" {
-  play(() => {
-    _ = added("Mary O'Brien")
-    expect signed_in("secretary").send(Server.people.add(voter("Mary O’Brien"))) fails e
-      and e.message.starts_with("Mary O'Brien is already on the list.")
-  })
-}
-
-test "two names, or two choices, are the same whichever apostrophe or hyphen they're typed with" {
-  marks: List<Text> = each(
-    ["'", "’", "‘", "‛", "ʼ", "ʻ", "ʽ", "ʹ", "′", "`", "´", "ꞌ", "＇"],
-    ["-", "‐", "‑", "‒", "–", "—", "―", "−", "﹣", "－"],
-  )
-  play(() => {
-    (secretary, frank) = (signed_in("secretary"), added("Frank"))
-    for i, first in marks {
-      name = "Ann{first}Marie {i}"
-      _ = added(name)
-      for second in marks {
-        again = "ann{second}marie {i}"
-        renaming = Server.people.update(frank, Edit.of(voter("Frank"), voter(again)))
-        asking = Server.questions.add(Wording { ..outing(), choices: [name, again] })
-        expect secretary.send(Server.people.add(voter(again))) fails e
-          and e.message.starts_with(name)
-        expect secretary.send(renaming) fails e and e.message.starts_with(name)
-        expect secretary.send(asking) fails e and e.message == "Two of the choices are the same."
-      }
-    }
-
-    // A name can be retyped with another mark, and one with no mark is someone else's.
-    retyped = voter("Fran{marks[1]}k")
-    _ = secretary.send(Server.people.update(frank, Edit.of(voter("Frank"), retyped)))
-    _ = secretary.send(Server.people.update(frank, Edit.of(retyped, voter("Fran{marks[0]}k"))))
-    _ = added("Frank")
   })
 }
 
@@ -100,14 +44,5 @@ test "the secretary adds someone, and corrects their details" with test_tabs {
     expect tab.is_visible("Saved.")
     tab.click("People")
     expect tab.texts(css("tbody td"))[..3] == ["Edith Park", "With helpers", "None"]
-  })
-}
-
-test "nobody can be renamed to someone else's name" {
-  play(() => {
-    (_, frank) = (added("Edith"), added("Frank"))
-    renaming = Server.people.update(frank, Edit.of(voter("Frank"), voter("EDITH")))
-    expect signed_in("secretary").send(renaming) fails e
-      and e.message.starts_with("Edith is already on the list.")
   })
 }

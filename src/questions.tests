@@ -10,18 +10,6 @@ with scenarios
 
 fn phase_of(id: Str) -> Phase { signed_in("secretary").send(Server.questions.one(id)).phase }
 
-test "a question's choices have to differ" {
-  play(() => {
-    wording = Wording {
-      ..outing(),
-      choices: ["Yes please", "No", each("yes please ", "Yes\u{a0}please")],
-    }
-
-    expect signed_in("secretary").send(Server.questions.add(wording)) fails e
-      and e.message == "Two of the choices are the same."
-  })
-}
-
 test "a draft isn't opened or deleted if its words have changed, or opened for a bad time" {
   play(() => {
     secretary = signed_in("secretary")

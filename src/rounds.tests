@@ -1,4 +1,3 @@
-import calls
 import tasks
 import test_tabs { css }
 import server/scenarios { kill, start, stored_rows, wait }
@@ -209,29 +208,6 @@ test "the secretary fills a place from those who may have it, and frees another"
     wait(5s)
     tab.click("Ida (1 member)")
     expect tab.has_text(css("body"), "That place is taken. Edith already has two helpers.")
-  })
-}
-
-test "Share out goes by the ticks, and says how many members still need a helper" with test_tabs {
-  play(() => {
-    club = sample_club()
-    club.jo.client.send(Server.voting.set_wants_help(true))
-    tab = club.secretary.open_tab("/rounds")
-    tab.click("Share out")
-    expect tab.has_text(css("body"), "First tick the helpers to share out among.")
-    tab.click(css("label", text: "Hugh"))
-    tab.click("Share out")
-    expect tab.is_visible("4 members still need a helper.")
-    expect loads_shown(tab) == ["Hugh: 4 members", "Ida: 0 members", "Jo: 0 members"]
-
-    for name in ["Hugh", "Jo"] { tab.click(css("label", text: name)) }
-    tab.click("Share out")
-    expect tab.is_visible("1 member still needs a helper.")
-    expect rows_shown(tab)
-      == ["Jo | Hugh | Nobody yet", "Edith | Hugh | Jo", "Frank | Hugh | Jo", "Gwen | Hugh | Jo"]
-
-    tab.click("Remove Jo from Gwen's helpers")
-    expect not tab.is_visible("1 member still needs a helper.")
   })
 }
 

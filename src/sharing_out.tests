@@ -1,8 +1,10 @@
 // Filling the free places all at once.
 import tasks
+import test_tabs { css }
 import server/scenarios { kill, start, stored_rows }
 import ./main { play }
 import ./rounds
+import ./support/pages { loads_shown, rows_shown }
 import ./support/sample { sample_club }
 import ./support/setup {
   added, change_role, final_votes, give_sign_in, invited, opened, places_listed, share_among,
@@ -101,5 +103,30 @@ test "a helper who takes a place while it's being shared out has it just if they
       "Frank: Hugh Ida",
       "Gwen: Hugh Ida",
     ]
+  })
+}
+
+// ## Through the page
+
+test "Share out goes by the ticks, and says how many members still need a helper" with test_tabs {
+  play(() => {
+    club = sample_club()
+    club.jo.client.send(Server.voting.set_wants_help(true))
+    tab = club.secretary.open_tab("/rounds")
+    tab.click("Share out")
+    expect tab.has_text(css("body"), "First tick the helpers to share out among.")
+    tab.click(css("label", text: "Hugh"))
+    tab.click("Share out")
+    expect tab.is_visible("4 members still need a helper.")
+    expect loads_shown(tab) == ["Hugh: 4 members", "Ida: 0 members", "Jo: 0 members"]
+
+    for name in ["Hugh", "Jo"] { tab.click(css("label", text: name)) }
+    tab.click("Share out")
+    expect tab.is_visible("1 member still needs a helper.")
+    expect rows_shown(tab)
+      == ["Jo | Hugh | Nobody yet", "Edith | Hugh | Jo", "Frank | Hugh | Jo", "Gwen | Hugh | Jo"]
+
+    tab.click("Remove Jo from Gwen's helpers")
+    expect not tab.is_visible("1 member still needs a helper.")
   })
 }
