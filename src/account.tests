@@ -1,8 +1,9 @@
 import test_tabs { css, open_tab }
 import server/scenarios
+import ../site/src/voice { Voice }
 import ./main { play }
-import ./support/pages { sign_in_by_form }
-import ./support/setup { invited }
+import ./support/pages { FakeVoice, last_said, sign_in_by_form }
+import ./support/setup { invited, opened }
 
 test "signing in takes the right password, which its owner can change" with scenarios, test_tabs {
   play(() => {
@@ -30,6 +31,25 @@ test "the text size and colors that are chosen before signing in stay afterward"
     sign_in_by_form(tab, "secretary", "a-password")
     expect tab.is_visible("Hello, Secretary")
     expect tab.count(css(".page.size-largest.colors-yellow.dark")) == 1
+  })
+}
+
+test "signing out keeps the text size and colors, but turns reading aloud off"
+    with scenarios, test_tabs, Voice = FakeVoice {} {
+  play(() => {
+    (tab, _) = (invited("Edith").client.open_tab("/"), opened())
+    for label in ["Larger text", "Colors: change to Light on dark", "Read aloud to me"] {
+      tab.click(label)
+    }
+
+    expect last_said().starts_with("Hello, Edith.")
+    tab.click("Your account")  // A fake voice can't be hushed by a page that's being unloaded.
+    tab.click("Sign out")
+    said_before = Voice.say.calls.size
+    sign_in_by_form(tab, "edith", "a-password")
+    scenarios.wait(5s)
+    expect tab.count(css(".page.size-larger.colors-night.dark")) == 1
+    expect Voice.say.calls.size == said_before and tab.is_visible("Read aloud to me")
   })
 }
 

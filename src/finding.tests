@@ -3,7 +3,8 @@ import test_tabs { BrowserTab, css }
 import server/scenarios
 import ./main { play }
 import ./rounds
-import ./support/setup { added, give_sign_in, invited, opened, signed_in }
+import ./support/sample { Club, sample_club }
+import ./support/setup { Someone, added, give_sign_in, invited, opened, signed_in, take_away_vote }
 import ./visits
 
 with scenarios
@@ -44,6 +45,58 @@ test "a helper finds a member whatever extra spaces she types, or the name has" 
   })
 }
 
+// What each list shows for this search: Rounds, the question's screen, People and Ida's list.
+fn Club.found_by(self, search: Str) -> List<List<Text>> {
+  listings = [Listing.places, Listing.question, Listing.people, Listing.visits]
+  listings.map(listing => {
+    tab = listing.open(@question_id, @ida)
+    tab.type(listing.search, search)
+    found = tab.texts(css(listing.cells))
+    tab.close()
+    found
+  })
+}
+
+test "a helper's name finds their members in the secretary's tables, but not on a helper's list"
+    with test_tabs {
+  search = each("MacDonald", "Mac Donald", "Donald Mac")
+  play(() => {
+    (club, mac_id) = (sample_club(), added("Mac Donald", wants_help: false))
+    take_away_vote(mac_id)
+    mac = Someone { client: give_sign_in(mac_id, "Mac", :helper), id: mac_id }
+    club.give(club.edith_id, [mac])
+    mac.client.send(club.gardens_for(club.gwen_id))
+    expect club.found_by(search) == [["Edith"], ["Gwen"], ["Mac Donald"], []]
+  })
+}
+
+test "every search ignores accents and capitals" with test_tabs {
+  search = each("renee", "RENÉE")
+  play(() => {
+    (club, _) = (sample_club(), added("Renée"))
+    expect club.found_by(search) == [["Renée"], ["Renée"], ["Renée"], ["Renée"]]
+  })
+}
+
+test "a space in front of a helper's name doesn't put them first, wherever helpers are named"
+    with test_tabs {
+  play(() => {
+    (club, _, zoe_id) = (sample_club(), invited("Kit", :helper), added(" Zoe", wants_help: false))
+    zoe = Someone { client: give_sign_in(zoe_id, "Zoe", :helper), id: zoe_id }
+    club.give(club.edith_id, [zoe, club.hugh])
+    edith = give_sign_in(club.edith_id, "Edith")
+    expect edith.open_tab("/").is_visible("Your helpers are Hugh and Zoe")
+    expect club.ida.client.open_tab("/visits").is_visible("Helpers: Hugh and Zoe")
+
+    office = signed_in("secretary").open_tab("/rounds")
+    office.click("Choose helper 1 for Frank")
+    expect office.texts(css("dialog h2, dialog button")) == [
+      "Who will visit Frank?", "Hugh (1 member)", "Ida (0 members)", "Jo (0 members)",
+      "Kit (0 members)", "Zoe (1 member)", "Cancel",
+    ]
+  })
+}
+
 // ## Any spacing, on any list
 
 table Gap  | text: Str {
@@ -76,8 +129,21 @@ table Listing | cells: Str                    | search: Str {
   helpers     | ".helpers label"              | ""
 }
 
+// A helper's list is Ida's.
+fn Listing.open(self, question_id: Str, ida: Someone) -> BrowserTab {
+  secretary = signed_in("secretary")
+  match self {
+    :visits | :entered => ida.client.open_tab("/visits")
+    :sheet => ida.client.open_tab("/rounds/{ida.id}")
+    :follow_up => secretary.open_tab("/follow-up")
+    :question => secretary.open_tab("/questions/{question_id}")
+    :people => secretary.open_tab("/people")
+    :places | :helpers => secretary.open_tab("/rounds")
+  }
+}
+
 // Opens this list, in a club whose members have those names with these spacings.
-fn Listing.open(self, spacings: [Spacing]) -> BrowserTab {
+fn Listing.open_with(self, spacings: [Spacing]) -> BrowserTab {
   (secretary, id, ida) = (signed_in("secretary"), opened(), invited("Ida", :helper))
   for i, name in reverse names {
     member = added(spacings[i].of(name))
@@ -86,14 +152,7 @@ fn Listing.open(self, spacings: [Spacing]) -> BrowserTab {
     if self is :helpers { _ = give_sign_in(member, "helper{i}", :helper) }
   }
 
-  match self {
-    :visits | :entered => ida.client.open_tab("/visits")
-    :sheet => ida.client.open_tab("/rounds/{ida.id}")
-    :follow_up => secretary.open_tab("/follow-up")
-    :question => secretary.open_tab("/questions/{id}")
-    :people => secretary.open_tab("/people")
-    :places | :helpers => secretary.open_tab("/rounds")
-  }
+  @open(id, ida)
 }
 
 // Which of those names it shows, in order.
@@ -122,7 +181,7 @@ test "each list keeps its order and finds everyone, with each kind of extra spac
 }
 
 fn Listing.check(self, spacings: [Spacing], typed: Spacing) {
-  tab = @open(spacings)
+  tab = @open_with(spacings)
   expect @shown(tab) == names
   if @search.is_empty() { return }
 

@@ -46,3 +46,25 @@ test "the secretary adds someone, and corrects their details" with test_tabs {
     expect tab.texts(css("tbody td"))[..3] == ["Edith Park", "With helpers", "None"]
   })
 }
+
+test "a name has up to 60 letters, and a way to reach someone up to 200 characters" with test_tabs {
+  bad_name = "Enter a name of up to 60 characters."
+  (name, contact, refusal): (Text, Text, Text?) = each(
+    ("é".repeat(60), "é".repeat(200), none),
+    ("é".repeat(61), "", bad_name),
+    ("   ", "", bad_name),
+    ("Alma", "x".repeat(201), "Keep this to 200 characters."),
+  )
+  play(() => {
+    secretary = signed_in("secretary")
+    tab = secretary.open_tab("/people/new")
+    tab.type("Name", name)
+    tab.type("How a helper can reach them", contact)
+    tab.click("Add to the list")
+    listed = secretary.send(Server.people.list()).map(it => (it.details.name, it.details.contact))
+    match refusal {
+      some(reason) => expect tab.has_text(css("form"), reason) and listed.size == 1
+      none => expect listed[1..] == [(name, contact)]
+    }
+  })
+}

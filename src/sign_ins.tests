@@ -1,5 +1,5 @@
 import tasks
-import test_tabs { css }
+import test_tabs { css, open_tab }
 import server/scenarios { anonymous, checkpoint }
 import ./account
 import ./main { play }
@@ -27,6 +27,28 @@ test "the secretary invites a helper, changes their role, and takes their sign-i
     tab.click("Take it away")
     expect hugh.send(Server.account.me()) fails e and e.kind is :signed_out
     expect tab.is_visible("Send an invitation")
+  })
+}
+
+test "inviting someone again sends a new link, and ends the first" with test_tabs {
+  play(() => {
+    (secretary, frank, at_first) = (signed_in("secretary"), added("Frank"), checkpoint())
+    secretary.send(Server.sign_ins.invite(frank, "frank@example.com", :member))
+    first_code = mailed_code("frank", at_first)
+
+    (office, since) = (secretary.open_tab("/people/{frank}"), checkpoint())
+    office.click("Invite them again")
+    expect office.is_visible("A new invitation is on its way.")
+    second_code = mailed_code("frank", since)
+
+    tab = open_tab("/reset#{first_code}", browser: "frank")
+    tab.type("Password", "a-password")
+    tab.click("Set password")
+    expect tab.has_text(css("form"), "This link has been used or has expired.")
+    tab.visit("/reset#{second_code}")
+    tab.type("Password", "a-password")
+    tab.click("Set password")
+    expect signed_in("frank").send(Server.account.me()).name == "Frank"
   })
 }
 

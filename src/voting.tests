@@ -3,6 +3,7 @@ import server/scenarios { anonymous, becomes_true, wait }
 import ./main { play }
 import ./questions
 import ./support/pages { answer, sign_in_by_form }
+import ./support/sample { sample_club }
 import ./support/setup {
   ballot_of, give_sign_in, invited, lunch, opened, outing, signed_in, take_away_sign_in,
   take_away_vote,
@@ -89,6 +90,44 @@ test "a member is taken through the questions one at a time, soonest first" with
       "You voted for “The gardens”.",
       "Closes Monday, Mar 8 at 9:00 AM",
     ]
+  })
+}
+
+test "a member's first screen says that one helper has asked, or that an earlier sign-in voted"
+    with test_tabs {
+  play(() => {
+    club = sample_club()
+    club.hugh.client.send(club.entering(0))
+    tab = give_sign_in(club.edith_id, "Edith").open_tab("/")
+    expect tab.texts(css(".lead, .marked")) == [
+      "1 question is waiting for your vote.",
+      "One helper has your answer. It counts once a second confirms it.",
+    ]
+
+    tab.click("Start voting")
+    answer(tab, "The gardens")
+    _ = take_away_sign_in(club.edith_id)
+    renewed = give_sign_in(club.edith_id, "Edie").open_tab("/")
+    expect renewed.texts(css(".marked"))
+      == ["You voted with an earlier sign-in, and that vote counts."]
+    expect not renewed.has_text(css("body"), "The gardens")
+  })
+}
+
+test "a member at the read-back is told, with no press, that the question has been withdrawn"
+    with test_tabs {
+  play(() => {
+    (secretary, edith, id) = (signed_in("secretary"), invited("Edith").client, opened())
+    tab = edith.open_tab("/vote/{id}")
+    tab.click("The gardens")
+    secretary.send(Server.questions.withdraw(id))
+    wait(5s)
+    expect tab.texts(css("main h1, main a"))
+      == ["The secretary has withdrawn this question.", "Back to the start"]
+    expect secretary.open_tab("/questions").texts(css(".tiles li > *"))
+      == ["Where shall we go?", "Withdrawn, and not counted"]
+    tab.click("Results")
+    expect tab.is_visible("Results appear here when the voting on a question has closed.")
   })
 }
 
