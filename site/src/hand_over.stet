@@ -1,6 +1,6 @@
 // Asks the secretary who is to take over a helper's round, and then whether they're sure.
-import widgets/dialog
 import ../../src/rounds { HandedOver, Helper, ListedMember }
+import ./dialogs { AskToConfirm }
 import ./plan_parts { ChooseHelper, describe_load, has_helper }
 
 // The question stays up even if either helper stops being one meanwhile, so that the server can say
@@ -18,26 +18,17 @@ pub view HandOver(
     left_free = members.count(
       it => has_helper(it.plan, from.id) and (it.id == to.id or has_helper(it.plan, to.id))
     )
-    <dialog.AlertDialog
-      aria-labelledby="hand-over-title"
-      aria-describedby="hand-over-detail"
-      on.close={on.cancel()}
+    <AskToConfirm
+      question="Hand {from.name}'s {describe_load(from, members)} over to {to.name}?"
+      accept="Yes, hand over"
+      on.accept={on.accept(to)}
+      on.cancel={on.cancel()}
     >
-      // With the focus here, a small screen opens at the names and not at the buttons.
-      <h2 id="hand-over-title" tabindex="-1" autofocus>
-        "Hand {from.name}'s {describe_load(from, members)} over to {to.name}?"
-      </h2>
-      <p id="hand-over-detail">
-        if left_free > 0 {
-          "{left_free.with_noun("member", "members")} will be left with a free place, since {to.name} can't be both of a member's helpers, or their own helper. "
-        }
-        "{from.name} will still be a helper."
-      </p>
-      <div class="confirm-buttons">
-        <button on.click={on.cancel()}>"Cancel"</button>
-        <button class="primary" on.click={on.accept(to)}>"Yes, hand over"</button>
-      </div>
-    </dialog.AlertDialog>
+      if left_free > 0 {
+        "{left_free.with_noun("member", "members")} will be left with a free place, since {to.name} can't be both of a member's helpers, or their own helper. "
+      }
+      "{from.name} will still be a helper."
+    </AskToConfirm>
   } else {
     <ChooseHelper
       question="Who will take over {from.name}'s round?"

@@ -1,9 +1,9 @@
 // Every member's progress on one question.
 import fields
 import extra/data_table
-import widgets/dialog
 import ../../src/ballot_box { StrayVote }
 import ../../src/follow_up { MemberProgress, QuestionProgress }
+import ./dialogs { AskToConfirm }
 import ./names { single_spaced }
 import ./progress { StartAgain, Turnout }
 
@@ -36,7 +36,7 @@ pub view MemberTable(question: QuestionProgress, is_open: Bool) {
   )
 
   // The vote that's being asked about, as it was when Strike out was pressed. If the member votes
-  // meanwhile, the question stays up and the server says why not. `dialog.confirm` would vanish.
+  // meanwhile, the question stays up and the server says why not.
   var striking: (MemberProgress, StrayVote)? = none
 
   action strike_out(member_id: Text, account_id: Text) {
@@ -72,24 +72,13 @@ pub view MemberTable(question: QuestionProgress, is_open: Bool) {
     <data_table.Footer table={@table}/>
   </section>
   if @striking is some((member, vote)) {
-    <ConfirmStrike
-      name={member.name}
-      vote={vote}
+    <AskToConfirm
+      question="Strike out the vote in {member.name}'s name?"
+      accept="Yes, strike it out"
+      is_destructive={true}
       on.accept={strike_out(member.id, vote.account_id)}
       on.cancel={@striking = none}
-    />
-  }
-}
-
-view ConfirmStrike(name: Str, vote: StrayVote, on.accept, on.cancel) {
-  <dialog.AlertDialog
-    aria-labelledby="strike-title"
-    aria-describedby="strike-detail"
-    on.close={on.cancel()}
-  >
-    // With the focus here, a small screen opens at the name and not at the buttons.
-    <h2 id="strike-title" tabindex="-1" autofocus>"Strike out the vote in {name}'s name?"</h2>
-    <p id="strike-detail">
+    >
       "The sign-in that cast it has been taken away. "
       if vote.has_replaced_another {
         "It replaced a vote from an earlier sign-in, which will count again."
@@ -97,10 +86,6 @@ view ConfirmStrike(name: Str, vote: StrayVote, on.accept, on.cancel) {
         "Anything that helpers have entered stands."
       }
       " This can't be undone."
-    </p>
-    <div class="confirm-buttons">
-      <button on.click={on.cancel()}>"Cancel"</button>
-      <button class="danger" on.click={on.accept()}>"Yes, strike it out"</button>
-    </div>
-  </dialog.AlertDialog>
+    </AskToConfirm>
+  }
 }

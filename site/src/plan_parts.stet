@@ -1,9 +1,9 @@
 // The pieces that show who is to call on a member.
 import icons { Icon }
 import locale
-import widgets/dialog
 import ../../share/limits { places_each }
 import ../../src/rounds { Helper, ListedMember, Plan }
+import ./dialogs { AskToChoose }
 import ./names { single_spaced }
 import ./words
 
@@ -34,9 +34,7 @@ pub view ChooseHelper(
   on.choose: Helper,
   on.cancel,
 ) {
-  <dialog.Dialog aria-labelledby="choose-title" on.close={on.cancel()}>
-    // With the focus here, a small screen opens at the name and not at the buttons.
-    <h2 id="choose-title" tabindex="-1" autofocus>{question}</h2>
+  <AskToChoose question={question} on.cancel={on.cancel()}>
     if offered.is_empty() {
       <p>"No other helper can. You can invite one under People."</p>
     }
@@ -48,7 +46,7 @@ pub view ChooseHelper(
       }
       <button on.click={on.cancel()}>"Cancel"</button>
     </div>
-  </dialog.Dialog>
+  </AskToChoose>
 }
 
 pub view MissedCall(plan: Plan) {
