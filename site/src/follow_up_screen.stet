@@ -1,10 +1,9 @@
 // The secretary's list of members whose answers disagreed, or who still need a visit.
 import icons { Icon }
-import locale
 import ../../src/ballot { Standing }
 import ../../src/follow_up { MemberProgress, QuestionProgress }
 import ./layout { Shell }
-import ./names { single_spaced }
+import ./names { by_name }
 import ./progress { StartAgain, Turnout, VisitsMade }
 import ./words
 
@@ -31,14 +30,13 @@ spec fn belongs_in(group: Group, member: MemberProgress) -> Bool {
 fn Group.members(self, question: QuestionProgress) -> List<MemberProgress> {
   claim is_permutation(result, question.members.filter(member => belongs_in(self, member)))
 
-  var members = question.members.filter(member => {
+  members = question.members.filter(member => {
     member.has_vote
       and member.progress.standing == @standing
       and (member.wants_help or self is not :first_visit)
   })
 
-  locale.sort_by(edit members, member => single_spaced(member.name))
-  members
+  by_name(members, it => it.name)
 }
 
 view FollowUpScreen() at "/follow-up" in Shell {

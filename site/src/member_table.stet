@@ -7,7 +7,15 @@ import ./dialogs { AskToConfirm }
 import ./names { single_spaced }
 import ./progress { StartAgain, Turnout }
 
-data MemberRow { id: Text, name: Text, standing: Text, helpers: Text, unspaced: Text }
+// A member as the table shows, sorts and searches them.
+data MemberRow {
+  id: Text,
+  name: Text,
+  standing: Text,
+  helpers: Text,
+  search_text: Text,  // Never drawn. It lets a search ignore the spaces in these names.
+}
+
 MemberRow is fields.Fields
 
 fn MemberRow.new(member: MemberProgress) -> MemberRow {
@@ -17,13 +25,13 @@ fn MemberRow.new(member: MemberProgress) -> MemberRow {
     name: single_spaced(member.name),
     standing: progress.describe(member.progress.standing),
     helpers: helpers.join(", then "),
-    unspaced: names.unspaced([member.name] + helpers),
+    search_text: names.search_text([member.name] + helpers),
   }
 }
 
 pub view MemberTable(question: QuestionProgress, is_open: Bool) {
   live columns = [
-    data_table.column("name", "Member", also_shows: ["unspaced"]),
+    names.name_column("Member"),
     data_table.column("standing", "Answer"),
     data_table.column("helpers", "Helpers"),
     data_table.actions_column("Corrections", width: 230),

@@ -6,7 +6,14 @@ import ./layout { Shell }
 import ./names { single_spaced }
 
 // A person as the table shows, sorts and searches them.
-data PersonRow { id: Text, name: Text, votes: Text, sign_in: Text, unspaced: Text }
+data PersonRow {
+  id: Text,
+  name: Text,
+  votes: Text,
+  sign_in: Text,
+  search_text: Text,  // Never drawn. It lets a search ignore the spaces in the name.
+}
+
 PersonRow is fields.Fields
 
 fn PersonRow.new(person: ListedPerson) -> PersonRow {
@@ -23,14 +30,14 @@ fn PersonRow.new(person: ListedPerson) -> PersonRow {
   }
 
   name = single_spaced(person.details.name)
-  PersonRow { id: person.id, name, votes, sign_in, unspaced: names.unspaced([name]) }
+  PersonRow { id: person.id, name, votes, sign_in, search_text: names.search_text([name]) }
 }
 
 view PeopleScreen() at "/people" in Shell {
   live everyone = await Server.people.list()
   live voters = @everyone.count(person => person.details.has_vote)
   live columns = [
-    data_table.column("name", "Name", also_shows: ["unspaced"]),
+    names.name_column("Name"),
     data_table.column("votes", "Votes"),
     data_table.column("sign_in", "Sign-in"),
   ]

@@ -1,16 +1,10 @@
 // The pieces that show who is to call on a member.
 import icons { Icon }
-import locale
 import ../../share/limits { places_each }
 import ../../src/rounds { Helper, ListedMember, Plan }
 import ./dialogs { AskToChoose }
-import ./names { single_spaced }
+import ./names { by_name }
 import ./words
-
-pub fn by_name(take helpers: List<Helper>) -> List<Helper> {
-  locale.sort_by(edit helpers, helper => single_spaced(helper.name))
-  helpers
-}
 
 pub fn has_helper(plan: Plan, helper_id: Str) -> Bool {
   plan.helpers.any(helper => helper.id == helper_id)
@@ -20,7 +14,7 @@ pub fn has_free_place(plan: Plan) -> Bool { plan.helpers.size < places_each }
 
 // As in "Hugh and Ida".
 pub fn names_of(helpers: List<Helper>) -> Text {
-  by_name(helpers).map(helper => helper.name).join(" and ")
+  by_name(helpers, it => it.name).map(helper => helper.name).join(" and ")
 }
 
 pub fn describe_load(helper: Helper, members: [ListedMember]) -> Text {

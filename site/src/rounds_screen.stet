@@ -1,17 +1,17 @@
 // Where the secretary gives each member two helpers.
 import fields
-import locale
 import extra/data_table
 import ../../share/limits { places_each }
 import ../../src/rounds { Helper, ListedMember }
 import ./hand_over { HandOver, describe_outcome }
 import ./layout { Shell }
-import ./names { single_spaced }
-import ./plan_parts { ChooseHelper, MissedCall, by_name, describe_load, has_free_place, has_helper }
+import ./names { by_name }
+import ./plan_parts { ChooseHelper, MissedCall, describe_load, has_free_place, has_helper }
 
 view RoundsScreen() at "/rounds" in Shell {
   live members = await Server.rounds.list()
   live helpers = await Server.rounds.helpers()
+  live in_order = by_name(@helpers, it => it.name)
 
   <title>"Rounds"</title>
   <hgroup>
@@ -20,8 +20,8 @@ view RoundsScreen() at "/rounds" in Shell {
       "{@members.size.with_noun("member", "members")}, {@members.count(member => has_free_place(member.plan))} with a free place"
     </p>
   </hgroup>
-  <HelperList helpers={by_name(@helpers)} members={@members}/>
-  <PlaceTable helpers={by_name(@helpers)} members={@members}/>
+  <HelperList helpers={@in_order} members={@members}/>
+  <PlaceTable helpers={@in_order} members={@members}/>
 }
 
 view HelperList(helpers: List<Helper>, members: List<ListedMember>) {
@@ -112,7 +112,13 @@ view HelperList(helpers: List<Helper>, members: List<ListedMember>) {
 }
 
 // A member as the table searches them.
-data PlaceRow { id: Text, name: Text, helpers: Text, unspaced: Text }
+data PlaceRow {
+  id: Text,
+  name: Text,
+  helpers: Text,
+  search_text: Text,  // Never drawn. It lets a search ignore the spaces in these names.
+}
+
 PlaceRow is fields.Fields
 
 fn PlaceRow.new(member: ListedMember) -> PlaceRow {
@@ -120,18 +126,17 @@ fn PlaceRow.new(member: ListedMember) -> PlaceRow {
     id: member.id,
     name: member.name,
     helpers: member.plan.helpers.map(helper => helper.name).join(", "),
-    unspaced: names.unspaced([member.name] + member.plan.helpers.map(helper => helper.name)),
+    search_text: names.search_text([member.name] + member.plan.helpers.map(helper => helper.name)),
   }
 }
 
 fn free_places_first(take members: List<ListedMember>) -> List<ListedMember> {
-  locale.sort_by(edit members, member => single_spaced(member.name))
-  members.sorted_by(member => not has_free_place(member.plan))
+  by_name(members, it => it.name).sorted_by(member => not has_free_place(member.plan))
 }
 
 view PlaceTable(helpers: List<Helper>, members: List<ListedMember>) {
   live columns = [
-    data_table.column("name", "Member", sortable: false, also_shows: ["unspaced"]),
+    names.name_column("Member", sortable: false),
     data_table.column("helpers", "Helpers", sortable: false),
   ]
   live table = data_table.table(
@@ -178,7 +183,7 @@ view PlaceTable(helpers: List<Helper>, members: List<ListedMember>) {
 
 view Places(member: ListedMember, on.fill) {
   <ul class="rows">
-    for helper in by_name(member.plan.helpers) {
+    for helper in by_name(member.plan.helpers, it => it.name) {
       <li>
         <span>{helper.name}</span>
         <button

@@ -1,12 +1,11 @@
 // A helper's list of members to visit.
 import icons { Icon }
-import locale
 import ../../src/account
 import ../../src/ballot { Need }
 import ../../src/rounds
 import ../../src/visits { ToAsk, Visit }
 import ./layout { Shell }
-import ./names { single_spaced }
+import ./names { by_name, single_spaced }
 import ./plan_parts { MissedCall, has_free_place, has_helper, names_of }
 import ./words
 
@@ -17,11 +16,6 @@ pub fn still_to_ask(visit: Visit) -> List<ToAsk> {
 
 fn has_need(visit: Visit, need: Need) -> Bool {
   visit.questions.any(question => question.need == need)
-}
-
-fn by_name(take visits: List<Visit>) -> List<Visit> {
-  locale.sort_by(edit visits, visit => single_spaced(visit.name))
-  visits
 }
 
 // The headings on a helper's list.
@@ -60,7 +54,7 @@ fn Group.members(self, visits: [Visit], helper_id: Str) -> List<Visit> {
 // The soonest closing time comes first, and then it goes by name. But each missed call puts that
 // member last.
 pub fn in_calling_order(take visits: List<Visit>) -> List<Visit> {
-  by_name(visits).sorted_by(
+  by_name(visits, it => it.name).sorted_by(
     visit => (
       visit.plan.not_at_home?.at else Moment.epoch(),
       still_to_ask(visit).first()?.closes_at else Moment.epoch(),
@@ -72,7 +66,7 @@ view VisitsScreen(edit search: Text = "") at "/visits" in Shell {
   live me = await Server.account.me()
   live all = await Server.visits.list()
   live found = @all.filter(visit => names.is_found_by(visit.name, @search))
-  live entered = by_name(@found.filter(visit => has_need(visit, :another_helper)))
+  live entered = by_name(@found.filter(visit => has_need(visit, :another_helper)), it => it.name)
 
   <title>"Visits"</title>
   <header>
