@@ -4,6 +4,7 @@ import server/backend { Tx, User }
 import ../share/roles { Role }
 import ./access
 import ./person { Contact, Name, Person }
+import ./spelling
 import ./state { database, State }
 
 // What the secretary types about someone.
@@ -76,12 +77,12 @@ fn check_name_is_free(db: State, id: Str, name: Str) {
 // Anyone on the list whose name is like this one. Asking the index first shows the prover that it
 // has room for the name too.
 pub fn namesake(db: State, name: Str, apart_from: Str? = none) -> Person? {
-  if db.people.find(it => it.name, person.name_key(name)) is some((other_id, other))
+  if db.people.find(it => it.name, spelling.saved_index_key(name)) is some((other_id, other))
       and apart_from != other_id {
     return other
   }
 
-  likeness = person.likeness(name)
+  key = spelling.comparison_key(name)
   everyone = db.people.all().to_list()
-  everyone.first_where(it => apart_from != it.0 and person.likeness(it.1.name) == likeness)?.1
+  everyone.first_where(it => apart_from != it.0 and spelling.comparison_key(it.1.name) == key)?.1
 }

@@ -3,8 +3,8 @@ import calls { Edit, Seen }
 import server/backend { Now, Tx, User }
 import server/jobs
 import ./access
-import ./person
 import ./question { Phase, Question, Wording }
+import ./spelling
 import ./state { database, State }
 
 pub data ListedQuestion { key id: Text, wording: Wording, phase: Phase, closes_at: Moment? }
@@ -109,7 +109,7 @@ fn still_open(db: State, user: User, id: Str, now: Moment) -> Question {
 
 // Two helpers could enter the same words and still disagree, if those were there twice.
 fn check_choices_differ(wording: Wording) {
-  keys = Set.of(wording.choices.map(label => person.likeness(label)))
+  keys = Set.of(wording.choices.map(label => spelling.comparison_key(label)))
   if keys.size < wording.choices.size { fail calls.invalid("Two of the choices are the same.") }
 }
 

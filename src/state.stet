@@ -11,6 +11,7 @@ import ./person { Person, PersonIndexes, SignIn, SignInIndexes }
 import ./plan { MissedCall, MissedCallIndexes, Places }
 import ./plan_rules
 import ./question { Question, QuestionIndexes }
+import ./spelling
 
 pub type State {
   pub people: store.Table<Text, Person, store.InMemory, PersonIndexes> = store.Table(),  // by id
@@ -85,9 +86,9 @@ pub State is saved_state.Stored {
     // This isn't an invariant, since a list from an earlier release may already have such a pair.
     names_are_free = people.all_changes(before.people, (id, earlier, later) => {
       name = later?.name else return true
-      likeness = person.likeness(name)
+      key = spelling.comparison_key(name)
       earlier?.name == name
-        or people.all().to_list().all(it => it.0 == id or person.likeness(it.1.name) != likeness)
+        or people.all().to_list().all(it => it.0 == id or spelling.comparison_key(it.1.name) != key)
     })
 
     kept_new_names = tx.keeps_rule("nobody is given a name like someone else's", names_are_free)
@@ -221,7 +222,7 @@ pub State is saved_state.Stored {
 
     names_differ = people.all_new_values(
       before.people,
-      it => person.name_key(it.name),
+      it => spelling.saved_index_key(it.name),
       key => people.count_by(it => it.name, key) == 1,
     )
     kept_names = checks.keeps_rule("nobody's name is on the list twice", names_differ)

@@ -37,4 +37,6 @@ pub view AskToChoose(question: Text, children: view(), on.cancel) {
 }
 
 // With the focus here, a small screen opens at the question and not at the buttons.
-view Title(question: Text) { <h2 id="asked-title" tabindex="-1" autofocus>{question}</h2> }
+view Title(question: Text) {
+  <h2 id="asked-title" tabindex="-1" autofocus>{question}</h2>
+}

@@ -1,4 +1,3 @@
-// Which spellings are the same name, or the same choice.
 import calls { Edit }
 import tasks
 import unicode
@@ -6,7 +5,6 @@ import server/scenarios { start, wait }
 import ./account
 import ./main { play }
 import ./people { Details }
-import ./person { likeness }
 import ./question { Wording }
 import ./questions
 import ./support/setup { added, edit_person, final_votes, outing, signed_in, voter }
@@ -123,7 +121,9 @@ test "a name is the same in capitals and in small letters, whatever letter is in
     if not unicode.is_upper(letter) and not unicode.is_lower(letter) { continue }
     name = "a{letter}b"
     spellings = [unicode.upper(name), unicode.lower(name), unicode.lower_simple(name)]
-    if spellings.any(other => likeness(other) != likeness(name)) { told_apart.push(letter) }
+    if spellings.any(other => comparison_key(other) != comparison_key(name)) {
+      told_apart.push(letter)
+    }
   }
 
   expect told_apart == []
@@ -133,7 +133,7 @@ test "other letters, accents, digits and punctuation still make two names" {
   names = [
     "Ann Lee", "Anne Lee", "Ánn Lee", "Ann Lee 2", "Ann-Lee", "Ann. Lee", "Ann'Lee", "Lee Ann",
   ]
-  expect Set.of(names.map(name => likeness(name))).size == names.size
+  expect Set.of(names.map(name => comparison_key(name))).size == names.size
 }
 
 // ## A club that already has such a pair
