@@ -2,6 +2,7 @@
 // be told about it. Nothing here knows about the store or who is calling.
 import calls
 import ../share/limits { max_choices }
+import ../share/need { Need }
 
 // A position in the question's list of choices.
 pub type Choice = Int where 0 <= it < max_choices
@@ -96,14 +97,6 @@ pub fn striking_out_undoes_a_vote(earlier: Ballot, vote: OwnVote, new_choice: Ch
 }
 
 // ## Visits
-
-// What a ballot needs from one helper. This is all that a helper is told about it.
-pub type Need =
-  | first_visit
-  | second_visit
-  | another_helper  // This helper made the first visit.
-  | had_both_visits
-  | voted_themselves
 
 pub fn Ballot.need(self, helper_id: Str) -> Need {
   spec helpers = @entries().map(entry => entry.helper_id)

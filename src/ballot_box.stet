@@ -3,8 +3,9 @@
 import calls
 import server/private_rows { Private }
 import ../share/limits { max_choices }
+import ../share/need { Need }
 import ./access { Viewer }
-import ./ballot { Ballot, Choice, Entry, Need, OwnStanding, OwnVote, Standing }
+import ./ballot { Ballot, Choice, Entry, OwnStanding, OwnVote, Standing }
 import ./person { Person }
 import ./question { Question }
 import ./state { State }

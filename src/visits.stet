@@ -1,8 +1,9 @@
 // A helper's visits. Nothing here is given a saved choice, so no reply or refusal can show one.
 import calls
 import server/backend { Now, Tx, User }
+import ../share/need { Need }
 import ./access { Viewer }
-import ./ballot { Entry, Need }
+import ./ballot { Entry }
 import ./ballot_box
 import ./person { Person }
 import ./plan { MissedCall }
@@ -62,7 +63,7 @@ export query sheet(user: User, db: State, now: Now, helper_id: Text) -> Sheet {
 
 fn Visit.is_to_carry(self, helper_id: Str) -> Bool {
   @plan.helpers.any(helper => helper.id == helper_id)
-    and @questions.any(question => question.need is :first_visit | :second_visit)
+    and @questions.any(question => question.need.is_due())
 }
 
 pub fn visits_for(db: State, planner: Viewer, helper_id: Str, now: Moment) -> List<Visit> {
@@ -197,8 +198,7 @@ export mutation not_at_home(user: User, edit db: State, edit tx: Tx, member_id: 
   helper = access.permit(db, user, :visit)
   member = access.member_to_help(db, helper, member_id)
   is_due = access.open_questions(db, helper, tx.now).any(((id, _)) => {
-    ballot_box.need(db, helper, helper.person_id, id, member_id)
-      is some(:first_visit | :second_visit)
+    ballot_box.need(db, helper, helper.person_id, id, member_id)?.is_due() == true
   })
 
   if not is_due {

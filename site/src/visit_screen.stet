@@ -21,7 +21,7 @@ view VisitScreen(
     >
       <Onward visit={@visit} next={@next}/>
     </Saved>
-  } else if @question is some(asked) and asked.need is :first_visit | :second_visit {
+  } else if @question is some(asked) and asked.need.is_due() {
     <p class="note">
       <strong>
         if asked.need is :first_visit { "First visit" } else { "Second visit" }

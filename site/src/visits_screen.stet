@@ -1,7 +1,7 @@
 // A helper's list of members to visit.
 import icons { Icon }
+import ../../share/need { Need }
 import ../../src/account
-import ../../src/ballot { Need }
 import ../../src/rounds
 import ../../src/visits { ToAsk, Visit }
 import ./layout { Shell }
@@ -11,7 +11,7 @@ import ./words
 
 // The questions that this helper can ask the member now.
 pub fn still_to_ask(visit: Visit) -> List<ToAsk> {
-  visit.questions.filter(question => question.need is :first_visit | :second_visit)
+  visit.questions.filter(question => question.need.is_due())
 }
 
 fn has_need(visit: Visit, need: Need) -> Bool {
