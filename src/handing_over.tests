@@ -29,14 +29,14 @@ fn club_and_kit() -> (Club, Someone) {
 
 const at_first: List<Text> = ["Edith: Hugh Ida", "Frank: Hugh Ida", "Gwen: Ida Jo"]
 
-fn hand_over(from: Someone, to: Someone) -> HandedOver {
+fn pass_round(from: Someone, to: Someone) -> HandedOver {
   signed_in("secretary").send(Server.rounds.hand_over(from.id, to.id))
 }
 
 test "a helper who takes over a round has it as well as their own, even after a restart" {
   play(() => {
     (club, _) = club_and_kit()
-    expect hand_over(club.hugh, club.jo) == HandedOver { gained: 2, left_free: 0 }
+    expect pass_round(club.hugh, club.jo) == HandedOver { gained: 2, left_free: 0 }
     kill()
     start([])
     expect places_listed() == ["Edith: Ida Jo", "Frank: Ida Jo", "Gwen: Ida Jo"]
@@ -50,7 +50,7 @@ test "a place is left free if the new helper has the other one, or is that membe
     club.jo.client.send(Server.voting.set_wants_help(true))
     club.give(club.jo.id, [club.ida, kit])
     club.jo.client.send(Server.voting.set_wants_help(is_jo_listed))
-    expect hand_over(club.ida, club.jo)
+    expect pass_round(club.ida, club.jo)
       == HandedOver { gained: 2, left_free: if is_jo_listed { 2 } else { 1 } }
     club.jo.client.send(Server.voting.set_wants_help(true))
     expect places_listed() == ["Jo: Kit", "Edith: Hugh Jo", "Frank: Hugh Jo", "Gwen: Jo"]
@@ -61,7 +61,7 @@ test "a helper who takes over a member whom they've already asked can't ask agai
   play(() => {
     (club, kit) = club_and_kit()
     kit.client.send(club.gardens_for(club.edith_id))
-    expect hand_over(club.hugh, kit).gained == 2
+    expect pass_round(club.hugh, kit).gained == 2
     expect kit.client.send(Server.visits.sheet(kit.id)).visits.map(it => it.name) == ["Frank"]
     expect kit.client.send(club.gardens_for(club.edith_id)) fails e and e.kind is :invalid
   })
@@ -76,20 +76,20 @@ test "only the secretary hands over, and only a round that has members, to anoth
         and e.kind is :forbidden
     }
 
-    expect hand_over(club.hugh, club.hugh) fails e
+    expect pass_round(club.hugh, club.hugh) fails e
       and e.message == "Choose another helper to take over."
-    expect hand_over(kit, club.jo) fails e and e.message == "Kit has no members to hand over."
+    expect pass_round(kit, club.jo) fails e and e.message == "Kit has no members to hand over."
     stranger = Someone { ..kit, id: "nobody" }
-    expect hand_over(stranger, club.jo) fails e and e.kind is :not_found
-    expect hand_over(club.hugh, stranger) fails e and e.kind is :not_found
+    expect pass_round(stranger, club.jo) fails e and e.kind is :not_found
+    expect pass_round(club.hugh, stranger) fails e and e.kind is :not_found
     for role in [some(Role.member), some(Role.secretary), none] {
       change_role(kit.id, role)
-      expect hand_over(club.hugh, kit) fails e and e.message == "Kit is no longer a helper."
+      expect pass_round(club.hugh, kit) fails e and e.message == "Kit is no longer a helper."
     }
 
     // Jo's only place is now for someone who is off the list.
     take_away_vote(club.gwen_id)
-    expect hand_over(club.jo, club.hugh) fails e and e.message == "Jo has no members to hand over."
+    expect pass_round(club.jo, club.hugh) fails e and e.message == "Jo has no members to hand over."
     expect stored_rows(table: "places") == earlier
   })
 }
@@ -184,7 +184,7 @@ test "entries stay in their helpers' names, and the new helper makes the second 
     (club, kit) = club_and_kit()
     club.hugh.client.send(club.gardens_for(club.edith_id))
     club.ida.client.send(club.gardens_for(club.frank_id))
-    _ = hand_over(club.hugh, kit)
+    _ = pass_round(club.hugh, kit)
     tab = kit.client.open_tab("/visits")
     expect headings_and_names(tab)[..3] == ["Your round (2)", "Edith", "Frank"]
     expect tab.texts(css(".tiles a + p"))[..2] == ["Second visit", "Second visit"]
@@ -261,7 +261,7 @@ test "a secretary whose question has gone out of date is told why it's refused" 
     if is_kit_stood_down {
       change_role(kit.id, Role.member)
     } else {
-      _ = hand_over(club.hugh, club.jo)
+      _ = pass_round(club.hugh, club.jo)
     }
 
     earlier = stored_rows(table: "places")
