@@ -1,7 +1,7 @@
 // Signing in, and a person's own account.
 import server/backend { Password, Session, User }
 import ./access
-import ./rounds { Helper }
+import ./plan { Helper }
 import ./state { database, State }
 import ./terms
 
@@ -19,7 +19,7 @@ pub data Me {
 export query me(user: User, db: State) -> Me {
   claim if succeeds {
     if result.may_vote and result.wants_help {
-      terms.person_of(db, user) is some(id) and rounds.are_helpers_of(result.helpers, db, id)
+      terms.person_of(db, user) is some(id) and plan.are_helpers_of(result.helpers, db, id)
     } else {
       result.helpers.is_empty()
     }
@@ -31,7 +31,7 @@ export query me(user: User, db: State) -> Me {
     id: viewer.person_id,
     name: viewer.person.name,
     wants_help: viewer.person.wants_help,
-    helpers: if is_helped { rounds.helpers_of(db, viewer.person_id) } else { [] },
+    helpers: if is_helped { plan.helpers_of(db, viewer.person_id) } else { [] },
     may_vote: viewer.may(:vote),
     may_visit: viewer.may(:visit),
     may_organize: viewer.may(:organize),

@@ -20,8 +20,7 @@ export mutation hand_over(
   claim if fails { identical(db, old db) }
   claim if succeeds {
     every id: Text {
-      terms.helpers_of(db, id)
-        == plan.after_hand_over(terms.helpers_of(old db, id), id, from_id, to_id)
+      terms.helpers_of(db, id) == after_hand_over(terms.helpers_of(old db, id), id, from_id, to_id)
     }
   }
 
@@ -83,7 +82,7 @@ fn round_of(db: State, secretary: Viewer, now: Moment, helper_id: Str) -> List<T
 fn move_places(edit table: PlaceTable, from_id: Str, to_id: Str) {
   claim every id: Text {
     places_of(table, id).helper_ids
-      == plan.after_hand_over(places_of(old table, id).helper_ids, id, from_id, to_id)
+      == after_hand_over(places_of(old table, id).helper_ids, id, from_id, to_id)
   }
 
   member_ids = table.all().keys()
@@ -91,7 +90,7 @@ fn move_places(edit table: PlaceTable, from_id: Str, to_id: Str) {
     invariant every id: Text {
       if member_ids[..done].has(id) {
         places_of(table, id).helper_ids
-          == plan.after_hand_over(places_of(old table, id).helper_ids, id, from_id, to_id)
+          == after_hand_over(places_of(old table, id).helper_ids, id, from_id, to_id)
       } else {
         table.row(id) == (old table).row(id)
       }

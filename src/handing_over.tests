@@ -4,7 +4,6 @@ import test_tabs { BrowserTab, css }
 import server/scenarios { kill, start, stored_rows, wait }
 import ../share/roles { Role }
 import ./main { play }
-import ./rounds { HandedOver }
 import ./sign_ins
 import ./support/pages { headings_and_names, loads_shown, rows_shown }
 import ./support/sample { Club, sample_club }

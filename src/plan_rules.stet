@@ -3,7 +3,7 @@
 import server/members { Members }
 import ../share/roles
 import ./ballot_rules { Author }
-import ./plan { Places }
+import ./places { Places }
 import ./state { State }
 import ./terms
 

@@ -1,58 +1,21 @@
-// Which helpers call on which members. Nothing here changes a ballot, or is given a saved choice.
+// The Rounds list, and the requests that change who has a member's places. Nothing here changes a
+// ballot, or is given a saved choice.
 import calls
 import server/backend { Now, Tx, User }
-import server/jobs
-import server/store
 import ./access { Viewer }
 import ./ballot_box
 import ./person { Person }
-import ./plan { Places }
+import ./places { PlaceTable, after_hand_over, is_shared_out, places_of }
+import ./plan { Helper, Plan }
 import ./plan_rules
 import ./question { Question }
 import ./state { database, State }
 import ./terms
 
+// These are parts, so that their requests are under /_calls/rounds too.
 part handing_over, sharing_out
 
-pub data Helper { key id: Text, name: Text }
-
-fn Helper.new(db: State, id: Str) -> Helper {
-  Helper { id, name: db.people.get(id)?.name else panic("nobody is deleted") }
-}
-
-pub data NotAtHome { caller: Text, at: Moment }
-
-// Who is to call on one member, and who last tried in vain.
-pub data Plan { helpers: List<Helper>, not_at_home: NotAtHome? }
-
-pub fn Plan.new(db: State, member_id: Str, now: Moment) -> Plan {
-  claim is_true_plan(result, db, member_id, now)
-
-  Plan { helpers: helpers_of(db, member_id), not_at_home: last_missed(db, member_id, now) }
-}
-
-pub fn helpers_of(db: State, member_id: Str) -> List<Helper> {
-  places_of(db.places, member_id).helper_ids.map(id => Helper(db, id))
-}
-
-fn last_missed(db: State, member_id: Str, now: Moment) -> NotAtHome? {
-  call = try db.missed_calls.get(member_id)
-  if now >= call.lapses_at() { return none }
-  NotAtHome { caller: Helper(db, call.helper_id).name, at: call.at }
-}
-
-// Runs until the server stops. Removing a call that has lapsed takes it off screens that are open.
-pub fn forget_missed_calls_when_due() {
-  jobs.when_due(database, db => db.missed_calls.times(it => it.lapses), forget_missed_call)
-}
-
-fn forget_missed_call(edit db: State, edit _tx: Tx, member_id: Text) {
-  db.missed_calls.remove(member_id)
-}
-
-type PlaceTable = store.Table<Text, Places>
-
-fn places_of(table: PlaceTable, member_id: Str) -> Places { table.get(member_id) else Places {} }
+// ## The list
 
 pub data ListedMember { key id: Text, name: Text, plan: Plan }
 
@@ -62,6 +25,13 @@ export query list(user: User, db: State, now: Now) -> List<ListedMember> {
 
   members_to_cover(db, access.permit(db, user, :organize), now)
     .map(((id, member)) => ListedMember { id, name: member.name, plan: Plan(db, id, now) })
+}
+
+// Whether the list has everyone who needs helpers, once each, and nobody else.
+pub spec fn is_right_list(list: [ListedMember], db: State, now: Moment) -> Bool {
+  members = db.people.entries().filter(((id, _)) => terms.needs_helpers(db, now, id))
+  list.map(shown => (shown.id, shown.name)) == members.map(((id, member)) => (id, member.name))
+    and every shown in list { plan.is_true_plan(shown.plan, db, shown.id, now) }
 }
 
 // Each voter who wants help, or still needs a second visit.
@@ -110,6 +80,8 @@ export query helpers(user: User) -> List<Helper> {
     .filter(((id, _)) => access.is_helper(db, database.members(), id))
     .map(((id, helper)) => Helper { id, name: helper.name })
 }
+
+// ## Filling and freeing a place
 
 export mutation fill(user: User, edit db: State, edit tx: Tx, member_id: Text, helper_id: Text) {
   claim succeeds
@@ -186,31 +158,5 @@ pub fn free_every_place(edit db: State, helper_id: Str) {
 
     places = places_of(db.places, member_id)
     if places.has(helper_id) { db.places.put(member_id, places.without(helper_id)) }
-  }
-}
-
-// ## What's claimed of the list
-
-// Whether the list has everyone who needs helpers, once each, and nobody else.
-pub spec fn is_right_list(list: [ListedMember], db: State, now: Moment) -> Bool {
-  members = db.people.entries().filter(((id, _)) => terms.needs_helpers(db, now, id))
-  list.map(shown => (shown.id, shown.name)) == members.map(((id, member)) => (id, member.name))
-    and every shown in list { is_true_plan(shown.plan, db, shown.id, now) }
-}
-
-// Whether this names the member's helpers, and has any missed call from the last seven days.
-pub spec fn is_true_plan(shown: Plan, db: State, member_id: Text, now: Moment) -> Bool {
-  are_helpers_of(shown.helpers, db, member_id) and match db.missed_calls.row(member_id) {
-    some(call) if now < call.at + 168h => shown.not_at_home is some(note)
-      and note.at == call.at
-      and db.people.row(call.helper_id)?.name == note.caller
-    else => shown.not_at_home is none
-  }
-}
-
-pub spec fn are_helpers_of(shown: [Helper], db: State, member_id: Text) -> Bool {
-  ids = terms.helpers_of(db, member_id)
-  shown.size == ids.size and every i, helper in shown {
-    helper.id == ids[i] and db.people.row(helper.id)?.name == helper.name
   }
 }

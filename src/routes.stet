@@ -4,6 +4,7 @@ import server/http
 import ./account
 import ./account_mail
 import ./follow_up
+import ./missed_calls
 import ./people
 import ./questions
 import ./reset
@@ -36,7 +37,7 @@ pub fn add(edit router: backend.Router) {
   backend.add_sign_out(edit router, database)
   router.background(() => account_mail.send_links(database))
   router.background(() => questions.close_when_due())
-  router.background(() => rounds.forget_missed_calls_when_due())
+  router.background(() => missed_calls.forget_when_due())
 }
 
 // Says who sent each request.

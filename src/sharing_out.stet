@@ -13,7 +13,7 @@ export mutation share_out(user: User, edit db: State, edit tx: Tx, helper_ids: L
   claim if succeeds {
     every member_id: Text {
       if terms.needs_helpers(old db, old tx.now, member_id) {
-        plan.is_shared_out(
+        is_shared_out(
           places_of(db.places, member_id),
           places_of(old db.places, member_id),
           member_id,
@@ -54,7 +54,7 @@ export mutation share_out(user: User, edit db: State, edit tx: Tx, helper_ids: L
 fn fill_free_places(edit table: PlaceTable, member_ids: [Text], helper_ids: [Text]) -> Int {
   claim every id: Text {
     if member_ids.has(id) {
-      plan.is_shared_out(places_of(table, id), places_of(old table, id), id, helper_ids)
+      is_shared_out(places_of(table, id), places_of(old table, id), id, helper_ids)
     } else {
       table.row(id) == (old table).row(id)
     }
@@ -75,7 +75,7 @@ fn fill_free_places(edit table: PlaceTable, member_ids: [Text], helper_ids: [Tex
     invariant every id in helper_ids { loads.keys().has(id) }
     invariant every id: Text {
       if member_ids[..done].has(id) {
-        plan.is_shared_out(places_of(table, id), places_of(old table, id), id, helper_ids)
+        is_shared_out(places_of(table, id), places_of(old table, id), id, helper_ids)
       } else {
         table.row(id) == (old table).row(id)
       }

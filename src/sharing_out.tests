@@ -3,7 +3,6 @@ import tasks
 import test_tabs { css }
 import server/scenarios { kill, start, stored_rows }
 import ./main { play }
-import ./rounds
 import ./support/pages { loads_shown, rows_shown }
 import ./support/sample { sample_club }
 import ./support/setup {

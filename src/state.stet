@@ -7,8 +7,9 @@ import server/store
 import ../share/roles { Role }
 import ./ballot { Ballot }
 import ./ballot_rules { Author, Change }
+import ./missed_calls { MissedCall, MissedCallIndexes }
 import ./person { Person, PersonIndexes, SignIn, SignInIndexes }
-import ./plan { MissedCall, MissedCallIndexes, Places }
+import ./places { Places }
 import ./plan_rules
 import ./question { Question, QuestionIndexes }
 import ./spelling

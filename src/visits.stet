@@ -5,10 +5,10 @@ import ../share/need { Need }
 import ./access { Viewer }
 import ./ballot { Entry }
 import ./ballot_box
+import ./missed_calls { MissedCall }
 import ./person { Person }
-import ./plan { MissedCall }
+import ./plan { Plan }
 import ./question { Question, Wording }
-import ./rounds { Plan }
 import ./state { State }
 import ./terms
 
@@ -254,7 +254,7 @@ pub spec fn is_accurate(
 ) -> Bool {
   db.people.row(shown.member_id) is some(member)
     and (shown.name, shown.contact) == (member.name, member.contact)
-    and rounds.is_true_plan(shown.plan, db, shown.member_id, now)
+    and plan.is_true_plan(shown.plan, db, shown.member_id, now)
     and identical(shown.questions, to_ask(db, helper_id, shown.member_id, open))
 }
 

@@ -1,5 +1,6 @@
 // Asks the secretary who is to take over a helper's round, and then whether they're sure.
-import ../../src/rounds { HandedOver, Helper, ListedMember }
+import ../../src/plan { Helper }
+import ../../src/rounds { HandedOver, ListedMember }
 import ./dialogs { AskToConfirm }
 import ./plan_parts { ChooseHelper, describe_load, has_helper }
 

@@ -1,6 +1,6 @@
 // The part of the first screen that's for someone who has a vote.
 import icons { Icon }
-import ../../src/rounds { Helper }
+import ../../src/plan { Helper }
 import ../../src/voting { MyQuestion }
 import ./plan_parts { names_of }
 import ./voice { Narrator, sentences }

@@ -1,7 +1,8 @@
 // The pieces that show who is to call on a member.
 import icons { Icon }
 import ../../share/limits { places_each }
-import ../../src/rounds { Helper, ListedMember, Plan }
+import ../../src/plan { Helper, Plan }
+import ../../src/rounds { ListedMember }
 import ./dialogs { AskToChoose }
 import ./names { by_name }
 import ./words

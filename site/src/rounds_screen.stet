@@ -2,7 +2,8 @@
 import fields
 import extra/data_table
 import ../../share/limits { places_each }
-import ../../src/rounds { Helper, ListedMember }
+import ../../src/plan { Helper }
+import ../../src/rounds { ListedMember }
 import ./hand_over { HandOver, describe_outcome }
 import ./layout { Shell }
 import ./names { by_name }

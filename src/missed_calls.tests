@@ -1,4 +1,3 @@
-// Calls that find nobody at home.
 import test_tabs { BrowserTab, css }
 import server/scenarios { kill, start, stored_rows, wait }
 import ./main { play }
