@@ -20,17 +20,18 @@ export mutation hand_over(
   claim if fails { identical(db, old db) }
   claim if succeeds {
     every id: Text {
-      terms.helpers_of(db, id) == after_hand_over(terms.helpers_of(old db, id), id, from_id, to_id)
+      terms.helper_ids_of(db, id)
+        == after_hand_over(terms.helper_ids_of(old db, id), id, from_id, to_id)
     }
   }
 
   // Nobody else loses or gains a place, and no member is left waiting for the helper who has gone.
   claim every member_id: Text {
-    (every id in terms.helpers_of(old db, member_id) {
-      id == from_id or terms.helpers_of(db, member_id).has(id)
+    (every id in terms.helper_ids_of(old db, member_id) {
+      id == from_id or terms.helper_ids_of(db, member_id).has(id)
     })
-      and every id in terms.helpers_of(db, member_id) {
-        id == to_id or terms.helpers_of(old db, member_id).has(id)
+      and every id in terms.helper_ids_of(db, member_id) {
+        id == to_id or terms.helper_ids_of(old db, member_id).has(id)
       }
   }
 
@@ -40,7 +41,8 @@ export mutation hand_over(
   claim if succeeds {
     result.gained + result.left_free == handed.size
       and result.gained == handed.count(
-        id => terms.helpers_of(db, id).has(to_id) and not terms.helpers_of(old db, id).has(to_id)
+        id => terms.helper_ids_of(db, id).has(to_id)
+          and not terms.helper_ids_of(old db, id).has(to_id)
       )
   }
 
@@ -60,7 +62,8 @@ export mutation hand_over(
   gained = round.count(id => id != to_id and not places_of(db.places, id).has(to_id))
   move_places(edit db.places, from_id, to_id)
   prove every id in round {
-    terms.helpers_of(db, id).has(to_id) == (id != to_id or terms.helpers_of(old db, id).has(to_id))
+    terms.helper_ids_of(db, id).has(to_id)
+      == (id != to_id or terms.helper_ids_of(old db, id).has(to_id))
   }
 
   HandedOver { gained, left_free: round.size - gained }
@@ -74,7 +77,7 @@ fn round_of(db: State, secretary: Viewer, now: Moment, helper_id: Str) -> List<T
   proof filter_same(
     member_ids,
     id => places_of(db.places, id).has(helper_id),
-    id => terms.helpers_of(db, id).has(helper_id),
+    id => terms.helper_ids_of(db, id).has(helper_id),
   )
   member_ids.filter(id => places_of(db.places, id).has(helper_id))
 }

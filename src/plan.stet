@@ -37,7 +37,7 @@ pub spec fn is_true_plan(shown: Plan, db: State, member_id: Text, now: Moment) -
 }
 
 pub spec fn are_helpers_of(shown: [Helper], db: State, member_id: Text) -> Bool {
-  ids = terms.helpers_of(db, member_id)
+  ids = terms.helper_ids_of(db, member_id)
   shown.size == ids.size and every i, helper in shown {
     helper.id == ids[i] and db.people.row(helper.id)?.name == helper.name
   }

@@ -89,7 +89,7 @@ export mutation fill(user: User, edit db: State, edit tx: Tx, member_id: Text, h
       and plan_rules.is_helper(old db, old tx.members, helper_id)
       and terms.can_have_place(old db, old tx.now, member_id, helper_id))
   claim if succeeds {
-    terms.helpers_of(db, member_id) == terms.helpers_of(old db, member_id) + [helper_id]
+    terms.helper_ids_of(db, member_id) == terms.helper_ids_of(old db, member_id) + [helper_id]
   }
 
   claim terms.changes_only_places(db, old db)
@@ -125,8 +125,8 @@ fn needs_no_helper() -> calls.CallError { calls.not_found("They don't need a hel
 export mutation free(user: User, edit db: State, member_id: Text, helper_id: Text) {
   claim succeeds == terms.may_plan_for(old db, user, helper_id)
   claim if succeeds {
-    terms.helpers_of(db, member_id)
-      == terms.helpers_of(old db, member_id).filter(id => id != helper_id)
+    terms.helper_ids_of(db, member_id)
+      == terms.helper_ids_of(old db, member_id).filter(id => id != helper_id)
   }
 
   claim terms.changes_only_places(db, old db)
@@ -141,8 +141,8 @@ export mutation free(user: User, edit db: State, member_id: Text, helper_id: Tex
 pub fn free_every_place(edit db: State, helper_id: Str) {
   claim terms.changes_only_places(db, old db)
   claim every member_id: Text {
-    terms.helpers_of(db, member_id)
-      == terms.helpers_of(old db, member_id).filter(id => id != helper_id)
+    terms.helper_ids_of(db, member_id)
+      == terms.helper_ids_of(old db, member_id).filter(id => id != helper_id)
   }
 
   member_ids = db.places.all().keys()
@@ -150,7 +150,7 @@ pub fn free_every_place(edit db: State, helper_id: Str) {
     invariant terms.changes_only_places(db, old db)
     invariant every id: Text {
       if member_ids[..done].has(id) {
-        terms.helpers_of(db, id) == terms.helpers_of(old db, id).filter(it => it != helper_id)
+        terms.helper_ids_of(db, id) == terms.helper_ids_of(old db, id).filter(it => it != helper_id)
       } else {
         db.places.row(id) == (old db).places.row(id)
       }

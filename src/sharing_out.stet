@@ -27,7 +27,8 @@ export mutation share_out(user: User, edit db: State, edit tx: Tx, helper_ids: L
 
   claim if succeeds {
     result == db.people.entries().count(
-      ((id, _)) => terms.needs_helpers(old db, old tx.now, id) and terms.helpers_of(db, id).size < 2
+      ((id, _)) => terms.needs_helpers(old db, old tx.now, id)
+        and terms.helper_ids_of(db, id).size < 2
     )
   }
 

@@ -132,13 +132,13 @@ pub spec fn stray_account(db: State, saved: Ballot) -> Text? {
 
 // ## Rounds
 
-// The helpers who have this member's places.
-pub spec fn helpers_of(db: State, member_id: Text) -> [Text] {
+// The ids of the helpers who have this member's places.
+pub spec fn helper_ids_of(db: State, member_id: Text) -> [Text] {
   db.places.row(member_id)?.helper_ids else []
 }
 
 pub spec fn has_no_place(db: State, helper_id: Text) -> Bool {
-  every member_id: Text { not helpers_of(db, member_id).has(helper_id) }
+  every member_id: Text { not helper_ids_of(db, member_id).has(helper_id) }
 }
 
 pub spec fn may_plan_for(db: State, user: User, helper_id: Text) -> Bool {
@@ -164,7 +164,7 @@ pub spec fn round_of(db: State, now: Moment, helper_id: Text) -> List<Text> {
   db.people.entries()
     .filter(((id, _)) => needs_helpers(db, now, id))
     .map(((id, _)) => id)
-    .filter(id => helpers_of(db, id).has(helper_id))
+    .filter(id => helper_ids_of(db, id).has(helper_id))
 }
 
 pub spec fn changes_only_places(db: State, was: State) -> Bool {
@@ -200,8 +200,8 @@ pub spec fn is_due_a_visit(db: State, question_id: Text, member_id: Text, helper
 pub spec fn can_have_place(db: State, now: Moment, member_id: Text, helper_id: Text) -> Bool {
   needs_helpers(db, now, member_id)
     and helper_id != member_id
-    and helpers_of(db, member_id).size < 2
-    and not helpers_of(db, member_id).has(helper_id)
+    and helper_ids_of(db, member_id).size < 2
+    and not helper_ids_of(db, member_id).has(helper_id)
 }
 
 // To someone who is a helper.

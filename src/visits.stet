@@ -268,7 +268,7 @@ pub spec fn to_ask(
 }
 
 spec fn is_on_round(shown: Visit, db: State, helper_id: Text) -> Bool {
-  terms.helpers_of(db, shown.member_id).has(helper_id) and any question in shown.questions {
+  terms.helper_ids_of(db, shown.member_id).has(helper_id) and any question in shown.questions {
     question.need is :first_visit or question.need is :second_visit
   }
 }
