@@ -1,4 +1,4 @@
-// Which control gets Enter, Escape and the number keys, wherever the focus has been left.
+// Which control gets Enter, Escape and the number keys. site/src/keys.stet says how that works.
 import test_tabs { BoundingBox, BrowserTab, css }
 import server/scenarios { becomes_true, wait }
 import ../site/src/voice { Voice }

@@ -2,7 +2,7 @@
 // import that file here.
 import calls { CallError }
 import site
-import ./ask { Headline }
+import ./keys { Headline }
 import ./layout { Shell }
 import ./account_screen
 import ./follow_up_screen

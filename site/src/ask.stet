@@ -1,9 +1,8 @@
 // One large question, and then the answer read back before it's saved. A member and a helper go
 // through the same two steps, in the same words.
 import icons { Icon }
-import page
-import widgets/shortcuts { Command }
 import ../../src/question { Wording }
+import ./keys { BallotKeys, Headline }
 import ./voice { Narrator, sentences }
 
 // For this long after a read-back appears, nothing confirms it. An unsteady hand presses twice.
@@ -14,7 +13,6 @@ const time_to_notice = 1s
 pub view Ask(wording: Wording, whose: Text, preface: Text = "", on.answer: Int) {
   var chosen: Int? = none
   var problem = ""
-  var listener = shortcuts.Listener()
   var may_confirm = false
   var began_too_soon = false  // Yes is clicked as a press ends, which may be well after it began.
 
@@ -46,24 +44,11 @@ pub view Ask(wording: Wording, whose: Text, preface: Text = "", on.answer: Int) 
     @problem = ""
   }
 
-  // A key that's held down mustn't both pick a choice and confirm it. So a number only picks, and a
-  // repeat of Enter does nothing.
-  fn press(key: KeyEvent) {
-    if @chosen is none { @chosen = @listener.press(key, number_keys(wording)) }
-  }
-
-  // A button or a link that has the focus keeps Enter for itself.
-  fn press_enter(key: KeyEvent) {
-    position = @chosen else return
-    if not key.repeat and not page.exists("a:focus, button:focus") { confirm(position) }
-  }
-
-  // After a click that misses, nothing has the focus. Only an outermost element hears keys then.
-  <div
-    class="ask"
-    on.keydown={press(event)}
-    on.keydown.enter={press_enter(event)}
-    on.keydown.escape={if not confirm.running { go_back() }}
+  <BallotKeys
+    choices={wording.choices}
+    chosen={edit @chosen}
+    on.confirm={confirm(value)}
+    on.back={if not confirm.running { go_back() }}
   >
     <Narrator script={sentences([@problem, script(wording, whose, preface, @chosen)])}/>
     if @chosen is some(position) {
@@ -107,12 +92,7 @@ pub view Ask(wording: Wording, whose: Text, preface: Text = "", on.answer: Int) 
         }
       </div>
     }
-  </div>
-}
-
-fn number_keys(wording: Wording) -> List<Command<Int>> {
-  choices = wording.choices
-  List.filled_by(choices.size, i => Command<Int> { id: i, label: choices[i], keys: "{i + 1}" })
+  </BallotKeys>
 }
 
 fn script(wording: Wording, whose: Text, preface: Str, chosen: Int?) -> Text {
@@ -132,9 +112,6 @@ fn script(wording: Wording, whose: Text, preface: Str, chosen: Int?) -> Text {
       + ["Press your choice, or its number key."]
   )
 }
-
-// Takes the focus as it appears, so that a screen reader or a magnifier starts each step here.
-pub view Headline(children: view()) { <h1 tabindex="-1" autofocus>children()</h1> }
 
 // Shown in the question's place once an answer has been saved. `hint` is only read aloud.
 pub view Saved(headline: Text, detail: Text, hint: Text = "", children: view()) {

@@ -3,6 +3,7 @@
 import icons { Icon }
 import json { Json }
 import storage
+import ./keys { AidButton, Aids }
 
 pub type TextSize = regular | large | larger | largest
 TextSize is Json
@@ -25,31 +26,15 @@ fn resize(steps: Int) {
 pub view DisplayControls() {
   live next_colors = Colors.all[(Int(@colors.value) + 1) % Colors.all.size]
 
-  // A click leaves the focus where it was, so the screen's own keys go on working. A button that
-  // was really disabled would lose the focus, and one more Enter meant for it would confirm a
-  // read-back.
-  <div
-    class="display-controls"
-    role="group"
-    aria-label="Make this easier to see"
-    on.mousedown.prevent={}
-  >
-    <button
-      aria-label="Smaller text"
-      aria-disabled={@text_size.value is :regular}
-      on.click={resize(-1)}
-    >
+  <Aids class="display-controls" role="group" aria-label="Make this easier to see">
+    <AidButton aria-label="Smaller text" is_at_limit={@text_size.value is :regular} on.click={resize(-1)}>
       <Icon name={icons.zoom_out}/>
       "Smaller"
-    </button>
-    <button
-      aria-label="Larger text"
-      aria-disabled={@text_size.value is :largest}
-      on.click={resize(1)}
-    >
+    </AidButton>
+    <AidButton aria-label="Larger text" is_at_limit={@text_size.value is :largest} on.click={resize(1)}>
       <Icon name={icons.zoom_in}/>
       "Larger"
-    </button>
+    </AidButton>
     <button
       aria-label="Colors: change to {@next_colors.label}"
       on.click={@colors.set(@next_colors)}
@@ -57,5 +42,5 @@ pub view DisplayControls() {
       <Icon name={icons.contrast}/>
       "Colors"
     </button>
-  </div>
+  </Aids>
 }

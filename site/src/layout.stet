@@ -1,10 +1,10 @@
 // What the screens share.
 import icons { Icon }
-import page
 import router
 import widgets/dialog
 import ../../src/account
 import ./display
+import ./keys
 import ./sign_in { SignInAgain }
 
 // Goes around every screen, including the sign-in form.
@@ -18,7 +18,7 @@ pub view Layout(children: view()) {
     class.light={display.colors.value is :paper}
     class.dark={display.colors.value is not :paper}
     class.signed-out={Server.session_ended}
-    on.mousedown={keep_focus(event)}
+    on.mousedown={keys.keep_focus_on_double_click(event)}
   >
     <header class="masthead">
       <a href="/"><Icon name={icons.speech}/>"Read Back to Me"</a>
@@ -29,12 +29,6 @@ pub view Layout(children: view()) {
 
   // The last title wins, and the screen's may be private.
   if Server.session_ended { <title>"Sign in again"</title> }
-}
-
-// The second half of a double click may land on a control that has only just appeared. That isn't
-// pressed, and it mustn't get the focus either, or it would take the next Enter.
-fn keep_focus(press: PointerEvent) {
-  if press.click_count > 1 and page.exists("a:hover, button:hover") { press.prevent_default() }
 }
 
 // Goes around the screens that need a sign-in.

@@ -1,6 +1,7 @@
 // Where a helper asks a member one question, and enters what they say.
 import ../../src/visits { ToAsk, Visit }
-import ./ask { Ask, Headline, Saved }
+import ./ask { Ask, Saved }
+import ./keys { Headline }
 import ./layout { Shell }
 import ./visits_screen { still_to_ask }
 

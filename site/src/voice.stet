@@ -3,6 +3,7 @@ import browser
 import icons { Icon }
 import notices
 import storage
+import ./keys { Aids }
 
 pub port Voice {
   // A browser may refuse to speak until the page has been pressed.
@@ -75,8 +76,7 @@ pub view Narrator(script: Text) {
     @needs_press = false
   }
 
-  // A click leaves the focus where it was, so Enter does what the voice says that it will.
-  <div class="row" on.mousedown.prevent={}>
+  <Aids class="row">
     <button on.click={@is_reading.set(not @is_reading.value)}>
       <Icon name={if @is_reading.value { icons.volume_x } else { icons.volume_2 }}/>
       if @is_reading.value { "Stop reading aloud" } else { "Read aloud to me" }
@@ -89,7 +89,7 @@ pub view Narrator(script: Text) {
         </p>
       }
     }
-  </div>
+  </Aids>
 }
 
 // Joins the parts of a script, with a period where a part has none, so that the voice pauses.
