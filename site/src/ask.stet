@@ -3,35 +3,21 @@
 import icons { Icon }
 import ../../src/question { Wording }
 import ./keys { BallotKeys, Headline }
+import ./read_back { ReadBack, first_second }
 import ./voice { Narrator, sentences }
-
-// For this long after a read-back appears, nothing confirms it. An unsteady hand presses twice.
-const time_to_notice = 1s
 
 // `whose` names the member in the read-back, in case the device is signed in as someone else.
 // `preface` is read aloud before the question.
 pub view Ask(wording: Wording, whose: Text, preface: Text = "", on.answer: Int) {
   var chosen: Int? = none
   var problem = ""
-  var may_confirm = false
-  var began_too_soon = false  // Yes is clicked as a press ends, which may be well after it began.
-
-  // The sign-in form hides the read-back, so the wait begins again when that goes.
-  task time_read_back {
-    restart on @chosen, Server.session_ended
-
-    @may_confirm = false
-    if @chosen is none or Server.session_ended { return }
-    await next_draw()
-    await sleep(time_to_notice)
-    @may_confirm = true
-  }
+  live pause = first_second(@chosen)
 
   // Left to the page, a failure would stay up even after another choice had been saved.
   action confirm(position: Int) {
     skip if running
 
-    if not @may_confirm { return }
+    if not @pause.is_over { return }
     @problem = ""
     await on.answer(position) catch e {
       if e.kind is :signed_out { fail e }  // The page takes that back once they've signed in.
@@ -52,47 +38,33 @@ pub view Ask(wording: Wording, whose: Text, preface: Text = "", on.answer: Int) 
   >
     <Narrator script={sentences([@problem, script(wording, whose, preface, @chosen)])}/>
     if @chosen is some(position) {
-      <Headline>
-        <span class="whose">{whose}</span>
-        " You chose "
-        <strong class="chosen">{wording.choices[position]}</strong>
-      </Headline>
-      <p>"The question was: {wording.title}"</p>
-      <h2>"Is that right?"</h2>
-      if not @problem.is_empty() {
-        <p class="note" role="alert"><strong>{@problem}</strong></p>
-      }
-      <div class="choices">
-        <button
-          class="primary"
-          aria-busy={confirm.running}
-          on.pointerdown={@began_too_soon = not @may_confirm}
-          on.keydown={if not event.repeat { @began_too_soon = not @may_confirm }}
-          on.click={
-            if not @began_too_soon { confirm(position) }
-            @began_too_soon = false
-          }
-        >
-          <Icon name={icons.check}/>
-          "Yes, that's right"
-        </button>
-        <button disabled={confirm.running} on.click={go_back()}>
-          <Icon name={icons.undo_2}/>"No, go back"
-        </button>
-      </div>
+      <ReadBack
+        wording={wording}
+        position={position}
+        whose={whose}
+        problem={@problem}
+        is_saving={confirm.running}
+        pause={@pause}
+        on.confirm={confirm(position)}
+        on.back={go_back()}
+      />
     } else {
-      <Headline>{wording.title}</Headline>
-      if not wording.background.is_blank() { <p class="background">{wording.background}</p> }
-      <div class="choices">
-        for i, label in wording.choices key i {
-          <button aria-label={label} aria-keyshortcuts="{i + 1}" on.click={@chosen = i}>
-            <span class="choice-number">"{i + 1}"</span>
-            <span>{label}</span>
-          </button>
-        }
-      </div>
+      <Choices wording={wording} on.choose={@chosen = value}/>
     }
   </BallotKeys>
+}
+
+view Choices(wording: Wording, on.choose: Int) {
+  <Headline>{wording.title}</Headline>
+  if not wording.background.is_blank() { <p class="background">{wording.background}</p> }
+  <div class="choices">
+    for i, label in wording.choices key i {
+      <button aria-label={label} aria-keyshortcuts="{i + 1}" on.click={on.choose(i)}>
+        <span class="choice-number">"{i + 1}"</span>
+        <span>{label}</span>
+      </button>
+    }
+  </div>
 }
 
 fn script(wording: Wording, whose: Text, preface: Str, chosen: Int?) -> Text {

@@ -27,11 +27,19 @@ pub view DisplayControls() {
   live next_colors = Colors.all[(Int(@colors.value) + 1) % Colors.all.size]
 
   <Aids class="display-controls" role="group" aria-label="Make this easier to see">
-    <AidButton aria-label="Smaller text" is_at_limit={@text_size.value is :regular} on.click={resize(-1)}>
+    <AidButton
+      aria-label="Smaller text"
+      is_at_limit={@text_size.value is :regular}
+      on.click={resize(-1)}
+    >
       <Icon name={icons.zoom_out}/>
       "Smaller"
     </AidButton>
-    <AidButton aria-label="Larger text" is_at_limit={@text_size.value is :largest} on.click={resize(1)}>
+    <AidButton
+      aria-label="Larger text"
+      is_at_limit={@text_size.value is :largest}
+      on.click={resize(1)}
+    >
       <Icon name={icons.zoom_in}/>
       "Larger"
     </AidButton>

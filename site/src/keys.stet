@@ -55,7 +55,7 @@ fn number_keys(choices: [Text]) -> List<Command<Int>> {
 pub view Headline(children: view()) { <h1 tabindex="-1" autofocus>children()</h1> }
 
 // A click on anything in here leaves the focus where it was.
-pub view Aids(children: view(), ...div) { <div on.mousedown.prevent={} ...>children()</div> }
+pub view Aids(children: view(), ...div) {<div on.mousedown.prevent={} ...>children()</div>}
 
 // The control that a double click's second half lands on isn't pressed, and it mustn't get the
 // focus either, or it would take the next Enter.
