@@ -2,9 +2,9 @@
 // Escape goes back.
 //
 // A browser gives each key to whatever has the focus, and a button or a link keeps Enter for
-// itself. So Enter confirms exactly when no control has the focus. A reader who can't see where the
-// focus is mustn't have it moved by accident, either on to a control or off one. These parts see to
-// that, and src/keys.tests tries each.
+// itself. So Enter confirms only while Yes has the focus, or no control does. A reader who can't
+// see where the focus is mustn't have it moved by accident, either on to a control or off one.
+// These parts see to that, and src/keys.tests tries each.
 //
 // 1. `BallotKeys` hears the keys, even when a click that missed has left nothing with the focus.
 // 2. `Headline` takes the focus at each step, away from the button that led there.

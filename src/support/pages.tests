@@ -1,4 +1,4 @@
-// Working the page, and reading what it shows and says.
+// Steps that work the page, and ways to read what it shows and says.
 import test_tabs { BrowserTab, css }
 import server/scenarios { wait }
 import ../../site/src/voice { Voice }
