@@ -20,8 +20,8 @@
     choice.
 13. A member has two helpers at most. They're different people, each is a helper now, and neither is
     that member.
-14. A round is only a plan. Places and "Not at home" never change a ballot, and any helper can enter
-    any answer that's due, whoever has the places.
+14. A round is only a plan. Places and "Not at home" never change a ballot, or whether an entry is
+    accepted, so any helper can enter any answer that's due.
 15. Nothing on a round, a sheet or the Rounds screen depends on a saved choice, or on whether two
     entries agreed.
 16. Only a secretary can hand over a round.
@@ -101,7 +101,8 @@ These are the ones that neither SPEC.md nor README.md gives.
   counts only the members on that list.
 - Neither of a member's two places comes first. Places last from one question to the next. They're
   kept while a member is off the list, but none can be filled then.
-- Someone who has been invited as a helper can have a place before they've chosen a password.
+- Someone who has been invited as a helper can have a place before they've chosen a password. The
+  entries of someone who stops being a helper stand.
 - "Share out" goes through the members in the order that they were added, and a tie between helpers
   goes to the one who was added first. It's refused if nobody is ticked, or if someone who is ticked
   is no longer a helper.
