@@ -7,7 +7,6 @@ import ./follow_up
 import ./main { play }
 import ./questions
 import ./results
-import ./support/sample { sample_club }
 import ./support/setup {
   Someone, account_id_of, added, cast_stray_vote, final_votes, give_sign_in, invited, opened,
   progress_on, signed_in, struck_out_of, take_away_sign_in, votes_on,
@@ -224,32 +223,35 @@ test "whatever three callers do at once, the replies and the totals fit one orde
   })
 }
 
+// The races below set up just the people they need, since a shorter run is tried in more orders.
 test "a member who votes at the same moment as both helpers is counted once, for their own choice" {
   play(() => {
-    club = sample_club()
-    edith = give_sign_in(club.edith_id, "Edith")
+    (id, edith_id) = (opened(), added("Edith"))
+    (hugh, ida) = (invited("Hugh", :helper).client, invited("Ida", :helper).client)
+    edith = give_sign_in(edith_id, "Edith")
     simulate(only: [], () => {
       _ = tasks.map_index(3, i => match i {
-        0 => club.hugh.client.post_call(club.entering(0))
-        1 => club.ida.client.post_call(club.entering(0))
-        else => edith.post_call(Server.voting.cast(club.question_id, 2))
+        0 => hugh.post_call(Server.visits.enter(id, edith_id, 0))
+        1 => ida.post_call(Server.visits.enter(id, edith_id, 0))
+        else => edith.post_call(Server.voting.cast(id, 2))
       })
     })
 
-    expect final_votes(club.question_id) == [0, 0, 1]
+    expect final_votes(id) == [0, 0, 1]
   })
 }
 
 test "a second entry that races the close counts just if its helper was told that it's saved" {
   play(() => {
-    club = sample_club()
-    club.hugh.client.send(club.entering(1))
+    (secretary, id, edith_id) = (signed_in("secretary"), opened(), added("Edith"))
+    (hugh, ida) = (invited("Hugh", :helper).client, invited("Ida", :helper).client)
+    hugh.send(Server.visits.enter(id, edith_id, 1))
     replies = simulate(only: [], () => tasks.map_index(2, i => match i {
-      0 => club.ida.client.post_call(club.entering(1))
-      else => club.secretary.post_call(Server.questions.close_now(club.question_id))
+      0 => ida.post_call(Server.visits.enter(id, edith_id, 1))
+      else => secretary.post_call(Server.questions.close_now(id))
     }))
 
-    outcome = club.secretary.send(Server.results.one(club.question_id)) else panic("it has closed")
+    outcome = secretary.send(Server.results.one(id)) else panic("it has closed")
     expect outcome.totals[1].votes == if replies[0].status() == 200 { 1 } else { 0 }
   })
 }

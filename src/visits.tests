@@ -122,10 +122,11 @@ test "an entry is refused if it isn't a choice, if the member has voted, or afte
 
 test "of three helpers who each send an entry twice at once, two different ones are taken" {
   play(() => {
-    club = sample_club()
-    helpers = [copy club.hugh.client, copy club.ida.client, club.jo.client]
+    // This is less than the sample club, since a shorter run is tried in more orders.
+    entry = Server.visits.enter(opened(), added("Edith"), 1)
+    helpers = ["Hugh", "Ida", "Jo"].map(name => invited(name, :helper).client)
     simulate(only: [], () => {
-      is_taken = tasks.map_index(6, i => helpers[i % 3].post_call(club.entering(1)).status() == 200)
+      is_taken = tasks.map_index(6, i => helpers[i % 3].post_call(entry).status() == 200)
       expect is_taken.count(it => it) == 2
       expect not [0, 1, 2].any(i => is_taken[i] and is_taken[i + 3])
     })
